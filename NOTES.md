@@ -1,0 +1,52 @@
+# Notes
+
+## Open questions
+The brief leaves these open. Each line says what the app does today.
+
+- **Is the destination a night of the plan?** Yes. It has to be open and rated, and its rating can be the worst night. The starting hostel isn't a night, so a walk may set out from one that's closed or unrated.
+- **What makes a review one of the "latest"?** The night that was spent there, and not the day it was typed. Of two reviews of the same night, the one written later is the later. Correcting a review's stars or words doesn't move it up.
+- **How do five reviews become one rating?** Their average. A hostel with fewer is rated on those that it has, even one. Hidden reviews are passed over, so older ones take their places.
+- **What if two plans tie on both the worst night and the days?** The one whose ratings add up to more wins, and then the one with the more even days.
+
+## Rules that must always hold
+Who may do what:
+
+| | Visitor | Walker | Volunteer | Admin |
+|-|-|-|-|-|
+| See hostels and reviews, and plan a walk | yes | yes | yes | yes |
+| Write, change and delete their own reviews | | yes | yes | yes |
+| Save walks, and see their own | | yes | yes | yes |
+| List, edit, close and remove hostels | | | yes | yes |
+| Hide and restore other people's reviews | | | yes | yes |
+| Invite and disable walkers | | | yes | yes |
+| Give out roles | | | | yes |
+
+Plans:
+1. No day of a plan is longer than the walker's limit.
+2. A plan never stops at a closed or unrated hostel.
+3. No other choice of stops has a better worst night, and none that's as good takes fewer days.
+4. If there's no plan, the walker is shown what prevents it.
+5. A hostel's rating comes from its five latest reviews that aren't hidden, and from nothing else.
+
+Reviews:
+
+6. A walker has at most one review of a hostel.
+7. Nobody but its author can write, change or delete a review. That includes volunteers and admins.
+8. Only a volunteer can hide or restore a review, and never their own.
+9. A hidden review can be read only by its author and by volunteers.
+10. Nobody reviews a night that hasn't come yet, by the date in Spain.
+
+Hostels and walks:
+
+11. Only volunteers change the list of hostels.
+12. A hostel that has reviews is never removed.
+13. Nobody but its owner can see, change or delete a saved walk.
+
+## Other rules
+- A walk can go either way along the route, and every day moves toward the destination. A start and a destination at the same kilometre are refused.
+- Distances are in tenths of a kilometre, up to 2,000 km. A daily limit is from 1 to 100 km, and a day of exactly the limit is allowed.
+- Two hostels in one town can't have the same name, whatever its capitals.
+- A closed hostel stays listed, with the reason, and can still be reviewed.
+- Other people see the month of a reviewed night, and only its author sees the date.
+- A hidden review stays hidden until a volunteer restores it, even if its author edits it, or deletes it and writes another. Its author is shown the volunteer's reason.
+- A saved walk keeps its stops, since beds may have been booked. If they come to break rule 1 or 2, the walker is told why and offered a new plan in their place.
