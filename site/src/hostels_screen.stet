@@ -1,0 +1,54 @@
+// Every hostel on the route, in a table to search and sort.
+import fields
+import extra/data_table { DataTable, Query }
+import ../../share/route { Hostel, Km }
+import ../../src/hostels
+import ./layout { Layout }
+
+data Row { id: Text, name: Text, town: Text, km: Km, status: Text }
+Row is fields.Fields
+
+fn row_for(hostel: Hostel) -> Row {
+  Hostel { id, name, town, km, is_closed } = hostel
+  Row { id, name, town, km, status: if is_closed { "Closed" } else { "Open" } }
+}
+
+view HostelsScreen(
+  edit search: Text = "",
+  edit filter: Text = "",
+  edit sort: Text = "",
+  edit page: Int = 1,
+  edit page_size: Int = 50,
+) at "/hostels" in Layout {
+  live all = await Server.hostels.list()
+  live query = Query {
+    search: @search,
+    filter: @filter,
+    sort: @sort,
+    page: @page,
+    page_size: @page_size,
+  }
+
+  live columns = [
+    data_table.column("name", "Hostel"),
+    data_table.column("town", "Town"),
+    data_table.column("km", "Km"),
+    data_table.column("status", "Status", filter: true),
+  ]
+  live table = data_table.table(
+    @all.map(row_for),
+    row => row.id,
+    @columns,
+    @query,
+    default_sort: "km",
+    on.query: (@search, @filter, @sort, @page, @page_size) = value.parts(),
+  )
+
+  <title>"Hostels"</title>
+  <header>
+    <hgroup>
+      <h1>"Hostels"</h1><p>"Every bed that the volunteers know of, from the start of the route."</p>
+    </hgroup>
+  </header>
+  <DataTable table={@table} label="Hostels" empty="No hostels have been listed yet."/>
+}
