@@ -12,6 +12,9 @@
 .brand svg { box-sizing: content-box; padding: .3rem; border-radius: .4rem; background: #1d4f9c; color: var(--waymark) }
 .my-name { max-width: 10rem; overflow: hidden; text-overflow: ellipsis }
 .short-form { max-width: 32rem }
+.form-dialog { width: 34rem }
+.field-pair { display: grid; grid-template-columns: repeat(auto-fit, minmax(9rem, 1fr)); gap: 1rem; align-items: start }
+.written { white-space: pre-line; overflow-wrap: anywhere; max-width: 44rem }
 
 .sign-in { width: 100%; max-width: 24rem; margin-inline: auto }
 .signed-out { visibility: hidden }

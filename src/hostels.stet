@@ -1,9 +1,17 @@
 // The list of hostels, which anyone may read and volunteers keep.
-import calls
+import calls { Edit, Seen }
 import server/backend { Staff, Tx }
-import ../share/listing { Details }
+import ../share/listing { Details, Reason }
 import ../share/route { Hostel }
 import ./state { Listing, State }
+
+// All that's listed about a hostel. A volunteer who closes, reopens or removes one sends this back,
+// so that they can't undo a change that they haven't seen.
+pub data Entry { id: Text, details: Details, closure: Reason? }
+
+pub fn listing_of(db: State, id: Str) -> Listing {
+  db.hostels.get(id) else fail calls.not_found("That hostel isn't on the list.")
+}
 
 // Returns every hostel, from the start of the route to its end.
 pub fn along_route(db: State) -> List<Hostel> {
@@ -17,12 +25,48 @@ fn summary(id: Str, listing: Listing) -> Hostel {
 
 export query list(db: State) -> List<Hostel> by anyone { along_route(db) }
 
+export query entry(db: State, id: Text) -> Entry by anyone {
+  Listing { details, closure } = listing_of(db, id)
+  Entry { id, details, closure }
+}
+
 // Returns the new hostel's id.
 export mutation add(_: Staff, edit db: State, edit tx: Tx, details: Details) -> Text {
   id = tx.new_id()
   check_name_is_free(db, id, details)
   db.hostels.insert(id, Listing { details })
   id
+}
+
+export mutation update(_: Staff, edit db: State, id: Text, change: Edit<Details>) -> Details {
+  saved = listing_of(db, id)
+  details = change.over(saved.details)
+  check_name_is_free(db, id, details)
+  db.hostels.put(id, Listing { ..saved, details })
+  details
+}
+
+export mutation close(_: Staff, edit db: State, seen: Seen<Entry>, reason: Reason) {
+  saved = unchanged_listing(db, seen)
+  db.hostels.put(seen.value.id, Listing { ..saved, closure: reason })
+}
+
+export mutation reopen(_: Staff, edit db: State, seen: Seen<Entry>) {
+  saved = unchanged_listing(db, seen)
+  db.hostels.put(seen.value.id, Listing { ..saved, closure: none })
+}
+
+// This is for a hostel that was listed by mistake.
+export mutation remove(_: Staff, edit db: State, seen: Seen<Entry>) {
+  _ = unchanged_listing(db, seen)
+  db.hostels.remove(seen.value.id)
+}
+
+fn unchanged_listing(db: State, seen: Seen<Entry>) -> Listing {
+  id = seen.value.id
+  saved = listing_of(db, id)
+  seen.check_unchanged(Entry { id, details: saved.details, closure: saved.closure })
+  saved
 }
 
 // A hostel that was listed twice would have its reviews split between the two.

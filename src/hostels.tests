@@ -1,12 +1,24 @@
 import test_tabs { css, open_tab }
-import server/scenarios { TestClient, anonymous, kill, start }
+import server/scenarios { TestClient, anonymous, kill, start, wait }
 import ../share/route { Marker }
 import ./account { join_by_form, joined, signed_in }
 import ./main { play }
+import ./people { invited }
 
 // Lists a hostel in a town that's named after it, and returns its id.
 pub fn add_hostel(volunteer: TestClient, name: Str, km: Marker) -> Text {
   volunteer.send(Server.hostels.add(Details { name, town: "{name}ton", km }))
+}
+
+pub fn seen_entry(id: Str) -> Seen<Entry> { Seen.of(anonymous().send(Server.hostels.entry(id))) }
+
+pub fn close_hostel(volunteer: TestClient, id: Str) {
+  volunteer.send(Server.hostels.close(seen_entry(id), "Closed for the winter"))
+}
+
+pub fn move_hostel(volunteer: TestClient, id: Str, km: Marker) {
+  details = seen_entry(id).value.details
+  _ = volunteer.send(Server.hostels.update(id, Edit.of(details, Details { ..details, km })))
 }
 
 test "a hostel is added once, even if it's sent again after the server is killed" with scenarios {
@@ -30,10 +42,41 @@ test "a town can't have two hostels of one name, but two towns can" with scenari
   })
 }
 
-test "neither a walker nor a visitor can list a hostel" with scenarios {
+test "neither a walker nor a visitor can change the list" with scenarios {
   play(() => {
-    expect add_hostel(joined("ann"), "Mill", 1) fails e and e.kind is :forbidden
-    expect add_hostel(anonymous(), "Mill", 1) fails e and e.kind is :signed_out
+    mill = add_hostel(signed_in("admin"), "Mill", 1)
+    for (caller, kind) in [
+      (joined("ann"), calls.CallErrorKind.forbidden),
+      (anonymous(), calls.CallErrorKind.signed_out),
+    ] {
+      expect add_hostel(caller, "Barn", 2) fails e and e.kind == kind
+      expect move_hostel(caller, mill, 2) fails e and e.kind == kind
+      expect close_hostel(caller, mill) fails e and e.kind == kind
+      expect caller.send(Server.hostels.reopen(seen_entry(mill))) fails e and e.kind == kind
+      expect caller.send(Server.hostels.remove(seen_entry(mill))) fails e and e.kind == kind
+    }
+  })
+}
+
+test "a hostel isn't reopened or removed from a screen that's out of date" with scenarios {
+  play(() => {
+    admin = signed_in("admin")
+    mill = add_hostel(admin, "Mill", 1)
+    close_hostel(admin, mill)
+    stale = seen_entry(mill)
+    admin.send(Server.hostels.close(stale, "Burned down"))
+    expect admin.send(Server.hostels.reopen(stale)) fails e and e.code == "changed_elsewhere"
+    expect admin.send(Server.hostels.remove(stale)) fails e and e.code == "changed_elsewhere"
+  })
+}
+
+test "editing a closed hostel doesn't reopen it" with scenarios {
+  play(() => {
+    admin = signed_in("admin")
+    mill = add_hostel(admin, "Mill", 1)
+    close_hostel(admin, mill)
+    move_hostel(admin, mill, 2)
+    expect admin.send(Server.hostels.list()).map(it => (it.km, it.is_closed)) == [(2, true)]
   })
 }
 
@@ -62,5 +105,57 @@ test "a visitor joins without leaving the screen, and a sign-out clears every ta
     other_tab.click("Account menu")
     other_tab.click("Sign out")
     expect tab.is_visible("Sign in or join")
+  })
+}
+
+test "a volunteer lists a hostel, closes it, reopens it and removes it" with scenarios, test_tabs {
+  play(() => {
+    tab = invited("vera", :volunteer).0.open_tab("/hostels")
+    tab.click("Add a hostel")
+    tab.type("Name", "Casa Nieves")
+    tab.type("Town", "Cirauqui")
+    tab.type("Km from the start", "2500")
+    tab.type("Beds", "28")
+    tab.click("Add to the list")
+    expect tab.is_visible("Enter a distance from 0 to 2,000 km.")
+    tab.type("Km from the start", "98.6")
+    tab.click("Add to the list")
+    expect tab.texts(css("main hgroup")) == ["Casa Nieves Cirauqui · km 98.6 · 28 beds"]
+
+    tab.click("Mark as closed")
+    tab.type("Why is it closed?", "New roof")
+    tab.click("Close the hostel")
+    expect tab.has_text(css(".alert"), "New roof")
+    tab.click("Reopen")
+    expect tab.count(css(".alert")) == 0
+
+    tab.click("Remove")
+    tab.click("Remove it")
+    expect tab.address() == "/hostels" and tab.has_text(css("main"), "No hostels")
+  })
+}
+
+test "one volunteer's edit doesn't undo another's" with scenarios, test_tabs {
+  play(() => {
+    admin = signed_in("admin")
+    mill = add_hostel(admin, "Mill", 1)
+    tab = invited("vera", :volunteer).0.open_tab("/hostels/{mill}")
+    tab.click("Edit")
+    tab.type("Beds", "12")
+    move_hostel(admin, mill, 7.5)
+    wait(5s)
+    tab.click("Save")  // The first press only points out the other change.
+    tab.click("Save")
+    expect tab.texts(css("main hgroup")) == ["Mill Millton · km 7.5 · 12 beds"]
+  })
+}
+
+test "a walker isn't offered the volunteers' buttons" with scenarios, test_tabs {
+  play(() => {
+    _ = add_hostel(signed_in("admin"), "Mill", 1)
+    tab = joined("ann").open_tab("/hostels")
+    expect not tab.is_visible("Add a hostel")
+    tab.click("Mill")
+    expect ["Edit", "Mark as closed", "Remove"].all(label => not tab.is_visible(label))
   })
 }

@@ -2,7 +2,9 @@
 import fields
 import extra/data_table { DataTable, Query }
 import ../../share/route { Hostel, Km }
+import ../../src/account
 import ../../src/hostels
+import ./hostel_forms { AddHostelButton }
 import ./layout { Layout }
 
 data Row { id: Text, name: Text, town: Text, km: Km, status: Text }
@@ -20,6 +22,7 @@ view HostelsScreen(
   edit page: Int = 1,
   edit page_size: Int = 50,
 ) at "/hostels" in Layout {
+  live me = await Server.account.me()
   live all = await Server.hostels.list()
   live query = Query {
     search: @search,
@@ -49,6 +52,21 @@ view HostelsScreen(
     <hgroup>
       <h1>"Hostels"</h1><p>"Every bed that the volunteers know of, from the start of the route."</p>
     </hgroup>
+    if @me?.is_volunteer == true { <AddHostelButton/> }
   </header>
-  <DataTable table={@table} label="Hostels" empty="No hostels have been listed yet."/>
+  <DataTable table={@table} label="Hostels" empty="No hostels have been listed yet.">
+    view cell(row, field) {
+      match field {
+        "name" => <a class="row-link" href="/hostels/{row.id}">{row.name}</a>
+        "status" => <span
+          class="status"
+          class.success={row.status == "Open"}
+          class.danger={row.status == "Closed"}
+        >
+          {row.status}
+        </span>
+        else => "{@table.cell_text(row, field)}"
+      }
+    }
+  </DataTable>
 }

@@ -3,7 +3,8 @@
 import ../../src/account
 import ../../src/people { Person }
 import ../../src/roles { Role }
-import ./layout { Field, Layout }
+import ./form_parts { Field }
+import ./layout { Layout }
 
 view PeopleScreen() at "/people" in Layout {
   live everyone = await Server.people.list()

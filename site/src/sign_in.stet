@@ -3,7 +3,7 @@ import calls
 import widgets/dialog
 import ../../share/joining { anyone_may_join }
 import ../../src/account
-import ./layout { Field }
+import ./form_parts { Field }
 
 // Lets a visitor sign in without losing their place, such as the plan that they're looking at.
 pub view SignInButton(label: Str) {

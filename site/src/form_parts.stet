@@ -1,0 +1,20 @@
+// The pieces that the forms share.
+import widgets/dialog
+
+// An input and its label. If what's typed is refused, Stet puts the reason after the label, inside
+// the div.
+pub view Field(label: Str, ...input) {<div><label>{label} <input .../></label></div>}
+
+// A click outside doesn't close it, since that would put away what has been typed.
+pub view FormDialog(title: Str, on.close, children: view()) {
+  <dialog.AlertDialog aria-label={title} class="form-dialog" on.close={on.close()}>
+    <div class="stack"><h2>{title}</h2>children()</div>
+  </dialog.AlertDialog>
+}
+
+pub view FormButtons(submit: Str, on.cancel) {
+  <footer>
+    <button class="primary">{submit}</button>
+    <button type="button" on.click={on.cancel()}>"Cancel"</button>
+  </footer>
+}
