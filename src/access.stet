@@ -2,5 +2,11 @@
 // themselves. An export that takes `Staff` is for volunteers and admins only.
 import server/backend { User }
 import ./roles { Role }
+import ./state { Review, State }
 
 pub fn is_volunteer(user: User) -> Bool { user.role >= Role.volunteer.rank() }
+
+// Only its author gets a review with its exact night, which says where they slept and when.
+pub fn own_review(db: State, user: User, hostel_id: Str) -> Review? {
+  db.reviews.get((hostel_id, user.id))
+}

@@ -2,7 +2,9 @@ import server/access_test { Customer }
 import server/scenarios { anonymous }
 import server/two_worlds
 import ./account { joined, signed_in }
+import ./hostels { add_hostel }
 import ./main { play }
+import ./my_reviews { rate, rate_again }
 import ./people { invited }
 
 // This fails if a user can see or change what's another's, or use what's only for staff. It finds
@@ -15,6 +17,7 @@ test "each route keeps users apart" with scenarios {
     :shared("/_calls/reset/*"),
     :shared("/_calls/hostels/list"),
     :shared("/_calls/hostels/entry"),
+    :shared_input("/_calls/my_reviews/*", "hostel_id"),  // Anyone may review any hostel.
   ])
 }
 
@@ -47,6 +50,10 @@ fn set_up_users(name: Str) -> Customer {
   expect signed_out.post("/_calls/sign_out", "").status() == 204
   ((clerk, _), (leaver, leaver_id)) =
     (invited("clerk-{name}", :volunteer), invited("left-{name}", :volunteer))
+  _ = add_hostel(admin, "Barn of {name}", 20)
+  hostel = add_hostel(admin, "Mill of {name}", 12)
+  rate(user, hostel, 3, comment: "{name} slept well")
+  rate_again(user, hostel, 4, comment: "{name} slept very well")
   Customer {
     people: [user],
     staff: [copy admin, copy clerk],  // They may see every user's data.

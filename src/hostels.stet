@@ -3,6 +3,7 @@ import calls { Edit, Seen }
 import server/backend { Staff, Tx }
 import ../share/listing { Details, Reason }
 import ../share/route { Hostel }
+import ./ratings
 import ./state { Listing, State }
 
 // All that's listed about a hostel. A volunteer who closes, reopens or removes one sends this back,
@@ -15,12 +16,19 @@ pub fn listing_of(db: State, id: Str) -> Listing {
 
 // Returns every hostel, from the start of the route to its end.
 pub fn along_route(db: State) -> List<Hostel> {
-  db.hostels.all().map(row => summary(row.key(), row.value())).sorted_by(hostel => hostel.km)
+  db.hostels.all().map(row => summary(db, row.key(), row.value())).sorted_by(hostel => hostel.km)
 }
 
-fn summary(id: Str, listing: Listing) -> Hostel {
+fn summary(db: State, id: Str, listing: Listing) -> Hostel {
   Details { name, town, km, .. } = listing.details
-  Hostel { id, name, town, km, is_closed: listing.closure is not none }
+  Hostel {
+    id,
+    name,
+    town,
+    km,
+    is_closed: listing.closure is not none,
+    rating: ratings.of_hostel(db, id),
+  }
 }
 
 export query list(db: State) -> List<Hostel> by anyone { along_route(db) }
@@ -59,6 +67,12 @@ export mutation reopen(_: Staff, edit db: State, seen: Seen<Entry>) {
 // This is for a hostel that was listed by mistake.
 export mutation remove(_: Staff, edit db: State, seen: Seen<Entry>) {
   _ = unchanged_listing(db, seen)
+  if db.reviews.count_under(seen.value.id) > 0 {
+    fail calls.invalid(
+      "This hostel has reviews, so it can't be removed. Mark it as closed instead."
+    )
+  }
+
   db.hostels.remove(seen.value.id)
 }
 

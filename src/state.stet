@@ -1,11 +1,14 @@
 // What the server saves, and the rules that it follows. Rows are held in memory, and each change is
 // synced to a log on disk before the reply is sent.
+import time
 import unicode
 import server/members
 import server/saved_state
 import server/store
 import ../share/listing { Details, Reason }
+import ../share/review { Verdict }
 import ./roles { Role }
+import ./spain
 
 // A form shows the message that follows each `where`.
 pub type UserName = Text
@@ -26,10 +29,27 @@ pub fn name_in_town(details: Details) -> (Text, Text) {
   (unicode.name_key(details.town), unicode.name_key(details.name))
 }
 
+// The hostel's id and the author's. Because this is the key, nobody has two reviews of one hostel.
+pub type ReviewKey = (Text, Text)
+
+// `revision` is renewed by every edit, and `dated` only when the night changes. Both are ids, which
+// sort by when they were made.
+pub data Review { verdict: Verdict, dated: Text, revision: Text }
+
+// `recency` has the hostel, the night and `dated`, so it lists each hostel's latest reviews last.
+pub data ReviewIndexes { recency: store.Index<(Text, time.Date, Text)> }
+
+pub ReviewIndexes is store.Indexes<ReviewKey, Review> {
+  fn add_keys(edit self, key: ReviewKey, review: Review) {
+    @recency.add((key.0, review.verdict.night, review.dated))
+  }
+}
+
 pub type State {
   // By user id. Show these to others, and not email addresses.
   pub names: store.Table<Text, UserName> = store.Table(),
   pub hostels: store.Table<Text, Listing, store.InMemory, ListingIndexes> = store.Table(),  // by id
+  pub reviews: store.Table<ReviewKey, Review, store.InMemory, ReviewIndexes> = store.Table(),
 }
 
 pub State is store.Tables
@@ -56,7 +76,7 @@ pub State is saved_state.Stored {
   // nothing is saved. state.tests breaks each of them on purpose.
   fn rules(before: State, after: State, edit tx: saved_state.Tx) {
     // A new table won't compile until it's listed here. Give it a rule, or write `name: _`.
-    State { names, hostels } = after
+    State { names, hostels, reviews } = after
 
     only_own_name = names.all_changes(before.names, (member_id, _, _) => member_id == tx.user_id)
     tx.guard_rule(
@@ -68,5 +88,36 @@ pub State is saved_state.Stored {
     only_volunteers_list = hostels.all_changes(before.hostels, (_, _, _) => is_volunteer)
     kept_list = tx.keeps_rule("only volunteers change the list of hostels", only_volunteers_list)
     proved require kept_list
+
+    only_own_reviews = reviews.all_changes(before.reviews, (key, _, _) => key.1 == tx.user_id)
+    kept_authors =
+      tx.keeps_rule("only its author writes, changes or deletes a review", only_own_reviews)
+    proved require kept_authors
+
+    no_future_nights = reviews.all_new_values(
+      before.reviews,
+      review => review.verdict.night,
+      night => night <= spain.today(tx.now),
+    )
+    tx.guard_rule("nobody reviews a night that hasn't come", no_future_nights)
+  }
+
+  // These are true of all the rows, so a new release also tests them on the data that it finds.
+  fn invariants(before: State, after: State, edit checks: saved_state.Checks) {
+    State { hostels, reviews, .. } = after
+
+    is_listed = reviews.all_changes(before.reviews, (key, old_review, _) => {
+      old_review is not none or hostels.has(key.0)
+    })
+
+    kept_listed = checks.keeps_rule("a new review's hostel is listed", is_listed)
+    proved require kept_listed
+
+    no_reviews_lost = hostels.all_changes(before.hostels, (id, _, listing) => {
+      listing is not none or reviews.count_under(id) == 0
+    })
+
+    kept_reviews = checks.keeps_rule("a hostel that has reviews isn't removed", no_reviews_lost)
+    proved require kept_reviews
   }
 }

@@ -1,14 +1,22 @@
 // These tests break each rule in `State.rules` on purpose. The mutations never do, so nothing else
 // would notice if a rule were weakened or removed.
+import ../share/review { Stars }
 
 fn a_listing(name: Str) -> Listing {
   Listing { details: Details { name, town: "Zubiri", km: 46.1 } }
 }
 
-// The route has one hostel, the mill.
+// The tests' clock says 1970-01-01.
+fn a_review(stars: Stars, day: Int = 1) -> Review {
+  night = time.Date.of(1970, 1, day) else panic("that isn't a date")
+  Review { verdict: Verdict { stars, night }, dated: "1", revision: "1" }
+}
+
+// The route has one hostel, the mill, which Ann has reviewed.
 fn sample_state() -> State {
   var sample = State {}
   sample.hostels.insert("mill", a_listing("Mill"))
+  sample.reviews.insert(("mill", "ann"), a_review(2))
   sample
 }
 
@@ -32,4 +40,22 @@ test "only volunteers change the list of hostels" {
   expect is_allowed("vera", :volunteer, db => db.hostels.put(id, a_listing("Barn")))
   expect not is_allowed("ann", :walker, db => db.hostels.put(id, a_listing("Barn")))
   expect not is_allowed("ann", :walker, db => db.hostels.remove("mill"))
+}
+
+test "only its author writes, changes or deletes a review" {
+  expect is_allowed("ann", :walker, db => db.reviews.put(("mill", "ann"), a_review(5)))
+  expect is_allowed("ann", :walker, db => db.reviews.remove(("mill", "ann")))
+
+  role = each(Role.walker, :volunteer, :admin)
+  expect not is_allowed("bo", role, db => db.reviews.put(("mill", each("ann", "cy")), a_review(5)))
+  expect not is_allowed("bo", role, db => db.reviews.remove(("mill", "ann")))
+}
+
+test "nobody reviews a night that hasn't come" {
+  expect not is_allowed("ann", :walker, db => db.reviews.put(("mill", "ann"), a_review(2, day: 2)))
+}
+
+test "a review's hostel is listed, and stays so" {
+  expect not is_allowed("ann", :walker, db => db.reviews.put(("barn", "ann"), a_review(2)))
+  expect not is_allowed("vera", :volunteer, db => db.hostels.remove("mill"))
 }

@@ -114,7 +114,7 @@ pub view VolunteerButtons(entry: Entry) {
       <form
         on.submit={
           await Server.hostels.close(@decision.seen, form)
-          @open_form = none
+          if @open_form == :closing { @open_form = none }
         }
       >
         <p class="muted">"No plan will stop here until it's reopened. Its reviews are kept."</p>

@@ -11,7 +11,7 @@ data Row { id: Text, name: Text, town: Text, km: Km, status: Text }
 Row is fields.Fields
 
 fn row_for(hostel: Hostel) -> Row {
-  Hostel { id, name, town, km, is_closed } = hostel
+  Hostel { id, name, town, km, is_closed, .. } = hostel
   Row { id, name, town, km, status: if is_closed { "Closed" } else { "Open" } }
 }
 

@@ -1,0 +1,62 @@
+// A walker's own reviews. Each is found by the caller's id, so nobody can name another's.
+import calls { Edit, Seen }
+import time
+import server/backend { Now, Tx, User }
+import ../share/review { Verdict }
+import ./access
+import ./hostels
+import ./spain
+import ./state { Review, State }
+
+export query latest_night(now: Now) -> time.Date by anyone { spain.today(now) }
+
+// Gives none to a visitor, and to someone who hasn't reviewed this hostel.
+export query of_hostel(user: User?, db: State, hostel_id: Text) -> Verdict? by anyone {
+  access.own_review(db, try user, hostel_id)?.verdict
+}
+
+export mutation add(user: User, edit db: State, edit tx: Tx, hostel_id: Text, verdict: Verdict) {
+  _ = hostels.listing_of(db, hostel_id)
+  if access.own_review(db, user, hostel_id) is not none {
+    fail calls.invalid("You've already reviewed this hostel. You can change that review instead.")
+  }
+
+  check_night(verdict.night, tx.now)
+  revision = tx.new_id()
+  db.reviews.insert((hostel_id, user.id), Review { verdict, dated: revision, revision })
+}
+
+export mutation update(
+  user: User,
+  edit db: State,
+  edit tx: Tx,
+  hostel_id: Text,
+  change: Edit<Verdict>,
+) -> Verdict {
+  saved = access.own_review(db, user, hostel_id)
+    else fail calls.not_found("Your review has been deleted.")
+  verdict = change.over(saved.verdict)
+  if verdict == saved.verdict { return verdict }
+
+  check_night(verdict.night, tx.now)
+  revision = tx.new_id()
+  dated = if verdict.night == saved.verdict.night { saved.dated } else { revision }
+  db.reviews.put((hostel_id, user.id), Review { verdict, dated, revision })
+  verdict
+}
+
+export mutation delete(user: User, edit db: State, hostel_id: Text, seen: Seen<Verdict>) {
+  saved = access.own_review(db, user, hostel_id) else return
+  seen.check_unchanged(saved.verdict)
+  db.reviews.remove((hostel_id, user.id))
+}
+
+// A review that was dated in the future would stay among the latest five until then.
+fn check_night(night: time.Date, now: Moment) {
+  if night > spain.today(now) {
+    fail calls.invalid(
+      "That night hasn't come yet. Choose the day that you arrived.",
+      field: "night",
+    )
+  }
+}

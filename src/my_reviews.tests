@@ -1,0 +1,135 @@
+import tasks
+import server/scenarios { TestClient, anonymous, wait }
+import ../share/review { Stars }
+import ../share/route { Rating }
+import ./account { joined, signed_in }
+import ./hostels { add_hostel, seen_entry }
+import ./main { play }
+
+pub fn date(text: Str) -> time.Date { time.Date.parse(text) else panic("that isn't a date") }
+
+// Scenes start on 2027-03-01.
+pub fn rate(
+  walker: TestClient,
+  hostel_id: Str,
+  stars: Stars,
+  night: Str = "2027-02-20",
+  comment: Str = "",
+) {
+  walker.send(Server.my_reviews.add(hostel_id, Verdict { stars, night: date(night), comment }))
+}
+
+pub fn own_verdict(walker: TestClient, hostel_id: Str) -> Verdict {
+  walker.send(Server.my_reviews.of_hostel(hostel_id)) else panic("they haven't reviewed it")
+}
+
+pub fn rate_again(
+  walker: TestClient,
+  hostel_id: Str,
+  stars: Stars,
+  night: Str = "2027-02-20",
+  comment: Str = "",
+) {
+  verdict = Verdict { stars, night: date(night), comment }
+  _ = walker.send(
+    Server.my_reviews.update(hostel_id, Edit.of(own_verdict(walker, hostel_id), verdict))
+  )
+}
+
+pub fn delete_review(walker: TestClient, hostel_id: Str) {
+  walker.send(Server.my_reviews.delete(hostel_id, Seen.of(own_verdict(walker, hostel_id))))
+}
+
+pub fn rating_of(hostel_id: Str) -> Rating? {
+  anonymous().send(Server.hostels.list()).first_where(hostel => hostel.id == hostel_id)?.rating
+}
+
+test "a rating is the average of the five latest nights, whenever they were written"
+    with scenarios {
+  play(() => {
+    admin = signed_in("admin")
+    (mill, barn) = (add_hostel(admin, "Mill", 1), add_hostel(admin, "Barn", 2))
+    ann = joined("ann")
+    rate(ann, mill, 5, night: "2027-02-25")
+    rate(admin, barn, 2)
+    expect rating_of(mill) == 5
+    for name in ["bo", "cy", "di", "ed"] { rate(joined(name), mill, 4) }
+    rate(admin, mill, 1, night: "2026-05-01")
+    expect rating_of(mill) == 4.2 and rating_of(barn) == 2
+
+    delete_review(ann, mill)
+    expect rating_of(mill) == 3.4
+    delete_review(admin, barn)
+    expect rating_of(barn) is none
+  })
+}
+
+test "on one night the review written last is latest, and only a new night moves one up"
+    with scenarios {
+  play(() => {
+    admin = signed_in("admin")
+    mill = add_hostel(admin, "Mill", 1)
+    rate(admin, mill, 2)
+    for name in ["ann", "bo", "cy", "di", "ed"] { rate(joined(name), mill, 5) }
+    expect rating_of(mill) == 5
+    rate_again(admin, mill, 1)
+    expect rating_of(mill) == 5
+    rate_again(admin, mill, 1, night: "2027-02-21")
+    expect rating_of(mill) == 4.2
+  })
+}
+
+test "of three reviews that one walker sends at once, only one is saved" with scenarios {
+  play(() => {
+    simulate(only: [], () => {
+      (mill, ann) = (add_hostel(signed_in("admin"), "Mill", 1), joined("ann"))
+      replies = tasks.map_index(3, i => {
+        ann.post_call(Server.my_reviews.add(mill, Verdict {
+          stars: i + 1,
+          night: date("2027-02-20"),
+        }))
+      })
+
+      expect replies.count(reply => reply.contains("already reviewed this hostel")) == 2
+      saved = replies.find_where(reply => reply.status() == 200) else never
+      expect rating_of(mill)?.units == 100 * (saved + 1)
+    })
+  })
+}
+
+test "a night can't be reviewed until its day has begun in Spain" with scenarios {
+  play(() => {
+    (mill, ann) = (add_hostel(signed_in("admin"), "Mill", 1), joined("ann"))
+    expect rate(ann, mill, 3, night: each("2027-03-02", "9999-12-31")) fails e
+      and e.message.contains("hasn't come yet")
+    rate(ann, mill, 3, night: "2027-03-01")
+    expect rate_again(ann, mill, 3, night: "2027-03-02") fails e and e.kind is :invalid
+    wait(14h)
+    rate_again(ann, mill, 3, night: "2027-03-02")
+  })
+}
+
+test "an admin who tries to change or delete a walker's review changes nothing" with scenarios {
+  play(() => {
+    (admin, ann) = (signed_in("admin"), joined("ann"))
+    mill = add_hostel(admin, "Mill", 1)
+    rate(ann, mill, 1)
+    hers = own_verdict(ann, mill)
+    rewrite = Server.my_reviews.update(mill, Edit.of(hers, Verdict { ..hers, stars: 5 }))
+    expect admin.send(rewrite) fails e and e.kind is :not_found
+    admin.send(Server.my_reviews.delete(mill, Seen.of(hers)))
+    expect admin.send(Server.hostels.remove(seen_entry(mill))) fails e
+      and e.message.contains("Mark it as closed instead")
+    expect own_verdict(ann, mill) == hers
+  })
+}
+
+test "a visitor can't review, and nobody can review a hostel that was removed" with scenarios {
+  play(() => {
+    admin = signed_in("admin")
+    mill = add_hostel(admin, "Mill", 1)
+    expect rate(anonymous(), mill, 3) fails e and e.kind is :signed_out
+    admin.send(Server.hostels.remove(seen_entry(mill)))
+    expect rate(admin, mill, 3) fails e and e.message == "That hostel isn't on the list."
+  })
+}
