@@ -1,10 +1,11 @@
 import server/access_test { Customer }
 import server/scenarios { anonymous }
 import server/two_worlds
+import ../share/review { Verdict }
 import ./account { joined, signed_in }
 import ./hostels { add_hostel }
 import ./main { play }
-import ./my_reviews { rate, rate_again }
+import ./my_reviews { date, rate, rate_again }
 import ./people { invited }
 
 // This fails if a user can see or change what's another's, or use what's only for staff. It finds
@@ -17,6 +18,8 @@ test "each route keeps users apart" with scenarios {
     :shared("/_calls/reset/*"),
     :shared("/_calls/hostels/list"),
     :shared("/_calls/hostels/entry"),
+    :shared("/_calls/reviews/of_hostel"),
+    :shared("/_calls/my_reviews/latest_night"),
     :shared_input("/_calls/my_reviews/*", "hostel_id"),  // Anyone may review any hostel.
   ])
 }
@@ -33,6 +36,26 @@ test "only staff can tell what a member's email address is" with scenarios {
       outsiders: [bo, anonymous()],
       () => admin.post_call(Server.people.invite("Ann", "ann@example.com", :walker)),
       () => admin.post_call(Server.people.invite("Ann", "amy@example.com", :walker)),
+    )
+  })
+}
+
+test "only its author can tell which night of the month a review is of" with scenarios {
+  set_time_limit(5m)
+  two_worlds.run(play, worlds => {
+    (admin, ann, bo) = (signed_in("admin"), joined("ann"), joined("bo"))
+    mill = add_hostel(admin, "Mill", 12)
+    _ = worlds.secretly_either(
+      owner: ann,
+      outsiders: [admin, bo, anonymous()],
+      () => ann.post_call(Server.my_reviews.add(mill, Verdict {
+        stars: 3,
+        night: date("2027-02-10"),
+      })),
+      () => ann.post_call(Server.my_reviews.add(mill, Verdict {
+        stars: 3,
+        night: date("2027-02-11"),
+      })),
     )
   })
 }

@@ -19,6 +19,8 @@ pub fn along_route(db: State) -> List<Hostel> {
   db.hostels.all().map(row => summary(db, row.key(), row.value())).sorted_by(hostel => hostel.km)
 }
 
+pub fn find(db: State, id: Str) -> Hostel? { summary(db, id, try db.hostels.get(id)) }
+
 fn summary(db: State, id: Str, listing: Listing) -> Hostel {
   Details { name, town, km, .. } = listing.details
   Hostel {

@@ -90,7 +90,8 @@ test "a visitor sees the hostels in the order of the route" with scenarios, test
     _ = add_hostel(admin, "Abbey", 100)
     _ = add_hostel(admin, "Mill", 9.5)
     tab.reload()
-    expect tab.texts(css("tbody tr")) == ["Mill Millton 9.5 Open", "Abbey Abbeyton 100.0 Open"]
+    expect tab.texts(css("tbody tr"))
+      == ["Mill Millton 9.5 Unrated Open", "Abbey Abbeyton 100.0 Unrated Open"]
   })
 }
 

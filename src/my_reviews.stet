@@ -3,10 +3,23 @@ import calls { Edit, Seen }
 import time
 import server/backend { Now, Tx, User }
 import ../share/review { Verdict }
+import ../share/route { Hostel }
 import ./access
 import ./hostels
 import ./spain
 import ./state { Review, State }
+
+pub data RatedNight { hostel: Hostel, verdict: Verdict }
+
+// The latest night comes first.
+export query all(user: User, db: State) -> List<RatedNight> {
+  nights = access.own_reviews(db, user).map(((key, review)) => RatedNight {
+    hostel: hostels.find(db, key.0) else panic("a hostel that has reviews isn't removed"),
+    verdict: review.verdict,
+  })
+
+  nights.sorted_by(it => it.verdict.night).reversed()
+}
 
 export query latest_night(now: Now) -> time.Date by anyone { spain.today(now) }
 

@@ -37,11 +37,12 @@ pub type ReviewKey = (Text, Text)
 pub data Review { verdict: Verdict, dated: Text, revision: Text }
 
 // `recency` has the hostel, the night and `dated`, so it lists each hostel's latest reviews last.
-pub data ReviewIndexes { recency: store.Index<(Text, time.Date, Text)> }
+pub data ReviewIndexes { recency: store.Index<(Text, time.Date, Text)>, author: store.Index<Text> }
 
 pub ReviewIndexes is store.Indexes<ReviewKey, Review> {
   fn add_keys(edit self, key: ReviewKey, review: Review) {
     @recency.add((key.0, review.verdict.night, review.dated))
+    @author.add(key.1)
   }
 }
 

@@ -1,18 +1,19 @@
 // Every hostel on the route, in a table to search and sort.
 import fields
 import extra/data_table { DataTable, Query }
-import ../../share/route { Hostel, Km }
+import ../../share/route { Hostel, Km, Rating }
 import ../../src/account
 import ../../src/hostels
 import ./hostel_forms { AddHostelButton }
 import ./layout { Layout }
+import ./rating_parts { RatingBadge }
 
-data Row { id: Text, name: Text, town: Text, km: Km, status: Text }
+data Row { id: Text, name: Text, town: Text, km: Km, rating: Rating?, status: Text }
 Row is fields.Fields
 
 fn row_for(hostel: Hostel) -> Row {
-  Hostel { id, name, town, km, is_closed, .. } = hostel
-  Row { id, name, town, km, status: if is_closed { "Closed" } else { "Open" } }
+  Hostel { id, name, town, km, is_closed, rating } = hostel
+  Row { id, name, town, km, rating, status: if is_closed { "Closed" } else { "Open" } }
 }
 
 view HostelsScreen(
@@ -36,6 +37,7 @@ view HostelsScreen(
     data_table.column("name", "Hostel"),
     data_table.column("town", "Town"),
     data_table.column("km", "Km"),
+    data_table.column("rating", "Rating"),
     data_table.column("status", "Status", filter: true),
   ]
   live table = data_table.table(
@@ -58,6 +60,7 @@ view HostelsScreen(
     view cell(row, field) {
       match field {
         "name" => <a class="row-link" href="/hostels/{row.id}">{row.name}</a>
+        "rating" => <RatingBadge rating={row.rating}/>
         "status" => <span
           class="status"
           class.success={row.status == "Open"}

@@ -24,6 +24,11 @@ pub view Layout(children: view()) {
         <a href="/hostels" aria-current={current_if("hostels")}>
           <Icon name={icons.bed_single}/>"Hostels"
         </a>
+        if @me is not none {
+          <a href="/my-reviews" aria-current={current_if("my-reviews")}>
+            <Icon name={icons.star}/>"My reviews"
+          </a>
+        }
       </nav>
       <div class="row">
         if @me is some(me) {

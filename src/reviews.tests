@@ -1,0 +1,102 @@
+import test_tabs { css, open_tab, role }
+import server/scenarios { anonymous, wait }
+import ./account { joined, signed_in }
+import ./hostels { add_hostel }
+import ./main { play }
+import ./my_reviews { own_verdict, rate, rate_again }
+
+test "a walker rates a night, changes their mind, and deletes the review"
+    with scenarios, test_tabs {
+  play(() => {
+    tab = joined("ann").open_tab("/hostels/{add_hostel(signed_in("admin"), "Mill", 1)}")
+    expect tab.texts(css(".rating")) == ["Unrated"] and tab.value("Day you arrived") == "2027-03-01"
+    tab.click(role(:radio, "4 stars"))
+    tab.type("What should the next walker know?", "Hot showers")
+    tab.type("Day you arrived", "2027-03-05")
+    tab.click("Post review")
+    expect tab.is_visible("That night hasn't come yet. Choose the day that you arrived.")
+    tab.type("Day you arrived", "2027-02-14")
+    tab.click("Post review")
+    expect tab.texts(css(".rating")) == ["4.0"] and not tab.is_visible("Post review")
+
+    tab.click("Change review")
+    tab.click(role(:radio, "2 stars"))
+    tab.click("Save review")
+    expect tab.texts(css(".rating")) == ["2.0"]
+    tab.click("My reviews")
+    expect tab.texts(css("article")) == ["Mill Millton · km 1.0 Night of Feb 14, 2027 Hot showers"]
+    expect tab.name_of(css(".stars")) == "2 stars"
+
+    tab.click("Mill")
+    tab.click("Delete review")
+    tab.click("Delete it")
+    expect tab.texts(css(".rating")) == ["Unrated"]
+  })
+}
+
+test "a visitor sees which five reviews make up a rating" with scenarios, test_tabs {
+  play(() => {
+    admin = signed_in("admin")
+    mill = add_hostel(admin, "Mill", 1)
+    for (name, day) in [("ann", 13), ("bo", 11), ("cy", 15), ("di", 12)] {
+      rate(joined(name), mill, if name == "ann" { 5 } else { 4 }, night: "2027-02-{day}")
+    }
+
+    tab = open_tab("/hostels")
+    expect tab.texts(css("tbody .rating")) == ["4.25"]
+    tab.click("Mill")
+    rate(admin, mill, 1, night: "2026-12-31")
+    rate(joined("ed"), mill, 2, night: "2027-01-31")
+    wait(5s)
+    expect tab.texts(css(".rating")) == ["3.8"]
+    expect tab.texts(css(".counted .byline")) == [
+      "cy February 2027", "ann February 2027", "di February 2027", "bo February 2027",
+      "ed January 2027",
+    ]
+    expect tab.texts(css(".others .byline")) == ["Admin December 2026"]
+  })
+}
+
+test "the pages of older reviews have each of them once" with scenarios {
+  play(() => {
+    mill = add_hostel(signed_in("admin"), "Mill", 1)
+    for n in 1..=27 {
+      rate(joined("walker{n}"), mill, 3, comment: "{n}")
+      wait(5m)  // The server limits how quickly accounts can be made.
+    }
+
+    for (page, newest, oldest) in [(1, 22, 3), (2, 2, 1), (99, 2, 1), (-1, 22, 3)] {
+      found = anonymous().send(Server.reviews.of_hostel(mill, page))
+      expect found.page_count == 2 and found.others.size == newest - oldest + 1
+      expect found.others[0].comment == "{newest}" and found.others.last()?.comment == "{oldest}"
+    }
+  })
+}
+
+test "a review is posted once, whatever the network does" with scenarios, test_tabs {
+  play(() => {
+    tab = joined("ann").open_tab("/hostels/{add_hostel(signed_in("admin"), "Mill", 1)}")
+    tab.click(role(:radio, "5 stars"))
+    tab.set_network(each(:lost_request(1), :lost_reply(1), :repeat(5s)))
+    tab.click("Post review")
+    wait(45s)
+    expect tab.count(css(".review")) == 1 and not tab.has_text(css("body"), "already reviewed")
+  })
+}
+
+test "a change from the phone isn't overwritten until the walker says so"
+    with scenarios, test_tabs {
+  play(() => {
+    (mill, ann) = (add_hostel(signed_in("admin"), "Mill", 1), joined("ann"))
+    rate(ann, mill, 3, comment: "Fine")
+    laptop = ann.open_tab("/hostels/{mill}")
+    laptop.click("Change review")
+    laptop.type("What should the next walker know?", "Noisy")
+    rate_again(ann, mill, 3, comment: "Quiet")
+    laptop.click("Save review")
+    expect own_verdict(ann, mill).comment == "Quiet"
+    laptop.click("Keep mine")
+    laptop.click("Save review")
+    expect own_verdict(ann, mill).comment == "Noisy"
+  })
+}
