@@ -38,8 +38,9 @@
 .stars { display: inline-flex; gap: 1px }
 .stars svg, .star-picker svg { color: var(--input) }
 svg.lit { color: light-dark(#c98f00, var(--waymark)); fill: var(--waymark) }
-.review { display: grid; grid-template-columns: auto minmax(0, 1fr); gap: .75rem; padding-top: 1rem; border-top: 1px solid var(--border) }
-.review > div { display: grid; gap: .25rem }
+.review { display: grid; grid-template-columns: auto minmax(0, 1fr) auto; align-items: start; gap: .5rem .75rem; padding-top: 1rem; border-top: 1px solid var(--border) }
+.review > div:first-of-type { display: grid; gap: .35rem }
+@media (max-width: 40rem) { .review > .moderate { grid-column: 2 } }
 .byline { display: flex; flex-wrap: wrap; align-items: center; gap: .25rem .6rem; overflow-wrap: anywhere }
 .star-picker { display: flex; flex-wrap: wrap; align-items: center; gap: 0 }
 .star-picker label { position: relative; padding: .2rem; border-radius: var(--radius) }

@@ -1,12 +1,15 @@
 // Who may see and do what. Queries and mutations ask these functions, and don't test the user
 // themselves. An export that takes `Staff` is for volunteers and admins only.
-import server/backend { User }
+import calls
+import server/backend { Staff, User }
 import ./roles { Role }
 import ./state { Review, ReviewKey, State }
 
 pub fn is_volunteer(user: User) -> Bool { user.role >= Role.volunteer.rank() }
 
-// Only its author gets a review with its exact night, which says where they slept and when.
+// ## A walker's own reviews
+// Only its author is sent a review's exact night, which says where they slept and when.
+
 pub fn own_review(db: State, user: User, hostel_id: Str) -> Review? {
   db.reviews.get((hostel_id, user.id))
 }
@@ -15,7 +18,41 @@ pub fn own_reviews(db: State, user: User) -> List<(ReviewKey, Review)> {
   db.reviews.all_with_key(it => it.author, user.id).to_list()
 }
 
+// ## Other people's reviews
+
+// Whoever is reading reviews. A visitor has no id.
+pub type Reader { id: Text?, pub readonly is_volunteer: Bool }
+
+pub fn Reader.of(user: User?) -> Reader {
+  Reader { id: user?.id, is_volunteer: user is some(known) and is_volunteer(known) }
+}
+
+pub fn Reader.of_staff(staff: Staff) -> Reader { Reader { id: staff.id, is_volunteer: true } }
+
+pub fn Reader.may_moderate(self, key: ReviewKey) -> Bool { @is_volunteer and @id != key.1 }
+
+fn Reader.may_read(self, db: State, key: ReviewKey) -> Bool {
+  @is_volunteer or @id == key.1 or not db.hidings.has(key)
+}
+
+pub fn review(db: State, reader: Reader, key: ReviewKey) -> Review {
+  // A hidden review is given only to its author and to volunteers.
+  claim if succeeds and db.hidings.has(key) { reader.is_volunteer or reader.id == key.1 }
+
+  if reader.may_read(db, key) and db.reviews.get(key) is some(found) { return found }
+  fail calls.not_found("That review is no longer there.")
+}
+
 // Returns the reviews of a hostel that this person may read, with the latest first.
-pub fn readable_reviews(db: State, _user: User?, hostel_id: Str) -> List<ReviewKey> {
-  db.reviews.all_by(it => it.recency).under(hostel_id).reversed().keys()
+pub fn readable_reviews(db: State, reader: Reader, hostel_id: Str) -> List<ReviewKey> {
+  latest_first = db.reviews.all_by(it => it.recency).under(hostel_id).reversed().keys()
+  latest_first.filter(key => reader.may_read(db, key))
+}
+
+pub fn review_to_moderate(db: State, reader: Reader, key: ReviewKey) -> Review {
+  if not reader.may_moderate(key) {
+    fail calls.forbidden("Only another volunteer can hide or restore your own review.")
+  }
+
+  review(db, reader, key)
 }

@@ -1,3 +1,4 @@
+import calls { Edit }
 import server/access_test { Customer }
 import server/scenarios { anonymous }
 import server/two_worlds
@@ -5,7 +6,8 @@ import ../share/review { Verdict }
 import ./account { joined, signed_in }
 import ./hostels { add_hostel }
 import ./main { play }
-import ./my_reviews { date, rate, rate_again }
+import ./moderation { hide_newest }
+import ./my_reviews { date, own_verdict, rate, rate_again }
 import ./people { invited }
 
 // This fails if a user can see or change what's another's, or use what's only for staff. It finds
@@ -60,6 +62,31 @@ test "only its author can tell which night of the month a review is of" with sce
   })
 }
 
+test "only its author and volunteers can tell what a hidden review says" with scenarios {
+  set_time_limit(5m)
+  two_worlds.run(play, worlds => {
+    (admin, ann, bo) = (signed_in("admin"), joined("ann"), joined("bo"))
+    mill = add_hostel(admin, "Mill", 12)
+    rate(ann, mill, 3)
+    hide_newest(admin)
+    was = own_verdict(ann, mill)
+    _ = worlds.secretly_either(
+      owner: ann,
+      outsiders: [bo, anonymous()],
+      () => ann.post_call(Server.my_reviews.update(mill, Edit.of(was, Verdict {
+        ..was,
+        stars: 1,
+        comment: "Fleas",
+      }))),
+      () => ann.post_call(Server.my_reviews.update(mill, Edit.of(was, Verdict {
+        ..was,
+        stars: 5,
+        comment: "Roses",
+      }))),
+    )
+  })
+}
+
 // List what a lower role may use after `except`, so that a route that's added later is refused too.
 const only_for_admins = """
   /_calls/people/* except /_calls/people/list /_calls/people/invite /_calls/people/withdraw
@@ -82,6 +109,7 @@ fn set_up_users(name: Str) -> Customer {
     staff: [copy admin, copy clerk],  // They may see every user's data.
     staff_only: [
       "/_calls/people/*",
+      "/_calls/moderation/*",
       "/_calls/hostels/* except /_calls/hostels/list /_calls/hostels/entry",
     ],
     refused: [(signed_out, "/_calls/account/my_name"), (clerk, only_for_admins)],

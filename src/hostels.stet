@@ -76,6 +76,7 @@ export mutation remove(_: Staff, edit db: State, seen: Seen<Entry>) {
   }
 
   db.hostels.remove(seen.value.id)
+  for key in db.hidings.all().under(seen.value.id).keys() { db.hidings.remove(key) }
 }
 
 fn unchanged_listing(db: State, seen: Seen<Entry>) -> Listing {

@@ -9,13 +9,14 @@ import ./hostels
 import ./spain
 import ./state { Review, State }
 
-pub data RatedNight { hostel: Hostel, verdict: Verdict }
+pub data RatedNight { hostel: Hostel, verdict: Verdict, hidden_because: Text? }
 
 // The latest night comes first.
 export query all(user: User, db: State) -> List<RatedNight> {
   nights = access.own_reviews(db, user).map(((key, review)) => RatedNight {
     hostel: hostels.find(db, key.0) else panic("a hostel that has reviews isn't removed"),
     verdict: review.verdict,
+    hidden_because: db.hidings.get(key)?.reason,
   })
 
   nights.sorted_by(it => it.verdict.night).reversed()

@@ -9,6 +9,7 @@ const reviews_per_rating = 5
 pub fn counted_reviews(db: State, hostel_id: Str) -> List<ReviewKey> {
   var counted = List<ReviewKey>()
   for row in db.reviews.all_by(it => it.recency).under(hostel_id).reversed() {
+    if db.hidings.has(row.key()) { continue }
     counted.push(row.key())
     if counted.size == reviews_per_rating { break }
   }

@@ -1,10 +1,13 @@
 // Reviews as other people read them.
 import time
 import server/backend { User }
+import ../share/listing { Reason }
 import ../share/review { Stars }
 import ../share/route { Rating }
 import ./access
+import ./access { Reader }
 import ./account
+import ./paging { Position }
 import ./ratings
 import ./state { ReviewKey, State }
 
@@ -16,18 +19,20 @@ pub data PublicReview {
   stars: Stars,
   month: time.YearMonth,
   comment: Text,
+  hidden: Hidden?,
+  may_moderate: Bool,
 }
+
+// Only volunteers are told which of them hid a review.
+pub data Hidden { reason: Reason, volunteer: Text?, is_edited_since: Bool }
 
 // `counted` has the reviews that make up the rating, and `others` one page of the rest.
 pub data HostelReviews {
   rating: Rating?,
   counted: List<PublicReview>,
   others: List<PublicReview>,
-  page: Size,
-  page_count: Size,
+  position: Position,
 }
-
-const page_size = 20
 
 export query of_hostel(
   user: User?,
@@ -35,30 +40,33 @@ export query of_hostel(
   hostel_id: Text,
   page: Int,
 ) -> HostelReviews by anyone {
+  reader = Reader.of(user)
   counted = ratings.counted_reviews(db, hostel_id)
-  others = access.readable_reviews(db, user, hostel_id).filter(key => not counted.has(key))
-  page_count = max(1, others.size.ceil_div(page_size))
-  shown_page = page.clamp(1, page_count)
-  first = (shown_page - 1) * page_size
-
+  uncounted = access.readable_reviews(db, reader, hostel_id).filter(key => not counted.has(key))
+  (others, position) = paging.one_page(uncounted, page)
   HostelReviews {
     rating: ratings.of_hostel(db, hostel_id),
-    counted: counted.map(key => public_review(db, key)),
-    others: others[first..min(first + page_size, others.size)].map(key => public_review(db, key)),
-    page: shown_page,
-    page_count,
+    counted: counted.map(key => as_read_by(db, reader, key)),
+    others: others.map(key => as_read_by(db, reader, key)),
+    position,
   }
 }
 
-fn public_review(db: State, key: ReviewKey) -> PublicReview {
+pub fn as_read_by(db: State, reader: Reader, key: ReviewKey) -> PublicReview {
   (hostel_id, author_id) = key
-  verdict = (db.reviews.get(key) else panic("an index has just listed it")).verdict
+  review = access.review(db, reader, key)
   PublicReview {
     hostel_id,
     author_id,
     author: account.name_of(db, author_id),
-    stars: verdict.stars,
-    month: verdict.night.year_month(),
-    comment: verdict.comment,
+    stars: review.verdict.stars,
+    month: review.verdict.night.year_month(),
+    comment: review.verdict.comment,
+    hidden: db.hidings.get(key).map(hiding => Hidden {
+      reason: hiding.reason,
+      volunteer: if reader.is_volunteer { account.name_of(db, hiding.volunteer_id) } else { none },
+      is_edited_since: hiding.is_outdated_by(review),
+    }),
+    may_moderate: reader.may_moderate(key),
   }
 }

@@ -67,7 +67,7 @@ test "the pages of older reviews have each of them once" with scenarios {
 
     for (page, newest, oldest) in [(1, 22, 3), (2, 2, 1), (99, 2, 1), (-1, 22, 3)] {
       found = anonymous().send(Server.reviews.of_hostel(mill, page))
-      expect found.page_count == 2 and found.others.size == newest - oldest + 1
+      expect found.position.page_count == 2 and found.others.size == newest - oldest + 1
       expect found.others[0].comment == "{newest}" and found.others.last()?.comment == "{oldest}"
     }
   })

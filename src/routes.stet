@@ -4,6 +4,7 @@ import server/http
 import ./account
 import ./account_mail
 import ./hostels
+import ./moderation
 import ./my_reviews
 import ./people
 import ./reset
@@ -21,6 +22,7 @@ pub fn config() -> http.Config {
 pub fn add(edit router: backend.Router) {
   account.add_routes(edit router)
   hostels.add_routes(edit router)
+  moderation.add_routes(edit router)
   my_reviews.add_routes(edit router)
   people.add_routes(edit router)
   reset.add_routes(edit router)

@@ -37,20 +37,32 @@ pub type ReviewKey = (Text, Text)
 pub data Review { verdict: Verdict, dated: Text, revision: Text }
 
 // `recency` has the hostel, the night and `dated`, so it lists each hostel's latest reviews last.
-pub data ReviewIndexes { recency: store.Index<(Text, time.Date, Text)>, author: store.Index<Text> }
+pub data ReviewIndexes {
+  recency: store.Index<(Text, time.Date, Text)>,
+  author: store.Index<Text>,
+  revision: store.Index<Text>,
+}
 
 pub ReviewIndexes is store.Indexes<ReviewKey, Review> {
   fn add_keys(edit self, key: ReviewKey, review: Review) {
     @recency.add((key.0, review.verdict.night, review.dated))
     @author.add(key.1)
+    @revision.add(review.revision)
   }
 }
+
+// This is kept apart from the review, so that a volunteer never writes to one, and its author can't
+// shake this off by deleting it. `revision` is the one that the volunteer read.
+pub data Hiding { reason: Reason, volunteer_id: Text, revision: Text }
+
+pub fn Hiding.is_outdated_by(self, review: Review) -> Bool { @revision != review.revision }
 
 pub type State {
   // By user id. Show these to others, and not email addresses.
   pub names: store.Table<Text, UserName> = store.Table(),
   pub hostels: store.Table<Text, Listing, store.InMemory, ListingIndexes> = store.Table(),  // by id
   pub reviews: store.Table<ReviewKey, Review, store.InMemory, ReviewIndexes> = store.Table(),
+  pub hidings: store.Table<ReviewKey, Hiding> = store.Table(),
 }
 
 pub State is store.Tables
@@ -77,7 +89,7 @@ pub State is saved_state.Stored {
   // nothing is saved. state.tests breaks each of them on purpose.
   fn rules(before: State, after: State, edit tx: saved_state.Tx) {
     // A new table won't compile until it's listed here. Give it a rule, or write `name: _`.
-    State { names, hostels, reviews } = after
+    State { names, hostels, reviews, hidings } = after
 
     only_own_name = names.all_changes(before.names, (member_id, _, _) => member_id == tx.user_id)
     tx.guard_rule(
@@ -101,6 +113,15 @@ pub State is saved_state.Stored {
       night => night <= spain.today(tx.now),
     )
     tx.guard_rule("nobody reviews a night that hasn't come", no_future_nights)
+
+    // A removed hostel takes its hidings with it, whoever they're about.
+    only_others_hide = hidings.all_changes(before.hidings, (key, _, _) => {
+      is_volunteer and (key.1 != tx.user_id or not hostels.has(key.0))
+    })
+
+    kept_hidings =
+      tx.keeps_rule("only another volunteer hides or restores a review", only_others_hide)
+    proved require kept_hidings
   }
 
   // These are true of all the rows, so a new release also tests them on the data that it finds.

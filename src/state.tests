@@ -12,11 +12,14 @@ fn a_review(stars: Stars, day: Int = 1) -> Review {
   Review { verdict: Verdict { stars, night }, dated: "1", revision: "1" }
 }
 
-// The route has one hostel, the mill, which Ann has reviewed.
+fn a_hiding(reason: Reason) -> Hiding { Hiding { reason, volunteer_id: "vera", revision: "1" } }
+
+// The route has one hostel, the mill, which Ann has reviewed. Her review is hidden.
 fn sample_state() -> State {
   var sample = State {}
   sample.hostels.insert("mill", a_listing("Mill"))
   sample.reviews.insert(("mill", "ann"), a_review(2))
+  sample.hidings.insert(("mill", "ann"), a_hiding("Rude"))
   sample
 }
 
@@ -58,4 +61,14 @@ test "nobody reviews a night that hasn't come" {
 test "a review's hostel is listed, and stays so" {
   expect not is_allowed("ann", :walker, db => db.reviews.put(("barn", "ann"), a_review(2)))
   expect not is_allowed("vera", :volunteer, db => db.hostels.remove("mill"))
+}
+
+test "only another volunteer hides or restores a review" {
+  anns: ReviewKey = ("mill", "ann")
+  expect is_allowed("vera", :volunteer, db => db.hidings.put(anns, a_hiding("Spam")))
+  expect is_allowed("vera", :volunteer, db => db.hidings.remove(anns))
+  for (user_id, role) in [("bo", Role.walker), ("ann", Role.walker), ("ann", Role.admin)] {
+    expect not is_allowed(user_id, role, db => db.hidings.put(anns, a_hiding("Spam")))
+    expect not is_allowed(user_id, role, db => db.hidings.remove(anns))
+  }
 }

@@ -6,6 +6,7 @@ import ./layout { Layout }
 import ./account_screen
 import ./hostel_screen
 import ./hostels_screen
+import ./moderation_screen
 import ./my_reviews_screen
 import ./people_screen
 import ./reset_screens

@@ -80,8 +80,12 @@ view OtherReviews(found: HostelReviews, on.page: Int) {
   <div class="others card stack">
     <h2>"Reviews that don't count toward the rating"</h2>
     for review in found.others key review.author_id { <ReviewCard review={review}/> }
-    if found.page_count > 1 {
-      <Pagination page={found.page} page_count={found.page_count} on.change={on.page(value)}/>
+    if found.position.page_count > 1 {
+      <Pagination
+        page={found.position.page}
+        page_count={found.position.page_count}
+        on.change={on.page(value)}
+      />
     }
   </div>
 }

@@ -29,6 +29,11 @@ pub view Layout(children: view()) {
             <Icon name={icons.star}/>"My reviews"
           </a>
         }
+        if @me?.is_volunteer == true {
+          <a href="/moderation" aria-current={current_if("moderation")}>
+            <Icon name={icons.shield}/>"Moderation"
+          </a>
+        }
       </nav>
       <div class="row">
         if @me is some(me) {

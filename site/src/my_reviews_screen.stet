@@ -2,6 +2,7 @@
 import ../../src/my_reviews
 import ./layout { Layout }
 import ./own_review { OwnVerdict }
+import ./review_card { HiddenNotice }
 
 view MyReviewsScreen() at "/my-reviews" in Layout {
   live nights = await Server.my_reviews.all()
@@ -25,6 +26,7 @@ view MyReviewsScreen() at "/my-reviews" in Layout {
           <p>"{night.hostel.town} · km {night.hostel.km}"</p>
         </hgroup>
         <OwnVerdict verdict={night.verdict}/>
+        if night.hidden_because is some(reason) { <HiddenNotice reason={reason}/> }
       </article>
     }
   </div>

@@ -1,0 +1,56 @@
+// Hiding and restoring reviews. Nothing here touches a review itself.
+import calls { Seen }
+import server/backend { Staff }
+import ../share/listing { Reason }
+import ./access
+import ./hostels
+import ./paging { Position }
+import ./reviews { PublicReview }
+import ./state { Hiding, ReviewKey, State }
+
+// `edited` is for hidden reviews that their authors have changed since, and may have mended.
+pub type Shelf = newest | hidden | edited
+
+pub data Listed { hostel: Text, review: PublicReview }
+pub data Queue { reviews: List<Listed>, position: Position, edited_count: Int }
+
+// The review that was written or changed most recently comes first.
+export query queue(staff: Staff, db: State, shelf: Shelf, page: Int) -> Queue {
+  newest_first = db.reviews.all_by(it => it.revision).reversed().keys()
+  (keys, position) = paging.one_page(newest_first.filter(key => is_on(db, shelf, key)), page)
+  Queue {
+    reviews: keys.map(key => Listed {
+      hostel: hostels.listing_of(db, key.0).details.name,
+      review: reviews.as_read_by(db, access.Reader.of_staff(staff), key),
+    }),
+    position,
+    edited_count: db.hidings.all().keys().count(key => is_on(db, :edited, key)),
+  }
+}
+
+fn is_on(db: State, shelf: Shelf, key: ReviewKey) -> Bool {
+  match shelf {
+    :newest => true
+    :hidden => db.hidings.has(key)
+    :edited => db.hidings.get(key) is some(hiding)
+      and db.reviews.get(key) is some(review)
+      and hiding.is_outdated_by(review)
+  }
+}
+
+// Hiding a review again records that its latest edit has been read.
+export mutation hide(staff: Staff, edit db: State, seen: Seen<PublicReview>, reason: Reason) {
+  key = (seen.value.hostel_id, seen.value.author_id)
+  reader = access.Reader.of_staff(staff)
+  review = access.review_to_moderate(db, reader, key)
+  seen.check_unchanged(reviews.as_read_by(db, reader, key))
+  db.hidings.put(key, Hiding { reason, volunteer_id: staff.id, revision: review.revision })
+}
+
+export mutation restore(staff: Staff, edit db: State, seen: Seen<PublicReview>) {
+  key = (seen.value.hostel_id, seen.value.author_id)
+  reader = access.Reader.of_staff(staff)
+  _ = access.review_to_moderate(db, reader, key)
+  seen.check_unchanged(reviews.as_read_by(db, reader, key))
+  db.hidings.remove(key)
+}

@@ -1,0 +1,128 @@
+import test_tabs { css, open_tab }
+import server/scenarios { TestClient, anonymous, wait }
+import ./account { joined, signed_in }
+import ./hostels { add_hostel, seen_entry }
+import ./main { play }
+import ./my_reviews { delete_review, own_verdict, rate, rate_again, rating_of }
+import ./people { invited }
+
+pub fn newest_review(volunteer: TestClient) -> Seen<PublicReview> {
+  Seen.of(volunteer.send(Server.moderation.queue(:newest, 1)).reviews[0].review)
+}
+
+pub fn hide_newest(volunteer: TestClient) {
+  volunteer.send(Server.moderation.hide(newest_review(volunteer), "It names a guest"))
+}
+
+test "an older review takes a hidden one's place among the five" with scenarios {
+  play(() => {
+    admin = signed_in("admin")
+    mill = add_hostel(admin, "Mill", 1)
+    rate(admin, mill, 3)
+    for name in ["ann", "bo", "cy", "di"] { rate(joined(name), mill, 5) }
+    ed = joined("ed")
+    rate(ed, mill, 1, comment: "Awful")
+    written = own_verdict(ed, mill)
+    expect rating_of(mill) == 4.2
+    hide_newest(admin)
+    expect rating_of(mill) == 4.6
+    admin.send(Server.moderation.restore(newest_review(admin)))
+    expect rating_of(mill) == 4.2 and own_verdict(ed, mill) == written
+  })
+}
+
+test "a hidden review stays hidden if it's edited, or deleted and written again" with scenarios {
+  play(() => {
+    (admin, ann) = (signed_in("admin"), joined("ann"))
+    mill = add_hostel(admin, "Mill", 1)
+    rate(ann, mill, 1)
+    hide_newest(admin)
+    rate_again(ann, mill, 2)
+    expect rating_of(mill) is none
+    delete_review(ann, mill)
+    expect admin.send(Server.moderation.queue(:hidden, 1)).reviews.is_empty()
+    rate(ann, mill, 1)
+    expect rating_of(mill) is none
+    expect admin.send(Server.moderation.queue(:edited, 1)).reviews.size == 1
+  })
+}
+
+test "a walker can't hide or restore, and a volunteer can't for their own review" with scenarios {
+  play(() => {
+    (admin, ann, (vera, _)) = (signed_in("admin"), joined("ann"), invited("vera", :volunteer))
+    rate(vera, add_hostel(admin, "Mill", 1), 5)
+    hide_newest(admin)
+    seen = newest_review(vera)
+    for caller in [ann, vera] {
+      expect caller.send(Server.moderation.restore(seen)) fails e and e.kind is :forbidden
+      expect caller.send(Server.moderation.hide(seen, "No")) fails e and e.kind is :forbidden
+    }
+  })
+}
+
+test "a review isn't hidden or restored if it has changed since it was read" with scenarios {
+  play(() => {
+    (admin, ann) = (signed_in("admin"), joined("ann"))
+    mill = add_hostel(admin, "Mill", 1)
+    rate(ann, mill, 1, comment: "Rude")
+    rude = newest_review(admin)
+    rate_again(ann, mill, 1, comment: "Polite")
+    expect admin.send(Server.moderation.hide(rude, "Rude")) fails e
+      and e.code == "changed_elsewhere"
+
+    hide_newest(admin)
+    polite = newest_review(admin)
+    rate_again(ann, mill, 1, comment: "Ruder")
+    expect admin.send(Server.moderation.restore(polite)) fails e and e.code == "changed_elsewhere"
+    delete_review(ann, mill)
+    expect admin.send(Server.moderation.restore(polite)) fails e and e.kind is :not_found
+  })
+}
+
+test "a volunteer can remove a hostel where their own hidden review once was" with scenarios {
+  play(() => {
+    (admin, (vera, _)) = (signed_in("admin"), invited("vera", :volunteer))
+    mill = add_hostel(admin, "Mill", 1)
+    rate(vera, mill, 5)
+    hide_newest(admin)
+    delete_review(vera, mill)
+    vera.send(Server.hostels.remove(seen_entry(mill)))
+    expect anonymous().send(Server.hostels.list()).is_empty()
+  })
+}
+
+// ## Through the page
+
+test "a volunteer hides a review, its author mends it, and it's restored"
+    with scenarios, test_tabs {
+  play(() => {
+    (ann, (vera, _)) = (joined("ann"), invited("vera", :volunteer))
+    mill = add_hostel(vera, "Mill", 1)
+    rate(ann, mill, 2, comment: "Hans snores")
+    desk = vera.open_tab("/moderation")
+    desk.click("Hide ann's review")
+    desk.type("Why? Its author will see this.", "It names a guest")
+    desk.click("Hide the review")
+    expect desk.has_text(css(".review"), "Hidden by vera: It names a guest")
+
+    street = open_tab("/hostels/{mill}", browser: "street")
+    expect street.texts(css(".rating")) == ["Unrated"]
+      and not street.received_text().contains("snores")
+    hers = ann.open_tab("/my-reviews")
+    expect hers.has_text(css("article"), "Hidden by a volunteer: It names a guest")
+    hers.click("Mill")
+    expect hers.has_text(css(".others"), "Hidden by a volunteer: It names a guest")
+    expect not hers.is_visible("Restore ann's review")
+
+    rate_again(ann, mill, 2, comment: "Hans snores a bit")
+    wait(5s)
+    desk.click("Edited since hidden 1")
+    desk.click("Keep ann's review hidden")
+    expect desk.is_visible("No hidden review is waiting for a second look.")
+    rate_again(ann, mill, 2, comment: "Thin walls")
+    wait(5s)
+    desk.click("Restore ann's review")
+    wait(5s)
+    expect street.texts(css(".rating")) == ["2.0"] and street.is_visible("Thin walls")
+  })
+}
