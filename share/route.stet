@@ -18,3 +18,22 @@ pub data Hostel {
   is_closed: Bool = false,
   rating: Rating? = none,
 }
+
+pub fn Hostel.takes_walkers(self) -> Bool { not @is_closed and @rating is not none }
+
+pub fn distance(from: Hostel, to: Hostel) -> Km { max(from.km, to.km) - min(from.km, to.km) }
+
+pub type DailyLimit = Km where 1 <= it <= 100, "Enter a distance from 1 to 100 km."
+
+// What a walker asks for. They may walk the route in either direction.
+pub data Trip { start: Hostel, destination: Hostel, limit: DailyLimit }
+
+// Whether `to` is further on than `from`, without being past the destination.
+pub fn Trip.leads(self, from: Hostel, to: Hostel) -> Bool {
+  from.km < to.km <= @destination.km or @destination.km <= to.km < from.km
+}
+
+// Returns the hostels that the trip comes to, in that order. The start's own town is left out.
+pub fn Trip.passes(self, hostels: [Hostel]) -> List<Hostel> {
+  hostels.filter(hostel => @leads(@start, hostel)).sorted_by(hostel => distance(@start, hostel))
+}

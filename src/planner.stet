@@ -1,0 +1,67 @@
+// Chooses the stops whose worst night is best.
+import ../share/route { Hostel, Rating, Trip }
+import ./fewest_days
+import ./plan_rules { has_no_night_below, has_worst_night, is_plan }
+
+// `stops` has the hostel for each night, and ends with the destination.
+pub data Plan { stops: List<Hostel>, worst: Rating }
+
+// Starts from the quickest plan of all, and keeps asking for the quickest one that avoids every
+// hostel as bad as its worst night. The last one that's found is the answer.
+pub fn best_plan(trip: Trip, hostels: [Hostel]) -> Plan? {
+  claim if result is some(plan) {
+    is_plan(trip, hostels, plan.stops) and has_worst_night(plan.stops, plan.worst)
+  }
+
+  // If there's any plan, one is found. No other has a better worst night, or ties in fewer days.
+  claim every other: List<Hostel> {
+    if is_plan(trip, hostels, other) {
+      result is some(plan)
+        and (any stop in other { stop.rating is some(rating) and rating <= plan.worst })
+        and (if has_no_night_below(other, plan.worst) { plan.stops.size <= other.size })
+    }
+  }
+
+  var best = try quickest(trip, hostels)
+  loop {
+    invariant is_plan(trip, hostels, best.stops) and has_worst_night(best.stops, best.worst)
+    invariant every other: List<Hostel> {
+      if is_plan(trip, hostels, other) and has_no_night_below(other, best.worst) {
+        best.stops.size <= other.size
+      }
+    }
+
+    better = better_than(hostels, best.worst)
+    prove every other: List<Hostel> {
+      if is_plan(trip, hostels, other)
+          and (every stop in other { stop.rating is some(rating) and rating > best.worst }) {
+        is_plan(trip, better, other)
+      }
+    }
+
+    best = quickest(trip, better) else return best
+  }
+}
+
+pub fn better_than(hostels: [Hostel], floor: Rating) -> List<Hostel> {
+  claim every hostel in result {
+    hostels.has(hostel) and hostel.rating is some(rating) and rating > floor
+  }
+
+  claim every hostel in hostels {
+    if hostel.rating is some(rating) and rating > floor { result.has(hostel) }
+  }
+
+  hostels.filter(hostel => hostel.rating is some(rating) and rating > floor)
+}
+
+fn quickest(trip: Trip, hostels: [Hostel]) -> Plan? {
+  stops = try fewest_days.find(trip, hostels)
+  Plan { worst: worst_night(stops), stops }
+}
+
+pub fn worst_night(stops: [Hostel]) -> Rating {
+  claim if every stop in stops { stop.rating is not none } { has_worst_night(stops, result) }
+
+  stops.filter_map(stop => stop.rating).min() else panic("a plan has a night, and it's rated")
+}
