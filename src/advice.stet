@@ -1,0 +1,83 @@
+// All that a walker is told about a trip: its plan or what prevents one, and what they could
+// change.
+import ../share/route { DailyLimit, distance, Hostel, Km, Rating, Trip }
+import ./gaps
+import ./gaps { Gap }
+import ./planner
+import ./planner { Plan }
+
+// What a longer daily limit would give.
+pub data Offer { limit: DailyLimit, worst: Rating, days: Int }
+
+// `passes` has every hostel on the way. If there's no plan, there are `gaps`, or the destination is
+// closed or unrated and `other_destinations` has the nearest ones that aren't.
+pub data Advice {
+  trip: Trip,
+  passes: List<Hostel>,
+  plan: Plan?,
+  gaps: List<Gap>,
+  offers: List<Offer>,
+  other_destinations: List<Hostel>,
+}
+
+const max_suggestions = 3
+
+// Nobody who asks for 20 km a day wants to hear what 45 would do for their sleep.
+const max_extra: Km = 10
+
+pub fn for_trip(trip: Trip, hostels: [Hostel]) -> Advice {
+  require trip.start.km != trip.destination.km and hostels.has(trip.destination)
+
+  // A walker is never refused without a reason.
+  claim if result.plan is none {
+    not result.gaps.is_empty() or not trip.destination.takes_walkers()
+  }
+
+  plan = planner.best_plan(trip, hostels)
+  Advice {
+    trip,
+    passes: trip.passes(hostels),
+    gaps: gaps.find(trip, hostels),
+    offers: offers(trip, hostels, plan),
+    other_destinations: other_destinations(trip, hostels),
+    plan,
+  }
+}
+
+// Each offer has the shortest limit that does better than the one before it.
+fn offers(trip: Trip, hostels: [Hostel], plan: Plan?) -> List<Offer> {
+  var found = List<Offer>()
+  var worst: Rating = plan?.worst else 0
+  while found.size < max_suggestions {
+    offer = first_offer_above(worst, trip, hostels) else break
+    is_only_way = plan is none and found.is_empty()
+    if offer.limit > trip.limit + max_extra and not is_only_way { break }
+    worst = offer.worst
+    found.push(offer)
+  }
+
+  found
+}
+
+// To sleep only at hostels that are above `floor`, the walker has to cross the longest gap that
+// those leave.
+fn first_offer_above(floor: Rating, trip: Trip, hostels: [Hostel]) -> Offer? {
+  better = planner.better_than(hostels, floor)
+  longest = try gaps.find(trip, better).map(gap => distance(gap.from, gap.to)).max()
+  limit = try DailyLimit.of(longest)
+  plan = try planner.best_plan(Trip { ..trip, limit }, better)
+  Offer { limit, worst: plan.worst, days: plan.stops.size }
+}
+
+fn other_destinations(trip: Trip, hostels: [Hostel]) -> List<Hostel> {
+  if trip.destination.takes_walkers() { return [] }
+  is_forward = trip.destination.km > trip.start.km
+  var nearest = hostels.filter(hostel => {
+    hostel.takes_walkers()
+      and if is_forward { hostel.km > trip.start.km } else { hostel.km < trip.start.km }
+  })
+
+  nearest.sort_by(hostel => distance(hostel, trip.destination))
+  nearest.truncate(max_suggestions)
+  nearest
+}
