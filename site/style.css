@@ -49,6 +49,56 @@ svg.lit { color: light-dark(#c98f00, var(--waymark)); fill: var(--waymark) }
 .star-picker svg { width: 1.75rem; height: 1.75rem; pointer-events: none }
 .star-picker > small { margin-inline-start: .4rem }
 
+/* Plans */
+.hero h1 { font-size: 1.6rem }
+.hero.roomy { padding-block: clamp(.5rem, 4vw, 2.5rem) .5rem }
+.hero.roomy h1 { font-size: clamp(1.8rem, 4.5vw, 3rem); line-height: 1.1 }
+.hero.roomy p { font-size: 1.15rem; margin-top: .5rem }
+.trip-form { display: grid; gap: 1rem; align-items: start; max-width: none; border-top: 4px solid var(--waymark) }
+.picker { display: grid; gap: .375rem }
+@media (min-width: 56rem) {
+  .trip-form { grid-template-columns: 1fr 1fr 9rem auto }
+  .trip-form > button { margin-top: 1.65rem }
+}
+.principles { gap: 2rem; padding-top: 1rem }
+.principles > div { display: grid; gap: .4rem }
+.principles svg { width: 1.5rem; height: 1.5rem; color: var(--primary-text) }
+.trip-title { font-size: 1.5rem }
+.toned { color: var(--tone) }
+.place { display: grid; min-width: 0; justify-items: start; overflow-wrap: anywhere }
+.place a { font-weight: 600; color: inherit; text-decoration: none }
+.place a:hover { text-decoration: underline }
+.itinerary { padding-block: .5rem }
+.itinerary ol { margin: 0; padding: 0; list-style: none }
+.itinerary li, .set-out {
+  position: relative; display: grid; grid-template-columns: 5rem minmax(0, 1fr) auto 5.5rem;
+  align-items: center; gap: .75rem; margin: 0; padding: .6rem 0 .6rem 1.5rem;
+}
+.itinerary li::before, .set-out::before { content: ""; position: absolute; inset: 0 auto 0 5px; border-left: 2px solid var(--waymark) }
+.set-out::before { top: 50% }
+.itinerary li:last-child::before { bottom: 50% }
+.itinerary li::after, .set-out::after {
+  content: ""; position: absolute; left: 0; top: calc(50% - 6px); width: 12px; height: 12px;
+  border-radius: 50%; background: var(--primary-text);
+}
+.set-out::after { box-sizing: border-box; background: var(--card); border: 2px solid var(--primary-text) }
+.day { display: grid; color: var(--muted-foreground) }
+.night { display: grid; justify-items: end; white-space: nowrap }
+@media (max-width: 40rem) {
+  .itinerary li, .set-out { grid-template-columns: auto minmax(0, 1fr) auto; gap: 0 .6rem }
+  .itinerary .day { grid-area: 1 / 1; display: flex; gap: .5rem; align-items: baseline }
+  .itinerary .length { grid-area: 1 / 2; text-align: start }
+  .itinerary .place { grid-area: 2 / 1 / 3 / 3 }
+  .itinerary .night { grid-area: 1 / 3 / 3 / 4 }
+}
+.obstacle { border-inline-start: 4px solid var(--poor) }
+.offers { --gap: .6rem }
+.offer {
+  display: flex; align-items: center; justify-content: space-between; gap: 1rem; padding: .6rem .75rem;
+  border: 1px solid var(--border); border-radius: var(--radius); text-decoration: none;
+}
+.offer:hover { background: var(--muted) }
+
 /* Signing in */
 .sign-in { width: 100%; max-width: 24rem; margin-inline: auto }
 .signed-out { visibility: hidden }

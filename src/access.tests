@@ -22,6 +22,7 @@ test "each route keeps users apart" with scenarios {
     :shared("/_calls/hostels/entry"),
     :shared("/_calls/reviews/of_hostel"),
     :shared("/_calls/my_reviews/latest_night"),
+    :shared("/_calls/plans/answer"),
     :shared_input("/_calls/my_reviews/*", "hostel_id"),  // Anyone may review any hostel.
   ])
 }

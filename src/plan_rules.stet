@@ -4,7 +4,8 @@ import ../share/route { Hostel, Rating, Trip }
 
 // Whether `to` is further on than `from`, without being past the destination.
 pub spec fn is_ahead(trip: Trip, from: Hostel, to: Hostel) -> Bool {
-  (from.km < to.km and to.km <= trip.destination.km) or (from.km > to.km and to.km >= trip.destination.km)
+  (from.km < to.km and to.km <= trip.destination.km)
+    or (from.km > to.km and to.km >= trip.destination.km)
 }
 
 // A day moves toward the destination, is within the limit, and ends at an open and rated hostel.

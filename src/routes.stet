@@ -7,6 +7,7 @@ import ./hostels
 import ./moderation
 import ./my_reviews
 import ./people
+import ./plans
 import ./reset
 import ./reviews
 import ./state { database }
@@ -25,6 +26,7 @@ pub fn add(edit router: backend.Router) {
   moderation.add_routes(edit router)
   my_reviews.add_routes(edit router)
   people.add_routes(edit router)
+  plans.add_routes(edit router)
   reset.add_routes(edit router)
   reviews.add_routes(edit router)
   backend.add_sign_out(edit router, database)

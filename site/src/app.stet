@@ -9,6 +9,7 @@ import ./hostels_screen
 import ./moderation_screen
 import ./my_reviews_screen
 import ./people_screen
+import ./plan_screen
 import ./reset_screens
 import ./sign_in { SignInForm }
 

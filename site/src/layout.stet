@@ -21,6 +21,7 @@ pub view Layout(children: view()) {
     <header>
       <a class="brand" href="/"><Icon name={icons.shell}/>"No Bad Night"</a>
       <nav>
+        <a href="/" aria-current={current_if("")}><Icon name={icons.footprints}/>"Plan"</a>
         <a href="/hostels" aria-current={current_if("hostels")}>
           <Icon name={icons.bed_single}/>"Hostels"
         </a>

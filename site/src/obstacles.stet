@@ -1,0 +1,106 @@
+// What prevents a plan, and what a walker could change to get one, or a better one.
+import icons { Icon }
+import ../../share/route { distance, Hostel }
+import ../../src/advice { Advice }
+import ../../src/gaps { Gap }
+import ./itinerary { Place }
+import ./rating_parts { rating_text, RatingBadge }
+import ./trip_form { plan_address }
+
+pub fn why_unusable(hostel: Hostel) -> Str {
+  if hostel.is_closed { "closed" } else { "unrated" }
+}
+
+pub view Obstacles(advice: Advice) {
+  <div class="stack">
+    if not advice.trip.destination.takes_walkers() { <UnusableDestination advice={advice}/> }
+    for gap in advice.gaps key gap.from.id { <GapCard advice={advice} gap={gap}/> }
+  </div>
+}
+
+view UnusableDestination(advice: Advice) {
+  live trip = advice.trip
+
+  <article class="card stack obstacle">
+    <h3>"Your destination is {why_unusable(@trip.destination)}"</h3>
+    <p>
+      "The last night would be at "
+      <a href="/hostels/{@trip.destination.id}">{@trip.destination.name}</a>
+      ", and a plan only stops at hostels that are open and rated."
+    </p>
+    <ul class="list">
+      for other in advice.other_destinations {
+        <li>
+          <div><Place hostel={other}/></div>
+          <RatingBadge rating={other.rating}/>
+          <a
+            class="button small"
+            aria-label="End at {other.name}"
+            href={plan_address(@trip.start.id, other.id, @trip.limit)}
+          >
+            "End here"
+          </a>
+        </li>
+      }
+    </ul>
+  </article>
+}
+
+view GapCard(advice: Advice, gap: Gap) {
+  live length = distance(gap.from, gap.to)
+  live inside =
+    advice.passes.filter(it => advice.trip.leads(gap.from, it) and advice.trip.leads(it, gap.to))
+
+  <article class="card stack obstacle">
+    <h3>"{gap.from.town} to {gap.to.town}: {@length} km"</h3>
+    <p>
+      "That's {@length - advice.trip.limit} km over your limit, from km {gap.from.km} to km {gap.to.km}. "
+      if @inside.is_empty() {
+        "No hostel is listed in between."
+      } else {
+        "No hostel in between is both open and rated."
+      }
+    </p>
+    if not @inside.is_empty() {
+      <ul class="list">
+        for hostel in @inside {
+          <li>
+            <div><Place hostel={hostel}/></div>
+            <span class="badge" class.danger={hostel.is_closed}>{why_unusable(hostel)}</span>
+          </li>
+        }
+      </ul>
+    }
+  </article>
+}
+
+pub view Offers(advice: Advice) {
+  live trip = advice.trip
+
+  if advice.offers.is_empty() and advice.plan is none { return }
+  <div class="card stack offers">
+    <h3>
+      if advice.plan is none { "If you can go farther" } else { "Could you sleep better?" }
+    </h3>
+    if advice.offers.is_empty() {
+      <p class="muted">
+        if advice.plan?.worst == @trip.destination.rating {
+          "Not with this destination, since no other night is rated lower than it."
+        } else {
+          "Not by walking a little farther. Even 10 km more in a day wouldn't raise your worst night."
+        }
+      </p>
+    }
+    for offer in advice.offers key offer.limit.units {
+      <a class="offer" href={plan_address(@trip.start.id, @trip.destination.id, offer.limit)}>
+        <span class="place">
+          <strong>"Up to {offer.limit} km a day"</strong>
+          <small class="muted">
+            "Worst night {rating_text(offer.worst)}, in {offer.days.with_noun("day", "days")}"
+          </small>
+        </span>
+        <Icon name={icons.arrow_right}/>
+      </a>
+    }
+  </div>
+}

@@ -1,0 +1,69 @@
+// Where a walker says what they want. The question goes in the address, so a plan can be shared.
+import icons { Icon }
+import router
+import text_search
+import widgets/combobox { Option, SearchableSelect }
+import ../../share/route { DailyLimit, Hostel }
+import ./form_parts { Field }
+
+pub fn plan_address(from: Str, to: Str, limit: DailyLimit) -> Href {
+  "/?from={from}&to={to}&limit={limit}"
+}
+
+pub view TripForm(
+  hostels: List<Hostel>,
+  chosen_from: Text,
+  chosen_to: Text,
+  chosen_limit: DailyLimit,
+) {
+  fn ask(from: Text, to: Text, limit: DailyLimit) { router.push(plan_address(from, to, limit)) }
+
+  <form class="card trip-form" on.submit={ask(form)}>
+    <HostelPicker name="from" label="Start from" hostels={hostels} chosen={chosen_from}/>
+    <HostelPicker name="to" label="Walk to" hostels={hostels} chosen={chosen_to}/>
+    <Field
+      label="Most km in a day"
+      name="limit"
+      type="number"
+      step="0.1"
+      value="{chosen_limit}"
+      required
+    />
+    <button class="primary"><Icon name={icons.footprints}/>"Plan my walk"</button>
+  </form>
+}
+
+// The list draws every option that it's given.
+const max_options = 100
+
+view HostelPicker(name: HtmlName, label: Str, hostels: List<Hostel>, chosen: Text) {
+  var typed = ""
+  live options = matching(hostels, @typed)
+
+  <div class="picker">
+    <label for={name}>{label}</label>
+    <SearchableSelect
+      id={name}
+      name={name}
+      options={@options}
+      initial={hostels.first_where(hostel => hostel.id == chosen).map(option_for)}
+      mode={:auto_highlight}
+      placeholder="A town or a hostel"
+      not_an_option="Choose a hostel from the list."
+      required
+      on.search={@typed = value}
+    />
+  </div>
+}
+
+fn option_for(hostel: Hostel) -> Option {
+  Option { value: hostel.id, label: "{hostel.town}, {hostel.name} (km {hostel.km})" }
+}
+
+fn matching(hostels: [Hostel], typed: Str) -> List<Option> {
+  words = typed.words().list()
+  var options = hostels.map(option_for)
+  options.retain(option => words.all(word => text_search.contains(option.label, word)))
+  options.truncate(max_options)
+  options
+}

@@ -1,0 +1,32 @@
+// Planning a walk, which anyone may do.
+import calls
+import ../share/route { DailyLimit, Hostel, Trip }
+import ./advice
+import ./advice { Advice }
+import ./hostels
+import ./state { State }
+
+// A plan's address can be bookmarked or mistyped. So a question that makes no sense gets an answer
+// to show under the form, and not a refusal, which would take the form's place.
+pub type Answer = not_asked | unclear(Text) | advised(Advice)
+
+export query answer(db: State, from: Text, to: Text, limit: DailyLimit) -> Answer by anyone {
+  if from.is_empty() or to.is_empty() { return :not_asked }
+  route = hostels.along_route(db)
+  trip = trip_between(route, from, to, limit) catch problem { return :unclear(problem.message) }
+  :advised(advice.for_trip(trip, route))
+}
+
+pub fn trip_between(route: [Hostel], from: Str, to: Str, limit: DailyLimit) -> Trip {
+  start = route.first_where(hostel => hostel.id == from)
+    else fail calls.invalid("The starting hostel is no longer on the list.")
+  destination = route.first_where(hostel => hostel.id == to)
+    else fail calls.invalid("The destination is no longer on the list.")
+  if start.km == destination.km {
+    fail calls.invalid(
+      "The start and the destination are in the same place, so there's nothing to walk."
+    )
+  }
+
+  Trip { start, destination, limit }
+}

@@ -1,0 +1,123 @@
+import test_tabs { BrowserTab, css, open_tab }
+import server/scenarios { TestClient, wait }
+import ../share/review { Stars }
+import ../share/route { Marker }
+import ./account { joined, signed_in }
+import ./hostels { add_hostel, close_hostel }
+import ./main { play }
+import ./moderation { hide_newest }
+import ./my_reviews { rate, rate_again }
+
+// Each hostel has one review, by Rita. The quickest walk at 20 km a day stops at the Cave, and the
+// best one takes a day more, by the Barn and the Dome.
+pub data Route { admin: TestClient, rita: TestClient, ids: Map<Text, Text> }
+
+pub fn small_route() -> Route {
+  var route = Route { admin: signed_in("admin"), rita: joined("rita"), ids: Map() }
+  hostels: List<(Text, Marker, Stars)> = [
+    ("Abbey", 10, 1), ("Barn", 22.5, 4), ("Cave", 30, 2), ("Dome", 38, 3), ("End", 50, 5),
+  ]
+  for (name, km, stars) in hostels {
+    id = add_hostel(route.admin, name, km)
+    rate(route.rita, id, stars)
+    route.ids[name] = id
+  }
+
+  route
+}
+
+pub fn Route.id(self, name: Str) -> Text { @ids.get(name) else panic("it isn't on the route") }
+
+pub fn Route.address(self, from: Str, to: Str, limit: Str) -> Text {
+  "/?from={@id(from)}&to={@id(to)}&limit={limit}"
+}
+
+pub fn stops_shown(tab: BrowserTab) -> List<Text> { tab.texts(css(".itinerary li .place a")) }
+
+fn choose(tab: BrowserTab, label: Str, typed: Str) {
+  tab.type(label, typed)
+  tab.press("enter")
+}
+
+test "a visitor plans a walk, and reads each day of it" with scenarios, test_tabs {
+  play(() => {
+    tab = open_tab("/")
+    expect tab.has_text(css("main"), "haven't listed any hostels yet")
+    _ = small_route()
+    wait(5s)
+    choose(tab, "Start from", "abbey")
+    choose(tab, "Walk to", "endton")
+    tab.type("Most km in a day", "20")
+    tab.click("Plan my walk")
+    expect tab.texts(css(".stats dd")) == ["3.0 ★", "3", "40.0 km", "15.5 km"]
+    expect tab.texts(css(".itinerary li")) == [
+      "Day 1 Barn Barnton · km 22.5 12.5 km 4.0",
+      "Day 2 Dome Dometon · km 38.0 15.5 km 3.0 Worst night",
+      "Day 3 End Endton · km 50.0 12.0 km 5.0",
+    ]
+
+    expect tab.texts(css(".offer")) == ["Up to 27.5 km a day Worst night 4.0, in 2 days"]
+    tab.click(css(".offer"))
+    expect stops_shown(tab) == ["Barn", "End"] and tab.value("Most km in a day") == "27.5"
+    tab.back()
+    expect tab.value("Most km in a day") == "20.0"
+      and tab.value("Walk to") == "Endton, End (km 50.0)"
+  })
+}
+
+test "a plan that's open follows closures and hidden reviews, until a stretch prevents it"
+    with scenarios, test_tabs {
+  play(() => {
+    route = small_route()
+    tab = open_tab(route.address("Abbey", "End", "20"))
+    close_hostel(route.admin, route.id("Dome"))
+    wait(5s)
+    expect stops_shown(tab) == ["Cave", "End"]
+
+    rate_again(route.rita, route.id("Cave"), 1)
+    hide_newest(route.admin)
+    wait(5s)
+    expect stops_shown(tab).is_empty()
+    expect tab.texts(css(".obstacle h3")) == ["Barnton to Endton: 27.5 km"]
+    expect tab.has_text(css(".obstacle"), "That's 7.5 km over your limit, from km 22.5 to km 50.0.")
+    expect tab.texts(css(".obstacle li"))
+      == ["Cave Caveton · km 30.0 unrated", "Dome Dometon · km 38.0 closed"]
+    tab.click(css(".offer"))
+    expect stops_shown(tab) == ["Barn", "End"]
+  })
+}
+
+test "a walker whose destination is closed is offered the nearest that isn't"
+    with scenarios, test_tabs {
+  play(() => {
+    route = small_route()
+    close_hostel(route.admin, route.id("End"))
+    tab = open_tab(route.address("Abbey", "End", "20"))
+    expect tab.texts(css(".obstacle h3")) == ["Your destination is closed"]
+    tab.click("End at Dome")
+    expect stops_shown(tab) == ["Barn", "Dome"]
+    expect tab.has_text(css(".offers"), "Not with this destination")
+  })
+}
+
+test "a walk back along the route has its days in that order" with scenarios, test_tabs {
+  play(() => {
+    tab = open_tab(small_route().address("End", "Barn", "16"))
+    expect stops_shown(tab) == ["Dome", "Barn"]
+      and tab.texts(css(".length")) == ["12.0 km", "15.5 km"]
+  })
+}
+
+test "a question that makes no sense is explained, and the form stays" with scenarios, test_tabs {
+  play(() => {
+    route = small_route()
+    tab = open_tab(route.address("Barn", "Barn", "20"))
+    expect tab.has_text(css(".alert"), "in the same place")
+    tab.visit("/?from=gone&to={route.id("End")}")
+    expect tab.has_text(css(".alert"), "The starting hostel is no longer on the list.")
+    choose(tab, "Start from", "barn")
+    tab.type("Most km in a day", "0")
+    tab.click("Plan my walk")
+    expect tab.is_visible("Enter a distance from 1 to 100 km.")
+  })
+}
