@@ -121,3 +121,29 @@ test "a question that makes no sense is explained, and the form stays" with scen
     expect tab.is_visible("Enter a distance from 1 to 100 km.")
   })
 }
+
+// Five stars is 16 pixels down, and each star less is 34 more.
+test "the chart puts each night and each gap where it belongs" with scenarios, test_tabs {
+  play(() => {
+    route = small_route()
+    tab = open_tab(route.address("Abbey", "End", "20"))
+    expect tab.count(css(".dot")) == 4 and tab.count(css(".stop")) == 3
+    expect places(tab, ".stop", 3) == ["31.25% 50", "70.00% 84", "100.00% 16"]
+    expect tab.attribute(css(".floor"), "y1") == "84"
+    expect tab.texts(css(".mark")) == ["km 10", "km 20", "km 30", "km 40", "km 50"]
+
+    close_hostel(route.admin, route.id("Cave"))
+    tab.visit(route.address("End", "Abbey", "15"))
+    expect tab.attribute(css(".gap"), "x") == "30.00%"
+      and tab.attribute(css(".gap"), "width") == "38.75%"
+    expect tab.attribute(css(".unusable"), "cx") == "50.00%"
+      and tab.attribute(css(".unusable"), "cy") == "180"
+  })
+}
+
+fn places(tab: BrowserTab, selector: Str, count: Size) -> List<Text> {
+  List.filled_by(count, i => {
+    circle = css("{selector}:nth-of-type({i + 1})")
+    "{tab.attribute(circle, "cx") else "?"} {tab.attribute(circle, "cy") else "?"}"
+  })
+}

@@ -7,6 +7,7 @@ import ../../src/plans
 import ./itinerary { Itinerary, PlanFigures }
 import ./layout { Layout }
 import ./obstacles { Obstacles, Offers }
+import ./route_chart { RouteChart }
 import ./trip_form { plan_address, TripForm }
 
 view PlanScreen(from: Text = "", to: Text = "", limit: DailyLimit = 25) at "/" in Layout {
@@ -53,6 +54,7 @@ view AdviceView(advice: Advice) {
       <span>"There's no plan with at most {@trip.limit} km a day. Here's what prevents one."</span>
     </p>
   }
+  <RouteChart start={@trip.start} end={@trip.destination} hostels={advice.passes} plan={advice.plan} gaps={advice.gaps}/>
   <div class="with-aside">
     if advice.plan is some(plan) {
       <Itinerary trip={@trip} plan={plan}/>
@@ -67,6 +69,7 @@ view Welcome(route: List<Hostel>, limit: DailyLimit) {
   if route.first() is some(first)
       and route.last_where(it => it.takes_walkers()) is some(last)
       and first.km != last.km {
+    <RouteChart start={first} end={last} hostels={route.filter(it => it.km <= last.km)}/>
     <p>
       "Going all the way? "
       <a href={plan_address(first.id, last.id, limit)}>"Plan {first.town} to {last.town}"</a>
