@@ -18,6 +18,9 @@
 .form-dialog { width: 34rem }
 .field-pair { display: grid; grid-template-columns: repeat(auto-fit, minmax(9rem, 1fr)); gap: 1rem; align-items: start }
 .written { white-space: pre-line; overflow-wrap: anywhere; max-width: 44rem }
+.card :is(p, ul), .principles :is(p, h2) { margin-block: 0 }
+main > .alert { max-width: none }
+main > .written { margin-bottom: 1.25rem }
 .cards { display: grid; grid-template-columns: repeat(auto-fill, minmax(min(20rem, 100%), 1fr)); gap: 1rem }
 .cards > * { align-content: start }
 .with-aside { display: grid; gap: 1.5rem; align-items: start; grid-template-columns: minmax(0, 1fr) }
@@ -42,6 +45,8 @@ svg.lit { color: light-dark(#c98f00, var(--waymark)); fill: var(--waymark) }
 .review > div:first-of-type { display: grid; gap: .35rem }
 @media (max-width: 40rem) { .review > .moderate { grid-column: 2 } }
 .byline { display: flex; flex-wrap: wrap; align-items: center; gap: .25rem .6rem; overflow-wrap: anywhere }
+.moderated { --gap: .6rem }
+.moderated .review { padding-top: 0; border-top: 0 }
 .star-picker { display: flex; flex-wrap: wrap; align-items: center; gap: 0 }
 .star-picker label { position: relative; padding: .2rem; border-radius: var(--radius) }
 .star-picker label:has(:focus-visible) { outline: 2px solid var(--ring) }
@@ -51,19 +56,23 @@ svg.lit { color: light-dark(#c98f00, var(--waymark)); fill: var(--waymark) }
 
 /* Plans */
 .hero h1 { font-size: 1.6rem }
+@media (max-width: 40rem) { .hero:not(.roomy) p { display: none } }
 .hero.roomy { padding-block: clamp(.5rem, 4vw, 2.5rem) .5rem }
 .hero.roomy h1 { font-size: clamp(1.8rem, 4.5vw, 3rem); line-height: 1.1 }
 .hero.roomy p { font-size: 1.15rem; margin-top: .5rem }
 .trip-form { display: grid; gap: 1rem; align-items: start; max-width: none; border-top: 4px solid var(--waymark) }
-.picker { display: grid; gap: .375rem }
+.picker { display: grid; gap: .3rem; grid-template-columns: minmax(0, 1fr) }
+.picker input { width: 100% }
 @media (min-width: 56rem) {
   .trip-form { grid-template-columns: 1fr 1fr 9rem auto }
-  .trip-form > button { margin-top: 1.65rem }
+  .trip-form > button { margin-top: 1.6rem }
 }
 .principles { gap: 2rem; padding-top: 1rem }
 .principles > div { display: grid; gap: .4rem }
 .principles svg { width: 1.5rem; height: 1.5rem; color: var(--primary-text) }
-.trip-title { font-size: 1.5rem }
+.trip-title { font-family: var(--font-heading); font-size: 1.75rem; line-height: 1.15 }
+.trip-header { margin-block: 2rem 1rem }
+.stats { margin-bottom: 1.25rem }
 .toned { color: var(--tone) }
 .place { display: grid; min-width: 0; justify-items: start; overflow-wrap: anywhere }
 .place a { font-weight: 600; color: inherit; text-decoration: none }
@@ -91,7 +100,7 @@ svg.lit { color: light-dark(#c98f00, var(--waymark)); fill: var(--waymark) }
   .itinerary .place { grid-area: 2 / 1 / 3 / 3 }
   .itinerary .night { grid-area: 1 / 3 / 3 / 4 }
 }
-.obstacle { border-inline-start: 4px solid var(--poor) }
+.obstacle { --gap: .5rem; border-inline-start: 4px solid var(--poor) }
 .offers { --gap: .6rem }
 .offer {
   display: flex; align-items: center; justify-content: space-between; gap: 1rem; padding: .6rem .75rem;

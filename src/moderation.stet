@@ -1,7 +1,7 @@
 // Hiding and restoring reviews. Nothing here touches a review itself.
 import calls { Seen }
 import server/backend { Staff }
-import ../share/listing { Reason }
+import ../share/listing { Details, Reason }
 import ./access
 import ./hostels
 import ./paging { Position }
@@ -11,7 +11,7 @@ import ./state { Hiding, ReviewKey, State }
 // `edited` is for hidden reviews that their authors have changed since, and may have mended.
 pub type Shelf = newest | hidden | edited
 
-pub data Listed { hostel: Text, review: PublicReview }
+pub data Listed { hostel: Text, town: Text, review: PublicReview }
 pub data Queue { reviews: List<Listed>, position: Position, edited_count: Int }
 
 // The review that was written or changed most recently comes first.
@@ -19,9 +19,13 @@ export query queue(staff: Staff, db: State, shelf: Shelf, page: Int) -> Queue {
   newest_first = db.reviews.all_by(it => it.revision).reversed().keys()
   (keys, position) = paging.one_page(newest_first.filter(key => is_on(db, shelf, key)), page)
   Queue {
-    reviews: keys.map(key => Listed {
-      hostel: hostels.listing_of(db, key.0).details.name,
-      review: reviews.as_read_by(db, access.Reader.of_staff(staff), key),
+    reviews: keys.map(key => {
+      Details { name, town, .. } = hostels.listing_of(db, key.0).details
+      Listed {
+        hostel: name,
+        town,
+        review: reviews.as_read_by(db, access.Reader.of_staff(staff), key),
+      }
     }),
     position,
     edited_count: db.hidings.all().keys().count(key => is_on(db, :edited, key)),

@@ -72,7 +72,7 @@ view DetailsFields(edit details: Draft<Details>) {
 
 type OpenForm = editing | closing
 
-pub view VolunteerButtons(entry: Entry) {
+pub view VolunteerButtons(entry: Entry, has_reviews: Bool) {
   live decision = calls.deciding_on(entry)
   var open_form: OpenForm? = none
 
@@ -102,7 +102,9 @@ pub view VolunteerButtons(entry: Entry) {
         <Icon name={icons.door_open}/>"Reopen"
       </button>
     }
-    <button class="ghost" on.click={remove()}>"Remove"</button>
+    if not has_reviews {
+      <button class="ghost" on.click={remove()}>"Remove"</button>
+    }
   </div>
   if @open_form == :editing {
     <FormDialog title="Edit this hostel" on.close={@open_form = none}>

@@ -26,11 +26,14 @@ view HostelScreen(
   live own = await Server.my_reviews.of_hostel(id)
   live today = await Server.my_reviews.latest_night()
   live details = @entry.details
+  live has_reviews = not @found.counted.is_empty() or not @found.others.is_empty()
 
   <title>{@details.name}</title>
   <header>
     <hgroup><h1>{@details.name}</h1><p>{subtitle(@details)}</p></hgroup>
-    if @me?.is_volunteer == true { <VolunteerButtons entry={@entry}/> }
+    if @me?.is_volunteer == true {
+      <VolunteerButtons entry={@entry} has_reviews={@has_reviews}/>
+    }
   </header>
   if @entry.closure is some(reason) {
     <p class="alert danger">

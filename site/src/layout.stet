@@ -19,7 +19,7 @@ pub view Layout(children: view()) {
   // An invisible screen keeps its typing and its scroll position.
   <div class="shell" class.signed-out={Server.session_ended}>
     <header>
-      <a class="brand" href="/"><Icon name={icons.shell}/>"No Bad Night"</a>
+      <a class="brand" href="/"><Icon name={icons.moon_star}/>"No Bad Night"</a>
       <nav>
         <a href="/" aria-current={current_if("")}><Icon name={icons.footprints}/>"Plan"</a>
         <a href="/hostels" aria-current={current_if("hostels")}>

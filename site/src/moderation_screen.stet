@@ -44,8 +44,8 @@ view ModerationScreen(edit shelf: Shelf = :newest, edit page: Int = 1) at "/mode
   <tabs.Panel id="shelves" class="stack">
     if @queue.reviews.is_empty() { <p class="empty">{empty_text(@shelf)}</p> }
     for listed in @queue.reviews key "{listed.review.hostel_id} {listed.review.author_id}" {
-      <div class="card stack">
-        <h2><a href="/hostels/{listed.review.hostel_id}">{listed.hostel}</a></h2>
+      <div class="card stack moderated">
+        <p><a href="/hostels/{listed.review.hostel_id}">"{listed.hostel}, {listed.town}"</a></p>
         <ReviewCard review={listed.review}/>
       </div>
     }

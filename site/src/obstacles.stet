@@ -85,7 +85,7 @@ pub view Offers(advice: Advice) {
     if advice.offers.is_empty() {
       <p class="muted">
         if advice.plan?.worst == @trip.destination.rating {
-          "Not with this destination, since no other night is rated lower than it."
+          "Not with this destination, which is itself your worst night."
         } else {
           "Not by walking a little farther. Even 10 km more in a day wouldn't raise your worst night."
         }

@@ -45,16 +45,28 @@ view AdviceView(advice: Advice) {
   live title = "{@trip.start.town} to {@trip.destination.town}"
 
   <title>{@title}</title>
-  <header><h2 class="trip-title">{@title}</h2></header>
+  <header class="trip-header"><h2 class="trip-title">{@title}</h2></header>
   if advice.plan is some(plan) {
     <PlanFigures trip={@trip} plan={plan}/>
   } else {
     <p class="alert danger" role="status">
       <Icon name={icons.octagon_x}/>
-      <span>"There's no plan with at most {@trip.limit} km a day. Here's what prevents one."</span>
+      <span>
+        if advice.gaps.is_empty() {
+          "There's no plan that ends at this hostel."
+        } else {
+          "There's no plan with at most {@trip.limit} km a day. Here's what prevents one."
+        }
+      </span>
     </p>
   }
-  <RouteChart start={@trip.start} end={@trip.destination} hostels={advice.passes} plan={advice.plan} gaps={advice.gaps}/>
+  <RouteChart
+    start={@trip.start}
+    end={@trip.destination}
+    hostels={advice.passes}
+    plan={advice.plan}
+    gaps={advice.gaps}
+  />
   <div class="with-aside">
     if advice.plan is some(plan) {
       <Itinerary trip={@trip} plan={plan}/>
