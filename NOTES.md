@@ -50,4 +50,6 @@ Hostels and walks:
 - Other people see the month of a reviewed night, and only its author sees the date.
 - A hidden review stays hidden until a volunteer restores it, even if its author edits it, or deletes it and writes another. Its author is shown the volunteer's reason.
 - A saved walk keeps its stops, since beds may have been booked. If they come to break rule 1 or 2, the walker is told why and offered a new plan in their place.
+- If a saved walk has a first day, the nights before today are behind the walker. Those are neither checked nor planned again.
+- A walker can have up to 50 saved walks.
 - Beside a plan are up to three longer limits that would raise its worst night, each at most 10 km over the walker's own. If there's no plan, the shortest limit that gives one is offered, however long it is, up to 100 km.

@@ -1,9 +1,10 @@
 // Who may see and do what. Queries and mutations ask these functions, and don't test the user
 // themselves. An export that takes `Staff` is for volunteers and admins only.
 import calls
-import server/backend { Staff, User }
+import server/backend { Staff, Tx, User }
+import server/private_rows
 import ./roles { Role }
-import ./state { Review, ReviewKey, State }
+import ./state { Review, ReviewKey, State, Walk }
 
 pub fn is_volunteer(user: User) -> Bool { user.role >= Role.volunteer.rank() }
 
@@ -28,6 +29,11 @@ pub fn Reader.of(user: User?) -> Reader {
 }
 
 pub fn Reader.of_staff(staff: Staff) -> Reader { Reader { id: staff.id, is_volunteer: true } }
+
+// The rules go by the transaction's user, so a change that's to be proved has to as well.
+pub fn Reader.of_change(tx: Tx) -> Reader {
+  Reader { id: tx.user_id, is_volunteer: tx.role >= Role.volunteer.rank() }
+}
 
 pub fn Reader.may_moderate(self, key: ReviewKey) -> Bool { @is_volunteer and @id != key.1 }
 
@@ -55,4 +61,22 @@ pub fn review_to_moderate(db: State, reader: Reader, key: ReviewKey) -> Review {
   }
 
   review(db, reader, key)
+}
+
+// ## Saved walks
+
+pub fn own_walk_ids(db: State, user: User) -> List<Text> {
+  db.walks.all().under(user.id).keys().map(key => key.1)
+}
+
+// This is the only function that can look inside a saved walk.
+pub fn own_walk(db: State, user: User, id: Str) -> Walk {
+  claim if succeeds { db.walks.row((user.id, id))?.owner == user.id }
+
+  if db.walks.get((user.id, id)) is some(stored)
+      and stored.read(private_rows.read_as(user.id)) is some(walk) {
+    return walk
+  }
+
+  fail calls.not_found("That isn't one of your walks. It may have been deleted.")
 }

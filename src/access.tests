@@ -1,14 +1,16 @@
-import calls { Edit }
+import calls { Edit, Seen }
 import server/access_test { Customer }
 import server/scenarios { anonymous }
 import server/two_worlds
 import ../share/review { Verdict }
+import ../share/route { Km }
 import ./account { joined, signed_in }
 import ./hostels { add_hostel }
 import ./main { play }
 import ./moderation { hide_newest }
 import ./my_reviews { date, own_verdict, rate, rate_again }
-import ./people { invited }
+import ./people { id_of, invited }
+import ./walks
 
 // This fails if a user can see or change what's another's, or use what's only for staff. It finds
 // each export by itself, so keep it when you replace the example. If the app is meant to share
@@ -24,6 +26,8 @@ test "each route keeps users apart" with scenarios {
     :shared("/_calls/my_reviews/latest_night"),
     :shared("/_calls/plans/answer"),
     :shared_input("/_calls/my_reviews/*", "hostel_id"),  // Anyone may review any hostel.
+    :shared_input("/_calls/walks/save", "from"),         // Anyone may walk between any two.
+    :shared_input("/_calls/walks/save", "to"),
   ])
 }
 
@@ -88,6 +92,21 @@ test "only its author and volunteers can tell what a hidden review says" with sc
   })
 }
 
+test "only its owner can tell where or when a saved walk goes" with scenarios {
+  set_time_limit(5m)
+  two_worlds.run(play, worlds => {
+    (admin, ann, bo) = (signed_in("admin"), joined("ann"), joined("bo"))
+    (mill, barn) = (add_hostel(admin, "Mill", 12), add_hostel(admin, "Barn", 20))
+    for hostel in [mill, barn] { rate(bo, hostel, 4) }
+    _ = worlds.secretly_either(
+      owner: ann,
+      outsiders: [admin, bo, anonymous()],
+      () => ann.post_call(Server.walks.save(mill, barn, 10, Seen.of([barn]), date("2027-05-01"))),
+      () => ann.post_call(Server.walks.save(barn, mill, 15, Seen.of([mill]), date("2027-06-02"))),
+    )
+  })
+}
+
 // List what a lower role may use after `except`, so that a route that's added later is refused too.
 const only_for_admins = """
   /_calls/people/* except /_calls/people/list /_calls/people/invite /_calls/people/withdraw
@@ -101,10 +120,17 @@ fn set_up_users(name: Str) -> Customer {
   expect signed_out.post("/_calls/sign_out", "").status() == 204
   ((clerk, _), (leaver, leaver_id)) =
     (invited("clerk-{name}", :volunteer), invited("left-{name}", :volunteer))
-  _ = add_hostel(admin, "Barn of {name}", 20)
-  hostel = add_hostel(admin, "Mill of {name}", 12)
+
+  // Hostels belong to everyone. So that they aren't taken for a user's own data, they don't have
+  // the user's name, and each user's walk is on a stretch of its own.
+  km = Km(100 * admin.send(Server.hostels.list()).size)
+  (barn, hostel) = (add_hostel(admin, "Barn {km}", km), add_hostel(admin, "Mill {km}", km + 8))
   rate(user, hostel, 3, comment: "{name} slept well")
   rate_again(user, hostel, 4, comment: "{name} slept very well")
+  walk = user.send(Server.walks.save(barn, hostel, 10, Seen.of([hostel]), none))
+  user.send(Server.walks.replan(walk, Seen.of([hostel])))
+  admin.send(Server.people.invite("Guest", "guest-{name}@example.com", :walker))
+  admin.send(Server.people.withdraw(id_of(admin, "guest-{name}")))
   Customer {
     people: [user],
     staff: [copy admin, copy clerk],  // They may see every user's data.

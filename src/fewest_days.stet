@@ -101,6 +101,7 @@ fn stops_to(trip: Trip, line: [Hostel], ways: [Way?], last: Size) -> List<Hostel
   prove is_best(trip, line, ways, last, ways[last])
   way = ways[last] else panic("a way only goes through hostels that can be reached")
   var stops: List<Hostel> = if way.previous is some(previous) {
+    // allow(may-not-terminate): each call goes back a day, and a route has 20,000 tenths of a km.
     stops_to(trip, line, ways, previous)
   } else {
     []

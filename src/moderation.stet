@@ -1,6 +1,6 @@
 // Hiding and restoring reviews. Nothing here touches a review itself.
 import calls { Seen }
-import server/backend { Staff }
+import server/backend { Staff, Tx }
 import ../share/listing { Details, Reason }
 import ./access
 import ./hostels
@@ -43,17 +43,23 @@ fn is_on(db: State, shelf: Shelf, key: ReviewKey) -> Bool {
 }
 
 // Hiding a review again records that its latest edit has been read.
-export mutation hide(staff: Staff, edit db: State, seen: Seen<PublicReview>, reason: Reason) {
+export mutation hide(
+  _: Staff,
+  edit db: State,
+  edit tx: Tx,
+  seen: Seen<PublicReview>,
+  reason: Reason,
+) {
   key = (seen.value.hostel_id, seen.value.author_id)
-  reader = access.Reader.of_staff(staff)
+  reader = access.Reader.of_change(tx)
   review = access.review_to_moderate(db, reader, key)
   seen.check_unchanged(reviews.as_read_by(db, reader, key))
-  db.hidings.put(key, Hiding { reason, volunteer_id: staff.id, revision: review.revision })
+  db.hidings.put(key, Hiding { reason, volunteer_id: tx.user_id, revision: review.revision })
 }
 
-export mutation restore(staff: Staff, edit db: State, seen: Seen<PublicReview>) {
+export mutation restore(_: Staff, edit db: State, edit tx: Tx, seen: Seen<PublicReview>) {
   key = (seen.value.hostel_id, seen.value.author_id)
-  reader = access.Reader.of_staff(staff)
+  reader = access.Reader.of_change(tx)
   _ = access.review_to_moderate(db, reader, key)
   seen.check_unchanged(reviews.as_read_by(db, reader, key))
   db.hidings.remove(key)

@@ -11,6 +11,7 @@ import ./plans
 import ./reset
 import ./reviews
 import ./state { database }
+import ./walks
 
 // To keep one user from filling the server, add `calls_per_tenant` (`stet doc OVERLOAD`).
 pub fn config() -> http.Config {
@@ -29,6 +30,7 @@ pub fn add(edit router: backend.Router) {
   plans.add_routes(edit router)
   reset.add_routes(edit router)
   reviews.add_routes(edit router)
+  walks.add_routes(edit router)
   backend.add_sign_out(edit router, database)
   router.background(() => account_mail.send_codes(database))
   router.background(() => account_mail.send_links(database))

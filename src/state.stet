@@ -3,10 +3,12 @@
 import time
 import unicode
 import server/members
+import server/private_rows { Private }
 import server/saved_state
 import server/store
 import ../share/listing { Details, Reason }
 import ../share/review { Verdict }
+import ../share/route { DailyLimit }
 import ./roles { Role }
 import ./spain
 
@@ -57,12 +59,27 @@ pub data Hiding { reason: Reason, volunteer_id: Text, revision: Text }
 
 pub fn Hiding.is_outdated_by(self, review: Review) -> Bool { @revision != review.revision }
 
+// A walker who gives a first day is taken to spend one night at each stop from then on.
+pub data Schedule { first_day: time.Date? = none }
+
+// `stop_ids` ends with the destination.
+pub data Walk {
+  title: Text,
+  start_id: Text,
+  stop_ids: List<Text>,
+  limit: DailyLimit,
+  schedule: Schedule,
+}
+
 pub type State {
   // By user id. Show these to others, and not email addresses.
   pub names: store.Table<Text, UserName> = store.Table(),
   pub hostels: store.Table<Text, Listing, store.InMemory, ListingIndexes> = store.Table(),  // by id
   pub reviews: store.Table<ReviewKey, Review, store.InMemory, ReviewIndexes> = store.Table(),
   pub hidings: store.Table<ReviewKey, Hiding> = store.Table(),
+
+  // By owner and id. These say where someone is going to sleep, so they'd hurt most to leak.
+  pub walks: store.Table<(Text, Text), Private<Walk>> = store.Table(),
 }
 
 pub State is store.Tables
@@ -89,7 +106,7 @@ pub State is saved_state.Stored {
   // nothing is saved. state.tests breaks each of them on purpose.
   fn rules(before: State, after: State, edit tx: saved_state.Tx) {
     // A new table won't compile until it's listed here. Give it a rule, or write `name: _`.
-    State { names, hostels, reviews, hidings } = after
+    State { names, hostels, reviews, hidings, walks } = after
 
     only_own_name = names.all_changes(before.names, (member_id, _, _) => member_id == tx.user_id)
     tx.guard_rule(
@@ -122,6 +139,13 @@ pub State is saved_state.Stored {
     kept_hidings =
       tx.keeps_rule("only another volunteer hides or restores a review", only_others_hide)
     proved require kept_hidings
+
+    only_own_walks = walks.all_changes(before.walks, (key, _, walk) => {
+      key.0 == tx.user_id and (walk is none or walk?.owner == tx.user_id)
+    })
+
+    kept_walks = tx.keeps_rule("only its owner saves, changes or deletes a walk", only_own_walks)
+    proved require kept_walks
   }
 
   // These are true of all the rows, so a new release also tests them on the data that it finds.

@@ -14,12 +14,23 @@ fn a_review(stars: Stars, day: Int = 1) -> Review {
 
 fn a_hiding(reason: Reason) -> Hiding { Hiding { reason, volunteer_id: "vera", revision: "1" } }
 
+fn a_walk_of(owner: Str) -> Private<Walk> {
+  Private(owner, Walk {
+    title: "A stroll",
+    start_id: "inn",
+    stop_ids: ["mill"],
+    limit: 20,
+    schedule: Schedule {},
+  })
+}
+
 // The route has one hostel, the mill, which Ann has reviewed. Her review is hidden.
 fn sample_state() -> State {
   var sample = State {}
   sample.hostels.insert("mill", a_listing("Mill"))
   sample.reviews.insert(("mill", "ann"), a_review(2))
   sample.hidings.insert(("mill", "ann"), a_hiding("Rude"))
+  sample.walks.insert(("ann", "1"), a_walk_of("ann"))
   sample
 }
 
@@ -71,4 +82,12 @@ test "only another volunteer hides or restores a review" {
     expect not is_allowed(user_id, role, db => db.hidings.put(anns, a_hiding("Spam")))
     expect not is_allowed(user_id, role, db => db.hidings.remove(anns))
   }
+}
+
+test "only its owner saves, changes or deletes a walk" {
+  expect is_allowed("ann", :walker, db => db.walks.remove(("ann", "1")))
+  expect is_allowed("bo", :walker, db => db.walks.put(("bo", "2"), a_walk_of("bo")))
+  expect not is_allowed("bo", :admin, db => db.walks.remove(("ann", "1")))
+  expect not is_allowed("bo", :admin, db => db.walks.put(("ann", "1"), a_walk_of("bo")))
+  expect not is_allowed("bo", :admin, db => db.walks.put(("bo", "2"), a_walk_of("ann")))
 }

@@ -1,0 +1,130 @@
+import server/scenarios { TestClient, anonymous, kill, start, wait }
+import ./account { joined }
+import ./hostels { close_hostel, move_hostel, seen_entry }
+import ./main { play }
+import ./my_reviews { date, delete_review, rate_again }
+import ./plans { Route, small_route }
+
+fn Route.seen(self, names: [Str]) -> Seen<List<Text>> { Seen.of(names.map(name => @id(name))) }
+
+// Saves the best walk from the Abbey to the End at 20 km a day, and returns its id.
+pub fn save_walk(walker: TestClient, route: Route, first_day: time.Date? = none) -> Text {
+  stops = route.seen(["Barn", "Dome", "End"])
+  walker.send(Server.walks.save(route.id("Abbey"), route.id("End"), 20, stops, first_day))
+}
+
+fn kept_stops(walker: TestClient, id: Str) -> Text {
+  kept = walker.send(Server.walks.detail(id)).kept else return "none"
+  kept.stops.map(stop => stop.name).join(" ")
+}
+
+fn problems(walker: TestClient) -> List<Text> { walker.send(Server.walks.list())[0].problems }
+
+test "a saved walk outlasts a restart, and keeps its stops until the walker takes better ones"
+    with scenarios {
+  play(() => {
+    (route, ann) = (small_route(), joined("ann"))
+    id = save_walk(ann, route)
+    kill()
+    start([])
+    rate_again(route.rita, route.id("Cave"), 5)
+    expect kept_stops(ann, id) == "Barn Dome End" and problems(ann).is_empty()
+    ann.send(Server.walks.replan(id, route.seen(["Cave", "End"])))
+    expect kept_stops(ann, id) == "Cave End"
+  })
+}
+
+test "stops that no longer keep the rules aren't given as a plan, and the walker is told why"
+    with scenarios {
+  play(() => {
+    (route, ann) = (small_route(), joined("ann"))
+    (id, dome) = (save_walk(ann, route), route.id("Dome"))
+    move_hostel(route.admin, dome, 42.6)
+    expect problems(ann) == ["The day to Dome in Dometon is now 20.1 km."]
+      and kept_stops(ann, id) == "none"
+    move_hostel(route.admin, dome, 22.5)
+    expect problems(ann)[0] == "Dome in Dometon is now listed at km 22.5, which is out of order."
+    move_hostel(route.admin, dome, 42.5)
+    expect kept_stops(ann, id) == "Barn Dome End"
+
+    delete_review(route.rita, dome)
+    expect problems(ann) == ["Dome in Dometon no longer has a rating."]
+    close_hostel(route.admin, dome)
+    expect problems(ann) == ["Dome in Dometon has closed."]
+    route.admin.send(Server.hostels.remove(seen_entry(dome)))
+    expect problems(ann) == ["One of your stops is no longer on the list."]
+
+    delete_review(route.rita, route.id("End"))
+    route.admin.send(Server.hostels.remove(seen_entry(route.id("End"))))
+    expect problems(ann) == ["The destination is no longer on the list."]
+    expect ann.send(Server.walks.replan(id, route.seen([]))) fails e and e.kind is :invalid
+  })
+}
+
+test "a night that's behind the walker is neither checked nor planned again" with scenarios {
+  play(() => {
+    (route, ann) = (small_route(), joined("ann"))
+    id = save_walk(ann, route, first_day: date("2027-03-01"))
+    close_hostel(route.admin, route.id("Barn"))
+    expect problems(ann) == ["Barn in Barnton has closed."]
+    wait(15h)
+    expect kept_stops(ann, id) == "Dome End"
+
+    close_hostel(route.admin, route.id("Dome"))
+    ann.send(Server.walks.replan(id, route.seen(["Cave", "End"])))
+    detail = ann.send(Server.walks.detail(id))
+    expect detail.past_nights.map(night => night.hostel.name) == ["Barn"]
+      and detail.summary.days == 3
+    expect kept_stops(ann, id) == "Cave End"
+  })
+}
+
+test "a walk may be dated long ago or far ahead" with scenarios {
+  play(() => {
+    (route, ann) = (small_route(), joined("ann"))
+    for (first_day, behind) in [
+      ("0001-01-01", 3), ("2027-02-26", 3), ("2027-02-27", 2), ("9999-12-31", 0),
+    ] {
+      detail = ann.send(Server.walks.detail(save_walk(ann, route, first_day: date(first_day))))
+      expect detail.summary.nights_behind == behind and (detail.kept is none) == (behind == 3)
+    }
+  })
+}
+
+test "only the plan that's best now can be saved" with scenarios {
+  play(() => {
+    (route, ann) = (small_route(), joined("ann"))
+    made_up = Server.walks.save(route.id("Abbey"), route.id("End"), 20, route.seen(["End"]), none)
+    expect ann.send(made_up) fails e and e.message.contains("The plan has changed")
+    for name in ["Dome", "Cave"] {
+      close_hostel(route.admin, route.id(name))
+      expect save_walk(ann, route) fails e and e.message.contains("The plan has changed")
+    }
+  })
+}
+
+test "not even an admin can see, change or delete someone else's walk" with scenarios {
+  play(() => {
+    (route, ann) = (small_route(), joined("ann"))
+    id = save_walk(ann, route)
+    expect save_walk(anonymous(), route) fails e and e.kind is :signed_out
+    for other in [route.admin, route.rita] {
+      expect other.send(Server.walks.list()).is_empty()
+      expect other.send(Server.walks.detail(id)) fails e and e.kind is :not_found
+      expect other.send(Server.walks.delete(id)) fails e and e.kind is :not_found
+      expect other.send(Server.walks.replan(id, route.seen([]))) fails e and e.kind is :not_found
+      expect other.send(Server.walks.reschedule(id, Edit.of(Schedule {}, Schedule {}))) fails e
+        and e.kind is :not_found
+    }
+  })
+}
+
+test "a walker who has fifty walks is asked to delete one" with scenarios {
+  play(() => {
+    (route, ann) = (small_route(), joined("ann"))
+    ids = List.filled_by(50, _ => save_walk(ann, route))
+    expect save_walk(ann, route) fails e and e.message.contains("Delete one")
+    ann.send(Server.walks.delete(ids[0]))
+    _ = save_walk(ann, route)
+  })
+}
