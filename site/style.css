@@ -80,7 +80,7 @@ svg.lit { color: light-dark(#c98f00, var(--waymark)); fill: var(--waymark) }
 .itinerary { padding-block: .5rem }
 .itinerary ol { margin: 0; padding: 0; list-style: none }
 .itinerary li, .set-out {
-  position: relative; display: grid; grid-template-columns: 5rem minmax(0, 1fr) auto 5.5rem;
+  position: relative; display: grid; grid-template-columns: 5.5rem minmax(0, 1fr) auto 5.5rem;
   align-items: center; gap: .75rem; margin: 0; padding: .6rem 0 .6rem 1.5rem;
 }
 .itinerary li::before, .set-out::before { content: ""; position: absolute; inset: 0 auto 0 5px; border-left: 2px solid var(--waymark) }
@@ -101,7 +101,10 @@ svg.lit { color: light-dark(#c98f00, var(--waymark)); fill: var(--waymark) }
   .itinerary .night { grid-area: 1 / 3 / 3 / 4 }
 }
 .obstacle { --gap: .5rem; border-inline-start: 4px solid var(--poor) }
-.offers { --gap: .6rem }
+.problems { margin-bottom: 1.5rem }
+.problems .row { justify-content: space-between }
+.past-nights { max-width: 44rem }
+.offers, .improvement, .past-nights { --gap: .6rem }
 .offer {
   display: flex; align-items: center; justify-content: space-between; gap: 1rem; padding: .6rem .75rem;
   border: 1px solid var(--border); border-radius: var(--radius); text-decoration: none;

@@ -1,9 +1,10 @@
+import test_tabs { css, open_tab, role }
 import server/scenarios { TestClient, anonymous, kill, start, wait }
-import ./account { joined }
+import ./account { joined, sign_in_by_form }
 import ./hostels { close_hostel, move_hostel, seen_entry }
 import ./main { play }
 import ./my_reviews { date, delete_review, rate_again }
-import ./plans { Route, small_route }
+import ./plans { Route, small_route, stops_shown }
 
 fn Route.seen(self, names: [Str]) -> Seen<List<Text>> { Seen.of(names.map(name => @id(name))) }
 
@@ -126,5 +127,90 @@ test "a walker who has fifty walks is asked to delete one" with scenarios {
     expect save_walk(ann, route) fails e and e.message.contains("Delete one")
     ann.send(Server.walks.delete(ids[0]))
     _ = save_walk(ann, route)
+  })
+}
+
+// ## Through the page
+
+test "a visitor signs in, saves a walk, sets out, and rates the first night"
+    with scenarios, test_tabs {
+  play(() => {
+    (route, _) = (small_route(), joined("ann"))
+    tab = open_tab(route.address("Abbey", "End", "20"))
+    tab.click("Sign in to save this walk")
+    sign_in_by_form(tab, "ann", "a-password")
+    tab.click("Save this walk")
+    tab.type("First day of walking, if you know it", "2027-03-05")
+    tab.click("Save")
+    expect tab.texts(css("main hgroup"))
+      == ["Abbeyton to Endton 3 days of up to 20.0 km, from Mar 5, 2027"]
+    expect tab.texts(css("li .day small")) == ["Fri, Mar 5", "Sat, Mar 6", "Sun, Mar 7"]
+    expect tab.is_visible("These stops are still the best there are.")
+
+    tab.click("Set dates")
+    tab.type("First day of walking", "2027-02-28")
+    tab.click("Save")
+    expect stops_shown(tab) == ["Dome", "End"] and tab.texts(css(".stop-number")) == ["2", "3"]
+    expect tab.texts(css(".stats dd")) == ["3.0 ★", "2", "27.5 km", "15.5 km"]
+    expect tab.texts(css("li .day small")) == ["Mon, Mar 1", "Tue, Mar 2"]
+    tab.click("Rate Barn")
+    expect tab.value("Day you arrived") == "2027-02-28"
+    tab.click(role(:radio, "5 stars"))
+    tab.click("Post review")
+    tab.click("My walks")
+    expect tab.texts(css(".status")) == ["On day 2"]
+    tab.click("Abbeyton to Endton")
+    expect tab.texts(css(".past-nights li")) == ["Barn Barnton · km 22.5 Rated"]
+
+    tab.click("Delete walk")
+    tab.click("Delete it")
+    expect tab.is_visible("You haven't saved a walk yet.")
+  })
+}
+
+test "a walker whose stop closes takes a new plan, and later a better one"
+    with scenarios, test_tabs {
+  play(() => {
+    (route, ann) = (small_route(), joined("ann"))
+    _ = save_walk(ann, route)
+    close_hostel(route.admin, route.id("Dome"))
+    tab = ann.open_tab("/walks")
+    expect tab.texts(css(".status")) == ["Needs new stops"]
+    tab.click("Abbeyton to Endton")
+    expect tab.texts(css(".problems li")) == ["Dome in Dometon has closed."]
+      and stops_shown(tab) == ["Cave", "End"]
+    tab.click("Use the new plan")
+    expect tab.count(css(".problems")) == 0
+
+    route.admin.send(Server.hostels.reopen(seen_entry(route.id("Dome"))))
+    wait(5s)
+    expect stops_shown(tab) == ["Cave", "End"]
+    expect tab.is_visible("Its worst night is 3.0, and it takes 3 days.")
+    tab.click("Switch to it")
+    expect stops_shown(tab) == ["Barn", "Dome", "End"]
+
+    for name in ["Cave", "Dome"] { close_hostel(route.admin, route.id(name)) }
+    wait(5s)
+    expect stops_shown(tab).is_empty() and tab.is_visible("Barnton to Endton: 27.5 km")
+  })
+}
+
+test "a save that a closure overtakes is refused, and a lost reply saves it once"
+    with scenarios, test_tabs {
+  play(() => {
+    (route, ann) = (small_route(), joined("ann"))
+    tab = ann.open_tab(route.address("Abbey", "End", "20"))
+    tab.click("Save this walk")
+    tab.set_network(:late_request(2s))
+    tab.click("Save")
+    close_hostel(route.admin, route.id("Dome"))
+    wait(10s)
+    expect tab.has_text(css("dialog"), "The plan has changed")
+      and ann.send(Server.walks.list()).is_empty()
+
+    tab.set_network(:lost_reply(1))
+    tab.click("Save")
+    wait(45s)
+    expect ann.send(Server.walks.list()).map(walk => walk.days) == [2]
   })
 }

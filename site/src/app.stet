@@ -12,6 +12,8 @@ import ./people_screen
 import ./plan_screen
 import ./reset_screens
 import ./sign_in { SignInForm }
+import ./walk_screen
+import ./walks_screen
 
 const config = site.Config {}
 

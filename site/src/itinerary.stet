@@ -1,7 +1,15 @@
 // A plan's figures, and its days one by one.
+import locale
+import time
 import ../../share/route { distance, Hostel, Km, Trip }
 import ../../src/planner { Plan }
 import ./rating_parts { rating_text, rating_tone, RatingBadge }
+
+// Places a plan within a saved walk, which may have dates and may be under way.
+pub data Calendar { first_day: time.Date? = none, nights_behind: Int = 0 }
+
+// Days count from 1, at the start of the whole walk.
+pub fn Calendar.date_of(self, day: Int) -> time.Date? { (try @first_day).plus_days(day - 1) }
 
 fn day_lengths(trip: Trip, plan: Plan) -> List<Km> {
   List.filled_by(
@@ -22,7 +30,7 @@ pub view PlanFigures(trip: Trip, plan: Plan) {
   </dl>
 }
 
-pub view Itinerary(trip: Trip, plan: Plan) {
+pub view Itinerary(trip: Trip, plan: Plan, calendar: Calendar) {
   live lengths = day_lengths(trip, plan)
 
   // If every night is rated the same, none of them is the worst.
@@ -35,8 +43,16 @@ pub view Itinerary(trip: Trip, plan: Plan) {
     </p>
     <ol>
       for i, stop in plan.stops key stop.id {
+        day = calendar.nights_behind + i + 1
         <li>
-          <span class="day">"Day {i + 1}"</span>
+          <span class="day">
+            "Day {day}"
+            if calendar.date_of(day) is some(date) {
+              <small>
+                "{locale.date(date, :short_weekday)}, {locale.date(date, :month_and_day)}"
+              </small>
+            }
+          </span>
           <Place hostel={stop}/>
           <span class="length number">"{@lengths[i]} km"</span>
           <span class="night">

@@ -26,6 +26,9 @@ pub view Layout(children: view()) {
           <Icon name={icons.bed_single}/>"Hostels"
         </a>
         if @me is not none {
+          <a href="/walks" aria-current={current_if("walks")}>
+            <Icon name={icons.bookmark}/>"My walks"
+          </a>
           <a href="/my-reviews" aria-current={current_if("my-reviews")}>
             <Icon name={icons.star}/>"My reviews"
           </a>

@@ -1,16 +1,20 @@
 // The first screen, where anyone can plan a walk.
 import icons { Icon }
 import ../../share/route { DailyLimit, Hostel }
+import ../../src/account
 import ../../src/advice { Advice }
 import ../../src/hostels
 import ../../src/plans
-import ./itinerary { Itinerary, PlanFigures }
 import ./layout { Layout }
-import ./obstacles { Obstacles, Offers }
+import ./obstacles { Offers }
+import ./plan_view { PlanView }
 import ./route_chart { RouteChart }
+import ./sign_in { SignInButton }
 import ./trip_form { plan_address, TripForm }
+import ./walk_forms { SaveWalkButton }
 
 view PlanScreen(from: Text = "", to: Text = "", limit: DailyLimit = 25) at "/" in Layout {
+  live me = await Server.account.me()
   live route = await Server.hostels.list()
   live answer = await Server.plans.answer(from, to, limit)
 
@@ -36,45 +40,30 @@ view PlanScreen(from: Text = "", to: Text = "", limit: DailyLimit = 25) at "/" i
   match @answer {
     :not_asked => <Welcome route={@route} limit={limit}/>
     :unclear(problem) => <p class="alert warning" role="alert">{problem}</p>
-    :advised(advice) => <AdviceView advice={advice}/>
+    :advised(advice) => <AdviceView
+      key={(from, to, limit)}
+      advice={advice}
+      is_signed_in={@me is not none}
+    />
   }
 }
 
-view AdviceView(advice: Advice) {
+view AdviceView(advice: Advice, is_signed_in: Bool) {
   live trip = advice.trip
   live title = "{@trip.start.town} to {@trip.destination.town}"
 
   <title>{@title}</title>
-  <header class="trip-header"><h2 class="trip-title">{@title}</h2></header>
-  if advice.plan is some(plan) {
-    <PlanFigures trip={@trip} plan={plan}/>
-  } else {
-    <p class="alert danger" role="status">
-      <Icon name={icons.octagon_x}/>
-      <span>
-        if advice.gaps.is_empty() {
-          "There's no plan that ends at this hostel."
-        } else {
-          "There's no plan with at most {@trip.limit} km a day. Here's what prevents one."
-        }
-      </span>
-    </p>
-  }
-  <RouteChart
-    start={@trip.start}
-    end={@trip.destination}
-    hostels={advice.passes}
-    plan={advice.plan}
-    gaps={advice.gaps}
-  />
-  <div class="with-aside">
+  <header class="trip-header">
+    <h2 class="trip-title">{@title}</h2>
     if advice.plan is some(plan) {
-      <Itinerary trip={@trip} plan={plan}/>
-    } else {
-      <Obstacles advice={advice}/>
+      if is_signed_in {
+        <SaveWalkButton trip={@trip} plan={plan}/>
+      } else {
+        <SignInButton label="Sign in to save this walk"/>
+      }
     }
-    <Offers advice={advice}/>
-  </div>
+  </header>
+  <PlanView advice={advice} plan={advice.plan}><Offers advice={advice}/></PlanView>
 }
 
 view Welcome(route: List<Hostel>, limit: DailyLimit) {

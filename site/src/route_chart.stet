@@ -41,6 +41,7 @@ pub view RouteChart(
   hostels: List<Hostel>,
   plan: Plan? = none,
   gaps: List<Gap> = [],
+  nights_behind: Int = 0,
 ) {
   live span = Span { start, end }
   live description = "The hostels from {start.town} to {end.town}, by distance and rating"
@@ -50,7 +51,9 @@ pub view RouteChart(
       <Axes span={@span}/>
       for gap in gaps key gap.from.id { <GapBand span={@span} gap={gap}/> }
       for hostel in hostels { <Dot span={@span} hostel={hostel}/> }
-      if plan is some(chosen) { <PlanLine span={@span} plan={chosen}/> }
+      if plan is some(chosen) {
+        <PlanLine span={@span} plan={chosen} nights_behind={nights_behind}/>
+      }
     </svg>
     <figcaption>
       <span>{start.town}</span>
@@ -101,7 +104,7 @@ view Dot(span: Span, hostel: Hostel) {
   </circle>
 }
 
-view PlanLine(span: Span, plan: Plan) {
+view PlanLine(span: Span, plan: Plan, nights_behind: Int) {
   <g>
     <line class="floor" x1="0" x2="100%" y1={down(plan.worst)} y2={down(plan.worst)}/>
     for i, to in plan.stops key to.id {
@@ -115,8 +118,9 @@ view PlanLine(span: Span, plan: Plan) {
       />
     }
     for i, stop in plan.stops key stop.id {
+      day = nights_behind + i + 1
       <circle class="stop" cx={span.across(stop.km)} cy={row_of(stop)} r="9">
-        <title>"Day {i + 1}: {caption(stop)}"</title>
+        <title>"Day {day}: {caption(stop)}"</title>
       </circle>
       <text
         class="stop-number"
@@ -124,7 +128,7 @@ view PlanLine(span: Span, plan: Plan) {
         y={row_of(stop) + 3.5}
         text-anchor="middle"
       >
-        "{i + 1}"
+        "{day}"
       </text>
     }
   </g>

@@ -1,0 +1,70 @@
+// The buttons that save a walk, move its dates and change its stops.
+import calls
+import editing { Draft }
+import icons { Icon }
+import router
+import ../../share/route { Trip }
+import ../../src/planner { Plan }
+import ../../src/walks { Summary }
+import ./form_parts { Field, FormButtons, FormDialog }
+
+pub view SaveWalkButton(trip: Trip, plan: Plan) {
+  live decision = calls.deciding_on(plan.stops.map(stop => stop.id))
+  var is_open = false
+
+  <button class="primary" on.click={@is_open = true}>
+    <Icon name={icons.bookmark}/>"Save this walk"
+  </button>
+  if @is_open {
+    <FormDialog title="Save this walk" on.close={@is_open = false}>
+      <form
+        on.submit={
+          id = await Server.walks.save(
+            trip.start.id, trip.destination.id, trip.limit, @decision.seen, form,
+          )
+          router.push("/walks/{id}")
+        }
+      >
+        <p class="muted">
+          "Only you can see it. When you open it, you'll be told if one of its stops has closed."
+        </p>
+        <Field label="First day of walking, if you know it" name="first_day" type="date" autofocus/>
+        <FormButtons submit="Save" on.cancel={@is_open = false}/>
+      </form>
+    </FormDialog>
+  }
+}
+
+pub view ReplanButton(id: Text, plan: Plan, label: Str) {
+  live decision = calls.deciding_on(plan.stops.map(stop => stop.id))
+
+  <button class="primary" on.click={await Server.walks.replan(id, @decision.seen)}>{label}</button>
+}
+
+pub view RescheduleButton(walk: Summary) {
+  var is_open = false
+
+  <button on.click={@is_open = true}><Icon name={icons.calendar}/>"Set dates"</button>
+  if @is_open {
+    <FormDialog title="Set dates" on.close={@is_open = false}>
+      <ScheduleForm walk={walk} on.close={@is_open = false}/>
+    </FormDialog>
+  }
+}
+
+view ScheduleForm(walk: Summary, on.close) {
+  var draft = Draft.of(walk.schedule)
+
+  <form
+    edits={edit @draft}
+    key={walk.id}
+    on.submit={
+      await Server.walks.reschedule(walk.id, form)
+      on.close()
+    }
+  >
+    <Field label="First day of walking" type="date" value={edit @draft.first_day} autofocus/>
+    <p class="muted">"After a rest day, move this a day later."</p>
+    <FormButtons submit="Save" on.cancel={on.close()}/>
+  </form>
+}

@@ -1,0 +1,126 @@
+// One saved walk, with the days that are left and the nights that can now be rated.
+import icons { Icon }
+import router
+import widgets/dialog
+import ../../src/advice { Advice }
+import ../../src/planner { Plan }
+import ../../src/walks { PastNight }
+import ./itinerary { Calendar, Place }
+import ./layout { Layout }
+import ./obstacles { Offers }
+import ./plan_view { PlanView }
+import ./rating_parts { rating_text }
+import ./trip_form { plan_address }
+import ./walk_forms { ReplanButton, RescheduleButton }
+import ./walks_screen { outline }
+
+view WalkScreen(id: Text) at "/walks/{id}" in Layout {
+  live detail = await Server.walks.detail(id)
+  live walk = @detail.summary
+  live calendar = Calendar {
+    first_day: @walk.schedule.first_day,
+    nights_behind: @walk.nights_behind,
+  }
+
+  action delete() {
+    skip if running
+
+    if await dialog.confirm("Delete this walk?", accept: "Delete it", is_destructive: true) {
+      await Server.walks.delete(id)
+      router.push("/walks")
+    }
+  }
+
+  <title>{@walk.title}</title>
+  <header>
+    <hgroup><h1>{@walk.title}</h1><p>{outline(@walk)}</p></hgroup>
+    <div class="row">
+      <RescheduleButton walk={@walk}/>
+      <button class="ghost" on.click={delete()}>"Delete walk"</button>
+    </div>
+  </header>
+  if not @walk.problems.is_empty() {
+    <Problems id={id} problems={@walk.problems} replacement={@detail.advice?.plan}/>
+  }
+  if @detail.advice is some(advice) {
+    if @walk.nights_behind > 0 { <h2>"Still to walk"</h2> }
+    <PlanView
+      advice={advice}
+      plan={if @detail.kept is none { advice.plan } else { @detail.kept }}
+      calendar={@calendar}
+    >
+      if @detail.kept is some(kept) {
+        <Improvement id={id} kept={kept} advice={advice}/>
+      } else {
+        <Offers advice={advice}/>
+      }
+      <PastNights nights={@detail.past_nights} calendar={@calendar}/>
+    </PlanView>
+  } else {
+    <PastNights nights={@detail.past_nights} calendar={@calendar}/>
+  }
+}
+
+view Problems(id: Text, problems: List<Text>, replacement: Plan?) {
+  <div class="card stack obstacle problems" role="status">
+    <h2>"Your saved stops no longer work"</h2>
+    <ul>
+      for i, problem in problems key i { <li>{problem}</li> }
+    </ul>
+    if replacement is some(plan) {
+      <div class="row">
+        <p class="muted">"The plan below is the best that's possible now."</p>
+        <ReplanButton id={id} plan={plan} label="Use the new plan"/>
+      </div>
+    }
+  </div>
+}
+
+view Improvement(id: Text, kept: Plan, advice: Advice) {
+  live trip = advice.trip
+
+  best = advice.plan else return
+
+  if best.worst == kept.worst and best.stops.size == kept.stops.size {
+    <p class="alert success">
+      <Icon name={icons.circle_check}/><span>"These stops are still the best there are."</span>
+    </p>
+    return
+  }
+
+  <div class="card stack improvement">
+    <h3>"There's now a better plan"</h3>
+    <p>
+      "Its worst night is {rating_text(best.worst)}, and it takes {best.stops.size.with_noun("day", "days")}."
+    </p>
+    <div class="row">
+      <ReplanButton id={id} plan={best} label="Switch to it"/>
+      <a href={plan_address(@trip.start.id, @trip.destination.id, @trip.limit)}>"See it first"</a>
+    </div>
+  </div>
+}
+
+view PastNights(nights: List<PastNight>, calendar: Calendar) {
+  if nights.is_empty() { return }
+  <div class="card stack past-nights">
+    <h3>"Nights behind you"</h3>
+    <ul class="list">
+      for night in nights key night.day {
+        <li>
+          <div><Place hostel={night.hostel}/></div>
+          if night.is_reviewed {
+            <span class="status success">"Rated"</span>
+          } else if calendar.date_of(night.day) is some(date) {
+            <a
+              class="button small"
+              aria-label="Rate {night.hostel.name}"
+              href="/hostels/{night.hostel.id}?night={date}"
+            >
+              "Rate"
+            </a>
+          }
+        </li>
+      }
+    </ul>
+  </div>
+}
