@@ -16,6 +16,7 @@
 .my-name { max-width: 10rem; overflow: hidden; text-overflow: ellipsis }
 .short-form { max-width: 32rem }
 .form-dialog { width: 34rem }
+.pasted { min-height: 10rem; max-height: 45vh }
 .field-pair { display: grid; grid-template-columns: repeat(auto-fit, minmax(9rem, 1fr)); gap: 1rem; align-items: start }
 .written { white-space: pre-line; overflow-wrap: anywhere; max-width: 44rem }
 .card :is(p, ul), .principles :is(p, h2) { margin-block: 0 }

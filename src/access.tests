@@ -131,6 +131,7 @@ fn set_up_users(name: Str) -> Customer {
   user.send(Server.walks.replan(walk, Seen.of([hostel])))
   admin.send(Server.people.invite("Guest", "guest-{name}@example.com", :walker))
   admin.send(Server.people.withdraw(id_of(admin, "guest-{name}")))
+  _ = admin.send(Server.hostels.add_pasted("Inn {km}, Far away, 1999"))
   Customer {
     people: [user],
     staff: [copy admin, copy clerk],  // They may see every user's data.

@@ -3,6 +3,7 @@ import calls { Edit, Seen }
 import server/backend { Staff, Tx }
 import ../share/listing { Details, Reason }
 import ../share/route { Hostel }
+import ./pasted_list
 import ./ratings
 import ./state { Listing, State }
 
@@ -46,6 +47,25 @@ export mutation add(_: Staff, edit db: State, edit tx: Tx, details: Details) -> 
   check_name_is_free(db, id, details)
   db.hostels.insert(id, Listing { details })
   id
+}
+
+// Adds every line or none of them, and returns how many there were.
+export mutation add_pasted(_: Staff, edit db: State, edit tx: Tx, lines: Text) -> Int {
+  pasted = pasted_list.read(lines)
+  if pasted.is_empty() {
+    fail calls.invalid("Paste at least one hostel.", field: "lines")
+  }
+
+  for line in pasted {
+    id = tx.new_id()
+    check_name_is_free(db, id, line.details) catch taken {
+      fail pasted_list.refusal(line.number, taken.message)
+    }
+
+    db.hostels.insert(id, Listing { details: line.details })
+  }
+
+  pasted.size
 }
 
 export mutation update(_: Staff, edit db: State, id: Text, change: Edit<Details>) -> Details {

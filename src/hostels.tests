@@ -50,6 +50,7 @@ test "neither a walker nor a visitor can change the list" with scenarios {
       (anonymous(), calls.CallErrorKind.signed_out),
     ] {
       expect add_hostel(caller, "Barn", 2) fails e and e.kind == kind
+      expect caller.send(Server.hostels.add_pasted("Barn, Lorca, 2")) fails e and e.kind == kind
       expect move_hostel(caller, mill, 2) fails e and e.kind == kind
       expect close_hostel(caller, mill) fails e and e.kind == kind
       expect caller.send(Server.hostels.reopen(seen_entry(mill))) fails e and e.kind == kind
@@ -155,8 +156,28 @@ test "a walker isn't offered the volunteers' buttons" with scenarios, test_tabs 
   play(() => {
     _ = add_hostel(signed_in("admin"), "Mill", 1)
     tab = joined("ann").open_tab("/hostels")
-    expect not tab.is_visible("Add a hostel")
+    expect not tab.is_visible("Add a hostel") and not tab.is_visible("Paste a list")
     tab.click("Mill")
     expect ["Edit", "Mark as closed", "Remove"].all(label => not tab.is_visible(label))
+  })
+}
+
+test "a pasted list is added whole, or not at all" with scenarios, test_tabs {
+  play(() => {
+    tab = signed_in("admin").open_tab("/hostels")
+    tab.click("Paste a list")
+    tab.type(
+      "Name, town, km from the start",
+      "Mill, Lorca, 103.2\nInn, Zubiri, 45\nMILL, Lorca, 104",
+    )
+    tab.click("Add them all")
+    expect tab.is_visible("Nothing was added, because of line 3. MILL is already listed in Lorca.")
+    expect anonymous().send(Server.hostels.list()).is_empty()
+
+    tab.type("Name, town, km from the start", "Mill, Lorca, 103.2\nInn, Zubiri, 45")
+    tab.click("Add them all")
+    expect tab.is_visible("Added 2 hostels.")
+    expect tab.texts(css("tbody tr"))
+      == ["Inn Zubiri 45.0 Unrated Open", "Mill Lorca 103.2 Unrated Open"]
   })
 }

@@ -4,6 +4,7 @@ import editing { Draft }
 import icons { Icon }
 import router
 import widgets/dialog
+import widgets/toasts
 import ../../share/listing { Details }
 import ../../src/hostels { Entry }
 import ./form_parts { Field, FormButtons, FormDialog }
@@ -17,6 +18,38 @@ pub view AddHostelButton() {
   if @is_open {
     <FormDialog title="Add a hostel" on.close={@is_open = false}>
       <AddForm on.close={@is_open = false}/>
+    </FormDialog>
+  }
+}
+
+pub view PasteListButton() {
+  var is_open = false
+
+  <button on.click={@is_open = true}><Icon name={icons.clipboard_paste}/>"Paste a list"</button>
+  if @is_open {
+    <FormDialog title="Add several hostels" on.close={@is_open = false}>
+      <form
+        on.submit={
+          count = await Server.hostels.add_pasted(form)
+          toasts.show("Added {count.with_noun("hostel", "hostels")}.", kind: :success)
+          @is_open = false
+        }
+      >
+        <p class="muted">
+          "Copy three columns from a spreadsheet, without their headings, or type a line for each hostel."
+        </p>
+        <label>
+          "Name, town, km from the start"
+          <textarea
+            name="lines"
+            class="pasted"
+            placeholder="Albergue Municipal, Zubiri, 45.6"
+            required
+            autofocus
+          ></textarea>
+        </label>
+        <FormButtons submit="Add them all" on.cancel={@is_open = false}/>
+      </form>
     </FormDialog>
   }
 }

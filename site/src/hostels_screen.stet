@@ -4,7 +4,7 @@ import extra/data_table { DataTable, Query }
 import ../../share/route { Hostel, Km, Rating }
 import ../../src/account
 import ../../src/hostels
-import ./hostel_forms { AddHostelButton }
+import ./hostel_forms { AddHostelButton, PasteListButton }
 import ./layout { Layout }
 import ./rating_parts { RatingBadge }
 
@@ -54,7 +54,7 @@ view HostelsScreen(
     <hgroup>
       <h1>"Hostels"</h1><p>"Every bed that the volunteers know of, from the start of the route."</p>
     </hgroup>
-    if @me?.is_volunteer == true { <AddHostelButton/> }
+    if @me?.is_volunteer == true { <div class="row"><PasteListButton/><AddHostelButton/></div> }
   </header>
   <DataTable table={@table} label="Hostels" empty="No hostels have been listed yet.">
     view cell(row, field) {

@@ -1,0 +1,30 @@
+fn summary(text: Str) -> Text {
+  lines = read(text) catch refused { return refused.message }
+  lines.map(line => "{line.details.name}/{line.details.town}/{line.details.km}").join(" ")
+}
+
+test "a list can come from a spreadsheet, or be typed" {
+  expect summary("Mill\tZubiri\t45,6\r\n\t\t\r\nInn, Old\tLeón\t460\r\n")
+    == "Mill/Zubiri/45.6 Inn, Old/León/460.0"
+  expect summary("Mill; Zubiri; 45,6") == "Mill/Zubiri/45.6"
+  expect summary("\"Inn, Old\", León, 460.5") == "Inn, Old/León/460.5"
+}
+
+test "a line that can't be read is named" {
+  bad = each(
+    "Inn, León",
+    "Inn, León, 45,6",
+    " , León, 1",
+    "Inn, , 1",
+    "Inn, León, far",
+    "Inn, León, -1",
+    "Inn, León, -0.5",
+    "Inn, León, 2000.1",
+    "Inn, León, 1.200",
+    "Inn, León, ",
+    "\"Inn, León, 1",
+  )
+  expect summary("Mill, Zubiri, 45.6\n\n{bad}").starts_with("Nothing was added, because of line 3.")
+}
+
+test "no text makes the reader panic" (text: Text) { _ = summary(text) }
