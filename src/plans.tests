@@ -1,4 +1,4 @@
-import test_tabs { BrowserTab, css, open_tab }
+import test_tabs { BrowserTab, css, open_tab, role }
 import server/scenarios { TestClient, wait }
 import ../share/review { Stars }
 import ../share/route { Marker }
@@ -61,7 +61,19 @@ test "a visitor plans a walk, and reads each day of it" with scenarios, test_tab
     expect stops_shown(tab) == ["Barn", "End"] and tab.value("Most km in a day") == "27.5"
     tab.back()
     expect tab.value("Most km in a day") == "20.0"
-      and tab.value("Walk to") == "Endton, End (km 50.0)"
+      and tab.value("Walk to") == "Endton, End (km 50.0, 5.0 ★)"
+  })
+}
+
+test "the picker finds a town before a hostel of that name, with or without accents"
+    with scenarios, test_tabs {
+  play(() => {
+    lines = "Casa León, Burgos, 282\nMunicipal, Sahagún, 405\nBenedictinas, León, 460"
+    _ = signed_in("admin").send(Server.hostels.add_pasted(lines))
+    tab = open_tab("/")
+    tab.type("Walk to", "leon")
+    expect tab.texts(role(:option))
+      == ["León, Benedictinas (km 460.0, unrated)", "Burgos, Casa León (km 282.0, unrated)"]
   })
 }
 

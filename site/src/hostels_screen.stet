@@ -37,7 +37,7 @@ view HostelsScreen(
     data_table.column("name", "Hostel"),
     data_table.column("town", "Town"),
     data_table.column("km", "Km"),
-    data_table.column("rating", "Rating"),
+    data_table.column("rating", "Rating", cell_class: "card-top"),
     data_table.column("status", "Status", filter: true),
   ]
   live table = data_table.table(

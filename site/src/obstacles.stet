@@ -4,12 +4,8 @@ import ../../share/route { distance, Hostel }
 import ../../src/advice { Advice }
 import ../../src/gaps { Gap }
 import ./itinerary { Place }
-import ./rating_parts { rating_text, RatingBadge }
+import ./rating_parts { rating_text, RatingBadge, standing_text }
 import ./trip_form { plan_address }
-
-pub fn why_unusable(hostel: Hostel) -> Str {
-  if hostel.is_closed { "closed" } else { "unrated" }
-}
 
 pub view Obstacles(advice: Advice) {
   <div class="stack">
@@ -22,7 +18,7 @@ view UnusableDestination(advice: Advice) {
   live trip = advice.trip
 
   <article class="card stack obstacle">
-    <h3>"Your destination is {why_unusable(@trip.destination)}"</h3>
+    <h3>"Your destination is {standing_text(@trip.destination)}"</h3>
     <p>
       "The last night would be at "
       <a href="/hostels/{@trip.destination.id}">{@trip.destination.name}</a>
@@ -66,7 +62,7 @@ view GapCard(advice: Advice, gap: Gap) {
         for hostel in @inside {
           <li>
             <div><Place hostel={hostel}/></div>
-            <span class="badge" class.danger={hostel.is_closed}>{why_unusable(hostel)}</span>
+            <span class="badge" class.danger={hostel.is_closed}>{standing_text(hostel)}</span>
           </li>
         }
       </ul>
@@ -87,7 +83,7 @@ pub view Offers(advice: Advice) {
         if advice.plan?.worst == @trip.destination.rating {
           "Not with this destination, which is itself your worst night."
         } else {
-          "Not by walking a little farther. Even 10 km more in a day wouldn't raise your worst night."
+          "Not by walking a little farther. No limit within 10 km of yours raises the worst night."
         }
       </p>
     }

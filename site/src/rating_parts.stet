@@ -1,11 +1,18 @@
 // Ratings and stars, wherever they're shown.
 import icons { Icon }
-import ../../share/route { Rating }
+import ../../share/route { Hostel, Rating }
 
 // Writes 4.20 as "4.2", but keeps both places of 4.25, since the planner tells that from 4.33.
 pub fn rating_text(rating: Rating) -> Text {
   text: Text = "{rating}"
   text.strip_suffix("0") else text
+}
+
+// A hostel's rating, or else why no plan can stop there.
+pub fn standing_text(hostel: Hostel) -> Text {
+  if hostel.is_closed { return "closed" }
+  rating = hostel.rating else return "unrated"
+  "{rating_text(rating)} ★"
 }
 
 // The class that gives a rating its color.

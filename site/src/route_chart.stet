@@ -3,8 +3,7 @@
 import ../../share/route { distance, Hostel, Km, Rating }
 import ../../src/gaps { Gap }
 import ../../src/planner { Plan }
-import ./obstacles { why_unusable }
-import ./rating_parts { rating_text, rating_tone }
+import ./rating_parts { rating_tone, standing_text }
 
 const top = 16.0
 const pixels_per_star = 34.0
@@ -134,12 +133,4 @@ view PlanLine(span: Span, plan: Plan, nights_behind: Int) {
   </g>
 }
 
-fn caption(hostel: Hostel) -> Text {
-  state: Text = if hostel.rating is some(rating) and not hostel.is_closed {
-    rating_text(rating)
-  } else {
-    why_unusable(hostel)
-  }
-
-  "{hostel.name}, {hostel.town} ({state})"
-}
+fn caption(hostel: Hostel) -> Text { "{hostel.name}, {hostel.town} ({standing_text(hostel)})" }

@@ -5,6 +5,7 @@ import text_search
 import widgets/combobox { Option, SearchableSelect }
 import ../../share/route { DailyLimit, Hostel }
 import ./form_parts { Field }
+import ./rating_parts { standing_text }
 
 pub fn plan_address(from: Str, to: Str, limit: DailyLimit) -> Href {
   "/?from={from}&to={to}&limit={limit}"
@@ -56,14 +57,24 @@ view HostelPicker(name: HtmlName, label: Str, hostels: List<Hostel>, chosen: Tex
   </div>
 }
 
+// The rating is here because no plan's worst night can be better than its destination.
 fn option_for(hostel: Hostel) -> Option {
-  Option { value: hostel.id, label: "{hostel.town}, {hostel.name} (km {hostel.km})" }
+  Option {
+    value: hostel.id,
+    label: "{hostel.town}, {hostel.name} (km {hostel.km}, {standing_text(hostel)})",
+  }
 }
 
+// Towns come first, so that "Santiago" finds the city before each hostel that's named for the
+// saint.
 fn matching(hostels: [Hostel], typed: Str) -> List<Option> {
   words = typed.words().list()
-  var options = hostels.map(option_for)
-  options.retain(option => words.all(word => text_search.contains(option.label, word)))
-  options.truncate(max_options)
-  options
+  var found = hostels.filter(hostel => has_words(option_for(hostel).label, words))
+  found.sort_by(hostel => not has_words(hostel.town, words))
+  found.truncate(max_options)
+  found.map(option_for)
+}
+
+fn has_words(text: Str, words: [Str]) -> Bool {
+  words.all(word => text_search.contains(text, word))
 }
