@@ -1,5 +1,5 @@
-import test_tabs { open_tab }
-import server/scenarios { TestClient, anonymous, checkpoint }
+import test_tabs { css, open_tab }
+import server/scenarios { TestClient, anonymous, checkpoint, wait }
 import ./account { mailed_code, signed_in }
 import ./main { play }
 import ./people
@@ -33,6 +33,9 @@ test "an admin invites someone as a volunteer, demotes them, and disables them"
 
     ann = signed_in("ann")
     expect ann.send(Server.people.list()).size == 2
+    office.type("Search", "ann")
+    wait(1s)
+    expect office.count(css("tbody tr")) == 1 and office.has_text(css("tbody tr"), "Volunteer")
     office.click("Make ann@example.com walker")
     expect ann.send(Server.people.list()) fails e and e.kind is :forbidden
     office.click("Disable ann@example.com")
