@@ -1,0 +1,79 @@
+#!/usr/bin/env python3
+"""Plans the longest route that can be listed on the built server, and checks the answer.
+
+It has 2,000 hostels, which is about four times as many as the busiest real route.
+"""
+import http.cookiejar
+import json
+import os
+import random
+import subprocess
+import time
+import urllib.request
+import uuid
+
+URL = os.environ["URL"]
+HOSTELS = 2000
+ADMIN = {"email": "admin@example.com", "password": "a-long-password"}
+browser = urllib.request.build_opener(
+    urllib.request.ProxyHandler({}), urllib.request.HTTPCookieProcessor(http.cookiejar.CookieJar())
+)
+
+
+def call(name, **arguments):
+    headers = {"content-type": "application/json", "origin": URL, "idempotency-key": str(uuid.uuid4())}
+    request = urllib.request.Request(f"{URL}/_calls/{name}", json.dumps(arguments).encode(), headers)
+    with browser.open(request, timeout=30) as reply:
+        return json.loads(reply.read() or "null")
+
+
+def wait_until_up():
+    for _ in range(300):
+        try:
+            return browser.open(f"{URL}/healthz", timeout=1).close()
+        except OSError:
+            time.sleep(0.1)
+    raise SystemExit("the server didn't start")
+
+
+def list_and_rate_hostels():
+    call("hostels/add_pasted", lines="\n".join(f"Inn, Town {km}, {km}" for km in range(HOSTELS)))
+    dice = random.Random(1)
+    for hostel in call("hostels/list"):
+        verdict = {"stars": dice.randint(1, 5), "night": "2020-05-01"}
+        call("my_reviews/add", hostel_id=hostel["id"], verdict=verdict)
+    return call("hostels/list")
+
+
+def best_by_striding(route, limit):
+    """Returns the worst night and the days, by going as far as possible each day."""
+    for floor in range(5, 0, -1):
+        at, days = 0, 0
+        while beds := [km for km in range(at + 1, min(at + limit + 1, HOSTELS)) if route[km]["rating"] >= floor]:
+            at, days = beds[-1], days + 1
+        if at == HOSTELS - 1:
+            return floor, days
+
+
+def check_plan(route, limit):
+    began = time.monotonic()
+    answer = call("plans/answer", **{"from": route[0]["id"], "to": route[-1]["id"], "limit": limit})
+    seconds = time.monotonic() - began
+    plan = answer["advised"]["plan"]
+    print(f"{limit} km a day: {len(plan['stops'])} days, planned in {seconds:.3f} s")
+    assert (plan["worst"], len(plan["stops"])) == best_by_striding(route, limit)
+    assert seconds < 5
+
+
+settings = {"ADMIN_EMAIL": ADMIN["email"], "ADMIN_PASSWORD": ADMIN["password"]}
+with open("server.log", "w") as log:
+    server = subprocess.Popen([os.environ["PROGRAM"]], env=os.environ | settings, stdout=log, stderr=log)
+try:
+    wait_until_up()
+    call("account/sign_in", **ADMIN)
+    rated_route = list_and_rate_hostels()
+    for daily_limit in [1, 8, 25, 100]:
+        check_plan(rated_route, daily_limit)
+finally:
+    server.terminate()
+    server.wait()
