@@ -27,6 +27,8 @@ const max_extra: Km = 10
 
 pub fn for_trip(trip: Trip, hostels: [Hostel]) -> Advice {
   require trip.start.km != trip.destination.km and hostels.has(trip.destination)
+  claim result.plan == planner.best_plan(trip, hostels)
+  claim every gap in result.gaps { gaps.is_gap(trip, hostels, gap) }
 
   // A walker is never refused without a reason.
   claim if result.plan is none {
