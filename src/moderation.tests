@@ -1,5 +1,8 @@
+import calls { Edit }
+import tasks
 import test_tabs { css, open_tab }
 import server/scenarios { TestClient, anonymous, wait }
+import ../share/review { Verdict }
 import ./account { joined, signed_in }
 import ./hostels { add_hostel, seen_entry }
 import ./main { play }
@@ -88,6 +91,28 @@ test "a volunteer can remove a hostel where their own hidden review once was" wi
     delete_review(vera, mill)
     vera.send(Server.hostels.remove(seen_entry(mill)))
     expect anonymous().send(Server.hostels.list()).is_empty()
+  })
+}
+
+test "a restore that races an edit either lands first or is refused" with scenarios {
+  play(() => {
+    simulate(only: [], () => {
+      (admin, ann) = (signed_in("admin"), joined("ann"))
+      mill = add_hostel(admin, "Mill", 1)
+      rate(ann, mill, 3, comment: "Polite")
+      hide_newest(admin)
+      (seen, was) = (newest_review(admin), own_verdict(ann, mill))
+      replies = tasks.map_index(2, i => {
+        if i == 0 { return admin.post_call(Server.moderation.restore(seen)) }
+        ann.post_call(Server.my_reviews.update(mill, Edit.of(was, Verdict {
+          ..was,
+          comment: "Rude",
+        })))
+      })
+
+      expect own_verdict(ann, mill).comment == "Rude"
+      expect (rating_of(mill) is none) == replies[0].contains("changed_elsewhere")
+    })
   })
 }
 

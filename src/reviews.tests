@@ -1,9 +1,10 @@
 import test_tabs { css, open_tab, role }
 import server/scenarios { anonymous, wait }
-import ./account { joined, signed_in }
+import ../share/review { Verdict }
+import ./account { joined, sign_in_by_form, signed_in }
 import ./hostels { add_hostel }
 import ./main { play }
-import ./my_reviews { own_verdict, rate, rate_again }
+import ./my_reviews { date, own_verdict, rate, rate_again }
 
 test "a walker rates a night, changes their mind, and deletes the review"
     with scenarios, test_tabs {
@@ -98,5 +99,39 @@ test "a change from the phone isn't overwritten until the walker says so"
     laptop.click("Keep mine")
     laptop.click("Save review")
     expect own_verdict(ann, mill).comment == "Noisy"
+  })
+}
+
+test "a review with no stars isn't posted" with scenarios, test_tabs {
+  play(() => {
+    tab = joined("ann").open_tab("/hostels/{add_hostel(signed_in("admin"), "Mill", 1)}")
+    tab.click("Post review")
+    expect tab.count(css(".star-picker .field-error")) == 1 and tab.count(css(".review")) == 0
+  })
+}
+
+test "a walker whose session ends as they write signs in again and carries on"
+    with scenarios, test_tabs {
+  play(() => {
+    (mill, ann) = (add_hostel(signed_in("admin"), "Mill", 1), joined("ann"))
+    tab = ann.open_tab("/hostels/{mill}")
+    tab.click(role(:radio, "4 stars"))
+    tab.type("What should the next walker know?", "Hot showers")
+    signed_in("ann").send(Server.account.change_password("a-password", "another-password"))
+    wait(1m)
+    sign_in_by_form(tab, "ann", "another-password")
+    tab.click("Post review")
+    expect tab.has_text(css(".review"), "Hot showers")
+  })
+}
+
+test "a review is saved once, even if the server crashes or its disk fails" with scenarios {
+  play(() => {
+    (mill, ann) = (add_hostel(signed_in("admin"), "Mill", 1), joined("ann"))
+    same_call = ann.with_header("idempotency-key", "first-review")
+    review = Server.my_reviews.add(mill, Verdict { stars: 4, night: date("2027-02-20") })
+    _ = simulate(() => same_call.post_call(review))
+    same_call.send(review)
+    expect anonymous().send(Server.reviews.of_hostel(mill, 1)).counted.map(it => it.stars) == [4]
   })
 }
