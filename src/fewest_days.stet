@@ -33,18 +33,10 @@ pub fn find(trip: Trip, hostels: [Hostel]) -> List<Hostel>? {
   }
 
   line = trip.passes(hostels)
-  prove is_in_order(trip, line)
-  prove every hostel in line { hostels.has(hostel) }
-  prove every hostel in hostels {
-    if is_ahead(trip, trip.start, hostel) { line.has(hostel) }
-  }
-
-  prove every other: List<Hostel> {
-    if is_plan(trip, hostels, other) { is_walk(trip, line, other) }
-  }
-
   last = try line.find(trip.destination)
   ways = best_ways(trip, line)
+
+  // The search has kept up with any other plan, day by day.
   prove every other: List<Hostel> {
     if is_plan(trip, hostels, other) { ways[last] is some(way) and way.days <= other.size }
   } by {
@@ -68,7 +60,8 @@ fn best_ways(trip: Trip, line: [Hostel]) -> List<Way?> {
   ways
 }
 
-// `ways` has the best way to each of the hostels before this one.
+// Returns the best way to the next hostel in the line. `ways` has the best way to each of the
+// hostels before this one.
 fn best_way_to_next(trip: Trip, line: [Hostel], ways: [Way?]) -> Way? {
   proved require is_in_order(trip, line) and ways.size < line.size
   claim is_best(trip, line, ways, ways.size, result)
@@ -79,9 +72,6 @@ fn best_way_to_next(trip: Trip, line: [Hostel], ways: [Way?]) -> Way? {
 
   var best: Way? = none
   for earlier in reverse 0..ways.size {
-    invariant if best is some(way) { is_real(trip, line, ways, ways.size, way) }
-    invariant every i in earlier..ways.size { is_no_slower(trip, line, ways, i, ways.size, best) }
-
     from = line[earlier]
     if distance(from, hostel) > trip.limit { break }
     if ways[earlier] is some(so_far) and trip.leads(from, hostel) {
@@ -98,7 +88,6 @@ fn stops_to(trip: Trip, line: [Hostel], ways: [Way?], last: Size) -> List<Hostel
   claim is_walk(trip, line, result) and result[result.size - 1] == line[last]
   claim ways[last] is some(found) and result.size == found.days
 
-  prove is_best(trip, line, ways, last, ways[last])
   way = ways[last] else panic("a way only goes through hostels that can be reached")
   var stops: List<Hostel> = if way.previous is some(previous) {
     // allow(may-not-terminate): each call goes back a day, and a route has 20,000 tenths of a km.

@@ -1,4 +1,6 @@
 // Finds the stretches that are too long to walk in a day, and have nowhere to sleep.
+part proofs/gaps
+
 import ../share/route { distance, Hostel, Trip }
 import ./plan_rules { is_ahead, is_plan, is_walk }
 
@@ -29,26 +31,12 @@ pub fn find(trip: Trip, hostels: [Hostel]) -> List<Gap> {
 
   line = trip.passes(hostels)
   var gaps = List<Gap>(), from = trip.start
-  spec var walk: [Hostel] = []
+  spec var walk: [Hostel] = []  // It stops in every town that has a bed.
   for done, to in line {
-    invariant from == trip.start or is_ahead(trip, trip.start, from)
-    invariant from.km != trip.destination.km
-    invariant walk.size <= distance(trip.start, from).units
     invariant every gap in gaps { is_gap(trip, hostels, gap) }
-    invariant every i in done..line.size { line[i].km == from.km or is_ahead(trip, from, line[i]) }
-    invariant every i in 0..done {
-      if line[i].takes_walkers() and line[i].km != trip.destination.km {
-        not is_ahead(trip, from, line[i])
-      }
-    }
-
-    invariant if gaps.is_empty() {
-      if walk.is_empty() {
-        from == trip.start
-      } else {
-        is_walk(trip, hostels, walk) and walk[walk.size - 1] == from
-      }
-    }
+    invariant is_last_bed(trip, line, done, from)
+    invariant walk.size <= distance(trip.start, from).units
+    invariant if gaps.is_empty() { reaches(trip, hostels, walk, from) }
 
     if not to.takes_walkers() or to.km == from.km or to.km == trip.destination.km { continue }
     if distance(from, to) > trip.limit { gaps.push(Gap { from, to }) }

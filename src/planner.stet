@@ -24,22 +24,14 @@ pub fn best_plan(trip: Trip, hostels: [Hostel]) -> Plan? {
 
   var best = try quickest(trip, hostels)
   loop {
-    invariant is_plan(trip, hostels, best.stops) and has_worst_night(best.stops, best.worst)
+    // No plan that sleeps as well as the best so far is quicker.
     invariant every other: List<Hostel> {
       if is_plan(trip, hostels, other) and has_no_night_below(other, best.worst) {
         best.stops.size <= other.size
       }
     }
 
-    better = better_than(hostels, best.worst)
-    prove every other: List<Hostel> {
-      if is_plan(trip, hostels, other)
-          and (every stop in other { stop.rating is some(rating) and rating > best.worst }) {
-        is_plan(trip, better, other)
-      }
-    }
-
-    best = quickest(trip, better) else return best
+    best = quickest(trip, better_than(hostels, best.worst)) else return best
   }
 }
 

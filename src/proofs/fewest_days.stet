@@ -56,13 +56,10 @@ proof fn keeps_up(trip: Trip, line: [Hostel], ways: [Way?], walk: [Hostel], day:
   require 0 <= day < walk.size and 0 <= at < line.size and line[at] == walk[day]
   claim ways[at] is some(way) and way.days <= day + 1
 
-  prove is_best(trip, line, ways, at, ways[at])
-
   if day > 0 and line.find(walk[day - 1]) is some(from) {
     keeps_up(trip, line, ways, walk, day - 1, from)
-    prove is_day(trip, line[from], line[at])
-    prove from_start(trip, line[from]) < from_start(trip, line[at])
+
+    // The day before ended earlier in the line, so the search tried going on from there.
     prove from < at
-    prove is_no_slower(trip, line, ways, from, at, ways[at])
   }
 }
