@@ -141,6 +141,7 @@ test "the chart puts each night and each gap where it belongs" with scenarios, t
     tab = open_tab(route.address("Abbey", "End", "20"))
     expect tab.count(css(".dot")) == 4 and tab.count(css(".stop")) == 3
     expect places(tab, ".stop", 3) == ["31.25% 50", "70.00% 84", "100.00% 16"]
+    expect tab.attribute(css(".stop:nth-of-type(2)"), "data-tip") == "Day 2: Dome, Dometon (3.0 ★)"
     expect tab.attribute(css(".floor"), "y1") == "84"
     expect tab.texts(css(".mark")) == ["km 10", "km 20", "km 30", "km 40", "km 50"]
 

@@ -86,9 +86,14 @@ view Axes(span: Span) {
 view GapBand(span: Span, gap: Gap) {
   live width = span.across(span.start.km + distance(gap.from, gap.to))
 
-  <rect class="gap" x={span.across(gap.from.km)} width={@width} y="4" height="188">
-    <title>"{gap.from.town} to {gap.to.town}: {distance(gap.from, gap.to)} km"</title>
-  </rect>
+  <rect
+    class="gap"
+    x={span.across(gap.from.km)}
+    width={@width}
+    y="4"
+    height="188"
+    data-tip="{gap.from.town} to {gap.to.town}: {distance(gap.from, gap.to)} km"
+  />
 }
 
 view Dot(span: Span, hostel: Hostel) {
@@ -98,9 +103,13 @@ view Dot(span: Span, hostel: Hostel) {
     "unusable"
   }
 
-  <circle class="dot {@tone}" cx={span.across(hostel.km)} cy={row_of(hostel)} r="3.5">
-    <title>{caption(hostel)}</title>
-  </circle>
+  <circle
+    class="dot {@tone}"
+    cx={span.across(hostel.km)}
+    cy={row_of(hostel)}
+    r="3.5"
+    data-tip={caption(hostel)}
+  />
 }
 
 view PlanLine(span: Span, plan: Plan, nights_behind: Int) {
@@ -118,9 +127,13 @@ view PlanLine(span: Span, plan: Plan, nights_behind: Int) {
     }
     for i, stop in plan.stops key stop.id {
       day = nights_behind + i + 1
-      <circle class="stop" cx={span.across(stop.km)} cy={row_of(stop)} r="9">
-        <title>"Day {day}: {caption(stop)}"</title>
-      </circle>
+      <circle
+        class="stop"
+        cx={span.across(stop.km)}
+        cy={row_of(stop)}
+        r="9"
+        data-tip="Day {day}: {caption(stop)}"
+      />
       <text
         class="stop-number"
         x={span.across(stop.km)}
