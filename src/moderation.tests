@@ -151,3 +151,18 @@ test "a volunteer hides a review, its author mends it, and it's restored"
     expect street.texts(css(".rating")) == ["2.0"] and street.is_visible("Thin walls")
   })
 }
+
+test "each shelf has its own reviews, with the newest first" with scenarios, test_tabs {
+  play(() => {
+    (admin, ann) = (signed_in("admin"), joined("ann"))
+    for name in ["Mill", "Barn", "Cave"] {
+      rate(ann, add_hostel(admin, name, 1), 3)
+      if name == "Barn" { hide_newest(admin) }
+    }
+
+    desk = admin.open_tab("/moderation")
+    expect desk.texts(css(".moderated a")) == ["Cave, Caveton", "Barn, Barnton", "Mill, Millton"]
+    desk.click("Hidden")
+    expect desk.texts(css(".moderated a")) == ["Barn, Barnton"]
+  })
+}

@@ -112,6 +112,16 @@ test "a walker whose destination is closed is offered the nearest that isn't"
   })
 }
 
+test "the whole route is offered as far as its last open hostel" with scenarios, test_tabs {
+  play(() => {
+    route = small_route()
+    close_hostel(route.admin, route.id("End"))
+    tab = open_tab("/")
+    tab.click("Plan Abbeyton to Dometon")
+    expect stops_shown(tab) == ["Barn", "Dome"]
+  })
+}
+
 test "a walk back along the route has its days in that order" with scenarios, test_tabs {
   play(() => {
     tab = open_tab(small_route().address("End", "Barn", "16"))
@@ -142,6 +152,9 @@ test "the chart puts each night and each gap where it belongs" with scenarios, t
     expect tab.count(css(".dot")) == 4 and tab.count(css(".stop")) == 3
     expect places(tab, ".stop", 3) == ["31.25% 50", "70.00% 84", "100.00% 16"]
     expect tab.attribute(css(".stop:nth-of-type(2)"), "data-tip") == "Day 2: Dome, Dometon (3.0 ★)"
+    expect ["x1", "y1", "x2", "y2"].map(
+      end => tab.attribute(css(".leg:last-of-type"), end) else "?"
+    ) == ["70.00%", "84", "100.00%", "16"]
     expect tab.attribute(css(".floor"), "y1") == "84"
     expect tab.texts(css(".mark")) == ["km 10", "km 20", "km 30", "km 40", "km 50"]
 

@@ -135,3 +135,19 @@ test "a review is saved once, even if the server crashes or its disk fails" with
     expect anonymous().send(Server.reviews.of_hostel(mill, 1)).counted.map(it => it.stars) == [4]
   })
 }
+
+test "a walker's own list has only their reviews, with the latest night first"
+    with scenarios, test_tabs {
+  play(() => {
+    (admin, ann) = (signed_in("admin"), joined("ann"))
+    tab = ann.open_tab("/my-reviews")
+    expect tab.is_visible("You haven't rated a night yet.")
+    for (name, day) in [("Mill", 12), ("Barn", 14), ("Cave", 10)] {
+      rate(ann, add_hostel(admin, name, 1), 3, night: "2027-02-{day}")
+    }
+
+    rate(admin, add_hostel(admin, "Dome", 1), 3)
+    wait(5s)
+    expect tab.texts(css("article h2")) == ["Barn", "Mill", "Cave"]
+  })
+}

@@ -1,4 +1,4 @@
-import test_tabs { css, open_tab, role }
+import test_tabs { css, in_row, open_tab, role }
 import server/scenarios { TestClient, anonymous, kill, start, wait }
 import ./account { joined, sign_in_by_form }
 import ./hostels { close_hostel, move_hostel, seen_entry }
@@ -212,5 +212,29 @@ test "a save that a closure overtakes is refused, and a lost reply saves it once
     tab.click("Save")
     wait(45s)
     expect ann.send(Server.walks.list()).map(walk => walk.days) == [2]
+  })
+}
+
+test "the list says how each walk stands, with the newest first" with scenarios, test_tabs {
+  play(() => {
+    (route, ann) = (small_route(), joined("ann"))
+    for first_day in ["2027-02-26", "2027-02-27", "2027-03-01"] {
+      _ = save_walk(ann, route, first_day: date(first_day))
+    }
+
+    tab = ann.open_tab("/walks")
+    expect tab.texts(css(".status")) == ["Every stop is open", "On day 3", "Finished"]
+    tab.click(in_row("Finished", "Abbeyton to Endton"))
+    expect tab.texts(css(".past-nights .place a")) == ["Barn", "Dome", "End"]
+      and stops_shown(tab).is_empty()
+  })
+}
+
+test "a plan that sleeps as well in fewer days is offered too" with scenarios, test_tabs {
+  play(() => {
+    (route, ann) = (small_route(), joined("ann"))
+    id = save_walk(ann, route)
+    rate_again(route.rita, route.id("Cave"), 3)
+    expect ann.open_tab("/walks/{id}").is_visible("Its worst night is 3.0, and it takes 2 days.")
   })
 }
