@@ -40,7 +40,7 @@ The proofs trust Stet's store and its sign-in. That nobody reviews a night in th
 ## What's only tested
 - Which five reviews count, and that the planner is given the right hostels, ratings and limit.
 - The tie-breaks after the fewest days, against trying every choice of stops, and the longer limits that are offered.
-- That no reply gives away a hidden review, the exact night of a review, or where a saved walk goes.
+- That no reply gives away a hidden review, the exact night of a review, or where a saved walk goes. The search for such leaks can't make up arguments for a few mutations, which `stet test` names.
 - All that the page shows, and what happens with stale screens, races, lost replies and crashes.
 
 ## The page's parts
