@@ -28,18 +28,24 @@ const max_extra: Km = 10
 pub fn for_trip(trip: Trip, hostels: [Hostel]) -> Advice {
   require trip.start.km != trip.destination.km and hostels.has(trip.destination)
   claim result.plan == planner.best_plan(trip, hostels)
-  claim every gap in result.gaps { gaps.is_gap(trip, hostels, gap) }
+  claim gaps.are_all_gaps(trip, hostels, result.gaps)
 
-  // A walker is never refused without a reason.
-  claim if result.plan is none {
-    not result.gaps.is_empty() or not trip.destination.takes_walkers()
-  }
+  // A walker is never refused without a reason, and never given a reason beside a plan.
+  claim (result.plan is none)
+    == (not result.gaps.is_empty() or trip.destination.is_closed or trip.destination.rating is none)
 
   plan = planner.best_plan(trip, hostels)
+  stretches = gaps.find(trip, hostels)
+  prove if stretches.size > 0 { plan is none } by {
+    if plan is some(found) {
+      gaps.gap_prevents_plan(trip, hostels, stretches[0], found.stops)
+    }
+  }
+
   Advice {
     trip,
     passes: trip.passes(hostels),
-    gaps: gaps.find(trip, hostels),
+    gaps: stretches,
     offers: offers(trip, hostels, plan),
     other_destinations: other_destinations(trip, hostels),
     plan,

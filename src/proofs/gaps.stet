@@ -17,3 +17,11 @@ spec fn reaches(trip: Trip, hostels: [Hostel], walk: [Hostel], to: Hostel) -> Bo
   if walk.is_empty() { return to == trip.start }
   is_walk(trip, hostels, walk) and walk[walk.size - 1] == to
 }
+
+// No day of a walk ends beyond the near end of a gap, by induction on its days.
+proof fn stays_behind(trip: Trip, hostels: [Hostel], gap: Gap, walk: [Hostel], day: Int) {
+  require is_gap(trip, hostels, gap) and is_walk(trip, hostels, walk) and 0 <= day < walk.size
+  claim not is_ahead(trip, gap.from, walk[day])
+
+  if day > 0 { stays_behind(trip, hostels, gap, walk, day - 1) }
+}
