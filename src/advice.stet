@@ -25,14 +25,19 @@ const max_suggestions = 3
 // Nobody who asks for 20 km a day wants to hear what 45 would do for their sleep.
 const max_extra: Km = 10
 
+// It has the best plan or everything that prevents one, and never both.
+pub spec fn is_right(advice: Advice, hostels: [Hostel]) -> Bool {
+  destination = advice.trip.destination
+  planner.is_best_plan(advice.trip, hostels, advice.plan)
+    and gaps.are_all_gaps(advice.trip, hostels, advice.gaps)
+    and (advice.plan is none)
+      == (not advice.gaps.is_empty() or destination.is_closed or destination.rating is none)
+}
+
 pub fn for_trip(trip: Trip, hostels: [Hostel]) -> Advice {
   require trip.start.km != trip.destination.km and hostels.has(trip.destination)
   claim result.plan == planner.best_plan(trip, hostels)
-  claim gaps.are_all_gaps(trip, hostels, result.gaps)
-
-  // A walker is never refused without a reason, and never given a reason beside a plan.
-  claim (result.plan is none)
-    == (not result.gaps.is_empty() or trip.destination.is_closed or trip.destination.rating is none)
+  claim result.trip == trip and is_right(result, hostels)
 
   plan = planner.best_plan(trip, hostels)
   stretches = gaps.find(trip, hostels)

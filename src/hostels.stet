@@ -5,6 +5,7 @@ import ../share/listing { Details, Reason }
 import ../share/route { Hostel }
 import ./pasted_list
 import ./ratings
+import ./route_rules { is_as_stored, is_stored_route }
 import ./state { Listing, State }
 
 // All that's listed about a hostel. A volunteer who closes, reopens or removes one sends this back,
@@ -17,12 +18,18 @@ pub fn listing_of(db: State, id: Str) -> Listing {
 
 // Returns every hostel, from the start of the route to its end.
 pub fn along_route(db: State) -> List<Hostel> {
-  db.hostels.all().map(row => summary(db, row.key(), row.value())).sorted_by(hostel => hostel.km)
+  claim is_stored_route(db, result)
+
+  listed = db.hostels.all().to_list()
+  listed.map(((id, listing)) => summary(db, id, listing)).sorted_by(hostel => hostel.km)
 }
 
 pub fn find(db: State, id: Str) -> Hostel? { summary(db, id, try db.hostels.get(id)) }
 
 fn summary(db: State, id: Str, listing: Listing) -> Hostel {
+  claim result.id == id
+  claim if db.hostels.row(id) == listing { is_as_stored(db, result) }
+
   Details { name, town, km, .. } = listing.details
   Hostel {
     id,

@@ -6,24 +6,35 @@ import ./plan_rules { has_no_night_below, has_worst_night, is_plan }
 // `stops` has the hostel for each night, and ends with the destination.
 pub data Plan { stops: List<Hostel>, worst: Rating }
 
-// Starts from the quickest plan of all, and keeps asking for the quickest one that avoids every
-// hostel as bad as its worst night. The last one that's found is the answer.
-pub fn best_plan(trip: Trip, hostels: [Hostel]) -> Plan? {
-  claim if result is some(plan) {
-    is_plan(trip, hostels, plan.stops) and has_worst_night(plan.stops, plan.worst)
-  }
+pub spec fn is_best_plan(trip: Trip, hostels: [Hostel], found: Plan?) -> Bool {
+  (if found is some(plan) { is_sound(trip, hostels, plan) }) and is_unbeaten(trip, hostels, found)
+}
 
-  // If there's any plan, one is found. No other has a better worst night, or ties in fewer days.
-  claim every other: List<Hostel> {
+pub spec fn is_sound(trip: Trip, hostels: [Hostel], plan: Plan) -> Bool {
+  is_plan(trip, hostels, plan.stops) and has_worst_night(plan.stops, plan.worst)
+}
+
+// If there's any plan, one is found. No other has a better worst night, or ties in fewer days.
+spec fn is_unbeaten(trip: Trip, hostels: [Hostel], found: Plan?) -> Bool {
+  every other: List<Hostel> {
     if is_plan(trip, hostels, other) {
-      result is some(plan)
+      found is some(plan)
         and (any stop in other { stop.rating is some(rating) and rating <= plan.worst })
         and (if has_no_night_below(other, plan.worst) { plan.stops.size <= other.size })
     }
   }
+}
+
+// Starts from the quickest plan of all, and keeps asking for the quickest one that avoids every
+// hostel as bad as its worst night. The last one that's found is the answer.
+pub fn best_plan(trip: Trip, hostels: [Hostel]) -> Plan? {
+  claim if result is some(plan) { is_sound(trip, hostels, plan) }
+  claim is_unbeaten(trip, hostels, result)
 
   var best = try quickest(trip, hostels)
   loop {
+    invariant is_sound(trip, hostels, best)
+
     // No plan that sleeps as well as the best so far is quicker.
     invariant every other: List<Hostel> {
       if is_plan(trip, hostels, other) and has_no_night_below(other, best.worst) {

@@ -4,6 +4,7 @@ import ../share/route { DailyLimit, Hostel, Trip }
 import ./advice
 import ./advice { Advice }
 import ./hostels
+import ./route_rules { are_listed_apart, is_asked_trip, is_stored_route }
 import ./state { State }
 
 // A plan's address can be bookmarked or mistyped. So a question that makes no sense gets an answer
@@ -11,6 +12,20 @@ import ./state { State }
 pub type Answer = not_asked | unclear(Text) | advised(Advice)
 
 export query answer(db: State, from: Text, to: Text, limit: DailyLimit) -> Answer by anyone {
+  // Every question that makes sense is answered.
+  claim succeeds
+    and (result is :advised(_))
+      == (not from.is_empty() and not to.is_empty() and are_listed_apart(db, from, to))
+
+  // The answer is to that question, and goes by the hostels, closures and reviews that are stored.
+  claim if succeeds and result is :advised(given) {
+    any route: List<Hostel> {
+      is_stored_route(db, route)
+        and is_asked_trip(given.trip, route, from, to, limit)
+        and advice.is_right(given, route)
+    }
+  }
+
   if from.is_empty() or to.is_empty() { return :not_asked }
   route = hostels.along_route(db)
   trip = trip_between(route, from, to, limit) catch problem { return :unclear(problem.message) }
@@ -18,6 +33,10 @@ export query answer(db: State, from: Text, to: Text, limit: DailyLimit) -> Answe
 }
 
 pub fn trip_between(route: [Hostel], from: Str, to: Str, limit: DailyLimit) -> Trip {
+  claim if succeeds {
+    is_asked_trip(result, route, from, to, limit) and result.start.km != result.destination.km
+  }
+
   start = route.first_where(hostel => hostel.id == from)
     else fail calls.invalid("The starting hostel is no longer on the list.")
   destination = route.first_where(hostel => hostel.id == to)
