@@ -5,6 +5,7 @@ import server/backend { Staff, Tx, User }
 import server/private_rows
 import ./roles { Role }
 import ./state { Review, ReviewKey, State, Walk }
+import ./walk_rules { saved_walk }
 
 pub fn is_volunteer(user: User) -> Bool { user.role >= Role.volunteer.rank() }
 
@@ -72,6 +73,7 @@ pub fn own_walk_ids(db: State, user: User) -> List<Text> {
 // This is the only function that can look inside a saved walk.
 pub fn own_walk(db: State, user: User, id: Str) -> Walk {
   claim if succeeds { db.walks.row((user.id, id))?.owner == user.id }
+  claim if succeeds { saved_walk(db, user.id, id) == result } else { saved_walk(db, user.id, id) is none }
 
   if db.walks.get((user.id, id)) is some(stored)
       and stored.read(private_rows.read_as(user.id)) is some(walk) {

@@ -6,7 +6,9 @@ import ./plan_rules { is_plan, is_walk }
 import ./planner
 import ./planner { Plan }
 import ./plans
+import ./route_rules { is_asked_trip }
 import ./state { Walk }
+import ./walk_rules { destination_of, place_after }
 
 // `trip` is what's left to walk, if there's any and both its ends are still listed. `kept` has the
 // saved stops for that, unless there are `problems` with them.
@@ -20,6 +22,12 @@ pub data Standing {
 pub fn of(walk: Walk, route: [Hostel], today: time.Date) -> Standing {
   claim if result.kept is some(plan) {
     result.trip is some(trip) and trip.limit == walk.limit and is_plan(trip, route, plan.stops)
+  }
+
+  claim result.nights_behind == walk_rules.nights_behind(walk, today)
+  claim if result.trip is some(trip) {
+    result.nights_behind < walk.stop_ids.size and trip.start.km != trip.destination.km
+      and is_asked_trip(trip, route, place_after(walk, result.nights_behind), destination_of(walk), walk.limit)
   }
 
   nights_behind = count_nights_behind(walk, today)

@@ -15,6 +15,9 @@ import ./spain
 import ./standing
 import ./standing { Standing }
 import ./state { Schedule, State, Walk }
+import ./walk_rules {
+  are_best_stops, destination_of, have_ids, nights_behind, place_after, saved_walk,
+}
 
 pub data Summary {
   key id: Text,
@@ -91,6 +94,21 @@ export mutation save(
   stops: Seen<List<Text>>,
   first_day: time.Date?,
 ) -> Text {
+  // What's saved is what was asked for and shown, and is the best plan by what's stored.
+  claim if succeeds {
+    saved_walk(db, user.id, result) is some(walk)
+      and walk.start_id == from
+      and walk.limit == limit
+      and walk.schedule.first_day == first_day
+      and walk.stop_ids == stops.value
+      and are_best_stops(old db, from, to, limit, walk.stop_ids)
+  }
+
+  claim if succeeds {
+    saved_walk(old db, user.id, result) is none
+      and db.walks.differs_only_at(old db.walks, (user.id, result))
+  }
+
   if access.own_walk_ids(db, user).size >= max_walks {
     fail calls.invalid("You have {max_walks} saved walks. Delete one to make room for this.")
   }
@@ -112,6 +130,16 @@ export mutation save(
 
 // Replaces the nights that are still to come with the best plan for them.
 export mutation replan(user: User, edit db: State, edit tx: Tx, id: Text, stops: Seen<List<Text>>) {
+  // The nights that are behind the walker stay, and the rest are the best from where they are now.
+  claim if succeeds {
+    saved_walk(old db, user.id, id) is some(was)
+      and saved_walk(db, user.id, id) is some(walk)
+      and walk == Walk { ..was, stop_ids: walk.stop_ids }
+      and is_replanned(old db, was, spain.today(old tx.now), stops.value, walk.stop_ids)
+  }
+
+  claim db.walks.differs_only_at(old db.walks, (user.id, id))
+
   (walk, route) = (access.own_walk(db, user, id), hostels.along_route(db))
   current = standing.of(walk, route, spain.today(tx.now))
   trip = current.trip else fail calls.invalid("There's nothing left of this walk to plan.")
@@ -119,8 +147,20 @@ export mutation replan(user: User, edit db: State, edit tx: Tx, id: Text, stops:
   db.walks.put((user.id, id), Private(user.id, Walk { ..walk, stop_ids }))
 }
 
+spec fn is_replanned(db: State, was: Walk, today: time.Date, ahead: [Text], ids: [Text]) -> Bool {
+  behind = nights_behind(was, today)
+  ids == was.stop_ids[..behind] + ahead
+    and are_best_stops(db, place_after(was, behind), destination_of(was), was.limit, ahead)
+}
+
 // The server plans again, and doesn't take the browser's word for the stops.
 fn best_stops(trip: Trip, route: [Hostel], seen: Seen<List<Text>>) -> List<Text> {
+  claim if succeeds {
+    result == seen.value and any plan: Plan {
+      planner.is_best_plan(trip, route, plan) and have_ids(plan.stops, result)
+    }
+  }
+
   changed = "The plan has changed since you saw it. Have another look before you save it."
   plan = planner.best_plan(trip, route) else fail calls.invalid(changed)
   stop_ids = plan.stops.map(stop => stop.id)
@@ -134,6 +174,14 @@ export mutation reschedule(
   id: Text,
   change: Edit<Schedule>,
 ) -> Schedule {
+  // Only the dates change, since beds may have been booked.
+  claim if succeeds {
+    saved_walk(old db, user.id, id) is some(was)
+      and saved_walk(db, user.id, id) == Walk { ..was, schedule: result }
+  }
+
+  claim db.walks.differs_only_at(old db.walks, (user.id, id))
+
   walk = access.own_walk(db, user, id)
   schedule = change.over(walk.schedule)
   db.walks.put((user.id, id), Private(user.id, Walk { ..walk, schedule }))
@@ -141,6 +189,9 @@ export mutation reschedule(
 }
 
 export mutation delete(user: User, edit db: State, id: Text) {
+  claim if succeeds { db.walks.row((user.id, id)) is none }
+  claim db.walks.differs_only_at(old db.walks, (user.id, id))
+
   _ = access.own_walk(db, user, id)
   db.walks.remove((user.id, id))
 }

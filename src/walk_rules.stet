@@ -1,0 +1,42 @@
+// What it means for a saved walk to have the right stops, in terms of the stored rows. None of this
+// runs.
+import time
+import server/private_rows
+import ../share/route { DailyLimit, Hostel, Trip }
+import ./planner { is_best_plan, Plan }
+import ./route_rules { is_asked_trip, is_stored_route }
+import ./state { State, Walk }
+
+pub spec fn saved_walk(db: State, owner: Str, id: Str) -> Walk? {
+  stored = try db.walks.row((owner, id))
+  stored.read(private_rows.read_as(owner))
+}
+
+pub spec fn have_ids(stops: [Hostel], ids: [Text]) -> Bool {
+  stops.size == ids.size and every day in 0..ids.size { stops[day].id == ids[day] }
+}
+
+// These are the stops of the best plan for that trip, by the stored hostels, closures and reviews.
+pub spec fn are_best_stops(db: State, from: Str, to: Str, limit: DailyLimit, ids: [Text]) -> Bool {
+  any route: List<Hostel> {
+    is_stored_route(db, route) and any trip: Trip {
+      is_asked_trip(trip, route, from, to, limit)
+        and any plan: Plan { is_best_plan(trip, route, plan) and have_ids(plan.stops, ids) }
+    }
+  }
+}
+
+// The first night is spent on the first day, and the nights before today are behind the walker.
+pub spec fn nights_behind(walk: Walk, today: time.Date) -> Int {
+  match walk.schedule.first_day {
+    none => 0
+    some(first_day) => max(0, min(time.days_between(first_day, today), walk.stop_ids.size))
+  }
+}
+
+// Where the walker is after that many nights.
+pub spec fn place_after(walk: Walk, nights: Int) -> Text {
+  if 0 < nights <= walk.stop_ids.size { walk.stop_ids[nights - 1] } else { walk.start_id }
+}
+
+pub spec fn destination_of(walk: Walk) -> Text { place_after(walk, walk.stop_ids.size) }
