@@ -4,7 +4,7 @@ import ../share/route { DailyLimit, Hostel, Trip }
 import ./advice
 import ./advice { Advice }
 import ./hostels
-import ./route_rules { are_listed_apart, is_asked_trip, is_stored_route }
+import ./route_rules { are_listed_apart, has_distinct_ids, is_asked_trip, is_stored_route }
 import ./state { State }
 
 // A plan's address can be bookmarked or mistyped. So a question that makes no sense gets an answer
@@ -33,6 +33,10 @@ export query answer(db: State, from: Text, to: Text, limit: DailyLimit) -> Answe
 }
 
 pub fn trip_between(route: [Hostel], from: Str, to: Str, limit: DailyLimit) -> Trip {
+  claim if fails and has_distinct_ids(route) {
+    every trip: Trip { if is_asked_trip(trip, route, from, to, limit) { trip.start.km == trip.destination.km } }
+  }
+
   claim if succeeds {
     is_asked_trip(result, route, from, to, limit) and result.start.km != result.destination.km
   }

@@ -13,9 +13,13 @@ pub spec fn is_as_stored(db: State, hostel: Hostel) -> Bool {
     and is_rating_of(db, hostel.id, hostel.rating)
 }
 
+pub spec fn has_distinct_ids(route: [Hostel]) -> Bool {
+  every hostel in route { every other in route { hostel.id != other.id or hostel == other } }
+}
+
 // The route has every listed hostel, as it's stored, and no others.
 pub spec fn is_stored_route(db: State, route: [Hostel]) -> Bool {
-  (every hostel in route { is_as_stored(db, hostel) }) and every id: Text {
+  has_distinct_ids(route) and (every hostel in route { is_as_stored(db, hostel) }) and every id: Text {
     if db.hostels.row(id) is not none { any hostel in route { hostel.id == id } }
   }
 }

@@ -2,13 +2,13 @@
 // so the nights that are still to come are checked again whenever it's read.
 import time
 import ../share/route { distance, Hostel, Trip }
-import ./plan_rules { is_plan, is_walk }
+import ./plan_rules { has_worst_night, is_plan, is_walk }
 import ./planner
 import ./planner { Plan }
 import ./plans
-import ./route_rules { is_asked_trip }
+import ./route_rules { has_distinct_ids, is_asked_trip }
 import ./state { Walk }
-import ./walk_rules { destination_of, place_after }
+import ./walk_rules { destination_of, have_ids, place_after }
 
 // `trip` is what's left to walk, if there's any and both its ends are still listed. `kept` has the
 // saved stops for that, unless there are `problems` with them.
@@ -19,16 +19,41 @@ pub data Standing {
   problems: List<Text> = [],
 }
 
-pub fn of(walk: Walk, route: [Hostel], today: time.Date) -> Standing {
-  claim if result.kept is some(plan) {
-    result.trip is some(trip) and trip.limit == walk.limit and is_plan(trip, route, plan.stops)
-  }
+// This is the trip from where the walker is today to the walk's destination, with its limit.
+pub spec fn is_rest_of(walk: Walk, today: time.Date, route: [Hostel], trip: Trip) -> Bool {
+  behind = walk_rules.nights_behind(walk, today)
+  behind < walk.stop_ids.size
+    and is_asked_trip(trip, route, place_after(walk, behind), destination_of(walk), walk.limit)
+}
 
+// These are the saved stops for the nights still to come, and they still keep the rules of a plan.
+pub spec fn still_hold(walk: Walk, today: time.Date, route: [Hostel], trip: Trip, stops: [Hostel]) -> Bool {
+  is_rest_of(walk, today, route, trip)
+    and have_ids(stops, walk.stop_ids[walk_rules.nights_behind(walk, today)..])
+    and is_plan(trip, route, stops)
+}
+
+pub fn of(walk: Walk, route: [Hostel], today: time.Date) -> Standing {
   claim result.nights_behind == walk_rules.nights_behind(walk, today)
   claim if result.trip is some(trip) {
-    result.nights_behind < walk.stop_ids.size and trip.start.km != trip.destination.km
-      and is_asked_trip(trip, route, place_after(walk, result.nights_behind), destination_of(walk), walk.limit)
+    is_rest_of(walk, today, route, trip) and trip.start.km != trip.destination.km
   }
+
+  claim if result.kept is some(plan) {
+    result.trip is some(trip)
+      and still_hold(walk, today, route, trip, plan.stops)
+      and has_worst_night(plan.stops, plan.worst)
+  }
+
+  // Stops that still hold are never taken away, and the walker is told if they don't.
+  claim every trip: Trip {
+    every stops: List<Hostel> {
+      if has_distinct_ids(route) and still_hold(walk, today, route, trip, stops) { result.kept is not none }
+    }
+  }
+
+  claim result.problems.is_empty()
+    == (result.kept is not none or result.nights_behind == walk.stop_ids.size)
 
   nights_behind = count_nights_behind(walk, today)
   ahead = walk.stop_ids[nights_behind..]
@@ -44,6 +69,13 @@ pub fn of(walk: Walk, route: [Hostel], today: time.Date) -> Standing {
       nights_behind,
       trip,
       problems: ["One of your stops is no longer on the list."],
+    }
+  }
+
+  // No other hostels have those ids, so no other stops could hold in their place.
+  prove every other: List<Hostel> {
+    if has_distinct_ids(route) and have_ids(other, ahead) and (every stop in other { route.has(stop) }) {
+      other == stops
     }
   }
 

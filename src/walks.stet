@@ -8,9 +8,11 @@ import ./access
 import ./advice
 import ./advice { Advice }
 import ./hostels
+import ./plan_rules { has_worst_night }
 import ./planner
 import ./planner { Plan }
 import ./plans
+import ./route_rules { has_distinct_ids, is_stored_route }
 import ./spain
 import ./standing
 import ./standing { Standing }
@@ -34,19 +36,68 @@ pub data PastNight { day: Int, hostel: Hostel, is_reviewed: Bool }
 // `kept` and `advice` are for the days that are left. `advice` is what planning those afresh gives.
 pub data Detail { summary: Summary, past_nights: List<PastNight>, kept: Plan?, advice: Advice? }
 
+// A walk with nights to come has no problems just if its stops still hold.
+spec fn is_summary_of(walk: Walk, today: time.Date, route: [Hostel], summary: Summary) -> Bool {
+  holds = any trip: Trip {
+    any stops: List<Hostel> { standing.still_hold(walk, today, route, trip, stops) }
+  }
+
+  summary.nights_behind == nights_behind(walk, today)
+    and summary.days == walk.stop_ids.size
+    and summary.problems.is_empty() == (summary.nights_behind == summary.days or holds)
+}
+
+spec fn is_detail_of(walk: Walk, today: time.Date, route: [Hostel], shown: Detail) -> Bool {
+  is_summary_of(walk, today, route, shown.summary)
+    and (if shown.advice is some(fresh) {
+      standing.is_rest_of(walk, today, route, fresh.trip) and advice.is_right(fresh, route)
+    })
+    and match shown.kept {
+      none =>
+        shown.summary.nights_behind == shown.summary.days or not shown.summary.problems.is_empty()
+      some(plan) => shown.advice is some(fresh)
+        and standing.still_hold(walk, today, route, fresh.trip, plan.stops)
+        and has_worst_night(plan.stops, plan.worst)
+    }
+}
+
 // Each of them is checked against the route whenever the list is shown.
 const max_walks = 50
 
 // The one that was saved last comes first.
 export query list(user: User, db: State, now: Now) -> List<Summary> {
+  claim if succeeds {
+    any route: List<Hostel> {
+      is_stored_route(db, route) and every summary in result {
+        saved_walk(db, user.id, summary.id) is some(walk)
+          and is_summary_of(walk, spain.today(now), route, summary)
+      }
+    }
+  }
+
   (route, today) = (hostels.along_route(db), spain.today(now))
-  access.own_walk_ids(db, user).reversed().map(id => {
-    walk = access.own_walk(db, user, id)
-    summarize(id, walk, standing.of(walk, route, today))
-  })
+  access.own_walk_ids(db, user).reversed().map(id => summary_of(db, user, id, route, today))
+}
+
+fn summary_of(db: State, user: User, id: Str, route: [Hostel], today: time.Date) -> Summary {
+  claim if succeeds and has_distinct_ids(route) {
+    result.id == id
+      and saved_walk(db, user.id, id) is some(walk)
+      and is_summary_of(walk, today, route, result)
+  }
+
+  walk = access.own_walk(db, user, id)
+  summarize(id, walk, standing.of(walk, route, today))
 }
 
 export query detail(user: User, db: State, now: Now, id: Text) -> Detail {
+  claim succeeds == (saved_walk(db, user.id, id) is not none)
+  claim if succeeds {
+    saved_walk(db, user.id, id) is some(walk) and any route: List<Hostel> {
+      is_stored_route(db, route) and is_detail_of(walk, spain.today(now), route, result)
+    }
+  }
+
   (walk, route) = (access.own_walk(db, user, id), hostels.along_route(db))
   current = standing.of(walk, route, spain.today(now))
   Detail {
