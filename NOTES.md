@@ -48,7 +48,7 @@ Hostels and walks:
 - Two hostels in one town can't have the same name, whatever its capitals.
 - A pasted list of hostels is added whole or not at all, and a refusal names the line.
 - A closed hostel stays listed, with the reason, and can still be reviewed.
-- Other people see the month of a reviewed night, and only its author sees the date.
+- Other people see the month of a reviewed night, and only its author sees the date. So that their order doesn't give the date away, a hostel's reviews are listed by month, and within a month by when they were written or last given another night.
 - A hidden review stays hidden until a volunteer restores it, even if its author edits it, or deletes it and writes another. Its author is shown the volunteer's reason.
 - A saved walk keeps its stops, since beds may have been booked. If they come to break rule 1 or 2, the walker is told why and offered a new plan in their place.
 - If a saved walk has a first day, the nights before today are behind the walker. Those are neither checked nor planned again.

@@ -3,6 +3,7 @@
 import calls
 import server/backend { Staff, Tx, User }
 import server/private_rows
+import ./reading_rules { are_in_shown_order }
 import ./roles { Role }
 import ./state { Review, ReviewKey, State, Walk }
 import ./walk_rules { saved_walk }
@@ -50,10 +51,22 @@ pub fn review(db: State, reader: Reader, key: ReviewKey) -> Review {
   fail calls.not_found("That review is no longer there.")
 }
 
-// Returns the reviews of a hostel that this person may read, with the latest first.
+// Returns the reviews of a hostel that this person may read, with the latest month first.
 pub fn readable_reviews(db: State, reader: Reader, hostel_id: Str) -> List<ReviewKey> {
-  latest_first = db.reviews.all_by(it => it.recency).under(hostel_id).reversed().keys()
-  latest_first.filter(key => reader.may_read(db, key))
+  claim are_in_shown_order(db, result)
+
+  keys = db.reviews.all().under(hostel_id).keys().filter(key => reader.may_read(db, key))
+  prove every key in keys { db.reviews.row(key) is not none }
+  oldest_first = keys.sorted_by(key => place_in_list(db, key))
+  prove every key in oldest_first { db.reviews.row(key) is not none }
+  prove every j in 0..oldest_first.size { every i in 0..j { place_in_list(db, oldest_first[i]) <= place_in_list(db, oldest_first[j]) } }
+  prove every j in 0..oldest_first.size { every i in 0..j { reading_rules.may_come_before(db, oldest_first[j], oldest_first[i]) } }
+  oldest_first.reversed()
+}
+
+fn place_in_list(db: State, key: ReviewKey) -> (Int, Int, Text) {
+  db.reviews.read(key, review => (review.verdict.night.year, review.verdict.night.month, copy review.dated))
+    else panic("the table has just listed it")
 }
 
 pub fn review_to_moderate(db: State, reader: Reader, key: ReviewKey) -> Review {

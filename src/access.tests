@@ -52,12 +52,13 @@ test "only its author can tell which night of the month a review is of" with sce
   two_worlds.run(play, worlds => {
     (admin, ann, bo) = (signed_in("admin"), joined("ann"), joined("bo"))
     mill = add_hostel(admin, "Mill", 12)
+    rate(bo, mill, 4, night: "2027-02-10")  // Hers is before this in one world, and after in the other.
     _ = worlds.secretly_either(
       owner: ann,
       outsiders: [admin, bo, anonymous()],
       () => ann.post_call(Server.my_reviews.add(mill, Verdict {
         stars: 3,
-        night: date("2027-02-10"),
+        night: date("2027-02-09"),
       })),
       () => ann.post_call(Server.my_reviews.add(mill, Verdict {
         stars: 3,

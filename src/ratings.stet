@@ -6,16 +6,18 @@ import ./state { ReviewKey, State }
 
 const reviews_per_rating = 5
 
-// Returns the reviews that a hostel's rating comes from, with the latest first. Every plan asks
-// this of every hostel, so it only looks further back if hidden reviews leave it short.
+// Returns the reviews that a hostel's rating comes from, in the order of their keys and not of
+// their nights, which are private. Every plan asks this of every hostel, so it only looks further
+// back if hidden reviews leave it short.
 pub fn counted_reviews(db: State, hostel_id: Str) -> List<ReviewKey> {
   claim are_latest_five(db, hostel_id, result)
+  claim every i in 1..result.size { result[i - 1] <= result[i] }
 
   var depth = reviews_per_rating
   loop {
     latest = latest_reviews(db, hostel_id, depth)
     counted = first_five_unhidden(db, latest)
-    if counted.size == reviews_per_rating or latest.size < depth { return counted }
+    if counted.size == reviews_per_rating or latest.size < depth { return counted.sorted() }
     depth *= 2
   }
 }

@@ -9,6 +9,7 @@ import ./access { Reader }
 import ./account
 import ./paging { Position }
 import ./ratings
+import ./reading_rules { are_in_shown_order }
 import ./state { ReviewKey, State }
 
 // It has the month and not the night, so that a stranger can't follow a walker along the route.
@@ -34,16 +35,26 @@ pub data HostelReviews {
   position: Position,
 }
 
+spec fn keys_of(shown: [PublicReview]) -> [ReviewKey] {
+  shown.map(it => (it.hostel_id, it.author_id))
+}
+
 export query of_hostel(
   user: User?,
   db: State,
   hostel_id: Text,
   page: Int,
 ) -> HostelReviews by anyone {
+  claim if succeeds {
+    are_in_shown_order(db, keys_of(result.counted))
+      and are_in_shown_order(db, keys_of(result.others))
+  }
+
   reader = Reader.of(user)
-  counted = ratings.counted_reviews(db, hostel_id)
-  uncounted = access.readable_reviews(db, reader, hostel_id).filter(key => not counted.has(key))
-  (others, position) = paging.one_page(uncounted, page)
+  latest_five = ratings.counted_reviews(db, hostel_id)
+  readable = access.readable_reviews(db, reader, hostel_id)
+  counted = readable.filter(key => latest_five.has(key))
+  (others, position) = paging.one_page(readable.filter(key => not latest_five.has(key)), page)
   HostelReviews {
     rating: ratings.of_hostel(db, hostel_id),
     counted: counted.map(key => as_read_by(db, reader, key)),

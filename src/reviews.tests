@@ -1,10 +1,11 @@
 import test_tabs { css, open_tab, role }
-import server/scenarios { anonymous, wait }
+import server/scenarios { TestClient, anonymous, wait }
 import ../share/review { Verdict }
 import ./account { joined, sign_in_by_form, signed_in }
 import ./hostels { add_hostel }
 import ./main { play }
-import ./my_reviews { date, own_verdict, rate, rate_again }
+import ./moderation { hide_newest }
+import ./my_reviews { date, own_verdict, rate, rate_again, rating_of }
 
 test "a walker rates a night, changes their mind, and deletes the review"
     with scenarios, test_tabs {
@@ -51,10 +52,56 @@ test "a visitor sees which five reviews make up a rating" with scenarios, test_t
     wait(5s)
     expect tab.texts(css(".rating")) == ["3.8"]
     expect tab.texts(css(".counted .byline")) == [
-      "cy February 2027", "ann February 2027", "di February 2027", "bo February 2027",
+      "di February 2027", "cy February 2027", "bo February 2027", "ann February 2027",
       "ed January 2027",
     ]
     expect tab.texts(css(".others .byline")) == ["Admin December 2026"]
+  })
+}
+
+// Returns the authors of the reviews that count, and then of the others.
+fn authors_shown(reader: TestClient, hostel_id: Str) -> Text {
+  found = reader.send(Server.reviews.of_hostel(hostel_id, 1))
+  [found.counted, found.others].map(list => list.map(it => it.author).join(" ")).join(" | ")
+}
+
+type Shelf = counted | older | hidden
+
+test "dating a review either side of another's doesn't show which night that was" with scenarios {
+  shelf = each(Shelf.counted, :older, :hidden)
+  play(() => {
+    (admin, ann, bo) = (signed_in("admin"), joined("ann"), joined("bo"))
+    mill = add_hostel(admin, "Mill", 1)
+    rate(ann, mill, 3, night: "2026-05-10")
+    if shelf is :hidden { hide_newest(admin) }
+    rate(bo, mill, 3, night: "2026-05-01")
+    if shelf is :hidden { hide_newest(admin) }
+    if shelf is :older {
+      for name in ["cy", "di", "ed", "flo", "gil"] { rate(joined(name), mill, 4) }
+    }
+
+    for night in ["2026-05-09", "2026-05-10", "2026-05-11"] {
+      rate_again(bo, mill, 3, night: night)
+      expect authors_shown(admin, mill) == match shelf {
+        :counted => "bo ann | "
+        :older => "gil flo ed di cy | bo ann"
+        :hidden => " | bo ann"
+      }
+    }
+  })
+}
+
+// README.md gives this as the limit of what's kept secret.
+test "the night does decide which of two reviews is the fifth latest, and anyone can see that"
+    with scenarios {
+  play(() => {
+    (mill, bo) = (add_hostel(signed_in("admin"), "Mill", 1), joined("bo"))
+    rate(joined("ann"), mill, 5, night: "2026-05-10")
+    for name in ["cy", "di", "ed", "flo"] { rate(joined(name), mill, 5) }
+    rate(bo, mill, 1, night: "2026-05-09")
+    expect rating_of(mill) == 5 and authors_shown(anonymous(), mill) == "flo ed di cy ann | bo"
+    rate_again(bo, mill, 1, night: "2026-05-10")
+    expect rating_of(mill) == 4.2 and authors_shown(anonymous(), mill) == "flo ed di cy bo | ann"
   })
 }
 
