@@ -52,7 +52,9 @@ test "only its author can tell which night of the month a review is of" with sce
   two_worlds.run(play, worlds => {
     (admin, ann, bo) = (signed_in("admin"), joined("ann"), joined("bo"))
     mill = add_hostel(admin, "Mill", 12)
-    rate(bo, mill, 4, night: "2027-02-10")  // Hers is before this in one world, and after in the other.
+
+    // Hers is before this in one world, and after in the other.
+    rate(bo, mill, 4, night: "2027-02-10")
     _ = worlds.secretly_either(
       owner: ann,
       outsiders: [admin, bo, anonymous()],

@@ -6,8 +6,8 @@ import ./plan_rules { is_ahead, is_plan, is_walk }
 
 pub data Gap { from: Hostel, to: Hostel }
 
-// A gap runs from the start or a bed, to a bed or the destination, so it can't be shown shorter than
-// it is. It's part of the trip, is longer than the limit, and has no bed inside it.
+// A gap runs from the start or a bed, to a bed or the destination, so it can't be shown shorter
+// than it is. It's part of the trip, is longer than the limit, and has no bed inside it.
 pub spec fn is_gap(trip: Trip, hostels: [Hostel], gap: Gap) -> Bool {
   (gap.from == trip.start or (is_bed(hostels, gap.from) and is_ahead(trip, trip.start, gap.from)))
     and (gap.to == trip.destination or is_bed(hostels, gap.to))
@@ -28,7 +28,9 @@ spec fn is_bed(hostels: [Hostel], hostel: Hostel) -> Bool {
 // beds, and any of them may stand for it.
 pub spec fn are_all_gaps(trip: Trip, hostels: [Hostel], gaps: [Gap]) -> Bool {
   (every gap in gaps { is_gap(trip, hostels, gap) })
-    and (every gap: Gap { if is_gap(trip, hostels, gap) { is_named(gaps, gap) } })
+    and (every gap: Gap {
+      if is_gap(trip, hostels, gap) { is_named(gaps, gap) }
+    })
     and every i in 1..gaps.size { is_ahead(trip, gaps[i - 1].from, gaps[i].from) }
 }
 
@@ -65,6 +67,7 @@ pub fn find(trip: Trip, hostels: [Hostel]) -> List<Gap> {
     invariant every gap: Gap {
       if is_gap(trip, hostels, gap) and is_ahead(trip, gap.from, from) { is_named(gaps, gap) }
     }
+
     invariant every gap in gaps { is_ahead(trip, gap.from, from) }
     invariant every i in 1..gaps.size { is_ahead(trip, gaps[i - 1].from, gaps[i].from) }
     invariant walk.size <= distance(trip.start, from).units

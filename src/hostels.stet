@@ -3,6 +3,7 @@ import calls { Edit, Seen }
 import server/backend { Staff, Tx }
 import ../share/listing { Details, Reason }
 import ../share/route { Hostel }
+import ./access
 import ./pasted_list
 import ./ratings
 import ./route_rules { is_as_stored, is_stored_route }
@@ -94,9 +95,9 @@ export mutation reopen(_: Staff, edit db: State, seen: Seen<Entry>) {
 }
 
 // This is for a hostel that was listed by mistake.
-export mutation remove(_: Staff, edit db: State, seen: Seen<Entry>) {
+export mutation remove(staff: Staff, edit db: State, seen: Seen<Entry>) {
   _ = unchanged_listing(db, seen)
-  if db.reviews.count_under(seen.value.id) > 0 {
+  if access.has_reviews(db, staff, seen.value.id) {
     fail calls.invalid(
       "This hostel has reviews, so it can't be removed. Mark it as closed instead."
     )

@@ -14,11 +14,18 @@ import server/private_rows
 import server/saved_state
 import ./access
 import ./people
+import ./ratings
 import ./routes
 import ./state { database }
 
 // Only access.own_walk can look inside a saved walk.
 claim never uses private_rows.read_as except [access.own_walk]
+
+// Every reply gets its reviews from one of these, and each has claims about whose it gives out.
+claim never uses state.State.all_reviews except [
+  access.own_review, access.own_reviews, access.find_review, access.readable_reviews,
+  access.newest_reviews, access.has_reviews, ratings.counted_reviews, ratings.of_hostel,
+]
 
 fn main() {
   system.private_file_modes()  // so that this machine's other users can't read what it saves

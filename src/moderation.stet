@@ -16,29 +16,26 @@ pub data Queue { reviews: List<Listed>, position: Position, edited_count: Int }
 
 // The review that was written or changed most recently comes first.
 export query queue(staff: Staff, db: State, shelf: Shelf, page: Int) -> Queue {
-  newest_first = db.reviews.all_by(it => it.revision).reversed().keys()
-  (keys, position) = paging.one_page(newest_first.filter(key => is_on(db, shelf, key)), page)
+  (reader, newest_first) = (access.Reader.of_staff(staff), access.newest_reviews(db, staff))
+  (keys, position) =
+    paging.one_page(newest_first.filter(key => is_on(db, reader, shelf, key)), page)
   Queue {
     reviews: keys.map(key => {
       Details { name, town, .. } = hostels.listing_of(db, key.0).details
-      Listed {
-        hostel: name,
-        town,
-        review: reviews.as_read_by(db, access.Reader.of_staff(staff), key),
-      }
+      Listed { hostel: name, town, review: reviews.as_read_by(db, reader, key) }
     }),
     position,
-    edited_count: db.hidings.all().keys().count(key => is_on(db, :edited, key)),
+    edited_count: db.hidings.all().keys().count(key => is_on(db, reader, :edited, key)),
   }
 }
 
-fn is_on(db: State, shelf: Shelf, key: ReviewKey) -> Bool {
+fn is_on(db: State, reader: access.Reader, shelf: Shelf, key: ReviewKey) -> Bool {
   match shelf {
     :newest => true
     :hidden => db.hidings.has(key)
     :edited => db.hidings.get(key) is some(hiding)
-      and db.reviews.get(key) is some(review)
-      and hiding.is_outdated_by(review)
+      and access.find_review(db, reader, key) is some(review)
+      and hiding.is_outdated_by(review.revision)
   }
 }
 

@@ -37,7 +37,7 @@ export mutation add(user: User, edit db: State, edit tx: Tx, hostel_id: Text, ve
 
   check_night(verdict.night, tx.now)
   revision = tx.new_id()
-  db.reviews.insert((hostel_id, user.id), Review { verdict, dated: revision, revision })
+  db.put_review((hostel_id, user.id), Review { verdict, dated: revision, revision })
 }
 
 export mutation update(
@@ -55,14 +55,14 @@ export mutation update(
   check_night(verdict.night, tx.now)
   revision = tx.new_id()
   dated = if verdict.night == saved.verdict.night { saved.dated } else { revision }
-  db.reviews.put((hostel_id, user.id), Review { verdict, dated, revision })
+  db.put_review((hostel_id, user.id), Review { verdict, dated, revision })
   verdict
 }
 
 export mutation delete(user: User, edit db: State, hostel_id: Text, seen: Seen<Verdict>) {
   saved = access.own_review(db, user, hostel_id) else return
   seen.check_unchanged(saved.verdict)
-  db.reviews.remove((hostel_id, user.id))
+  db.remove_review((hostel_id, user.id))
 }
 
 // A review that was dated in the future would stay among the latest five until then.

@@ -34,7 +34,9 @@ export query answer(db: State, from: Text, to: Text, limit: DailyLimit) -> Answe
 
 pub fn trip_between(route: [Hostel], from: Str, to: Str, limit: DailyLimit) -> Trip {
   claim if fails and has_distinct_ids(route) {
-    every trip: Trip { if is_asked_trip(trip, route, from, to, limit) { trip.start.km == trip.destination.km } }
+    every trip: Trip {
+      if is_asked_trip(trip, route, from, to, limit) { trip.start.km == trip.destination.km }
+    }
   }
 
   claim if succeeds {

@@ -4,13 +4,13 @@ import ../share/route { Rating }
 import ./state { ReviewKey, State }
 
 pub spec fn is_unhidden_review_of(db: State, hostel_id: Str, key: ReviewKey) -> Bool {
-  key.0 == hostel_id and db.reviews.row(key) is not none and db.hidings.row(key) is none
+  key.0 == hostel_id and db.review(key) is not none and db.hidings.row(key) is none
 }
 
 // The later review is the one of the later night, or else the one that was given its night later.
 pub spec fn is_no_older(db: State, key: ReviewKey, other_key: ReviewKey) -> Bool {
-  db.reviews.row(key) is some(review)
-    and db.reviews.row(other_key) is some(other)
+  db.review(key) is some(review)
+    and db.review(other_key) is some(other)
     and (review.verdict.night > other.verdict.night
       or (review.verdict.night == other.verdict.night and review.dated >= other.dated))
 }
@@ -20,7 +20,9 @@ pub spec fn is_no_older(db: State, key: ReviewKey, other_key: ReviewKey) -> Bool
 pub spec fn are_latest_five(db: State, hostel_id: Str, keys: [ReviewKey]) -> Bool {
   keys.size <= 5
     and (every key in keys { is_unhidden_review_of(db, hostel_id, key) })
-    and (every j in 0..keys.size { every i in 0..j { keys[i] != keys[j] } })
+    and (every j in 0..keys.size {
+      every i in 0..j { keys[i] != keys[j] }
+    })
     and every other: ReviewKey {
       if is_unhidden_review_of(db, hostel_id, other) and not keys.has(other) {
         keys.size == 5 and every key in keys { is_no_older(db, key, other) }
@@ -28,9 +30,7 @@ pub spec fn are_latest_five(db: State, hostel_id: Str, keys: [ReviewKey]) -> Boo
     }
 }
 
-pub spec fn stars_of(db: State, key: ReviewKey) -> Int {
-  db.reviews.row(key)?.verdict.stars else 0
-}
+pub spec fn stars_of(db: State, key: ReviewKey) -> Int { db.review(key)?.verdict.stars else 0 }
 
 // A rating is within half a hundredth of the true average, and there's none without a review.
 pub spec fn is_average(rating: Rating?, total: Int, count: Int) -> Bool {

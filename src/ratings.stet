@@ -23,15 +23,15 @@ pub fn counted_reviews(db: State, hostel_id: Str) -> List<ReviewKey> {
 }
 
 fn latest_reviews(db: State, hostel_id: Str, count: Int) -> List<ReviewKey> {
-  claim every key in result { key.0 == hostel_id and db.reviews.row(key) is not none }
+  claim every key in result { key.0 == hostel_id and db.review(key) is not none }
   claim is_latest_first(db, result)
   claim every other: ReviewKey {
-    if other.0 == hostel_id and db.reviews.row(other) is not none and not result.has(other) {
+    if other.0 == hostel_id and db.review(other) is not none and not result.has(other) {
       result.size >= count and every key in result { is_no_older(db, key, other) }
     }
   }
 
-  db.reviews.all_by(it => it.recency).under(hostel_id).reversed().limit(count).keys()
+  db.all_reviews().all_by(it => it.recency).under(hostel_id).reversed().limit(count).keys()
 }
 
 spec fn is_latest_first(db: State, keys: [ReviewKey]) -> Bool {
@@ -78,7 +78,7 @@ pub fn of_hostel(db: State, hostel_id: Str) -> Rating? {
   claim is_average_of(db, counted_reviews(db, hostel_id), result)
 
   stars = counted_reviews(db, hostel_id).map(key => {
-    (db.reviews.get(key) else panic("the index has just listed it")).verdict.stars
+    (db.all_reviews().get(key) else panic("the index has just listed it")).verdict.stars
   })
 
   average(stars)

@@ -1,11 +1,11 @@
 // The proofs take the store's word for what its index lists. These tests use the real one.
 import time
 import ../share/review { Verdict }
-import ./state { Hiding, Review }
+import ./state { empty_state, Hiding, Review }
 
 fn write(edit db: State, key: ReviewKey, stars: Stars, night: time.Date, turn: Int) {
   dated = turn.zero_pad(4)
-  db.reviews.put(key, Review { verdict: Verdict { stars, night }, dated, revision: dated })
+  db.put_review(key, Review { verdict: Verdict { stars, night }, dated, revision: dated })
 }
 
 fn hide(edit db: State, key: ReviewKey) {
@@ -19,7 +19,7 @@ fn night(number: Int) -> time.Date {
 
 test "a rating looks back past any number of hidden reviews, and no further than five others" {
   hidden = each(0, 1, 4, 5, 6, 15, 16, 300)
-  var db = State {}
+  var db = empty_state()
   stars: [Stars] = [1, 5, 5, 4, 4, 3]
   for turn in 0..stars.size + hidden {
     key: ReviewKey = ("mill", "walker {turn}")
@@ -36,7 +36,7 @@ type Night = Int where 0 <= it <= 3
 data Written { place: Place, stars: Stars, night: Night, is_hidden: Bool }
 
 test "a rating agrees with sorting all the reviews" (written: [Written; 30]) {
-  var db = State {}
+  var db = empty_state()
   for turn, review in written {
     key: ReviewKey = (review.place.name, "walker {turn}")
     write(edit db, key, review.stars, night(review.night), turn)

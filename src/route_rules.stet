@@ -14,14 +14,20 @@ pub spec fn is_as_stored(db: State, hostel: Hostel) -> Bool {
 }
 
 pub spec fn has_distinct_ids(route: [Hostel]) -> Bool {
-  every hostel in route { every other in route { hostel.id != other.id or hostel == other } }
+  every hostel in route {
+    every other in route { hostel.id != other.id or hostel == other }
+  }
 }
 
 // The route has every listed hostel, as it's stored, and no others.
 pub spec fn is_stored_route(db: State, route: [Hostel]) -> Bool {
-  has_distinct_ids(route) and (every hostel in route { is_as_stored(db, hostel) }) and every id: Text {
-    if db.hostels.row(id) is not none { any hostel in route { hostel.id == id } }
-  }
+  has_distinct_ids(route)
+    and (every hostel in route { is_as_stored(db, hostel) })
+    and every id: Text {
+      if db.hostels.row(id) is not none {
+        any hostel in route { hostel.id == id }
+      }
+    }
 }
 
 pub spec fn is_asked_trip(

@@ -27,7 +27,13 @@ pub spec fn is_rest_of(walk: Walk, today: time.Date, route: [Hostel], trip: Trip
 }
 
 // These are the saved stops for the nights still to come, and they still keep the rules of a plan.
-pub spec fn still_hold(walk: Walk, today: time.Date, route: [Hostel], trip: Trip, stops: [Hostel]) -> Bool {
+pub spec fn still_hold(
+  walk: Walk,
+  today: time.Date,
+  route: [Hostel],
+  trip: Trip,
+  stops: [Hostel],
+) -> Bool {
   is_rest_of(walk, today, route, trip)
     and have_ids(stops, walk.stop_ids[walk_rules.nights_behind(walk, today)..])
     and is_plan(trip, route, stops)
@@ -48,7 +54,9 @@ pub fn of(walk: Walk, route: [Hostel], today: time.Date) -> Standing {
   // Stops that still hold are never taken away, and the walker is told if they don't.
   claim every trip: Trip {
     every stops: List<Hostel> {
-      if has_distinct_ids(route) and still_hold(walk, today, route, trip, stops) { result.kept is not none }
+      if has_distinct_ids(route) and still_hold(walk, today, route, trip, stops) {
+        result.kept is not none
+      }
     }
   }
 
@@ -74,7 +82,9 @@ pub fn of(walk: Walk, route: [Hostel], today: time.Date) -> Standing {
 
   // No other hostels have those ids, so no other stops could hold in their place.
   prove every other: List<Hostel> {
-    if has_distinct_ids(route) and have_ids(other, ahead) and (every stop in other { route.has(stop) }) {
+    if has_distinct_ids(route)
+        and have_ids(other, ahead)
+        and (every stop in other { route.has(stop) }) {
       other == stops
     }
   }

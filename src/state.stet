@@ -57,7 +57,7 @@ pub ReviewIndexes is store.Indexes<ReviewKey, Review> {
 // shake this off by deleting it. `revision` is the one that the volunteer read.
 pub data Hiding { reason: Reason, volunteer_id: Text, revision: Text }
 
-pub fn Hiding.is_outdated_by(self, review: Review) -> Bool { @revision != review.revision }
+pub fn Hiding.is_outdated_by(self, revision: Str) -> Bool { @revision != revision }
 
 // A walker who gives a first day is taken to spend one night at each stop from then on.
 pub data Schedule { first_day: time.Date? = none }
@@ -75,7 +75,7 @@ pub type State {
   // By user id. Show these to others, and not email addresses.
   pub names: store.Table<Text, UserName> = store.Table(),
   pub hostels: store.Table<Text, Listing, store.InMemory, ListingIndexes> = store.Table(),  // by id
-  pub reviews: store.Table<ReviewKey, Review, store.InMemory, ReviewIndexes> = store.Table(),
+  reviews: store.Table<ReviewKey, Review, store.InMemory, ReviewIndexes> = store.Table(),
   pub hidings: store.Table<ReviewKey, Hiding> = store.Table(),
 
   // By owner and id. These say where someone is going to sleep, so they'd hurt most to leak.
@@ -83,6 +83,23 @@ pub type State {
 }
 
 pub State is store.Tables
+
+// The reviews have hidden words and exact nights, so their table is private. This is the only way
+// to read it, and a claim in main.stet lists the functions that may call this. Don't add another.
+pub fn State.all_reviews(
+  self,
+) -> read store.Table<ReviewKey, Review, store.InMemory, ReviewIndexes> {
+  @reviews
+}
+
+// For claims, which never run.
+pub spec fn State.review(self, key: ReviewKey) -> Review? { @reviews.row(key) }
+
+pub fn State.put_review(edit self, key: ReviewKey, take review: Review) {
+  @reviews.put(key, review)
+}
+
+pub fn State.remove_review(edit self, key: ReviewKey) { @reviews.remove(key) }
 
 pub const database = saved_state.Database<State>.new()
 

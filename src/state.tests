@@ -24,6 +24,8 @@ fn a_walk_of(owner: Str) -> Private<Walk> {
   })
 }
 
+pub fn empty_state() -> State { State {} }
+
 // The route has one hostel, the mill, which Ann has reviewed. Her review is hidden.
 fn sample_state() -> State {
   var sample = State {}

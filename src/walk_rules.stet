@@ -20,8 +20,9 @@ pub spec fn have_ids(stops: [Hostel], ids: [Text]) -> Bool {
 pub spec fn are_best_stops(db: State, from: Str, to: Str, limit: DailyLimit, ids: [Text]) -> Bool {
   any route: List<Hostel> {
     is_stored_route(db, route) and any trip: Trip {
-      is_asked_trip(trip, route, from, to, limit)
-        and any plan: Plan { is_best_plan(trip, route, plan) and have_ids(plan.stops, ids) }
+      is_asked_trip(trip, route, from, to, limit) and any plan: Plan {
+        is_best_plan(trip, route, plan) and have_ids(plan.stops, ids)
+      }
     }
   }
 }
