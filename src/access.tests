@@ -1,6 +1,7 @@
 import calls { Edit, Seen }
+import json
 import server/access_test { Customer }
-import server/scenarios { anonymous }
+import server/scenarios { Reply, TestClient, anonymous }
 import server/two_worlds
 import ../share/review { Verdict }
 import ../share/route { Km }
@@ -10,6 +11,8 @@ import ./main { play }
 import ./moderation { hide_newest }
 import ./my_reviews { date, own_verdict, rate, rate_again }
 import ./people { id_of, invited }
+import ./plans
+import ./state { Schedule }
 import ./walks
 
 // This fails if a user can see or change what's another's, or use what's only for staff. It finds
@@ -31,6 +34,20 @@ test "each route keeps users apart" with scenarios {
   ])
 }
 
+// The search below can't make up arguments for these, so each outsider calls them in the scene.
+// They plan and save a walk between two of the scene's hostels, since that goes by the stored
+// reviews.
+fn call_the_rest(outsiders: [TestClient], from: Str, to: Str) {
+  for i, outsider in outsiders {
+    _ = outsider.post_call(Server.plans.answer(from, to, 10))
+    _ = outsider.post_call(Server.walks.save(from, to, 10, Seen.of([to]), none))
+    _ = outsider.post_call(Server.hostels.add_pasted("Inn {i}, Far away, 1999"))
+    _ = outsider.post_call(Server.people.withdraw("nobody"))
+  }
+
+  _ = invited("guest")  // A visitor then sets a password by a mailed link.
+}
+
 // The test above lets a `:shared` route send anything. This one plays a scene twice, changing only
 // a secret, and fails if any route then sends an outsider something different. Copy it for each
 // thing that your app hides, such as a private title or a bid.
@@ -38,12 +55,15 @@ test "only staff can tell what a member's email address is" with scenarios {
   set_time_limit(5m)
   two_worlds.run(play, worlds => {
     (admin, (bo, _)) = (signed_in("admin"), invited("bo"))
+    (mill, barn) = (add_hostel(admin, "Mill", 12), add_hostel(admin, "Barn", 20))
+    rate(bo, mill, 4)
     _ = worlds.secretly_either(
       owner: admin,
       outsiders: [bo, anonymous()],
       () => admin.post_call(Server.people.invite("Ann", "ann@example.com", :walker)),
       () => admin.post_call(Server.people.invite("Ann", "amy@example.com", :walker)),
     )
+    call_the_rest([bo, anonymous()], barn, mill)
   })
 }
 
@@ -51,7 +71,7 @@ test "only its author can tell which night of the month a review is of" with sce
   set_time_limit(5m)
   two_worlds.run(play, worlds => {
     (admin, ann, bo) = (signed_in("admin"), joined("ann"), joined("bo"))
-    mill = add_hostel(admin, "Mill", 12)
+    (mill, barn) = (add_hostel(admin, "Mill", 12), add_hostel(admin, "Barn", 20))
 
     // Hers is before this in one world, and after in the other.
     rate(bo, mill, 4, night: "2027-02-10")
@@ -67,6 +87,7 @@ test "only its author can tell which night of the month a review is of" with sce
         night: date("2027-02-11"),
       })),
     )
+    call_the_rest([admin, bo, anonymous()], barn, mill)
   })
 }
 
@@ -74,7 +95,8 @@ test "only its author and volunteers can tell what a hidden review says" with sc
   set_time_limit(5m)
   two_worlds.run(play, worlds => {
     (admin, ann, bo) = (signed_in("admin"), joined("ann"), joined("bo"))
-    mill = add_hostel(admin, "Mill", 12)
+    (mill, barn) = (add_hostel(admin, "Mill", 12), add_hostel(admin, "Barn", 20))
+    rate(bo, mill, 4)
     rate(ann, mill, 3)
     hide_newest(admin)
     was = own_verdict(ann, mill)
@@ -92,21 +114,100 @@ test "only its author and volunteers can tell what a hidden review says" with sc
         comment: "Roses",
       }))),
     )
+    call_the_rest([bo, anonymous()], barn, mill)
+  })
+}
+
+// Ann's walk is between the Mill and the Barn, and nobody else may learn anything about scene.
+data Setting { ann: TestClient, outsiders: List<TestClient>, mill: Text, cave: Text, barn: Text }
+
+fn walk_setting() -> Setting {
+  (admin, ann, bo) = (signed_in("admin"), joined("ann"), joined("bo"))
+  (mill, cave) = (add_hostel(admin, "Mill", 12), add_hostel(admin, "Cave", 16))
+  barn = add_hostel(admin, "Barn", 20)
+  for hostel in [mill, cave, barn] { rate(bo, hostel, 4) }
+  Setting { ann, outsiders: [admin, bo, anonymous()], mill, cave, barn }
+}
+
+fn Setting.save_outward(self, walker: TestClient) -> Reply {
+  walker.post_call(Server.walks.save(@mill, @barn, 10, Seen.of([@barn]), date("2027-05-01")))
+}
+
+fn Setting.save_return(self, walker: TestClient) -> Reply {
+  walker.post_call(Server.walks.save(@barn, @mill, 5, Seen.of([@cave, @mill]), date("2027-06-02")))
+}
+
+fn move_walk(walker: TestClient, id: Str, from: Str, to: Str) -> Reply {
+  change = Edit.of(Schedule { first_day: date(from) }, Schedule { first_day: date(to) })
+  walker.post_call(Server.walks.reschedule(id, change))
+}
+
+fn walk_id(saved: Reply) -> Text {
+  json.decode<Text>(saved.body) catch _ { panic("it wasn't saved") }
+}
+
+// The search can't make up arguments that have to agree. So each outsider saves the walks that Ann
+// may have, moves theirs to the dates that she may have, and tries each guess on hers.
+fn Setting.guess_at(self, anns_id: Str) {
+  for outsider in @outsiders {
+    (outward, back) = (@save_outward(outsider), @save_return(outsider))
+    if outward.status() != 401 {
+      expect move_walk(outsider, walk_id(outward), "2027-05-01", "2027-06-02").status() == 200
+      expect move_walk(outsider, walk_id(back), "2027-06-02", "2027-07-03").status() == 200
+      outsider.send(Server.walks.replan(walk_id(outward), Seen.of([@barn])))
+    }
+
+    for day in ["2027-05-01", "2027-06-02", "2027-07-03"] {
+      _ = move_walk(outsider, anns_id, day, day)
+    }
+
+    _ = outsider.post_call(Server.walks.replan(anns_id, Seen.of([@barn])))
+    _ = outsider.post_call(Server.walks.replan(anns_id, Seen.of([@cave, @mill])))
+    _ = outsider.post_call(Server.walks.delete(anns_id))
+  }
+
+  call_the_rest(@outsiders, @cave, @barn)
+}
+
+test "only its owner can tell that a walk has been saved" with scenarios {
+  set_time_limit(5m)
+  two_worlds.run(play, worlds => {
+    scene = walk_setting()
+    saved = worlds.secretly(
+      owner: scene.ann,
+      outsiders: scene.outsiders,
+      () => scene.save_outward(scene.ann),
+    )
+    scene.guess_at(walk_id(saved))
   })
 }
 
 test "only its owner can tell where or when a saved walk goes" with scenarios {
   set_time_limit(5m)
   two_worlds.run(play, worlds => {
-    (admin, ann, bo) = (signed_in("admin"), joined("ann"), joined("bo"))
-    (mill, barn) = (add_hostel(admin, "Mill", 12), add_hostel(admin, "Barn", 20))
-    for hostel in [mill, barn] { rate(bo, hostel, 4) }
-    _ = worlds.secretly_either(
-      owner: ann,
-      outsiders: [admin, bo, anonymous()],
-      () => ann.post_call(Server.walks.save(mill, barn, 10, Seen.of([barn]), date("2027-05-01"))),
-      () => ann.post_call(Server.walks.save(barn, mill, 15, Seen.of([mill]), date("2027-06-02"))),
+    scene = walk_setting()
+    saved = worlds.secretly_either(
+      owner: scene.ann,
+      outsiders: scene.outsiders,
+      () => scene.save_outward(scene.ann),
+      () => scene.save_return(scene.ann),
     )
+    scene.guess_at(walk_id(saved))
+  })
+}
+
+test "only its owner can tell which dates a walk has been moved to" with scenarios {
+  set_time_limit(5m)
+  two_worlds.run(play, worlds => {
+    scene = walk_setting()
+    id = walk_id(scene.save_outward(scene.ann))
+    _ = worlds.secretly_either(
+      owner: scene.ann,
+      outsiders: scene.outsiders,
+      () => move_walk(scene.ann, id, "2027-05-01", "2027-06-02"),
+      () => move_walk(scene.ann, id, "2027-05-01", "2027-07-03"),
+    )
+    scene.guess_at(id)
   })
 }
 
