@@ -77,6 +77,12 @@ export mutation add_pasted(_: Staff, edit db: State, edit tx: Tx, lines: Text) -
 }
 
 export mutation update(_: Staff, edit db: State, id: Text, change: Edit<Details>) -> Details {
+  // Editing a closed hostel doesn't open it.
+  claim if succeeds {
+    old db.hostels.row(id) is some(was)
+      and db.hostels.row(id) == Listing { details: result, closure: was.closure }
+  }
+
   saved = listing_of(db, id)
   details = change.over(saved.details)
   check_name_is_free(db, id, details)
@@ -85,11 +91,19 @@ export mutation update(_: Staff, edit db: State, id: Text, change: Edit<Details>
 }
 
 export mutation close(_: Staff, edit db: State, seen: Seen<Entry>, reason: Reason) {
+  claim if succeeds {
+    db.hostels.row(seen.value.id) == Listing { details: seen.value.details, closure: reason }
+  }
+
   saved = unchanged_listing(db, seen)
   db.hostels.put(seen.value.id, Listing { ..saved, closure: reason })
 }
 
 export mutation reopen(_: Staff, edit db: State, seen: Seen<Entry>) {
+  claim if succeeds {
+    db.hostels.row(seen.value.id) == Listing { details: seen.value.details, closure: none }
+  }
+
   saved = unchanged_listing(db, seen)
   db.hostels.put(seen.value.id, Listing { ..saved, closure: none })
 }

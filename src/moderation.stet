@@ -47,6 +47,10 @@ export mutation hide(
   seen: Seen<PublicReview>,
   reason: Reason,
 ) {
+  spec meant = (seen.value.hostel_id, seen.value.author_id)
+  claim if succeeds { db.hidings.row(meant)?.reason == reason }
+  claim db.hidings.differs_only_at(old db.hidings, meant)
+
   key = (seen.value.hostel_id, seen.value.author_id)
   reader = access.Reader.of_change(tx)
   review = access.review_to_moderate(db, reader, key)
@@ -55,6 +59,10 @@ export mutation hide(
 }
 
 export mutation restore(_: Staff, edit db: State, edit tx: Tx, seen: Seen<PublicReview>) {
+  spec meant = (seen.value.hostel_id, seen.value.author_id)
+  claim if succeeds { db.hidings.row(meant) is none }
+  claim db.hidings.differs_only_at(old db.hidings, meant)
+
   key = (seen.value.hostel_id, seen.value.author_id)
   reader = access.Reader.of_change(tx)
   _ = access.review_to_moderate(db, reader, key)

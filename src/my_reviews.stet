@@ -30,6 +30,13 @@ export query of_hostel(user: User?, db: State, hostel_id: Text) -> Verdict? by a
 }
 
 export mutation add(user: User, edit db: State, edit tx: Tx, hostel_id: Text, verdict: Verdict) {
+  // Any night that has come can be reviewed, and a second review never replaces the first.
+  claim succeeds
+    == (old db.hostels.row(hostel_id) is not none
+      and old db.review((hostel_id, user.id)) is none
+      and verdict.night <= spain.today(old tx.now))
+  claim if succeeds { db.review((hostel_id, user.id))?.verdict == verdict }
+
   _ = hostels.listing_of(db, hostel_id)
   if access.own_review(db, user, hostel_id) is not none {
     fail calls.invalid("You've already reviewed this hostel. You can change that review instead.")
@@ -47,6 +54,14 @@ export mutation update(
   hostel_id: Text,
   change: Edit<Verdict>,
 ) -> Verdict {
+  // Correcting a review's stars or words doesn't make it any later.
+  claim if succeeds {
+    old db.review((hostel_id, user.id)) is some(was)
+      and db.review((hostel_id, user.id)) is some(review)
+      and review.verdict == result
+      and (review.verdict.night != was.verdict.night or review.dated == was.dated)
+  }
+
   saved = access.own_review(db, user, hostel_id)
     else fail calls.not_found("Your review has been deleted.")
   verdict = change.over(saved.verdict)
@@ -60,6 +75,8 @@ export mutation update(
 }
 
 export mutation delete(user: User, edit db: State, hostel_id: Text, seen: Seen<Verdict>) {
+  claim if succeeds { db.review((hostel_id, user.id)) is none }
+
   saved = access.own_review(db, user, hostel_id) else return
   seen.check_unchanged(saved.verdict)
   db.remove_review((hostel_id, user.id))

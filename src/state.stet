@@ -146,7 +146,8 @@ pub State is saved_state.Stored {
       review => review.verdict.night,
       night => night <= spain.today(tx.now),
     )
-    tx.guard_rule("nobody reviews a night that hasn't come", no_future_nights)
+    kept_nights = tx.keeps_rule("nobody reviews a night that hasn't come", no_future_nights)
+    proved require kept_nights
 
     // A removed hostel takes its hidings with it, whoever they're about.
     only_others_hide = hidings.all_changes(before.hidings, (key, _, _) => {
