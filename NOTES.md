@@ -5,6 +5,7 @@ The brief leaves these open. Each line says what the app does today.
 
 - **Is the destination a night of the plan?** Yes. It has to be open and rated, and its rating can be the worst night. The starting hostel isn't a night, so a walk may set out from one that's closed or unrated.
 - **What makes a review one of the "latest"?** The night that was spent there, and not the day it was typed. Of two reviews of the same night, the one written later is the later. Correcting a review's stars or words doesn't move it up.
+- **Is it all right that a review's night can be worked out?** Going by the night means that someone can date their own review either side of another's, and watch which of them counts. The app accepts that, to keep rule 5 as it is, and README.md gives the limit. Going by the month, or by the day of writing, would end it.
 - **How do five reviews become one rating?** Their average. A hostel with fewer is rated on those that it has, even one. Hidden reviews are passed over, so older ones take their places.
 - **What if two plans tie on both the worst night and the days?** The one whose ratings add up to more wins, and then the one with the more even days.
 
@@ -25,7 +26,7 @@ Plans:
 1. No day of a plan is longer than the walker's limit.
 2. A plan never stops at a closed or unrated hostel.
 3. No other choice of stops has a better worst night, and none that's as good takes fewer days.
-4. If there's no plan, the walker is shown what prevents it.
+4. If there's no plan, the walker is shown all that prevents it: a closed or unrated destination, and every stretch that's too long, at its full length.
 5. A hostel's rating comes from its five latest reviews that aren't hidden, and from nothing else.
 
 Reviews:
@@ -48,7 +49,7 @@ Hostels and walks:
 - Two hostels in one town can't have the same name, whatever its capitals.
 - A pasted list of hostels is added whole or not at all, and a refusal names the line.
 - A closed hostel stays listed, with the reason, and can still be reviewed.
-- Other people see the month of a reviewed night, and only its author sees the date. So that their order doesn't give the date away, a hostel's reviews are listed by month, and within a month by when they were written or last given another night.
+- Other people see the month of a reviewed night, and only its author is shown the date. So that their order doesn't give the date away, a hostel's reviews are listed by month, and within a month by when they were written or last given another night.
 - A hidden review stays hidden until a volunteer restores it, even if its author edits it, or deletes it and writes another. Its author is shown the volunteer's reason.
 - A saved walk keeps its stops, since beds may have been booked. If they come to break rule 1 or 2, the walker is told why and offered a new plan in their place.
 - If a saved walk has a first day, the nights before today are behind the walker. Those are neither checked nor planned again.

@@ -22,26 +22,56 @@ Open http://127.0.0.1:8081, sign in, and add hostels on the Hostels screen. The 
 The server is in src/ and the page in site/. Start with src/plan_rules.stet, which says what a plan is, and src/planner.stet. src/state.stet has the data and its rules, and src/access.stet says who may see what.
 
 ## What's proved
-For any list of hostels, with the ratings and closures that it's given:
-- The planner's stops end at the destination, no day is over the limit, and no stop is closed or unrated.
-- If there's any such plan, it finds one. No other has a better worst night, and none that ties takes fewer days. That's among plans that move toward the destination every day.
-- If it finds none, then the destination is closed or unrated, or it names a stretch. Each stretch that it names is longer than the limit, and has no open and rated hostel inside it.
-- A saved walk's remaining stops are only given as a plan while they still keep the first of these rules.
-- The average of a hostel's stars is right to two places. Choosing its five latest reviews is only tested.
+The files named `*_rules.stet` in src/ say what these words mean, apart from the code that does the work.
 
-For every change to the saved data:
+**Ratings**
+- A hostel's rating is the average of its five latest reviews that aren't hidden, or of all of those if there are fewer. With none, it has no rating.
+- It's right to two places, and that rounding never changes which of two hostels is better.
+- A hostel's page is sent those same reviews as the ones that count.
+
+**Plans,** as the server answers a walker's question:
+- Any two listed hostels at different kilometres get an answer. It's for that start, destination and limit, and goes by all the stored hostels, closures and ratings.
+- The stops end at the destination, no day is over the limit, and no stop is closed or unrated.
+- If there's any such plan, one is given. No other has a better worst night, and none that ties takes fewer days. That's among plans that move toward the destination every day.
+- There's no plan just if the destination is closed or unrated, or a stretch is named.
+- A stretch is longer than the limit and has no open and rated hostel inside it. Each of its ends is an open and rated hostel, or else the start or the destination. Every such stretch is named, once and in order.
+
+**Saved walks**
+- A walk is saved with the start, limit and first day that were asked for. Its stops are the ones that the walker sent back, and are the best plan to the destination by what's stored at that moment.
+- Planning it again keeps the nights that are behind the walker, and saves the best plan for the rest. Changing its dates changes nothing else. Neither touches another walk.
+- Its remaining stops are given as a plan just if they still keep the limit, lead to the destination, and are open and rated. Otherwise there's a problem to show, both in the list and on its own page. What the problem says is only tested, and so is that the list has every walk.
+
+**Who can read what**
+- Outside src/state.stet, only the eight functions listed in src/main.stet can read the reviews, so every reply goes through them, even one that's added later. Two give a walker their own. Two give only what the reader may see, which leaves out others' hidden reviews unless they're a volunteer, and has a month in place of a night. Two work out ratings, from reviews that aren't hidden. The last two need a volunteer's request, and give no words or dates.
+- A hostel's page is sent only reviews that its caller may read, with the stars and words that were written. They're in order of month and then of writing, whatever the night.
+- The one function that can look inside a saved walk gives it only to its owner.
+
+**Every change to the saved data**
 - Only its author writes, changes or deletes a review. A walker can't have two of one hostel, since that pair is the review's key.
+- Nobody reviews a night that hasn't come.
 - Only a volunteer hides or restores a review, and never their own.
 - Only volunteers change the hostels, and one that has reviews isn't removed.
-- Only its owner saves, changes or deletes a walk. The one function that can look inside a walk gives it only to its owner.
+- Only its owner saves, changes or deletes a walk.
 
-The proofs trust Stet's store and its sign-in. That nobody reviews a night in the future is checked on every change.
+**Particular changes**
+- A walker's first review of a listed hostel, for a night that has come, is saved as they wrote it. Correcting its stars or words doesn't make it later.
+- Hiding or restoring a review affects just that one. Closing or reopening a hostel does so, and editing a closed one leaves it closed.
+
+**Where the proofs stop.** They trust Stet's store, its indexes and its sign-in. They're about calls that return, and end at the server's reply, before the page draws it. They take today's date in Spain from src/spain.stet, which is only tested. The rules about changes are also checked as each is saved. One more is only checked then: that nobody but a volunteer sets another person's name.
 
 ## What's only tested
-- Which five reviews count, and that the planner is given the right hostels, ratings and limit.
-- The tie-breaks after the fewest days, against trying every choice of stops, and the longer limits that are offered.
-- That no reply gives away a hidden review, the exact night of a review, or where a saved walk goes. The search for such leaks can't make up arguments for a few mutations, which `stet test` names.
+- The tie-breaks after the fewest days, against trying every choice of stops, and the longer limits and other destinations that are offered.
+- That a review written later is stamped as later, which settles a tie between two of one night.
+- That valid requests are accepted, other than a question, a first review, and reading a hostel's reviews or one's own walk.
+- That nothing leaks indirectly, as by a count or a refusal. Small scenes are played twice with a different secret, and outsiders then try every query and mutation. The secrets are an email address, what a hidden review says, a review's night within the limit below, and whether there's a saved walk, where it goes and when. How long a reply takes isn't compared.
 - All that the page shows, and what happens with stale screens, races, lost replies and crashes.
+
+## How private a review's night is
+Others are shown only the month. But the night decides which five reviews count, and anyone can see the rating and those five. So **someone who's determined can work out the night:**
+- A walker can move the date of their own review until it pushes another out of the five. That tells them the night of the fifth latest review.
+- With up to five accounts, they can do that to any review that counts. A volunteer can do it to any other review too, by hiding the later ones, and restoring it if it's hidden.
+
+That can't be prevented while ratings go by the latest nights. Also, a review appears as soon as it's posted, so one that's written on the spot shows where its author is. And one whose night is corrected moves to the top of its month, which shows that the night changed, but not what it is.
 
 ## The page's parts
 It uses Stet's look, data table, pagination, combobox, dialogs, menus, tabs, toasts and tooltips. A plan's days are a list and not a data table, since they only make sense in one order, and so are reviews, which are prose. The chart is drawn by hand, since Stet has no part for one. It isn't in extra/zoomable, since it's redrawn for whichever stretch is being planned.

@@ -101,6 +101,8 @@ pub fn readable_reviews(db: State, reader: Reader, hostel_id: Str) -> List<Revie
   keys = db.all_reviews().all().under(hostel_id).keys().filter(key => reader.may_read(db, key))
   prove every key in keys { db.review(key) is not none }
   oldest_first = keys.sorted_by(key => place_in_list(db, key))
+
+  // The sort keeps just those reviews, and its order is the reverse of the one that's shown.
   prove every key in oldest_first { db.review(key) is not none }
   prove every j in 0..oldest_first.size {
     every i in 0..j {

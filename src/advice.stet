@@ -41,6 +41,8 @@ pub fn for_trip(trip: Trip, hostels: [Hostel]) -> Advice {
 
   plan = planner.best_plan(trip, hostels)
   stretches = gaps.find(trip, hostels)
+
+  // No plan gets across a gap, so if one is named there's no plan.
   prove if stretches.size > 0 { plan is none } by {
     if plan is some(found) {
       gaps.gap_prevents_plan(trip, hostels, stretches[0], found.stops)

@@ -21,7 +21,8 @@ import ./state { database }
 // Only access.own_walk can look inside a saved walk.
 claim never uses private_rows.read_as except [access.own_walk]
 
-// Every reply gets its reviews from one of these, and each has claims about whose it gives out.
+// Every reply gets its reviews from one of these. Each takes a Staff, or has claims about whose
+// reviews it gives out. Hold any that you add to the same.
 claim never uses state.State.all_reviews except [
   access.own_review, access.own_reviews, access.find_review, access.readable_reviews,
   access.newest_reviews, access.has_reviews, ratings.counted_reviews, ratings.of_hostel,
