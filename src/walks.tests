@@ -238,3 +238,17 @@ test "a plan that sleeps as well in fewer days is offered too" with scenarios, t
     expect ann.open_tab("/walks/{id}").is_visible("Its worst night is 3.0, and it takes 2 days.")
   })
 }
+
+test "a walker whose destination closes can still see where they've booked"
+    with scenarios, test_tabs {
+  play(() => {
+    (route, ann) = (small_route(), joined("ann"))
+    id = save_walk(ann, route, first_day: date("2027-03-05"))
+    close_hostel(route.admin, route.id("End"))
+    expect ann.open_tab("/walks/{id}").texts(css(".saved-stops li")) == [
+      "Day 1 Fri, Mar 5 Barn Barnton · km 22.5 4.0 ★",
+      "Day 2 Sat, Mar 6 Dome Dometon · km 38.0 3.0 ★",
+      "Day 3 Sun, Mar 7 End Endton · km 50.0 closed",
+    ]
+  })
+}
