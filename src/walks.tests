@@ -252,3 +252,36 @@ test "a walker whose destination closes can still see where they've booked"
     ]
   })
 }
+
+type Mishap = closes | loses_its_rating | moves_to_the_end | is_removed
+
+fn Route.suffer(self, name: Str, mishap: Mishap) {
+  id = @id(name)
+  match mishap {
+    :closes => close_hostel(@admin, id)
+    :loses_its_rating => delete_review(@rita, id)
+    :moves_to_the_end => move_hostel(@admin, id, 50)
+    :is_removed => {
+      delete_review(@rita, id)
+      @admin.send(Server.hostels.remove(seen_entry(id)))
+    }
+  }
+}
+
+test "whatever happens to a hostel, a walk's page shows every saved stop that's still listed"
+    with scenarios, test_tabs {
+  set_time_limit(2m)
+  (name, mishap) = (each("Abbey", "Barn", "Dome", "End"), each(Mishap.all))
+  play(() => {
+    (route, ann) = (small_route(), joined("ann"))
+    ids = ["2027-03-05", "2027-02-28", "2027-02-27"].map(day => save_walk(ann, route, date(day)))
+    route.suffer(name, mishap)
+    still_listed = ["Barn", "Dome", "End"].filter(stop => stop != name or mishap is not :is_removed)
+    for id in ids {
+      tab = ann.open_tab("/walks/{id}")
+      is_sound = tab.count(css(".problems")) == 0
+      ahead = if is_sound { stops_shown(tab) } else { tab.texts(css(".saved-stops .place a")) }
+      expect (tab.texts(css(".past-nights .place a")) + ahead).join(" ") == still_listed.join(" ")
+    }
+  })
+}
