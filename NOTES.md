@@ -51,7 +51,8 @@ Hostels and walks:
 - A closed hostel stays listed, with the reason, and can still be reviewed.
 - Other people see the month of a reviewed night, and only its author is shown the date. So that their order doesn't give the date away, a hostel's reviews are listed by month, and within a month by when they were written or last given another night.
 - A hidden review stays hidden until a volunteer restores it, even if its author edits it, or deletes it and writes another. Its author is shown the volunteer's reason.
-- A saved walk keeps its stops, since beds may have been booked. If they come to break rule 1 or 2, the walker is told why and offered a new plan in their place.
+- A saved walk keeps its stops, since beds may have been booked. If they come to break rule 1 or 2, the walker is told why and offered a new plan in their place. The saved stops are shown beside it.
+- No new plan is offered if the destination, or the hostel that the walker next sets out from, has been removed or moved to the other's kilometre. The saved stops are still shown, and the walker has to plan another walk.
 - If a saved walk has a first day, the nights before today are behind the walker. Those are neither checked nor planned again.
 - A walker can have up to 50 saved walks.
 - Beside a plan are up to three longer limits that would raise its worst night, each at most 10 km over the walker's own. If there's no plan, the shortest limit that gives one is offered, however long it is, up to 100 km.

@@ -39,7 +39,7 @@ The files named `*_rules.stet` in src/ say what these words mean, apart from the
 **Saved walks**
 - A walk is saved with the start, limit and first day that were asked for. Its stops are the ones that the walker sent back, and are the best plan to the destination by what's stored at that moment.
 - Planning it again keeps the nights that are behind the walker, and saves the best plan for the rest. Changing its dates changes nothing else. Neither touches another walk.
-- Its remaining stops are given as a plan just if they still keep the limit, lead to the destination, and are open and rated. Otherwise there's a problem to show, both in the list and on its own page. What the problem says is only tested, and so is that the list has every walk.
+- Its remaining stops are given as a plan just if they still keep the limit, lead to the destination, and are open and rated. Otherwise there's a problem to show, both in the list and on its own page. Either way, its page is sent each of those stops that's still listed. What the problem says is only tested, and so is that the list has every walk.
 
 **Who can read what**
 - Outside src/state.stet, only the eight functions listed in src/main.stet can read the reviews, so every reply goes through them, even one that's added later. Two give a walker their own. Two give only what the reader may see, which leaves out others' hidden reviews unless they're a volunteer, and has a month in place of a night. Two work out ratings, from reviews that aren't hidden. The last two need a volunteer's request, and give no words or dates.

@@ -104,8 +104,10 @@ svg.lit { color: light-dark(#c98f00, var(--waymark)); fill: var(--waymark) }
 .obstacle { --gap: .5rem; border-inline-start: 4px solid var(--poor) }
 .problems { margin-bottom: 1.5rem }
 .problems .row { justify-content: space-between }
-.past-nights { max-width: 44rem }
-.offers, .improvement, .past-nights { --gap: .6rem }
+.past-nights, .saved-stops { max-width: 44rem }
+.saved-stops li { flex-wrap: nowrap }
+.saved-stops .day { flex: 0 0 4.75rem }
+.offers, .improvement, .past-nights, .saved-stops { --gap: .6rem }
 .offer {
   display: flex; align-items: center; justify-content: space-between; gap: 1rem; padding: .6rem .75rem;
   border: 1px solid var(--border); border-radius: var(--radius); text-decoration: none;

@@ -16,6 +16,16 @@ pub spec fn have_ids(stops: [Hostel], ids: [Text]) -> Bool {
   stops.size == ids.size and every day in 0..ids.size { stops[day].id == ids[day] }
 }
 
+// Each id has its hostel, whatever is wrong with that, unless it's no longer on the route.
+pub spec fn are_as_listed(route: [Hostel], ids: [Text], stops: [Hostel?]) -> Bool {
+  stops.size == ids.size and every day in 0..ids.size {
+    match stops[day] {
+      some(stop) => route.has(stop) and stop.id == ids[day]
+      none => every hostel in route { hostel.id != ids[day] }
+    }
+  }
+}
+
 // These are the stops of the best plan for that trip, by the stored hostels, closures and reviews.
 pub spec fn are_best_stops(db: State, from: Str, to: Str, limit: DailyLimit, ids: [Text]) -> Bool {
   any route: List<Hostel> {

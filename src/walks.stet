@@ -18,7 +18,7 @@ import ./standing
 import ./standing { Standing }
 import ./state { Schedule, State, Walk }
 import ./walk_rules {
-  are_best_stops, destination_of, have_ids, nights_behind, place_after, saved_walk,
+  are_as_listed, are_best_stops, destination_of, have_ids, nights_behind, place_after, saved_walk,
 }
 
 pub data Summary {
@@ -33,8 +33,16 @@ pub data Summary {
 
 pub data PastNight { day: Int, hostel: Hostel, is_reviewed: Bool }
 
-// `kept` and `advice` are for the days that are left. `advice` is what planning those afresh gives.
-pub data Detail { summary: Summary, past_nights: List<PastNight>, kept: Plan?, advice: Advice? }
+// The last three are for the days that are left. `stops_ahead` has each saved stop, or none for one
+// that's no longer listed, and `kept` has them as a plan if they still are one. `advice` is what
+// planning those days afresh gives.
+pub data Detail {
+  summary: Summary,
+  past_nights: List<PastNight>,
+  stops_ahead: List<Hostel?>,
+  kept: Plan?,
+  advice: Advice?,
+}
 
 // A walk with nights to come has no problems just if its stops still hold.
 spec fn is_summary_of(walk: Walk, today: time.Date, route: [Hostel], summary: Summary) -> Bool {
@@ -49,6 +57,7 @@ spec fn is_summary_of(walk: Walk, today: time.Date, route: [Hostel], summary: Su
 
 spec fn is_detail_of(walk: Walk, today: time.Date, route: [Hostel], shown: Detail) -> Bool {
   is_summary_of(walk, today, route, shown.summary)
+    and are_as_listed(route, walk.stop_ids[nights_behind(walk, today)..], shown.stops_ahead)
     and (if shown.advice is some(fresh) {
       standing.is_rest_of(walk, today, route, fresh.trip) and advice.is_right(fresh, route)
     })
@@ -103,9 +112,16 @@ export query detail(user: User, db: State, now: Now, id: Text) -> Detail {
   Detail {
     summary: summarize(id, walk, current),
     past_nights: past_nights(db, user, walk.stop_ids[..current.nights_behind]),
+    stops_ahead: look_up(route, walk.stop_ids[current.nights_behind..]),
     kept: current.kept,
     advice: current.trip.map(trip => advice.for_trip(trip, route)),
   }
+}
+
+fn look_up(route: [Hostel], ids: [Text]) -> List<Hostel?> {
+  claim are_as_listed(route, ids, result)
+
+  ids.map(id => route.first_where(hostel => hostel.id == id))
 }
 
 fn summarize(id: Str, walk: Walk, current: Standing) -> Summary {

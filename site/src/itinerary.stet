@@ -43,16 +43,8 @@ pub view Itinerary(trip: Trip, plan: Plan, calendar: Calendar) {
     </p>
     <ol>
       for i, stop in plan.stops key stop.id {
-        day = calendar.nights_behind + i + 1
         <li>
-          <span class="day">
-            "Day {day}"
-            if calendar.date_of(day) is some(date) {
-              <small>
-                "{locale.date(date, :short_weekday)}, {locale.date(date, :month_and_day)}"
-              </small>
-            }
-          </span>
+          <DayLabel day={calendar.nights_behind + i + 1} calendar={calendar}/>
           <Place hostel={stop}/>
           <span class="length number">"{@lengths[i]} km"</span>
           <span class="night">
@@ -65,6 +57,15 @@ pub view Itinerary(trip: Trip, plan: Plan, calendar: Calendar) {
       }
     </ol>
   </div>
+}
+
+pub view DayLabel(day: Int, calendar: Calendar) {
+  <span class="day">
+    "Day {day}"
+    if calendar.date_of(day) is some(date) {
+      <small>"{locale.date(date, :short_weekday)}, {locale.date(date, :month_and_day)}"</small>
+    }
+  </span>
 }
 
 pub view Place(hostel: Hostel) {

@@ -2,14 +2,15 @@
 import icons { Icon }
 import router
 import widgets/dialog
+import ../../share/route { Hostel }
 import ../../src/advice { Advice }
 import ../../src/planner { Plan }
 import ../../src/walks { PastNight }
-import ./itinerary { Calendar, Place }
+import ./itinerary { Calendar, DayLabel, Place }
 import ./layout { Layout }
 import ./obstacles { Offers }
 import ./plan_view { PlanView }
-import ./rating_parts { rating_text }
+import ./rating_parts { rating_text, standing_text }
 import ./trip_form { plan_address }
 import ./walk_forms { ReplanButton, RescheduleButton }
 import ./walks_screen { outline }
@@ -53,11 +54,15 @@ view WalkScreen(id: Text) at "/walks/{id}" in Layout {
         <Improvement id={id} kept={kept} advice={advice}/>
       } else {
         <Offers advice={advice}/>
+        <SavedStops stops={@detail.stops_ahead} calendar={@calendar}/>
       }
       <PastNights nights={@detail.past_nights} calendar={@calendar}/>
     </PlanView>
   } else {
-    <PastNights nights={@detail.past_nights} calendar={@calendar}/>
+    <div class="stack">
+      <SavedStops stops={@detail.stops_ahead} calendar={@calendar}/>
+      <PastNights nights={@detail.past_nights} calendar={@calendar}/>
+    </div>
   }
 }
 
@@ -73,6 +78,29 @@ view Problems(id: Text, problems: List<Text>, replacement: Plan?) {
         <ReplanButton id={id} plan={plan} label="Use the new plan"/>
       </div>
     }
+  </div>
+}
+
+// They aren't a plan any more, but the walker may have beds at them to keep or to cancel.
+view SavedStops(stops: List<Hostel?>, calendar: Calendar) {
+  if stops.is_empty() { return }
+  <div class="card stack saved-stops">
+    <h3>"The stops that you saved"</h3>
+    <ul class="list">
+      for i, stop in stops key i {
+        <li>
+          <DayLabel day={calendar.nights_behind + i + 1} calendar={calendar}/>
+          if stop is some(hostel) {
+            <div><Place hostel={hostel}/></div>
+            <span class="badge" class.danger={not hostel.takes_walkers()}>
+              {standing_text(hostel)}
+            </span>
+          } else {
+            <div class="muted">"A hostel that's no longer on the list"</div>
+          }
+        </li>
+      }
+    </ul>
   </div>
 }
 
