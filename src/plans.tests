@@ -144,6 +144,17 @@ test "a question that makes no sense is explained, and the form stays" with scen
   })
 }
 
+test "a limit that's mistyped in the address isn't taken for 25 km" with scenarios, test_tabs {
+  play(() => {
+    tab = open_tab(small_route().address("Abbey", "End", "12,5"))
+    expect stops_shown(tab).is_empty()
+    expect tab.has_text(css(".alert"), "The daily limit in this address can't be used.")
+    tab.type("Most km in a day", "15.5")
+    tab.click("Plan my walk")
+    expect stops_shown(tab) == ["Barn", "Dome", "End"]
+  })
+}
+
 // Five stars is 16 pixels down, and each star less is 34 more.
 test "the chart puts each night and each gap where it belongs" with scenarios, test_tabs {
   play(() => {
