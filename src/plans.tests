@@ -1,7 +1,7 @@
 import test_tabs { BrowserTab, css, open_tab, role }
 import server/scenarios { TestClient, wait }
 import ../share/review { Stars }
-import ../share/route { Marker }
+import ../share/route { Km, Marker }
 import ./account { joined, signed_in }
 import ./hostels { add_hostel, close_hostel }
 import ./main { play }
@@ -152,6 +152,35 @@ test "a limit that's mistyped in the address isn't taken for 25 km" with scenari
     tab.type("Most km in a day", "15.5")
     tab.click("Plan my walk")
     expect stops_shown(tab) == ["Barn", "Dome", "End"]
+  })
+}
+
+test "an address is answered for the limit that it gives, or not at all" with scenarios, test_tabs {
+  set_time_limit(2m)
+  play(() => {
+    route = small_route()
+    tab = open_tab("/")
+    for whole in [-5, 0, 1, 15, 27, 100, 101] {
+      for (ending, tenths) in [
+        ("", some(0)), (".5", 5), (",5", none), (".25", none), ("km", none),
+      ] {
+        tab.visit(route.address("Abbey", "End", "{whole}{ending}"))
+        limit = tenths.map(extra => 10 * whole + extra) else 0
+        is_valid = 10 <= limit <= 1_000
+        expect tab.count(css(".trip-title")) == if is_valid { 1 } else { 0 }
+        expect tab.count(css(".alert.warning")) == if is_valid { 0 } else { 1 }
+        expect tab.value("Most km in a day") == if is_valid { "{Km.units(limit)}" } else { "" }
+        expect tab.texts(css(".length")).join(" ") == match limit {
+          155..=274 => "12.5 km 15.5 km 12.0 km"
+          275..=399 => "12.5 km 27.5 km"
+          400..=1_000 => "40.0 km"
+          else => ""
+        }
+      }
+    }
+
+    tab.visit("/?from={route.id("Abbey")}&to={route.id("End")}")
+    expect tab.value("Most km in a day") == "25.0" and stops_shown(tab) == ["Barn", "Dome", "End"]
   })
 }
 
