@@ -46,6 +46,7 @@ Hostels and walks:
 ## Other rules
 - A walk can go either way along the route, and every day moves toward the destination. A start and a destination at the same kilometre are refused.
 - Distances are in tenths of a kilometre, up to 2,000 km. A daily limit is from 1 to 100 km, and a day of exactly the limit is allowed.
+- A plan's address that gives no limit is answered for 25 km. One whose limit can't be read gets a warning and no plan.
 - Two hostels in one town can't have the same name, whatever its capitals.
 - A pasted list of hostels is added whole or not at all, and a refusal names the line.
 - A closed hostel stays listed, with the reason, and can still be reviewed.

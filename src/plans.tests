@@ -171,6 +171,7 @@ test "an address is answered for the limit that it gives, or not at all" with sc
         expect tab.count(css(".alert.warning")) == if is_valid { 0 } else { 1 }
         expect tab.value("Most km in a day") == if is_valid { "{Km.units(limit)}" } else { "" }
         expect tab.texts(css(".length")).join(" ") == match limit {
+          125..=154 => "12.5 km 7.5 km 8.0 km 12.0 km"
           155..=274 => "12.5 km 15.5 km 12.0 km"
           275..=399 => "12.5 km 27.5 km"
           400..=1_000 => "40.0 km"

@@ -1,6 +1,6 @@
 // The first screen, where anyone can plan a walk.
 import icons { Icon }
-import ../../share/route { DailyLimit, Hostel }
+import ../../share/route { DailyLimit, Hostel, Km }
 import ../../src/account
 import ../../src/advice { Advice }
 import ../../src/hostels
@@ -13,10 +13,19 @@ import ./sign_in { SignInButton }
 import ./trip_form { plan_address, TripForm }
 import ./walk_forms { SaveWalkButton }
 
-view PlanScreen(from: Text = "", to: Text = "", limit: DailyLimit = 25) at "/" in Layout {
+const usual_limit: DailyLimit = 25
+
+fn read_limit(given: Text?) -> DailyLimit? {
+  text = given else return usual_limit
+  DailyLimit.of(try Km.read(text))
+}
+
+// `limit` is text because a number that can't be read from an address is given its default, and
+// the plan could then have longer days than the walker asked for.
+view PlanScreen(from: Text = "", to: Text = "", limit: Text? = none) at "/" in Layout {
   live me = await Server.account.me()
   live route = await Server.hostels.list()
-  live answer = await Server.plans.answer(from, to, limit)
+  live answer = await Server.plans.answer(from, to, read_limit(limit) else usual_limit)
 
   <hgroup class="hero" class.roomy={@answer is :not_asked}>
     <h1>"Walk the Camino without a bad night"</h1>
@@ -35,10 +44,16 @@ view PlanScreen(from: Text = "", to: Text = "", limit: DailyLimit = 25) at "/" i
     hostels={@route}
     chosen_from={from}
     chosen_to={to}
-    chosen_limit={limit}
+    chosen_limit={read_limit(limit)}
   />
+  if read_limit(limit) is not some(daily_limit) {
+    <p class="alert warning" role="alert">
+      "The daily limit in this address can't be used. Enter one from 1 to 100 km, such as 22.5."
+    </p>
+    return
+  }
   match @answer {
-    :not_asked => <Welcome route={@route} limit={limit}/>
+    :not_asked => <Welcome route={@route} limit={daily_limit}/>
     :unclear(problem) => <p class="alert warning" role="alert">{problem}</p>
     :advised(advice) => <AdviceView
       key={(from, to, limit)}

@@ -15,7 +15,7 @@ pub view TripForm(
   hostels: List<Hostel>,
   chosen_from: Text,
   chosen_to: Text,
-  chosen_limit: DailyLimit,
+  chosen_limit: DailyLimit?,
 ) {
   fn ask(from: Text, to: Text, limit: DailyLimit) { router.push(plan_address(from, to, limit)) }
 
@@ -27,7 +27,7 @@ pub view TripForm(
       name="limit"
       type="number"
       step="0.1"
-      value="{chosen_limit}"
+      value={chosen_limit.map(limit => Text("{limit}")) else ""}
       required
     />
     <button class="primary"><Icon name={icons.footprints}/>"Plan my walk"</button>
