@@ -28,3 +28,16 @@ test "a line that can't be read is named" {
 }
 
 test "no text makes the reader panic" (text: Text) { _ = summary(text) }
+
+test "ditto marks don't run two hostels together" {
+  expect summary("Mill\tZubiri\t45\nInn\t\"\t45,1\nBarn\t\"\t45,3")
+    .starts_with("Nothing was added, because of line 2.")
+}
+
+test "half of a decimal isn't taken for a town" {
+  expect summary("Mill Zubiri, 45,6").starts_with("Nothing was added, because of line 1.")
+}
+
+test "a name can have quotation marks in it" {
+  expect summary("Albergue \"El Palo\"\tZubiri\t45,6") == "Albergue \"El Palo\"/Zubiri/45.6"
+}
