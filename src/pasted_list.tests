@@ -41,3 +41,47 @@ test "half of a decimal isn't taken for a town" {
 test "a name can have quotation marks in it" {
   expect summary("Albergue \"El Palo\"\tZubiri\t45,6") == "Albergue \"El Palo\"/Zubiri/45.6"
 }
+
+// ## Lists that are built from a known answer
+
+// How a name or a town is typed, and what it means. It means nothing if the line has to be refused.
+table Spelling | typed: Str            | meant: Str {
+  plain        | "León"                | "León"
+  spaced       | " León "              | "León"
+  quoted       | `"Inn, Old"`          | "Inn, Old"
+  quoted_apart | ` "Inn, Old" `        | "Inn, Old"
+  escaped      | `"The ""Old"" Inn"`   | `The "Old" Inn`
+  ends_quoted  | `Casa "El Palo"`      | `Casa "El Palo"`
+  opens_quoted | `"El Palo" de Zubiri` | `"El Palo" de Zubiri`
+  two_lines    | "\"Casa\nNieves\""    | "Casa\nNieves"
+  unopened     | `Casa Nieves"`        | ""
+  ditto        | `"`                   | ""
+}
+
+// A line may lack its town, and then has a decimal comma to make up the count.
+data TypedLine { name: Spelling, town: Spelling?, km: u8 }
+
+test "each line is read as it was meant, or the first that can't be is named" (
+  lines: [TypedLine; 3],
+) {
+  separator = each("\t", ";", ",")
+  var text = "", meant = List<Text>(), first_bad: Int? = none
+  for TypedLine { name, town, km } in lines {
+    town_meant = town?.meant else ""
+    if first_bad is none and (name.meant.is_empty() or town_meant.is_empty()) {
+      first_bad = text.lines().size + 1
+    }
+
+    text.add(match town {
+      some(given) => "{name.typed}{separator}{given.typed}{separator}{km}.5\n"
+      none => "{name.typed}{separator}{km},5\n"
+    })
+
+    meant.push("{name.meant}/{town_meant}/{km}.5")
+  }
+
+  match first_bad {
+    some(line) => expect summary(text).starts_with("Nothing was added, because of line {line}.")
+    none => expect summary(text) == meant.join(" ")
+  }
+}
