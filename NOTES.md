@@ -48,7 +48,7 @@ Hostels and walks:
 - Distances are in tenths of a kilometre, up to 2,000 km. A daily limit is from 1 to 100 km, and a day of exactly the limit is allowed.
 - A plan's address that gives no limit is answered for 25 km. One whose limit can't be read gets a warning and no plan.
 - Two hostels in one town can't have the same name, whatever its capitals.
-- A pasted list of hostels is added whole or not at all, and a refusal names the line.
+- A pasted list of hostels is added whole or not at all, and a refusal names the line. A line is refused if its town is a number, or if its quotation marks don't pair up, as with a ditto mark.
 - A closed hostel stays listed, with the reason, and can still be reviewed.
 - Other people see the month of a reviewed night, and only its author is shown the date. So that their order doesn't give the date away, a hostel's reviews are listed by month, and within a month by when they were written or last given another night.
 - A hidden review stays hidden until a volunteer restores it, even if its author edits it, or deletes it and writes another. Its author is shown the volunteer's reason.

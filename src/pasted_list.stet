@@ -9,14 +9,31 @@ pub data Line { number: Int, details: Details }
 
 // Each line has a name, a town and a kilometre. Tabs, semicolons or commas separate them.
 pub fn read(text: Str) -> List<Line> {
-  var rows = csv.reader(text, separator_of(text)), lines = List<Line>()
-  while (rows.next() catch e { fail refusal(e.line, "Its quotation marks don't pair up.") }) {
+  separator = separator_of(text)
+
+  // A name may have quotation marks of its own, as in Casa "El Palo".
+  strict =
+    csv.repair(text, separator, csv.Leniency { quotes: :allow_stray, trim_around_quotes: true })
+  var rows = csv.reader(strict, separator), lines = List<Line>()
+  while (rows.next() catch _ { fail refusal(rows.line, stray_quote) }) {
+    if rows.row.any(cell => has_stray_quote(cell, separator)) {
+      fail refusal(rows.line, stray_quote)
+    }
+
     cells = rows.row.map(cell => Text(unicode.trim(cell)))
     if cells.all(cell => cell.is_empty()) { continue }
     lines.push(Line { number: rows.line, details: details_in(cells, rows.line) })
   }
 
   lines
+}
+
+const stray_quote = "Its quotation marks don't pair up."
+
+// One that's left over may mean that a cell was split. And two on different lines, such as ditto
+// marks, are taken for a pair, which makes one cell of the rows between them.
+fn has_stray_quote(cell: Str, separator: csv.Separator) -> Bool {
+  cell.bytes.count(byte => byte == '"') % 2 == 1 or (cell.has('\n') and cell.has(separator))
 }
 
 // A comma is the last resort, since in Spain it's also the decimal mark.
@@ -26,6 +43,9 @@ fn separator_of(text: Str) -> csv.Separator {
 
 fn details_in(cells: [Text], line: Int) -> Details {
   [name, town, km] = cells else fail refusal(line, "It needs just a name, a town and a distance.")
+
+  // Otherwise "Mill, 45,6" would be at km 6.
+  if marker_in(town) is not none { fail refusal(line, "It has a number in place of its town.") }
   Details {
     name: Name.of(name) else fail refusal(line, "It needs a name of up to 80 characters."),
     town: Name.of(town) else fail refusal(line, "It needs a town of up to 80 characters."),
