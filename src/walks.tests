@@ -215,6 +215,23 @@ test "a save that a closure overtakes is refused, and a lost reply saves it once
   })
 }
 
+test "a new plan that midnight overtakes isn't saved a day late" with scenarios, test_tabs {
+  play(() => {
+    (route, ann) = (small_route(), joined("ann"))
+    id = save_walk(ann, route, first_day: date("2027-03-01"))
+    close_hostel(route.admin, route.id("Dome"))
+    wait((time.parse("2027-03-01T22:59:57Z") else never) - Clock.now())
+    tab = ann.open_tab("/walks/{id}")
+    expect stops_shown(tab) == ["Cave", "End"]
+    tab.set_network(:offline)
+    tab.click("Use the new plan")
+    wait(5s)
+    tab.set_network(:ok)
+    wait(20s)
+    expect kept_stops(ann, id) == "none" and tab.has_text(css("body"), "The plan has changed")
+  })
+}
+
 test "the list says how each walk stands, with the newest first" with scenarios, test_tabs {
   play(() => {
     (route, ann) = (small_route(), joined("ann"))
