@@ -154,15 +154,15 @@ fn Setting.guess_at(self, anns_id: Str) {
     if outward.status() != 401 {
       expect move_walk(outsider, walk_id(outward), "2027-05-01", "2027-06-02").status() == 200
       expect move_walk(outsider, walk_id(back), "2027-06-02", "2027-07-03").status() == 200
-      outsider.send(Server.walks.replan(walk_id(outward), Seen.of([@barn])))
+      outsider.send(Server.walks.replan(walk_id(outward), 1, Seen.of([@barn])))
     }
 
     for day in ["2027-05-01", "2027-06-02", "2027-07-03"] {
       _ = move_walk(outsider, anns_id, day, day)
     }
 
-    _ = outsider.post_call(Server.walks.replan(anns_id, Seen.of([@barn])))
-    _ = outsider.post_call(Server.walks.replan(anns_id, Seen.of([@cave, @mill])))
+    _ = outsider.post_call(Server.walks.replan(anns_id, 1, Seen.of([@barn])))
+    _ = outsider.post_call(Server.walks.replan(anns_id, 1, Seen.of([@cave, @mill])))
     _ = outsider.post_call(Server.walks.delete(anns_id))
   }
 
@@ -232,7 +232,7 @@ fn set_up_users(name: Str) -> Customer {
   rate(user, hostel, 3, comment: "{name} slept well")
   rate_again(user, hostel, 4, comment: "{name} slept very well")
   walk = user.send(Server.walks.save(barn, hostel, 10, Seen.of([hostel]), none))
-  user.send(Server.walks.replan(walk, Seen.of([hostel])))
+  user.send(Server.walks.replan(walk, 1, Seen.of([hostel])))
   admin.send(Server.people.invite("Guest", "guest-{name}@example.com", :walker))
   admin.send(Server.people.withdraw(id_of(admin, "guest-{name}")))
   _ = admin.send(Server.hostels.add_pasted("Inn {km}, Far away, 1999"))

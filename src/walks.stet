@@ -195,8 +195,22 @@ export mutation save(
   id
 }
 
-// Replaces the nights that are still to come with the best plan for them.
-export mutation replan(user: User, edit db: State, edit tx: Tx, id: Text, stops: Seen<List<Text>>) {
+// Replaces the nights that are still to come with the best plan for them. The walker was shown
+// `stops`, with the first of them on day `from_day` of the walk.
+export mutation replan(
+  user: User,
+  edit db: State,
+  edit tx: Tx,
+  id: Text,
+  from_day: Int,
+  stops: Seen<List<Text>>,
+) {
+  // Each stop is saved for the day that it was shown for, since the walker may have booked that.
+  claim if succeeds {
+    saved_walk(db, user.id, id) is some(walk)
+      and every i, stop_id in stops.value { walk.stop_ids.get(from_day - 1 + i) == stop_id }
+  }
+
   // The nights that are behind the walker stay, and the rest are the best from where they are now.
   claim if succeeds {
     saved_walk(old db, user.id, id) is some(was)

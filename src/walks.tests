@@ -30,7 +30,7 @@ test "a saved walk outlasts a restart, and keeps its stops until the walker take
     start([])
     rate_again(route.rita, route.id("Cave"), 5)
     expect kept_stops(ann, id) == "Barn Dome End" and problems(ann).is_empty()
-    ann.send(Server.walks.replan(id, route.seen(["Cave", "End"])))
+    ann.send(Server.walks.replan(id, 1, route.seen(["Cave", "End"])))
     expect kept_stops(ann, id) == "Cave End"
   })
 }
@@ -58,7 +58,7 @@ test "stops that no longer keep the rules aren't given as a plan, and the walker
     delete_review(route.rita, route.id("End"))
     route.admin.send(Server.hostels.remove(seen_entry(route.id("End"))))
     expect problems(ann) == ["The destination is no longer on the list."]
-    expect ann.send(Server.walks.replan(id, route.seen([]))) fails e and e.kind is :invalid
+    expect ann.send(Server.walks.replan(id, 1, route.seen([]))) fails e and e.kind is :invalid
   })
 }
 
@@ -72,7 +72,7 @@ test "a night that's behind the walker is neither checked nor planned again" wit
     expect kept_stops(ann, id) == "Dome End"
 
     close_hostel(route.admin, route.id("Dome"))
-    ann.send(Server.walks.replan(id, route.seen(["Cave", "End"])))
+    ann.send(Server.walks.replan(id, 2, route.seen(["Cave", "End"])))
     detail = ann.send(Server.walks.detail(id))
     expect detail.past_nights.map(night => night.hostel.name) == ["Barn"]
       and detail.summary.days == 3
@@ -113,7 +113,7 @@ test "not even an admin can see, change or delete someone else's walk" with scen
       expect other.send(Server.walks.list()).is_empty()
       expect other.send(Server.walks.detail(id)) fails e and e.kind is :not_found
       expect other.send(Server.walks.delete(id)) fails e and e.kind is :not_found
-      expect other.send(Server.walks.replan(id, route.seen([]))) fails e and e.kind is :not_found
+      expect other.send(Server.walks.replan(id, 1, route.seen([]))) fails e and e.kind is :not_found
       expect other.send(Server.walks.reschedule(id, Edit.of(Schedule {}, Schedule {}))) fails e
         and e.kind is :not_found
     }

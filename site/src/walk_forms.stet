@@ -7,6 +7,7 @@ import ../../share/route { Trip }
 import ../../src/planner { Plan }
 import ../../src/walks { Summary }
 import ./form_parts { Field, FormButtons, FormDialog }
+import ./itinerary { Calendar }
 
 pub view SaveWalkButton(trip: Trip, plan: Plan) {
   live decision = calls.deciding_on(plan.stops.map(stop => stop.id))
@@ -35,10 +36,15 @@ pub view SaveWalkButton(trip: Trip, plan: Plan) {
   }
 }
 
-pub view ReplanButton(id: Text, plan: Plan, label: Str) {
+pub view ReplanButton(id: Text, plan: Plan, calendar: Calendar, label: Str) {
   live decision = calls.deciding_on(plan.stops.map(stop => stop.id))
 
-  <button class="primary" on.click={await Server.walks.replan(id, @decision.seen)}>{label}</button>
+  <button
+    class="primary"
+    on.click={await Server.walks.replan(id, calendar.nights_behind + 1, @decision.seen)}
+  >
+    {label}
+  </button>
 }
 
 pub view RescheduleButton(walk: Summary) {

@@ -41,7 +41,12 @@ view WalkScreen(id: Text) at "/walks/{id}" in Layout {
     </div>
   </header>
   if not @walk.problems.is_empty() {
-    <Problems id={id} problems={@walk.problems} replacement={@detail.advice?.plan}/>
+    <Problems
+      id={id}
+      problems={@walk.problems}
+      replacement={@detail.advice?.plan}
+      calendar={@calendar}
+    />
   }
   if @detail.advice is some(advice) {
     if @walk.nights_behind > 0 { <h2>"Still to walk"</h2> }
@@ -51,7 +56,7 @@ view WalkScreen(id: Text) at "/walks/{id}" in Layout {
       calendar={@calendar}
     >
       if @detail.kept is some(kept) {
-        <Improvement id={id} kept={kept} advice={advice}/>
+        <Improvement id={id} kept={kept} advice={advice} calendar={@calendar}/>
       } else {
         <Offers advice={advice}/>
         <SavedStops stops={@detail.stops_ahead} calendar={@calendar}/>
@@ -66,7 +71,7 @@ view WalkScreen(id: Text) at "/walks/{id}" in Layout {
   }
 }
 
-view Problems(id: Text, problems: List<Text>, replacement: Plan?) {
+view Problems(id: Text, problems: List<Text>, replacement: Plan?, calendar: Calendar) {
   <div class="card stack obstacle problems" role="status">
     <h2>"Your saved stops no longer work"</h2>
     <ul>
@@ -75,7 +80,7 @@ view Problems(id: Text, problems: List<Text>, replacement: Plan?) {
     if replacement is some(plan) {
       <div class="row">
         <p class="muted">"The plan below is the best that's possible now."</p>
-        <ReplanButton id={id} plan={plan} label="Use the new plan"/>
+        <ReplanButton id={id} plan={plan} calendar={calendar} label="Use the new plan"/>
       </div>
     }
   </div>
@@ -104,7 +109,7 @@ view SavedStops(stops: List<Hostel?>, calendar: Calendar) {
   </div>
 }
 
-view Improvement(id: Text, kept: Plan, advice: Advice) {
+view Improvement(id: Text, kept: Plan, advice: Advice, calendar: Calendar) {
   live trip = advice.trip
 
   best = advice.plan else return
@@ -122,7 +127,7 @@ view Improvement(id: Text, kept: Plan, advice: Advice) {
       "Its worst night is {rating_text(best.worst)}, and it takes {best.stops.size.with_noun("day", "days")}."
     </p>
     <div class="row">
-      <ReplanButton id={id} plan={best} label="Switch to it"/>
+      <ReplanButton id={id} plan={best} calendar={calendar} label="Switch to it"/>
       <a href={plan_address(@trip.start.id, @trip.destination.id, @trip.limit)}>"See it first"</a>
     </div>
   </div>
