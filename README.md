@@ -38,7 +38,7 @@ The files named `*_rules.stet` in src/ say what these words mean, apart from the
 
 **Saved walks**
 - A walk is saved with the start, limit and first day that were asked for. Its stops are the ones that the walker sent back, and are the best plan to the destination by what's stored at that moment.
-- Planning it again keeps the nights that are behind the walker, and saves the best plan for the rest. Changing its dates changes nothing else. Neither touches another walk.
+- Planning it again keeps the nights that are behind the walker, and saves the best plan for the rest, on the days that it was shown for. Changing its dates changes nothing else. Neither touches another walk.
 - Its remaining stops are given as a plan just if they still keep the limit, lead to the destination, and are open and rated. Otherwise there's a problem to show, both in the list and on its own page. Either way, its page is sent each of those stops that's still listed. What the problem says is only tested, and so is that the list has every walk.
 
 **Who can read what**

@@ -224,7 +224,9 @@ export mutation replan(
   (walk, route) = (access.own_walk(db, user, id), hostels.along_route(db))
   current = standing.of(walk, route, spain.today(tx.now))
   trip = current.trip else fail calls.invalid("There's nothing left of this walk to plan.")
+  if from_day != current.nights_behind + 1 { fail calls.invalid(plan_changed) }
   stop_ids = walk.stop_ids[..current.nights_behind] + best_stops(trip, route, stops)
+  prove is_replanned(db, walk, spain.today(tx.now), stops.value, stop_ids)
   db.walks.put((user.id, id), Private(user.id, Walk { ..walk, stop_ids }))
 }
 
@@ -234,6 +236,8 @@ spec fn is_replanned(db: State, was: Walk, today: time.Date, ahead: [Text], ids:
     and are_best_stops(db, place_after(was, behind), destination_of(was), was.limit, ahead)
 }
 
+const plan_changed = "The plan has changed since you saw it. Have another look before you save it."
+
 // The server plans again, and doesn't take the browser's word for the stops.
 fn best_stops(trip: Trip, route: [Hostel], seen: Seen<List<Text>>) -> List<Text> {
   claim if succeeds {
@@ -242,10 +246,9 @@ fn best_stops(trip: Trip, route: [Hostel], seen: Seen<List<Text>>) -> List<Text>
     }
   }
 
-  changed = "The plan has changed since you saw it. Have another look before you save it."
-  plan = planner.best_plan(trip, route) else fail calls.invalid(changed)
+  plan = planner.best_plan(trip, route) else fail calls.invalid(plan_changed)
   stop_ids = plan.stops.map(stop => stop.id)
-  seen.check_unchanged(stop_ids, message: changed)
+  seen.check_unchanged(stop_ids, message: plan_changed)
   stop_ids
 }
 

@@ -229,6 +229,9 @@ test "a new plan that midnight overtakes isn't saved a day late" with scenarios,
     tab.set_network(:ok)
     wait(20s)
     expect kept_stops(ann, id) == "none" and tab.has_text(css("body"), "The plan has changed")
+
+    tab.click("Use the new plan")
+    expect kept_stops(ann, id) == "Cave End"
   })
 }
 
