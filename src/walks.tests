@@ -3,7 +3,7 @@ import server/scenarios { TestClient, anonymous, kill, start, wait }
 import ./account { joined, sign_in_by_form }
 import ./hostels { close_hostel, move_hostel, seen_entry }
 import ./main { play }
-import ./my_reviews { date, delete_review, rate_again }
+import ./my_reviews { date, delete_review, rate, rate_again }
 import ./plans { Route, small_route, stops_shown }
 
 fn Route.seen(self, names: [Str]) -> Seen<List<Text>> { Seen.of(names.map(name => @id(name))) }
@@ -247,6 +247,15 @@ test "the list says how each walk stands, with the newest first" with scenarios,
     tab.click(in_row("Finished", "Abbeyton to Endton"))
     expect tab.texts(css(".past-nights .place a")) == ["Barn", "Dome", "End"]
       and stops_shown(tab).is_empty()
+  })
+}
+
+test "a review from an earlier pilgrimage doesn't make last night rated" with scenarios, test_tabs {
+  play(() => {
+    (route, ann) = (small_route(), joined("ann"))
+    rate(ann, route.id("Barn"), 4, night: "2021-06-01")
+    tab = ann.open_tab("/walks/{save_walk(ann, route, first_day: date("2027-02-28"))}")
+    expect tab.texts(css(".past-nights .status")) == ["Rated for Jun 1, 2021"]
   })
 }
 
