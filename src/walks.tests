@@ -259,6 +259,24 @@ test "a review from an earlier pilgrimage doesn't make last night rated" with sc
   })
 }
 
+test "a night is shown as rated just if the walker's own review is of that night"
+    with scenarios, test_tabs {
+  reviewed_day = each(24..=28)
+  play(() => {
+    (route, ann) = (small_route(), joined("ann"))
+    for name in ["Barn", "End"] {
+      rate(ann, route.id(name), 5, night: "2027-02-{reviewed_day}")
+    }
+
+    tab = ann.open_tab("/walks/{save_walk(ann, route, first_day: date("2027-02-25"))}")
+    rated = [25, 27].map(day => {
+      if day == reviewed_day { Text("Rated") } else { "Rated for Feb {reviewed_day}, 2027" }
+    })
+
+    expect tab.texts(css(".past-nights li > :last-child")) == [rated[0], "Rate", rated[1]]
+  })
+}
+
 test "a plan that sleeps as well in fewer days is offered too" with scenarios, test_tabs {
   play(() => {
     (route, ann) = (small_route(), joined("ann"))
