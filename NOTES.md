@@ -55,5 +55,6 @@ Hostels and walks:
 - A saved walk keeps its stops, since beds may have been booked. If they come to break rule 1 or 2, the walker is told why and offered a new plan in their place. The saved stops are shown beside it.
 - No new plan is offered if the destination, or the hostel that the walker next sets out from, has been removed or moved to the other's kilometre. The saved stops are still shown, and the walker has to plan another walk.
 - If a saved walk has a first day, the nights before today are behind the walker. Those are neither checked nor planned again.
+- A night that's behind the walker is marked as rated if their review is of that night. If it's of another, they're shown which.
 - A walker can have up to 50 saved walks.
 - Beside a plan are up to three longer limits that would raise its worst night, each at most 10 km over the walker's own. If there's no plan, the shortest limit that gives one is offered, however long it is, up to 100 km.

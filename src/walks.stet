@@ -31,7 +31,8 @@ pub data Summary {
   problems: List<Text>,
 }
 
-pub data PastNight { day: Int, hostel: Hostel, is_reviewed: Bool }
+// `reviewed_night` is from the walker's review of that hostel, which may be of another stay.
+pub data PastNight { day: Int, hostel: Hostel, reviewed_night: time.Date? }
 
 // The last three are for the days that are left. `stops_ahead` has each saved stop, or none for one
 // that's no longer listed, and `kept` has them as a plan if they still are one. `advice` is what
@@ -143,7 +144,7 @@ fn past_nights(db: State, user: User, stop_ids: [Text]) -> List<PastNight> {
     nights.push(PastNight {
       day: i + 1,
       hostel,
-      is_reviewed: access.own_review(db, user, id) is not none,
+      reviewed_night: access.own_review(db, user, id)?.verdict.night,
     })
   }
 

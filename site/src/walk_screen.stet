@@ -1,5 +1,6 @@
 // One saved walk, with the days that are left and the nights that can now be rated.
 import icons { Icon }
+import locale
 import router
 import widgets/dialog
 import ../../share/route { Hostel }
@@ -141,8 +142,12 @@ view PastNights(nights: List<PastNight>, calendar: Calendar) {
       for night in nights key night.day {
         <li>
           <div><Place hostel={night.hostel}/></div>
-          if night.is_reviewed {
-            <span class="status success">"Rated"</span>
+          if night.reviewed_night is some(reviewed) {
+            if reviewed == calendar.date_of(night.day) {
+              <span class="status success">"Rated"</span>
+            } else {
+              <span class="status">"Rated for {locale.date(reviewed)}"</span>
+            }
           } else if calendar.date_of(night.day) is some(date) {
             <a
               class="button small"
