@@ -54,8 +54,8 @@ The files named `*_rules.stet` in src/ say what these words mean, apart from the
 - Only its owner saves, changes or deletes a walk.
 
 **Particular changes**
-- A walker's first review of a listed hostel, for a night that has come, is saved as they wrote it. Correcting its stars or words doesn't make it later.
-- Hiding or restoring a review affects just that one. Closing or reopening a hostel does so, and editing a closed one leaves it closed.
+- A walker's first review of a listed hostel, for a night that has come, is saved as they wrote it. Correcting its stars or words doesn't make it later. Writing, changing or deleting one review leaves all the others alone.
+- Hiding or restoring a review affects just that one. Closing or reopening a hostel does so, and editing a closed one leaves it closed. Editing, closing, reopening or removing one leaves the other hostels alone.
 
 **Where the proofs stop.** They trust Stet's store, its indexes and its sign-in. They're about calls that return, and end at the server's reply, before the page draws it. They take today's date in Spain from src/spain.stet, which is only tested. The rules about changes are also checked as each is saved. One more is only checked then: that nobody but a volunteer sets another person's name.
 

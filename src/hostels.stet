@@ -83,6 +83,8 @@ export mutation update(_: Staff, edit db: State, id: Text, change: Edit<Details>
       and db.hostels.row(id) == Listing { details: result, closure: was.closure }
   }
 
+  claim db.hostels.differs_only_at(old db.hostels, id)
+
   saved = listing_of(db, id)
   details = change.over(saved.details)
   check_name_is_free(db, id, details)
@@ -95,6 +97,8 @@ export mutation close(_: Staff, edit db: State, seen: Seen<Entry>, reason: Reaso
     db.hostels.row(seen.value.id) == Listing { details: seen.value.details, closure: reason }
   }
 
+  claim db.hostels.differs_only_at(old db.hostels, seen.value.id)
+
   saved = unchanged_listing(db, seen)
   db.hostels.put(seen.value.id, Listing { ..saved, closure: reason })
 }
@@ -104,12 +108,16 @@ export mutation reopen(_: Staff, edit db: State, seen: Seen<Entry>) {
     db.hostels.row(seen.value.id) == Listing { details: seen.value.details, closure: none }
   }
 
+  claim db.hostels.differs_only_at(old db.hostels, seen.value.id)
+
   saved = unchanged_listing(db, seen)
   db.hostels.put(seen.value.id, Listing { ..saved, closure: none })
 }
 
 // This is for a hostel that was listed by mistake.
 export mutation remove(staff: Staff, edit db: State, seen: Seen<Entry>) {
+  claim db.hostels.differs_only_at(old db.hostels, seen.value.id)
+
   _ = unchanged_listing(db, seen)
   if access.has_reviews(db, staff, seen.value.id) {
     fail calls.invalid(

@@ -36,6 +36,7 @@ export mutation add(user: User, edit db: State, edit tx: Tx, hostel_id: Text, ve
       and old db.review((hostel_id, user.id)) is none
       and verdict.night <= spain.today(old tx.now))
   claim if succeeds { db.review((hostel_id, user.id))?.verdict == verdict }
+  claim db.has_same_reviews_but(old db, (hostel_id, user.id))
 
   _ = hostels.listing_of(db, hostel_id)
   if access.own_review(db, user, hostel_id) is not none {
@@ -62,6 +63,8 @@ export mutation update(
       and (review.verdict.night != was.verdict.night or review.dated == was.dated)
   }
 
+  claim db.has_same_reviews_but(old db, (hostel_id, user.id))
+
   saved = access.own_review(db, user, hostel_id)
     else fail calls.not_found("Your review has been deleted.")
   verdict = change.over(saved.verdict)
@@ -76,6 +79,7 @@ export mutation update(
 
 export mutation delete(user: User, edit db: State, hostel_id: Text, seen: Seen<Verdict>) {
   claim if succeeds { db.review((hostel_id, user.id)) is none }
+  claim db.has_same_reviews_but(old db, (hostel_id, user.id))
 
   saved = access.own_review(db, user, hostel_id) else return
   seen.check_unchanged(saved.verdict)

@@ -95,6 +95,10 @@ pub fn State.all_reviews(
 // For claims, which never run.
 pub spec fn State.review(self, key: ReviewKey) -> Review? { @reviews.row(key) }
 
+pub spec fn State.has_same_reviews_but(self, earlier: State, key: ReviewKey) -> Bool {
+  @reviews.differs_only_at(earlier.reviews, key)
+}
+
 pub fn State.put_review(edit self, key: ReviewKey, take review: Review) {
   @reviews.put(key, review)
 }
