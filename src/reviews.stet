@@ -13,7 +13,7 @@ import ./ratings
 import ./reading_rules { are_in_shown_order, may_be_read_by }
 import ./state { ReviewKey, State }
 
-// It has the month and not the night, so that a stranger can't follow a walker along the route.
+// It has the month and not the night, so that it's harder to follow a walker along the route.
 pub data PublicReview {
   hostel_id: Text,
   author_id: Text,

@@ -12,6 +12,7 @@ test "a walker rates a night, changes their mind, and deletes the review"
   play(() => {
     tab = joined("ann").open_tab("/hostels/{add_hostel(signed_in("admin"), "Mill", 1)}")
     expect tab.texts(css(".rating")) == ["Unrated"] and tab.value("Day you arrived") == "2027-03-01"
+    expect tab.has_text(css("aside"), "someone who's determined could work it out")
     tab.click(role(:radio, "4 stars"))
     tab.type("What should the next walker know?", "Hot showers")
     tab.type("Day you arrived", "2027-03-05")

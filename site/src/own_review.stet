@@ -104,6 +104,7 @@ view VerdictFields(edit verdict: Draft<Verdict>) {
     <textarea value={edit @verdict.comment}></textarea>
   </label>
   <small class="muted">
-    "Anyone can read this, with your name and the month, but not the day."
+    "Anyone can read this at once, with your name and the month. "
+    "The day isn't shown, but someone who's determined could work it out."
   </small>
 }
