@@ -39,7 +39,8 @@ The files named `*_rules.stet` in src/ say what these words mean, apart from the
 **Saved walks**
 - A walk is saved with the start, limit and first day that were asked for. Its stops are the ones that the walker sent back, and are the best plan to the destination by what's stored at that moment.
 - Planning it again keeps the nights that are behind the walker, and saves the best plan for the rest, on the days that it was shown for. Changing its dates changes nothing else. Neither touches another walk.
-- Its remaining stops are given as a plan just if they still keep the limit, lead to the destination, and are open and rated. Otherwise there's a problem to show, both in the list and on its own page. Either way, its page is sent each of those stops that's still listed. What the problem says is only tested, and so is that the list has every walk.
+- Its remaining stops are given as a plan just if they still keep the limit, lead to the destination, and are open and rated. Otherwise there's a problem to show, both in the list and on its own page. What the problem says is only tested, and so is that the list has every walk.
+- Its page is sent every remaining stop that's still listed, even when there's a problem.
 
 **Who can read what**
 - Outside src/state.stet, only the eight functions listed in src/main.stet can read the reviews, so every reply goes through them, even one that's added later. Two give a walker their own. Two give only what the reader may see, which leaves out others' hidden reviews unless they're a volunteer, and has a month in place of a night. Two work out ratings, from reviews that aren't hidden. The last two need a volunteer's request, and give no words or dates.
@@ -49,7 +50,7 @@ The files named `*_rules.stet` in src/ say what these words mean, apart from the
 **Every change to the saved data**
 - Only its author writes, changes or deletes a review. A walker can't have two of one hostel, since that pair is the review's key.
 - Nobody reviews a night that hasn't come.
-- Only a volunteer hides or restores a review, and never their own.
+- Only a volunteer hides or restores a review, and never their own. But removing a hostel forgets what was hidden there, whoever removes it.
 - Only volunteers change the hostels, and one that has reviews isn't removed.
 - Only its owner saves, changes or deletes a walk.
 
@@ -61,10 +62,13 @@ The files named `*_rules.stet` in src/ say what these words mean, apart from the
 
 ## What's only tested
 - The tie-breaks after the fewest days, against trying every choice of stops, and the longer limits and other destinations that are offered.
+- That a saved walk with a problem is offered a new plan, and which of its past nights are rated.
+- That every review that doesn't count is on one of its hostel's pages, and that the closed and unrated hostels inside a stretch are listed.
+- Reading a pasted list, and that an edit saves what was typed.
 - That a review written later is stamped as later, which settles a tie between two of one night.
 - That valid requests are accepted, other than a question, a first review, and reading a hostel's reviews or one's own walk.
 - That nothing leaks indirectly, as by a count or a refusal. Small scenes are played twice with a different secret, and outsiders then try every query and mutation. The secrets are an email address, what a hidden review says, a review's night within the limit below, and whether there's a saved walk, where it goes and when. How long a reply takes isn't compared.
-- All that the page shows, and what happens with stale screens, races, lost replies and crashes.
+- All that the page shows, reading the question from its address, and what happens with stale screens, races, lost replies and crashes.
 
 ## How private a review's night is
 Others are shown only the month. But the night decides which five reviews count, and anyone can see the rating and those five. So **someone who's determined can work out the night:**
@@ -74,7 +78,7 @@ Others are shown only the month. But the night decides which five reviews count,
 That can't be prevented while ratings go by the latest nights. Also, a review appears as soon as it's posted, so one that's written on the spot shows where its author is. And one whose night is corrected moves to the top of its month, which shows that the night changed, but not what it is.
 
 ## The page's parts
-It uses Stet's look, data table, pagination, combobox, dialogs, menus, tabs, toasts and tooltips. A plan's days are a list and not a data table, since they only make sense in one order, and so are reviews, which are prose. The chart is drawn by hand, since Stet has no part for one. It isn't in extra/zoomable, since it's redrawn for whichever stretch is being planned.
+It uses Stet's look, data table, pagination, combobox, dialogs, menus, tabs, toasts and tooltips. A plan's days and a walk's saved stops are lists and not data tables, since they only make sense in one order, and so are reviews, which are prose. The chart is drawn by hand, since Stet has no part for one. It isn't in extra/zoomable, since it's redrawn for whichever stretch is being planned.
 
 ## Putting it online
 Stet's pages are experimental.

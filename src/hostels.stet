@@ -10,7 +10,7 @@ import ./route_rules { is_as_stored, is_stored_route }
 import ./state { Listing, State }
 
 // All that's listed about a hostel. A volunteer who closes, reopens or removes one sends this back,
-// so that they can't undo a change that they haven't seen.
+// and is refused if it's now different.
 pub data Entry { id: Text, details: Details, closure: Reason? }
 
 pub fn listing_of(db: State, id: Str) -> Listing {
