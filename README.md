@@ -6,7 +6,7 @@ Pilgrims' hostel reviews, turned into a walking plan whose worst night is as goo
 - **Walkers** rate their nights, and save walks. A saved walk says when one of its stops has closed, and offers a new plan for the days that are left.
 - **Volunteers** list the hostels, one by one or from a spreadsheet, and mark them closed. They can hide a review, but can't rewrite one.
 
-NOTES.md has the rules, and the questions that the brief leaves open.
+NOTES.md has the rules.
 
 ## Running it
 It's written in Stet, and needs Node 22.15 or later for its tests and for `--watch`.
@@ -76,6 +76,9 @@ Others are shown only the month. But the night decides which five reviews count,
 - With up to five accounts, they can do that to any review that counts. A volunteer can do it to any other review too, by hiding the later ones, and restoring it if it's hidden.
 
 That can't be prevented while ratings go by the latest nights. Also, a review appears as soon as it's posted, so one that's written on the spot shows where its author is. And one whose night is corrected moves to the top of its month, which shows that the night changed, but not what it is.
+
+## What a saved walk can't know
+The app doesn't know where a walker really slept. It takes them to have spent one night at each past stop, **even one that was closed.** So if they haven't taken a new plan by midnight on the day of a closed stop, the warning goes, and the rest of the walk is planned from there.
 
 ## The page's parts
 It uses Stet's look, data table, pagination, combobox, dialogs, menus, tabs, toasts and tooltips. A plan's days and a walk's saved stops are lists and not data tables, since they only make sense in one order, and so are reviews, which are prose. The chart is drawn by hand, since Stet has no part for one. It isn't in extra/zoomable, since it's redrawn for whichever stretch is being planned.
