@@ -16,9 +16,15 @@ pub fn close_hostel(volunteer: TestClient, id: Str) {
   volunteer.send(Server.hostels.close(seen_entry(id), "Closed for the winter"))
 }
 
+pub fn edit_hostel(volunteer: TestClient, id: Str, make_edit: fn(edit Details)) {
+  was = seen_entry(id).value.details
+  var details = copy was
+  make_edit(edit details)
+  _ = volunteer.send(Server.hostels.update(id, Edit.of(was, details)))
+}
+
 pub fn move_hostel(volunteer: TestClient, id: Str, km: Marker) {
-  details = seen_entry(id).value.details
-  _ = volunteer.send(Server.hostels.update(id, Edit.of(details, Details { ..details, km })))
+  edit_hostel(volunteer, id, (edit it) => { it.km = km })
 }
 
 test "a hostel is added once, even if it's sent again after the server is killed" with scenarios {

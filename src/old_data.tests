@@ -1,0 +1,93 @@
+// test/old_data is a store that the first release wrote, with rows that can no longer be entered.
+// It has "Santa María" in "León", "Santa Maria" in "Leon", and a hostel whose name and town are
+// each a zero-width space. The admin has a review of the second for the night of 0027-01-05, and a
+// walk to it whose first day is 0027-05-01.
+import test_tabs { css }
+import server/scenarios { anonymous, checkpoint }
+import ./account { mailed_code, signed_in }
+import ./hostels { close_hostel, edit_hostel, seen_entry }
+import ./main { play_on }
+import ./my_reviews { date, delete_review, own_verdict, rate }
+import ./reset
+
+const head: [u8] = embed "../test/old_data/state.0"
+const journal: [u8] = embed "../test/old_data/state.1"
+const journal_end: [u8] = embed "../test/old_data/state.end"
+
+fn play_on_old_data(scene: fn()) {
+  files: [(Str, [u8])] = [
+    ("data/state.0", head),
+    ("data/state.1", journal),
+    ("data/state.end", journal_end),
+  ]
+  play_on(files, () => {
+    // A scene can't match a real password's hash, so the admin sets theirs again.
+    since = checkpoint()
+    anonymous().send(Server.reset.send_link("admin@example.com"))
+    anonymous().send(Server.reset.set_password(mailed_code("admin", since), "a-password"))
+    scene()
+  })
+}
+
+fn hostel_at(km: Int) -> Text {
+  anonymous().send(Server.hostels.list()).first_where(it => it.km.units == 10 * km)?.id
+    else panic("it isn't listed")
+}
+
+test "every old hostel stays, and can be reviewed, edited, closed and renamed" with scenarios {
+  play_on_old_data(() => {
+    admin = signed_in("admin")
+    listed = admin.send(Server.hostels.list())
+    expect listed.map(it => "{it.name}/{it.town}")
+      == ["Santa María/León", "Santa Maria/Leon", "\u{200b}/\u{200b}"]
+    delete_review(admin, hostel_at(20))
+    for hostel in listed {
+      rate(admin, hostel.id, 4)
+      edit_hostel(admin, hostel.id, (edit it) => { it.phone = "987 000 000" })
+      close_hostel(admin, hostel.id)
+    }
+
+    for hostel in listed {
+      edit_hostel(admin, hostel.id, (edit it) => { it.name = "Km {hostel.km}" })
+      details = seen_entry(hostel.id).value.details
+      expect (details.name, details.phone) == ("Km {hostel.km}", "987 000 000")
+    }
+  })
+}
+
+test "a review of the year 27 opens, and can be corrected" with scenarios, test_tabs {
+  play_on_old_data(() => {
+    admin = signed_in("admin")
+    tab = admin.open_tab("/hostels/{hostel_at(20)}")
+    tab.click("Change review")
+    expect tab.value("Day you arrived") == "0027-01-05"
+    tab.type("What should the next walker know?", "Bedbugs in bunk 3")
+    tab.click("Save review")
+    expect own_verdict(admin, hostel_at(20)).comment == "Bedbugs in bunk 3"
+
+    tab.click("Change review")
+    tab.type("Day you arrived", "2027-01-05")
+    tab.click("Save review")
+    expect own_verdict(admin, hostel_at(20)).night == date("2027-01-05")
+  })
+}
+
+test "a walk of the year 27 opens, and can be corrected or deleted" with scenarios, test_tabs {
+  is_corrected = each(true, false)
+  play_on_old_data(() => {
+    tab = signed_in("admin").open_tab("/walks")
+    expect tab.texts(css(".status")) == ["Finished"]
+    tab.click("León to Leon")
+    if is_corrected {
+      tab.click("Set dates")
+      tab.type("First day of walking", "2027-05-01")
+      tab.click("Save")
+      tab.click("My walks")
+      expect tab.texts(css(".status")) == ["Every stop is open"]
+    } else {
+      tab.click("Delete walk")
+      tab.click("Delete it")
+      expect tab.is_visible("You haven't saved a walk yet.")
+    }
+  })
+}

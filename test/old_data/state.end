@@ -1,0 +1,2 @@
+
+2370658513 8325 12 2 4747
