@@ -5,7 +5,7 @@ import time
 import server/backend { Staff, Tx, User }
 import server/private_rows
 import ../share/review { Stars }
-import ./reading_rules { are_in_shown_order }
+import ./reading_rules { are_in_shown_order, is_unhidden_review_by }
 import ./roles { Role }
 import ./state { Review, ReviewKey, State, Walk }
 import ./walk_rules { saved_walk }
@@ -48,7 +48,13 @@ pub fn Reader.of_change(tx: Tx) -> Reader {
   Reader { id: tx.user_id, is_volunteer: tx.role >= Role.volunteer.rank() }
 }
 
-pub fn Reader.may_moderate(self, key: ReviewKey) -> Bool { @is_volunteer and @id != key.1 }
+pub fn Reader.may_moderate(self, author_id: Str) -> Bool { @is_volunteer and @id != author_id }
+
+fn Reader.check_may_moderate(self, author_id: Str) {
+  if not @may_moderate(author_id) {
+    fail calls.forbidden("Only another volunteer can hide or restore your own review.")
+  }
+}
 
 fn Reader.may_read(self, db: State, key: ReviewKey) -> Bool {
   @is_volunteer or @id == key.1 or not db.hidings.has(key)
@@ -138,11 +144,20 @@ pub fn has_reviews(db: State, _: Staff, hostel_id: Str) -> Bool {
 }
 
 pub fn review_to_moderate(db: State, reader: Reader, key: ReviewKey) -> SharedReview {
-  if not reader.may_moderate(key) {
-    fail calls.forbidden("Only another volunteer can hide or restore your own review.")
+  reader.check_may_moderate(key.1)
+  review(db, reader, key)
+}
+
+// Returns every review by that account which isn't hidden yet.
+pub fn reviews_to_hide(db: State, reader: Reader, author_id: Str) -> List<ReviewKey> {
+  claim succeeds == (reader.is_volunteer and reader.id != author_id)
+  claim if succeeds {
+    every key: ReviewKey { result.has(key) == is_unhidden_review_by(db, author_id, key) }
   }
 
-  review(db, reader, key)
+  reader.check_may_moderate(author_id)
+  written = db.all_reviews().all_with_key(it => it.author, author_id).keys()
+  written.filter(key => not db.hidings.has(key))
 }
 
 // ## Saved walks

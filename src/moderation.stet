@@ -5,7 +5,9 @@ import ../share/listing { Details, Reason }
 import ./access
 import ./hostels
 import ./paging { Position }
+import ./reading_rules { is_unhidden_review_by }
 import ./reviews { PublicReview }
+import ./roles { Role }
 import ./state { Hiding, ReviewKey, State }
 
 // `edited` is for hidden reviews that their authors have changed since, and may have mended.
@@ -56,6 +58,51 @@ export mutation hide(
   review = access.review_to_moderate(db, reader, key)
   seen.check_unchanged(reviews.as_read_by(db, reader, key))
   db.hidings.put(key, Hiding { reason, volunteer_id: tx.user_id, revision: review.revision })
+}
+
+// Says how many reviews `hide_all` would hide now.
+export query count_unhidden(staff: Staff, db: State, author_id: Text) -> Int {
+  access.reviews_to_hide(db, access.Reader.of_staff(staff), author_id).size
+}
+
+// Returns how many it hid. It takes no Seen, or a walker could hold it off by going on writing.
+export mutation hide_all(
+  _: Staff,
+  edit db: State,
+  edit tx: Tx,
+  author_id: Text,
+  reason: Reason,
+) -> Int {
+  claim succeeds == (old tx.role >= Role.volunteer.rank() and old tx.user_id != author_id)
+
+  // Each is hidden just as `hide` would hide it, and every other hiding stays as it was.
+  claim if succeeds {
+    every key: ReviewKey {
+      if is_unhidden_review_by(old db, author_id, key) {
+        db.hidings.row(key) is some(hiding)
+          and hiding.reason == reason
+          and hiding.volunteer_id == old tx.user_id
+          and hiding.revision == db.review(key)?.revision
+      } else {
+        db.hidings.row(key) == old db.hidings.row(key)
+      }
+    }
+  }
+
+  // No review is rewritten, and nobody else's is hidden or restored.
+  claim every key: ReviewKey {
+    db.review(key) == (old db).review(key)
+      and (key.1 == author_id or db.hidings.row(key) == old db.hidings.row(key))
+  }
+
+  reader = access.Reader.of_change(tx)
+  keys = access.reviews_to_hide(db, reader, author_id)
+  for key in keys {
+    review = access.review(db, reader, key)
+    db.hidings.put(key, Hiding { reason, volunteer_id: tx.user_id, revision: review.revision })
+  }
+
+  keys.size
 }
 
 export mutation restore(_: Staff, edit db: State, edit tx: Tx, seen: Seen<PublicReview>) {

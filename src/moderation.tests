@@ -1,13 +1,14 @@
 import calls { Edit }
 import tasks
 import test_tabs { css, open_tab }
-import server/scenarios { TestClient, anonymous, wait }
+import server/scenarios { TestClient, anonymous, checkpoint, wait }
 import ../share/review { Verdict }
-import ./account { joined, signed_in }
+import ./account { joined, mailed_code, signed_in }
 import ./hostels { add_hostel, seen_entry }
 import ./main { play }
 import ./my_reviews { delete_review, own_verdict, rate, rate_again, rating_of }
-import ./people { invited }
+import ./people { id_of, invited }
+import ./reset
 
 pub fn newest_review(volunteer: TestClient) -> Seen<PublicReview> {
   Seen.of(volunteer.send(Server.moderation.queue(:newest, 1)).reviews[0].review)
@@ -112,6 +113,104 @@ test "a restore that races an edit either lands first or is refused" with scenar
 
       expect own_verdict(ann, mill).comment == "Rude"
       expect (rating_of(mill) is none) == replies[0].contains("changed_elsewhere")
+    })
+  })
+}
+
+// ## Hiding all by one walker
+
+// Each hidden review's hostel, reason and volunteer, with the newest review first.
+fn hidden_shelf(volunteer: TestClient) -> List<Text> {
+  volunteer.send(Server.moderation.queue(:hidden, 1)).reviews.map(listed => {
+    hidden = listed.review.hidden else panic("it isn't hidden")
+    "{listed.hostel}: {hidden.reason}, by {hidden.volunteer else "nobody"}"
+  })
+}
+
+test "all of a disabled walker's reviews are hidden at once, and restored singly" with scenarios {
+  play(() => {
+    ((vera, _), (vic, _)) = (invited("vera", :volunteer), invited("vic", :volunteer))
+    (ann, (bob, bob_id)) = (joined("ann"), invited("bob"))
+    ids = ["Mill", "Bridge", "Tower"].map(name => add_hostel(vera, name, 1))
+    rate(ann, ids[0], 5)
+    rate(ann, ids[1], 4)
+    for id in ids { rate(bob, id, 1, comment: "Awful") }
+    written = ids.map(id => own_verdict(bob, id))
+    vic.send(Server.moderation.hide(newest_review(vic), "Abusive"))
+    vera.send(Server.people.set_disabled(bob_id, true))
+    expect ids.map(id => rating_of(id)) == [3, 2.5, none]
+
+    expect vera.send(Server.moderation.count_unhidden(bob_id)) == 2
+    expect vera.send(Server.moderation.hide_all(bob_id, "Spam")) == 2
+    expect ids.map(id => rating_of(id)) == [5, 4, none]
+    expect hidden_shelf(vic)
+      == ["Tower: Abusive, by vic", "Bridge: Spam, by vera", "Mill: Spam, by vera"]
+    hidden = vic.send(Server.moderation.queue(:hidden, 1))
+    expect hidden.edited_count == 0
+
+    vic.send(Server.moderation.restore(Seen.of(hidden.reviews[1].review)))
+    expect ids.map(id => rating_of(id)) == [5, 2.5, none]
+    vera.send(Server.people.set_disabled(bob_id, false))
+    bob_again = signed_in("bob")
+    expect ids.map(id => own_verdict(bob_again, id)) == written
+  })
+}
+
+test "hiding all goes by the account and not its name, and spares a later review" with scenarios {
+  play(() => {
+    (admin, (bob, bob_id)) = (signed_in("admin"), invited("bob"))
+    since = checkpoint()
+    admin.send(Server.people.invite("bob", "namesake@example.com", :walker))
+    anonymous().send(Server.reset.set_password(mailed_code("namesake", since), "a-password"))
+    (mill, bridge) = (add_hostel(admin, "Mill", 1), add_hostel(admin, "Bridge", 2))
+    rate(bob, mill, 1)
+    rate(signed_in("namesake"), mill, 4)
+    expect admin.send(Server.moderation.hide_all(bob_id, "Spam")) == 1
+    rate(bob, bridge, 2)
+    expect (rating_of(mill), rating_of(bridge)) == (4, 2)
+    expect anonymous().send(Server.reviews.of_hostel(bridge, 1)).counted.size == 1
+  })
+}
+
+test "only another volunteer can hide all of someone's reviews, or count them" with scenarios {
+  play(() => {
+    (admin, ann, (vera, vera_id)) = (signed_in("admin"), joined("ann"), invited("vera", :volunteer))
+    mill = add_hostel(admin, "Mill", 1)
+    for author in [admin, ann, vera] { rate(author, mill, 3) }
+    for (caller, author_id, kind) in [
+      (vera, vera_id, calls.CallErrorKind.forbidden),
+      (admin, id_of(admin, "admin"), calls.CallErrorKind.forbidden),
+      (ann, vera_id, calls.CallErrorKind.forbidden),
+      (ann, id_of(admin, "ann"), calls.CallErrorKind.forbidden),
+      (anonymous(), vera_id, calls.CallErrorKind.signed_out),
+    ] {
+      expect caller.send(Server.moderation.hide_all(author_id, "Spam")) fails e and e.kind == kind
+      expect caller.send(Server.moderation.count_unhidden(author_id)) fails e and e.kind == kind
+    }
+
+    expect hidden_shelf(admin).is_empty()
+  })
+}
+
+test "two volunteers who hide all as the walker writes another hide each review once"
+    with scenarios {
+  play(() => {
+    simulate(only: [], () => {
+      (admin, (vera, _), (bob, bob_id)) =
+        (signed_in("admin"), invited("vera", :volunteer), invited("bob"))
+      (mill, barn) = (add_hostel(admin, "Mill", 1), add_hostel(admin, "Barn", 2))
+      rate(bob, mill, 1)
+      again = Server.my_reviews.add(barn, own_verdict(bob, mill))
+      replies = tasks.map_index(3, i => match i {
+        0 => admin.post_call(Server.moderation.hide_all(bob_id, "First"))
+        1 => vera.post_call(Server.moderation.hide_all(bob_id, "Second"))
+        else => bob.post_call(again)
+      })
+
+      expect replies.all(reply => reply.status() == 200) and rating_of(mill) is none
+      for i, reason in ["First", "Second"] {
+        expect replies[i].body.to_int() == hidden_shelf(admin).count(it => it.contains(reason))
+      }
     })
   })
 }

@@ -10,6 +10,10 @@ pub spec fn may_be_read_by(db: State, user: User?, key: ReviewKey) -> Bool {
       or (user is some(known) and (known.id == key.1 or known.role >= Role.volunteer.rank())))
 }
 
+pub spec fn is_unhidden_review_by(db: State, author_id: Str, key: ReviewKey) -> Bool {
+  key.1 == author_id and db.review(key) is not none and db.hidings.row(key) is none
+}
+
 // The later month comes first, and then the review that was given its night later. The night itself
 // plays no part, or a walker could find another's by moving their own review past it.
 pub spec fn are_in_shown_order(db: State, keys: [ReviewKey]) -> Bool {

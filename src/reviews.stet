@@ -122,6 +122,6 @@ pub fn as_read_by(db: State, reader: Reader, key: ReviewKey) -> PublicReview {
       volunteer: if reader.is_volunteer { account.name_of(db, hiding.volunteer_id) } else { none },
       is_edited_since: hiding.is_outdated_by(review.revision),
     }),
-    may_moderate: reader.may_moderate(key),
+    may_moderate: reader.may_moderate(author_id),
   }
 }
