@@ -44,7 +44,8 @@ main > .written { margin-bottom: 1.25rem }
 svg.lit { color: light-dark(#c98f00, var(--waymark)); fill: var(--waymark) }
 .review { display: grid; grid-template-columns: auto minmax(0, 1fr) auto; align-items: start; gap: .5rem .75rem; padding-top: 1rem; border-top: 1px solid var(--border) }
 .review > div:first-of-type { display: grid; gap: .35rem }
-@media (max-width: 40rem) { .review > .moderate { grid-column: 2 } }
+.review > .moderate { max-width: 15rem; justify-content: end }
+@media (max-width: 40rem) { .review > .moderate { grid-column: 2; max-width: none; justify-content: start } }
 .byline { display: flex; flex-wrap: wrap; align-items: center; gap: .25rem .6rem; overflow-wrap: anywhere }
 .moderated { --gap: .6rem }
 .moderated .review { padding-top: 0; border-top: 0 }

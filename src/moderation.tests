@@ -265,3 +265,56 @@ test "each shelf has its own reviews, with the newest first" with scenarios, tes
     expect desk.texts(css(".moderated a")) == ["Barn, Barnton"]
   })
 }
+
+test "a volunteer is told how many of a walker's reviews will go, and hides them all"
+    with scenarios, test_tabs {
+  play(() => {
+    (admin, bob, (vera, _)) = (signed_in("admin"), joined("bob"), invited("vera", :volunteer))
+    ids = ["Mill", "Bridge", "Tower", "Cave"].map(name => add_hostel(admin, name, 1))
+    rate(vera, ids[0], 5)
+    for id in ids[..3] { rate(bob, id, 1) }
+    hide_newest(admin)
+    desk = vera.open_tab("/hostels/{ids[0]}")
+    expect not desk.is_visible("Hide all by this walker, vera")
+    for tab in [
+      joined("ann").open_tab("/hostels/{ids[0]}"),
+      open_tab("/hostels/{ids[0]}", browser: "street"),
+    ] {
+      expect tab.count(css(".review")) == 2 and not tab.screen().contains("Hide all")
+    }
+
+    desk.click("Hide all by this walker, bob")
+    expect desk.has_text(css("dialog"), "This hides 2 reviews")
+    desk.type("Why? The walker will see this.", "Spam")
+    desk.click("Hide them all")
+    expect desk.is_visible("Hid 2 reviews.") and desk.count(css("dialog")) == 0
+    expect desk.texts(css(".rating")) == ["5.0"]
+    expect desk.has_text(css(".others"), "Hidden by vera: Spam")
+
+    // It's offered on a hidden review too, and the count follows what the walker writes.
+    desk.click("Hide all by this walker, bob")
+    expect desk.is_visible("All of their reviews are already hidden.")
+      and desk.is_disabled("Hide them all")
+    rate(bob, ids[3], 1)
+    wait(5s)
+    expect desk.has_text(css("dialog"), "This hides 1 review.")
+  })
+}
+
+test "hiding all takes a review that's written before it arrives, and a lost reply doesn't repeat it"
+    with scenarios, test_tabs {
+  play(() => {
+    (admin, bob) = (signed_in("admin"), joined("bob"))
+    ids = ["Mill", "Bridge", "Tower"].map(name => add_hostel(admin, name, 1))
+    rate(bob, ids[0], 1)
+    desk = admin.open_tab("/hostels/{ids[0]}")
+    desk.click("Hide all by this walker, bob")
+    desk.type("Why? The walker will see this.", "Spam")
+    rate(bob, ids[1], 1)
+    desk.set_network(:lost_reply(1))
+    desk.click("Hide them all")
+    rate(bob, ids[2], 1)
+    wait(45s)
+    expect ids.map(id => rating_of(id)) == [none, none, 1]
+  })
+}

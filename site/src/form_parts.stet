@@ -12,9 +12,9 @@ pub view FormDialog(title: Str, on.close, children: view()) {
   </dialog.AlertDialog>
 }
 
-pub view FormButtons(submit: Str, on.cancel) {
+pub view FormButtons(submit: Str, can_submit: Bool = true, on.cancel) {
   <footer>
-    <button class="primary">{submit}</button>
+    <button class="primary" disabled={not can_submit}>{submit}</button>
     <button type="button" on.click={on.cancel()}>"Cancel"</button>
   </footer>
 }

@@ -3,6 +3,7 @@ import avatar { Avatar }
 import calls
 import icons { Icon }
 import locale
+import widgets/toasts
 import ../../src/moderation
 import ../../src/reviews { PublicReview }
 import ./form_parts { Field, FormButtons, FormDialog }
@@ -61,6 +62,7 @@ view ModerationButtons(review: PublicReview) {
         <Icon name={icons.eye_off}/>"Hide"
       </button>
     }
+    <HideAllButton author_id={review.author_id} author={review.author}/>
     if @is_asking {
       <FormDialog title="Hide {@whose}" on.close={@is_asking = false}>
         <form
@@ -78,4 +80,39 @@ view ModerationButtons(review: PublicReview) {
       </FormDialog>
     }
   </div>
+}
+
+view HideAllButton(author_id: Text, author: Text) {
+  var is_open = false
+
+  <button class="small ghost" aria-label="Hide all by this walker, {author}" on.click={@is_open = true}>
+    "Hide all by this walker"
+  </button>
+  if @is_open {
+    <FormDialog title="Hide all by {author}" on.close={@is_open = false}>
+      <HideAllForm author_id={author_id} on.close={@is_open = false}/>
+    </FormDialog>
+  }
+}
+
+view HideAllForm(author_id: Text, on.close) {
+  live count = Server.moderation.count_unhidden(author_id)
+
+  <form
+    on.submit={
+      hidden = await Server.moderation.hide_all(author_id, form)
+      toasts.show("Hid {hidden.with_noun("review", "reviews")}.", kind: :success)
+      on.close()
+    }
+  >
+    <p role="status">
+      match @count {
+        none => "Counting their reviews…"
+        some(0) => "All of their reviews are already hidden."
+        some(count) => "This hides {count.with_noun("review", "reviews")}. Reviews are restored one at a time."
+      }
+    </p>
+    <Field label="Why? The walker will see this." name="reason" required autofocus/>
+    <FormButtons submit="Hide them all" can_submit={(@count else 0) > 0} on.cancel={on.close()}/>
+  </form>
 }
