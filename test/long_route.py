@@ -1,12 +1,14 @@
 #!/usr/bin/env python3
 """Plans the longest route that can be listed on the built server, and checks the answer.
 
-It has 2,000 hostels, which is about four times as many as the busiest real route.
+It has 2,000 hostels, which is about four times as many as the busiest real route. A walker then
+gives one star to each, and all of those reviews are hidden at once.
 """
 import http.cookiejar
 import json
 import os
 import random
+import re
 import subprocess
 import time
 import urllib.request
@@ -15,12 +17,13 @@ import uuid
 URL = os.environ["URL"]
 HOSTELS = 2000
 ADMIN = {"email": "admin@example.com", "password": "a-long-password"}
+WALKER = {"email": "bob@example.com", "password": "another-password"}
 browser = urllib.request.build_opener(
     urllib.request.ProxyHandler({}), urllib.request.HTTPCookieProcessor(http.cookiejar.CookieJar())
 )
 
 
-def call(name, **arguments):
+def call(name, /, **arguments):
     headers = {"content-type": "application/json", "origin": URL, "idempotency-key": str(uuid.uuid4())}
     request = urllib.request.Request(f"{URL}/_calls/{name}", json.dumps(arguments).encode(), headers)
     with browser.open(request, timeout=30) as reply:
@@ -65,7 +68,38 @@ def check_plan(route, limit):
     assert seconds < 5
 
 
-settings = {"ADMIN_EMAIL": ADMIN["email"], "ADMIN_PASSWORD": ADMIN["password"]}
+def mailed_code():
+    for _ in range(300):
+        with open("server.log") as log:
+            if link := re.search(r"/reset#(\w+)", log.read()):
+                return link[1]
+        time.sleep(0.1)
+    raise SystemExit("no link was mailed")
+
+
+def check_hiding_all(route):
+    call("people/invite", name="Bob", email=WALKER["email"], role="walker")
+    walker_id = next(person["id"] for person in call("people/list") if person["name"] == "Bob")
+    call("reset/set_password", code=mailed_code(), password=WALKER["password"])
+    call("account/sign_in", **WALKER)
+    for hostel in route:
+        call("my_reviews/add", hostel_id=hostel["id"], verdict={"stars": 1, "night": "2020-05-02"})
+    call("account/sign_in", **ADMIN)
+    assert call("hostels/list") != route
+    assert call("moderation/count_unhidden", author_id=walker_id) == HOSTELS
+    began = time.monotonic()
+    assert call("moderation/hide_all", author_id=walker_id, reason="\N{NO ENTRY SIGN}" * 200) == HOSTELS
+    print(f"{HOSTELS} reviews hidden in {time.monotonic() - began:.3f} s")
+    assert call("hostels/list") == route
+
+
+settings = {
+    "ADMIN_EMAIL": ADMIN["email"],
+    "ADMIN_PASSWORD": ADMIN["password"],
+    "SMTP": "log",
+    "MAIL_FROM": "app@example.com",
+    "SITE_URL": URL,
+}
 with open("server.log", "w") as log:
     server = subprocess.Popen([os.environ["PROGRAM"]], env=os.environ | settings, stdout=log, stderr=log)
 try:
@@ -74,6 +108,7 @@ try:
     rated_route = list_and_rate_hostels()
     for daily_limit in [1, 8, 25, 100]:
         check_plan(rated_route, daily_limit)
+    check_hiding_all(rated_route)
 finally:
     server.terminate()
     server.wait()
