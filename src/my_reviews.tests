@@ -109,6 +109,23 @@ test "a night can't be reviewed until its day has begun in Spain" with scenarios
   })
 }
 
+test "a night before 2000 is refused, in a new review or a changed one" with scenarios {
+  play(() => {
+    (mill, ann) = (add_hostel(signed_in("admin"), "Mill", 1), joined("ann"))
+    mistyped = ["0027-01-05", "1999-12-31"]
+    for night in mistyped {
+      expect rate(ann, mill, 1, night: night) fails e and e.message == "Check the year."
+    }
+
+    rate(ann, mill, 1, night: "2000-01-01")
+    for night in mistyped {
+      expect rate_again(ann, mill, 1, night: night) fails e and e.message == "Check the year."
+    }
+
+    expect own_verdict(ann, mill).night == date("2000-01-01")
+  })
+}
+
 test "an admin who tries to change or delete a walker's review changes nothing" with scenarios {
   play(() => {
     (admin, ann) = (signed_in("admin"), joined("ann"))

@@ -18,12 +18,19 @@ test "a walker rates a night, changes their mind, and deletes the review"
     tab.type("Day you arrived", "2027-03-05")
     tab.click("Post review")
     expect tab.is_visible("That night hasn't come yet. Choose the day that you arrived.")
+    tab.type("Day you arrived", "0027-02-14")
+    tab.click("Post review")
+    expect tab.texts(css("label:has([type=date]) + .field-error")) == ["Check the year."]
     tab.type("Day you arrived", "2027-02-14")
     tab.click("Post review")
     expect tab.texts(css(".rating")) == ["4.0"] and not tab.is_visible("Post review")
 
     tab.click("Change review")
     tab.click(role(:radio, "2 stars"))
+    tab.type("Day you arrived", "1999-12-31")
+    tab.click("Save review")
+    expect tab.texts(css("label:has([type=date]) + .field-error")) == ["Check the year."]
+    tab.type("Day you arrived", "2027-02-14")
     tab.click("Save review")
     expect tab.texts(css(".rating")) == ["2.0"]
     tab.click("My reviews")

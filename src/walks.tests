@@ -168,6 +168,34 @@ test "a visitor signs in, saves a walk, sets out, and rates the first night"
   })
 }
 
+test "a first day before 2000 is refused, in a new walk or a moved one" with scenarios, test_tabs {
+  play(() => {
+    (route, ann) = (small_route(), joined("ann"))
+    (tab, beside_field) =
+      (ann.open_tab(route.address("Abbey", "End", "20")), css("label + .field-error"))
+    tab.click("Save this walk")
+    for first_day in ["0027-05-01", "1999-12-31"] {
+      tab.type("First day of walking, if you know it", first_day)
+      tab.click("Save")
+      expect tab.texts(beside_field) == ["Check the year."]
+    }
+
+    tab.type("First day of walking, if you know it", "")
+    tab.click("Save")
+    tab.click("Set dates")
+    for first_day in ["0027-05-01", "1999-12-31"] {
+      tab.type("First day of walking", first_day)
+      tab.click("Save")
+      expect tab.texts(beside_field) == ["Check the year."]
+    }
+
+    expect ann.send(Server.walks.list()).map(walk => walk.schedule) == [Schedule {}]
+    tab.type("First day of walking", "2000-01-01")
+    tab.click("Save")
+    expect ann.send(Server.walks.list())[0].schedule.first_day == date("2000-01-01")
+  })
+}
+
 test "a walker whose stop closes takes a new plan, and later a better one"
     with scenarios, test_tabs {
   play(() => {
