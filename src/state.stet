@@ -11,6 +11,7 @@ import ../share/review { Verdict }
 import ../share/route { DailyLimit }
 import ./roles { Role }
 import ./spain
+import ./walk_rules { first_day_of }
 
 // A form shows the message that follows each `where`.
 pub type UserName = Text
@@ -153,6 +154,15 @@ pub State is saved_state.Stored {
     kept_nights = tx.keeps_rule("nobody reviews a night that hasn't come", no_future_nights)
     proved require kept_nights
 
+    // This isn't among the invariants, since older reviews and walks may have any year.
+    no_ancient_nights = reviews.all_new_values(
+      before.reviews,
+      review => review.verdict.night,
+      night => night.year >= 2000,
+    )
+    kept_years = tx.keeps_rule("no review is given a night before 2000", no_ancient_nights)
+    proved require kept_years
+
     // A removed hostel takes its hidings with it, whoever they're about.
     only_others_hide = hidings.all_changes(before.hidings, (key, _, _) => {
       is_volunteer and (key.1 != tx.user_id or not hostels.has(key.0))
@@ -168,6 +178,15 @@ pub State is saved_state.Stored {
 
     kept_walks = tx.keeps_rule("only its owner saves, changes or deletes a walk", only_own_walks)
     proved require kept_walks
+
+    // This is only proved, since a guard would have to look inside the walks.
+    if not tx.skips_proof {
+      proved require every key: (Text, Text) {
+        if first_day_of(after, key) is some(day) {
+          day.year >= 2000 or day == first_day_of(before, key)
+        }
+      }
+    }
   }
 
   // These are true of all the rows, so a new release also tests them on the data that it finds.

@@ -6,9 +6,9 @@ fn a_listing(name: Str) -> Listing {
   Listing { details: Details { name, town: "Zubiri", km: 46.1 } }
 }
 
-// The tests' clock says 1970-01-01.
-fn a_review(stars: Stars, day: Int = 1) -> Review {
-  night = time.Date.of(1970, 1, day) else panic("that isn't a date")
+// The tests' clock says 2027-01-01.
+fn a_review(stars: Stars, year: Int = 2027, day: Int = 1) -> Review {
+  night = time.Date.of(year, 1, day) else panic("that isn't a date")
   Review { verdict: Verdict { stars, night }, dated: "1", revision: "1" }
 }
 
@@ -38,8 +38,9 @@ fn sample_state() -> State {
 
 // Returns whether the rules let this person make this edit to the sample.
 fn is_allowed(user_id: Str, role: Role, make_edit: fn(edit State)) -> Bool {
-  before = sample_state()
-  var after = copy before, tx = saved_state.fake_tx(user_id, Moment.epoch(), role.rank())
+  (before, now) =
+    (sample_state(), time.parse("2027-01-01T00:00:00Z") else panic("that isn't a time"))
+  var after = copy before, tx = saved_state.fake_tx(user_id, now, role.rank())
   make_edit(edit after)
   saved_state.run_rules(before, after, edit tx)
   tx.broken_rule is none
@@ -69,6 +70,12 @@ test "only its author writes, changes or deletes a review" {
 
 test "nobody reviews a night that hasn't come" {
   expect not is_allowed("ann", :walker, db => db.reviews.put(("mill", "ann"), a_review(2, day: 2)))
+}
+
+test "no review is given a night before 2000" {
+  year = each(27, 1999, 2000)
+  expect is_allowed("ann", :walker, db => db.reviews.put(("mill", "ann"), a_review(2, year: year)))
+    == (year == 2000)
 }
 
 test "a review's hostel is listed, and stays so" {

@@ -12,6 +12,10 @@ pub spec fn saved_walk(db: State, owner: Str, id: Str) -> Walk? {
   stored.read(private_rows.read_as(owner))
 }
 
+pub spec fn first_day_of(db: State, key: (Text, Text)) -> time.Date? {
+  (try saved_walk(db, key.0, key.1)).schedule.first_day
+}
+
 pub spec fn have_ids(stops: [Hostel], ids: [Text]) -> Bool {
   stops.size == ids.size and every day in 0..ids.size { stops[day].id == ids[day] }
 }
