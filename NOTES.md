@@ -50,6 +50,7 @@ Saved data:
 - Anyone may join, under any name, and review any hostel. They may move their review to another night as often as they like.
 - A rating is the average of the five latest reviews, or of as many as there are. Older reviews take the places of hidden ones.
 - "Latest" goes by the night. Of two reviews of one night, the one written later is the later, and correcting its stars or words doesn't move it up. The form warns that a night can therefore be worked out.
+- A night or a first day before 1 January 2000 is refused where it's entered or changed, with "Check the year." beside the field. One that's already saved stays until it's corrected or deleted, and that review's stars and words can still be changed.
 - Other people see the month of a reviewed night, and only its author is shown the date. So that their order doesn't give the date away, a hostel's reviews are listed by month, and within a month by when they were written or last given another night.
 - A hidden review stays hidden until a volunteer restores it, even if its author edits it, or deletes it and writes another. Its author is shown the volunteer's reason.
 - From any review that they may hide or restore, a volunteer can choose "Hide all by this walker". They're told how many reviews that is, and give one reason. It hides every unhidden review that the account has when they confirm, even one written since they were told, and whether or not the account is disabled.

@@ -8,6 +8,7 @@ import ./access
 import ./hostels
 import ./spain
 import ./state { Review, State }
+import ./years
 
 pub data RatedNight { hostel: Hostel, verdict: Verdict, hidden_because: Text? }
 
@@ -30,10 +31,11 @@ export query of_hostel(user: User?, db: State, hostel_id: Text) -> Verdict? by a
 }
 
 export mutation add(user: User, edit db: State, edit tx: Tx, hostel_id: Text, verdict: Verdict) {
-  // Any night that has come can be reviewed, and a second review never replaces the first.
+  // Any night from 2000 to today can be reviewed, and a second review never replaces the first.
   claim succeeds
     == (old db.hostels.row(hostel_id) is not none
       and old db.review((hostel_id, user.id)) is none
+      and verdict.night.year >= 2000
       and verdict.night <= spain.today(old tx.now))
   claim if succeeds { db.review((hostel_id, user.id))?.verdict == verdict }
   claim db.has_same_reviews_but(old db, (hostel_id, user.id))
@@ -43,6 +45,7 @@ export mutation add(user: User, edit db: State, edit tx: Tx, hostel_id: Text, ve
     fail calls.invalid("You've already reviewed this hostel. You can change that review instead.")
   }
 
+  years.check(verdict.night, "night")
   check_night(verdict.night, tx.now)
   revision = tx.new_id()
   db.put_review((hostel_id, user.id), Review { verdict, dated: revision, revision })
@@ -70,6 +73,7 @@ export mutation update(
   verdict = change.over(saved.verdict)
   if verdict == saved.verdict { return verdict }
 
+  if verdict.night != saved.verdict.night { years.check(verdict.night, "night") }
   check_night(verdict.night, tx.now)
   revision = tx.new_id()
   dated = if verdict.night == saved.verdict.night { saved.dated } else { revision }

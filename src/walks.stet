@@ -20,6 +20,7 @@ import ./state { Schedule, State, Walk }
 import ./walk_rules {
   are_as_listed, are_best_stops, destination_of, have_ids, nights_behind, place_after, saved_walk,
 }
+import ./years
 
 pub data Summary {
   key id: Text,
@@ -177,6 +178,7 @@ export mutation save(
       and db.walks.differs_only_at(old db.walks, (user.id, result))
   }
 
+  years.check(first_day, "first_day")
   if access.own_walk_ids(db, user).size >= max_walks {
     fail calls.invalid("You have {max_walks} saved walks. Delete one to make room for this.")
   }
@@ -269,6 +271,7 @@ export mutation reschedule(
 
   walk = access.own_walk(db, user, id)
   schedule = change.over(walk.schedule)
+  if schedule != walk.schedule { years.check(schedule.first_day, "first_day") }
   db.walks.put((user.id, id), Private(user.id, Walk { ..walk, schedule }))
   schedule
 }

@@ -84,7 +84,7 @@ test "a walk may be dated long ago or far ahead" with scenarios {
   play(() => {
     (route, ann) = (small_route(), joined("ann"))
     for (first_day, behind) in [
-      ("0001-01-01", 3), ("2027-02-26", 3), ("2027-02-27", 2), ("9999-12-31", 0),
+      ("2000-01-01", 3), ("2027-02-26", 3), ("2027-02-27", 2), ("9999-12-31", 0),
     ] {
       detail = ann.send(Server.walks.detail(save_walk(ann, route, first_day: date(first_day))))
       expect detail.summary.nights_behind == behind and (detail.kept is none) == (behind == 3)

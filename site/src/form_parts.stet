@@ -5,6 +5,12 @@ import widgets/dialog
 // the div.
 pub view Field(label: Str, ...input) {<div><label>{label} <input .../></label></div>}
 
+// Without this `min`, Stet would stop a year such as 27 in words of its own. With it, the server
+// judges every year, and lets a date that's already saved stay as it is.
+pub view DateField(label: Str, ...input) {
+  <div><label>{label} <input type="date" min="0001-01-01" .../></label></div>
+}
+
 // A click outside doesn't close it, since that would put away what has been typed.
 pub view FormDialog(title: Str, on.close, children: view()) {
   <dialog.AlertDialog aria-label={title} class="form-dialog" on.close={on.close()}>

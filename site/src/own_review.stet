@@ -7,7 +7,7 @@ import time
 import widgets/dialog
 import ../../share/review { Verdict }
 import ../../src/my_reviews
-import ./form_parts { Field, FormButtons }
+import ./form_parts { DateField, FormButtons }
 import ./rating_parts { StarRow }
 
 // `night` is the one to suggest.
@@ -98,7 +98,7 @@ view VerdictFields(edit verdict: Draft<Verdict>) {
     }
     <small class="muted">{star_words.get(@chosen - 1) else ""}</small>
   </fieldset>
-  <Field label="Day you arrived" type="date" value={edit @verdict.night} required/>
+  <DateField label="Day you arrived" value={edit @verdict.night} required/>
   <label>
     "What should the next walker know?"
     <textarea value={edit @verdict.comment}></textarea>

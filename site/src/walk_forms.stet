@@ -6,7 +6,7 @@ import router
 import ../../share/route { Trip }
 import ../../src/planner { Plan }
 import ../../src/walks { Summary }
-import ./form_parts { Field, FormButtons, FormDialog }
+import ./form_parts { DateField, FormButtons, FormDialog }
 import ./itinerary { Calendar }
 
 pub view SaveWalkButton(trip: Trip, plan: Plan) {
@@ -29,7 +29,7 @@ pub view SaveWalkButton(trip: Trip, plan: Plan) {
         <p class="muted">
           "Only you can see it. When you open it, you'll be told if one of its stops has closed."
         </p>
-        <Field label="First day of walking, if you know it" name="first_day" type="date" autofocus/>
+        <DateField label="First day of walking, if you know it" name="first_day" autofocus/>
         <FormButtons submit="Save" on.cancel={@is_open = false}/>
       </form>
     </FormDialog>
@@ -69,7 +69,7 @@ view ScheduleForm(walk: Summary, on.close) {
       on.close()
     }
   >
-    <Field label="First day of walking" type="date" value={edit @draft.first_day} autofocus/>
+    <DateField label="First day of walking" value={edit @draft.first_day} autofocus/>
     <p class="muted">"After a rest day, move this a day later."</p>
     <FormButtons submit="Save" on.cancel={on.close()}/>
   </form>
