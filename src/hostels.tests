@@ -10,6 +10,10 @@ pub fn add_hostel(volunteer: TestClient, name: Str, km: Marker) -> Text {
   volunteer.send(Server.hostels.add(Details { name, town: "{name}ton", km }))
 }
 
+fn add_named(volunteer: TestClient, name: Str, town: Str) -> Text {
+  volunteer.send(Server.hostels.add(Details { name, town, km: 1 }))
+}
+
 pub fn seen_entry(id: Str) -> Seen<Entry> { Seen.of(anonymous().send(Server.hostels.entry(id))) }
 
 pub fn close_hostel(volunteer: TestClient, id: Str) {
@@ -45,6 +49,34 @@ test "a town can't have two hostels of one name, but two towns can" with scenari
     _ = admin.send(Server.hostels.add(Details { name: "Municipal", town: "Burgos", km: 285 }))
     again = Server.hostels.add(Details { name: "municipal ", town: "LEÓN", km: 464 })
     expect admin.send(again) fails e and e.message.contains("is already listed in")
+  })
+}
+
+test "accents, spaces and invisible characters don't make another hostel" with scenarios {
+  play(() => {
+    admin = signed_in("admin")
+    _ = add_named(admin, "Santa María", "León")
+    for (name, town) in [
+      ("Santa Maria", "Leon"),
+      ("Santa  María", "León"),
+      ("Santa\u{a0}María", "León"),
+      ("Santa María\u{200b}", "León"),
+    ] {
+      expect add_named(admin, name, town) fails e and e.message.contains("is already listed in")
+    }
+
+    _ = add_named(admin, "Santa Marta", "León")
+    _ = add_named(admin, "Santa María", "Carrión")
+    expect add_named(admin, "\u{200b}", "León") fails e and e.field == "name"
+  })
+}
+
+test "a pasted list can't have one hostel in two spellings" with scenarios {
+  play(() => {
+    admin = signed_in("admin")
+    expect admin.send(Server.hostels.add_pasted("La Peña, Grañón, 1\nLA PENA, Granon, 2")) fails e
+      and e.message == "Nothing was added, because of line 2. LA PENA is already listed in Granon."
+    expect admin.send(Server.hostels.list()).is_empty()
   })
 }
 
