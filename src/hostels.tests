@@ -119,6 +119,106 @@ test "editing a closed hostel doesn't reopen it" with scenarios {
   })
 }
 
+// ## Names that are built from a known answer
+
+// What can be typed in a name, and what a reader takes it for.
+table Piece       | typed: Str | read: Str {
+  a               | "a"        | "a"
+  capital_a       | "A"        | "a"
+  accented_a      | "á"        | "a"
+  capital_grave_a | "À"        | "a"
+  a_then_accent   | "a\u{301}" | "a"
+  n               | "n"        | "n"
+  enye            | "ñ"        | "n"
+  capital_enye    | "Ñ"        | "n"
+  n_then_tilde    | "N\u{303}" | "n"
+  cedilla         | "ç"        | "c"
+  diaeresis       | "ü"        | "u"
+  digit           | "2"        | "2"
+  hyphen          | "-"        | "-"
+  space           | " "        | " "
+  tab             | "\t"       | " "
+  line_break      | "\n"       | " "
+  no_break_space  | "\u{a0}"   | " "
+  thin_space      | "\u{2009}" | " "
+  braille_blank   | "\u{2800}" | " "
+  zero_width      | "\u{200b}" | ""
+  joiner          | "\u{200d}" | ""
+  soft_hyphen     | "\u{ad}"   | ""
+  direction_mark  | "\u{200e}" | ""
+  byte_order_mark | "\u{feff}" | ""
+  selector        | "\u{fe0f}" | ""
+  hangul_filler   | "\u{3164}" | ""
+  annotation_mark | "\u{fff9}" | ""
+  control         | "\u{7f}"   | ""
+}
+
+fn as_typed(pieces: [Piece]) -> Text { pieces.map(piece => piece.typed).join("") }
+
+fn as_read(pieces: [Piece]) -> Text {
+  letters = pieces.map(piece => piece.read).join("")
+  letters.words().list().join(" ")
+}
+
+test "a name and a town are compared as they read" (name: [Piece; 6], town: [Piece; 6]) {
+  (whole_name, whole_town) = (name[..] + [Piece.a], [Piece.a] + town[..])
+  details = Details { name: as_typed(whole_name), town: as_typed(whole_town), km: 1 }
+  expect state.name_in_town(details) == (as_read(whole_town), as_read(whole_name))
+}
+
+type Way = adding | editing | pasting
+
+// Returns why the hostel was refused, or else its name and town as they're then listed.
+fn enter(volunteer: TestClient, way: Way, name: Str, town: Str) -> Text {
+  spare = add_hostel(volunteer, "Spare", 1)
+  refusal: Text? = {
+    match way {
+      :adding => { _ = add_named(volunteer, name, town) }
+      :editing => edit_hostel(volunteer, spare, (edit it) => { (it.name, it.town) = (name, town) })
+      :pasting => {
+        _ = volunteer.send(Server.hostels.add_pasted("{name};{town};1"))
+      }
+    }
+
+    none
+  } catch refused {
+    some(refused.message)
+  }
+
+  entered = volunteer.send(Server.hostels.list()).filter(hostel => hostel.km == 1)
+  for hostel in entered { volunteer.send(Server.hostels.remove(seen_entry(hostel.id))) }
+  refusal else entered.filter(it => it.name != "Spare").map(it => "{it.name}/{it.town}").join(" ")
+}
+
+test "however a hostel is entered, it's refused just if it reads as another or as nothing"
+    with scenarios {
+  set_time_limit(2m)
+  way = each(Way.all)
+  play(() => {
+    admin = signed_in("admin")
+    _ = admin.send(Server.hostels.add(Details { name: "Pena Alta", town: "Pena Alta", km: 9 }))
+    for piece in [Piece.n, :capital_enye, :n_then_tilde, :digit, :hyphen] {
+      spelling: Text = "Pe{piece.typed}a\u{a0} Al\u{200b}ta"
+      for (name, town) in [(spelling, Text("Pena Alta")), ("Pena Alta", spelling)] {
+        outcome = enter(admin, way, name, town)
+        expect if piece.read == "n" {
+          outcome.contains("is already listed")
+        } else {
+          outcome == "{name}/{town}"
+        }
+      }
+    }
+
+    for piece in Piece.all {
+      // A tab or a line break would split a pasted line.
+      if not piece.read.is_blank() or piece is :tab | :line_break { continue }
+      blank: Text = "\u{200b}{piece.typed}\u{200b}"
+      expect enter(admin, way, blank, "León").ends_with("The name has nothing visible in it.")
+      expect enter(admin, way, "Mill", blank).ends_with("The town has nothing visible in it.")
+    }
+  })
+}
+
 // ## Through the page
 
 test "a visitor sees the hostels in the order of the route" with scenarios, test_tabs {
