@@ -44,7 +44,8 @@ Saved data:
 - Of two plans that tie on the worst night and the days, the one whose ratings add up to more wins, and then the one with the more even days.
 - Distances are in tenths of a kilometre, up to 2,000 km. A daily limit is from 1 to 100 km, and a day of exactly the limit is allowed.
 - A plan's address that gives no limit is answered for 25 km. One whose limit can't be read gets a warning and no plan.
-- Two hostels in one town can't have the same name, whatever its capitals. Accents, and the spaces inside a name, do tell two apart.
+- A hostel can't be added, pasted or renamed so that it has another's name and town. They're compared without capitals, accents (ñ is n) or invisible characters, with any run of spaces as one, and are shown as typed. A name or a town with nothing visible in it is refused.
+- Hostels that were listed before that rule all stay. An edit is only held to it if it changes the name or the town, so one of two namesakes can be given another name, but not another spelling of the same one.
 - A pasted list of hostels is added whole or not at all, and a refusal names the line. A line is refused if its town is a number, or if its quotation marks don't pair up, as with a ditto mark.
 - A closed hostel stays listed, with the reason, and can still be reviewed.
 - Anyone may join, under any name, and review any hostel. They may move their review to another night as often as they like.

@@ -7,6 +7,7 @@ import ./access
 import ./pasted_list
 import ./ratings
 import ./route_rules { is_as_stored, is_stored_route }
+import ./spelling
 import ./state { Listing, State }
 
 // All that's listed about a hostel. A volunteer who closes, reopens or removes one sends this back,
@@ -52,7 +53,7 @@ export query entry(db: State, id: Text) -> Entry by anyone {
 // Returns the new hostel's id.
 export mutation add(_: Staff, edit db: State, edit tx: Tx, details: Details) -> Text {
   id = tx.new_id()
-  check_name_is_free(db, id, details)
+  check_name_and_town(db, details)
   db.hostels.insert(id, Listing { details })
   id
 }
@@ -66,8 +67,8 @@ export mutation add_pasted(_: Staff, edit db: State, edit tx: Tx, lines: Text) -
 
   for line in pasted {
     id = tx.new_id()
-    check_name_is_free(db, id, line.details) catch taken {
-      fail pasted_list.refusal(line.number, taken.message)
+    check_name_and_town(db, line.details) catch refused {
+      fail pasted_list.refusal(line.number, refused.message)
     }
 
     db.hostels.insert(id, Listing { details: line.details })
@@ -87,7 +88,7 @@ export mutation update(_: Staff, edit db: State, id: Text, change: Edit<Details>
 
   saved = listing_of(db, id)
   details = change.over(saved.details)
-  check_name_is_free(db, id, details)
+  check_name_and_town(db, details, was: saved.details)
   db.hostels.put(id, Listing { ..saved, details })
   details
 }
@@ -136,10 +137,22 @@ fn unchanged_listing(db: State, seen: Seen<Entry>) -> Listing {
   saved
 }
 
-// A hostel that was listed twice would have its reviews split between the two.
-fn check_name_is_free(db: State, id: Str, details: Details) {
-  (other_id, _) = db.hostels.find(it => it.name, state.name_in_town(details)) else return
-  if other_id != id {
+// A hostel that was listed twice would have its reviews split between the two. What an edit leaves
+// as it `was` isn't checked, since an earlier release may have let it in.
+fn check_name_and_town(db: State, details: Details, was: Details? = none) {
+  if details.name != was?.name { check_is_visible(details.name, "name") }
+  if details.town != was?.town { check_is_visible(details.town, "town") }
+  if details.name == was?.name and details.town == was?.town { return }
+
+  key = state.name_in_town(details)
+  itself = if was is some(saved) and state.name_in_town(saved) == key { 1 } else { 0 }
+  if db.hostels.count_by(it => it.name, key) > itself {
     fail calls.invalid("{details.name} is already listed in {details.town}.", field: "name")
+  }
+}
+
+fn check_is_visible(typed: Str, field: Str) {
+  if not spelling.is_visible(typed) {
+    fail calls.invalid("The {field} has nothing visible in it.", field: field)
   }
 }

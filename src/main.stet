@@ -24,8 +24,15 @@ claim never uses private_rows.read_as except [access.own_walk]
 // Every reply gets its reviews from one of these. Each takes a Staff, or has claims about whose
 // reviews it gives out. Hold any that you add to the same.
 claim never uses state.State.all_reviews except [
-  access.own_review, access.own_reviews, access.find_review, access.readable_reviews,
-  access.newest_reviews, access.has_reviews, access.reviews_to_hide, ratings.counted_reviews, ratings.of_hostel,
+  access.own_review,
+  access.own_reviews,
+  access.find_review,
+  access.readable_reviews,
+  access.newest_reviews,
+  access.has_reviews,
+  access.reviews_to_hide,
+  ratings.counted_reviews,
+  ratings.of_hostel,
 ]
 
 fn main() {

@@ -55,6 +55,18 @@ test "every old hostel stays, and can be reviewed, edited, closed and renamed" w
   })
 }
 
+test "an old hostel can't be given a new name that's taken or invisible" with scenarios {
+  play_on_old_data(() => {
+    admin = signed_in("admin")
+    expect edit_hostel(admin, hostel_at(20), (edit it) => {
+      (it.name, it.town) = ("Santa María", "León")
+    }) fails e and e.message == "Santa María is already listed in León."
+
+    expect edit_hostel(admin, hostel_at(30), (edit it) => { it.name = "\u{200d}" }) fails e
+      and e.message == "The name has nothing visible in it."
+  })
+}
+
 test "a review of the year 27 opens, and can be corrected" with scenarios, test_tabs {
   play_on_old_data(() => {
     admin = signed_in("admin")

@@ -1,7 +1,6 @@
 // What the server saves, and the rules that it follows. Rows are held in memory, and each change is
 // synced to a log on disk before the reply is sent.
 import time
-import unicode
 import server/members
 import server/private_rows { Private }
 import server/saved_state
@@ -11,6 +10,7 @@ import ../share/review { Verdict }
 import ../share/route { DailyLimit }
 import ./roles { Role }
 import ./spain
+import ./spelling
 import ./walk_rules { first_day_of }
 
 // A form shows the message that follows each `where`.
@@ -20,16 +20,15 @@ pub type UserName = Text
 // A hostel as the volunteers have listed it. `closure` says why it's closed, if it is.
 pub data Listing { details: Details, closure: Reason? = none }
 
+// `name` isn't unique, since an earlier release let one hostel be listed in several spellings.
 pub data ListingIndexes { name: store.Index<(Text, Text)> }
 
 pub ListingIndexes is store.Indexes<Text, Listing> {
-  fn add_keys(edit self, _id: Text, listing: Listing) {
-    @name.add_unique(name_in_town(listing.details))
-  }
+  fn add_keys(edit self, _id: Text, listing: Listing) { @name.add(name_in_town(listing.details)) }
 }
 
 pub fn name_in_town(details: Details) -> (Text, Text) {
-  (unicode.name_key(details.town), unicode.name_key(details.name))
+  (spelling.key(details.town), spelling.key(details.name))
 }
 
 // The hostel's id and the author's. Because this is the key, nobody has two reviews of one hostel.
@@ -140,6 +139,24 @@ pub State is saved_state.Stored {
     only_volunteers_list = hostels.all_changes(before.hostels, (_, _, _) => is_volunteer)
     kept_list = tx.keeps_rule("only volunteers change the list of hostels", only_volunteers_list)
     proved require kept_list
+
+    no_new_namesakes = hostels.all_changes(before.hostels, (_, was, listing) => {
+      details = listing?.details else return true
+      (details.name == was?.details.name and details.town == was?.details.town)
+        or hostels.count_by(it => it.name, name_in_town(details)) <= 1
+    })
+
+    tx.guard_rule("no hostel is given the name and town of another", no_new_namesakes)
+
+    visible_names =
+      hostels.all_new_values(before.hostels, it => it.details.name, spelling.is_visible)
+    visible_towns =
+      hostels.all_new_values(before.hostels, it => it.details.town, spelling.is_visible)
+    kept_visible = tx.keeps_rule(
+      "a new name or town has something visible in it",
+      visible_names and visible_towns,
+    )
+    proved require kept_visible
 
     only_own_reviews = reviews.all_changes(before.reviews, (key, _, _) => key.1 == tx.user_id)
     kept_authors =

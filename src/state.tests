@@ -59,6 +59,16 @@ test "only volunteers change the list of hostels" {
   expect not is_allowed("ann", :walker, db => db.hostels.remove("mill"))
 }
 
+test "no hostel is given the name and town of another, or one that can't be seen" {
+  expect is_allowed("vera", :volunteer, db => db.hostels.put("mill", a_listing("MÍLL")))
+  for name in ["MÍLL", "\u{200b}"] {
+    expect not is_allowed("vera", :volunteer, db => db.hostels.put("barn", a_listing(name)))
+  }
+
+  nowhere = Listing { details: Details { name: "Mill", town: "\u{200b}", km: 1 } }
+  expect not is_allowed("vera", :volunteer, db => db.hostels.put("mill", nowhere))
+}
+
 test "only its author writes, changes or deletes a review" {
   expect is_allowed("ann", :walker, db => db.reviews.put(("mill", "ann"), a_review(5)))
   expect is_allowed("ann", :walker, db => db.reviews.remove(("mill", "ann")))

@@ -85,7 +85,11 @@ view ModerationButtons(review: PublicReview) {
 view HideAllButton(author_id: Text, author: Text) {
   var is_open = false
 
-  <button class="small ghost" aria-label="Hide all by this walker, {author}" on.click={@is_open = true}>
+  <button
+    class="small ghost"
+    aria-label="Hide all by this walker, {author}"
+    on.click={@is_open = true}
+  >
     "Hide all by this walker"
   </button>
   if @is_open {
@@ -109,7 +113,9 @@ view HideAllForm(author_id: Text, on.close) {
       match @count {
         none => "Counting their reviews…"
         some(0) => "All of their reviews are already hidden."
-        some(count) => "This hides {count.with_noun("review", "reviews")}. Reviews are restored one at a time."
+        some(
+          count
+        ) => "This hides {count.with_noun("review", "reviews")}. Reviews are restored one at a time."
       }
     </p>
     <Field label="Why? The walker will see this." name="reason" required autofocus/>
