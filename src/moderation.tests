@@ -83,12 +83,37 @@ test "a review isn't hidden or restored if it has changed since it was read" wit
   })
 }
 
-test "a volunteer can remove a hostel where their own hidden review once was" with scenarios {
+test "only another volunteer can remove a hostel where one's own review is hidden"
+    with scenarios, test_tabs {
+  role = each(Role.volunteer, :admin)
+  play(() => {
+    ((vera, _), (vic, _)) = (invited("vera", role), invited("vic", :volunteer))
+    mill = add_hostel(vic, "Mill", 1)
+    rate(vera, mill, 5)
+    hide_newest(vic)
+    delete_review(vera, mill)
+    tab = vera.open_tab("/hostels/{mill}")
+    tab.click("Remove")
+    tab.click("Remove it")
+    expect tab.has_text(css("body"), "another volunteer has to remove it")
+
+    rate(vera, mill, 5)
+    expect hidden_shelf(vic) == ["Mill: It names a guest, by vic"] and rating_of(mill) is none
+    expect vera.send(Server.hostels.remove(seen_entry(mill))) fails e and e.kind is :forbidden
+    delete_review(vera, mill)
+    vera.send(Server.hostels.remove(seen_entry(add_hostel(vera, "Barn", 2))))
+    vic.send(Server.hostels.remove(seen_entry(mill)))
+    expect anonymous().send(Server.hostels.list()).is_empty()
+  })
+}
+
+test "a volunteer whose review has been restored can remove its hostel" with scenarios {
   play(() => {
     (admin, (vera, _)) = (signed_in("admin"), invited("vera", :volunteer))
     mill = add_hostel(admin, "Mill", 1)
     rate(vera, mill, 5)
     hide_newest(admin)
+    admin.send(Server.moderation.restore(newest_review(admin)))
     delete_review(vera, mill)
     vera.send(Server.hostels.remove(seen_entry(mill)))
     expect anonymous().send(Server.hostels.list()).is_empty()
