@@ -180,14 +180,21 @@ pub State is saved_state.Stored {
     kept_years = tx.keeps_rule("no review is given a night before 2000", no_ancient_nights)
     proved require kept_years
 
-    // A removed hostel takes its hidings with it, whoever they're about.
-    only_others_hide = hidings.all_changes(before.hidings, (key, _, _) => {
-      is_volunteer and (key.1 != tx.user_id or not hostels.has(key.0))
-    })
+    only_others_hide =
+      hidings.all_changes(before.hidings, (key, _, _) => { is_volunteer and key.1 != tx.user_id })
 
     kept_hidings =
       tx.keeps_rule("only another volunteer hides or restores a review", only_others_hide)
     proved require kept_hidings
+
+    // It could be listed again under a new id, which the hiding wouldn't follow.
+    only_others_remove = hostels.all_changes(before.hostels, (id, _, listing) => {
+      listing is not none or not before.hidings.has((id, tx.user_id))
+    })
+
+    kept_hidden =
+      tx.keeps_rule("nobody removes a hostel where their review is hidden", only_others_remove)
+    proved require kept_hidden
 
     only_own_walks = walks.all_changes(before.walks, (key, _, walk) => {
       key.0 == tx.user_id and (walk is none or walk?.owner == tx.user_id)

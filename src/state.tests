@@ -26,12 +26,14 @@ fn a_walk_of(owner: Str) -> Private<Walk> {
 
 pub fn empty_state() -> State { State {} }
 
-// The route has one hostel, the mill, which Ann has reviewed. Her review is hidden.
+// Ann has a hidden review of the mill, and has deleted her hidden review of the cave.
 fn sample_state() -> State {
   var sample = State {}
   sample.hostels.insert("mill", a_listing("Mill"))
   sample.reviews.insert(("mill", "ann"), a_review(2))
   sample.hidings.insert(("mill", "ann"), a_hiding("Rude"))
+  sample.hostels.insert("cave", a_listing("Cave"))
+  sample.hidings.insert(("cave", "ann"), a_hiding("Rude"))
   sample.walks.insert(("ann", "1"), a_walk_of("ann"))
   sample
 }
@@ -101,6 +103,16 @@ test "only another volunteer hides or restores a review" {
     expect not is_allowed(user_id, role, db => db.hidings.put(anns, a_hiding("Spam")))
     expect not is_allowed(user_id, role, db => db.hidings.remove(anns))
   }
+}
+
+test "nobody removes a hostel where their review is hidden, with or without the hiding" {
+  (user_id, takes_hiding) = (each("ann", "vera"), each(true, false))
+  was_allowed = is_allowed(user_id, :admin, db => {
+    db.hostels.remove("cave")
+    if takes_hiding { db.hidings.remove(("cave", "ann")) }
+  })
+
+  expect was_allowed == (user_id == "vera")
 }
 
 test "only its owner saves, changes or deletes a walk" {
