@@ -24,7 +24,7 @@ Reviews:
 
 6. A walker has at most one review of a hostel.
 7. Nobody but its author can write, change or delete a review. That includes volunteers and admins.
-8. Only a volunteer can hide or restore a review, and never their own.
+8. Only a volunteer can hide or restore a review. Nobody hides, restores or clears the hiding of their own, by any path. Hiding all by one walker changes no review's stars, words or night, and hides nobody else's.
 9. A hidden review can be read only by its author and by volunteers.
 10. Nobody reviews a night that hasn't come yet, by the date in Spain.
 
@@ -57,6 +57,7 @@ Saved data:
 - From any review that they may hide or restore, a volunteer can choose "Hide all by this walker". They're told how many reviews that is, and give one reason. It hides every unhidden review that the account has when they confirm, even one written since they were told, and whether or not the account is disabled.
 - Each of those is then an ordinary hidden review, and is restored singly. Reviews that were already hidden are left as they were, and a later review of another hostel isn't hidden.
 - Disabling a walker hides nothing.
+- While a hiding of someone's review stands at a hostel, even of a review since deleted, they can't remove that hostel, and are told that another volunteer has to. That goes for admins too. They can still edit, rename or close it.
 - A volunteer's late decision is accepted if the hostel or review is just as they saw it, even if others have changed it and changed it back.
 - A saved walk keeps its stops, since beds may have been booked. If they come to break rule 1 or 2, the walker is told why and offered a new plan in their place. The saved stops are shown beside it.
 - No new plan is offered if the destination, or the hostel that the walker next sets out from, has been removed or moved to the other's kilometre. The saved stops are still shown, and the walker has to plan another walk.

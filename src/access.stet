@@ -160,6 +160,15 @@ pub fn reviews_to_hide(db: State, reader: Reader, author_id: Str) -> List<Review
   written.filter(key => not db.hidings.has(key))
 }
 
+// A removed hostel takes its hidings with it, even those of reviews that have been deleted.
+pub fn check_may_remove_hostel(db: State, tx: Tx, hostel_id: Str) {
+  if db.hidings.has((hostel_id, tx.user_id)) {
+    fail calls.forbidden(
+      "A review of yours was hidden at this hostel, so another volunteer has to remove it."
+    )
+  }
+}
+
 // ## Saved walks
 
 pub fn own_walk_ids(db: State, user: User) -> List<Text> {

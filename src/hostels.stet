@@ -116,10 +116,11 @@ export mutation reopen(_: Staff, edit db: State, seen: Seen<Entry>) {
 }
 
 // This is for a hostel that was listed by mistake.
-export mutation remove(staff: Staff, edit db: State, seen: Seen<Entry>) {
+export mutation remove(staff: Staff, edit db: State, edit tx: Tx, seen: Seen<Entry>) {
   claim db.hostels.differs_only_at(old db.hostels, seen.value.id)
 
   _ = unchanged_listing(db, seen)
+  access.check_may_remove_hostel(db, tx, seen.value.id)
   if access.has_reviews(db, staff, seen.value.id) {
     fail calls.invalid(
       "This hostel has reviews, so it can't be removed. Mark it as closed instead."
