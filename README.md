@@ -4,7 +4,7 @@ Pilgrims' hostel reviews, turned into a walking plan whose worst night is as goo
 
 - **Anyone** can choose a start, a destination and a daily limit, and get the stops, or see the stretch that prevents a plan. They're also told what a few more kilometres a day would do for their worst night.
 - **Walkers** rate their nights, and save walks. A saved walk says when one of its stops has closed, and offers a new plan for the days that are left.
-- **Volunteers** list the hostels, one by one or from a spreadsheet, and mark them closed. They can hide a review, but can't rewrite one.
+- **Volunteers** list the hostels, one by one or from a spreadsheet, and mark them closed. They can hide a review, or all of one walker's at once, but can't rewrite one.
 
 NOTES.md has the rules.
 
@@ -43,30 +43,33 @@ The files named `*_rules.stet` in src/ say what these words mean, apart from the
 - Its page is sent every remaining stop that's still listed, even when there's a problem.
 
 **Who can read what**
-- Outside src/state.stet, only the eight functions listed in src/main.stet can read the reviews, so every reply goes through them, even one that's added later. Two give a walker their own. Two give only what the reader may see, which leaves out others' hidden reviews unless they're a volunteer, and has a month in place of a night. Two work out ratings, from reviews that aren't hidden. The last two need a volunteer's request, and give no words or dates.
+- Outside src/state.stet, only the nine functions listed in src/main.stet can read the reviews, so every reply goes through them, even one that's added later. Two give a walker their own. Two give only what the reader may see, which leaves out others' hidden reviews unless they're a volunteer, and has a month in place of a night. Two work out ratings, from reviews that aren't hidden. The last three need a volunteer's request, and give no words or dates.
 - A hostel's page is sent only reviews that its caller may read, with the stars and words that were written. They're in order of month and then of writing, whatever the night.
 - The one function that can look inside a saved walk gives it only to its owner.
 
 **Every change to the saved data**
 - Only its author writes, changes or deletes a review. A walker can't have two of one hostel, since that pair is the review's key.
-- Nobody reviews a night that hasn't come.
-- Only a volunteer hides or restores a review, and never their own. But removing a hostel forgets what was hidden there, whoever removes it.
-- Only volunteers change the hostels, and one that has reviews isn't removed.
+- Nobody reviews a night that hasn't come. No review is given a night before 2000, and no walk such a first day, though one that's already saved may stay.
+- Only a volunteer hides or restores a review, and nobody changes or clears the hiding of their own. Nor do they remove a hostel where one stands.
+- Only volunteers change the hostels, and one that has reviews isn't removed. No hostel is given a name or a town with nothing visible in it. Which characters are invisible is only tested.
 - Only its owner saves, changes or deletes a walk.
 
 **Particular changes**
-- A walker's first review of a listed hostel, for a night that has come, is saved as they wrote it. Correcting its stars or words doesn't make it later. Writing, changing or deleting one review leaves all the others alone.
+- A walker's first review of a listed hostel, for a night from 2000 to today, is saved as they wrote it. Correcting its stars or words doesn't make it later. Writing, changing or deleting one review leaves all the others alone.
+- "Hide all by this walker" is accepted just from a volunteer who isn't that walker. It hides each unhidden review that the account has, with the reason given, and leaves every other hiding as it was. It changes no review.
 - Hiding or restoring a review affects just that one. Closing or reopening a hostel does so, and editing a closed one leaves it closed. Editing, closing, reopening or removing one leaves the other hostels alone.
 
-**Where the proofs stop.** They trust Stet's store, its indexes and its sign-in. They're about calls that return, and end at the server's reply, before the page draws it. They take today's date in Spain from src/spain.stet, which is only tested. The rules about changes are also checked as each is saved. One more is only checked then: that nobody but a volunteer sets another person's name.
+**Where the proofs stop.** They trust Stet's store, its indexes and its sign-in. They're about calls that return, and end at the server's reply, before the page draws it. They take today's date in Spain from src/spain.stet, which is only tested. The rules about changes are also checked as each is saved, apart from the one on a walk's first day. Two more are only checked then: that nobody but a volunteer sets another person's name, and that no hostel is given another's name and town.
 
 ## What's only tested
 - The tie-breaks after the fewest days, against trying every choice of stops, and the longer limits and other destinations that are offered.
 - That a saved walk with a problem is offered a new plan, and which of its past nights are rated.
 - That every review that doesn't count is on one of its hostel's pages, and that the closed and unrated hostels inside a stretch are listed.
-- Reading a pasted list, and that an edit saves what was typed.
+- Reading a pasted list, which spellings count as one name, and that an edit saves what was typed.
+- The number of reviews that a volunteer is told "Hide all by this walker" will hide, or has hidden.
+- That a store from the first release opens, and that its repeated hostels and its dates in the year 27 can be mended. test/old_data is one.
 - That a review written later is stamped as later, which settles a tie between two of one night.
-- That valid requests are accepted, other than a question, a first review, and reading a hostel's reviews or one's own walk.
+- That valid requests are accepted, other than a question, a first review, hiding all by a walker, and reading a hostel's reviews or one's own walk.
 - That nothing leaks indirectly, as by a count or a refusal. Small scenes are played twice with a different secret, and outsiders then try every query and mutation. The secrets are an email address, what a hidden review says, a review's night within the limit below, and whether there's a saved walk, where it goes and when. How long a reply takes isn't compared.
 - All that the page shows, reading the question from its address, and what happens with stale screens, races, lost replies and crashes.
 
@@ -76,6 +79,9 @@ Others are shown only the month. But the night decides which five reviews count,
 - With up to five accounts, they can do that to any review that counts. A volunteer can do it to any other review too, by hiding the later ones, and restoring it if it's hidden.
 
 That can't be prevented while ratings go by the latest nights. Also, a review appears as soon as it's posted, so one that's written on the spot shows where its author is. And one whose night is corrected moves to the top of its month, which shows that the night changed, but not what it is.
+
+## How far a hiding reaches
+A hiding belongs to one account and one listing. So it doesn't cover a review from a second account, or of a second listing. A volunteer could make one by renaming the hostel and listing it again, though the renamed one would stay in view, with the hiding.
 
 ## What a saved walk can't know
 The app doesn't know where a walker really slept. It takes them to have spent one night at each past stop, **even one that was closed.** So if they haven't taken a new plan by midnight on the day of a closed stop, the warning goes, and the rest of the walk is planned from there.
