@@ -208,6 +208,18 @@ test "the chart puts each night and each gap where it belongs" with scenarios, t
   })
 }
 
+test "the chart's legend explains each color of dot" with scenarios, test_tabs {
+  play(() => {
+    tab = open_tab(small_route().address("Abbey", "End", "20"))
+    for (tone, words, dots) in [
+      ("good", "Rated 4 or more", 2), ("fair", "3 to under 4", 1), ("poor", "Under 3", 1),
+    ] {
+      expect tab.texts(css(".legend span:has(.{tone})")) == [words]
+      expect tab.count(css(".dot.{tone}")) == dots
+    }
+  })
+}
+
 fn places(tab: BrowserTab, selector: Str, count: Size) -> List<Text> {
   List.filled_by(count, i => {
     circle = css("{selector}:nth-of-type({i + 1})")

@@ -17,7 +17,7 @@ figcaption { display: flex; justify-content: space-between; gap: .5rem 1rem; mar
 .legend .key-stop { width: 12px; height: 12px; background: var(--primary-text) }
 .legend .key-floor { width: 18px; height: 0; border-radius: 0; border-top: 2px dashed var(--waymark) }
 .legend .key-gap { width: 14px; height: 12px; border-radius: 0; border: 1px dashed var(--poor); background: color-mix(in srgb, var(--poor) 14%, transparent) }
-.legend .key-hostel { background: var(--good) }
+.legend .key-hostel { background: var(--tone) }
 .legend .key-unusable { border: 1px solid var(--muted-foreground) }
 
 @media (max-width: 48rem) {

@@ -62,7 +62,9 @@ pub view RouteChart(
           <span><i class="key-floor"></i>"Worst night"</span>
         }
         if not gaps.is_empty() { <span><i class="key-gap"></i>"Too far for a day"</span> }
-        <span><i class="key-hostel"></i>"Hostels"</span>
+        <span><i class="key-hostel good"></i>"Rated 4 or more"</span>
+        <span><i class="key-hostel fair"></i>"3 to under 4"</span>
+        <span><i class="key-hostel poor"></i>"Under 3"</span>
         <span><i class="key-unusable"></i>"Closed or unrated"</span>
       </span>
       <span>{end.town}</span>
