@@ -6,11 +6,12 @@ import server/two_worlds
 import ../share/review { Verdict }
 import ../share/route { Km }
 import ./account { joined, signed_in }
-import ./hostels { add_hostel }
+import ./hostels { add_hostel, seen_entry }
 import ./main { play }
 import ./moderation { hide_newest }
 import ./my_reviews { date, own_verdict, rate, rate_again }
 import ./people { id_of, invited }
+import ./periods { add_period, change_period, every_year, once }
 import ./plans
 import ./state { Schedule }
 import ./walks
@@ -43,6 +44,8 @@ fn call_the_rest(outsiders: [TestClient], from: Str, to: Str) {
     _ = outsider.post_call(Server.walks.save(from, to, 10, Seen.of([to]), none))
     _ = outsider.post_call(Server.hostels.add_pasted("Inn {i}, Far away, 1999"))
     _ = outsider.post_call(Server.people.withdraw("nobody"))
+    winter = every_year("11-01", "02-29")
+    _ = outsider.post_call(Server.periods.update(to, "none", Edit.of(winter, winter)))
   }
 
   _ = invited("guest")  // A visitor then sets a password by a mailed link.
@@ -236,12 +239,19 @@ fn set_up_users(name: Str) -> Customer {
   admin.send(Server.people.invite("Guest", "guest-{name}@example.com", :walker))
   admin.send(Server.people.withdraw(id_of(admin, "guest-{name}")))
   _ = admin.send(Server.hostels.add_pasted("Inn {km}, Far away, 1999"))
+  for period in [every_year("11-01", "02-29"), once("2027-05-01", "2027-05-04")] {
+    add_period(admin, barn, period)
+    change_period(admin, barn, period)
+  }
+
+  admin.send(Server.hostels.remove(seen_entry(add_hostel(admin, "Hut {km}", km))))
   Customer {
     people: [user],
     staff: [copy admin, copy clerk],  // They may see every user's data.
     staff_only: [
       "/_calls/people/*",
       "/_calls/moderation/*",
+      "/_calls/periods/*",
       "/_calls/hostels/* except /_calls/hostels/list /_calls/hostels/entry",
     ],
     refused: [(signed_out, "/_calls/account/my_name"), (clerk, only_for_admins)],

@@ -2,6 +2,7 @@
 import calls { Edit, Seen }
 import server/backend { Staff, Tx }
 import ../share/listing { Details, Reason }
+import ../share/period { Periods }
 import ../share/route { Hostel }
 import ./access
 import ./pasted_list
@@ -12,7 +13,7 @@ import ./state { Listing, State }
 
 // All that's listed about a hostel. A volunteer who closes, reopens or removes one sends this back,
 // and is refused if it's now different.
-pub data Entry { id: Text, details: Details, closure: Reason? }
+pub data Entry { id: Text, details: Details, closure: Reason?, periods: Periods }
 
 pub fn listing_of(db: State, id: Str) -> Listing {
   db.hostels.get(id) else fail calls.not_found("That hostel isn't on the list.")
@@ -46,8 +47,12 @@ fn summary(db: State, id: Str, listing: Listing) -> Hostel {
 export query list(db: State) -> List<Hostel> by anyone { along_route(db) }
 
 export query entry(db: State, id: Text) -> Entry by anyone {
-  Listing { details, closure } = listing_of(db, id)
-  Entry { id, details, closure }
+  entry_of(id, listing_of(db, id))
+}
+
+fn entry_of(id: Str, listing: Listing) -> Entry {
+  Listing { details, closure, periods } = listing
+  Entry { id, details, closure, periods }
 }
 
 // Returns the new hostel's id.
@@ -78,10 +83,10 @@ export mutation add_pasted(_: Staff, edit db: State, edit tx: Tx, lines: Text) -
 }
 
 export mutation update(_: Staff, edit db: State, id: Text, change: Edit<Details>) -> Details {
-  // Editing a closed hostel doesn't open it.
+  // Editing a closed hostel doesn't open it, and its periods stay.
   claim if succeeds {
     old db.hostels.row(id) is some(was)
-      and db.hostels.row(id) == Listing { details: result, closure: was.closure }
+      and db.hostels.row(id) == Listing { details: result, closure: was.closure, periods: was.periods }
   }
 
   claim db.hostels.differs_only_at(old db.hostels, id)
@@ -95,7 +100,9 @@ export mutation update(_: Staff, edit db: State, id: Text, change: Edit<Details>
 
 export mutation close(_: Staff, edit db: State, seen: Seen<Entry>, reason: Reason) {
   claim if succeeds {
-    db.hostels.row(seen.value.id) == Listing { details: seen.value.details, closure: reason }
+    old db.hostels.row(seen.value.id) is some(was)
+      and db.hostels.row(seen.value.id)
+        == Listing { details: seen.value.details, closure: reason, periods: was.periods }
   }
 
   claim db.hostels.differs_only_at(old db.hostels, seen.value.id)
@@ -106,7 +113,9 @@ export mutation close(_: Staff, edit db: State, seen: Seen<Entry>, reason: Reaso
 
 export mutation reopen(_: Staff, edit db: State, seen: Seen<Entry>) {
   claim if succeeds {
-    db.hostels.row(seen.value.id) == Listing { details: seen.value.details, closure: none }
+    old db.hostels.row(seen.value.id) is some(was)
+      and db.hostels.row(seen.value.id)
+        == Listing { details: seen.value.details, closure: none, periods: was.periods }
   }
 
   claim db.hostels.differs_only_at(old db.hostels, seen.value.id)
@@ -134,7 +143,7 @@ export mutation remove(staff: Staff, edit db: State, edit tx: Tx, seen: Seen<Ent
 fn unchanged_listing(db: State, seen: Seen<Entry>) -> Listing {
   id = seen.value.id
   saved = listing_of(db, id)
-  seen.check_unchanged(Entry { id, details: saved.details, closure: saved.closure })
+  seen.check_unchanged(entry_of(id, saved))
   saved
 }
 

@@ -7,6 +7,7 @@ import ./hostels
 import ./moderation
 import ./my_reviews
 import ./people
+import ./periods
 import ./plans
 import ./reset
 import ./reviews
@@ -27,6 +28,7 @@ pub fn add(edit router: backend.Router) {
   moderation.add_routes(edit router)
   my_reviews.add_routes(edit router)
   people.add_routes(edit router)
+  periods.add_routes(edit router)
   plans.add_routes(edit router)
   reset.add_routes(edit router)
   reviews.add_routes(edit router)

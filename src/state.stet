@@ -6,6 +6,7 @@ import server/private_rows { Private }
 import server/saved_state
 import server/store
 import ../share/listing { Details, Reason }
+import ../share/period { Periods }
 import ../share/review { Verdict }
 import ../share/route { DailyLimit }
 import ./roles { Role }
@@ -17,8 +18,8 @@ import ./walk_rules { first_day_of }
 pub type UserName = Text
   where not it.is_blank() and it.char_count() <= 100, "Enter a name of up to 100 characters."
 
-// A hostel as the volunteers have listed it. `closure` says why it's closed, if it is.
-pub data Listing { details: Details, closure: Reason? = none }
+// A hostel as the volunteers have listed it. `closure` says why it's marked as closed, if it is.
+pub data Listing { details: Details, closure: Reason? = none, periods: Periods = [] }
 
 // `name` isn't unique, since an earlier release let one hostel be listed in several spellings.
 pub data ListingIndexes { name: store.Index<(Text, Text)> }
