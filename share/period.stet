@@ -27,3 +27,35 @@ pub data Period { nights: Nights, reason: Reason }
 pub data ListedPeriod { key id: Text, period: Period }
 
 pub type Periods = List<ListedPeriod> where it.size <= max_periods
+
+// The date on which a night begins. It isn't a Date, since a walk can run past the last of those.
+pub data Night { year: Int, month: time.Month, day: time.Day }
+
+const days_in_400_years = 146_097
+
+// Returns the night that's `days` after the one on `first_day`. The calendar repeats every 400
+// years.
+pub fn night_after(first_day: time.Date, days: Size) -> Night {
+  number = first_day.day_number() + days
+  date = time.Date.from_day_number(number.floor_mod(days_in_400_years))
+  Night {
+    year: date.year + 400 * number.floor_div(days_in_400_years),
+    month: date.month,
+    day: date.day,
+  }
+}
+
+pub fn Period.closes(self, night: Night) -> Bool {
+  match @nights {
+    :once(Dates { first, last }) => {
+      date = (night.year, night.month, night.day)
+      (first.year, first.month, first.day) <= date and date <= (last.year, last.month, last.day)
+    }
+    :every_year(Season { first, last }) => {
+      has_begun = (first.month, first.day) <= (night.month, night.day)
+      is_not_over = (night.month, night.day) <= (last.month, last.day)
+      runs_over_new_year = (last.month, last.day) < (first.month, first.day)
+      if runs_over_new_year { has_begun or is_not_over } else { has_begun and is_not_over }
+    }
+  }
+}

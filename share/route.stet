@@ -1,4 +1,5 @@
 // The route and its hostels, as both the planner and the page see them.
+import ./period { Night, Period }
 
 // A Decimal is exact, so a day that's just as long as the limit is never refused by a rounding.
 pub type Km = Decimal(1)
@@ -17,9 +18,15 @@ pub data Hostel {
   km: Marker,
   is_closed: Bool = false,
   rating: Rating? = none,
+  periods: List<Period> = [],
 }
 
+// This leaves its periods out of account.
 pub fn Hostel.takes_walkers(self) -> Bool { not @is_closed and @rating is not none }
+
+pub fn Hostel.is_open_on(self, night: Night) -> Bool {
+  not @is_closed and not @periods.any(it => it.closes(night))
+}
 
 pub fn distance(from: Hostel, to: Hostel) -> Km { max(from.km, to.km) - min(from.km, to.km) }
 

@@ -41,6 +41,7 @@ fn summary(db: State, id: Str, listing: Listing) -> Hostel {
     km,
     is_closed: listing.closure is not none,
     rating: ratings.of_hostel(db, id),
+    periods: listing.periods.map(it => it.period),
   }
 }
 

@@ -1,6 +1,8 @@
 import tasks
-import server/scenarios { TestClient, anonymous, kill, start }
-import ../share/period { Dates, DayOfYear, Season }
+import test_tabs { BrowserTab, css, open_tab }
+import time
+import server/scenarios { TestClient, anonymous, kill, start, wait }
+import ../share/period { Dates, DayOfYear, Night, night_after, Season }
 import ./account { joined, signed_in }
 import ./hostels { add_hostel, close_hostel, edit_hostel, seen_entry }
 import ./main { play }
@@ -137,5 +139,128 @@ test "a twenty-first period is refused, even if two volunteers race for the twen
       expect replies.count(reply => reply.contains("This hostel has 20 closed periods.")) == 1
       expect periods_of(mill).size == 20
     })
+  })
+}
+
+// ## Which nights are closed
+
+fn closes(period: Period, night: Str) -> Bool { period.closes(night_after(date(night), 0)) }
+
+test "nights are counted as the calendar counts days, and go on past its end" (
+  number: time.DayNumber,
+  days: u16,
+) {
+  first_day = time.Date.from_day_number(number)
+  if first_day.plus_days(days) is some(day) {
+    expect night_after(first_day, days) == Night { year: day.year, month: day.month, day: day.day }
+  }
+
+  expect night_after(date("9999-12-31"), 60) == Night { year: 10_000, month: 2, day: 29 }
+}
+
+test "a period that happens once closes both its ends, and no other year" {
+  repairs = once("2027-12-30", "2028-01-02")
+  closed = date("2026-01-01").through(date("2029-12-31")).filter(it => closes(repairs, "{it}"))
+  expect closed.map(it => Text("{it}")) == ["2027-12-30", "2027-12-31", "2028-01-01", "2028-01-02"]
+}
+
+test "a yearly period closes the days that are met by going from its first to its last" {
+  ends = ["01-01", "02-28", "02-29", "03-01", "03-31", "11-01", "12-31"]
+  (first, last) = (each(ends), each(ends))
+  var at = date("2028-{first}"), met: List<Text> = [first]
+  while met.last() != last {
+    at = if at == date("2028-12-31") { date("2028-01-01") } else { at.plus_days(1) else never }
+    met.push("{at.month.zero_pad(2)}-{at.day.zero_pad(2)}")
+  }
+
+  for night in date("2027-01-01").through(date("2028-12-31")) {
+    expect closes(every_year(first, last), "{night}")
+      == met.has("{night.month.zero_pad(2)}-{night.day.zero_pad(2)}")
+  }
+}
+
+// ## Through the page
+
+fn periods_shown(tab: BrowserTab) -> List<Text> { tab.texts(css(".periods li > div:first-child")) }
+
+fn type_season(tab: BrowserTab, first_day: Str, first_month: Str, last_day: Str, last_month: Str) {
+  tab.click("Every year")
+  tab.type("First night: day", first_day)
+  tab.type("First night: month", first_month)
+  tab.type("Last night: day", last_day)
+  tab.type("Last night: month", last_month)
+}
+
+test "a volunteer adds, changes and deletes a period, and others only read it"
+    with scenarios, test_tabs {
+  play(() => {
+    admin = signed_in("admin")
+    address: Text = "/hostels/{add_hostel(admin, "Bridge", 20)}"
+    tab = admin.open_tab(address)
+    tab.click("Add a period")
+    type_season(tab, "1", "November", "29", "February")
+    tab.type("Reason", "Winter")
+    tab.click("Add the period")
+    for reader in [joined("ann"), anonymous()] {
+      other_tab = reader.open_tab(address)
+      expect periods_shown(other_tab) == ["Nov 1 to Feb 29, every year Winter"]
+      expect other_tab.count(css(".periods button")) == 0
+    }
+
+    tab.click("Change Nov 1 to Feb 29, every year")
+    expect tab.value("Last night: day") == "29"
+    tab.click("Once")
+    tab.type("First night", "2027-03-10")
+    tab.type("Last night", "2027-03-20")
+    tab.type("Reason", "Repairs")
+    tab.click("Save")
+    expect periods_shown(tab) == ["Mar 10, 2027 to Mar 20, 2027 Repairs"]
+
+    tab.click("Delete Mar 10, 2027 to Mar 20, 2027")
+    tab.click("Delete it")
+    expect periods_shown(tab).is_empty()
+  })
+}
+
+test "the form says what's wrong with a period" with scenarios, test_tabs {
+  play(() => {
+    admin = signed_in("admin")
+    mill = add_hostel(admin, "Mill", 10)
+    (tab, errors) = (admin.open_tab("/hostels/{mill}"), css(".field-error, .form-error"))
+    tab.click("Add a period")
+    tab.click("Once")
+    tab.type("Reason", "Repairs")
+    for (first, last, why) in [
+      ("2027-05-05", "2027-05-04", "The last night can't be before the first."),
+      ("0027-05-01", "2027-05-04", "Check the year."),
+      ("2027-05-01", "0027-05-04", "Check the year."),
+    ] {
+      tab.type("First night", first)
+      tab.type("Last night", last)
+      tab.click("Add the period")
+      expect tab.texts(errors) == [why]
+    }
+
+    type_season(tab, "30", "February", "31", "March")
+    tab.click("Add the period")
+    expect tab.texts(errors) == ["That month doesn't have so many days."]
+    tab.type("First night: day", "29")
+    tab.type("Reason", " ")
+    tab.click("Add the period")
+    expect tab.texts(errors) == ["Give a reason, in up to 200 characters."]
+    expect periods_of(mill).is_empty()
+  })
+}
+
+test "the list marks a hostel that's closed tonight, by the date in Spain"
+    with scenarios, test_tabs {
+  play(() => {
+    admin = signed_in("admin")
+    add_period(admin, add_hostel(admin, "Mill", 10), once("2027-03-02", "2027-03-02"))
+    add_period(admin, add_hostel(admin, "Bridge", 20), every_year("11-01", "03-01"))
+    close_hostel(admin, add_hostel(admin, "Tower", 25))
+    expect open_tab("/hostels").texts(css("tbody .status")) == ["Open", "Closed tonight", "Closed"]
+    wait(14h)
+    expect open_tab("/hostels").texts(css("tbody .status")) == ["Closed tonight", "Open", "Closed"]
   })
 }

@@ -7,6 +7,7 @@ import ../../src/account
 import ../../src/hostels
 import ../../src/my_reviews
 import ../../src/reviews { HostelReviews }
+import ./closed_periods { ClosedPeriods }
 import ./hostel_forms { VolunteerButtons }
 import ./layout { Layout }
 import ./own_review { NewReviewForm, OwnReview }
@@ -43,6 +44,7 @@ view HostelScreen(
   if not @details.notes.is_blank() { <p class="written">{@details.notes}</p> }
   <div class="with-aside">
     <div class="stack">
+      <ClosedPeriods hostel_id={id} listed={@entry.periods} may_change={@me?.is_volunteer == true}/>
       <CountedReviews found={@found}/>
       <OtherReviews found={@found} on.page={@page = value}/>
     </div>

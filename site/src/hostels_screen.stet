@@ -1,9 +1,11 @@
 // Every hostel on the route, in a table to search and sort.
 import fields
 import extra/data_table { DataTable, Query }
+import ../../share/period { Night, night_after }
 import ../../share/route { Hostel, Km, Rating }
 import ../../src/account
 import ../../src/hostels
+import ../../src/my_reviews
 import ./hostel_forms { AddHostelButton, PasteListButton }
 import ./layout { Layout }
 import ./rating_parts { RatingBadge }
@@ -11,9 +13,14 @@ import ./rating_parts { RatingBadge }
 data Row { id: Text, name: Text, town: Text, km: Km, rating: Rating?, status: Text }
 Row is fields.Fields
 
-fn row_for(hostel: Hostel) -> Row {
-  Hostel { id, name, town, km, is_closed, rating } = hostel
-  Row { id, name, town, km, rating, status: if is_closed { "Closed" } else { "Open" } }
+fn row_for(hostel: Hostel, tonight: Night) -> Row {
+  Hostel { id, name, town, km, rating, .. } = hostel
+  Row { id, name, town, km, rating, status: status_of(hostel, tonight) }
+}
+
+fn status_of(hostel: Hostel, tonight: Night) -> Text {
+  if hostel.is_closed { return "Closed" }
+  if hostel.is_open_on(tonight) { "Open" } else { "Closed tonight" }
 }
 
 view HostelsScreen(
@@ -25,6 +32,8 @@ view HostelsScreen(
 ) at "/hostels" in Layout {
   live me = await Server.account.me()
   live all = await Server.hostels.list()
+  live today = await Server.my_reviews.latest_night()
+  live tonight = night_after(@today, 0)
   live query = Query {
     search: @search,
     filter: @filter,
@@ -41,7 +50,7 @@ view HostelsScreen(
     data_table.column("status", "Status", filter: true),
   ]
   live table = data_table.table(
-    @all.map(row_for),
+    @all.map(hostel => row_for(hostel, @tonight)),
     row => row.id,
     @columns,
     @query,
@@ -64,6 +73,7 @@ view HostelsScreen(
         "status" => <span
           class="status"
           class.success={row.status == "Open"}
+          class.warning={row.status == "Closed tonight"}
           class.danger={row.status == "Closed"}
         >
           {row.status}
