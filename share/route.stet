@@ -1,5 +1,6 @@
 // The route and its hostels, as both the planner and the page see them.
-import ./period { Night, Period }
+import time
+import ./period { Night, night_after, Period }
 
 // A Decimal is exact, so a day that's just as long as the limit is never refused by a rounding.
 pub type Km = Decimal(1)
@@ -28,12 +29,19 @@ pub fn Hostel.is_open_on(self, night: Night) -> Bool {
   not @is_closed and not @periods.any(it => it.closes(night))
 }
 
+pub fn Hostel.takes_walkers_on(self, night: Night) -> Bool {
+  @rating is not none and @is_open_on(night)
+}
+
 pub fn distance(from: Hostel, to: Hostel) -> Km { max(from.km, to.km) - min(from.km, to.km) }
 
 pub type DailyLimit = Km where 1 <= it <= 100, "Enter a distance from 1 to 100 km."
 
 // What a walker asks for. They may walk the route in either direction.
-pub data Trip { start: Hostel, destination: Hostel, limit: DailyLimit }
+pub data Trip { start: Hostel, destination: Hostel, limit: DailyLimit, first_day: time.Date }
+
+// The first night is on the first day, and `day` counts from 0.
+pub fn Trip.night(self, day: Size) -> Night { night_after(@first_day, day) }
 
 // Whether `to` is further on than `from`, without being past the destination.
 pub fn Trip.leads(self, from: Hostel, to: Hostel) -> Bool {

@@ -40,7 +40,7 @@ test "each route keeps users apart" with scenarios {
 // reviews.
 fn call_the_rest(outsiders: [TestClient], from: Str, to: Str) {
   for i, outsider in outsiders {
-    _ = outsider.post_call(Server.plans.answer(from, to, 10))
+    _ = outsider.post_call(Server.plans.answer(from, to, 10, none))
     _ = outsider.post_call(Server.walks.save(from, to, 10, Seen.of([to]), none))
     _ = outsider.post_call(Server.hostels.add_pasted("Inn {i}, Far away, 1999"))
     _ = outsider.post_call(Server.people.withdraw("nobody"))

@@ -1,4 +1,4 @@
-import ./planner { drawn_route, hostel, Reach, Sketch, whole_trip }
+import ./planner { drawn_route, hostel, may_day, Reach, Sketch, whole_trip }
 
 fn advice_for(hostels: [Hostel], limit: DailyLimit) -> Advice {
   for_trip(whole_trip(hostels, limit), hostels)
@@ -33,7 +33,10 @@ test "a closed destination gets the nearest open ones on that side of the start"
     hostel("behind", 9, 5), hostel("a", 10, 4), hostel("shut", 12, 5, is_closed: true),
     hostel("new", 13, none), hostel("b", 16, 2), hostel("c", 17, 4),
   ]
-  advice = for_trip(Trip { start: hostels[1], destination: hostels[2], limit: 20 }, hostels)
+  advice = for_trip(
+    Trip { start: hostels[1], destination: hostels[2], limit: 20, first_day: may_day() },
+    hostels,
+  )
   expect advice.plan is none and advice.gaps.is_empty() and advice.offers.is_empty()
   expect advice.other_destinations.map(it => it.name) == ["b", "c"]
 }

@@ -1,15 +1,15 @@
-// Finds the quickest way through a list of hostels. It settles the best way to each in turn, from
-// the best ways to those that are within a day's walk behind it.
+// Finds the quickest way through a list of hostels, as if they had no closed periods. It settles the
+// best way to each in turn, from the best ways to those that are within a day's walk behind it.
 part proofs/fewest_days
 
 import ../share/route { distance, Hostel, Trip }
-import ./plan_rules { is_ahead, is_day, is_plan, is_walk }
+import ./plan_rules { is_ahead, is_day, is_undated_plan, is_walk }
 
 // A way to reach one hostel. `previous` is the position of the stop before it, unless that's the
 // start. `strain` adds up the square of each day's distance, which is least when they're even.
-data Way { days: Size = 0, rating_total: Int = 0, strain: Int = 0, previous: Size? = none }
+pub data Way { days: Size = 0, rating_total: Int = 0, strain: Int = 0, previous: Size? = none }
 
-fn Way.then(self, from: Hostel, to: Hostel, previous: Size?) -> Way {
+pub fn Way.then(self, from: Hostel, to: Hostel, previous: Size?) -> Way {
   length = distance(from, to).units
   Way {
     days: @days + 1,
@@ -27,9 +27,9 @@ fn Way.beats(self, other: Way) -> Bool {
 
 // Returns the stops, or none if the destination can't be reached by way of `hostels`.
 pub fn find(trip: Trip, hostels: [Hostel]) -> List<Hostel>? {
-  claim if result is some(stops) { is_plan(trip, hostels, stops) }
+  claim if result is some(stops) { is_undated_plan(trip, hostels, stops) }
   claim every other: List<Hostel> {
-    if is_plan(trip, hostels, other) { result is some(stops) and stops.size <= other.size }
+    if is_undated_plan(trip, hostels, other) { result is some(stops) and stops.size <= other.size }
   }
 
   line = trip.passes(hostels)
@@ -38,7 +38,7 @@ pub fn find(trip: Trip, hostels: [Hostel]) -> List<Hostel>? {
 
   // The search has kept up with any other plan, day by day.
   prove every other: List<Hostel> {
-    if is_plan(trip, hostels, other) { ways[last] is some(way) and way.days <= other.size }
+    if is_undated_plan(trip, hostels, other) { ways[last] is some(way) and way.days <= other.size }
   } by {
     keeps_up(trip, line, ways, other, other.size - 1, last)
   }
@@ -69,7 +69,12 @@ fn best_way_to_next(trip: Trip, line: [Hostel], ways: [Way?]) -> Way? {
   hostel = line[ways.size]
   if not hostel.takes_walkers() { return none }
   if distance(trip.start, hostel) <= trip.limit { return Way {}.then(trip.start, hostel, none) }
+  best_way_from(trip, line, ways)
+}
 
+// Returns the best way to the next hostel in the line that's one day on from one of `ways`.
+pub fn best_way_from(trip: Trip, line: [Hostel], ways: [Way?]) -> Way? {
+  hostel = line[ways.size]
   var best: Way? = none
   for earlier in reverse 0..ways.size {
     from = line[earlier]

@@ -2,7 +2,7 @@
 part proofs/gaps
 
 import ../share/route { distance, Hostel, Trip }
-import ./plan_rules { is_ahead, is_plan, is_walk }
+import ./plan_rules { is_ahead, is_undated_plan, is_walk }
 
 pub data Gap { from: Hostel, to: Hostel }
 
@@ -41,9 +41,9 @@ spec fn is_named(gaps: [Gap], gap: Gap) -> Bool {
 // No walker is told that a stretch is in their way if some plan gets across it.
 pub proof fn gap_prevents_plan(trip: Trip, hostels: [Hostel], gap: Gap, stops: [Hostel]) {
   require is_gap(trip, hostels, gap)
-  claim not is_plan(trip, hostels, stops)
+  claim not is_undated_plan(trip, hostels, stops)
 
-  if is_plan(trip, hostels, stops) { stays_behind(trip, hostels, gap, stops, stops.size - 1) }
+  if is_undated_plan(trip, hostels, stops) { stays_behind(trip, hostels, gap, stops, stops.size - 1) }
 }
 
 pub fn find(trip: Trip, hostels: [Hostel]) -> List<Gap> {
@@ -54,7 +54,7 @@ pub fn find(trip: Trip, hostels: [Hostel]) -> List<Gap> {
   claim if result.is_empty()
       and hostels.has(trip.destination)
       and trip.destination.takes_walkers() {
-    any stops: List<Hostel> { is_plan(trip, hostels, stops) }
+    any stops: List<Hostel> { is_undated_plan(trip, hostels, stops) }
   }
 
   line = trip.passes(hostels)
@@ -81,7 +81,7 @@ pub fn find(trip: Trip, hostels: [Hostel]) -> List<Gap> {
 
   if distance(from, trip.destination) > trip.limit { gaps.push(Gap { from, to: trip.destination }) }
   prove if gaps.is_empty() and hostels.has(trip.destination) and trip.destination.takes_walkers() {
-    is_plan(trip, hostels, walk + [trip.destination])
+    is_undated_plan(trip, hostels, walk + [trip.destination])
   }
 
   gaps

@@ -1,7 +1,8 @@
 // Chooses the stops whose worst night is best.
 import ../share/route { Hostel, Rating, Trip }
 import ./fewest_days
-import ./plan_rules { has_no_night_below, has_worst_night, is_plan }
+import ./night_by_night
+import ./plan_rules { avoids_periods, has_no_night_below, has_worst_night, is_plan }
 
 // `stops` has the hostel for each night, and ends with the destination.
 pub data Plan { stops: List<Hostel>, worst: Rating }
@@ -58,9 +59,27 @@ pub fn better_than(hostels: [Hostel], floor: Rating) -> List<Hostel> {
   hostels.filter(hostel => hostel.rating is some(rating) and rating > floor)
 }
 
+// Periods only take choices away. So if the quickest way without them is open on all its nights,
+// it's the answer, and there's no need for the slower search by dates.
 fn quickest(trip: Trip, hostels: [Hostel]) -> Plan? {
-  stops = try fewest_days.find(trip, hostels)
+  undated = try fewest_days.find(trip, hostels)
+  stops = if is_open_each_night(trip, undated) {
+    undated
+  } else {
+    try night_by_night.find(trip, hostels)
+  }
+
   Plan { worst: worst_night(stops), stops }
+}
+
+fn is_open_each_night(trip: Trip, stops: [Hostel]) -> Bool {
+  claim result == (avoids_periods(trip, stops) and every stop in stops { not stop.is_closed })
+
+  for day, stop in stops {
+    if not stop.is_open_on(trip.night(day)) { return false }
+  }
+
+  true
 }
 
 pub fn worst_night(stops: [Hostel]) -> Rating {

@@ -1,12 +1,17 @@
+import time
 import ../share/route { DailyLimit, Km, Marker }
+import ./my_reviews { date }
+import ./periods { every_year, once }
 
 pub fn hostel(name: Str, km: Marker, rating: Rating?, is_closed: Bool = false) -> Hostel {
   Hostel { id: name, name, town: "Town", km, is_closed, rating }
 }
 
-// The trip from the first of these hostels to the last.
+pub fn may_day() -> time.Date { date("2027-05-01") }
+
+// The trip from the first of these hostels to the last, setting out on 1 May.
 pub fn whole_trip(hostels: [Hostel], limit: DailyLimit) -> Trip {
-  Trip { start: hostels[0], destination: hostels[hostels.size - 1], limit }
+  Trip { start: hostels[0], destination: hostels[hostels.size - 1], limit, first_day: may_day() }
 }
 
 fn stops_for(hostels: [Hostel], limit: DailyLimit) -> Text {
@@ -59,6 +64,30 @@ test "a full tie goes to the better beds, and then to the more even days" {
     == "c z"
 }
 
+test "a walk takes more, shorter days to reach a hostel after it opens, but never waits" {
+  opening_after = each("01", "02", "03")
+  hostels = [
+    hostel("a", 0, 5),
+    hostel("b", 5, 5),
+    hostel("c", 10, 5),
+    hostel("next to c", 10, 4),
+    Hostel { ..hostel("d", 15, 5), periods: [once("2027-04-01", "2027-05-{opening_after}")] },
+  ]
+  expect stops_for(hostels, 20) == match opening_after {
+    "01" => "c d"
+    "02" => "b c d"
+    else => "no plan"
+  }
+}
+
+test "a night after the year 9999 is still closed by a yearly period" {
+  closed_in_winter = Hostel { ..hostel("c", 20, 5), periods: [every_year("01-01", "01-01")] }
+  hostels = [hostel("a", 0, 5), hostel("b", 10, 5), closed_in_winter]
+  trip = Trip { ..whole_trip(hostels, 10), first_day: date("9999-12-31") }
+  expect best_plan(trip, hostels) is none
+  expect best_plan(Trip { ..trip, first_day: date("9999-12-30") }, hostels) is not none
+}
+
 // ## Against trying every choice of stops
 
 // Few places and few ratings make for many ties, and for towns with several hostels.
@@ -77,13 +106,48 @@ pub fn drawn_route(sketches: [Sketch]) -> List<Hostel> {
   })
 }
 
+// A rated hostel, which is closed from `from` May for `nights`, once or every year.
+type DayInMay = Int where 1 <= it <= 4
+type FewNights = Int where 0 <= it <= 3
+type GoodGrade = Int where 3 <= it <= 5
+
+pub data DatedSketch {
+  place: Place,
+  grade: GoodGrade,
+  from: DayInMay,
+  nights: FewNights,
+  is_yearly: Bool,
+}
+
+pub fn dated_route(sketches: [DatedSketch]) -> List<Hostel> {
+  List.filled_by(sketches.size, i => {
+    DatedSketch { place, grade, from, nights, is_yearly } = sketches[i]
+    open = hostel("{i}", Km(place), Rating(grade))
+    if nights == 0 { return open }
+    (first, last) = (Text("05-0{from}"), Text("05-0{from + nights - 1}"))
+    period = if is_yearly { every_year(first, last) } else { once("2027-{first}", "2027-{last}") }
+    Hostel { ..open, periods: [period] }
+  })
+}
+
+// This is only right for a drawn route, in May 2027.
+fn is_shut(stop: Hostel, day_in_may: Int) -> Bool {
+  stop.is_closed or stop.periods.any(period => match period.nights {
+    :once(dates) => dates.first.day <= day_in_may <= dates.last.day
+    :every_year(season) => season.first.day <= day_in_may <= season.last.day
+  })
+}
+
 // Plans compare by this, and the least is best. It's none if the stops aren't a plan.
 fn rank(trip: Trip, stops: [Hostel]) -> (Int, Int, Int, Int)? {
   direction = if trip.destination.km > trip.start.km { 1 } else { -1 }
   var at = trip.start.km.units, worst = 500, total = 0, strain = 0
-  for stop in stops {
+  for day, stop in stops {
     length = (stop.km.units - at) * direction
-    if length <= 0 or length > trip.limit.units or stop.is_closed { return none }
+    if length <= 0 or length > trip.limit.units or is_shut(stop, trip.first_day.day + day) {
+      return none
+    }
+
     rating = (try stop.rating).units
     (at, worst, total, strain) =
       (stop.km.units, min(worst, rating), total + rating, strain + length * length)
@@ -101,9 +165,25 @@ fn best_rank(trip: Trip, hostels: [Hostel]) -> (Int, Int, Int, Int)? {
 }
 
 test "no choice of stops beats the planner's" (sketches: [Sketch; 8], reach: Reach) {
+  check_against_every_choice(drawn_route(sketches), reach)
+}
+
+test "nor does any that the dates allow" (sketches: [DatedSketch; 8], reach: Reach) {
+  check_against_every_choice(dated_route(sketches), reach)
+}
+
+test "the two searches choose the same stops if there are no periods" (
+  sketches: [Sketch; 8],
+  reach: Reach,
+) {
   hostels = drawn_route(sketches)
+  trip = whole_trip(hostels, Km(reach))
+  expect night_by_night.find(trip, hostels) == fewest_days.find(trip, hostels)
+}
+
+fn check_against_every_choice(hostels: [Hostel], reach: Reach) {
   for destination in hostels {
-    trip = Trip { start: hostels[0], destination, limit: Km(reach) }
+    trip = Trip { start: hostels[0], destination, limit: Km(reach), first_day: may_day() }
     if destination.km == trip.start.km { continue }
     plan = best_plan(trip, hostels)
     expected = best_rank(trip, hostels)

@@ -1,5 +1,6 @@
 // What it means for the planner to be given the stored hostels, and the trip that was asked for.
 // None of this runs.
+import time
 import ../share/route { DailyLimit, Hostel, Trip }
 import ./rating_rules { is_rating_of }
 import ./state { State }
@@ -37,12 +38,14 @@ pub spec fn is_asked_trip(
   from: Str,
   to: Str,
   limit: DailyLimit,
+  first_day: time.Date,
 ) -> Bool {
   route.has(trip.start)
     and trip.start.id == from
     and route.has(trip.destination)
     and trip.destination.id == to
     and trip.limit == limit
+    and trip.first_day == first_day
 }
 
 pub spec fn are_listed_apart(db: State, from: Str, to: Str) -> Bool {

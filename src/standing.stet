@@ -23,7 +23,7 @@ pub data Standing {
 pub spec fn is_rest_of(walk: Walk, today: time.Date, route: [Hostel], trip: Trip) -> Bool {
   behind = walk_rules.nights_behind(walk, today)
   behind < walk.stop_ids.size
-    and is_asked_trip(trip, route, place_after(walk, behind), destination_of(walk), walk.limit)
+    and is_asked_trip(trip, route, place_after(walk, behind), destination_of(walk), walk.limit, walk_rules.next_day(walk, today))
 }
 
 // These are the saved stops for the nights still to come, and they still keep the rules of a plan.
@@ -67,7 +67,8 @@ pub fn of(walk: Walk, route: [Hostel], today: time.Date) -> Standing {
   ahead = walk.stop_ids[nights_behind..]
   destination_id = ahead.last() else return Standing { nights_behind }
   start_id = walk.stop_ids.get(nights_behind - 1) else walk.start_id
-  trip = plans.trip_between(route, start_id, destination_id, walk.limit) catch refusal {
+  next_day = if nights_behind > 0 { today } else { walk.schedule.first_day else today }
+  trip = plans.trip_between(route, start_id, destination_id, walk.limit, next_day) catch refusal {
     return Standing { nights_behind, problems: [refusal.message] }
   }
 

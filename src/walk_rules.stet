@@ -31,10 +31,10 @@ pub spec fn are_as_listed(route: [Hostel], ids: [Text], stops: [Hostel?]) -> Boo
 }
 
 // These are the stops of the best plan for that trip, by the stored hostels, closures and reviews.
-pub spec fn are_best_stops(db: State, from: Str, to: Str, limit: DailyLimit, ids: [Text]) -> Bool {
+pub spec fn are_best_stops(db: State, from: Str, to: Str, limit: DailyLimit, first_day: time.Date, ids: [Text]) -> Bool {
   any route: List<Hostel> {
     is_stored_route(db, route) and any trip: Trip {
-      is_asked_trip(trip, route, from, to, limit) and any plan: Plan {
+      is_asked_trip(trip, route, from, to, limit, first_day) and any plan: Plan {
         is_best_plan(trip, route, plan) and have_ids(plan.stops, ids)
       }
     }
@@ -47,6 +47,11 @@ pub spec fn nights_behind(walk: Walk, today: time.Date) -> Int {
     none => 0
     some(first_day) => max(0, min(time.days_between(first_day, today), walk.stop_ids.size))
   }
+}
+
+// The day on which the rest of the walk begins. A walk with no first day sets out today.
+pub spec fn next_day(walk: Walk, today: time.Date) -> time.Date {
+  if walk.schedule.first_day is some(day) and nights_behind(walk, today) == 0 { day } else { today }
 }
 
 // Where the walker is after that many nights.

@@ -170,7 +170,14 @@ export mutation save(
       and walk.limit == limit
       and walk.schedule.first_day == first_day
       and walk.stop_ids == stops.value
-      and are_best_stops(old db, from, to, limit, walk.stop_ids)
+      and are_best_stops(
+        old db,
+        from,
+        to,
+        limit,
+        first_day else spain.today(old tx.now),
+        walk.stop_ids,
+      )
   }
 
   claim if succeeds {
@@ -184,7 +191,7 @@ export mutation save(
   }
 
   route = hostels.along_route(db)
-  trip = plans.trip_between(route, from, to, limit)
+  trip = plans.trip_between(route, from, to, limit, first_day else spain.today(tx.now))
   walk = Walk {
     title: "{trip.start.town} to {trip.destination.town}",
     start_id: from,
@@ -236,7 +243,14 @@ export mutation replan(
 spec fn is_replanned(db: State, was: Walk, today: time.Date, ahead: [Text], ids: [Text]) -> Bool {
   behind = nights_behind(was, today)
   ids == was.stop_ids[..behind] + ahead
-    and are_best_stops(db, place_after(was, behind), destination_of(was), was.limit, ahead)
+    and are_best_stops(
+      db,
+      place_after(was, behind),
+      destination_of(was),
+      was.limit,
+      walk_rules.next_day(was, today),
+      ahead,
+    )
 }
 
 const plan_changed = "The plan has changed since you saw it. Have another look before you save it."

@@ -25,7 +25,7 @@ fn read_limit(given: Text?) -> DailyLimit? {
 view PlanScreen(from: Text = "", to: Text = "", limit: Text? = none) at "/" in Layout {
   live me = await Server.account.me()
   live route = await Server.hostels.list()
-  live answer = await Server.plans.answer(from, to, read_limit(limit) else usual_limit)
+  live answer = await Server.plans.answer(from, to, read_limit(limit) else usual_limit, none)
 
   <hgroup class="hero" class.roomy={@answer is :not_asked}>
     <h1>"Walk the Camino without a bad night"</h1>
