@@ -5,6 +5,7 @@ import ./gaps
 import ./gaps { Gap }
 import ./planner
 import ./planner { Plan }
+import ./reach
 
 // What a longer daily limit would give.
 pub data Offer { limit: DailyLimit, worst: Rating, days: Int }
@@ -21,6 +22,7 @@ pub data Advice {
 }
 
 const max_suggestions = 3
+const max_limit: DailyLimit = 100
 
 // Nobody who asks for 20 km a day wants to hear what 45 would do for their sleep.
 const max_extra: Km = 10
@@ -75,13 +77,31 @@ fn offers(trip: Trip, hostels: [Hostel], plan: Plan?) -> List<Offer> {
 }
 
 // To sleep only at hostels that are above `floor`, the walker has to cross the longest gap that
-// those leave.
+// those leave. That's enough, unless closed periods get in the way.
 fn first_offer_above(floor: Rating, trip: Trip, hostels: [Hostel]) -> Offer? {
   better = planner.better_than(hostels, floor)
-  longest = try gaps.find(trip, better).map(gap => distance(gap.from, gap.to)).max()
-  limit = try DailyLimit.of(longest)
-  plan = try planner.best_plan(Trip { ..trip, limit }, better)
+  if not better.has(trip.destination) or not trip.destination.takes_walkers() { return none }
+  longest = gaps.find(trip, better).map(gap => distance(gap.from, gap.to)).max()
+  least = try DailyLimit.of(longest else trip.limit)
+  offer_for(least, trip, better)
+    else offer_for(try shortest_above(least, trip, better), trip, better)
+}
+
+fn offer_for(limit: DailyLimit, trip: Trip, hostels: [Hostel]) -> Offer? {
+  plan = try planner.best_plan(Trip { ..trip, limit }, hostels)
   Offer { limit, worst: plan.worst, days: plan.stops.size }
+}
+
+// A longer limit allows every plan that a shorter one does, so this can search by halves.
+fn shortest_above(too_short: DailyLimit, trip: Trip, hostels: [Hostel]) -> DailyLimit? {
+  var low = too_short, high = max_limit
+  if not reach.has_plan(Trip { ..trip, limit: high }, hostels) { return none }
+  while high - low > 0.1 {
+    limit: DailyLimit = Km.units((low.units + high.units) / 2)
+    if reach.has_plan(Trip { ..trip, limit }, hostels) { high = limit } else { low = limit }
+  }
+
+  high
 }
 
 fn other_destinations(trip: Trip, hostels: [Hostel]) -> List<Hostel> {

@@ -1,4 +1,6 @@
-import ./planner { drawn_route, hostel, may_day, Reach, Sketch, whole_trip }
+import ./planner {
+  dated_route, DatedSketch, drawn_route, hostel, may_day, Reach, Sketch, whole_trip,
+}
 
 fn advice_for(hostels: [Hostel], limit: DailyLimit) -> Advice {
   for_trip(whole_trip(hostels, limit), hostels)
@@ -67,4 +69,24 @@ test "an offer is what its limit gives, and a tenth less gives nothing better" (
     expect planner.best_plan(Trip { ..trip, limit: offer.limit - 0.1 }, hostels)?.worst == worst
     worst = offer.worst
   }
+}
+
+test "the offers are the limits at which the dates first allow a better night" (
+  sketches: [DatedSketch; 8],
+  reach: Reach,
+) {
+  hostels = dated_route(sketches)
+  trip = whole_trip(hostels, Km(reach))
+  if trip.start.km == trip.destination.km { return }
+
+  // The hostels are whole kilometres apart, and no more than 12.
+  var expected = List<Offer>(), worst = planner.best_plan(trip, hostels)?.worst
+  for km in reach + 1..=12 {
+    plan = planner.best_plan(Trip { ..trip, limit: Km(km) }, hostels) else continue
+    if plan.worst == worst or (km > reach + 10 and worst is not none) { continue }
+    expected.push(Offer { limit: Km(km), worst: plan.worst, days: plan.stops.size })
+    worst = plan.worst
+  }
+
+  expect for_trip(trip, hostels).offers == expected
 }

@@ -3,6 +3,7 @@
 import ../share/route { distance, Hostel, Trip }
 import ./fewest_days { Way }
 import ./plan_rules { is_plan }
+import ./reach
 
 // Returns the stops, or none if the destination can't be reached by way of `hostels`.
 pub fn find(trip: Trip, hostels: [Hostel]) -> List<Hostel>? {
@@ -10,6 +11,9 @@ pub fn find(trip: Trip, hostels: [Hostel]) -> List<Hostel>? {
   claim every other: List<Hostel> {
     if is_plan(trip, hostels, other) { result is some(stops) and stops.size <= other.size }
   }
+
+  // This search is at its slowest when there's nothing to find.
+  if not reach.has_plan(trip, hostels) { return none }
 
   line = trip.passes(hostels)
   last = try line.find(trip.destination)

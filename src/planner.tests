@@ -164,6 +164,9 @@ fn best_rank(trip: Trip, hostels: [Hostel]) -> (Int, Int, Int, Int)? {
   choices.filter_map(stops => rank(trip, stops)).min()
 }
 
+// Whether any choice of stops is a plan.
+pub fn can_walk(trip: Trip, hostels: [Hostel]) -> Bool { best_rank(trip, hostels) is not none }
+
 test "no choice of stops beats the planner's" (sketches: [Sketch; 8], reach: Reach) {
   check_against_every_choice(drawn_route(sketches), reach)
 }
