@@ -65,8 +65,9 @@ svg.lit { color: light-dark(#c98f00, var(--waymark)); fill: var(--waymark) }
 .trip-form { display: grid; gap: 1rem; align-items: start; max-width: none; border-top: 4px solid var(--waymark) }
 .picker { display: grid; gap: .3rem; grid-template-columns: minmax(0, 1fr) }
 .picker input { width: 100% }
-@media (min-width: 56rem) {
-  .trip-form { grid-template-columns: 1fr 1fr 9rem auto }
+@media (min-width: 40rem) { .trip-form { grid-template-columns: 1fr 1fr } }
+@media (min-width: 68rem) {
+  .trip-form { grid-template-columns: 1fr 1fr 8rem 10.5rem auto }
   .trip-form > button { margin-top: 1.6rem }
 }
 .principles { gap: 2rem; padding-top: 1rem }

@@ -3,10 +3,11 @@ import server/scenarios { TestClient, wait }
 import ../share/review { Stars }
 import ../share/route { Km, Marker }
 import ./account { joined, signed_in }
-import ./hostels { add_hostel, close_hostel }
+import ./hostels { add_hostel, close_hostel, seen_entry }
 import ./main { play }
 import ./moderation { hide_newest }
 import ./my_reviews { rate, rate_again }
+import ./periods { add_period, change_period, every_year, once }
 
 // Each hostel has one review, by Rita. The quickest walk at 20 km a day stops at the Cave, and the
 // best one takes a day more, by the Barn and the Dome.
@@ -51,9 +52,9 @@ test "a visitor plans a walk, and reads each day of it" with scenarios, test_tab
     tab.click("Plan my walk")
     expect tab.texts(css(".stats dd")) == ["3.0 ★", "3", "40.0 km", "15.5 km"]
     expect tab.texts(css(".itinerary li")) == [
-      "Day 1 Barn Barnton · km 22.5 12.5 km 4.0",
-      "Day 2 Dome Dometon · km 38.0 15.5 km 3.0 Worst night",
-      "Day 3 End Endton · km 50.0 12.0 km 5.0",
+      "Day 1 Mon, Mar 1 Barn Barnton · km 22.5 12.5 km 4.0",
+      "Day 2 Tue, Mar 2 Dome Dometon · km 38.0 15.5 km 3.0 Worst night",
+      "Day 3 Wed, Mar 3 End Endton · km 50.0 12.0 km 5.0",
     ]
 
     expect tab.texts(css(".offer")) == ["Up to 27.5 km a day Worst night 4.0, in 2 days"]
@@ -224,5 +225,152 @@ fn places(tab: BrowserTab, selector: Str, count: Size) -> List<Text> {
   List.filled_by(count, i => {
     circle = css("{selector}:nth-of-type({i + 1})")
     "{tab.attribute(circle, "cx") else "?"} {tab.attribute(circle, "cy") else "?"}"
+  })
+}
+
+// ## Dated plans
+
+// The Gate is unrated, and the Bridge is closed every winter.
+pub fn winter_route() -> Route {
+  var route = Route { admin: signed_in("admin"), rita: joined("rita"), ids: Map() }
+  hostels: List<(Text, Marker, Stars?)> = [
+    ("Gate", 0, none), ("Mill", 10, 4), ("Bridge", 20, 5), ("Tower", 25, 3), ("Abbey", 40, 5),
+  ]
+  for (name, km, rating) in hostels {
+    id = add_hostel(route.admin, name, km)
+    if rating is some(stars) { rate(route.rita, id, stars) }
+    route.ids[name] = id
+  }
+
+  add_period(route.admin, route.id("Bridge"), every_year("11-01", "03-31", "Winter"))
+  route
+}
+
+pub fn Route.dated(
+  self,
+  first_day: Str,
+  from: Str = "Gate",
+  to: Str = "Abbey",
+  limit: Str = "20",
+) -> Text {
+  "{@address(from, to, limit)}&first_day={first_day}"
+}
+
+// Returns the stops and the worst night of the plan at that address.
+fn plan_at(tab: BrowserTab, address: Str) -> Text {
+  tab.visit(address)
+  worst = tab.texts(css(".stats .toned")).first() else return "no plan"
+  "{stops_shown(tab).join(" ")}, {worst}"
+}
+
+test "a plan only stops at a hostel in its season, and an offer keeps the first day"
+    with scenarios, test_tabs {
+  play(() => {
+    (route, tab) = (winter_route(), open_tab("/"))
+    for day in ["2027-04-01", "2027-10-31"] {
+      expect plan_at(tab, route.dated(day)) == "Bridge Abbey, 5.0 ★"
+    }
+
+    for day in ["2027-03-30", "2027-11-01"] {
+      expect plan_at(tab, route.dated(day)) == "Mill Tower Abbey, 3.0 ★"
+      expect tab.texts(css(".offer")) == ["Up to 30.0 km a day Worst night 4.0, in 2 days"]
+      tab.click(css(".offer"))
+      expect tab.address() == route.dated(day, limit: "30.0")
+        and stops_shown(tab) == ["Mill", "Abbey"]
+    }
+  })
+}
+
+test "each stop has to be open on its own night, and the start needn't be"
+    with scenarios, test_tabs {
+  play(() => {
+    route = winter_route()
+    tab = open_tab(route.address("Gate", "Abbey", "20"))
+    tab.type("First day, if not today", "2027-03-31")
+    tab.click("Plan my walk")
+    expect tab.address() == route.dated("2027-03-31", limit: "20.0")
+    expect tab.is_visible("Setting out on Mar 31, 2027")
+    expect tab.texts(css(".itinerary li")) == [
+      "Day 1 Wed, Mar 31 Mill Millton · km 10.0 10.0 km 4.0 Worst night",
+      "Day 2 Thu, Apr 1 Bridge Bridgeton · km 20.0 10.0 km 5.0",
+      "Day 3 Fri, Apr 2 Abbey Abbeyton · km 40.0 20.0 km 5.0",
+    ]
+
+    expect plan_at(tab, route.dated("2027-03-31", from: "Abbey", to: "Mill")) == "Tower Mill, 3.0 ★"
+    expect plan_at(tab, route.dated("2027-04-01", from: "Abbey", to: "Mill"))
+      == "Bridge Mill, 4.0 ★"
+    expect plan_at(tab, route.dated("2027-03-15", from: "Bridge")) == "Abbey, 5.0 ★"
+  })
+}
+
+test "29 February is closed just if a period takes it in" with scenarios, test_tabs {
+  play(() => {
+    (route, tab) = (winter_route(), open_tab("/"))
+    add_period(route.admin, route.id("Mill"), every_year("12-01", "02-28"))
+    expect plan_at(tab, route.dated("2028-02-29", to: "Mill")) == "Mill, 4.0 ★"
+    expect plan_at(tab, route.dated("2028-02-28", to: "Mill")) == "no plan"
+    change_period(route.admin, route.id("Mill"), every_year("12-01", "02-29"))
+    expect plan_at(tab, route.dated("2028-02-29", to: "Mill")) == "no plan"
+    for day in ["2027-03-01", "2028-03-01"] {
+      expect plan_at(tab, route.dated(day, to: "Mill")) == "Mill, 4.0 ★"
+    }
+  })
+}
+
+test "a hostel that's marked as closed is closed in its season too" with scenarios, test_tabs {
+  play(() => {
+    (route, tab) = (winter_route(), open_tab("/"))
+    close_hostel(route.admin, route.id("Bridge"))
+    expect plan_at(tab, route.dated("2027-06-01")) == "Mill Tower Abbey, 3.0 ★"
+    route.admin.send(Server.hostels.reopen(seen_entry(route.id("Bridge"))))
+    expect plan_at(tab, route.dated("2027-06-02")) == "Bridge Abbey, 5.0 ★"
+  })
+}
+
+test "with no first day, a plan is for setting out today in Spain, and says so"
+    with scenarios, test_tabs {
+  play(() => {
+    (route, tab) = (winter_route(), open_tab("/"))
+    expect plan_at(tab, route.address("Gate", "Abbey", "20")) == "Mill Tower Abbey, 3.0 ★"
+    expect tab.is_visible("Setting out today, Mar 1, 2027")
+    tab.click(css(".offer"))
+    expect tab.address() == route.address("Gate", "Abbey", "30.0")
+
+    change_period(route.admin, route.id("Bridge"), once("2027-03-01", "2027-03-01"))
+    wait(14h)
+    expect plan_at(tab, route.address("Gate", "Abbey", "20")) == "Bridge Abbey, 5.0 ★"
+    expect tab.is_visible("Setting out today, Mar 2, 2027")
+  })
+}
+
+test "a first day that can't be read, or is before 2000, gets a warning and no plan"
+    with scenarios, test_tabs {
+  play(() => {
+    (route, tab) = (winter_route(), open_tab("/"))
+    for (day, warning) in [
+      ("soon", "can't be read"), ("2027-02-29", "can't be read"), ("1/4/2027", "can't be read"),
+      ("0027-04-01", "Check the year."), ("1999-12-31", "Check the year."),
+    ] {
+      expect plan_at(tab, route.dated(day)) == "no plan" and tab.count(css(".trip-title")) == 0
+      expect tab.has_text(css(".alert.warning"), warning)
+    }
+
+    expect plan_at(tab, route.dated("2000-01-01")) == "Mill Tower Abbey, 3.0 ★"
+    tab.type("First day, if not today", "0027-04-01")
+    tab.click("Plan my walk")
+    expect stops_shown(tab).is_empty() and tab.has_text(css(".alert.warning"), "Check the year.")
+  })
+}
+
+test "the whole route and another destination are offered for the same first day"
+    with scenarios, test_tabs {
+  play(() => {
+    route = winter_route()
+    tab = open_tab("/?limit=20&first_day=2027-06-01")
+    tab.click("Plan Gateton to Abbeyton")
+    close_hostel(route.admin, route.id("Abbey"))
+    wait(5s)
+    tab.click("End at Tower")
+    expect tab.address() == route.dated("2027-06-01", to: "Tower", limit: "20.0")
   })
 }

@@ -40,6 +40,7 @@ pub data PastNight { day: Int, hostel: Hostel, reviewed_night: time.Date? }
 // planning those days afresh gives.
 pub data Detail {
   summary: Summary,
+  today: time.Date,
   past_nights: List<PastNight>,
   stops_ahead: List<Hostel?>,
   kept: Plan?,
@@ -110,9 +111,11 @@ export query detail(user: User, db: State, now: Now, id: Text) -> Detail {
   }
 
   (walk, route) = (access.own_walk(db, user, id), hostels.along_route(db))
-  current = standing.of(walk, route, spain.today(now))
+  today = spain.today(now)
+  current = standing.of(walk, route, today)
   Detail {
     summary: summarize(id, walk, current),
+    today,
     past_nights: past_nights(db, user, walk.stop_ids[..current.nights_behind]),
     stops_ahead: look_up(route, walk.stop_ids[current.nights_behind..]),
     kept: current.kept,

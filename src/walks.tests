@@ -139,8 +139,10 @@ test "a visitor signs in, saves a walk, sets out, and rates the first night"
     tab = open_tab(route.address("Abbey", "End", "20"))
     tab.click("Sign in to save this walk")
     sign_in_by_form(tab, "ann", "a-password")
+    tab.type("First day, if not today", "2027-03-05")
+    tab.click("Plan my walk")
     tab.click("Save this walk")
-    tab.type("First day of walking, if you know it", "2027-03-05")
+    expect tab.is_visible("Its first day is Mar 5, 2027.")
     tab.click("Save")
     expect tab.texts(css("main hgroup"))
       == ["Abbeyton to Endton 3 days of up to 20.0 km, from Mar 5, 2027"]
@@ -173,14 +175,12 @@ test "a first day before 2000 is refused, in a new walk or a moved one" with sce
     (route, ann) = (small_route(), joined("ann"))
     (tab, beside_field) =
       (ann.open_tab(route.address("Abbey", "End", "20")), css("label + .field-error"))
-    tab.click("Save this walk")
     for first_day in ["0027-05-01", "1999-12-31"] {
-      tab.type("First day of walking, if you know it", first_day)
-      tab.click("Save")
-      expect tab.texts(beside_field) == ["Check the year."]
+      expect save_walk(ann, route, date(first_day)) fails e
+        and (e.field, e.message) == ("first_day", "Check the year.")
     }
 
-    tab.type("First day of walking, if you know it", "")
+    tab.click("Save this walk")
     tab.click("Save")
     tab.click("Set dates")
     for first_day in ["0027-05-01", "1999-12-31"] {

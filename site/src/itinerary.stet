@@ -5,11 +5,17 @@ import ../../share/route { distance, Hostel, Km, Trip }
 import ../../src/planner { Plan }
 import ./rating_parts { rating_text, rating_tone, RatingBadge }
 
-// Places a plan within a saved walk, which may have dates and may be under way.
-pub data Calendar { first_day: time.Date? = none, nights_behind: Int = 0 }
+// Gives a plan its dates, within a walk that may be under way. If the walker gave no first day,
+// it `is_for_today`.
+pub data Calendar { first_day: time.Date, is_for_today: Bool, nights_behind: Int = 0 }
 
 // Days count from 1, at the start of the whole walk.
-pub fn Calendar.date_of(self, day: Int) -> time.Date? { (try @first_day).plus_days(day - 1) }
+pub fn Calendar.date_of(self, day: Int) -> time.Date? { @first_day.plus_days(day - 1) }
+
+// The first day to give another plan for the same nights.
+pub fn Calendar.day_to_keep(self) -> time.Date? {
+  if @is_for_today { none } else { @date_of(@nights_behind + 1) }
+}
 
 fn day_lengths(trip: Trip, plan: Plan) -> List<Km> {
   List.filled_by(

@@ -1,5 +1,6 @@
 // What prevents a plan, and what a walker could change to get one, or a better one.
 import icons { Icon }
+import time
 import ../../share/route { distance, Hostel }
 import ../../src/advice { Advice }
 import ../../src/gaps { Gap }
@@ -7,14 +8,15 @@ import ./itinerary { Place }
 import ./rating_parts { rating_text, RatingBadge, standing_text }
 import ./trip_form { plan_address }
 
-pub view Obstacles(advice: Advice) {
+// In these views, `first_day` is the one to keep in a link to another plan.
+pub view Obstacles(advice: Advice, first_day: time.Date?) {
   <div class="stack">
-    if not advice.trip.destination.takes_walkers() { <UnusableDestination advice={advice}/> }
+    if not advice.trip.destination.takes_walkers() { <UnusableDestination advice={advice} first_day={first_day}/> }
     for gap in advice.gaps key gap.from.id { <GapCard advice={advice} gap={gap}/> }
   </div>
 }
 
-view UnusableDestination(advice: Advice) {
+view UnusableDestination(advice: Advice, first_day: time.Date?) {
   live trip = advice.trip
 
   <article class="card stack obstacle">
@@ -32,7 +34,7 @@ view UnusableDestination(advice: Advice) {
           <a
             class="button small"
             aria-label="End at {other.name}"
-            href={plan_address(@trip.start.id, other.id, @trip.limit)}
+            href={plan_address(@trip.start.id, other.id, @trip.limit, first_day)}
           >
             "End here"
           </a>
@@ -70,7 +72,7 @@ view GapCard(advice: Advice, gap: Gap) {
   </article>
 }
 
-pub view Offers(advice: Advice) {
+pub view Offers(advice: Advice, first_day: time.Date?) {
   live trip = advice.trip
 
   if advice.offers.is_empty() and advice.plan is none { return }
@@ -88,7 +90,7 @@ pub view Offers(advice: Advice) {
       </p>
     }
     for offer in advice.offers key offer.limit.units {
-      <a class="offer" href={plan_address(@trip.start.id, @trip.destination.id, offer.limit)}>
+      <a class="offer" href={plan_address(@trip.start.id, @trip.destination.id, offer.limit, first_day)}>
         <span class="place">
           <strong>"Up to {offer.limit} km a day"</strong>
           <small class="muted">

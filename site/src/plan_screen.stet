@@ -1,10 +1,13 @@
 // The first screen, where anyone can plan a walk.
 import icons { Icon }
+import locale
+import time
 import ../../share/route { DailyLimit, Hostel, Km }
 import ../../src/account
 import ../../src/advice { Advice }
 import ../../src/hostels
 import ../../src/plans
+import ./itinerary { Calendar }
 import ./layout { Layout }
 import ./obstacles { Offers }
 import ./plan_view { PlanView }
@@ -20,12 +23,13 @@ fn read_limit(given: Text?) -> DailyLimit? {
   DailyLimit.of(try Km.read(text))
 }
 
-// `limit` is text because a number that can't be read from an address is given its default, and
-// the plan could then have longer days than the walker asked for.
-view PlanScreen(from: Text = "", to: Text = "", limit: Text? = none) at "/" in Layout {
+// `limit` and `first_day` are text because what can't be read from an address is given its default,
+// and the plan could then have longer days, or other dates, than the walker asked for.
+view PlanScreen(from: Text = "", to: Text = "", limit: Text? = none, first_day: Text = "") at "/" in Layout {
   live me = await Server.account.me()
   live route = await Server.hostels.list()
-  live answer = await Server.plans.answer(from, to, read_limit(limit) else usual_limit, none)
+  live answer = await Server.plans.answer(from, to, read_limit(limit) else usual_limit, time.Date.parse(first_day))
+  live chosen_day = time.Date.parse(first_day)
 
   <hgroup class="hero" class.roomy={@answer is :not_asked}>
     <h1>"Walk the Camino without a bad night"</h1>
@@ -40,11 +44,12 @@ view PlanScreen(from: Text = "", to: Text = "", limit: Text? = none) at "/" in L
     return
   }
   <TripForm
-    key={(from, to, limit)}
+    key={(from, to, limit, first_day)}
     hostels={@route}
     chosen_from={from}
     chosen_to={to}
     chosen_limit={read_limit(limit)}
+    chosen_day={@chosen_day}
   />
   if read_limit(limit) is not some(daily_limit) {
     <p class="alert warning" role="alert">
@@ -52,43 +57,54 @@ view PlanScreen(from: Text = "", to: Text = "", limit: Text? = none) at "/" in L
     </p>
     return
   }
+  if @chosen_day is none and not first_day.is_empty() {
+    <p class="alert warning" role="alert">
+      "The first day in this address can't be read. Choose one, or leave it blank for today."
+    </p>
+    return
+  }
   match @answer {
-    :not_asked => <Welcome route={@route} limit={daily_limit}/>
+    :not_asked => <Welcome route={@route} limit={daily_limit} first_day={@chosen_day}/>
     :unclear(problem) => <p class="alert warning" role="alert">{problem}</p>
     :advised(advice) => <AdviceView
-      key={(from, to, limit)}
+      key={(from, to, limit, first_day)}
       advice={advice}
+      first_day={@chosen_day}
       is_signed_in={@me is not none}
     />
   }
 }
 
-view AdviceView(advice: Advice, is_signed_in: Bool) {
+view AdviceView(advice: Advice, first_day: time.Date?, is_signed_in: Bool) {
   live trip = advice.trip
   live title = "{@trip.start.town} to {@trip.destination.town}"
+  live calendar = Calendar { first_day: @trip.first_day, is_for_today: first_day is none }
 
   <title>{@title}</title>
   <header class="trip-header">
-    <h2 class="trip-title">{@title}</h2>
+    <hgroup>
+      <h2 class="trip-title">{@title}</h2>
+      <p>"Setting out {if first_day is none { "today," } else { "on" }} {locale.date(@trip.first_day)}"</p>
+    </hgroup>
     if advice.plan is some(plan) {
       if is_signed_in {
-        <SaveWalkButton trip={@trip} plan={plan}/>
+        <SaveWalkButton trip={@trip} plan={plan} first_day={first_day}/>
       } else {
         <SignInButton label="Sign in to save this walk"/>
       }
     }
   </header>
-  <PlanView advice={advice} plan={advice.plan}><Offers advice={advice}/></PlanView>
+  <PlanView advice={advice} plan={advice.plan} calendar={@calendar}><Offers advice={advice} first_day={first_day}/></PlanView>
 }
 
-view Welcome(route: List<Hostel>, limit: DailyLimit) {
+view Welcome(route: List<Hostel>, limit: DailyLimit, first_day: time.Date?) {
   if route.first() is some(first)
       and route.last_where(it => it.takes_walkers()) is some(last)
       and first.km != last.km {
     <RouteChart start={first} end={last} hostels={route.filter(it => it.km <= last.km)}/>
     <p>
       "Going all the way? "
-      <a href={plan_address(first.id, last.id, limit)}>"Plan {first.town} to {last.town}"</a>
+      <a href={plan_address(first.id, last.id, limit, first_day)}>"Plan {first.town} to {last.town}"</a>
     </p>
   }
   <div class="cards principles">

@@ -7,7 +7,7 @@ import ./obstacles { Obstacles }
 import ./route_chart { RouteChart }
 
 // `plan` is the advice's own, or the stops that a saved walk has kept. The children go beside it.
-pub view PlanView(advice: Advice, plan: Plan?, calendar: Calendar = Calendar {}, children: view()) {
+pub view PlanView(advice: Advice, plan: Plan?, calendar: Calendar, children: view()) {
   live trip = advice.trip
 
   if plan is some(found) {
@@ -27,7 +27,7 @@ pub view PlanView(advice: Advice, plan: Plan?, calendar: Calendar = Calendar {},
     if plan is some(found) {
       <Itinerary trip={@trip} plan={found} calendar={calendar}/>
     } else {
-      <Obstacles advice={advice}/>
+      <Obstacles advice={advice} first_day={calendar.day_to_keep()}/>
     }
     <div class="stack">children()</div>
   </div>

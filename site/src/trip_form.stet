@@ -2,13 +2,15 @@
 import icons { Icon }
 import router
 import text_search
+import time
 import widgets/combobox { Option, SearchableSelect }
 import ../../share/route { DailyLimit, Hostel }
-import ./form_parts { Field }
+import ./form_parts { DateField, Field }
 import ./rating_parts { standing_text }
 
-pub fn plan_address(from: Str, to: Str, limit: DailyLimit) -> Href {
-  "/?from={from}&to={to}&limit={limit}"
+pub fn plan_address(from: Str, to: Str, limit: DailyLimit, first_day: time.Date?) -> Href {
+  day = first_day else return "/?from={from}&to={to}&limit={limit}"
+  "/?from={from}&to={to}&limit={limit}&first_day={day}"
 }
 
 pub view TripForm(
@@ -16,8 +18,9 @@ pub view TripForm(
   chosen_from: Text,
   chosen_to: Text,
   chosen_limit: DailyLimit?,
+  chosen_day: time.Date?,
 ) {
-  fn ask(from: Text, to: Text, limit: DailyLimit) { router.push(plan_address(from, to, limit)) }
+  fn ask(from: Text, to: Text, limit: DailyLimit, first_day: time.Date?) { router.push(plan_address(from, to, limit, first_day)) }
 
   <form class="card trip-form" on.submit={ask(form)}>
     <HostelPicker name="from" label="Start from" hostels={hostels} chosen={chosen_from}/>
@@ -29,6 +32,11 @@ pub view TripForm(
       step="0.1"
       value={chosen_limit.map(limit => Text("{limit}")) else ""}
       required
+    />
+    <DateField
+      label="First day, if not today"
+      name="first_day"
+      value={chosen_day.map(day => Text("{day}")) else ""}
     />
     <button class="primary"><Icon name={icons.footprints}/>"Plan my walk"</button>
   </form>

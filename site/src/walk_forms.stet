@@ -2,14 +2,16 @@
 import calls
 import editing { Draft }
 import icons { Icon }
+import locale
 import router
+import time
 import ../../share/route { Trip }
 import ../../src/planner { Plan }
 import ../../src/walks { Summary }
 import ./form_parts { DateField, FormButtons, FormDialog }
 import ./itinerary { Calendar }
 
-pub view SaveWalkButton(trip: Trip, plan: Plan) {
+pub view SaveWalkButton(trip: Trip, plan: Plan, first_day: time.Date?) {
   live decision = calls.deciding_on(plan.stops.map(stop => stop.id))
   var is_open = false
 
@@ -21,7 +23,7 @@ pub view SaveWalkButton(trip: Trip, plan: Plan) {
       <form
         on.submit={
           id = await Server.walks.save(
-            trip.start.id, trip.destination.id, trip.limit, @decision.seen, form,
+            trip.start.id, trip.destination.id, trip.limit, @decision.seen, first_day,
           )
           router.push("/walks/{id}")
         }
@@ -29,7 +31,13 @@ pub view SaveWalkButton(trip: Trip, plan: Plan) {
         <p class="muted">
           "Only you can see it. When you open it, you'll be told if one of its stops has closed."
         </p>
-        <DateField label="First day of walking, if you know it" name="first_day" autofocus/>
+        <p>
+          if first_day is some(day) {
+            "Its first day is {locale.date(day)}."
+          } else {
+            "It has no first day, so it's checked as if you set out on the day that you open it."
+          }
+        </p>
         <FormButtons submit="Save" on.cancel={@is_open = false}/>
       </form>
     </FormDialog>

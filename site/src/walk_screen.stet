@@ -20,7 +20,8 @@ view WalkScreen(id: Text) at "/walks/{id}" in Layout {
   live detail = await Server.walks.detail(id)
   live walk = @detail.summary
   live calendar = Calendar {
-    first_day: @walk.schedule.first_day,
+    first_day: @walk.schedule.first_day else @detail.today,
+    is_for_today: @walk.schedule.first_day is none,
     nights_behind: @walk.nights_behind,
   }
 
@@ -59,7 +60,7 @@ view WalkScreen(id: Text) at "/walks/{id}" in Layout {
       if @detail.kept is some(kept) {
         <Improvement id={id} kept={kept} advice={advice} calendar={@calendar}/>
       } else {
-        <Offers advice={advice}/>
+        <Offers advice={advice} first_day={@calendar.day_to_keep()}/>
         <SavedStops stops={@detail.stops_ahead} calendar={@calendar}/>
       }
       <PastNights nights={@detail.past_nights} calendar={@calendar}/>
@@ -129,7 +130,7 @@ view Improvement(id: Text, kept: Plan, advice: Advice, calendar: Calendar) {
     </p>
     <div class="row">
       <ReplanButton id={id} plan={best} calendar={calendar} label="Switch to it"/>
-      <a href={plan_address(@trip.start.id, @trip.destination.id, @trip.limit)}>"See it first"</a>
+      <a href={plan_address(@trip.start.id, @trip.destination.id, @trip.limit, calendar.day_to_keep())}>"See it first"</a>
     </div>
   </div>
 }

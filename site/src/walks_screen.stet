@@ -26,7 +26,7 @@ view WalksScreen() at "/walks" in Layout {
 
 pub fn outline(walk: Summary) -> Text {
   length: Text = "{walk.days.with_noun("day", "days")} of up to {walk.limit} km"
-  first_day = walk.schedule.first_day else return length
+  first_day = walk.schedule.first_day else return "{length}, checked as if you set out today"
   "{length}, from {locale.date(first_day)}"
 }
 
