@@ -11,22 +11,24 @@ pub type Marker = Km where 0 <= it <= 2_000, "Enter a distance from 0 to 2,000 k
 // The average of a hostel's latest reviews.
 pub type Rating = Decimal(2)
 
-// `rating` is none until the hostel has a review that counts.
+// `closure` says why it's marked as closed, if it is. `rating` is none until the hostel has a review
+// that counts.
 pub data Hostel {
   key id: Text,
   name: Text,
   town: Text,
   km: Marker,
-  is_closed: Bool = false,
+  closure: Text? = none,
   rating: Rating? = none,
   periods: List<Period> = [],
 }
 
-// This leaves its periods out of account.
-pub fn Hostel.takes_walkers(self) -> Bool { not @is_closed and @rating is not none }
+// These two leave its periods out of account.
+pub fn Hostel.is_closed(self) -> Bool { @closure is not none }
+pub fn Hostel.takes_walkers(self) -> Bool { not @is_closed() and @rating is not none }
 
 pub fn Hostel.is_open_on(self, night: Night) -> Bool {
-  not @is_closed and not @periods.any(it => it.closes(night))
+  not @is_closed() and not @periods.any(it => it.closes(night))
 }
 
 pub fn Hostel.takes_walkers_on(self, night: Night) -> Bool {

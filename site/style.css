@@ -104,6 +104,7 @@ svg.lit { color: light-dark(#c98f00, var(--waymark)); fill: var(--waymark) }
   .itinerary .night { grid-area: 1 / 3 / 3 / 4 }
 }
 .obstacle { --gap: .5rem; border-inline-start: 4px solid var(--poor) }
+.closure { overflow-wrap: anywhere }
 .problems { margin-bottom: 1.5rem }
 .problems .row { justify-content: space-between }
 .past-nights, .saved-stops { max-width: 44rem }

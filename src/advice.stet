@@ -3,6 +3,7 @@
 import ../share/route { DailyLimit, distance, Hostel, Km, Rating, Trip }
 import ./gaps
 import ./gaps { Gap }
+import ./plan_rules { is_undated_plan }
 import ./planner
 import ./planner { Plan }
 import ./reach
@@ -11,12 +12,14 @@ import ./reach
 pub data Offer { limit: DailyLimit, worst: Rating, days: Int }
 
 // `passes` has every hostel on the way. If there's no plan, there are `gaps`, or the destination is
-// closed or unrated and `other_destinations` has the nearest ones that aren't.
+// marked as closed or is unrated, and `other_destinations` has the nearest ones that aren't. Or
+// else only closed periods are in the way, and the walker can't get beyond the `dead_end`.
 pub data Advice {
   trip: Trip,
   passes: List<Hostel>,
   plan: Plan?,
   gaps: List<Gap>,
+  dead_end: Hostel?,
   offers: List<Offer>,
   other_destinations: List<Hostel>,
 }
@@ -29,11 +32,17 @@ const max_extra: Km = 10
 
 // It has the best plan or everything that prevents one, and never both.
 pub spec fn is_right(advice: Advice, hostels: [Hostel]) -> Bool {
-  destination = advice.trip.destination
-  planner.is_best_plan(advice.trip, hostels, advice.plan)
-    and gaps.are_all_gaps(advice.trip, hostels, advice.gaps)
-    and (advice.plan is none)
-      == (not advice.gaps.is_empty() or destination.is_closed or destination.rating is none)
+  (trip, destination) = (advice.trip, advice.trip.destination)
+  has_none_on_any_date =
+    not advice.gaps.is_empty() or destination.closure is not none or destination.rating is none
+  planner.is_best_plan(trip, hostels, advice.plan)
+    and gaps.are_all_gaps(trip, hostels, advice.gaps)
+    and (advice.plan is none) == (has_none_on_any_date or advice.dead_end is not none)
+    and has_none_on_any_date
+      == (every stops: List<Hostel> { not is_undated_plan(trip, hostels, stops) })
+    and if advice.dead_end is some(end) {
+      not has_none_on_any_date and reach.is_dead_end(trip, hostels, end)
+    }
 }
 
 pub fn for_trip(trip: Trip, hostels: [Hostel]) -> Advice {
@@ -51,10 +60,12 @@ pub fn for_trip(trip: Trip, hostels: [Hostel]) -> Advice {
     }
   }
 
+  is_only_periods = plan is none and stretches.is_empty() and trip.destination.takes_walkers()
   Advice {
     trip,
     passes: trip.passes(hostels),
     gaps: stretches,
+    dead_end: if is_only_periods { reach.farthest(trip, hostels) } else { none },
     offers: offers(trip, hostels, plan),
     other_destinations: other_destinations(trip, hostels),
     plan,

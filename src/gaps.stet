@@ -15,13 +15,13 @@ pub spec fn is_gap(trip: Trip, hostels: [Hostel], gap: Gap) -> Bool {
     and (gap.to.km.units - gap.from.km.units).abs() > trip.limit.units
     and every hostel in hostels {
       if is_ahead(trip, gap.from, hostel) and is_ahead(trip, hostel, gap.to) {
-        hostel.is_closed or hostel.rating is none
+        hostel.closure is not none or hostel.rating is none
       }
     }
 }
 
 spec fn is_bed(hostels: [Hostel], hostel: Hostel) -> Bool {
-  hostels.has(hostel) and not hostel.is_closed and hostel.rating is not none
+  hostels.has(hostel) and hostel.closure is none and hostel.rating is not none
 }
 
 // Every gap is named once, in the order that the walker would come to them. A town can have several

@@ -39,7 +39,7 @@ fn summary(db: State, id: Str, listing: Listing) -> Hostel {
     name,
     town,
     km,
-    is_closed: listing.closure is not none,
+    closure: listing.closure,
     rating: ratings.of_hostel(db, id),
     periods: listing.periods.map(it => it.period),
   }

@@ -14,7 +14,7 @@ pub spec fn is_ahead(trip: Trip, from: Hostel, to: Hostel) -> Bool {
 pub spec fn is_day(trip: Trip, from: Hostel, to: Hostel) -> Bool {
   is_ahead(trip, from, to)
     and (to.km.units - from.km.units).abs() <= trip.limit.units
-    and not to.is_closed
+    and to.closure is none
     and to.rating is not none
 }
 

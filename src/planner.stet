@@ -73,7 +73,7 @@ fn quickest(trip: Trip, hostels: [Hostel]) -> Plan? {
 }
 
 fn is_open_each_night(trip: Trip, stops: [Hostel]) -> Bool {
-  claim result == (avoids_periods(trip, stops) and every stop in stops { not stop.is_closed })
+  claim result == (avoids_periods(trip, stops) and every stop in stops { stop.closure is none })
 
   for day, stop in stops {
     if not stop.is_open_on(trip.night(day)) { return false }

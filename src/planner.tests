@@ -4,7 +4,14 @@ import ./my_reviews { date }
 import ./periods { every_year, once }
 
 pub fn hostel(name: Str, km: Marker, rating: Rating?, is_closed: Bool = false) -> Hostel {
-  Hostel { id: name, name, town: "Town", km, is_closed, rating }
+  Hostel {
+    id: name,
+    name,
+    town: "Town",
+    km,
+    closure: if is_closed { "Flooded" } else { none },
+    rating,
+  }
 }
 
 pub fn may_day() -> time.Date { date("2027-05-01") }
@@ -132,7 +139,7 @@ pub fn dated_route(sketches: [DatedSketch]) -> List<Hostel> {
 
 // This is only right for a drawn route, in May 2027.
 fn is_shut(stop: Hostel, day_in_may: Int) -> Bool {
-  stop.is_closed or stop.periods.any(period => match period.nights {
+  stop.is_closed() or stop.periods.any(period => match period.nights {
     :once(dates) => dates.first.day <= day_in_may <= dates.last.day
     :every_year(season) => season.first.day <= day_in_may <= season.last.day
   })

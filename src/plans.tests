@@ -374,3 +374,58 @@ test "the whole route and another destination are offered for the same first day
     expect tab.address() == route.dated("2027-06-01", to: "Tower", limit: "20.0")
   })
 }
+
+// ## When the dates prevent a plan
+
+test "a walker who's stopped by closed periods is shown how far they can get, and why"
+    with scenarios, test_tabs {
+  play(() => {
+    (route, tab) = (winter_route(), open_tab("/"))
+    add_period(route.admin, route.id("Tower"), once("2027-03-10", "2027-03-20", "Repairs"))
+    expect plan_at(tab, route.dated("2027-03-08")) == "Mill Tower Abbey, 3.0 ★"
+    expect plan_at(tab, route.dated("2027-03-09")) == "no plan"
+    expect tab.texts(css(".obstacle h3")) == ["You can get as far as Millton"]
+    expect tab.texts(css(".obstacle li")) == [
+      "Bridge Bridgeton · km 20.0 Closed Nov 1 to Mar 31, every year: Winter 5.0",
+      "Tower Towerton · km 25.0 Closed Mar 10, 2027 to Mar 20, 2027: Repairs 3.0",
+    ]
+
+    expect tab.texts(css(".offers .offer")) == [
+      "Up to 25.0 km a day Worst night 3.0, in 2 days",
+      "Up to 30.0 km a day Worst night 4.0, in 2 days",
+    ]
+
+    close_hostel(route.admin, route.id("Mill"))
+    wait(5s)
+    expect tab.texts(css(".obstacle h3")) == ["You can't get beyond your start, in Gateton"]
+    expect tab.texts(css(".closure")) == [
+      "Closed until it's reopened: Closed for the winter",
+      "Closed Nov 1 to Mar 31, every year: Winter",
+    ]
+  })
+}
+
+test "what would prevent a plan on any date is shown without the periods"
+    with scenarios, test_tabs {
+  play(() => {
+    (route, tab) = (winter_route(), open_tab("/"))
+    for day in ["2027-06-01", "2027-03-09"] {
+      expect plan_at(tab, route.dated(day, limit: "12")) == "no plan"
+      expect tab.texts(css(".obstacle h3")) == ["Towerton to Abbeyton: 15.0 km"]
+    }
+  })
+}
+
+test "a destination that's closed for a few nights is reached slowly, or not at all"
+    with scenarios, test_tabs {
+  play(() => {
+    (route, tab) = (winter_route(), open_tab("/"))
+    add_period(route.admin, route.id("Abbey"), once("2027-06-01", "2027-06-02", "Retreat"))
+    expect plan_at(tab, route.dated("2027-06-01")) == "Mill Bridge Abbey, 4.0 ★"
+    change_period(route.admin, route.id("Abbey"), once("2027-06-01", "2027-06-10", "Retreat"))
+    wait(5s)
+    expect stops_shown(tab).is_empty()
+    expect tab.texts(css(".obstacle h3")) == ["You can get as far as Towerton"]
+    expect tab.texts(css(".closure")) == ["Closed Jun 1, 2027 to Jun 10, 2027: Retreat"]
+  })
+}

@@ -1,6 +1,18 @@
 // Finds how far the dates let a walker get. It doesn't choose between ways, so a night takes one
 // pass over the hostels, however many are within a day of each other.
 import ../share/route { distance, Hostel, Km, Trip }
+import ./plan_rules { avoids_periods, is_ahead, is_walk }
+
+// The walker can't sleep anywhere between `end` and the destination's town.
+pub spec fn is_dead_end(trip: Trip, hostels: [Hostel], end: Hostel) -> Bool {
+  (end == trip.start or (hostels.has(end) and is_ahead(trip, trip.start, end)))
+    and end.km != trip.destination.km
+    and every stops: List<Hostel> {
+      if is_walk(trip, hostels, stops) and avoids_periods(trip, stops) {
+        every stop in stops { stop.km == trip.destination.km or not is_ahead(trip, end, stop) }
+      }
+    }
+}
 
 // Returns the destination if there's a plan. Otherwise it's the farthest hostel short of there
 // where the walker could sleep, or else the start.

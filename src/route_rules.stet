@@ -10,7 +10,7 @@ pub spec fn is_as_stored(db: State, hostel: Hostel) -> Bool {
     and hostel.name == listing.details.name
     and hostel.town == listing.details.town
     and hostel.km == listing.details.km
-    and hostel.is_closed == (listing.closure is not none)
+    and hostel.closure == listing.closure
     and hostel.periods == listing.periods.map(it => it.period)
     and is_rating_of(db, hostel.id, hostel.rating)
 }

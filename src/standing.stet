@@ -117,7 +117,7 @@ fn problems_with(trip: Trip, stops: [Hostel]) -> List<Text> {
 
 fn problem_with_day(trip: Trip, from: Hostel, to: Hostel) -> Text? {
   place: Text = "{to.name} in {to.town}"
-  if to.is_closed { return "{place} has closed." }
+  if to.is_closed() { return "{place} has closed." }
   if to.rating is none { return "{place} no longer has a rating." }
   if not trip.leads(from, to) {
     return "{place} is now listed at km {to.km}, which is out of order."

@@ -4,6 +4,7 @@ import time
 import ../../share/route { distance, Hostel }
 import ../../src/advice { Advice }
 import ../../src/gaps { Gap }
+import ./closed_periods { nights_text }
 import ./itinerary { Place }
 import ./rating_parts { rating_text, RatingBadge, standing_text }
 import ./trip_form { plan_address }
@@ -13,6 +14,7 @@ pub view Obstacles(advice: Advice, first_day: time.Date?) {
   <div class="stack">
     if not advice.trip.destination.takes_walkers() { <UnusableDestination advice={advice} first_day={first_day}/> }
     for gap in advice.gaps key gap.from.id { <GapCard advice={advice} gap={gap}/> }
+    if advice.dead_end is some(end) { <DeadEndCard advice={advice} end={end}/> }
   </div>
 }
 
@@ -64,11 +66,47 @@ view GapCard(advice: Advice, gap: Gap) {
         for hostel in @inside {
           <li>
             <div><Place hostel={hostel}/></div>
-            <span class="badge" class.danger={hostel.is_closed}>{standing_text(hostel)}</span>
+            <span class="badge" class.danger={hostel.is_closed()}>{standing_text(hostel)}</span>
           </li>
         }
       </ul>
     }
+  </article>
+}
+
+view DeadEndCard(advice: Advice, end: Hostel) {
+  live trip = advice.trip
+  live within_a_day =
+    advice.passes.filter(it => @trip.leads(end, it) and distance(end, it) <= @trip.limit)
+
+  <article class="card stack obstacle">
+    <h3>
+      if end == @trip.start {
+        "You can't get beyond your start, in {end.town}"
+      } else {
+        "You can get as far as {end.town}"
+      }
+    </h3>
+    <p>
+      "That's "<a href="/hostels/{end.id}">{end.name}</a>", at km {end.km}. "
+      "These hostels are within a day of there:"
+    </p>
+    <ul class="list">
+      for hostel in @within_a_day {
+        <li>
+          <div>
+            <Place hostel={hostel}/>
+            if hostel.closure is some(reason) {
+              <p class="closure">"Closed until it's reopened: {reason}"</p>
+            }
+            for i, period in hostel.periods key i {
+              <p class="closure">"Closed {nights_text(period.nights)}: {period.reason}"</p>
+            }
+          </div>
+          <RatingBadge rating={hostel.rating}/>
+        </li>
+      }
+    </ul>
   </article>
 }
 

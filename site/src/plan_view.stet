@@ -37,7 +37,9 @@ view NoPlanAlert(advice: Advice) {
   <p class="alert danger" role="status">
     <Icon name={icons.octagon_x}/>
     <span>
-      if advice.gaps.is_empty() {
+      if advice.dead_end is not none {
+        "There's no plan for these dates, because of hostels' closed periods."
+      } else if advice.gaps.is_empty() {
         "There's no plan that ends at this hostel."
       } else {
         "There's no plan with at most {advice.trip.limit} km a day. Here's what prevents one."

@@ -14,7 +14,7 @@ const unusable_row = 180.0
 fn down(rating: Rating) -> F64 { top + (5.0 - F64(rating)) * pixels_per_star }
 
 fn row_of(hostel: Hostel) -> F64 {
-  if hostel.rating is some(rating) and not hostel.is_closed { down(rating) } else { unusable_row }
+  if hostel.rating is some(rating) and not hostel.is_closed() { down(rating) } else { unusable_row }
 }
 
 // The two ends of the picture, which are never at the same kilometre.
@@ -99,7 +99,7 @@ view GapBand(span: Span, gap: Gap) {
 }
 
 view Dot(span: Span, hostel: Hostel) {
-  live tone: Literal = if hostel.rating is some(rating) and not hostel.is_closed {
+  live tone: Literal = if hostel.rating is some(rating) and not hostel.is_closed() {
     rating_tone(rating)
   } else {
     "unusable"
