@@ -11,8 +11,8 @@ pub type Marker = Km where 0 <= it <= 2_000, "Enter a distance from 0 to 2,000 k
 // The average of a hostel's latest reviews.
 pub type Rating = Decimal(2)
 
-// `closure` says why it's marked as closed, if it is. `rating` is none until the hostel has a review
-// that counts.
+// `closure` says why it's marked as closed, if it is. `rating` is none until the hostel has a
+// review that counts.
 pub data Hostel {
   key id: Text,
   name: Text,

@@ -1,5 +1,5 @@
-// Finds the quickest way through a list of hostels, as if they had no closed periods. It settles the
-// best way to each in turn, from the best ways to those that are within a day's walk behind it.
+// Finds the quickest way through a list of hostels, as if they had no closed periods. It settles
+// the best way to each in turn, from the best ways to those that are within a day's walk behind it.
 part proofs/fewest_days
 
 import ../share/route { distance, Hostel, Trip }

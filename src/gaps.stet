@@ -43,7 +43,9 @@ pub proof fn gap_prevents_plan(trip: Trip, hostels: [Hostel], gap: Gap, stops: [
   require is_gap(trip, hostels, gap)
   claim not is_undated_plan(trip, hostels, stops)
 
-  if is_undated_plan(trip, hostels, stops) { stays_behind(trip, hostels, gap, stops, stops.size - 1) }
+  if is_undated_plan(trip, hostels, stops) {
+    stays_behind(trip, hostels, gap, stops, stops.size - 1)
+  }
 }
 
 pub fn find(trip: Trip, hostels: [Hostel]) -> List<Gap> {

@@ -47,9 +47,7 @@ fn summary(db: State, id: Str, listing: Listing) -> Hostel {
 
 export query list(db: State) -> List<Hostel> by anyone { along_route(db) }
 
-export query entry(db: State, id: Text) -> Entry by anyone {
-  entry_of(id, listing_of(db, id))
-}
+export query entry(db: State, id: Text) -> Entry by anyone { entry_of(id, listing_of(db, id)) }
 
 fn entry_of(id: Str, listing: Listing) -> Entry {
   Listing { details, closure, periods } = listing
@@ -87,7 +85,8 @@ export mutation update(_: Staff, edit db: State, id: Text, change: Edit<Details>
   // Editing a closed hostel doesn't open it, and its periods stay.
   claim if succeeds {
     old db.hostels.row(id) is some(was)
-      and db.hostels.row(id) == Listing { details: result, closure: was.closure, periods: was.periods }
+      and db.hostels.row(id)
+        == Listing { details: result, closure: was.closure, periods: was.periods }
   }
 
   claim db.hostels.differs_only_at(old db.hostels, id)

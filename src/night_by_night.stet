@@ -53,6 +53,7 @@ fn best_way_to(trip: Trip, line: [Hostel], nights: [List<Way?>], at: Size) -> Wa
 fn stops_to(trip: Trip, line: [Hostel], nights: [List<Way?>], day: Size, at: Size) -> List<Hostel> {
   way = nights[day][at] else panic("a way only goes through hostels that can be reached")
   var stops: List<Hostel> = if way.previous is some(previous) {
+    // allow(may-not-terminate): each call goes back a day, and a route has 20,000 tenths of a km.
     stops_to(trip, line, nights, day - 1, previous)
   } else {
     []

@@ -37,7 +37,9 @@ pub spec fn is_plan(trip: Trip, hostels: [Hostel], stops: [Hostel]) -> Bool {
 
 // The first night is on the first day, and only a stop's own night matters.
 pub spec fn avoids_periods(trip: Trip, stops: [Hostel]) -> Bool {
-  every day in 0..stops.size { not is_in_a_period(stops[day], night_after(trip.first_day, day)) }
+  every day in 0..stops.size {
+    not is_in_a_period(stops[day], night_after(trip.first_day, day))
+  }
 }
 
 pub spec fn is_in_a_period(hostel: Hostel, night: Night) -> Bool {

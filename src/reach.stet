@@ -9,7 +9,9 @@ pub spec fn is_dead_end(trip: Trip, hostels: [Hostel], end: Hostel) -> Bool {
     and end.km != trip.destination.km
     and every stops: List<Hostel> {
       if is_walk(trip, hostels, stops) and avoids_periods(trip, stops) {
-        every stop in stops { stop.km == trip.destination.km or not is_ahead(trip, end, stop) }
+        every stop in stops {
+          stop.km == trip.destination.km or not is_ahead(trip, end, stop)
+        }
       }
     }
 }

@@ -23,7 +23,14 @@ pub data Standing {
 pub spec fn is_rest_of(walk: Walk, today: time.Date, route: [Hostel], trip: Trip) -> Bool {
   behind = walk_rules.nights_behind(walk, today)
   behind < walk.stop_ids.size
-    and is_asked_trip(trip, route, place_after(walk, behind), destination_of(walk), walk.limit, walk_rules.next_day(walk, today))
+    and is_asked_trip(
+      trip,
+      route,
+      place_after(walk, behind),
+      destination_of(walk),
+      walk.limit,
+      walk_rules.next_day(walk, today),
+    )
 }
 
 // These are the saved stops for the nights still to come, and they still keep the rules of a plan.

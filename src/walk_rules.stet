@@ -31,7 +31,14 @@ pub spec fn are_as_listed(route: [Hostel], ids: [Text], stops: [Hostel?]) -> Boo
 }
 
 // These are the stops of the best plan for that trip, by the stored hostels, closures and reviews.
-pub spec fn are_best_stops(db: State, from: Str, to: Str, limit: DailyLimit, first_day: time.Date, ids: [Text]) -> Bool {
+pub spec fn are_best_stops(
+  db: State,
+  from: Str,
+  to: Str,
+  limit: DailyLimit,
+  first_day: time.Date,
+  ids: [Text],
+) -> Bool {
   any route: List<Hostel> {
     is_stored_route(db, route) and any trip: Trip {
       is_asked_trip(trip, route, from, to, limit, first_day) and any plan: Plan {

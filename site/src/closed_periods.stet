@@ -68,7 +68,9 @@ view PeriodButtons(hostel_id: Text, item: ListedPeriod) {
     }
   }
 
-  <button class="small" aria-label="Change {@nights}" on.click={@is_editing = true}>"Change"</button>
+  <button class="small" aria-label="Change {@nights}" on.click={@is_editing = true}>
+    "Change"
+  </button>
   <button class="small ghost" aria-label="Delete {@nights}" on.click={delete()}>"Delete"</button>
   if @is_editing {
     <FormDialog title="Change this closed period" on.close={@is_editing = false}>
@@ -113,8 +115,21 @@ view EditForm(hostel_id: Text, item: ListedPeriod, on.close) {
 view PeriodFields(edit period: Draft<Period>) {
   <fieldset class="row">
     <legend>"When is it closed?"</legend>
-    <label><input type="radio" name="kind" value="once" checked={edit @period.nights} required autofocus/>"Once"</label>
-    <label><input type="radio" name="kind" value="every_year" checked={edit @period.nights} required/>"Every year"</label>
+    <label>
+      <input
+        type="radio"
+        name="kind"
+        value="once"
+        checked={edit @period.nights}
+        required
+        autofocus
+      />
+      "Once"
+    </label>
+    <label>
+      <input type="radio" name="kind" value="every_year" checked={edit @period.nights} required/>
+      "Every year"
+    </label>
   </fieldset>
   if @period.nights.once.is_on() {
     <div class="field-pair">
@@ -138,7 +153,9 @@ view DayOfYearFields(label: Str, edit day: Draft<DayOfYear>) {
         "{label}: month"
         <select value={edit @day.month} required>
           <option value="">"Choose…"</option>
-          for month in 1..=12 { <option value="{month}">{locale.month_name(month)}</option> }
+          for month in 1..=12 {
+            <option value="{month}">{locale.month_name(month)}</option>
+          }
         </select>
       </label>
     </div>

@@ -20,7 +20,9 @@ pub view TripForm(
   chosen_limit: DailyLimit?,
   chosen_day: time.Date?,
 ) {
-  fn ask(from: Text, to: Text, limit: DailyLimit, first_day: time.Date?) { router.push(plan_address(from, to, limit, first_day)) }
+  fn ask(from: Text, to: Text, limit: DailyLimit, first_day: time.Date?) {
+    router.push(plan_address(from, to, limit, first_day))
+  }
 
   <form class="card trip-form" on.submit={ask(form)}>
     <HostelPicker name="from" label="Start from" hostels={hostels} chosen={chosen_from}/>
@@ -55,7 +57,7 @@ view HostelPicker(name: HtmlName, label: Str, hostels: List<Hostel>, chosen: Tex
       id={name}
       name={name}
       options={@options}
-      initial={hostels.first_where(hostel => hostel.id == chosen).map(option_for)}
+      initial={hostels.find_where(hostel => hostel.id == chosen).map(at => option_for(hostels[at]))}
       mode={:auto_highlight}
       placeholder="A town or a hostel"
       not_an_option="Choose a hostel from the list."

@@ -130,7 +130,16 @@ view Improvement(id: Text, kept: Plan, advice: Advice, calendar: Calendar) {
     </p>
     <div class="row">
       <ReplanButton id={id} plan={best} calendar={calendar} label="Switch to it"/>
-      <a href={plan_address(@trip.start.id, @trip.destination.id, @trip.limit, calendar.day_to_keep())}>"See it first"</a>
+      <a
+        href={plan_address(
+          @trip.start.id,
+          @trip.destination.id,
+          @trip.limit,
+          calendar.day_to_keep(),
+        )}
+      >
+        "See it first"
+      </a>
     </div>
   </div>
 }
