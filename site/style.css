@@ -110,7 +110,7 @@ svg.lit { color: light-dark(#c98f00, var(--waymark)); fill: var(--waymark) }
 .past-nights, .saved-stops { max-width: 44rem }
 .saved-stops li { flex-wrap: nowrap }
 .saved-stops .day { flex: 0 0 4.75rem }
-.offers, .improvement, .past-nights, .saved-stops { --gap: .6rem }
+.offers, .later-start, .improvement, .past-nights, .saved-stops { --gap: .6rem }
 .offer {
   display: flex; align-items: center; justify-content: space-between; gap: 1rem; padding: .6rem .75rem;
   border: 1px solid var(--border); border-radius: var(--radius); text-decoration: none;

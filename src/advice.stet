@@ -3,6 +3,7 @@
 import ../share/route { DailyLimit, distance, Hostel, Km, Rating, Trip }
 import ./gaps
 import ./gaps { Gap }
+import ./later_start { LaterStart }
 import ./plan_rules { is_undated_plan }
 import ./planner
 import ./planner { Plan }
@@ -22,6 +23,7 @@ pub data Advice {
   dead_end: Hostel?,
   offers: List<Offer>,
   other_destinations: List<Hostel>,
+  later_start: LaterStart? = none,  // A saved walk is never given one.
 }
 
 const max_suggestions = 3

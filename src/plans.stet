@@ -6,6 +6,7 @@ import ../share/route { DailyLimit, Hostel, Trip }
 import ./advice
 import ./advice { Advice }
 import ./hostels
+import ./later_start
 import ./route_rules { are_listed_apart, has_distinct_ids, is_asked_trip, is_stored_route }
 import ./spain
 import ./state { State }
@@ -51,7 +52,9 @@ export query answer(
     return :unclear(problem.message)
   }
 
-  :advised(advice.for_trip(trip, route))
+  var given = advice.for_trip(trip, route)
+  if given.dead_end is not none { given.later_start = later_start.find(trip, route) }
+  :advised(given)
 }
 
 pub fn trip_between(

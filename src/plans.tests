@@ -390,7 +390,8 @@ test "a walker who's stopped by closed periods is shown how far they can get, an
       "Tower Towerton · km 25.0 Closed Mar 10, 2027 to Mar 20, 2027: Repairs 3.0",
     ]
 
-    expect tab.texts(css(".offers .offer")) == [
+    expect tab.texts(css(".offer")) == [
+      "Set out on Mar 20, 2027 Worst night 3.0, in 3 days",
       "Up to 25.0 km a day Worst night 3.0, in 2 days",
       "Up to 30.0 km a day Worst night 4.0, in 2 days",
     ]
@@ -412,6 +413,7 @@ test "what would prevent a plan on any date is shown without the periods"
     for day in ["2027-06-01", "2027-03-09"] {
       expect plan_at(tab, route.dated(day, limit: "12")) == "no plan"
       expect tab.texts(css(".obstacle h3")) == ["Towerton to Abbeyton: 15.0 km"]
+      expect tab.count(css(".later-start")) == 0
     }
   })
 }
@@ -427,5 +429,12 @@ test "a destination that's closed for a few nights is reached slowly, or not at 
     expect stops_shown(tab).is_empty()
     expect tab.texts(css(".obstacle h3")) == ["You can get as far as Towerton"]
     expect tab.texts(css(".closure")) == ["Closed Jun 1, 2027 to Jun 10, 2027: Retreat"]
+    expect tab.texts(css(".offer")) == ["Set out on Jun 8, 2027 Worst night 3.0, in 4 days"]
+    tab.click(css(".offer"))
+    expect stops_shown(tab) == ["Mill", "Bridge", "Tower", "Abbey"]
+
+    change_period(route.admin, route.id("Abbey"), every_year("01-01", "12-31"))
+    expect plan_at(tab, route.dated("2027-06-01")) == "no plan"
+    expect tab.is_visible("No first day within a year gives a plan.")
   })
 }

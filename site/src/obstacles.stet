@@ -1,7 +1,8 @@
 // What prevents a plan, and what a walker could change to get one, or a better one.
 import icons { Icon }
+import locale
 import time
-import ../../share/route { distance, Hostel }
+import ../../share/route { distance, Hostel, Rating }
 import ../../src/advice { Advice }
 import ../../src/gaps { Gap }
 import ./closed_periods { nights_text }
@@ -12,7 +13,9 @@ import ./trip_form { plan_address }
 // In these views, `first_day` is the one to keep in a link to another plan.
 pub view Obstacles(advice: Advice, first_day: time.Date?) {
   <div class="stack">
-    if not advice.trip.destination.takes_walkers() { <UnusableDestination advice={advice} first_day={first_day}/> }
+    if not advice.trip.destination.takes_walkers() {
+      <UnusableDestination advice={advice} first_day={first_day}/>
+    }
     for gap in advice.gaps key gap.from.id { <GapCard advice={advice} gap={gap}/> }
     if advice.dead_end is some(end) { <DeadEndCard advice={advice} end={end}/> }
   </div>
@@ -110,6 +113,25 @@ view DeadEndCard(advice: Advice, end: Hostel) {
   </article>
 }
 
+pub view LaterStartOffer(advice: Advice) {
+  live trip = advice.trip
+
+  if advice.dead_end is none { return }
+  <div class="card stack later-start">
+    <h3>"If you can set out later"</h3>
+    if advice.later_start is some(later) {
+      <OfferLink
+        address={plan_address(@trip.start.id, @trip.destination.id, @trip.limit, later.first_day)}
+        title="Set out on {locale.date(later.first_day)}"
+        worst={later.worst}
+        days={later.days}
+      />
+    } else {
+      <p class="muted">"No first day within a year gives a plan."</p>
+    }
+  </div>
+}
+
 pub view Offers(advice: Advice, first_day: time.Date?) {
   live trip = advice.trip
 
@@ -128,15 +150,24 @@ pub view Offers(advice: Advice, first_day: time.Date?) {
       </p>
     }
     for offer in advice.offers key offer.limit.units {
-      <a class="offer" href={plan_address(@trip.start.id, @trip.destination.id, offer.limit, first_day)}>
-        <span class="place">
-          <strong>"Up to {offer.limit} km a day"</strong>
-          <small class="muted">
-            "Worst night {rating_text(offer.worst)}, in {offer.days.with_noun("day", "days")}"
-          </small>
-        </span>
-        <Icon name={icons.arrow_right}/>
-      </a>
+      <OfferLink
+        address={plan_address(@trip.start.id, @trip.destination.id, offer.limit, first_day)}
+        title="Up to {offer.limit} km a day"
+        worst={offer.worst}
+        days={offer.days}
+      />
     }
   </div>
+}
+
+view OfferLink(address: Href, title: Str, worst: Rating, days: Int) {
+  <a class="offer" href={address}>
+    <span class="place">
+      <strong>{title}</strong>
+      <small class="muted">
+        "Worst night {rating_text(worst)}, in {days.with_noun("day", "days")}"
+      </small>
+    </span>
+    <Icon name={icons.arrow_right}/>
+  </a>
 }

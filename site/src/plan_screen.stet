@@ -9,7 +9,7 @@ import ../../src/hostels
 import ../../src/plans
 import ./itinerary { Calendar }
 import ./layout { Layout }
-import ./obstacles { Offers }
+import ./obstacles { LaterStartOffer, Offers }
 import ./plan_view { PlanView }
 import ./route_chart { RouteChart }
 import ./sign_in { SignInButton }
@@ -25,10 +25,20 @@ fn read_limit(given: Text?) -> DailyLimit? {
 
 // `limit` and `first_day` are text because what can't be read from an address is given its default,
 // and the plan could then have longer days, or other dates, than the walker asked for.
-view PlanScreen(from: Text = "", to: Text = "", limit: Text? = none, first_day: Text = "") at "/" in Layout {
+view PlanScreen(
+  from: Text = "",
+  to: Text = "",
+  limit: Text? = none,
+  first_day: Text = "",
+) at "/" in Layout {
   live me = await Server.account.me()
   live route = await Server.hostels.list()
-  live answer = await Server.plans.answer(from, to, read_limit(limit) else usual_limit, time.Date.parse(first_day))
+  live answer = await Server.plans.answer(
+    from,
+    to,
+    read_limit(limit) else usual_limit,
+    time.Date.parse(first_day),
+  )
   live chosen_day = time.Date.parse(first_day)
 
   <hgroup class="hero" class.roomy={@answer is :not_asked}>
@@ -84,7 +94,9 @@ view AdviceView(advice: Advice, first_day: time.Date?, is_signed_in: Bool) {
   <header class="trip-header">
     <hgroup>
       <h2 class="trip-title">{@title}</h2>
-      <p>"Setting out {if first_day is none { "today," } else { "on" }} {locale.date(@trip.first_day)}"</p>
+      <p>
+        "Setting out {if first_day is none { "today," } else { "on" }} {locale.date(@trip.first_day)}"
+      </p>
     </hgroup>
     if advice.plan is some(plan) {
       if is_signed_in {
@@ -94,7 +106,10 @@ view AdviceView(advice: Advice, first_day: time.Date?, is_signed_in: Bool) {
       }
     }
   </header>
-  <PlanView advice={advice} plan={advice.plan} calendar={@calendar}><Offers advice={advice} first_day={first_day}/></PlanView>
+  <PlanView advice={advice} plan={advice.plan} calendar={@calendar}>
+    <LaterStartOffer advice={advice}/>
+    <Offers advice={advice} first_day={first_day}/>
+  </PlanView>
 }
 
 view Welcome(route: List<Hostel>, limit: DailyLimit, first_day: time.Date?) {
@@ -104,7 +119,9 @@ view Welcome(route: List<Hostel>, limit: DailyLimit, first_day: time.Date?) {
     <RouteChart start={first} end={last} hostels={route.filter(it => it.km <= last.km)}/>
     <p>
       "Going all the way? "
-      <a href={plan_address(first.id, last.id, limit, first_day)}>"Plan {first.town} to {last.town}"</a>
+      <a href={plan_address(first.id, last.id, limit, first_day)}>
+        "Plan {first.town} to {last.town}"
+      </a>
     </p>
   }
   <div class="cards principles">
