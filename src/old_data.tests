@@ -2,23 +2,33 @@
 // It has "Santa María" in "León", "Santa Maria" in "Leon", and a hostel whose name and town are
 // each a zero-width space. The admin has a review of the second for the night of 0027-01-05, and a
 // walk to it whose first day is 0027-05-01.
+//
+// test/undated_walk is from the last release without closed periods. It has the hostels of
+// `winter_route`, and the admin's walk by the Bridge to the Abbey, with no first day.
 import test_tabs { css }
-import server/scenarios { anonymous, checkpoint }
+import server/scenarios { anonymous, checkpoint, wait }
 import ./account { mailed_code, signed_in }
 import ./hostels { close_hostel, edit_hostel, seen_entry }
 import ./main { play_on }
 import ./my_reviews { date, delete_review, own_verdict, rate }
+import ./periods { add_period, every_year }
 import ./reset
 
 const head: [u8] = embed "../test/old_data/state.0"
 const journal: [u8] = embed "../test/old_data/state.1"
 const journal_end: [u8] = embed "../test/old_data/state.end"
 
-fn play_on_old_data(scene: fn()) {
+const later_head: [u8] = embed "../test/undated_walk/state.0"
+const later_journal: [u8] = embed "../test/undated_walk/state.1"
+const later_journal_end: [u8] = embed "../test/undated_walk/state.end"
+
+fn play_on_old_data(scene: fn()) { play_on_store(head, journal, journal_end, scene) }
+
+fn play_on_store(first: [u8], second: [u8], end: [u8], scene: fn()) {
   files: [(Str, [u8])] = [
-    ("data/state.0", head),
-    ("data/state.1", journal),
-    ("data/state.end", journal_end),
+    ("data/state.0", first),
+    ("data/state.1", second),
+    ("data/state.end", end),
   ]
   play_on(files, () => {
     // A scene can't match a real password's hash, so the admin sets theirs again.
@@ -101,5 +111,27 @@ test "a walk of the year 27 opens, and can be corrected or deleted" with scenari
       tab.click("Delete it")
       expect tab.is_visible("You haven't saved a walk yet.")
     }
+  })
+}
+
+test "an old walk with no first day is checked as if it set out today" with scenarios, test_tabs {
+  play_on_store(later_head, later_journal, later_journal_end, () => {
+    add_period(signed_in("admin"), hostel_at(20), every_year("11-01", "03-31"))
+    tab = signed_in("admin").open_tab("/walks")
+    tab.click("Gateton to Abbeyton")
+    expect tab.has_text(css("main hgroup"), "checked as if you set out today")
+    expect tab.texts(css(".problems li"))
+      == ["Bridge in Bridgeton is closed on the night of 1 March 2027: Winter"]
+    tab.click("Hostels")
+    expect tab.texts(css("tbody .status")) == ["Open", "Open", "Closed tonight", "Open", "Open"]
+    tab.close()
+
+    wait(31 * 24h)
+    later_tab = signed_in("admin").open_tab("/walks")
+    later_tab.click("Gateton to Abbeyton")
+    expect later_tab.count(css(".problems, .past-nights")) == 0
+    expect later_tab.texts(css(".itinerary .day small")) == ["Thu, Apr 1", "Fri, Apr 2"]
+    later_tab.click("Hostels")
+    expect later_tab.texts(css("tbody .status")).all(status => status == "Open")
   })
 }

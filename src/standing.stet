@@ -1,8 +1,9 @@
 // How a saved walk stands today. Hostels close, move and lose their reviews after a walk is saved,
 // so the nights that are still to come are checked again whenever it's read.
 import time
+import ../share/period { Night, night_after }
 import ../share/route { distance, Hostel, Trip }
-import ./plan_rules { has_worst_night, is_plan, is_walk }
+import ./plan_rules { avoids_periods, has_worst_night, is_plan, is_walk }
 import ./planner
 import ./planner { Plan }
 import ./plans
@@ -76,7 +77,10 @@ pub fn of(walk: Walk, route: [Hostel], today: time.Date) -> Standing {
   start_id = walk.stop_ids.get(nights_behind - 1) else walk.start_id
   next_day = if nights_behind > 0 { today } else { walk.schedule.first_day else today }
   trip = plans.trip_between(route, start_id, destination_id, walk.limit, next_day) catch refusal {
-    return Standing { nights_behind, problems: [refusal.message] }
+    return Standing {
+      nights_behind,
+      problems: [refusal.message] + closures(ahead, route, next_day),
+    }
   }
 
   stops = ahead.filter_map(id => route.first_where(hostel => hostel.id == id))
@@ -84,7 +88,7 @@ pub fn of(walk: Walk, route: [Hostel], today: time.Date) -> Standing {
     return Standing {
       nights_behind,
       trip,
-      problems: ["One of your stops is no longer on the list."],
+      problems: ["One of your stops is no longer on the list."] + closures(ahead, route, next_day),
     }
   }
 
@@ -109,22 +113,27 @@ fn count_nights_behind(walk: Walk, today: time.Date) -> Size {
 }
 
 fn problems_with(trip: Trip, stops: [Hostel]) -> List<Text> {
-  claim if stops.size > 0 { result.is_empty() == is_walk(trip, stops, stops) }
+  claim if stops.size > 0 {
+    result.is_empty() == (is_walk(trip, stops, stops) and avoids_periods(trip, stops))
+  }
 
   var problems = List<Text>()
   for day, stop in stops {
-    invariant problems.is_empty() == (day == 0 or is_walk(trip, stops, stops[..day]))
+    invariant problems.is_empty()
+      == (day == 0 or (is_walk(trip, stops, stops[..day]) and avoids_periods(trip, stops[..day])))
 
     from = stops.get(day - 1) else trip.start
-    if problem_with_day(trip, from, stop) is some(problem) { problems.push(problem) }
+    if problem_with_day(trip, from, stop, trip.night(day)) is some(problem) {
+      problems.push(problem)
+    }
   }
 
   problems
 }
 
-fn problem_with_day(trip: Trip, from: Hostel, to: Hostel) -> Text? {
+fn problem_with_day(trip: Trip, from: Hostel, to: Hostel, night: Night) -> Text? {
   place: Text = "{to.name} in {to.town}"
-  if to.is_closed() { return "{place} has closed." }
+  if not to.is_open_on(night) { return why_closed(to, night) }
   if to.rating is none { return "{place} no longer has a rating." }
   if not trip.leads(from, to) {
     return "{place} is now listed at km {to.km}, which is out of order."
@@ -132,4 +141,27 @@ fn problem_with_day(trip: Trip, from: Hostel, to: Hostel) -> Text? {
 
   if distance(from, to) > trip.limit { return "The day to {place} is now {distance(from, to)} km." }
   none
+}
+
+// A walk that has lost a hostel isn't checked day by day, but the walker is still told of these.
+fn closures(stop_ids: [Text], route: [Hostel], first_day: time.Date) -> List<Text> {
+  var found = List<Text>()
+  for day, id in stop_ids {
+    night = night_after(first_day, day)
+    stop = route.first_where(hostel => hostel.id == id) else continue
+    if not stop.is_open_on(night) { found.push(why_closed(stop, night)) }
+  }
+
+  found
+}
+
+fn why_closed(stop: Hostel, night: Night) -> Text {
+  place: Text = "{stop.name} in {stop.town}"
+  date: Text = "{night.day} {time.month_names[night.month - 1]} {night.year}"
+  if stop.closure is some(reason) {
+    return "{place} has closed. That includes the night of {date}: {reason}"
+  }
+
+  reasons = stop.periods.filter(period => period.closes(night)).map(period => period.reason)
+  "{place} is closed on the night of {date}: {reasons.join("; ")}"
 }

@@ -1,10 +1,11 @@
-import test_tabs { css, in_row, open_tab, role }
+import test_tabs { BrowserTab, css, in_row, open_tab, role }
 import server/scenarios { TestClient, anonymous, kill, start, wait }
-import ./account { joined, sign_in_by_form }
+import ./account { joined, sign_in_by_form, signed_in }
 import ./hostels { close_hostel, move_hostel, seen_entry }
 import ./main { play }
 import ./my_reviews { date, delete_review, rate, rate_again }
-import ./plans { Route, small_route, stops_shown }
+import ./periods { add_period, change_period, every_year, once }
+import ./plans { Route, small_route, stops_shown, winter_route }
 
 fn Route.seen(self, names: [Str]) -> Seen<List<Text>> { Seen.of(names.map(name => @id(name))) }
 
@@ -51,7 +52,9 @@ test "stops that no longer keep the rules aren't given as a plan, and the walker
     delete_review(route.rita, dome)
     expect problems(ann) == ["Dome in Dometon no longer has a rating."]
     close_hostel(route.admin, dome)
-    expect problems(ann) == ["Dome in Dometon has closed."]
+    expect problems(ann) == [
+      "Dome in Dometon has closed. That includes the night of 2 March 2027: Closed for the winter",
+    ]
     route.admin.send(Server.hostels.remove(seen_entry(dome)))
     expect problems(ann) == ["One of your stops is no longer on the list."]
 
@@ -67,7 +70,9 @@ test "a night that's behind the walker is neither checked nor planned again" wit
     (route, ann) = (small_route(), joined("ann"))
     id = save_walk(ann, route, first_day: date("2027-03-01"))
     close_hostel(route.admin, route.id("Barn"))
-    expect problems(ann) == ["Barn in Barnton has closed."]
+    expect problems(ann) == [
+      "Barn in Barnton has closed. That includes the night of 1 March 2027: Closed for the winter",
+    ]
     wait(15h)
     expect kept_stops(ann, id) == "Dome End"
 
@@ -205,8 +210,9 @@ test "a walker whose stop closes takes a new plan, and later a better one"
     tab = ann.open_tab("/walks")
     expect tab.texts(css(".status")) == ["Needs new stops"]
     tab.click("Abbeyton to Endton")
-    expect tab.texts(css(".problems li")) == ["Dome in Dometon has closed."]
-      and stops_shown(tab) == ["Cave", "End"]
+    expect tab.texts(css(".problems li")) == [
+      "Dome in Dometon has closed. That includes the night of 2 March 2027: Closed for the winter",
+    ] and stops_shown(tab) == ["Cave", "End"]
     tab.click("Use the new plan")
     expect tab.count(css(".problems")) == 0
 
@@ -357,6 +363,106 @@ test "whatever happens to a hostel, a walk's page shows every saved stop that's 
       is_sound = tab.count(css(".problems")) == 0
       ahead = if is_sound { stops_shown(tab) } else { tab.texts(css(".saved-stops .place a")) }
       expect (tab.texts(css(".past-nights .place a")) + ahead).join(" ") == still_listed.join(" ")
+    }
+  })
+}
+
+// ## Closed periods
+
+fn set_first_day(tab: BrowserTab, day: Str) {
+  tab.click("Set dates")
+  tab.type("First day of walking", day)
+  tab.click("Save")
+}
+
+test "a walk keeps its stops when it's moved, and they're checked on the new dates"
+    with scenarios, test_tabs {
+  play(() => {
+    route = winter_route()
+    tab = joined("ann").open_tab(route.dated("2027-04-01"))
+    tab.click("Save this walk")
+    tab.click("Save")
+    expect tab.has_text(css("main hgroup"), "from Apr 1, 2027") and tab.count(css(".problems")) == 0
+
+    set_first_day(tab, "2027-03-31")
+    expect tab.texts(css(".problems li"))
+      == ["Bridge in Bridgeton is closed on the night of 31 March 2027: Winter"]
+    expect tab.texts(css(".saved-stops li")) == [
+      "Day 1 Wed, Mar 31 Bridge Bridgeton · km 20.0 closed",
+      "Day 2 Thu, Apr 1 Abbey Abbeyton · km 40.0 5.0 ★",
+    ]
+
+    expect stops_shown(tab) == ["Mill", "Bridge", "Abbey"]
+    set_first_day(tab, "2027-04-01")
+    expect tab.count(css(".problems")) == 0 and stops_shown(tab) == ["Bridge", "Abbey"]
+  })
+}
+
+test "a walker whose stop is closed on its own night takes a new plan for the remaining dates"
+    with scenarios, test_tabs {
+  play(() => {
+    (route, _) = (winter_route(), joined("ann"))
+    (stops, abbey) = (route.seen(["Bridge", "Abbey"]), route.id("Abbey"))
+    id = signed_in("ann")
+      .send(Server.walks.save(route.id("Gate"), abbey, 20, stops, date("2027-04-01")))
+    add_period(route.admin, abbey, once("2027-04-03", "2027-04-05"))
+    expect problems(signed_in("ann")).is_empty()
+
+    wait(32 * 24h)
+    change_period(signed_in("admin"), abbey, once("2027-04-02", "2027-04-02"))
+    tab = signed_in("ann").open_tab("/walks")
+    expect tab.texts(css(".status")) == ["Needs new stops"]
+    tab.visit("/walks/{id}")
+    expect tab.texts(css(".problems li"))
+      == ["Abbey in Abbeyton is closed on the night of 2 April 2027: Repairs"]
+    expect stops_shown(tab) == ["Tower", "Abbey"]
+    expect tab.texts(css(".itinerary .day small")) == ["Fri, Apr 2", "Sat, Apr 3"]
+    tab.click("Use the new plan")
+    expect tab.count(css(".problems")) == 0 and stops_shown(tab) == ["Tower", "Abbey"]
+    expect tab.texts(css(".past-nights .place a")) == ["Bridge"]
+  })
+}
+
+test "a walk that the dates prevent is shown why, and is offered limits but no later first day"
+    with scenarios, test_tabs {
+  play(() => {
+    (route, ann) = (small_route(), joined("ann"))
+    id = save_walk(ann, route, first_day: date("2027-02-28"))
+    for name in ["Cave", "Dome"] {
+      add_period(route.admin, route.id(name), every_year("03-01", "03-09"))
+    }
+
+    add_period(route.admin, route.id("Dome"), once("2027-02-01", "2027-03-01"))
+    tab = ann.open_tab("/walks/{id}")
+    expect tab.texts(css(".problems li"))
+      == ["Dome in Dometon is closed on the night of 1 March 2027: Winter; Repairs"]
+    expect tab.is_visible("You can't get beyond your start, in Barnton")
+    expect tab.texts(css(".offer")) == ["Up to 27.5 km a day Worst night 5.0, in 1 day"]
+    expect ann.send(Server.walks.detail(id)).advice?.later_start is none
+    tab.click(css(".offer"))
+    expect tab.address() == route.dated("2027-03-01", from: "Barn", to: "End", limit: "27.5")
+  })
+}
+
+test "a closed night is told even if the walk has also lost a hostel" with scenarios {
+  lost = each("Abbey", "Barn", "End")
+  play(() => {
+    (route, ann) = (small_route(), joined("ann"))
+    _ = save_walk(ann, route, first_day: date("2027-05-01"))
+    route.suffer(lost, :is_removed)
+    add_period(route.admin, route.id("Dome"), once("2027-05-02", "2027-05-02"))
+    expect problems(ann)[1..] == ["Dome in Dometon is closed on the night of 2 May 2027: Repairs"]
+  })
+}
+
+test "stops can't be saved for dates that they weren't planned for" with scenarios {
+  play(() => {
+    (route, ann) = (winter_route(), joined("ann"))
+    stops = route.seen(["Bridge", "Abbey"])
+    for first_day in [some(date("2027-03-31")), none] {
+      expect ann.send(
+        Server.walks.save(route.id("Gate"), route.id("Abbey"), 20, stops, first_day)
+      ) fails e and e.message.contains("The plan has changed")
     }
   })
 }

@@ -3,6 +3,7 @@ import icons { Icon }
 import locale
 import router
 import widgets/dialog
+import ../../share/period { night_after }
 import ../../share/route { Hostel }
 import ../../src/advice { Advice }
 import ../../src/planner { Plan }
@@ -99,8 +100,9 @@ view SavedStops(stops: List<Hostel?>, calendar: Calendar) {
           <DayLabel day={calendar.nights_behind + i + 1} calendar={calendar}/>
           if stop is some(hostel) {
             <div><Place hostel={hostel}/></div>
-            <span class="badge" class.danger={not hostel.takes_walkers()}>
-              {standing_text(hostel)}
+            night = night_after(calendar.first_day, calendar.nights_behind + i)
+            <span class="badge" class.danger={not hostel.takes_walkers_on(night)}>
+              if hostel.is_open_on(night) { {standing_text(hostel)} } else { "closed" }
             </span>
           } else {
             <div class="muted">"A hostel that's no longer on the list"</div>
