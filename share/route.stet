@@ -20,7 +20,7 @@ pub data Hostel {
   km: Marker,
   closure: Text? = none,
   rating: Rating? = none,
-  periods: List<Period> = [],
+  periods: Frozen<List<Period>> = Frozen.of([]),  // shared, since the planner copies hostels
 }
 
 // These two leave its periods out of account.

@@ -41,7 +41,7 @@ fn summary(db: State, id: Str, listing: Listing) -> Hostel {
     km,
     closure: listing.closure,
     rating: ratings.of_hostel(db, id),
-    periods: listing.periods.map(it => it.period),
+    periods: Frozen.of(listing.periods.map(it => it.period)),
   }
 }
 

@@ -17,7 +17,7 @@ test "the later first day is the first on which any choice of stops is a plan" (
 }
 
 fn first_day_if_closed(first_day: Str, until: Str) -> time.Date? {
-  closed = Hostel { ..hostel("c", 20, 5), periods: [once("2027-01-01", until)] }
+  closed = Hostel { ..hostel("c", 20, 5), periods: Frozen.of([once("2027-01-01", until)]) }
   hostels = [hostel("a", 0, 5), hostel("b", 10, 5), closed]
   find(Trip { ..whole_trip(hostels, 20), first_day: date(first_day) }, hostels)?.first_day
 }

@@ -78,7 +78,10 @@ test "a walk takes more, shorter days to reach a hostel after it opens, but neve
     hostel("b", 5, 5),
     hostel("c", 10, 5),
     hostel("next to c", 10, 4),
-    Hostel { ..hostel("d", 15, 5), periods: [once("2027-04-01", "2027-05-{opening_after}")] },
+    Hostel {
+      ..hostel("d", 15, 5),
+      periods: Frozen.of([once("2027-04-01", "2027-05-{opening_after}")]),
+    },
   ]
   expect stops_for(hostels, 20) == match opening_after {
     "01" => "c d"
@@ -88,7 +91,11 @@ test "a walk takes more, shorter days to reach a hostel after it opens, but neve
 }
 
 test "a night after the year 9999 is still closed by a yearly period" {
-  closed_in_winter = Hostel { ..hostel("c", 20, 5), periods: [every_year("01-01", "01-01")] }
+  closed_in_winter = Hostel {
+    ..hostel("c", 20, 5),
+    periods: Frozen.of([every_year("01-01", "01-01")]),
+  }
+
   hostels = [hostel("a", 0, 5), hostel("b", 10, 5), closed_in_winter]
   trip = Trip { ..whole_trip(hostels, 10), first_day: date("9999-12-31") }
   expect best_plan(trip, hostels) is none
@@ -133,7 +140,7 @@ pub fn dated_route(sketches: [DatedSketch]) -> List<Hostel> {
     if nights == 0 { return open }
     (first, last) = (Text("05-0{from}"), Text("05-0{from + nights - 1}"))
     period = if is_yearly { every_year(first, last) } else { once("2027-{first}", "2027-{last}") }
-    Hostel { ..open, periods: [period] }
+    Hostel { ..open, periods: Frozen.of([period]) }
   })
 }
 

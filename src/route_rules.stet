@@ -11,7 +11,7 @@ pub spec fn is_as_stored(db: State, hostel: Hostel) -> Bool {
     and hostel.town == listing.details.town
     and hostel.km == listing.details.km
     and hostel.closure == listing.closure
-    and hostel.periods == listing.periods.map(it => it.period)
+    and hostel.periods.value == listing.periods.map(it => it.period)
     and is_rating_of(db, hostel.id, hostel.rating)
 }
 

@@ -2,8 +2,10 @@
 """Plans the longest route that can be listed on the built server, and checks the answer.
 
 It has 2,000 hostels, which is about four times as many as the busiest real route. A walker then
-gives one star to each, and all of those reviews are hidden at once.
+gives one star to each, and all of those reviews are hidden at once. Last, 300 of the
+hostels get up to 20 closed periods each, and are planned by date.
 """
+import datetime
 import http.cookiejar
 import json
 import os
@@ -16,6 +18,8 @@ import uuid
 
 URL = os.environ["URL"]
 HOSTELS = 2000
+SEASONAL = 300
+JUNE = datetime.date(2027, 6, 1)
 ADMIN = {"email": "admin@example.com", "password": "a-long-password"}
 WALKER = {"email": "bob@example.com", "password": "another-password"}
 browser = urllib.request.build_opener(
@@ -93,6 +97,59 @@ def check_hiding_all(route):
     assert call("hostels/list") == route
 
 
+def days_after(day, count):
+    return day + datetime.timedelta(days=count)
+
+
+def close_every_year(hostel, first, count):
+    """Returns the months and days that it has closed."""
+    nights = [days_after(first, n) for n in range(count)]
+    ends = {"first": nights[0], "last": nights[-1]}
+    season = {end: {"day": night.day, "month": night.month} for end, night in ends.items()}
+    period = {"nights": {"every_year": season}, "reason": "\N{NO ENTRY SIGN}" * 200}
+    call("periods/add", hostel_id=hostel["id"], period=period)
+    return {(night.month, night.day) for night in nights}
+
+
+def best_by_dates(route, closed, limit, first_day):
+    """Returns the worst night and the days, by keeping every place that can be reached each night."""
+    for floor in range(5, 0, -1):
+        places, days = {0}, 0
+        while places:
+            night = days_after(first_day, days)
+            ahead = {km for at in places for km in range(at + 1, min(at + limit + 1, SEASONAL))}
+            places = {km for km in ahead if route[km]["rating"] >= floor and (night.month, night.day) not in closed[km]}
+            days += 1
+            if SEASONAL - 1 in places:
+                return floor, days
+
+
+def check_dated_plans(route):
+    dice = random.Random(2)
+    closed = [set() for _ in range(SEASONAL)]
+    for km in range(SEASONAL - 1):
+        for _ in range(20):
+            closed[km] |= close_every_year(route[km], days_after(JUNE, dice.randrange(365)), dice.randint(1, 9))
+
+    # From June, this calls for a very slow walk or a later first day, which are the longest searches.
+    closed[-1] = close_every_year(route[SEASONAL - 1], JUNE, 270)
+    for limit in [3, 8, 25, 100]:
+        for first_day in [JUNE, days_after(JUNE, 100), days_after(JUNE, 270)]:
+            ends = {"from": route[0]["id"], "to": route[SEASONAL - 1]["id"]}
+            began = time.monotonic()
+            advice = call("plans/answer", **ends, limit=limit, first_day=str(first_day))["advised"]
+            seconds = time.monotonic() - began
+            plan, later = advice.get("plan"), advice.get("later_start")
+            found = plan and (plan["worst"], len(plan["stops"]))
+            print(f"{limit} km a day from {first_day}: {found or later}, in {seconds:.3f} s")
+            assert found == best_by_dates(route, closed, limit, first_day)
+            assert seconds < 1
+            if later:
+                later_day = datetime.date.fromisoformat(later["first_day"])
+                assert (later["worst"], later["days"]) == best_by_dates(route, closed, limit, later_day)
+                assert best_by_dates(route, closed, limit, days_after(later_day, -1)) is None
+
+
 settings = {
     "ADMIN_EMAIL": ADMIN["email"],
     "ADMIN_PASSWORD": ADMIN["password"],
@@ -109,6 +166,7 @@ try:
     for daily_limit in [1, 8, 25, 100]:
         check_plan(rated_route, daily_limit)
     check_hiding_all(rated_route)
+    check_dated_plans(rated_route)
 finally:
     server.terminate()
     server.wait()
