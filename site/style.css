@@ -17,6 +17,7 @@
 .short-form { max-width: 32rem }
 .form-dialog { width: 34rem }
 .pasted { min-height: 10rem; max-height: 45vh }
+.periods li small { white-space: normal; overflow-wrap: anywhere }
 .field-pair { display: grid; grid-template-columns: repeat(auto-fit, minmax(9rem, 1fr)); gap: 1rem; align-items: start }
 .written { white-space: pre-line; overflow-wrap: anywhere; max-width: 44rem }
 .card :is(p, ul), .principles :is(p, h2) { margin-block: 0 }
