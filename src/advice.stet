@@ -50,16 +50,16 @@ pub spec fn is_right(advice: Advice, hostels: [Hostel]) -> Bool {
 pub fn for_trip(trip: Trip, hostels: [Hostel]) -> Advice {
   require trip.start.km != trip.destination.km and hostels.has(trip.destination)
   claim result.plan == planner.best_plan(trip, hostels)
-  claim result.trip == trip and is_right(result, hostels)
+  claim result.trip == trip and is_right(result, hostels) and result.later_start is none
 
   plan = planner.best_plan(trip, hostels)
   stretches = gaps.find(trip, hostels)
 
   // No plan gets across a gap, so if one is named there's no plan.
-  prove if stretches.size > 0 { plan is none } by {
-    if plan is some(found) {
-      gaps.gap_prevents_plan(trip, hostels, stretches[0], found.stops)
-    }
+  prove every stops: List<Hostel> {
+    if stretches.size > 0 { not is_undated_plan(trip, hostels, stops) }
+  } by {
+    gaps.gap_prevents_plan(trip, hostels, stretches[0], stops)
   }
 
   is_only_periods = plan is none and stretches.is_empty() and trip.destination.takes_walkers()

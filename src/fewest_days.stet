@@ -3,7 +3,8 @@
 part proofs/fewest_days
 
 import ../share/route { distance, Hostel, Trip }
-import ./plan_rules { is_ahead, is_day, is_undated_plan, is_walk }
+import ./plan_rules { is_day, is_undated_plan, is_walk }
+import ./proofs/line { is_in_order }
 
 // A way to reach one hostel. `previous` is the position of the stop before it, unless that's the
 // start. `strain` adds up the square of each day's distance, which is least when they're even.
@@ -74,6 +75,14 @@ fn best_way_to_next(trip: Trip, line: [Hostel], ways: [Way?]) -> Way? {
 
 // Returns the best way to the next hostel in the line that's one day on from one of `ways`.
 pub fn best_way_from(trip: Trip, line: [Hostel], ways: [Way?]) -> Way? {
+  proved require is_in_order(trip, line) and ways.size < line.size
+  proved require line[ways.size].takes_walkers()
+  claim if result is some(way) {
+    way.previous is not none and is_real(trip, line, ways, ways.size, way)
+  }
+
+  claim every from in 0..ways.size { is_no_slower(trip, line, ways, from, ways.size, result) }
+
   hostel = line[ways.size]
   var best: Way? = none
   for earlier in reverse 0..ways.size {

@@ -35,6 +35,10 @@ pub spec fn is_plan(trip: Trip, hostels: [Hostel], stops: [Hostel]) -> Bool {
   is_undated_plan(trip, hostels, stops) and avoids_periods(trip, stops)
 }
 
+pub spec fn is_dated_walk(trip: Trip, hostels: [Hostel], stops: [Hostel]) -> Bool {
+  is_walk(trip, hostels, stops) and avoids_periods(trip, stops)
+}
+
 // The first night is on the first day, and only a stop's own night matters.
 pub spec fn avoids_periods(trip: Trip, stops: [Hostel]) -> Bool {
   every day in 0..stops.size {
@@ -43,6 +47,10 @@ pub spec fn avoids_periods(trip: Trip, stops: [Hostel]) -> Bool {
 }
 
 pub spec fn is_in_a_period(hostel: Hostel, night: Night) -> Bool {
+  opaque
+
+  claim if hostel.closure is none { result == not hostel.is_open_on(night) }
+
   any period in hostel.periods { is_among(night, period.nights) }
 }
 

@@ -62,6 +62,16 @@ pub fn better_than(hostels: [Hostel], floor: Rating) -> List<Hostel> {
 // Periods only take choices away. So if the quickest way without them is open on all its nights,
 // it's the answer, and there's no need for the slower search by dates.
 fn quickest(trip: Trip, hostels: [Hostel]) -> Plan? {
+  claim if result is some(plan) { is_sound(trip, hostels, plan) }
+  claim every other: List<Hostel> {
+    if is_plan(trip, hostels, other) { result is some(plan) and plan.stops.size <= other.size }
+  }
+
+  // The dates change nothing where no hostel has a period, not even a tie.
+  claim if every hostel in hostels { hostel.periods.is_empty() } {
+    result?.stops == fewest_days.find(trip, hostels)
+  }
+
   undated = try fewest_days.find(trip, hostels)
   stops = if is_open_each_night(trip, undated) {
     undated
@@ -73,7 +83,7 @@ fn quickest(trip: Trip, hostels: [Hostel]) -> Plan? {
 }
 
 fn is_open_each_night(trip: Trip, stops: [Hostel]) -> Bool {
-  claim result == (avoids_periods(trip, stops) and every stop in stops { stop.closure is none })
+  claim if every stop in stops { stop.closure is none } { result == avoids_periods(trip, stops) }
 
   for day, stop in stops {
     if not stop.is_open_on(trip.night(day)) { return false }

@@ -39,6 +39,11 @@ export query answer(
       is_stored_route(db, route)
         and is_asked_trip(given.trip, route, from, to, limit, first_day else spain.today(now))
         and advice.is_right(given, route)
+        and if given.dead_end is none {
+          given.later_start is none
+        } else {
+          later_start.is_earliest(given.trip, route, given.later_start)
+        }
     }
   }
 

@@ -68,6 +68,10 @@ pub fn of(walk: Walk, route: [Hostel], today: time.Date) -> Standing {
     }
   }
 
+  claim if has_distinct_ids(route) and walk_rules.meets_a_closed_door(walk, today, route) {
+    not result.problems.is_empty()
+  }
+
   claim result.problems.is_empty()
     == (result.kept is not none or result.nights_behind == walk.stop_ids.size)
 
@@ -83,7 +87,7 @@ pub fn of(walk: Walk, route: [Hostel], today: time.Date) -> Standing {
     }
   }
 
-  stops = ahead.filter_map(id => route.first_where(hostel => hostel.id == id))
+  stops = still_listed(ahead, route)
   if stops.size < ahead.size or stops.last() != trip.destination {
     return Standing {
       nights_behind,
@@ -92,18 +96,32 @@ pub fn of(walk: Walk, route: [Hostel], today: time.Date) -> Standing {
     }
   }
 
-  // No other hostels have those ids, so no other stops could hold in their place.
-  prove every other: List<Hostel> {
-    if has_distinct_ids(route)
-        and have_ids(other, ahead)
-        and (every stop in other { route.has(stop) }) {
-      other == stops
-    }
+  // Each night is the same whether it's counted from the walk's first day or from the next.
+  spec first_day = walk.schedule.first_day else today
+  prove every day in nights_behind..walk.stop_ids.size {
+    night_after(first_day, day) == night_after(trip.first_day, day - nights_behind)
+      and stops[day - nights_behind].id == walk.stop_ids[day]
   }
 
   problems = problems_with(trip, stops)
   if not problems.is_empty() { return Standing { nights_behind, trip, problems } }
   Standing { nights_behind, trip, kept: Plan { worst: planner.worst_night(stops), stops } }
+}
+
+fn still_listed(ids: [Text], route: [Hostel]) -> List<Hostel> {
+  claim result.size <= ids.size and every stop in result { route.has(stop) }
+  claim if result.size == ids.size { have_ids(result, ids) }
+
+  // No other hostels have those ids, so no other stops could hold in their place.
+  claim every other: List<Hostel> {
+    if has_distinct_ids(route)
+        and have_ids(other, ids)
+        and (every stop in other { route.has(stop) }) {
+      other == result
+    }
+  }
+
+  ids.filter_map(id => route.first_where(hostel => hostel.id == id))
 }
 
 // Tonight's stop is still ahead.

@@ -2,7 +2,9 @@
 // runs.
 import time
 import server/private_rows
+import ../share/period { night_after }
 import ../share/route { DailyLimit, Hostel, Trip }
+import ./plan_rules { is_in_a_period }
 import ./planner { is_best_plan, Plan }
 import ./route_rules { is_asked_trip, is_stored_route }
 import ./state { State, Walk }
@@ -67,3 +69,15 @@ pub spec fn place_after(walk: Walk, nights: Int) -> Text {
 }
 
 pub spec fn destination_of(walk: Walk) -> Text { place_after(walk, walk.stop_ids.size) }
+
+// The walker would come to one of their stops and find it shut. This counts from the walk's own
+// first day, and doesn't go by what's left to plan.
+pub spec fn meets_a_closed_door(walk: Walk, today: time.Date, route: [Hostel]) -> Bool {
+  first_day = walk.schedule.first_day else today
+  any day in 0..walk.stop_ids.size {
+    day >= time.days_between(first_day, today) and any hostel in route {
+      hostel.id == walk.stop_ids[day]
+        and (hostel.closure is not none or is_in_a_period(hostel, night_after(first_day, day)))
+    }
+  }
+}

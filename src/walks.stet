@@ -56,13 +56,16 @@ spec fn is_summary_of(walk: Walk, today: time.Date, route: [Hostel], summary: Su
   summary.nights_behind == nights_behind(walk, today)
     and summary.days == walk.stop_ids.size
     and summary.problems.is_empty() == (summary.nights_behind == summary.days or holds)
+    and if walk_rules.meets_a_closed_door(walk, today, route) { not summary.problems.is_empty() }
 }
 
 spec fn is_detail_of(walk: Walk, today: time.Date, route: [Hostel], shown: Detail) -> Bool {
   is_summary_of(walk, today, route, shown.summary)
     and are_as_listed(route, walk.stop_ids[nights_behind(walk, today)..], shown.stops_ahead)
     and (if shown.advice is some(fresh) {
-      standing.is_rest_of(walk, today, route, fresh.trip) and advice.is_right(fresh, route)
+      standing.is_rest_of(walk, today, route, fresh.trip)
+        and advice.is_right(fresh, route)
+        and fresh.later_start is none
     })
     and match shown.kept {
       none =>

@@ -1,17 +1,6 @@
 // Why the search in fewest_days.stet finds a plan if there is one, and none is quicker.
 part of fewest_days
 
-// Each hostel is on the way, and none comes before one that's nearer to the start.
-spec fn is_in_order(trip: Trip, line: [Hostel]) -> Bool {
-  (every hostel in line { is_ahead(trip, trip.start, hostel) }) and every j in 0..line.size {
-    every i in 0..j { from_start(trip, line[i]) <= from_start(trip, line[j]) }
-  }
-}
-
-spec fn from_start(trip: Trip, hostel: Hostel) -> Int {
-  (hostel.km.units - trip.start.km.units).abs()
-}
-
 // `way` reaches `line[at]` by one more day, from the start or from an earlier hostel.
 spec fn is_real(trip: Trip, line: [Hostel], ways: [Way?], at: Int, way: Way) -> Bool {
   match way.previous {
