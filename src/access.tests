@@ -239,11 +239,9 @@ fn set_up_users(name: Str) -> Customer {
   admin.send(Server.people.invite("Guest", "guest-{name}@example.com", :walker))
   admin.send(Server.people.withdraw(id_of(admin, "guest-{name}")))
   _ = admin.send(Server.hostels.add_pasted("Inn {km}, Far away, 1999"))
-  for period in [every_year("11-01", "02-29"), once("2027-05-01", "2027-05-04")] {
-    add_period(admin, barn, period)
-    change_period(admin, barn, period)
-  }
-
+  (winter, repairs) = (every_year("11-01", "02-29"), once("2027-05-01", "2027-05-04"))
+  for period in [winter, repairs] { add_period(admin, barn, period) }
+  for period in [winter, repairs, repairs, winter] { change_period(admin, barn, period) }
   admin.send(Server.hostels.remove(seen_entry(add_hostel(admin, "Hut {km}", km))))
   Customer {
     people: [user],
