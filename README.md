@@ -2,9 +2,9 @@
 
 Pilgrims' hostel reviews, turned into a walking plan whose worst night is as good as the walker's daily distance allows.
 
-- **Anyone** can choose a start, a destination and a daily limit, and get the stops, or see the stretch that prevents a plan. They're also told what a few more kilometres a day would do for their worst night.
-- **Walkers** rate their nights, and save walks. A saved walk says when one of its stops has closed, and offers a new plan for the days that are left.
-- **Volunteers** list the hostels, one by one or from a spreadsheet, and mark them closed. They can hide a review, or all of one walker's at once, but can't rewrite one.
+- **Anyone** can choose a start, a destination, a daily limit and a first day, and get stops that are open on their nights, or see what prevents a plan. They're also told what a few more kilometres a day would do for their worst night, and if only the dates are in the way, when they could set out instead.
+- **Walkers** rate their nights, and save walks. A saved walk says when one of its stops is closed on its night, and offers a new plan for the days that are left.
+- **Volunteers** list the hostels, one by one or from a spreadsheet, mark them closed, and give them closed periods, once or every year. They can hide a review, or all of one walker's at once, but can't rewrite one.
 
 NOTES.md has the rules.
 
@@ -30,17 +30,20 @@ The files named `*_rules.stet` in src/ say what these words mean, apart from the
 - A hostel's page is sent those same reviews as the ones that count.
 
 **Plans,** as the server answers a walker's question:
-- Any two listed hostels at different kilometres get an answer. It's for that start, destination and limit, and goes by all the stored hostels, closures and ratings.
-- The stops end at the destination, no day is over the limit, and no stop is closed or unrated.
-- If there's any such plan, one is given. No other has a better worst night, and none that ties takes fewer days. That's among plans that move toward the destination every day.
-- There's no plan just if the destination is closed or unrated, or a stretch is named.
-- A stretch is longer than the limit and has no open and rated hostel inside it. Each of its ends is an open and rated hostel, or else the start or the destination. Every such stretch is named, once and in order.
+- Any two listed hostels at different kilometres get an answer. It's for that start, destination, limit and first day, or today if none is given, and goes by all the stored hostels, closures, periods and ratings. A first day before 2000 gets no plan.
+- The stops end at the destination, no day is over the limit, and no stop is unrated, marked as closed, or in a closed period on its own night.
+- If the dates allow any such plan, one is given. No other has a better worst night, and none that ties takes fewer days. That's among plans that move toward the destination every day.
+- Where no hostel has a period, each search for stops gives just what the search that ignores dates does.
+- There's no plan just if the destination is marked as closed or is unrated, a stretch is named, or a dead end is. It's a dead end just if there would be a plan without the periods.
+- A dead end is the start, or a hostel where the walker could sleep. They could sleep nowhere between it and the destination's kilometre.
+- At a dead end, the later first day that's offered is the earliest of the next 365 that has a plan, with its best plan's worst night and days. If none is offered, none of them has one.
+- Stretches leave periods out of account, so here "open" means not marked as closed. A stretch is longer than the limit and has no open and rated hostel inside it. Each of its ends is an open and rated hostel, or else the start or the destination. Every such stretch is named, once and in order.
 
 **Saved walks**
-- A walk is saved with the start, limit and first day that were asked for. Its stops are the ones that the walker sent back, and are the best plan to the destination by what's stored at that moment.
+- A walk is saved with the start, limit and first day that were asked for. Its stops are the ones that the walker sent back, and are the best plan to the destination from that day, or from today if it has none, by what's stored at that moment.
 - Planning it again keeps the nights that are behind the walker, and saves the best plan for the rest, on the days that it was shown for. Changing its dates changes nothing else. Neither touches another walk.
-- Its remaining stops are given as a plan just if they still keep the limit, lead to the destination, and are open and rated. Otherwise there's a problem to show, both in the list and on its own page. What the problem says is only tested, and so is that the list has every walk.
-- Its page is sent every remaining stop that's still listed, even when there's a problem.
+- Its remaining stops are given as a plan just if they still keep the limit, lead to the destination, and are rated and open on their own nights. Otherwise there's a problem to show, both in the list and on its own page. So there's always one if a stop will be closed on its night, counted from the walk's first day, or from today if it has none. What the problem says is only tested, and so is that the list has every walk.
+- Its page is sent every remaining stop that's still listed, even when there's a problem. It's never sent a later first day.
 
 **Who can read what**
 - Outside src/state.stet, only the nine functions listed in src/main.stet can read the reviews, so every reply goes through them, even one that's added later. Two give a walker their own. Two give only what the reader may see, which leaves out others' hidden reviews unless they're a volunteer, and has a month in place of a night. Two work out ratings, from reviews that aren't hidden. The last three need a volunteer's request, and give no words or dates.
@@ -51,25 +54,30 @@ The files named `*_rules.stet` in src/ say what these words mean, apart from the
 - Only its author writes, changes or deletes a review. A walker can't have two of one hostel, since that pair is the review's key.
 - Nobody reviews a night that hasn't come. No review is given a night before 2000, and no walk such a first day, though one that's already saved may stay.
 - Only a volunteer hides or restores a review, and nobody changes or clears the hiding of their own. Nor do they remove a hostel where one stands.
-- Only volunteers change the hostels, and one that has reviews isn't removed. No hostel is given a name or a town with nothing visible in it. Which characters are invisible is only tested.
+- Only volunteers change the hostels or their periods, and one that has reviews isn't removed. No hostel is given a name or a town with nothing visible in it. Which characters are invisible is only tested.
 - Only its owner saves, changes or deletes a walk.
 
 **Particular changes**
 - A walker's first review of a listed hostel, for a night from 2000 to today, is saved as they wrote it. Correcting its stars or words doesn't make it later. Writing, changing or deleting one review leaves all the others alone.
 - "Hide all by this walker" is accepted just from a volunteer who isn't that walker. It hides each unhidden review that the account has, with the reason given, and leaves every other hiding as it was. It changes no review.
 - Hiding or restoring a review affects just that one. Closing or reopening a hostel does so, and editing a closed one leaves it closed. Editing, closing, reopening or removing one leaves the other hostels alone.
+- Closing, reopening or editing a hostel leaves its periods alone. A volunteer's new period is accepted just if the hostel is listed and has fewer than 20. Adding, changing or deleting one does so, and changes no other period and nothing else about any hostel.
 
-**Where the proofs stop.** They trust Stet's store, its indexes and its sign-in. They're about calls that return, and end at the server's reply, before the page draws it. They take today's date in Spain from src/spain.stet, which is only tested. The rules about changes are also checked as each is saved, apart from the one on a walk's first day. Two more are only checked then: that nobody but a volunteer sets another person's name, and that no hostel is given another's name and town.
+**Where the proofs stop.** They trust Stet's store, its indexes and its sign-in. They're about calls that return, and end at the server's reply, before the page draws it. They take today's date in Spain from src/spain.stet, and each night's date from `night_after` in share/period.stet, which are only tested. The rules about changes are also checked as each is saved, apart from the one on a walk's first day. Two more are only checked then: that nobody but a volunteer sets another person's name, and that no hostel is given another's name and town.
 
 ## What's only tested
 - The tie-breaks after the fewest days, against trying every choice of stops, and the longer limits and other destinations that are offered.
+- That the search for a later first day never settles on a day with no plan. That's checked on every call, and would fail the request.
+- Which hostels are listed at a dead end, and which are marked as closed tonight.
+- That a period which ends before it begins, is before 2000, has no such day or has no reason is refused. Its type can't hold one.
+- That 300 hostels with up to 20 periods each are planned within a second. test/long_route.py does that, on the built server.
 - That a saved walk with a problem is offered a new plan, and which of its past nights are rated.
 - That every review that doesn't count is on one of its hostel's pages, and that the closed and unrated hostels inside a stretch are listed.
 - Reading a pasted list, which spellings count as one name, and that an edit saves what was typed.
 - The number of reviews that a volunteer is told "Hide all by this walker" will hide, or has hidden.
-- That a store from the first release opens, and that its repeated hostels and its dates in the year 27 can be mended. test/old_data is one.
+- That a store from the first release opens, and that its repeated hostels and its dates in the year 27 can be mended. test/old_data is one. test/undated_walk is from the last release without periods.
 - That a review written later is stamped as later, which settles a tie between two of one night.
-- That valid requests are accepted, other than a question, a first review, hiding all by a walker, and reading a hostel's reviews or one's own walk.
+- That valid requests are accepted, other than a question, a first review, hiding all by a walker, a new period, and reading a hostel's reviews or one's own walk.
 - That nothing leaks indirectly, as by a count or a refusal. Small scenes are played twice with a different secret, and outsiders then try every query and mutation. The secrets are an email address, what a hidden review says, a review's night within the limit below, and whether there's a saved walk, where it goes and when. How long a reply takes isn't compared.
 - All that the page shows, reading the question from its address, and what happens with stale screens, races, lost replies and crashes.
 
@@ -87,7 +95,7 @@ A hiding belongs to one account and one listing. So it doesn't cover a review fr
 The app doesn't know where a walker really slept. It takes them to have spent one night at each past stop, **even one that was closed.** So if they haven't taken a new plan by midnight on the day of a closed stop, the warning goes, and the rest of the walk is planned from there.
 
 ## The page's parts
-It uses Stet's look, data table, pagination, combobox, dialogs, menus, tabs, toasts and tooltips. A plan's days and a walk's saved stops are lists and not data tables, since they only make sense in one order, and so are reviews, which are prose. The chart is drawn by hand, since Stet has no part for one. It isn't in extra/zoomable, since it's redrawn for whichever stretch is being planned.
+It uses Stet's look, data table, pagination, combobox, dialogs, menus, tabs, toasts and tooltips. A plan's days and a walk's saved stops are lists and not data tables, since they only make sense in one order, and so are reviews and a hostel's few closed periods, which are prose. The chart is drawn by hand, since Stet has no part for one. It isn't in extra/zoomable, since it's redrawn for whichever stretch is being planned.
 
 ## Putting it online
 Stet's pages are experimental.
@@ -98,3 +106,5 @@ For a hosting service, run `stet release --verify --target x86_64-linux-gnu` and
 - DATA is the folder that it saves in, which has to be on a disk that lasts. After the first start, set DATA_THERE=1, so that it won't start empty if that disk is missing. Back it up with `out/backup --from FOLDER --to NEW_FOLDER`, and never with cp.
 - ADMIN_EMAIL and ADMIN_PASSWORD add an admin. Use an address that's yours, since its mail can reset the password. If no admin can sign in, a new address adds another.
 - SMTP is the mail relay's HOST:PORT, and SMTP_LOGIN is user:password@HOST if it needs a login. MAIL_FROM is the sender's address, and SITE_URL is where a mail's links lead.
+
+A release from before closed periods won't open a store that has any, so back it up before you upgrade.
