@@ -11,19 +11,18 @@ import ./reach
 
 // Returns the stops, or none if the destination can't be reached by way of `hostels`.
 pub fn find(trip: Trip, hostels: [Hostel]) -> List<Hostel>? {
-  require trip.start.km != trip.destination.km
   claim if result is some(stops) { is_plan(trip, hostels, stops) }
   claim every other: List<Hostel> {
     if is_plan(trip, hostels, other) { result is some(stops) and stops.size <= other.size }
   }
 
-  // This search is at its slowest when there's nothing to find.
-  if not reach.has_plan(trip, hostels) { return none }
-
   line = trip.passes(hostels)
   last = try line.find(trip.destination)
 
-  // So it's enough to find the first night on which the walker can sleep at the destination.
+  // This search is at its slowest when there's nothing to find.
+  if not reach.has_plan(trip, hostels) { return none }
+
+  // It's enough to find the first night on which the walker can sleep at the destination.
   prove every other: List<Hostel> {
     if is_plan(trip, hostels, other) {
       every day in 0..other.size {
