@@ -1,5 +1,9 @@
 # Notes
 
+## Open questions
+- Should a walker who is resting at the worst hostel that they have left be offered their own stops, without the rest, as a better plan? For now they aren't. Tonight's rest does count toward the worst night that's left, so a plan with other stops that beats it is offered.
+- Should a rest day be refused if its night, or a later one that it moves, is closed? For now it's added, and the walk gets a warning, as when its first day is moved.
+
 ## Rules that must always hold
 Who may do what:
 
@@ -16,7 +20,7 @@ Who may do what:
 
 Plans:
 1. No day of a plan is longer than the walker's limit.
-2. A plan never stops at an unrated hostel, or at one on a night when it's closed. A saved walk that would always has a warning.
+2. A plan never stops at an unrated hostel, or at one on a night when it's closed. A saved walk that would, even for a rest day, always has a warning.
 3. If the dates allow any plan, one is given. None that they allow has a better worst night, or ties in fewer days. Where no hostel has a closed period, the dates make no difference to a plan.
 4. If there's no plan, the walker is shown all that prevents it: a destination that's marked as closed or is unrated, and every stretch that's too long even without closed periods, at its full length. If only periods prevent it, they're shown how far they can get.
 5. A hostel's rating comes from its five latest reviews that aren't hidden, and from nothing else.
@@ -34,10 +38,12 @@ Hostels and walks:
 11. Only volunteers change the list of hostels, or their closed periods. Closing, reopening or editing a hostel leaves its periods alone.
 12. A hostel that has reviews is never removed.
 13. Nobody but its owner can see, change or delete a saved walk.
+14. Adding or removing a rest day never changes a walk's stops, or the date of a night that's behind the walker.
+15. A walk with no rest days is checked and offered plans just as it was before there were any.
 
 Saved data:
 
-14. Everything that an earlier release saved still opens.
+16. Everything that an earlier release saved still opens.
 
 ## Other rules
 - A walk can go either way along the route, and every day moves toward the destination. A start and a destination at the same kilometre are refused.
@@ -72,8 +78,12 @@ Saved data:
 - For each saved stop that's closed on its own night, whether by a period or by the mark, the walker is told the night and the reason.
 - No new plan is offered if the destination, or the hostel that the walker next sets out from, has been removed or moved to the other's kilometre. The saved stops are still shown, and the walker has to plan another walk.
 - If a saved walk has a first day, the nights before today are behind the walker. Those are neither checked nor planned again, and the walker is taken to have slept at each, even one that was closed.
-- A walk has no rest days. After a rest the walker moves its first day, which moves the earlier nights too.
-- A night that's behind the walker is marked as rated if their review is of that night. If it's of another, they're shown which.
+- A saved walk offers "Rest a day here" at each stop that's still ahead, and at last night's if it's still listed, even when the walk has a warning or no first day. That adds a night there, and moves all that follows a day later. The planner never adds one.
+- A stop can have three rest days, counting those behind the walker, and the start and the destination none. A rest day can be removed until its night is behind the walker. Anything else is refused with the reason, and so is a press on a page that shows another hostel for that day than the walk now has.
+- A rest day is a numbered day, with its date and "Rest day" in place of a distance. It counts in the walk's days, and its night is checked like any other. Changing the first day keeps it. The chart has one dot for a stay, with the number of its first day that's left.
+- A saved walk is offered a better plan just if that has other stops, and either a better worst night than the walk has left, or the same in fewer walking days. Otherwise its stops are called the best, even if only a rest day makes them possible.
+- Taking any new plan keeps the rest days that are behind the walker and drops the others, including today's. They're told which beside the button, and it's refused if those have changed since.
+- A stay is listed once among the nights behind the walker, and its "Rate" gives its latest night before today. It's marked as rated if their review is of any of its nights, even tonight. If it's of another, they're shown which.
 - A walker can have up to 50 saved walks.
 - Beside a plan are up to three longer limits that would raise its worst night, each at most 10 km over the walker's own. If there's no plan, the shortest limit that gives one is offered, however long it is, up to 100 km. All of them are for the same first day.
 - A hostel's dot on the chart is green from a rating of 4, amber from 3 and red below that, as its legend says.
