@@ -23,7 +23,7 @@ pub data Standing {
 // This is the trip from where the walker is today to the walk's destination, with its limit.
 pub spec fn is_rest_of(walk: Walk, today: time.Date, route: [Hostel], trip: Trip) -> Bool {
   behind = walk_rules.nights_behind(walk, today)
-  behind < walk.stop_ids.size
+  behind < walk.night_ids.size
     and is_asked_trip(
       trip,
       route,
@@ -43,7 +43,7 @@ pub spec fn still_hold(
   stops: [Hostel],
 ) -> Bool {
   is_rest_of(walk, today, route, trip)
-    and have_ids(stops, walk.stop_ids[walk_rules.nights_behind(walk, today)..])
+    and have_ids(stops, walk.night_ids[walk_rules.nights_behind(walk, today)..])
     and is_plan(trip, route, stops)
 }
 
@@ -73,12 +73,12 @@ pub fn of(walk: Walk, route: [Hostel], today: time.Date) -> Standing {
   }
 
   claim result.problems.is_empty()
-    == (result.kept is not none or result.nights_behind == walk.stop_ids.size)
+    == (result.kept is not none or result.nights_behind == walk.night_ids.size)
 
   nights_behind = count_nights_behind(walk, today)
-  ahead = walk.stop_ids[nights_behind..]
+  ahead = walk.night_ids[nights_behind..]
   destination_id = ahead.last() else return Standing { nights_behind }
-  start_id = walk.stop_ids.get(nights_behind - 1) else walk.start_id
+  start_id = walk.night_ids.get(nights_behind - 1) else walk.start_id
   next_day = if nights_behind > 0 { today } else { walk.schedule.first_day else today }
   trip = plans.trip_between(route, start_id, destination_id, walk.limit, next_day) catch refusal {
     return Standing {
@@ -98,9 +98,9 @@ pub fn of(walk: Walk, route: [Hostel], today: time.Date) -> Standing {
 
   // Each night is the same whether it's counted from the walk's first day or from the next.
   spec first_day = walk.schedule.first_day else today
-  prove every day in nights_behind..walk.stop_ids.size {
+  prove every day in nights_behind..walk.night_ids.size {
     night_after(first_day, day) == night_after(trip.first_day, day - nights_behind)
-      and stops[day - nights_behind].id == walk.stop_ids[day]
+      and stops[day - nights_behind].id == walk.night_ids[day]
   }
 
   problems = problems_with(trip, stops)
@@ -127,7 +127,7 @@ fn still_listed(ids: [Text], route: [Hostel]) -> List<Hostel> {
 // Tonight's stop is still ahead.
 fn count_nights_behind(walk: Walk, today: time.Date) -> Size {
   first_day = walk.schedule.first_day else return 0
-  time.days_between(first_day, today).clamp(0, walk.stop_ids.size)
+  time.days_between(first_day, today).clamp(0, walk.night_ids.size)
 }
 
 fn problems_with(trip: Trip, stops: [Hostel]) -> List<Text> {
@@ -162,9 +162,9 @@ fn problem_with_day(trip: Trip, from: Hostel, to: Hostel, night: Night) -> Text?
 }
 
 // A walk that has lost a hostel isn't checked day by day, but the walker is still told of these.
-fn closures(stop_ids: [Text], route: [Hostel], first_day: time.Date) -> List<Text> {
+fn closures(night_ids: [Text], route: [Hostel], first_day: time.Date) -> List<Text> {
   var found = List<Text>()
-  for day, id in stop_ids {
+  for day, id in night_ids {
     night = night_after(first_day, day)
     stop = route.first_where(hostel => hostel.id == id) else continue
     if not stop.is_open_on(night) { found.push(why_closed(stop, night)) }

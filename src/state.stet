@@ -63,14 +63,16 @@ pub fn Hiding.is_outdated_by(self, revision: Str) -> Bool { @revision != revisio
 // A walker who gives a first day is taken to spend one night at each stop from then on.
 pub data Schedule { first_day: time.Date? = none }
 
-// `stop_ids` ends with the destination.
+// `night_ids` has the hostel for each night, and ends with the destination.
 pub data Walk {
   title: Text,
   start_id: Text,
-  stop_ids: List<Text>,
+  night_ids: List<Text>,
   limit: DailyLimit,
   schedule: Schedule,
 }
+
+pub Walk is store.Row { night_ids as "stop_ids" }
 
 pub type State {
   // By user id. Show these to others, and not email addresses.

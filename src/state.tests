@@ -18,7 +18,7 @@ fn a_walk_of(owner: Str) -> Private<Walk> {
   Private(owner, Walk {
     title: "A stroll",
     start_id: "inn",
-    stop_ids: ["mill"],
+    night_ids: ["mill"],
     limit: 20,
     schedule: Schedule {},
   })

@@ -54,7 +54,7 @@ pub spec fn are_best_stops(
 pub spec fn nights_behind(walk: Walk, today: time.Date) -> Int {
   match walk.schedule.first_day {
     none => 0
-    some(first_day) => max(0, min(time.days_between(first_day, today), walk.stop_ids.size))
+    some(first_day) => max(0, min(time.days_between(first_day, today), walk.night_ids.size))
   }
 }
 
@@ -65,18 +65,18 @@ pub spec fn next_day(walk: Walk, today: time.Date) -> time.Date {
 
 // Where the walker is after that many nights.
 pub spec fn place_after(walk: Walk, nights: Int) -> Text {
-  if 0 < nights <= walk.stop_ids.size { walk.stop_ids[nights - 1] } else { walk.start_id }
+  if 0 < nights <= walk.night_ids.size { walk.night_ids[nights - 1] } else { walk.start_id }
 }
 
-pub spec fn destination_of(walk: Walk) -> Text { place_after(walk, walk.stop_ids.size) }
+pub spec fn destination_of(walk: Walk) -> Text { place_after(walk, walk.night_ids.size) }
 
 // The walker would come to one of their stops and find it shut. This counts from the walk's own
 // first day, and doesn't go by what's left to plan.
 pub spec fn meets_a_closed_door(walk: Walk, today: time.Date, route: [Hostel]) -> Bool {
   first_day = walk.schedule.first_day else today
-  any day in 0..walk.stop_ids.size {
+  any day in 0..walk.night_ids.size {
     day >= time.days_between(first_day, today) and any hostel in route {
-      hostel.id == walk.stop_ids[day]
+      hostel.id == walk.night_ids[day]
         and (hostel.closure is not none or is_in_a_period(hostel, night_after(first_day, day)))
     }
   }

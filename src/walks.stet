@@ -54,14 +54,14 @@ spec fn is_summary_of(walk: Walk, today: time.Date, route: [Hostel], summary: Su
   }
 
   summary.nights_behind == nights_behind(walk, today)
-    and summary.days == walk.stop_ids.size
+    and summary.days == walk.night_ids.size
     and summary.problems.is_empty() == (summary.nights_behind == summary.days or holds)
     and if walk_rules.meets_a_closed_door(walk, today, route) { not summary.problems.is_empty() }
 }
 
 spec fn is_detail_of(walk: Walk, today: time.Date, route: [Hostel], shown: Detail) -> Bool {
   is_summary_of(walk, today, route, shown.summary)
-    and are_as_listed(route, walk.stop_ids[nights_behind(walk, today)..], shown.stops_ahead)
+    and are_as_listed(route, walk.night_ids[nights_behind(walk, today)..], shown.stops_ahead)
     and (if shown.advice is some(fresh) {
       standing.is_rest_of(walk, today, route, fresh.trip)
         and advice.is_right(fresh, route)
@@ -119,8 +119,8 @@ export query detail(user: User, db: State, now: Now, id: Text) -> Detail {
   Detail {
     summary: summarize(id, walk, current),
     today,
-    past_nights: past_nights(db, user, walk.stop_ids[..current.nights_behind]),
-    stops_ahead: look_up(route, walk.stop_ids[current.nights_behind..]),
+    past_nights: past_nights(db, user, walk.night_ids[..current.nights_behind]),
+    stops_ahead: look_up(route, walk.night_ids[current.nights_behind..]),
     kept: current.kept,
     advice: current.trip.map(trip => advice.for_trip(trip, route)),
   }
@@ -138,7 +138,7 @@ fn summarize(id: Str, walk: Walk, current: Standing) -> Summary {
     title: walk.title,
     limit: walk.limit,
     schedule: walk.schedule,
-    days: walk.stop_ids.size,
+    days: walk.night_ids.size,
     nights_behind: current.nights_behind,
     problems: current.problems,
   }
@@ -175,14 +175,14 @@ export mutation save(
       and walk.start_id == from
       and walk.limit == limit
       and walk.schedule.first_day == first_day
-      and walk.stop_ids == stops.value
+      and walk.night_ids == stops.value
       and are_best_stops(
         old db,
         from,
         to,
         limit,
         first_day else spain.today(old tx.now),
-        walk.stop_ids,
+        walk.night_ids,
       )
   }
 
@@ -201,7 +201,7 @@ export mutation save(
   walk = Walk {
     title: "{trip.start.town} to {trip.destination.town}",
     start_id: from,
-    stop_ids: best_stops(trip, route, stops),
+    night_ids: best_stops(trip, route, stops),
     limit,
     schedule: Schedule { first_day },
   }
@@ -224,15 +224,15 @@ export mutation replan(
   // Each stop is saved for the day that it was shown for, since the walker may have booked that.
   claim if succeeds {
     saved_walk(db, user.id, id) is some(walk)
-      and every i, stop_id in stops.value { walk.stop_ids.get(from_day - 1 + i) == stop_id }
+      and every i, stop_id in stops.value { walk.night_ids.get(from_day - 1 + i) == stop_id }
   }
 
   // The nights that are behind the walker stay, and the rest are the best from where they are now.
   claim if succeeds {
     saved_walk(old db, user.id, id) is some(was)
       and saved_walk(db, user.id, id) is some(walk)
-      and walk == Walk { ..was, stop_ids: walk.stop_ids }
-      and is_replanned(old db, was, spain.today(old tx.now), stops.value, walk.stop_ids)
+      and walk == Walk { ..was, night_ids: walk.night_ids }
+      and is_replanned(old db, was, spain.today(old tx.now), stops.value, walk.night_ids)
   }
 
   claim db.walks.differs_only_at(old db.walks, (user.id, id))
@@ -241,14 +241,14 @@ export mutation replan(
   current = standing.of(walk, route, spain.today(tx.now))
   trip = current.trip else fail calls.invalid("There's nothing left of this walk to plan.")
   if from_day != current.nights_behind + 1 { fail calls.invalid(plan_changed) }
-  stop_ids = walk.stop_ids[..current.nights_behind] + best_stops(trip, route, stops)
-  prove is_replanned(db, walk, spain.today(tx.now), stops.value, stop_ids)
-  db.walks.put((user.id, id), Private(user.id, Walk { ..walk, stop_ids }))
+  night_ids = walk.night_ids[..current.nights_behind] + best_stops(trip, route, stops)
+  prove is_replanned(db, walk, spain.today(tx.now), stops.value, night_ids)
+  db.walks.put((user.id, id), Private(user.id, Walk { ..walk, night_ids }))
 }
 
 spec fn is_replanned(db: State, was: Walk, today: time.Date, ahead: [Text], ids: [Text]) -> Bool {
   behind = nights_behind(was, today)
-  ids == was.stop_ids[..behind] + ahead
+  ids == was.night_ids[..behind] + ahead
     and are_best_stops(
       db,
       place_after(was, behind),
