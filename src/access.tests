@@ -13,6 +13,7 @@ import ./my_reviews { date, own_verdict, rate, rate_again }
 import ./people { id_of, invited }
 import ./periods { add_period, change_period, every_year, once }
 import ./plans
+import ./rest_days { Day }
 import ./state { Schedule }
 import ./walks
 
@@ -140,6 +141,15 @@ fn Setting.save_return(self, walker: TestClient) -> Reply {
   walker.post_call(Server.walks.save(@barn, @mill, 5, Seen.of([@cave, @mill]), date("2027-06-02")))
 }
 
+fn Setting.rest_at_cave(self, walker: TestClient, id: Str) -> Reply {
+  walker.post_call(Server.rest_days.add(id, Seen.of(Day { number: 1, hostel_id: @cave })))
+}
+
+fn Setting.remove_rest(self, walker: TestClient, id: Str) -> Reply {
+  rest = Day { number: 2, hostel_id: @cave, is_rest: true }
+  walker.post_call(Server.rest_days.remove(id, Seen.of(rest)))
+}
+
 fn move_walk(walker: TestClient, id: Str, from: Str, to: Str) -> Reply {
   change = Edit.of(Schedule { first_day: date(from) }, Schedule { first_day: date(to) })
   walker.post_call(Server.walks.reschedule(id, change))
@@ -158,6 +168,8 @@ fn Setting.guess_at(self, anns_id: Str) {
       expect move_walk(outsider, walk_id(outward), "2027-05-01", "2027-06-02").status() == 200
       expect move_walk(outsider, walk_id(back), "2027-06-02", "2027-07-03").status() == 200
       outsider.send(Server.walks.replan(walk_id(outward), 1, Seen.of([@barn])))
+      expect @rest_at_cave(outsider, walk_id(back)).status() == 200
+      expect @remove_rest(outsider, walk_id(back)).status() == 200
     }
 
     for day in ["2027-05-01", "2027-06-02", "2027-07-03"] {
@@ -166,6 +178,8 @@ fn Setting.guess_at(self, anns_id: Str) {
 
     _ = outsider.post_call(Server.walks.replan(anns_id, 1, Seen.of([@barn])))
     _ = outsider.post_call(Server.walks.replan(anns_id, 1, Seen.of([@cave, @mill])))
+    _ = @rest_at_cave(outsider, anns_id)
+    _ = @remove_rest(outsider, anns_id)
     _ = outsider.post_call(Server.walks.delete(anns_id))
   }
 
@@ -236,6 +250,12 @@ fn set_up_users(name: Str) -> Customer {
   rate_again(user, hostel, 4, comment: "{name} slept very well")
   walk = user.send(Server.walks.save(barn, hostel, 10, Seen.of([hostel]), none))
   user.send(Server.walks.replan(walk, 1, Seen.of([hostel])))
+  farm = add_hostel(admin, "Farm {km}", km + 16)
+  rate(user, farm, 3)
+  longer = user.send(Server.walks.save(barn, farm, 10, Seen.of([hostel, farm]), none))
+  arrival = Day { number: 1, hostel_id: hostel }
+  for _ in 0..2 { user.send(Server.rest_days.add(longer, Seen.of(arrival))) }
+  user.send(Server.rest_days.remove(longer, Seen.of(Day { ..arrival, number: 2, is_rest: true })))
   admin.send(Server.people.invite("Guest", "guest-{name}@example.com", :walker))
   admin.send(Server.people.withdraw(id_of(admin, "guest-{name}")))
   _ = admin.send(Server.hostels.add_pasted("Inn {km}, Far away, 1999"))

@@ -10,6 +10,7 @@ import ./people
 import ./periods
 import ./plans
 import ./reset
+import ./rest_days
 import ./reviews
 import ./state { database }
 import ./walks
@@ -31,6 +32,7 @@ pub fn add(edit router: backend.Router) {
   periods.add_routes(edit router)
   plans.add_routes(edit router)
   reset.add_routes(edit router)
+  rest_days.add_routes(edit router)
   reviews.add_routes(edit router)
   walks.add_routes(edit router)
   backend.add_sign_out(edit router, database)

@@ -125,7 +125,7 @@ fn still_listed(ids: [Text], route: [Hostel]) -> List<Hostel> {
 }
 
 // Tonight's stop is still ahead.
-fn count_nights_behind(walk: Walk, today: time.Date) -> Size {
+pub fn count_nights_behind(walk: Walk, today: time.Date) -> Size {
   first_day = walk.schedule.first_day else return 0
   time.days_between(first_day, today).clamp(0, walk.night_ids.size)
 }
@@ -142,7 +142,7 @@ fn problems_with(trip: Trip, stops: [Hostel]) -> List<Text> {
 
     from = stops.get(day - 1) else trip.start
     if problem_with_day(trip, from, stop, trip.night(day)) is some(problem) {
-      problems.push(problem)
+      if problems.last() != problem { problems.push(problem) }  // A rest day can repeat one.
     }
   }
 
@@ -153,7 +153,7 @@ fn problem_with_day(trip: Trip, from: Hostel, to: Hostel, night: Night) -> Text?
   place: Text = "{to.name} in {to.town}"
   if not to.is_open_on(night) { return why_closed(to, night) }
   if to.rating is none { return "{place} no longer has a rating." }
-  if not trip.leads(from, to) {
+  if to != from and not trip.leads(from, to) {
     return "{place} is now listed at km {to.km}, which is out of order."
   }
 

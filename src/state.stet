@@ -60,10 +60,11 @@ pub data Hiding { reason: Reason, volunteer_id: Text, revision: Text }
 
 pub fn Hiding.is_outdated_by(self, revision: Str) -> Bool { @revision != revision }
 
-// A walker who gives a first day is taken to spend one night at each stop from then on.
+// A walker who gives a first day is taken to keep to the walk's nights from then on.
 pub data Schedule { first_day: time.Date? = none }
 
-// `night_ids` has the hostel for each night, and ends with the destination.
+// `night_ids` has the hostel for each night, and ends with the destination. A stop is there
+// again for each rest day, which can't be mistaken, since a walking day never ends where it began.
 pub data Walk {
   title: Text,
   start_id: Text,

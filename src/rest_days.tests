@@ -1,0 +1,171 @@
+import tasks
+import server/scenarios { TestClient, kill, start, wait }
+import ../share/review { Stars }
+import ../share/route { Marker }
+import ./account { joined, signed_in }
+import ./hostels { add_hostel, close_hostel }
+import ./main { play }
+import ./my_reviews { date, delete_review, rate }
+import ./periods { add_period, once }
+import ./plans { Route }
+import ./walks { Detail }
+
+// Ann's walk is from the Gate by the Mill and the Tower to the Abbey, and begins on 10 March.
+data Scene { route: Route, ann: TestClient, id: Text }
+
+fn march_walk() -> Scene {
+  var route = Route { admin: signed_in("admin"), rita: joined("rita"), ids: Map() }
+  hostels: List<(Text, Marker, Stars?)> = [
+    ("Gate", 0, none), ("Mill", 10, 4), ("Bridge", 20, 5), ("Tower", 25, 3), ("Abbey", 40, 5),
+  ]
+  for (name, km, rating) in hostels {
+    id = add_hostel(route.admin, name, km)
+    if rating is some(stars) { rate(route.rita, id, stars) }
+    route.ids[name] = id
+  }
+
+  (ann, stops) = (joined("ann"), Seen.of(["Mill", "Tower", "Abbey"].map(name => route.id(name))))
+  id = ann.send(
+    Server.walks.save(route.id("Gate"), route.id("Abbey"), 15, stops, date("2027-03-10"))
+  )
+  Scene { route, ann, id }
+}
+
+fn wait_until_march(day: Int) { wait((day - spain.today(Clock.now()).day) * 24h) }
+
+fn Scene.rest_after(self, number: Int, name: Str, is_rest: Bool = false) {
+  @ann.send(Server.rest_days.add(@id, Seen.of(Day { number, hostel_id: @route.id(name), is_rest })))
+}
+
+fn Scene.remove_rest(self, number: Int, name: Str, is_rest: Bool = true) {
+  day = Day { number, hostel_id: @route.id(name), is_rest }
+  @ann.send(Server.rest_days.remove(@id, Seen.of(day)))
+}
+
+fn Scene.detail(self) -> Detail { @ann.send(Server.walks.detail(@id)) }
+
+fn Scene.nights_left(self) -> Text {
+  kept = @detail().kept else return "none"
+  kept.stops.map(stop => stop.name).join(" ")
+}
+
+test "a stop can have three rest days, and the start and the destination none" with scenarios {
+  play(() => {
+    walk = march_walk()
+    for _ in 0..3 { walk.rest_after(1, "Mill") }
+    walk.rest_after(5, "Tower")
+    for day in 1..=4 {
+      expect walk.rest_after(day, "Mill", is_rest: day > 1) fails e
+        and e.message == "That stop already has 3 rest days, which is the most."
+    }
+
+    expect walk.rest_after(0, "Gate") fails e and e.message.contains("can't rest at the start")
+    expect walk.rest_after(7, "Abbey") fails e
+      and e.message.contains("can't rest at the destination")
+    kill()
+    start([])
+    expect walk.nights_left() == "Mill Mill Mill Mill Tower Tower Abbey"
+
+    wait_until_march(14)
+    expect walk.rest_after(1, "Mill") fails e and e.message.contains("already has 3 rest days")
+  })
+}
+
+test "a day that the walk doesn't have is refused, and a walking day isn't removed" with scenarios {
+  play(() => {
+    walk = march_walk()
+    for (day, name) in [(2, "Bridge"), (2, "Mill"), (4, "Abbey"), (-1, "Gate")] {
+      expect walk.rest_after(day, name) fails e and e.message == walk_changed
+      expect walk.remove_rest(day, name) fails e and e.message == walk_changed
+    }
+
+    expect walk.remove_rest(2, "Tower") fails e and e.message == walk_changed
+    expect walk.remove_rest(2, "Tower", is_rest: false) fails e
+      and e.message == "That isn't a rest day."
+    expect walk.nights_left() == "Mill Tower Abbey"
+  })
+}
+
+test "a walker can rest where they slept last night, and can't change what's behind them"
+    with scenarios {
+  play(() => {
+    walk = march_walk()
+    wait_until_march(11)
+    walk.rest_after(1, "Mill")
+    expect walk.nights_left() == "Mill Tower Abbey"
+    walk.remove_rest(2, "Mill")
+    expect walk.nights_left() == "Tower Abbey"
+    walk.rest_after(1, "Mill")
+
+    wait_until_march(12)
+    expect walk.remove_rest(2, "Mill") fails e and e.message.contains("is behind you")
+    walk.rest_after(1, "Mill")
+    expect walk.nights_left() == "Mill Tower Abbey" and walk.detail().summary.nights_behind == 2
+
+    wait_until_march(14)
+    expect walk.rest_after(1, "Mill") fails e and e.message.contains("too late to rest there")
+    wait_until_march(20)
+    expect walk.rest_after(4, "Tower") fails e and e.message.contains("too late to rest there")
+  })
+}
+
+test "a rest day's night is checked, and so are the nights that it moves" with scenarios {
+  play(() => {
+    walk = march_walk()
+    add_period(walk.route.admin, walk.route.id("Mill"), once("2027-03-11", "2027-03-11"))
+    add_period(walk.route.admin, walk.route.id("Abbey"), once("2027-03-13", "2027-03-13"))
+    expect walk.detail().summary.problems.is_empty()
+    walk.rest_after(1, "Mill")
+    for today in [1, 11] {
+      wait_until_march(today)
+      expect walk.nights_left() == "none"
+        and walk.detail().summary.problems == [
+          "Mill in Millton is closed on the night of 11 March 2027: Repairs",
+          "Abbey in Abbeyton is closed on the night of 13 March 2027: Repairs",
+        ]
+    }
+
+    wait_until_march(12)
+    walk.rest_after(3, "Tower")
+    expect walk.nights_left() == "Tower Tower Abbey"
+  })
+}
+
+test "a walker is told once that a stay is unrated, and of each night that's closed"
+    with scenarios {
+  play(() => {
+    walk = march_walk()
+    for _ in 0..2 { walk.rest_after(1, "Mill") }
+    delete_review(walk.route.rita, walk.route.id("Mill"))
+    for today in [1, 11] {
+      wait_until_march(today)
+      expect walk.detail().summary.problems == ["Mill in Millton no longer has a rating."]
+    }
+
+    close_hostel(signed_in("admin"), walk.route.id("Mill"))
+    expect walk.detail().summary.problems == [11, 12].map(day => {
+      Text(
+        "Mill in Millton has closed. That includes the night of {day} March 2027: Closed for the winter"
+      )
+    })
+  })
+}
+
+test "of two presses at once, one gets the third rest day, and one removes it" with scenarios {
+  play(() => {
+    walk = march_walk()
+    for _ in 0..2 { walk.rest_after(1, "Mill") }
+    arrival = Day { number: 1, hostel_id: walk.route.id("Mill") }
+    third = Seen.of(Day { ..arrival, number: 4, is_rest: true })
+    tabs = [signed_in("ann"), signed_in("ann")]
+    simulate(only: [], () => {
+      added =
+        tasks.map_index(2, i => tabs[i].post_call(Server.rest_days.add(walk.id, Seen.of(arrival))))
+      expect added.count(reply => reply.status() == 200) == 1
+      expect walk.nights_left() == "Mill Mill Mill Mill Tower Abbey"
+      removed = tasks.map_index(2, i => tabs[i].post_call(Server.rest_days.remove(walk.id, third)))
+      expect removed.count(reply => reply.status() == 200) == 1
+      expect walk.nights_left() == "Mill Mill Mill Tower Abbey"
+    })
+  })
+}
