@@ -85,7 +85,7 @@ svg.lit { color: light-dark(#c98f00, var(--waymark)); fill: var(--waymark) }
 .itinerary ol { margin: 0; padding: 0; list-style: none }
 .itinerary li, .set-out {
   position: relative; display: grid; grid-template-columns: 5.5rem minmax(0, 1fr) auto 5.5rem;
-  align-items: center; gap: .75rem; margin: 0; padding: .6rem 0 .6rem 1.5rem;
+  align-items: center; gap: 0 .75rem; margin: 0; padding: .6rem 0 .6rem 1.5rem;
 }
 .itinerary li::before, .set-out::before { content: ""; position: absolute; inset: 0 auto 0 5px; border-left: 2px solid var(--waymark) }
 .set-out::before { top: 50% }
@@ -94,15 +94,18 @@ svg.lit { color: light-dark(#c98f00, var(--waymark)); fill: var(--waymark) }
   content: ""; position: absolute; left: 0; top: calc(50% - 6px); width: 12px; height: 12px;
   border-radius: 50%; background: var(--primary-text);
 }
-.set-out::after { box-sizing: border-box; background: var(--card); border: 2px solid var(--primary-text) }
+.set-out::after, .itinerary li.rest::after { box-sizing: border-box; background: var(--card); border: 2px solid var(--primary-text) }
 .day { display: grid; color: var(--muted-foreground) }
 .night { display: grid; justify-items: end; white-space: nowrap }
+.rest-button { justify-self: start; min-height: 1.5rem; font-size: .85rem }
+.itinerary .rest-button { grid-column: 2 / -1 }
 @media (max-width: 40rem) {
   .itinerary li, .set-out { grid-template-columns: auto minmax(0, 1fr) auto; gap: 0 .6rem }
   .itinerary .day { grid-area: 1 / 1; display: flex; gap: .5rem; align-items: baseline }
   .itinerary .length { grid-area: 1 / 2; text-align: start }
   .itinerary .place { grid-area: 2 / 1 / 3 / 3 }
   .itinerary .night { grid-area: 1 / 3 / 3 / 4 }
+  .itinerary .rest-button { grid-column: 1 / -1 }
 }
 .obstacle { --gap: .5rem; border-inline-start: 4px solid var(--poor) }
 .closure { overflow-wrap: anywhere }

@@ -5,6 +5,9 @@
 //
 // test/undated_walk is from the last release without closed periods. It has the hostels of
 // `winter_route`, and the admin's walk by the Bridge to the Abbey, with no first day.
+//
+// test/walk_before_rests is from the last release without rest days. It has the same hostels, and
+// the admin's walk by the Mill and the Tower to the Abbey, with no first day.
 import test_tabs { css }
 import server/scenarios { anonymous, checkpoint, wait }
 import ./account { mailed_code, signed_in }
@@ -13,6 +16,7 @@ import ./main { play_on }
 import ./my_reviews { date, delete_review, own_verdict, rate }
 import ./periods { add_period, every_year }
 import ./reset
+import ./rest_days { days_shown }
 
 const head: [u8] = embed "../test/old_data/state.0"
 const journal: [u8] = embed "../test/old_data/state.1"
@@ -21,6 +25,10 @@ const journal_end: [u8] = embed "../test/old_data/state.end"
 const later_head: [u8] = embed "../test/undated_walk/state.0"
 const later_journal: [u8] = embed "../test/undated_walk/state.1"
 const later_journal_end: [u8] = embed "../test/undated_walk/state.end"
+
+const third_head: [u8] = embed "../test/walk_before_rests/state.0"
+const third_journal: [u8] = embed "../test/walk_before_rests/state.1"
+const third_journal_end: [u8] = embed "../test/walk_before_rests/state.end"
 
 fn play_on_old_data(scene: fn()) { play_on_store(head, journal, journal_end, scene) }
 
@@ -133,5 +141,20 @@ test "an old walk with no first day is checked as if it set out today" with scen
     expect later_tab.texts(css(".itinerary .day small")) == ["Thu, Apr 1", "Fri, Apr 2"]
     later_tab.click("Hostels")
     expect later_tab.texts(css("tbody .status")).all(status => status == "Open")
+  })
+}
+
+test "an old walk with no first day can have a rest day" with scenarios, test_tabs {
+  play_on_store(third_head, third_journal, third_journal_end, () => {
+    tab = signed_in("admin").open_tab("/walks")
+    tab.click("Gateton to Abbeyton")
+    expect tab.has_text(css("main hgroup"), "3 days of up to 15.0 km")
+    tab.click("Rest a day here, after day 2")
+    expect days_shown(tab) == [
+      "Day 1 Mon, Mar 1: Mill: 10.0 km",
+      "Day 2 Tue, Mar 2: Tower: 15.0 km",
+      "Day 3 Wed, Mar 3: Tower: Rest day",
+      "Day 4 Thu, Mar 4: Abbey: 15.0 km",
+    ]
   })
 }

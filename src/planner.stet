@@ -4,7 +4,8 @@ import ./fewest_days
 import ./night_by_night
 import ./plan_rules { avoids_periods, has_no_night_below, has_worst_night, is_plan }
 
-// `stops` has the hostel for each night, and ends with the destination.
+// `stops` has the hostel for each night, and ends with the destination. Only a saved walk's can
+// have one twice running, for a rest day.
 pub data Plan { stops: List<Hostel>, worst: Rating }
 
 pub spec fn is_best_plan(trip: Trip, hostels: [Hostel], found: Plan?) -> Bool {

@@ -12,9 +12,8 @@ const max_rest_days = 3
 // A day of a walk, and the hostel where it ends. They count from 1, and day 0 is the start.
 pub data Day { key number: Int, hostel_id: Text, is_rest: Bool = false }
 
-fn day_of(walk: Walk, number: Int) -> Day? {
+pub fn day_of(walk: Walk, number: Int) -> Day {
   if number == 0 { return Day { number, hostel_id: walk.start_id } }
-  if not (1 <= number <= walk.night_ids.size) { return none }
   hostel_id = walk.night_ids[number - 1]
   Day { number, hostel_id, is_rest: walk.night_ids.get(number - 2) == hostel_id }
 }
@@ -32,11 +31,17 @@ pub fn stay_on(walk: Walk, day: Int) -> Stay {
 
 const walk_changed = "This walk has changed since you saw it. Have another look."
 
+fn as_seen(walk: Walk, seen: Seen<Day>) -> Day {
+  if not (0 <= seen.value.number <= walk.night_ids.size) { fail calls.invalid(walk_changed) }
+  day = day_of(walk, seen.value.number)
+  seen.check_unchanged(day, message: walk_changed)
+  day
+}
+
 // Adds a night at the hostel where `after` ends.
 export mutation add(user: User, edit db: State, edit tx: Tx, id: Text, after: Seen<Day>) {
   var walk = access.own_walk(db, user, id)
-  day = day_of(walk, after.value.number) else fail calls.invalid(walk_changed)
-  after.check_unchanged(day, message: walk_changed)
+  day = as_seen(walk, after)
   if day.number == 0 {
     fail calls.invalid("You can't rest at the start, since the walk has no night there.")
   }
@@ -60,8 +65,7 @@ export mutation add(user: User, edit db: State, edit tx: Tx, id: Text, after: Se
 
 export mutation remove(user: User, edit db: State, edit tx: Tx, id: Text, rest: Seen<Day>) {
   var walk = access.own_walk(db, user, id)
-  day = day_of(walk, rest.value.number) else fail calls.invalid(walk_changed)
-  rest.check_unchanged(day, message: walk_changed)
+  day = as_seen(walk, rest)
   if not day.is_rest { fail calls.invalid("That isn't a rest day.") }
   if day.number <= count_nights_behind(walk, spain.today(tx.now)) {
     fail calls.invalid("That rest day is behind you, so it can't be removed.")

@@ -1,4 +1,5 @@
 import tasks
+import test_tabs { BrowserTab, css }
 import server/scenarios { TestClient, kill, start, wait }
 import ../share/review { Stars }
 import ../share/route { Marker }
@@ -167,5 +168,87 @@ test "of two presses at once, one gets the third rest day, and one removes it" w
       expect removed.count(reply => reply.status() == 200) == 1
       expect walk.nights_left() == "Mill Mill Mill Tower Abbey"
     })
+  })
+}
+
+// ## Through the page
+
+fn Scene.open(self) -> BrowserTab { @ann.open_tab("/walks/{@id}") }
+
+pub fn days_shown(tab: BrowserTab) -> List<Text> {
+  parts = tab.texts(css(".itinerary li .day, .itinerary li .place a, .itinerary li .length"))
+  List.filled_by(parts.size / 3, i => parts[3 * i..3 * i + 3].join(": "))
+}
+
+test "a rest day is a day of its own, and removing it leaves the walk as it was"
+    with scenarios, test_tabs {
+  play(() => {
+    walk = march_walk()
+    (tab, before) = (walk.open(), walk.detail())
+    expect tab.texts(css(".rest-button")) == ["Rest a day here", "Rest a day here"]
+    tab.set_network(:lost_reply(1))
+    tab.click("Rest a day here, after day 1")
+    wait(45s)
+    expect days_shown(tab) == [
+      "Day 1 Wed, Mar 10: Mill: 10.0 km",
+      "Day 2 Thu, Mar 11: Mill: Rest day",
+      "Day 3 Fri, Mar 12: Tower: 15.0 km",
+      "Day 4 Sat, Mar 13: Abbey: 15.0 km",
+    ]
+
+    expect tab.has_text(css("main hgroup"), "4 days of up to 15.0 km")
+    expect tab.texts(css(".stats dd")) == ["3.0 ★", "4", "40.0 km", "15.0 km"]
+    expect tab.texts(css(".stop-number")) == ["1", "3", "4"]
+    tab.visit(walk.route.address("Gate", "Abbey", "15") + "&first_day=2027-03-10")
+    expect tab.texts(css(".stats dd"))[1] == "3" and tab.count(css(".rest-button")) == 0
+    tab.click("My walks")
+    expect tab.is_visible("4 days of up to 15.0 km, from Mar 10, 2027")
+
+    tab.click("Gateton to Abbeyton")
+    tab.click("Remove rest day, day 2")
+    expect walk.detail() == before and days_shown(tab).size == 3
+  })
+}
+
+test "a fourth rest day is refused, and a new first day keeps the others"
+    with scenarios, test_tabs {
+  play(() => {
+    tab = march_walk().open()
+    for day in [1, 1, 1, 5, 1] { tab.click("Rest a day here, after day {day}") }
+    expect tab.has_text(css("body"), "That stop already has 3 rest days, which is the most.")
+    expect days_shown(tab)[3..] == [
+      "Day 4 Sat, Mar 13: Mill: Rest day",
+      "Day 5 Sun, Mar 14: Tower: 15.0 km",
+      "Day 6 Mon, Mar 15: Tower: Rest day",
+      "Day 7 Tue, Mar 16: Abbey: 15.0 km",
+    ]
+
+    tab.click("Set dates")
+    expect not tab.has_text(css("dialog"), "rest day")
+    tab.type("First day of walking", "2027-03-20")
+    tab.click("Save")
+    expect days_shown(tab).last() == "Day 7 Fri, Mar 26: Abbey: 15.0 km"
+  })
+}
+
+test "rest days can be added and removed among stops that no longer work"
+    with scenarios, test_tabs {
+  play(() => {
+    walk = march_walk()
+    add_period(walk.route.admin, walk.route.id("Tower"), once("2027-03-12", "2027-03-12"))
+    tab = walk.open()
+    tab.click("Rest a day here, after day 1")
+    expect tab.texts(css(".saved-stops li")) == [
+      "Day 1 Wed, Mar 10 Mill Millton · km 10.0 Rest a day here 4.0 ★",
+      "Day 2 Thu, Mar 11 Mill Millton · km 10.0 Rest day Remove rest day 4.0 ★",
+      "Day 3 Fri, Mar 12 Tower Towerton · km 25.0 Rest a day here closed",
+      "Day 4 Sat, Mar 13 Abbey Abbeyton · km 40.0 5.0 ★",
+    ]
+
+    expect tab.count(css(".itinerary .rest-button")) == 0  // That's a new plan, and isn't hers yet.
+    tab.click("Rest a day here, after day 1")
+    expect tab.count(css(".problems")) == 0
+    for _ in 0..2 { tab.click("Remove rest day, day 2") }
+    expect walk.nights_left() == "Mill Tower Abbey"
   })
 }

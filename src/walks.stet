@@ -12,6 +12,8 @@ import ./plan_rules { has_worst_night }
 import ./planner
 import ./planner { Plan }
 import ./plans
+import ./rest_days
+import ./rest_days { Day }
 import ./route_rules { has_distinct_ids, is_stored_route }
 import ./spain
 import ./standing
@@ -41,6 +43,7 @@ pub data PastNight { day: Int, hostel: Hostel, reviewed_night: time.Date? }
 pub data Detail {
   summary: Summary,
   today: time.Date,
+  days: List<Day>,
   past_nights: List<PastNight>,
   stops_ahead: List<Hostel?>,
   kept: Plan?,
@@ -119,6 +122,7 @@ export query detail(user: User, db: State, now: Now, id: Text) -> Detail {
   Detail {
     summary: summarize(id, walk, current),
     today,
+    days: List.filled_by(walk.night_ids.size, i => rest_days.day_of(walk, i + 1)),
     past_nights: past_nights(db, user, walk.night_ids[..current.nights_behind]),
     stops_ahead: look_up(route, walk.night_ids[current.nights_behind..]),
     kept: current.kept,

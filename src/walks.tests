@@ -327,8 +327,8 @@ test "a walker whose destination closes can still see where they've booked"
     id = save_walk(ann, route, first_day: date("2027-03-05"))
     close_hostel(route.admin, route.id("End"))
     expect ann.open_tab("/walks/{id}").texts(css(".saved-stops li")) == [
-      "Day 1 Fri, Mar 5 Barn Barnton · km 22.5 4.0 ★",
-      "Day 2 Sat, Mar 6 Dome Dometon · km 38.0 3.0 ★",
+      "Day 1 Fri, Mar 5 Barn Barnton · km 22.5 Rest a day here 4.0 ★",
+      "Day 2 Sat, Mar 6 Dome Dometon · km 38.0 Rest a day here 3.0 ★",
       "Day 3 Sun, Mar 7 End Endton · km 50.0 closed",
     ]
   })
@@ -388,7 +388,7 @@ test "a walk keeps its stops when it's moved, and they're checked on the new dat
     expect tab.texts(css(".problems li"))
       == ["Bridge in Bridgeton is closed on the night of 31 March 2027: Winter"]
     expect tab.texts(css(".saved-stops li")) == [
-      "Day 1 Wed, Mar 31 Bridge Bridgeton · km 20.0 closed",
+      "Day 1 Wed, Mar 31 Bridge Bridgeton · km 20.0 Rest a day here closed",
       "Day 2 Thu, Apr 1 Abbey Abbeyton · km 40.0 5.0 ★",
     ]
 

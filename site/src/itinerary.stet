@@ -3,7 +3,9 @@ import locale
 import time
 import ../../share/route { distance, Hostel, Km, Trip }
 import ../../src/planner { Plan }
+import ../../src/walks { Detail }
 import ./rating_parts { rating_text, rating_tone, RatingBadge }
+import ./rest_buttons { RestButton }
 
 // Gives a plan its dates, within a walk that may be under way. If the walker gave no first day,
 // it `is_for_today`.
@@ -36,7 +38,8 @@ pub view PlanFigures(trip: Trip, plan: Plan) {
   </dl>
 }
 
-pub view Itinerary(trip: Trip, plan: Plan, calendar: Calendar) {
+// `saved` is the walk that has these stops, if one does.
+pub view Itinerary(trip: Trip, plan: Plan, calendar: Calendar, saved: Detail?) {
   live lengths = day_lengths(trip, plan)
 
   // If every night is rated the same, none of them is the worst.
@@ -48,17 +51,23 @@ pub view Itinerary(trip: Trip, plan: Plan, calendar: Calendar) {
       <Place hostel={trip.start}/>
     </p>
     <ol>
-      for i, stop in plan.stops key stop.id {
-        <li>
-          <DayLabel day={calendar.nights_behind + i + 1} calendar={calendar}/>
+      for i, stop in plan.stops key i {
+        (day, is_rest) = (calendar.nights_behind + i + 1, trip.rests_on(plan.stops, i))
+        <li class.rest={is_rest}>
+          <DayLabel day={day} calendar={calendar}/>
           <Place hostel={stop}/>
-          <span class="length number">"{@lengths[i]} km"</span>
+          <span class="length number">
+            if is_rest { "Rest day" } else { "{@lengths[i]} km" }
+          </span>
           <span class="night">
             <RatingBadge rating={stop.rating}/>
             if @has_better_nights and stop.rating == plan.worst {
               <small class="muted">"Worst night"</small>
             }
           </span>
+          if saved is some(walk) {
+            <RestButton walk_id={walk.summary.id} days={walk.days} number={day}/>
+          }
         </li>
       }
     </ol>

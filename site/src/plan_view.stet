@@ -2,12 +2,20 @@
 import icons { Icon }
 import ../../src/advice { Advice }
 import ../../src/planner { Plan }
+import ../../src/walks { Detail }
 import ./itinerary { Calendar, Itinerary, PlanFigures }
 import ./obstacles { Obstacles }
 import ./route_chart { RouteChart }
 
-// `plan` is the advice's own, or the stops that a saved walk has kept. The children go beside it.
-pub view PlanView(advice: Advice, plan: Plan?, calendar: Calendar, children: view()) {
+// `plan` is the advice's own, or the stops that the `saved` walk has kept. The children go beside
+// it.
+pub view PlanView(
+  advice: Advice,
+  plan: Plan?,
+  calendar: Calendar,
+  saved: Detail? = none,
+  children: view(),
+) {
   live trip = advice.trip
 
   if plan is some(found) {
@@ -25,7 +33,7 @@ pub view PlanView(advice: Advice, plan: Plan?, calendar: Calendar, children: vie
   />
   <div class="with-aside">
     if plan is some(found) {
-      <Itinerary trip={@trip} plan={found} calendar={calendar}/>
+      <Itinerary trip={@trip} plan={found} calendar={calendar} saved={saved}/>
     } else {
       <Obstacles advice={advice} first_day={calendar.day_to_keep()}/>
     }

@@ -117,7 +117,7 @@ view Dot(span: Span, hostel: Hostel) {
 view PlanLine(span: Span, plan: Plan, nights_behind: Int) {
   <g>
     <line class="floor" x1="0" x2="100%" y1={down(plan.worst)} y2={down(plan.worst)}/>
-    for i, to in plan.stops key to.id {
+    for i, to in plan.stops key i {
       from = plan.stops.get(i - 1) else continue
       <line
         class="leg"
@@ -127,7 +127,8 @@ view PlanLine(span: Span, plan: Plan, nights_behind: Int) {
         y2={row_of(to)}
       />
     }
-    for i, stop in plan.stops key stop.id {
+    for i, stop in plan.stops key i {
+      if plan.stops.get(i - 1)?.id == stop.id { continue }  // A stay has one dot.
       day = nights_behind + i + 1
       <circle
         class="stop"

@@ -78,7 +78,6 @@ view ScheduleForm(walk: Summary, on.close) {
     }
   >
     <DateField label="First day of walking" value={edit @draft.first_day} autofocus/>
-    <p class="muted">"After a rest day, move this a day later."</p>
     <FormButtons submit="Save" on.cancel={on.close()}/>
   </form>
 }

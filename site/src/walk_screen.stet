@@ -4,15 +4,15 @@ import locale
 import router
 import widgets/dialog
 import ../../share/period { night_after }
-import ../../share/route { Hostel }
 import ../../src/advice { Advice }
 import ../../src/planner { Plan }
-import ../../src/walks { PastNight }
+import ../../src/walks { Detail, PastNight }
 import ./itinerary { Calendar, DayLabel, Place }
 import ./layout { Layout }
 import ./obstacles { Offers }
 import ./plan_view { PlanView }
 import ./rating_parts { rating_text, standing_text }
+import ./rest_buttons { RestButton }
 import ./trip_form { plan_address }
 import ./walk_forms { ReplanButton, RescheduleButton }
 import ./walks_screen { outline }
@@ -57,18 +57,19 @@ view WalkScreen(id: Text) at "/walks/{id}" in Layout {
       advice={advice}
       plan={if @detail.kept is none { advice.plan } else { @detail.kept }}
       calendar={@calendar}
+      saved={if @detail.kept is not none { some(@detail) } else { none }}
     >
       if @detail.kept is some(kept) {
         <Improvement id={id} kept={kept} advice={advice} calendar={@calendar}/>
       } else {
         <Offers advice={advice} first_day={@calendar.day_to_keep()}/>
-        <SavedStops stops={@detail.stops_ahead} calendar={@calendar}/>
+        <SavedStops walk={@detail} calendar={@calendar}/>
       }
       <PastNights nights={@detail.past_nights} calendar={@calendar}/>
     </PlanView>
   } else {
     <div class="stack">
-      <SavedStops stops={@detail.stops_ahead} calendar={@calendar}/>
+      <SavedStops walk={@detail} calendar={@calendar}/>
       <PastNights nights={@detail.past_nights} calendar={@calendar}/>
     </div>
   }
@@ -90,22 +91,29 @@ view Problems(id: Text, problems: List<Text>, replacement: Plan?, calendar: Cale
 }
 
 // They aren't a plan any more, but the walker may have beds at them to keep or to cancel.
-view SavedStops(stops: List<Hostel?>, calendar: Calendar) {
-  if stops.is_empty() { return }
+view SavedStops(walk: Detail, calendar: Calendar) {
+  if walk.stops_ahead.is_empty() { return }
   <div class="card stack saved-stops">
     <h3>"The stops that you saved"</h3>
     <ul class="list">
-      for i, stop in stops key i {
+      for i, stop in walk.stops_ahead key i {
+        day = calendar.nights_behind + i + 1
         <li>
-          <DayLabel day={calendar.nights_behind + i + 1} calendar={calendar}/>
+          <DayLabel day={day} calendar={calendar}/>
+          <div>
+            if stop is some(hostel) {
+              <Place hostel={hostel}/>
+            } else {
+              <p class="muted">"A hostel that's no longer on the list"</p>
+            }
+            if walk.days.get(day - 1)?.is_rest == true { <p>"Rest day"</p> }
+            <RestButton walk_id={walk.summary.id} days={walk.days} number={day}/>
+          </div>
           if stop is some(hostel) {
-            <div><Place hostel={hostel}/></div>
             night = night_after(calendar.first_day, calendar.nights_behind + i)
             <span class="badge" class.danger={not hostel.takes_walkers_on(night)}>
               if hostel.is_open_on(night) { {standing_text(hostel)} } else { "closed" }
             </span>
-          } else {
-            <div class="muted">"A hostel that's no longer on the list"</div>
           }
         </li>
       }

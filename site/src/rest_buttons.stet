@@ -1,0 +1,31 @@
+// The buttons that add a rest day to a saved walk, and remove one.
+import calls { Seen }
+import ../../src/rest_days { Day }
+
+// The button for a day that's still ahead. The last is at the destination, and has none.
+pub view RestButton(walk_id: Text, days: List<Day>, number: Int) {
+  day = days.get(number - 1) else return
+
+  if day.is_rest {
+    <button
+      class="link rest-button"
+      aria-label="Remove rest day, day {number}"
+      // allow(unchecked-edit): only the walker changes these days, and each press renumbers them.
+      on.click={await Server.rest_days.remove(walk_id, Seen.of(day))}
+    >
+      "Remove rest day"
+    </button>
+  } else if number < days.size {
+    <AddRestButton walk_id={walk_id} after={day}/>
+  }
+}
+
+pub view AddRestButton(walk_id: Text, after: Day) {
+  <button
+    class="link rest-button"
+    aria-label="Rest a day here, after day {after.number}"
+    on.click={await Server.rest_days.add(walk_id, Seen.of(after))}
+  >
+    "Rest a day here"
+  </button>
+}
