@@ -1,5 +1,6 @@
 import tasks
 import test_tabs { BrowserTab, css }
+import time
 import server/scenarios { TestClient, kill, start, wait }
 import ../share/review { Stars }
 import ../share/route { Marker }
@@ -250,5 +251,89 @@ test "rest days can be added and removed among stops that no longer work"
     expect tab.count(css(".problems")) == 0
     for _ in 0..2 { tab.click("Remove rest day, day 2") }
     expect walk.nights_left() == "Mill Tower Abbey"
+  })
+}
+
+test "a walker stays on where they slept last night, and then once more" with scenarios, test_tabs {
+  play(() => {
+    walk = march_walk()
+    wait_until_march(11)
+    tab = walk.open()
+    tab.click("Rest a day here, after day 1")
+    expect days_shown(tab)[..2]
+      == ["Day 2 Thu, Mar 11: Mill: Rest day", "Day 3 Fri, Mar 12: Tower: 15.0 km"]
+    expect night_to_rate(tab, "Mill") == "2027-03-10"
+    tab.click("Remove rest day, day 2")
+    expect days_shown(tab)[0] == "Day 2 Thu, Mar 11: Tower: 15.0 km"
+    tab.click("Rest a day here, after day 1")
+
+    wait_until_march(12)
+    tab.reload()
+    expect not tab.has_text(css("main"), "Remove rest day")
+    tab.click("Rest a day here, after day 2")
+    expect days_shown(tab)[..2]
+      == ["Day 3 Fri, Mar 12: Mill: Rest day", "Day 4 Sat, Mar 13: Tower: 15.0 km"]
+    tab.close()
+
+    wait_until_march(15)
+    expect walk.open().count(css(".rest-button")) == 0  // Last night was at the destination.
+  })
+}
+
+fn night_to_rate(tab: BrowserTab, name: Str) -> Text {
+  tab.click("Rate {name}")
+  night = tab.value("Day you arrived")
+  tab.back()
+  night
+}
+
+test "a stay is listed once, and is rated for its latest night" with scenarios, test_tabs {
+  play(() => {
+    walk = march_walk()
+    walk.rest_after(1, "Mill")
+    wait_until_march(13)
+    tab = walk.open()
+    expect tab.texts(css(".past-nights li"))
+      == ["Mill Millton · km 10.0 Rate", "Tower Towerton · km 25.0 Rest a day here Rate"]
+    expect night_to_rate(tab, "Mill") == "2027-03-11"
+      and night_to_rate(tab, "Tower") == "2027-03-12"
+  })
+}
+
+test "a stay is rated just if the walker's review is of one of its nights"
+    with scenarios, test_tabs {
+  (today, reviewed, status) = each(
+    (13, "09", "Rated for Mar 9, 2027"),
+    (13, "10", "Rated"),
+    (13, "11", "Rated"),
+    (13, "12", "Rated for Mar 12, 2027"),
+    (11, "11", "Rated"),
+  )
+  play(() => {
+    walk = march_walk()
+    walk.rest_after(1, "Mill")
+    wait_until_march(today)
+    rate(walk.ann, walk.route.id("Mill"), 4, night: "2027-03-{reviewed}")
+    expect walk.open().texts(css(".past-nights .status")).join(", ") == status
+  })
+}
+
+test "a page that's been open since yesterday can't add a rest day too late"
+    with scenarios, test_tabs {
+  play(() => {
+    walk = march_walk()
+    walk.rest_after(1, "Mill")
+    wait((time.parse("2027-03-12T22:59:50Z") else never) - Clock.now())
+    tab = walk.open()
+    tab.set_network(:offline)  // or it would follow the date, and lose the button
+    wait(15s)
+    tab.click("Rest a day here, after day 2")
+    tab.set_network(:ok)
+    wait(5s)
+    expect tab.has_text(
+      css("body"),
+      "You've moved on from that stop, so it's too late to rest there.",
+    )
+    expect walk.detail().summary.days == 4
   })
 }

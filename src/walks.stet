@@ -13,7 +13,7 @@ import ./planner
 import ./planner { Plan }
 import ./plans
 import ./rest_days
-import ./rest_days { Day }
+import ./rest_days { Day, Stay }
 import ./route_rules { has_distinct_ids, is_stored_route }
 import ./spain
 import ./standing
@@ -34,8 +34,9 @@ pub data Summary {
   problems: List<Text>,
 }
 
-// `reviewed_night` is from the walker's review of that hostel, which may be of another stay.
-pub data PastNight { day: Int, hostel: Hostel, reviewed_night: time.Date? }
+// A stay whose first night is behind the walker. `reviewed_night` is from their review of that
+// hostel, which may be of another stay.
+pub data PastStay { days: Stay, hostel: Hostel, reviewed_night: time.Date? }
 
 // The last three are for the days that are left. `stops_ahead` has each saved stop, or none for one
 // that's no longer listed, and `kept` has them as a plan if they still are one. `advice` is what
@@ -44,7 +45,7 @@ pub data Detail {
   summary: Summary,
   today: time.Date,
   days: List<Day>,
-  past_nights: List<PastNight>,
+  past_nights: List<PastStay>,
   stops_ahead: List<Hostel?>,
   kept: Plan?,
   advice: Advice?,
@@ -123,7 +124,7 @@ export query detail(user: User, db: State, now: Now, id: Text) -> Detail {
     summary: summarize(id, walk, current),
     today,
     days: List.filled_by(walk.night_ids.size, i => rest_days.day_of(walk, i + 1)),
-    past_nights: past_nights(db, user, walk.night_ids[..current.nights_behind]),
+    past_nights: past_stays(db, user, walk, current.nights_behind),
     stops_ahead: look_up(route, walk.night_ids[current.nights_behind..]),
     kept: current.kept,
     advice: current.trip.map(trip => advice.for_trip(trip, route)),
@@ -148,18 +149,19 @@ fn summarize(id: Str, walk: Walk, current: Standing) -> Summary {
   }
 }
 
-fn past_nights(db: State, user: User, stop_ids: [Text]) -> List<PastNight> {
-  var nights = List<PastNight>()
-  for i, id in stop_ids {
+fn past_stays(db: State, user: User, walk: Walk, nights_behind: Size) -> List<PastStay> {
+  var stays = List<PastStay>()
+  for i, id in walk.night_ids[..nights_behind] {
+    if rest_days.day_of(walk, i + 1).is_rest { continue }
     hostel = hostels.find(db, id) else continue
-    nights.push(PastNight {
-      day: i + 1,
+    stays.push(PastStay {
+      days: rest_days.stay_on(walk, i + 1),
       hostel,
       reviewed_night: access.own_review(db, user, id)?.verdict.night,
     })
   }
 
-  nights
+  stays
 }
 
 // `stops` are the ids of those that the walker was shown. Returns the walk's id.

@@ -167,7 +167,7 @@ test "a visitor signs in, saves a walk, sets out, and rates the first night"
     tab.click("My walks")
     expect tab.texts(css(".status")) == ["On day 2"]
     tab.click("Abbeyton to Endton")
-    expect tab.texts(css(".past-nights li")) == ["Barn Barnton · km 22.5 Rated"]
+    expect tab.texts(css(".past-nights li")) == ["Barn Barnton · km 22.5 Rest a day here Rated"]
 
     tab.click("Delete walk")
     tab.click("Delete it")

@@ -10,8 +10,10 @@ pub view RestButton(walk_id: Text, days: List<Day>, number: Int) {
     <button
       class="link rest-button"
       aria-label="Remove rest day, day {number}"
-      // allow(unchecked-edit): only the walker changes these days, and each press renumbers them.
-      on.click={await Server.rest_days.remove(walk_id, Seen.of(day))}
+      on.click={
+        // allow(unchecked-edit): only the walker changes these days, and each press renumbers them.
+        await Server.rest_days.remove(walk_id, Seen.of(day))
+      }
     >
       "Remove rest day"
     </button>
@@ -24,7 +26,10 @@ pub view AddRestButton(walk_id: Text, after: Day) {
   <button
     class="link rest-button"
     aria-label="Rest a day here, after day {after.number}"
-    on.click={await Server.rest_days.add(walk_id, Seen.of(after))}
+    on.click={
+      // allow(unchecked-edit): only the walker changes these days, and each press renumbers them.
+      await Server.rest_days.add(walk_id, Seen.of(after))
+    }
   >
     "Rest a day here"
   </button>

@@ -2,17 +2,18 @@
 import icons { Icon }
 import locale
 import router
+import time
 import widgets/dialog
 import ../../share/period { night_after }
 import ../../src/advice { Advice }
 import ../../src/planner { Plan }
-import ../../src/walks { Detail, PastNight }
+import ../../src/walks { Detail }
 import ./itinerary { Calendar, DayLabel, Place }
 import ./layout { Layout }
 import ./obstacles { Offers }
 import ./plan_view { PlanView }
 import ./rating_parts { rating_text, standing_text }
-import ./rest_buttons { RestButton }
+import ./rest_buttons { AddRestButton, RestButton }
 import ./trip_form { plan_address }
 import ./walk_forms { ReplanButton, RescheduleButton }
 import ./walks_screen { outline }
@@ -65,12 +66,12 @@ view WalkScreen(id: Text) at "/walks/{id}" in Layout {
         <Offers advice={advice} first_day={@calendar.day_to_keep()}/>
         <SavedStops walk={@detail} calendar={@calendar}/>
       }
-      <PastNights nights={@detail.past_nights} calendar={@calendar}/>
+      <PastNights walk={@detail} calendar={@calendar}/>
     </PlanView>
   } else {
     <div class="stack">
       <SavedStops walk={@detail} calendar={@calendar}/>
-      <PastNights nights={@detail.past_nights} calendar={@calendar}/>
+      <PastNights walk={@detail} calendar={@calendar}/>
     </div>
   }
 }
@@ -154,25 +155,32 @@ view Improvement(id: Text, kept: Plan, advice: Advice, calendar: Calendar) {
   </div>
 }
 
-view PastNights(nights: List<PastNight>, calendar: Calendar) {
-  if nights.is_empty() { return }
+view PastNights(walk: Detail, calendar: Calendar) {
+  if walk.past_nights.is_empty() { return }
   <div class="card stack past-nights">
     <h3>"Nights behind you"</h3>
     <ul class="list">
-      for night in nights key night.day {
+      for stay in walk.past_nights key stay.days.first {
+        latest = min(stay.days.last, calendar.nights_behind)
         <li>
-          <div><Place hostel={night.hostel}/></div>
-          if night.reviewed_night is some(reviewed) {
-            if reviewed == calendar.date_of(night.day) {
+          <div>
+            <Place hostel={stay.hostel}/>
+            if latest == calendar.nights_behind and latest < walk.days.size {
+              <AddRestButton walk_id={walk.summary.id} after={walk.days[latest - 1]}/>
+            }
+          </div>
+          if stay.reviewed_night is some(reviewed) {
+            reviewed_day = time.days_between(calendar.first_day, reviewed) + 1
+            if stay.days.first <= reviewed_day <= stay.days.last {
               <span class="status success">"Rated"</span>
             } else {
               <span class="status">"Rated for {locale.date(reviewed)}"</span>
             }
-          } else if calendar.date_of(night.day) is some(date) {
+          } else if calendar.date_of(latest) is some(date) {
             <a
               class="button small"
-              aria-label="Rate {night.hostel.name}"
-              href="/hostels/{night.hostel.id}?night={date}"
+              aria-label="Rate {stay.hostel.name}"
+              href="/hostels/{stay.hostel.id}?night={date}"
             >
               "Rate"
             </a>
