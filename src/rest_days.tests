@@ -5,9 +5,9 @@ import server/scenarios { TestClient, kill, start, wait }
 import ../share/review { Stars }
 import ../share/route { Marker }
 import ./account { joined, signed_in }
-import ./hostels { add_hostel, close_hostel }
+import ./hostels { add_hostel, close_hostel, move_hostel }
 import ./main { play }
-import ./my_reviews { date, delete_review, rate }
+import ./my_reviews { date, delete_review, rate, rate_again }
 import ./periods { add_period, once }
 import ./plans { Route }
 import ./walks { Detail }
@@ -200,6 +200,7 @@ test "a rest day is a day of its own, and removing it leaves the walk as it was"
     expect tab.has_text(css("main hgroup"), "4 days of up to 15.0 km")
     expect tab.texts(css(".stats dd")) == ["3.0 ★", "4", "40.0 km", "15.0 km"]
     expect tab.texts(css(".stop-number")) == ["1", "3", "4"]
+    expect tab.is_visible(still_best)
     tab.visit(walk.route.address("Gate", "Abbey", "15") + "&first_day=2027-03-10")
     expect tab.texts(css(".stats dd"))[1] == "3" and tab.count(css(".rest-button")) == 0
     tab.click("My walks")
@@ -335,5 +336,56 @@ test "a page that's been open since yesterday can't add a rest day too late"
       "You've moved on from that stop, so it's too late to rest there.",
     )
     expect walk.detail().summary.days == 4
+  })
+}
+
+// ## New plans
+
+const still_best = "These stops are still the best there are."
+
+// Lists a hostel with one review.
+fn Scene.list(self, name: Str, km: Marker, stars: Stars) -> Text {
+  id = add_hostel(signed_in("admin"), name, km)
+  rate(@route.rita, id, stars)
+  id
+}
+
+test "a plan that ties is offered only if it has fewer walking days" with scenarios, test_tabs {
+  play(() => {
+    walk = march_walk()
+    for _ in 0..2 { walk.rest_after(1, "Mill") }
+    _ = walk.list("Inn", 12, 5)
+    expect walk.detail().advice?.plan?.stops[0].name == "Inn"
+    expect walk.open().is_visible(still_best)
+
+    move_hostel(walk.route.admin, walk.route.id("Gate"), 10)
+    move_hostel(walk.route.admin, walk.route.id("Mill"), 11)
+    expect walk.open().is_visible("Its worst night is 3.0, and it takes 2 days.")
+  })
+}
+
+test "stops that only a rest day makes possible are still the best" with scenarios, test_tabs {
+  play(() => {
+    walk = march_walk()
+    add_period(walk.route.admin, walk.route.id("Tower"), once("2027-03-01", "2027-03-13"))
+    for _ in 0..3 { walk.rest_after(1, "Mill") }
+    expect walk.detail().advice?.plan is none and walk.open().is_visible(still_best)
+    _ = walk.list("Shed", 25, 1)
+    expect walk.detail().advice?.plan?.worst == 1 and walk.open().is_visible(still_best)
+  })
+}
+
+test "tonight's rest can be the worst night, but the same stops aren't offered without it"
+    with scenarios, test_tabs {
+  play(() => {
+    walk = march_walk()
+    walk.rest_after(1, "Mill")
+    rate_again(walk.route.rita, walk.route.id("Mill"), 2)
+    wait_until_march(11)
+    tab = walk.open()
+    expect tab.texts(css(".stats dd")) == ["2.0 ★", "3", "30.0 km", "15.0 km"]
+    expect tab.is_visible(still_best)
+    _ = walk.list("Farm", 25, 4)
+    expect walk.open().is_visible("Its worst night is 4.0, and it takes 2 days.")
   })
 }

@@ -38,7 +38,7 @@ pub data Summary {
 // hostel, which may be of another stay.
 pub data PastStay { days: Stay, hostel: Hostel, reviewed_night: time.Date? }
 
-// The last three are for the days that are left. `stops_ahead` has each saved stop, or none for one
+// The last four are for the days that are left. `stops_ahead` has each saved stop, or none for one
 // that's no longer listed, and `kept` has them as a plan if they still are one. `advice` is what
 // planning those days afresh gives.
 pub data Detail {
@@ -49,6 +49,7 @@ pub data Detail {
   stops_ahead: List<Hostel?>,
   kept: Plan?,
   advice: Advice?,
+  has_better_plan: Bool,
 }
 
 // A walk with nights to come has no problems just if its stops still hold.
@@ -120,6 +121,7 @@ export query detail(user: User, db: State, now: Now, id: Text) -> Detail {
   (walk, route) = (access.own_walk(db, user, id), hostels.along_route(db))
   today = spain.today(now)
   current = standing.of(walk, route, today)
+  fresh = current.trip.map(trip => advice.for_trip(trip, route))
   Detail {
     summary: summarize(id, walk, current),
     today,
@@ -127,8 +129,22 @@ export query detail(user: User, db: State, now: Now, id: Text) -> Detail {
     past_nights: past_stays(db, user, walk, current.nights_behind),
     stops_ahead: look_up(route, walk.night_ids[current.nights_behind..]),
     kept: current.kept,
-    advice: current.trip.map(trip => advice.for_trip(trip, route)),
+    has_better_plan: current.kept is some(kept) and fresh is some(given) and beats(given, kept),
+    advice: fresh,
   }
+}
+
+// A rest day can wait for a hostel to open, so the saved stops may be better than any plan.
+fn beats(fresh: Advice, kept: Plan) -> Bool {
+  best = fresh.plan else return false
+  var walked_to = List<Text>()
+  for day, stop in kept.stops {
+    if not fresh.trip.rests_on(kept.stops, day) { walked_to.push(stop.id) }
+  }
+
+  // Leaving out tonight's rest doesn't make another plan of the same stops.
+  if best.stops.map(stop => stop.id) == walked_to { return false }
+  best.worst > kept.worst or (best.worst == kept.worst and best.stops.size < walked_to.size)
 }
 
 fn look_up(route: [Hostel], ids: [Text]) -> List<Hostel?> {

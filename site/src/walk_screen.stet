@@ -60,8 +60,8 @@ view WalkScreen(id: Text) at "/walks/{id}" in Layout {
       calendar={@calendar}
       saved={if @detail.kept is not none { some(@detail) } else { none }}
     >
-      if @detail.kept is some(kept) {
-        <Improvement id={id} kept={kept} advice={advice} calendar={@calendar}/>
+      if @detail.kept is not none {
+        <Improvement walk={@detail} advice={advice} calendar={@calendar}/>
       } else {
         <Offers advice={advice} first_day={@calendar.day_to_keep()}/>
         <SavedStops walk={@detail} calendar={@calendar}/>
@@ -122,17 +122,17 @@ view SavedStops(walk: Detail, calendar: Calendar) {
   </div>
 }
 
-view Improvement(id: Text, kept: Plan, advice: Advice, calendar: Calendar) {
+view Improvement(walk: Detail, advice: Advice, calendar: Calendar) {
   live trip = advice.trip
 
-  best = advice.plan else return
-
-  if best.worst == kept.worst and best.stops.size == kept.stops.size {
+  if not walk.has_better_plan {
     <p class="alert success">
       <Icon name={icons.circle_check}/><span>"These stops are still the best there are."</span>
     </p>
     return
   }
+
+  best = advice.plan else return
 
   <div class="card stack improvement">
     <h3>"There's now a better plan"</h3>
@@ -140,7 +140,7 @@ view Improvement(id: Text, kept: Plan, advice: Advice, calendar: Calendar) {
       "Its worst night is {rating_text(best.worst)}, and it takes {best.stops.size.with_noun("day", "days")}."
     </p>
     <div class="row">
-      <ReplanButton id={id} plan={best} calendar={calendar} label="Switch to it"/>
+      <ReplanButton id={walk.summary.id} plan={best} calendar={calendar} label="Switch to it"/>
       <a
         href={plan_address(
           @trip.start.id,
