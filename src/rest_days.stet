@@ -74,3 +74,10 @@ export mutation remove(user: User, edit db: State, edit tx: Tx, id: Text, rest: 
   _ = walk.night_ids.remove(day.number - 1)
   db.walks.put((user.id, id), Private(user.id, walk))
 }
+
+// A new plan drops the rest days that aren't behind the walker, so they have to have been told.
+pub fn check_told_of(walk: Walk, nights_behind: Size, dropped: [Day]) {
+  ahead =
+    List.filled_by(walk.night_ids.size - nights_behind, i => day_of(walk, nights_behind + i + 1))
+  if ahead.filter(day => day.is_rest) != dropped { fail calls.invalid(walk_changed) }
+}

@@ -389,3 +389,58 @@ test "tonight's rest can be the worst night, but the same stops aren't offered w
     expect walk.open().is_visible("Its worst night is 4.0, and it takes 2 days.")
   })
 }
+
+test "switching keeps the rest days behind the walker, and drops the others"
+    with scenarios, test_tabs {
+  play(() => {
+    walk = march_walk()
+    walk.rest_after(1, "Mill")
+    walk.rest_after(3, "Tower")
+    wait_until_march(12)
+    _ = walk.list("Farm", 25, 5)
+    tab = walk.open()
+    expect tab.is_visible("Its worst night is 5.0, and it takes 2 days.")
+    expect tab.is_visible("Switching to the new plan drops your rest day at Tower.")
+    tab.click("Switch to it")
+    expect tab.has_text(css("main hgroup"), "4 days of up to 15.0 km, from Mar 10, 2027")
+    expect days_shown(tab)
+      == ["Day 3 Fri, Mar 12: Farm: 15.0 km", "Day 4 Sat, Mar 13: Abbey: 15.0 km"]
+    expect walk.detail().past_nights.map(stay => stay.days) == [Stay { first: 1, last: 2 }]
+    expect night_to_rate(tab, "Mill") == "2027-03-11"
+  })
+}
+
+test "a plan in place of stops that no longer work drops today's rest too"
+    with scenarios, test_tabs {
+  play(() => {
+    walk = march_walk()
+    walk.rest_after(2, "Tower")
+    for _ in 0..3 { walk.rest_after(1, "Mill") }
+    close_hostel(walk.route.admin, walk.route.id("Mill"))
+    wait_until_march(12)
+    tab = walk.open()
+    expect tab.is_visible("Switching to the new plan drops your 3 rest days at Mill and Tower.")
+    tab.click("Use the new plan")
+    expect days_shown(tab)
+      == ["Day 3 Fri, Mar 12: Tower: 15.0 km", "Day 4 Sat, Mar 13: Abbey: 15.0 km"]
+  })
+}
+
+test "a switch is refused if it would drop a rest day that the walker wasn't told of"
+    with scenarios, test_tabs {
+  play(() => {
+    walk = march_walk()
+    _ = walk.list("Farm", 25, 5)
+    tab = walk.open()
+    expect tab.count(css(".dropped-rests")) == 0
+    tab.set_network(:late_request(2s))
+    tab.click("Switch to it")
+    walk.rest_after(1, "Mill")
+    wait(10s)
+    expect tab.has_text(css("body"), walk_changed) and walk.nights_left() == "Mill Mill Tower Abbey"
+
+    tab.set_network(:ok)
+    tab.click("Switch to it")
+    expect walk.nights_left() == "Mill Farm Abbey"
+  })
+}

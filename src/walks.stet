@@ -234,7 +234,8 @@ export mutation save(
 }
 
 // Replaces the nights that are still to come with the best plan for them. The walker was shown
-// `stops`, with the first of them on day `from_day` of the walk.
+// `stops`, with the first of them on day `from_day` of the walk, and told of the rest days that are
+// `dropped`.
 export mutation replan(
   user: User,
   edit db: State,
@@ -242,6 +243,7 @@ export mutation replan(
   id: Text,
   from_day: Int,
   stops: Seen<List<Text>>,
+  dropped: List<Day> = [],
 ) {
   // Each stop is saved for the day that it was shown for, since the walker may have booked that.
   claim if succeeds {
@@ -263,6 +265,7 @@ export mutation replan(
   current = standing.of(walk, route, spain.today(tx.now))
   trip = current.trip else fail calls.invalid("There's nothing left of this walk to plan.")
   if from_day != current.nights_behind + 1 { fail calls.invalid(plan_changed) }
+  rest_days.check_told_of(walk, current.nights_behind, dropped)
   night_ids = walk.night_ids[..current.nights_behind] + best_stops(trip, route, stops)
   prove is_replanned(db, walk, spain.today(tx.now), stops.value, night_ids)
   db.walks.put((user.id, id), Private(user.id, Walk { ..walk, night_ids }))

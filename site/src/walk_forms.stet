@@ -7,9 +7,9 @@ import router
 import time
 import ../../share/route { Trip }
 import ../../src/planner { Plan }
-import ../../src/walks { Summary }
+import ../../src/rest_days { Day }
+import ../../src/walks { Detail, Summary }
 import ./form_parts { DateField, FormButtons, FormDialog }
-import ./itinerary { Calendar }
 
 pub view SaveWalkButton(trip: Trip, plan: Plan, first_day: time.Date?) {
   live decision = calls.deciding_on(plan.stops.map(stop => stop.id))
@@ -44,12 +44,47 @@ pub view SaveWalkButton(trip: Trip, plan: Plan, first_day: time.Date?) {
   }
 }
 
-pub view ReplanButton(id: Text, plan: Plan, calendar: Calendar, label: Str) {
+fn rests_ahead(walk: Detail) -> List<Day> {
+  walk.days[walk.summary.nights_behind..].filter(day => day.is_rest)
+}
+
+fn resting_places(walk: Detail) -> Text {
+  var names = Map<Text, Text>()  // by id, since hostels in different towns often share a name
+  for day in rests_ahead(walk) {
+    stop = walk.stops_ahead[day.number - walk.summary.nights_behind - 1]
+    names[day.hostel_id] = stop?.name else "a hostel that's no longer listed"
+  }
+
+  locale.list(names.values())
+}
+
+// This goes before a ReplanButton.
+pub view DroppedRests(walk: Detail) {
+  live rests = rests_ahead(walk)
+
+  if @rests.is_empty() { return }
+
+  days: Text = if @rests.size == 1 { "rest day" } else { "{@rests.size} rest days" }
+
+  <p class="alert warning dropped-rests">
+    <Icon name={icons.triangle_alert}/>
+    <span>"Switching to the new plan drops your {days} at {resting_places(walk)}."</span>
+  </p>
+}
+
+pub view ReplanButton(walk: Detail, plan: Plan, label: Str) {
   live decision = calls.deciding_on(plan.stops.map(stop => stop.id))
 
   <button
     class="primary"
-    on.click={await Server.walks.replan(id, calendar.nights_behind + 1, @decision.seen)}
+    on.click={
+      await Server.walks.replan(
+        walk.summary.id,
+        walk.summary.nights_behind + 1,
+        @decision.seen,
+        rests_ahead(walk),
+      )
+    }
   >
     {label}
   </button>

@@ -6,7 +6,6 @@ import time
 import widgets/dialog
 import ../../share/period { night_after }
 import ../../src/advice { Advice }
-import ../../src/planner { Plan }
 import ../../src/walks { Detail }
 import ./itinerary { Calendar, DayLabel, Place }
 import ./layout { Layout }
@@ -15,7 +14,7 @@ import ./plan_view { PlanView }
 import ./rating_parts { rating_text, standing_text }
 import ./rest_buttons { AddRestButton, RestButton }
 import ./trip_form { plan_address }
-import ./walk_forms { ReplanButton, RescheduleButton }
+import ./walk_forms { DroppedRests, ReplanButton, RescheduleButton }
 import ./walks_screen { outline }
 
 view WalkScreen(id: Text) at "/walks/{id}" in Layout {
@@ -44,14 +43,7 @@ view WalkScreen(id: Text) at "/walks/{id}" in Layout {
       <button class="ghost" on.click={delete()}>"Delete walk"</button>
     </div>
   </header>
-  if not @walk.problems.is_empty() {
-    <Problems
-      id={id}
-      problems={@walk.problems}
-      replacement={@detail.advice?.plan}
-      calendar={@calendar}
-    />
-  }
+  if not @walk.problems.is_empty() { <Problems walk={@detail}/> }
   if @detail.advice is some(advice) {
     if @walk.nights_behind > 0 { <h2>"Still to walk"</h2> }
     <PlanView
@@ -76,16 +68,17 @@ view WalkScreen(id: Text) at "/walks/{id}" in Layout {
   }
 }
 
-view Problems(id: Text, problems: List<Text>, replacement: Plan?, calendar: Calendar) {
+view Problems(walk: Detail) {
   <div class="card stack obstacle problems" role="status">
     <h2>"Your saved stops no longer work"</h2>
     <ul>
-      for i, problem in problems key i { <li>{problem}</li> }
+      for i, problem in walk.summary.problems key i { <li>{problem}</li> }
     </ul>
-    if replacement is some(plan) {
+    if walk.advice?.plan is some(plan) {
+      <DroppedRests walk={walk}/>
       <div class="row">
         <p class="muted">"The plan below is the best that's possible now."</p>
-        <ReplanButton id={id} plan={plan} calendar={calendar} label="Use the new plan"/>
+        <ReplanButton walk={walk} plan={plan} label="Use the new plan"/>
       </div>
     }
   </div>
@@ -139,8 +132,9 @@ view Improvement(walk: Detail, advice: Advice, calendar: Calendar) {
     <p>
       "Its worst night is {rating_text(best.worst)}, and it takes {best.stops.size.with_noun("day", "days")}."
     </p>
+    <DroppedRests walk={walk}/>
     <div class="row">
-      <ReplanButton id={walk.summary.id} plan={best} calendar={calendar} label="Switch to it"/>
+      <ReplanButton walk={walk} plan={best} label="Switch to it"/>
       <a
         href={plan_address(
           @trip.start.id,
