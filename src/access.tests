@@ -254,8 +254,11 @@ fn set_up_users(name: Str) -> Customer {
   rate(user, farm, 3)
   longer = user.send(Server.walks.save(barn, farm, 10, Seen.of([hostel, farm]), none))
   arrival = Day { number: 1, hostel_id: hostel }
-  for _ in 0..2 { user.send(Server.rest_days.add(longer, Seen.of(arrival))) }
-  user.send(Server.rest_days.remove(longer, Seen.of(Day { ..arrival, number: 2, is_rest: true })))
+  rests = [2, 3].map(number => Day { ..arrival, number, is_rest: true })
+  for _ in rests { user.send(Server.rest_days.add(longer, Seen.of(arrival))) }
+  user.send(Server.walks.replan(longer, 1, Seen.of([hostel, farm]), dropped: rests))
+  for _ in rests { user.send(Server.rest_days.add(longer, Seen.of(arrival))) }
+  user.send(Server.rest_days.remove(longer, Seen.of(rests[0])))
   admin.send(Server.people.invite("Guest", "guest-{name}@example.com", :walker))
   admin.send(Server.people.withdraw(id_of(admin, "guest-{name}")))
   _ = admin.send(Server.hostels.add_pasted("Inn {km}, Far away, 1999"))

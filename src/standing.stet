@@ -3,13 +3,15 @@
 import time
 import ../share/period { Night, night_after }
 import ../share/route { distance, Hostel, Trip }
-import ./plan_rules { avoids_periods, has_worst_night, is_plan, is_walk }
+import ./plan_rules { avoids_periods, has_worst_night }
 import ./planner
 import ./planner { Plan }
 import ./plans
 import ./route_rules { has_distinct_ids, is_asked_trip }
 import ./state { Walk }
-import ./walk_rules { destination_of, have_ids, place_after }
+import ./walk_rules {
+  destination_of, have_ids, is_day_or_rest, is_plan_with_rests, place_after, woke_at,
+}
 
 // `trip` is what's left to walk, if there's any and both its ends are still listed. `kept` has the
 // saved stops for that, unless there are `problems` with them.
@@ -44,7 +46,7 @@ pub spec fn still_hold(
 ) -> Bool {
   is_rest_of(walk, today, route, trip)
     and have_ids(stops, walk.night_ids[walk_rules.nights_behind(walk, today)..])
-    and is_plan(trip, route, stops)
+    and is_plan_with_rests(trip, route, stops)
 }
 
 pub fn of(walk: Walk, route: [Hostel], today: time.Date) -> Standing {
@@ -131,14 +133,16 @@ pub fn count_nights_behind(walk: Walk, today: time.Date) -> Size {
 }
 
 fn problems_with(trip: Trip, stops: [Hostel]) -> List<Text> {
-  claim if stops.size > 0 {
-    result.is_empty() == (is_walk(trip, stops, stops) and avoids_periods(trip, stops))
-  }
+  claim result.is_empty()
+    == (avoids_periods(trip, stops) and every day in 0..stops.size {
+      is_day_or_rest(trip, woke_at(trip, stops, day), stops[day])
+    })
 
   var problems = List<Text>()
   for day, stop in stops {
     invariant problems.is_empty()
-      == (day == 0 or (is_walk(trip, stops, stops[..day]) and avoids_periods(trip, stops[..day])))
+      == (avoids_periods(trip, stops[..day])
+        and every i in 0..day { is_day_or_rest(trip, woke_at(trip, stops, i), stops[i]) })
 
     from = stops.get(day - 1) else trip.start
     if problem_with_day(trip, from, stop, trip.night(day)) is some(problem) {

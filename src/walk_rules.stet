@@ -4,7 +4,7 @@ import time
 import server/private_rows
 import ../share/period { night_after }
 import ../share/route { DailyLimit, Hostel, Trip }
-import ./plan_rules { is_in_a_period }
+import ./plan_rules { avoids_periods, is_ahead, is_day, is_in_a_period, is_plan }
 import ./planner { is_best_plan, Plan }
 import ./route_rules { is_asked_trip, is_stored_route }
 import ./state { State, Walk }
@@ -80,4 +80,96 @@ pub spec fn meets_a_closed_door(walk: Walk, today: time.Date, route: [Hostel]) -
         and (hostel.closure is not none or is_in_a_period(hostel, night_after(first_day, day)))
     }
   }
+}
+
+// ## Rest days
+
+pub spec fn is_day_or_rest(trip: Trip, from: Hostel, to: Hostel) -> Bool {
+  is_day(trip, from, to) or (to == from and to.closure is none and to.rating is not none)
+}
+
+pub spec fn woke_at(trip: Trip, nights: [Hostel], day: Int) -> Hostel {
+  if 0 < day <= nights.size { nights[day - 1] } else { trip.start }
+}
+
+// It keeps the rules of a plan, except that a day may be spent where the last one ended.
+pub spec fn is_plan_with_rests(trip: Trip, route: [Hostel], nights: [Hostel]) -> Bool {
+  trip.start.km != trip.destination.km
+    and nights.last() == trip.destination
+    and (every stop in nights { route.has(stop) })
+    and (every day in 0..nights.size {
+      is_day_or_rest(trip, woke_at(trip, nights, day), nights[day])
+    })
+    and avoids_periods(trip, nights)
+}
+
+// A walk with no rest days is held to just the planner's rules.
+pub proof fn is_plan_without_rests(trip: Trip, route: [Hostel], nights: [Hostel]) {
+  require every day in 0..nights.size { nights[day] != woke_at(trip, nights, day) }
+  claim is_plan_with_rests(trip, route, nights) == is_plan(trip, route, nights)
+
+  if is_plan_with_rests(trip, route, nights) {
+    prove every day in 0..nights.size { is_ahead(trip, trip.start, nights[day]) } by {
+      leaves_the_start(trip, nights, day)
+    }
+  }
+}
+
+proof fn leaves_the_start(trip: Trip, nights: [Hostel], day: Int) {
+  require 0 <= day < nights.size
+  require every i in 0..nights.size { is_day(trip, woke_at(trip, nights, i), nights[i]) }
+  claim is_ahead(trip, trip.start, nights[day])
+
+  if day > 0 { leaves_the_start(trip, nights, day - 1) }
+}
+
+// The hostels that the walker walks to, which leaves out each further night at one.
+pub spec fn stops_among(start_id: Text, night_ids: [Text]) -> [Text] {
+  if night_ids.is_empty() { return [] }
+  (earlier, last) = (night_ids[..night_ids.size - 1], night_ids[night_ids.size - 1])
+  stops = stops_among(start_id, earlier)
+  if last == (earlier.last() else start_id) { stops } else { stops + [last] }
+}
+
+// From here on, days count from 1.
+pub spec fn is_rest_day(walk: Walk, day: Int) -> Bool {
+  2 <= day <= walk.night_ids.size and place_after(walk, day) == place_after(walk, day - 1)
+}
+
+// That day is part of a stay with three rest days.
+pub spec fn has_rested_enough(walk: Walk, day: Int) -> Bool {
+  any arrival in day - 3..=day {
+    is_rest_day(walk, arrival + 1)
+      and is_rest_day(walk, arrival + 2)
+      and is_rest_day(walk, arrival + 3)
+  }
+}
+
+// There's no more walking after that day.
+pub spec fn has_arrived(walk: Walk, day: Int) -> Bool {
+  every later in day..=walk.night_ids.size { place_after(walk, later) == place_after(walk, day) }
+}
+
+// The walker has slept somewhere else since that day.
+pub spec fn has_moved_on(walk: Walk, today: time.Date, day: Int) -> Bool {
+  any later in day..=nights_behind(walk, today) {
+    place_after(walk, later) != place_after(walk, day)
+  }
+}
+
+// `rested` has one more night where that day ends, and all the nights after it are a day later.
+pub spec fn repeats_night(without: [Text], rested: [Text], day: Int) -> Bool {
+  1 <= day <= without.size and rested.size == without.size + 1 and every i in 0..rested.size {
+    rested[i] == without[if i < day { i } else { i - 1 }]
+  }
+}
+
+// The stops are the same, and so is each night that's behind the walker, with its date.
+pub spec fn has_same_stops_and_past(was: Walk, walk: Walk, today: time.Date) -> Bool {
+  walk == Walk { ..was, night_ids: walk.night_ids }
+    and stops_among(was.start_id, walk.night_ids) == stops_among(was.start_id, was.night_ids)
+    and nights_behind(walk, today) == nights_behind(was, today)
+    and every day in 1..=nights_behind(was, today) {
+      place_after(walk, day) == place_after(was, day)
+    }
 }

@@ -21,6 +21,7 @@ import ./standing { Standing }
 import ./state { Schedule, State, Walk }
 import ./walk_rules {
   are_as_listed, are_best_stops, destination_of, have_ids, nights_behind, place_after, saved_walk,
+  stops_among,
 }
 import ./years
 
@@ -72,6 +73,10 @@ spec fn is_detail_of(walk: Walk, today: time.Date, route: [Hostel], shown: Detai
         and advice.is_right(fresh, route)
         and fresh.later_start is none
     })
+    and shown.days.size == walk.night_ids.size
+    and (every i, day in shown.days { day.number == i + 1 and rest_days.is_day_of(walk, day) })
+    and shown.has_better_plan
+      == (shown.kept is some(kept) and shown.advice is some(fresh) and is_better(fresh, kept))
     and match shown.kept {
       none =>
         shown.summary.nights_behind == shown.summary.days or not shown.summary.problems.is_empty()
@@ -79,6 +84,14 @@ spec fn is_detail_of(walk: Walk, today: time.Date, route: [Hostel], shown: Detai
         and standing.still_hold(walk, today, route, fresh.trip, plan.stops)
         and has_worst_night(plan.stops, plan.worst)
     }
+}
+
+// Its plan has other stops, and a better worst night, or the same in fewer walking days.
+spec fn is_better(fresh: Advice, kept: Plan) -> Bool {
+  stops = stops_among(fresh.trip.start.id, kept.stops.map(stop => stop.id))
+  fresh.plan is some(best)
+    and not have_ids(best.stops, stops)
+    and (best.worst > kept.worst or (best.worst == kept.worst and best.stops.size < stops.size))
 }
 
 // Each of them is checked against the route whenever the list is shown.
@@ -136,9 +149,13 @@ export query detail(user: User, db: State, now: Now, id: Text) -> Detail {
 
 // A rest day can wait for a hostel to open, so the saved stops may be better than any plan.
 fn beats(fresh: Advice, kept: Plan) -> Bool {
+  claim result == is_better(fresh, kept)
+
   best = fresh.plan else return false
   var walked_to = List<Text>()
   for day, stop in kept.stops {
+    invariant walked_to == stops_among(fresh.trip.start.id, kept.stops.map(it => it.id)[..day])
+
     if not fresh.trip.rests_on(kept.stops, day) { walked_to.push(stop.id) }
   }
 
@@ -249,6 +266,12 @@ export mutation replan(
   claim if succeeds {
     saved_walk(db, user.id, id) is some(walk)
       and every i, stop_id in stops.value { walk.night_ids.get(from_day - 1 + i) == stop_id }
+  }
+
+  // No rest day is dropped that the walker wasn't told of.
+  claim if succeeds {
+    saved_walk(old db, user.id, id) is some(was)
+      and rest_days.has_each_rest_after(was, nights_behind(was, spain.today(old tx.now)), dropped)
   }
 
   // The nights that are behind the walker stay, and the rest are the best from where they are now.
