@@ -1,9 +1,10 @@
 #!/usr/bin/env python3
 """Plans the longest route that can be listed on the built server, and checks the answer.
 
-It has 2,000 hostels, which is about four times as many as the busiest real route. A walker then
-gives one star to each, and all of those reviews are hidden at once. Last, 300 of the
-hostels get up to 20 closed periods each, and are planned by date.
+It has 2,000 hostels, which is about four times as many as the busiest real route. Its longest walk
+is saved and given rest days. A walker then gives one star to each, and all of those reviews are
+hidden at once. Last, 300 of the hostels get up to 20 closed periods each, and are planned by
+date.
 """
 import datetime
 import http.cookiejar
@@ -69,6 +70,24 @@ def check_plan(route, limit):
     plan = answer["advised"]["plan"]
     print(f"{limit} km a day: {len(plan['stops'])} days, planned in {seconds:.3f} s")
     assert (plan["worst"], len(plan["stops"])) == best_by_striding(route, limit)
+    assert seconds < 5
+
+
+def check_rest_days(route):
+    """Saves the walk with the most stops, and rests three days at every twentieth."""
+    trip = {"from": route[0]["id"], "to": route[-1]["id"], "limit": 1}
+    nights = [hostel["id"] for hostel in route[1:]]
+    walk = call("walks/save", **trip, stops=nights)
+    for day in reversed(range(1, len(nights), 20)):
+        for _ in range(3):
+            call("rest_days/add", id=walk, after={"number": day, "hostel_id": nights[day - 1]})
+            nights.insert(day, nights[day - 1])
+    began = time.monotonic()
+    detail = call("walks/detail", id=walk)
+    seconds = time.monotonic() - began
+    print(f"a walk of {len(nights)} days with rests, opened in {seconds:.3f} s")
+    assert [stop["id"] for stop in detail["kept"]["stops"]] == nights
+    assert not detail["has_better_plan"]
     assert seconds < 5
 
 
@@ -165,6 +184,7 @@ try:
     rated_route = list_and_rate_hostels()
     for daily_limit in [1, 8, 25, 100]:
         check_plan(rated_route, daily_limit)
+    check_rest_days(rated_route)
     check_hiding_all(rated_route)
     check_dated_plans(rated_route)
 finally:
