@@ -3,7 +3,7 @@
 Pilgrims' hostel reviews, turned into a walking plan whose worst night is as good as the walker's daily distance allows.
 
 - **Anyone** can choose a start, a destination, a daily limit and a first day, and get stops that are open on their nights, or see what prevents a plan. They're also told what a few more kilometres a day would do for their worst night, and if only the dates are in the way, when they could set out instead.
-- **Walkers** rate their nights, and save walks. A saved walk says when one of its stops is closed on its night, and offers a new plan for the days that are left.
+- **Walkers** rate their nights, save walks, and add rest days to them. A saved walk says when one of its stops is closed on its night, and offers a new plan for the days that are left.
 - **Volunteers** list the hostels, one by one or from a spreadsheet, mark them closed, and give them closed periods, once or every year. They can hide a review, or all of one walker's at once, but can't rewrite one.
 
 NOTES.md has the rules.
@@ -44,6 +44,13 @@ The files named `*_rules.stet` in src/ say what these words mean, apart from the
 - Planning it again keeps the nights that are behind the walker, and saves the best plan for the rest, on the days that it was shown for. Changing its dates changes nothing else. Neither touches another walk.
 - Its remaining stops are given as a plan just if they still keep the limit, lead to the destination, and are rated and open on their own nights. Otherwise there's a problem to show, both in the list and on its own page. So there's always one if a stop will be closed on its night, counted from the walk's first day, or from today if it has none. What the problem says is only tested, and so is that the list has every walk.
 - Its page is sent every remaining stop that's still listed, even when there's a problem. It's never sent a later first day.
+- It's offered a better plan just if its stops still hold, and the best plan has other stops, with a better worst night than it has left, or the same in fewer walking days.
+
+**Rest days.** A walk is saved as a hostel for each night, and a rest day is the same one again. So all that's said above of a saved walk's nights goes for these too.
+- Adding one is accepted just from the walk's owner, for a day that's as they saw it, at a stop that has fewer than three, isn't the start or the destination, and hasn't been followed by a night elsewhere. Removing one is accepted just if it's theirs, is as they saw it, and isn't behind them.
+- Each adds or removes one night at that hostel, and moves the later nights by a day. Neither changes the stops, the first day, a night that's behind the walker, or another walk.
+- A new plan drops only rest days that the page named in its request. That it showed them is only tested.
+- A walk that has none is held to just the rules of a plan.
 
 **Who can read what**
 - Outside src/state.stet, only the nine functions listed in src/main.stet can read the reviews, so every reply goes through them, even one that's added later. Two give a walker their own. Two give only what the reader may see, which leaves out others' hidden reviews unless they're a volunteer, and has a month in place of a night. Two work out ratings, from reviews that aren't hidden. The last three need a volunteer's request, and give no words or dates.
@@ -71,13 +78,13 @@ The files named `*_rules.stet` in src/ say what these words mean, apart from the
 - Which hostels are listed at a dead end, and which are marked as closed tonight.
 - That a period which ends before it begins, is before 2000, has no such day or has no reason is refused. Its type can't hold one.
 - That 300 hostels with up to 20 periods each are planned within a second. test/long_route.py does that, on the built server.
-- That a saved walk with a problem is offered a new plan, and which of its past nights are rated.
+- That a saved walk with a problem is offered a new plan, and how its past stays are listed and rated.
 - That every review that doesn't count is on one of its hostel's pages, and that the closed and unrated hostels inside a stretch are listed.
 - Reading a pasted list, which spellings count as one name, and that an edit saves what was typed.
 - The number of reviews that a volunteer is told "Hide all by this walker" will hide, or has hidden.
-- That a store from the first release opens, and that its repeated hostels and its dates in the year 27 can be mended. test/old_data is one. test/undated_walk is from the last release without periods.
+- That a store from the first release opens, and that its repeated hostels and its dates in the year 27 can be mended. test/old_data is one. test/undated_walk is from the last release without periods, and test/walk_before_rests from the last without rest days.
 - That a review written later is stamped as later, which settles a tie between two of one night.
-- That valid requests are accepted, other than a question, a first review, hiding all by a walker, a new period, and reading a hostel's reviews or one's own walk.
+- That valid requests are accepted, other than a question, a first review, hiding all by a walker, a new period, adding or removing a rest day, and reading a hostel's reviews or one's own walk.
 - That nothing leaks indirectly, as by a count or a refusal. Small scenes are played twice with a different secret, and outsiders then try every query and mutation. The secrets are an email address, what a hidden review says, a review's night within the limit below, and whether there's a saved walk, where it goes and when. How long a reply takes isn't compared.
 - All that the page shows, reading the question from its address, and what happens with stale screens, races, lost replies and crashes.
 
@@ -92,7 +99,7 @@ That can't be prevented while ratings go by the latest nights. Also, a review ap
 A hiding belongs to one account and one listing. So it doesn't cover a review from a second account, or of a second listing. A volunteer could make one by renaming the hostel and listing it again, though the renamed one would stay in view, with the hiding.
 
 ## What a saved walk can't know
-The app doesn't know where a walker really slept. It takes them to have spent one night at each past stop, **even one that was closed.** So if they haven't taken a new plan by midnight on the day of a closed stop, the warning goes, and the rest of the walk is planned from there.
+The app doesn't know where a walker really slept. It takes them to have spent each past night at its saved stop, **even one that was closed.** So if they haven't taken a new plan by midnight on the day of a closed stop, the warning goes, and the rest of the walk is planned from there. And a rest day has to be added by the midnight that ends it, since they're then taken to have moved on.
 
 ## The page's parts
 It uses Stet's look, data table, pagination, combobox, dialogs, menus, tabs, toasts and tooltips. A plan's days and a walk's saved stops are lists and not data tables, since they only make sense in one order, and so are reviews and a hostel's few closed periods, which are prose. The chart is drawn by hand, since Stet has no part for one. It isn't in extra/zoomable, since it's redrawn for whichever stretch is being planned.
@@ -107,4 +114,4 @@ For a hosting service, run `stet release --verify --target x86_64-linux-gnu` and
 - ADMIN_EMAIL and ADMIN_PASSWORD add an admin. Use an address that's yours, since its mail can reset the password. If no admin can sign in, a new address adds another.
 - SMTP is the mail relay's HOST:PORT, and SMTP_LOGIN is user:password@HOST if it needs a login. MAIL_FROM is the sender's address, and SITE_URL is where a mail's links lead.
 
-A release from before closed periods won't open a store that has any, so back it up before you upgrade.
+A release from before closed periods won't open a store that has any, so back it up before you upgrade. One from before rest days opens a store that has them, but warns that each is a stop out of order.
