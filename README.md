@@ -33,28 +33,31 @@ The files named `*_rules.stet` in src/ say what these words mean, apart from the
 - Any two listed hostels at different kilometres get an answer. It's for that start, destination, limit and first day, or today if none is given, and goes by all the stored hostels, closures, periods and ratings. A first day before 2000 gets no plan.
 - The stops end at the destination, no day is over the limit, and no stop is unrated, marked as closed, or in a closed period on its own night.
 - If the dates allow any such plan, one is given. No other has a better worst night, and none that ties takes fewer days. That's among plans that move toward the destination every day.
-- Where no hostel has a period, each search for stops gives just what the search that ignores dates does.
-- There's no plan just if the destination is marked as closed or is unrated, a stretch is named, or a dead end is. It's a dead end just if there would be a plan without the periods.
-- A dead end is the start, or a hostel where the walker could sleep. They could sleep nowhere between it and the destination's kilometre.
+- Where no hostel has a period, the first day makes no difference to the worst night or the number of days.
+- If there's no plan, the walker is given the reason: a destination that's marked as closed or is unrated, stretches that are too long, or a dead end. None of those is given if there is a plan.
+- A *stretch* is longer than the limit, and every hostel inside it is unrated or marked as closed, so periods play no part. It's given at its full length, between two hostels that are neither, or else from the start or to the destination. Every stretch is named, once and in order.
+- A *dead end* is given just if closed periods are all that prevents a plan. It's the farthest hostel short of the destination's kilometre where the walker could sleep, or else the start.
 - At a dead end, the later first day that's offered is the earliest of the next 365 that has a plan, with its best plan's worst night and days. If none is offered, none of them has one.
-- Stretches leave periods out of account, so here "open" means not marked as closed. A stretch is longer than the limit and has no open and rated hostel inside it. Each of its ends is an open and rated hostel, or else the start or the destination. Every such stretch is named, once and in order.
 
 **Saved walks**
 - A walk is saved with the start, limit and first day that were asked for. Its stops are the ones that the walker sent back, and are the best plan to the destination from that day, or from today if it has none, by what's stored at that moment.
-- Planning it again keeps the nights that are behind the walker, and saves the best plan for the rest, on the days that it was shown for. Changing its dates changes nothing else. Neither touches another walk.
-- Its remaining stops are given as a plan just if they still keep the limit, lead to the destination, and are rated and open on their own nights. Otherwise there's a problem to show, both in the list and on its own page. So there's always one if a stop will be closed on its night, counted from the walk's first day, or from today if it has none. What the problem says is only tested, and so is that the list has every walk.
-- Its page is sent every remaining stop that's still listed, even when there's a problem. It's never sent a later first day.
-- It's offered a better plan just if its stops still hold, and the best plan has other stops, with a better worst night than it has left, or the same in fewer walking days.
+- Taking a new plan keeps the nights that are behind the walker. The rest become the stops that they sent back, which are the best plan from where they are. Changing a walk's dates changes nothing else. Neither touches another walk.
+- Its remaining stops *hold* just if they keep the limit, lead to the destination, and are rated and open on their own nights, and they and the hostel that the walker next sets out from are still listed. Those that hold are given as its plan.
+- If they don't hold, it has a warning, both in the list and on its own page. So it always has one if a stop will be closed on its night, counted from the walk's first day, or from today if it has none. What the warning says is only tested, and so is that the list has every walk.
+- Its page is sent every remaining stop that's still listed, even when there's a warning. It's never offered a later first day.
+- It's offered a better plan just if its stops hold, and the best plan has other stops, with a better worst night than it has left, or the same in fewer walking days.
 
-**Rest days.** A walk is saved as a hostel for each night, and a rest day is the same one again. So all that's said above of a saved walk's nights goes for these too.
-- Adding one is accepted just from the walk's owner, for a day that's as they saw it, at a stop that has fewer than three, isn't the start or the destination, and hasn't been followed by a night elsewhere. Removing one is accepted just if it's theirs, is as they saw it, and isn't behind them.
+**Rest days.** A rest day is one more night at the same hostel, so all that's said above of a saved walk's nights goes for these too.
+- A walk's owner, and nobody else, can add one at any stop that has fewer than three, until a later stop's night is behind them. The start and the destination can have none. They can remove one until its night is behind them.
 - Each adds or removes one night at that hostel, and moves the later nights by a day. Neither changes the stops, the first day, a night that's behind the walker, or another walk.
-- A new plan drops only rest days that the page named in its request. That it showed them is only tested.
-- A walk that has none is held to just the rules of a plan.
+- A new plan drops only rest days that the page named in its request. That the walker was shown them is only tested.
+- A walk that has none is checked by just the rules of a plan.
+
+**From a page that's out of date,** a rest day is refused if the walk no longer has that day, at that hostel, as the page showed it. A new plan is refused unless each stop gets the day number that it was shown with. Neither compares dates. So if the first day has since been changed in another tab, or midnight has passed on a walk that has none, they may be saved for other dates than were shown.
 
 **Who can read what**
-- Outside src/state.stet, only the nine functions listed in src/main.stet can read the reviews, so every reply goes through them, even one that's added later. Two give a walker their own. Two give only what the reader may see, which leaves out others' hidden reviews unless they're a volunteer, and has a month in place of a night. Two work out ratings, from reviews that aren't hidden. The last three need a volunteer's request, and give no words or dates.
-- A hostel's page is sent only reviews that its caller may read, with the stars and words that were written. They're in order of month and then of writing, whatever the night.
+- Every reply gets its reviews through the nine functions listed in src/main.stet, even a reply that's added later. They give a review's night only to its author, and the month to others. They give a hidden review only to its author and to volunteers, and leave it out of ratings.
+- A hostel's page is sent only reviews that its caller may read, with the stars and words that were written. The five that count, and the rest, are each in order of month, and then of when they were written or last given another night. So the order doesn't show the day, though which five count can, as is explained below.
 - The one function that can look inside a saved walk gives it only to its owner.
 
 **Every change to the saved data**
@@ -67,8 +70,8 @@ The files named `*_rules.stet` in src/ say what these words mean, apart from the
 **Particular changes**
 - A walker's first review of a listed hostel, for a night from 2000 to today, is saved as they wrote it. Correcting its stars or words doesn't make it later. Writing, changing or deleting one review leaves all the others alone.
 - "Hide all by this walker" is accepted just from a volunteer who isn't that walker. It hides each unhidden review that the account has, with the reason given, and leaves every other hiding as it was. It changes no review.
-- Hiding or restoring a review affects just that one. Closing or reopening a hostel does so, and editing a closed one leaves it closed. Editing, closing, reopening or removing one leaves the other hostels alone.
-- Closing, reopening or editing a hostel leaves its periods alone. A volunteer's new period is accepted just if the hostel is listed and has fewer than 20. Adding, changing or deleting one does so, and changes no other period and nothing else about any hostel.
+- Hiding or restoring a review affects just that one. Marking a hostel as closed, or reopening it, is saved as asked, and editing a closed one leaves it closed. Editing, closing, reopening or removing one leaves the other hostels alone.
+- Closing, reopening or editing a hostel leaves its periods alone. A volunteer's new period is accepted just if the hostel is listed and has fewer than 20. Adding, changing or deleting a period affects just that one, and nothing else about any hostel.
 
 **Where the proofs stop.** They trust Stet's store, its indexes and its sign-in. They're about calls that return, and end at the server's reply, before the page draws it. They take today's date in Spain from src/spain.stet, and each night's date from `night_after` in share/period.stet, which are only tested. The rules about changes are also checked as each is saved, apart from the one on a walk's first day. Two more are only checked then: that nobody but a volunteer sets another person's name, and that no hostel is given another's name and town.
 
