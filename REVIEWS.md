@@ -1,6 +1,6 @@
 # Reviews
 
-## 9 January 2027, at d3c1ca2 (after rest days)
+## 8 January 2027, at d3c1ca2 (after rest days)
 I found two small bugs, both in reading a pasted list, and none in plans, saved walks or rest days.
 
 ### What I tried
