@@ -28,3 +28,41 @@ README.md or NOTES.md allows each of these, so they aren't bugs. I saw each happ
 5. **Removing the starting hostel condemns a walk whose stops are all fine.** Gate has no reviews, so a volunteer can remove it. Ann is then told "Your saved stops no longer work", and is offered no plan. Planning again loses her rest days.
 6. **The night of someone's review can be worked out.** By moving one review of my own a day at a time, and watching the rating, I found the exact night of the fifth latest.
 7. **A volunteer can get round the hiding of their own review.** One renamed the hostel, listed it again under its old name, and reviewed that. Their one star was then the new listing's whole rating.
+
+## 9 January 2027, at 1ac0f42 (the same code, looking elsewhere)
+I found four bugs. The first gives a poor plan, two give a wrong message, and one is only in the layout. None loses data or shows what's private. The two bugs above haven't been fixed.
+
+### What I tried
+All of it was on the built server, and the page was in Chromium.
+- **Reviews and moderation:** 4,000 random writes, edits, deletions, hidings and restorings by 12 people, with 8 kills and restarts. The ratings, the five that count, who can read what and the count of edited reviews all agreed with a separate model. Of eight first reviews sent at once, one was accepted.
+- **Accounts:** joining with an address that's invited or disabled, a volunteer inviting an admin again, two admins demoting each other at once, a changed password, being disabled while typing, another person signing in at that tab, and Back after signing out.
+- **Forms and lists:** a review, hostel or picker changed under an open form, Back with a dialog open, a reload while typing, decimal commas, half-typed dates, odd addresses, sorting and paging, 27 spellings of names, and 38 more pasted lists.
+- **Stored data:** files that were cut short, damaged or missing, a linked folder, a second server on one folder, and the three old stores. A damaged journal was refused. One that was cut short after a kill opened with what was left, and a warning in the log.
+- **Size:** with 600 hostels and 24,000 reviews, half of them hidden, no plan or list that I timed took over 0.06 s.
+
+### Bugs
+1. **"Going all the way?" ends at whichever usable hostel in the last town was listed last, however bad, and that spoils the whole plan.**
+   - Input: list these in order, with one review each but for Gate: Gate in Sarria at km 0, Mill at 14 (5 stars), Cave at 22 (1), Bridge at 30 (5), and then Abbey (5) and Shed (1), both in Santiago at km 45. On the first screen, follow "Plan Sarria to Santiago".
+   - Right answer: Mill, Bridge, Abbey, with a worst night of 5.0. The link names only towns, so the app chose the hostel, and SPEC.md has it make the worst night as good as possible. That's the plan that it gives if Shed is listed before Abbey.
+   - What it did: Cave, Shed, with a worst night of 1.0. Under "Could you sleep better?" it says "Not with this destination", and doesn't mention Abbey.
+2. **A pasted list is refused for a line that has nothing wrong with it.**
+   - Input: paste the three lines `Mill, Zubiri, 45.6`, `Inn, Larrasoaña, 51` and `Casa; Pamplona, 66`, the last with a semicolon typed for a comma. It's the same if the last is `Casa, Pamplona, 66⇥`, with a tab at its end that can't be seen, or has a semicolon inside a quoted name.
+   - Right answer: if the list is refused, it's because of line 3. NOTES.md says "a refusal names the line".
+   - What it did: "Nothing was added, because of line 1. It needs just a name, a town and a distance." Line 1 has just those, so the volunteer has nothing to mend there, and no clue to the real line.
+3. **A saved walk's warning says that a hostel has moved when it hasn't, and doesn't name the one that has.**
+   - Input: save Ann's walk, from Gate (km 0) by Mill (10) and Tower (25) to Abbey (40). As a volunteer, change Abbey to km 24. Or else change Gate to km 12.
+   - Right answer: a true reason, such as that Abbey is now at km 24, or that Tower is now past the destination. NOTES.md says "the walker is told why".
+   - What it did: its only reason was "Tower in Towerton is now listed at km 25.0, which is out of order", though Tower has always been there. With Gate moved, it says that of Mill, at km 10.0. The new plan that it offers is right.
+4. **A web address in the reason for "Mark as closed" runs off a phone's screen.**
+   - Input: close Tower with the reason `See https://www.alberguesdelcaminodesantiago.example/avisos/cierre_temporal_2027`. At a width of 360 pixels, open its page, or a saved walk that stops there.
+   - Right answer: the reason wraps, as a hostel's notes do.
+   - What it did: it ran out of its box, and made both pages about 565 pixels wide, so that they scroll sideways.
+
+### Gaps for the owner to decide
+These are besides the seven above. The documents don't rule them out, but I saw each happen, and each could hurt a user.
+
+1. **One person can set a hostel's whole rating in a minute.** Tower's five latest reviews were all of one star. I joined as owner+0@example.com to owner+4@example.com, which most mail services deliver to one mailbox, and gave five stars for tonight from each. Its rating went from 1.0 to 5.0.
+2. **An admin's invitations outlive their being disabled.** An admin invited another address as an admin, and was then disabled. The link still worked, and that new admin disabled the first one. So an admin who is removed can come back, unless someone also deletes their invitations.
+3. **A first day with last year's date gets no warning.** On 9 January 2027 I planned and saved a walk for 1 May 2026, which is an easy slip in January. It was "Finished" at once, so its stops are never checked for closures.
+4. **"End here" can offer a hostel that's closed for months.** With Abbey marked as closed, and Tower closed by a period for the next 200 days, Tower is the first that's offered in Abbey's place, with no sign of that. Following it gives no plan.
+5. **A stretch hides a closed period that also prevents the plan.** At 12 km a day, with Abbey closed by a period for the next 100 days, the walker is shown only that Tower to Abbey is 3 km over their limit. No limit would give a plan, and the closure isn't mentioned.
