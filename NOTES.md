@@ -1,8 +1,7 @@
 # Notes
 
 ## Open questions
-- Should a walker who is resting at the worst hostel that they have left be offered their own stops, without the rest, as a better plan? For now they aren't. Tonight's rest does count toward the worst night that's left, so a plan with other stops that beats it is offered.
-- Should a rest day be refused if its night, or a later one that it moves, is closed? For now it's added, and the walk gets a warning, as when its first day is moved.
+None.
 
 ## Rules that must always hold
 Who may do what:
@@ -80,8 +79,8 @@ Saved data:
 - If a saved walk has a first day, the nights before today are behind the walker. Those are neither checked nor planned again, and the walker is taken to have slept at each, even one that was closed.
 - A saved walk offers "Rest a day here" at each stop that's still ahead, and at last night's if it's still listed, even when the walk has a warning or no first day. That adds a night there, and moves all that follows a day later. The planner never adds one.
 - A stop can have three rest days, counting those behind the walker, and the start and the destination none. A rest day can be removed until its night is behind the walker. Anything else is refused with the reason, and so is a press on a page that shows another hostel for that day than the walk now has.
-- A rest day is a numbered day, with its date and "Rest day" in place of a distance. It counts in the walk's days, and its night is checked like any other. Changing the first day keeps it. The chart has one dot for a stay, with the number of its first day that's left.
-- A saved walk is offered a better plan just if that has other stops, and either a better worst night than the walk has left, or the same in fewer walking days. Otherwise its stops are called the best, even if only a rest day makes them possible.
+- A rest day is a numbered day, with its date and "Rest day" in place of a distance. It counts in the walk's days, and its night is checked like any other. If that night, or a later one that it moves, is closed, it's still added, and the walk gets a warning. Changing the first day keeps it. The chart has one dot for a stay, with the number of its first day that's left.
+- A saved walk is offered a better plan just if that has other stops, and either a better worst night than the walk has left, or the same in fewer walking days. Otherwise its stops are called the best, even if only a rest day makes them possible. Tonight's rest counts toward the worst night that's left, but the same stops without it aren't offered as a better plan.
 - Taking any new plan keeps the rest days that are behind the walker and drops the others, including today's. They're told which beside the button, and it's refused if those have changed since.
 - A stay is listed once among the nights behind the walker, and its "Rate" gives its latest night before today. It's marked as rated if their review is of any of its nights, even tonight. If it's of another, they're shown which.
 - A walker can have up to 50 saved walks.
