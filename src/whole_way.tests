@@ -1,0 +1,72 @@
+import test_tabs { BrowserTab, css, open_tab }
+import server/scenarios
+import ../share/listing { Details }
+import ../share/review { Stars }
+import ../share/route { Marker }
+import ./account { joined, signed_in }
+import ./main { play }
+import ./my_reviews { rate }
+import ./periods { add_period, once }
+import ./plans { Route, stops_shown }
+import ./hostels
+
+fn Route.list(edit self, name: Str, town: Str, km: Marker, stars: Stars?) {
+  id = @admin.send(Server.hostels.add(Details { name, town, km }))
+  if stars is some(given) { rate(@rita, id, given) }
+  @ids[name] = id
+}
+
+// It has no hostel in Santiago yet.
+fn route_from_sarria() -> Route {
+  var route = Route { admin: signed_in("admin"), rita: joined("rita"), ids: Map() }
+  route.list("Gate", "Sarria", 0, none)
+  route.list("Mill", "Millton", 14, 5)
+  route.list("Cave", "Caveton", 22, 1)
+  route.list("Bridge", "Bridgeton", 30, 5)
+  route
+}
+
+fn plan_shown(tab: BrowserTab) -> Text {
+  worst = tab.texts(css(".stats .toned")).first() else return "no plan"
+  "{stops_shown(tab).join(" ")}, {worst}"
+}
+
+fn follow_link(address: Str) -> BrowserTab {
+  tab = open_tab(address)
+  tab.click("Plan Sarria to Santiago")
+  tab
+}
+
+test "the link ends at the better hostel, whichever was listed first, and a walker's pick stays"
+    with scenarios, test_tabs {
+  names = each(["Abbey", "Shed"], ["Shed", "Abbey"])
+  play(() => {
+    var route = route_from_sarria()
+    for name in names {
+      route.list(name, "Santiago", 45, if name == "Abbey" { 5 } else { 1 })
+    }
+
+    tab = follow_link("/")
+    expect plan_shown(tab) == "Mill Bridge Abbey, 5.0 ★"
+
+    tab.type("Walk to", "shed")
+    tab.press("enter")
+    tab.click("Plan my walk")
+    expect plan_shown(tab) == "Cave Shed, 1.0 ★"
+  })
+}
+
+test "the link's destination goes by its first day and its limit" with scenarios, test_tabs {
+  play(() => {
+    var route = route_from_sarria()
+    route.list("Abbey", "Santiago", 45, 5)
+    route.list("Shed", "Santiago", 45, 1)
+    route.list("Inn", "Santiago", 44, 3)
+    add_period(route.admin, route.id("Abbey"), once("2027-03-01", "2027-03-31"))
+    expect plan_shown(follow_link("/")) == "Mill Bridge Inn, 3.0 ★"
+    expect plan_shown(follow_link("/?first_day=2027-04-01")) == "Mill Bridge Abbey, 5.0 ★"
+
+    tab = follow_link("/?limit=10")
+    expect plan_shown(tab) == "no plan" and tab.address() == route.address("Gate", "Abbey", "10.0")
+  })
+}
