@@ -2,13 +2,13 @@ import test_tabs { BrowserTab, css, open_tab }
 import server/scenarios
 import ../share/listing { Details }
 import ../share/review { Stars }
-import ../share/route { Marker }
+import ../share/route { Hostel, Km, Marker }
 import ./account { joined, signed_in }
 import ./main { play }
 import ./my_reviews { rate }
 import ./periods { add_period, once }
 import ./plans { Route, stops_shown }
-import ./hostels
+import ./hostels { close_hostel }
 
 fn Route.list(edit self, name: Str, town: Str, km: Marker, stars: Stars?) {
   id = @admin.send(Server.hostels.add(Details { name, town, km }))
@@ -68,5 +68,47 @@ test "the link's destination goes by its first day and its limit" with scenarios
 
     tab = follow_link("/?limit=10")
     expect plan_shown(tab) == "no plan" and tab.address() == route.address("Gate", "Abbey", "10.0")
+  })
+}
+
+// ## Against asking for each hostel in the last town
+
+type Closure = never_closed | marked | in_march
+type Place = Int where 33 <= it <= 55
+type Reach = Int where 14 <= it <= 32
+data Sketch { km: Place, stars: Stars?, closure: Closure }
+
+// The least is best. It's the same for every hostel that's marked as closed.
+fn rank(route: Route, hostel: Hostel, limit: Reach) -> (Int, Int, Int) {
+  question = Server.plans.answer(route.id("Gate"), hostel.id, Km(limit), none)
+  :advised(advice) = route.rita.send(question) else panic("it makes sense")
+  rating = if hostel.is_closed() { 0 } else { hostel.rating?.units else 0 }
+  plan = advice.plan else return (0, 0, -rating)
+  (-plan.worst.units, plan.stops.size, -rating)
+}
+
+test "no hostel near the end of the last town would be a better destination than the link's" (
+  sketches: [Sketch; 4],
+  limit: Reach,
+) with scenarios, test_tabs {
+  set_time_limit(2m)
+  play(() => {
+    var route = route_from_sarria()
+    route.list("Shed", "Santiago", 45, 2)
+    for i, sketch in sketches {
+      route.list("{i}", "Santiago", Km(sketch.km), sketch.stars)
+      match sketch.closure {
+        :never_closed => {}
+        :marked => close_hostel(route.admin, route.id("{i}"))
+        :in_march => add_period(route.admin, route.id("{i}"), once("2027-03-01", "2027-03-31"))
+      }
+    }
+
+    listed = route.rita.send(Server.hostels.list())
+    near_the_end = listed.filter(it => it.km >= listed[listed.size - 1].km - 10)
+    address = follow_link("/?limit={limit}").address()
+    chosen = near_the_end.filter(it => address == route.address("Gate", it.name, "{limit}.0"))
+    expect chosen.size == 1
+    expect rank(route, chosen[0], limit) == near_the_end.map(it => rank(route, it, limit)).min()
   })
 }
