@@ -23,26 +23,27 @@ Plans:
 3. If the dates allow any plan, one is given. None that they allow has a better worst night, or ties in fewer days. Where no hostel has a closed period, the dates make no difference to a plan.
 4. If there's no plan, the walker is shown all that prevents it: a destination that's marked as closed or is unrated, and every stretch that's too long even without closed periods, at its full length. If only periods prevent it, they're shown how far they can get.
 5. A hostel's rating comes from its five latest reviews that aren't hidden, and from nothing else.
+6. "Going all the way?" gives as good a worst night as any hostel in its last town would, of those within 10 km of the town's farthest.
 
 Reviews:
 
-6. A walker has at most one review of a hostel.
-7. Nobody but its author can write, change or delete a review. That includes volunteers and admins.
-8. Only a volunteer can hide or restore a review. Nobody hides, restores or clears the hiding of their own, by any path. Hiding all by one walker changes no review's stars, words or night, and hides nobody else's.
-9. A hidden review can be read only by its author and by volunteers.
-10. Nobody reviews a night that hasn't come yet, by the date in Spain.
+7. A walker has at most one review of a hostel.
+8. Nobody but its author can write, change or delete a review. That includes volunteers and admins.
+9. Only a volunteer can hide or restore a review. Nobody hides, restores or clears the hiding of their own, by any path. Hiding all by one walker changes no review's stars, words or night, and hides nobody else's.
+10. A hidden review can be read only by its author and by volunteers.
+11. Nobody reviews a night that hasn't come yet, by the date in Spain.
 
 Hostels and walks:
 
-11. Only volunteers change the list of hostels, or their closed periods. Closing, reopening or editing a hostel leaves its periods alone.
-12. A hostel that has reviews is never removed.
-13. Nobody but its owner can see, change or delete a saved walk.
-14. Adding or removing a rest day never changes a walk's stops, or the date of a night that's behind the walker.
-15. A walk with no rest days is checked and offered plans just as it was before there were any.
+12. Only volunteers change the list of hostels, or their closed periods. Closing, reopening or editing a hostel leaves its periods alone.
+13. A hostel that has reviews is never removed.
+14. Nobody but its owner can see, change or delete a saved walk.
+15. Adding or removing a rest day never changes a walk's stops, or the date of a night that's behind the walker.
+16. A walk with no rest days is checked and offered plans just as it was before there were any.
 
 Saved data:
 
-16. Everything that an earlier release saved still opens.
+17. Everything that an earlier release saved still opens.
 
 ## Other rules
 - A walk can go either way along the route, and every day moves toward the destination. A start and a destination at the same kilometre are refused.
@@ -50,6 +51,8 @@ Saved data:
 - Of two plans that tie on the worst night and the days, the one whose ratings add up to more wins, and then the one with the more even days.
 - Distances are in tenths of a kilometre, up to 2,000 km. A daily limit is from 1 to 100 km, and a day of exactly the limit is allowed.
 - A plan's address that gives no limit is answered for 25 km. One whose limit can't be read gets a warning and no plan.
+- "Going all the way?" goes from the route's first hostel to the town of the last one that's rated and isn't marked as closed. Of that town's hostels within 10 km of its farthest, it ends at the one with the best plan for the link's limit and first day: the best worst night, then the fewest days, then the higher rating, then the farther one. If none has a plan, it ends at the best rated that isn't marked as closed. A destination that the walker picks never changes.
+- For that link, towns are compared as they are when a hostel is added. A town's farthest hostel may be closed or unrated, unless it's over 10 km past the last that's neither, when it's taken to be in another town of that name.
 - A plan's first night is on its first day. A stop has to be open on its own night, and no other night matters. So a plan may take more, shorter days to reach a hostel after it opens, but it never waits a day.
 - A plan's first day is kept in its address, and in its links to other plans. It may be in the past. One that can't be read, or is before 2000, gets a warning and no plan. With none, the plan is for setting out today, by the date in Spain, and says so, and its links have none either.
 - If only periods prevent a plan, the walker is shown the farthest town short of the destination's kilometre where they could sleep, or else the start. Every hostel that's up to a day further on is listed, with all its closures. They're offered the earliest later first day that gives a plan, up to 365 days later, or told that there's none.

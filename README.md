@@ -38,6 +38,7 @@ The files named `*_rules.stet` in src/ say what these words mean, apart from the
 - A *stretch* is longer than the limit, and every hostel inside it is unrated or marked as closed, so periods play no part. It's given at its full length, between two hostels that are neither, or else from the start or to the destination. Every stretch is named, once and in order.
 - A *dead end* is given just if closed periods are all that prevents a plan. It's the farthest hostel short of the destination's kilometre where the walker could sleep, or else the start.
 - At a dead end, the later first day that's offered is the earliest of the next 365 that has a plan, with its best plan's worst night and days. If none is offered, none of them has one.
+- If any of the hostels that "Going all the way?" chooses from has a plan for its limit and first day, the one that's chosen does. None of the others has a better worst night, or ties in fewer days. Finding those hostels is only tested, and so is the choice in a full tie or where none has a plan.
 
 **Saved walks**
 - A walk is saved with the start, limit and first day that were asked for. Its stops are the ones that the walker sent back, and are the best plan to the destination from that day, or from today if it has none, by what's stored at that moment.

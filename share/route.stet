@@ -37,6 +37,12 @@ pub fn Hostel.takes_walkers_on(self, night: Night) -> Bool {
 
 pub fn distance(from: Hostel, to: Hostel) -> Km { max(from.km, to.km) - min(from.km, to.km) }
 
+// Returns the route's first hostel and the last that takes walkers, if there's a walk between them.
+pub fn ends_of(route: [Hostel]) -> (Hostel, Hostel)? {
+  (first, last) = (try route.first(), try route.last_where(it => it.takes_walkers()))
+  if first.km == last.km { none } else { (first, last) }
+}
+
 pub type DailyLimit = Km where 1 <= it <= 100, "Enter a distance from 1 to 100 km."
 
 // What a walker asks for. They may walk the route in either direction.

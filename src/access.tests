@@ -30,6 +30,7 @@ test "each route keeps users apart" with scenarios {
     :shared("/_calls/reviews/of_hostel"),
     :shared("/_calls/my_reviews/latest_night"),
     :shared("/_calls/plans/answer"),
+    :shared("/_calls/whole_way/destination"),
     :shared_input("/_calls/my_reviews/*", "hostel_id"),  // Anyone may review any hostel.
     :shared_input("/_calls/walks/save", "from"),         // Anyone may walk between any two.
     :shared_input("/_calls/walks/save", "to"),

@@ -17,7 +17,7 @@ pub spec fn is_sound(trip: Trip, hostels: [Hostel], plan: Plan) -> Bool {
 }
 
 // If there's any plan, one is found. No other has a better worst night, or ties in fewer days.
-spec fn is_unbeaten(trip: Trip, hostels: [Hostel], found: Plan?) -> Bool {
+pub spec fn is_unbeaten(trip: Trip, hostels: [Hostel], found: Plan?) -> Bool {
   every other: List<Hostel> {
     if is_plan(trip, hostels, other) {
       found is some(plan)

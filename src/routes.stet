@@ -14,6 +14,7 @@ import ./rest_days
 import ./reviews
 import ./state { database }
 import ./walks
+import ./whole_way
 
 // To keep one user from filling the server, add `calls_per_tenant` (`stet doc OVERLOAD`).
 pub fn config() -> http.Config {
@@ -35,6 +36,7 @@ pub fn add(edit router: backend.Router) {
   rest_days.add_routes(edit router)
   reviews.add_routes(edit router)
   walks.add_routes(edit router)
+  whole_way.add_routes(edit router)
   backend.add_sign_out(edit router, database)
   router.background(() => account_mail.send_codes(database))
   router.background(() => account_mail.send_links(database))

@@ -2,7 +2,7 @@ import test_tabs { BrowserTab, css, open_tab }
 import server/scenarios
 import ../share/listing { Details }
 import ../share/review { Stars }
-import ../share/route { Hostel, Km, Marker }
+import ../share/route { Hostel, Km, Marker, Rating }
 import ./account { joined, signed_in }
 import ./main { play }
 import ./my_reviews { rate }
@@ -69,6 +69,37 @@ test "the link's destination goes by its first day and its limit" with scenarios
     tab = follow_link("/?limit=10")
     expect plan_shown(tab) == "no plan" and tab.address() == route.address("Gate", "Abbey", "10.0")
   })
+}
+
+// ## Which hostels it chooses from
+
+fn in_town(town: Str, name: Str, km: Marker, rating: Rating?) -> Hostel {
+  Hostel { ..planner.hostel(name, km, rating), town }
+}
+
+fn choices_on(route: [Hostel]) -> Text {
+  (start, last) = ends_of(route) else return "no link"
+  in_last_town(start, last, route).map(it => it.name).join(" ")
+}
+
+test "the last town is one name in any spelling, up to 10 km from its farthest hostel" {
+  route = [
+    in_town("Sarria", "Gate", 0, none),
+    in_town("León", "Namesake", 34.9, 5),
+    in_town("leon", "Edge", 35, 4),
+    in_town("Monte", "Outside", 40, 5),
+    in_town("LEÓN", "Twin", 44, 4),
+    in_town("León", "Shed", 45, 1),
+  ]
+  expect choices_on(route) == "Twin Edge Shed"
+  expect choices_on(route + [in_town("León", "New", 55, none)]) == "Shed"
+  expect choices_on(route + [in_town("León", "Far namesake", 55.1, none)]) == "Twin Edge Shed"
+}
+
+test "a route that's all in one town doesn't end where it starts" {
+  route = [in_town("León", "Gate", 0, 5), in_town("León", "Next door", 0, 5)]
+  expect choices_on([]) == "no link" and choices_on(route) == "no link"
+  expect choices_on(route + [in_town("León", "Shed", 3, 1)]) == "Shed"
 }
 
 // ## Against asking for each hostel in the last town

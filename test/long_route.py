@@ -3,8 +3,8 @@
 
 It has 2,000 hostels, which is about four times as many as the busiest real route. Its longest walk
 is saved and given rest days. A walker then gives one star to each, and all of those reviews are
-hidden at once. Last, 300 of the hostels get up to 20 closed periods each, and are planned by
-date.
+hidden at once. 300 of the hostels get up to 20 closed periods each, and are planned by date.
+Last, "Going all the way?" chooses among 100 more in one town.
 """
 import datetime
 import http.cookiejar
@@ -169,6 +169,29 @@ def check_dated_plans(route):
                 assert best_by_dates(route, closed, limit, days_after(later_day, -1)) is None
 
 
+def check_whole_way(route):
+    """Half of the last town is closed until the spring, which calls for the slowest searches."""
+    call("hostels/add_pasted", lines="\n".join(f"Inn {n}, Santiago, {2000 - n / 10:.1f}" for n in range(100)))
+    town = [hostel for hostel in call("hostels/list") if hostel["town"] == "Santiago"]
+    dice = random.Random(3)
+    for hostel in town:
+        call("my_reviews/add", hostel_id=hostel["id"], verdict={"stars": dice.randint(1, 5), "night": "2020-05-01"})
+    for hostel in town[::2]:
+        close_every_year(hostel, JUNE, 270)
+
+    def rank(hostel):
+        plan = call("plans/answer", **{"from": route[0]["id"], "to": hostel["id"]}, **question)["advised"]["plan"]
+        return -plan["worst"], len(plan["stops"]), -plan["stops"][-1]["rating"]
+
+    question = {"limit": 25, "first_day": str(JUNE)}
+    began = time.monotonic()
+    chosen = call("whole_way/destination", **question)
+    seconds = time.monotonic() - began
+    print(f"the best of {len(town)} destinations, in {seconds:.3f} s")
+    assert rank(chosen) == min(map(rank, town))
+    assert seconds < 5
+
+
 settings = {
     "ADMIN_EMAIL": ADMIN["email"],
     "ADMIN_PASSWORD": ADMIN["password"],
@@ -187,6 +210,7 @@ try:
     check_rest_days(rated_route)
     check_hiding_all(rated_route)
     check_dated_plans(rated_route)
+    check_whole_way(rated_route)
 finally:
     server.terminate()
     server.wait()

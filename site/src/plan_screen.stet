@@ -2,11 +2,12 @@
 import icons { Icon }
 import locale
 import time
-import ../../share/route { DailyLimit, Hostel, Km }
+import ../../share/route { DailyLimit, ends_of, Hostel, Km }
 import ../../src/account
 import ../../src/advice { Advice }
 import ../../src/hostels
 import ../../src/plans
+import ../../src/whole_way
 import ./itinerary { Calendar }
 import ./layout { Layout }
 import ./obstacles { LaterStartOffer, Offers }
@@ -113,16 +114,18 @@ view AdviceView(advice: Advice, first_day: time.Date?, is_signed_in: Bool) {
 }
 
 view Welcome(route: List<Hostel>, limit: DailyLimit, first_day: time.Date?) {
-  if route.first() is some(first)
-      and route.last_where(it => it.takes_walkers()) is some(last)
-      and first.km != last.km {
+  live destination = Server.whole_way.destination(limit, first_day)
+
+  if ends_of(route) is some((first, last)) {
     <RouteChart start={first} end={last} hostels={route.filter(it => it.km <= last.km)}/>
-    <p>
-      "Going all the way? "
-      <a href={plan_address(first.id, last.id, limit, first_day)}>
-        "Plan {first.town} to {last.town}"
-      </a>
-    </p>
+    if @destination is some(some(end)) {
+      <p>
+        "Going all the way? "
+        <a href={plan_address(first.id, end.id, limit, first_day)}>
+          "Plan {first.town} to {last.town}"
+        </a>
+      </p>
+    }
   }
   <div class="cards principles">
     <div>
