@@ -33,7 +33,7 @@ fn march_walk() -> Scene {
   Scene { route, ann, id }
 }
 
-fn wait_until_march(day: Int) { wait((day - spain.today(Clock.now()).day) * 24h) }
+pub fn wait_until_march(day: Int) { wait((day - spain.today(Clock.now()).day) * 24h) }
 
 fn Scene.rest_after(self, number: Int, name: Str, is_rest: Bool = false) {
   @ann.send(Server.rest_days.add(@id, Seen.of(Day { number, hostel_id: @route.id(name), is_rest })))
@@ -341,7 +341,7 @@ test "a page that's been open since yesterday can't add a rest day too late"
 
 // ## New plans
 
-const still_best = "These stops are still the best there are."
+pub const still_best = "These stops are still the best there are."
 
 // Lists a hostel with one review.
 fn Scene.list(self, name: Str, km: Marker, stars: Stars) -> Text {

@@ -6,6 +6,7 @@ import ./main { play }
 import ./my_reviews { date, delete_review, rate, rate_again }
 import ./periods { add_period, change_period, every_year, once }
 import ./plans { Route, small_route, stops_shown, winter_route }
+import ./rest_days { days_shown, still_best, wait_until_march }
 
 fn Route.seen(self, names: [Str]) -> Seen<List<Text>> { Seen.of(names.map(name => @id(name))) }
 
@@ -464,5 +465,62 @@ test "stops can't be saved for dates that they weren't planned for" with scenari
         Server.walks.save(route.id("Gate"), route.id("Abbey"), 20, stops, first_day)
       ) fails e and e.message.contains("The plan has changed")
     }
+  })
+}
+
+// ## When last night's stop was closed
+
+// Ann's walk is by the Mill on 10 March and the Tower on 11 March to the Abbey. Returns its id.
+fn save_march_walk(route: Route) -> Text {
+  (from, to, stops) = (route.id("Gate"), route.id("Abbey"), route.seen(["Mill", "Tower", "Abbey"]))
+  joined("ann").send(Server.walks.save(from, to, 15, stops, date("2027-03-10")))
+}
+
+fn Route.mark_closed(self, name: Str, reason: Str) {
+  signed_in("admin").send(Server.hostels.close(seen_entry(@id(name)), reason))
+}
+
+test "a walker whose stop was closed last night is told so, and can plan from where they are"
+    with scenarios, test_tabs {
+  play(() => {
+    route = winter_route()
+    id = save_march_walk(route)
+    add_period(route.admin, route.id("Tower"), once("2027-03-11", "2027-03-20", "Roof repairs"))
+    wait_until_march(12)
+    tab = signed_in("ann").open_tab("/walks/{id}")
+    expect not tab.is_visible(still_best)
+    expect tab.texts(css(".last-night > p")) == [
+      "Tower in Towerton was closed on the night of 11 March 2027: Roof repairs",
+      "Today's distance is measured from there, so it may be wrong if you slept somewhere else.",
+    ]
+
+    expect days_shown(tab) == ["Day 3 Fri, Mar 12: Abbey: 15.0 km"]
+    tab.click("Plan from where you slept")
+    expect ["Start from", "Walk to", "Most km in a day"].map(label => tab.value(label))
+      == ["", "Abbeyton, Abbey (km 40.0, 5.0 ★)", "15.0"]
+    tab.close()
+
+    wait_until_march(13)
+    finished = signed_in("ann").open_tab("/walks/{id}")
+    expect finished.texts(css(".past-nights .place a")) == ["Mill", "Tower", "Abbey"]
+    expect not finished.has_text(css("main"), "closed")
+  })
+}
+
+test "a period that began after last night isn't mentioned, but a mark is"
+    with scenarios, test_tabs {
+  play(() => {
+    route = winter_route()
+    id = save_march_walk(route)
+    add_period(route.admin, route.id("Tower"), once("2027-03-12", "2027-03-20", "Roof repairs"))
+    wait_until_march(12)
+    tab = signed_in("ann").open_tab("/walks/{id}")
+    expect tab.is_visible(still_best) and not tab.has_text(css("main"), "Roof repairs")
+
+    route.mark_closed("Tower", "Flood")
+    wait(5s)
+    expect not tab.is_visible(still_best)
+    expect tab.texts(css(".last-night > p"))[0]
+      == "Tower in Towerton is marked as closed, so we assume it was closed on the night of 11 March 2027: Flood"
   })
 }
