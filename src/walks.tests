@@ -6,7 +6,7 @@ import ./main { play }
 import ./my_reviews { date, delete_review, rate, rate_again }
 import ./periods { add_period, change_period, every_year, once }
 import ./plans { Route, small_route, stops_shown, winter_route }
-import ./rest_days { days_shown, still_best, wait_until_march }
+import ./rest_days { Day, days_shown, still_best, wait_until_march }
 
 fn Route.seen(self, names: [Str]) -> Seen<List<Text>> { Seen.of(names.map(name => @id(name))) }
 
@@ -522,5 +522,50 @@ test "a period that began after last night isn't mentioned, but a mark is"
     expect not tab.is_visible(still_best)
     expect tab.texts(css(".last-night > p"))[0]
       == "Tower in Towerton is marked as closed, so we assume it was closed on the night of 11 March 2027: Flood"
+  })
+}
+
+// Today is 1 March, so last night was 28 February.
+table Closing      | takes_in_last_night: Bool {
+  marked           | true
+  just_last_night  | true
+  every_winter     | true
+  until_day_before | false
+  from_tonight     | false
+}
+
+fn Route.close(self, name: Str, closing: Closing) {
+  add_period(@admin, @id(name), match closing {
+    :marked => return @mark_closed(name, "Flood")
+    :just_last_night => once("2027-02-28", "2027-02-28", "Flood")
+    :every_winter => every_year("12-01", "02-29", "Flood")
+    :until_day_before => once("2027-02-01", "2027-02-27", "Flood")
+    :from_tonight => once("2027-03-01", "2027-03-31", "Flood")
+  })
+}
+
+test "on any day of a walk, its page warns just if today sets out from a stop that was closed"
+    with scenarios, test_tabs {
+  set_time_limit(2m)
+  (name, closing) = (each("Abbey", "Barn", "Dome", "End"), each(Closing.all))
+  play(() => {
+    (route, ann) = (small_route(), joined("ann"))
+    id = save_walk(ann, route)
+    ann.send(Server.rest_days.add(id, Seen.of(Day { number: 1, hostel_id: route.id("Barn") })))
+    route.close(name, closing)
+    tab = ann.open_tab("/walks/{id}")
+    expect tab.count(css(".last-night")) == 0
+    for (first_day, last_stop) in [
+      ("03-01", ""), ("02-28", "Barn"), ("02-27", "Barn"), ("02-26", "Dome"), ("02-25", ""),
+    ] {
+      set_first_day(tab, "2027-{first_day}")
+      if name == last_stop and closing.takes_in_last_night {
+        expect tab.has_text(css(".last-night"), "{name} in {name}ton")
+        expect tab.has_text(css(".last-night"), "closed on the night of 28 February 2027: Flood")
+        expect not tab.is_visible(still_best)
+      } else {
+        expect tab.count(css(".last-night")) == 0
+      }
+    }
   })
 }
