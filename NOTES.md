@@ -80,10 +80,11 @@ Saved data:
 - For each saved stop that's closed on its own night, whether by a period or by the mark, the walker is told the night and the reason.
 - No new plan is offered if the destination, or the hostel that the walker next sets out from, has been removed or moved to the other's kilometre. The saved stops are still shown, and the walker has to plan another walk.
 - If a saved walk has a first day, the nights before today are behind the walker. Those are neither checked nor planned again, and the walker is taken to have slept at each, even one that was closed.
+- If a walk has nights to come, and last night's stop was closed that night by a period, or is marked as closed, its page says so, with the night and the reason. It says that today's distance is measured from there, and doesn't call the stops the best. It links to the planner for today, with the destination and the limit but no start. The stops, other warnings and offers, and the list of walks, don't change for it.
 - A saved walk offers "Rest a day here" at each stop that's still ahead, and at last night's if it's still listed, even when the walk has a warning or no first day. That adds a night there, and moves all that follows a day later. The planner never adds one.
 - A stop can have three rest days, counting those behind the walker, and the start and the destination none. A rest day can be removed until its night is behind the walker. Anything else is refused with the reason, and so is a press on a page that shows another hostel for that day than the walk now has.
 - A rest day is a numbered day, with its date and "Rest day" in place of a distance. It counts in the walk's days, and its night is checked like any other. If that night, or a later one that it moves, is closed, it's still added, and the walk gets a warning. Changing the first day keeps it. The chart has one dot for a stay, with the number of its first day that's left.
-- A saved walk is offered a better plan just if that has other stops, and either a better worst night than the walk has left, or the same in fewer walking days. Otherwise its stops are called the best, even if only a rest day makes them possible. Tonight's rest counts toward the worst night that's left, but the same stops without it aren't offered as a better plan.
+- A saved walk is offered a better plan just if that has other stops, and either a better worst night than the walk has left, or the same in fewer walking days. Otherwise, unless last night's stop was closed, its stops are called the best, even if only a rest day makes them possible. Tonight's rest counts toward the worst night that's left, but the same stops without it aren't offered as a better plan.
 - Taking any new plan keeps the rest days that are behind the walker and drops the others, including today's. They're told which beside the button, and it's refused if those have changed since.
 - A stay is listed once among the nights behind the walker, and its "Rate" gives its latest night before today. It's marked as rated if their review is of any of its nights, even tonight. If it's of another, they're shown which.
 - A walker can have up to 50 saved walks.

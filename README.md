@@ -45,6 +45,7 @@ The files named `*_rules.stet` in src/ say what these words mean, apart from the
 - Taking a new plan keeps the nights that are behind the walker. The rest become the stops that they sent back, which are the best plan from where they are. Changing a walk's dates changes nothing else. Neither touches another walk.
 - Its remaining stops *hold* just if they keep the limit, lead to the destination, and are rated and open on their own nights, and they and the hostel that the walker next sets out from are still listed. Those that hold are given as its plan.
 - If they don't hold, it has a warning, both in the list and on its own page. So it always has one if a stop will be closed on its night, counted from the walk's first day, or from today if it has none. What the warning says is only tested, and so is that the list has every walk.
+- Its page is sent a warning about last night just if it has nights to come, and last night's stop was closed that night by a period, or is marked as closed. What that says, and that the page then doesn't call the stops the best, is only tested.
 - Its page is sent every remaining stop that's still listed, even when there's a warning. It's never offered a later first day.
 - It's offered a better plan just if its stops hold, and the best plan has other stops, with a better worst night than it has left, or the same in fewer walking days.
 
@@ -103,7 +104,11 @@ That can't be prevented while ratings go by the latest nights. Also, a review ap
 A hiding belongs to one account and one listing. So it doesn't cover a review from a second account, or of a second listing. A volunteer could make one by renaming the hostel and listing it again, though the renamed one would stay in view, with the hiding.
 
 ## What a saved walk can't know
-The app doesn't know where a walker really slept. It takes them to have spent each past night at its saved stop, **even one that was closed.** So if they haven't taken a new plan by midnight on the day of a closed stop, the warning goes, and the rest of the walk is planned from there. And a rest day has to be added by the midnight that ends it, since they're then taken to have moved on.
+The app doesn't know where a walker really slept. It takes them to have spent each past night at its saved stop, **even one that was closed.** So if they haven't taken a new plan by midnight on the day of a closed stop, the rest of the walk is measured and planned from there. The next day its page says so, and links to the planner, where they can choose their real start.
+
+**That warning only looks at last night.** It goes at the next midnight, or when the walk's last night is past, even if the walker is still behind. It isn't in the list of walks, and it isn't given if they stayed elsewhere for any other reason. It also goes by what's listed now. "Mark as closed" has no date, so a hostel that was marked after they left gets the warning, and one that has since been reopened or removed doesn't.
+
+A rest day has to be added by the midnight that ends it, since they're then taken to have moved on.
 
 ## The page's parts
 It uses Stet's look, data table, pagination, combobox, dialogs, menus, tabs, toasts and tooltips. A plan's days and a walk's saved stops are lists and not data tables, since they only make sense in one order, and so are reviews and a hostel's few closed periods, which are prose. The chart is drawn by hand, since Stet has no part for one. It isn't in extra/zoomable, since it's redrawn for whichever stretch is being planned.

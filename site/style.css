@@ -108,8 +108,8 @@ svg.lit { color: light-dark(#c98f00, var(--waymark)); fill: var(--waymark) }
   .itinerary .rest-button { grid-column: 1 / -1 }
 }
 .obstacle { --gap: .5rem; border-inline-start: 4px solid var(--poor) }
-.closure { overflow-wrap: anywhere }
-.problems { margin-bottom: 1.5rem }
+.closure, .last-night { overflow-wrap: anywhere }
+.problems, .last-night { margin-bottom: 1.5rem }
 .problems .row { justify-content: space-between }
 .past-nights, .saved-stops { max-width: 44rem }
 .saved-stops li { flex-wrap: nowrap }

@@ -178,12 +178,37 @@ fn closures(night_ids: [Text], route: [Hostel], first_day: time.Date) -> List<Te
 }
 
 fn why_closed(stop: Hostel, night: Night) -> Text {
-  place: Text = "{stop.name} in {stop.town}"
-  date: Text = "{night.day} {time.month_names[night.month - 1]} {night.year}"
+  (place, date) = (Text("{stop.name} in {stop.town}"), date_text(night))
   if stop.closure is some(reason) {
     return "{place} has closed. That includes the night of {date}: {reason}"
   }
 
-  reasons = stop.periods.filter(period => period.closes(night)).map(period => period.reason)
-  "{place} is closed on the night of {date}: {reasons.join("; ")}"
+  "{place} is closed on the night of {date}: {period_reasons(stop, night).join("; ")}"
 }
+
+// The rest of a walk is measured from last night's stop, though the walker may not have slept there.
+pub fn last_night_warning(walk: Walk, route: [Hostel], today: time.Date) -> Text? {
+  claim if has_distinct_ids(route) {
+    (result is not none) == walk_rules.sets_out_from_a_closed_door(walk, today, route)
+  }
+
+  (first_day, behind) = (try walk.schedule.first_day, count_nights_behind(walk, today))
+  if behind == 0 or behind == walk.night_ids.size { return none }
+  stop = try route.first_where(hostel => hostel.id == walk.night_ids[behind - 1])
+  night = night_after(first_day, behind - 1)
+  if stop.is_open_on(night) { none } else { why_it_was_closed(stop, night) }
+}
+
+// A mark has no date, so it may have been made after the walker left.
+fn why_it_was_closed(stop: Hostel, night: Night) -> Text {
+  var reasons = period_reasons(stop, night)
+  doubt = if reasons.is_empty() { "is marked as closed, so we assume it " } else { "" }
+  if stop.closure is some(reason) { reasons.push(reason) }
+  "{stop.name} in {stop.town} {doubt}was closed on the night of {date_text(night)}: {reasons.join("; ")}"
+}
+
+fn period_reasons(stop: Hostel, night: Night) -> List<Text> {
+  stop.periods.filter(period => period.closes(night)).map(period => period.reason)
+}
+
+fn date_text(night: Night) -> Text { "{night.day} {time.month_names[night.month - 1]} {night.year}" }

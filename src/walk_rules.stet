@@ -82,6 +82,16 @@ pub spec fn meets_a_closed_door(walk: Walk, today: time.Date, route: [Hostel]) -
   }
 }
 
+// The walk has a night to come, and the walker may have found last night's stop shut.
+pub spec fn sets_out_from_a_closed_door(walk: Walk, today: time.Date, route: [Hostel]) -> Bool {
+  first_day = walk.schedule.first_day else return false
+  yesterday = time.days_between(first_day, today) - 1
+  0 <= yesterday < walk.night_ids.size - 1 and any hostel in route {
+    hostel.id == walk.night_ids[yesterday]
+      and (hostel.closure is not none or is_in_a_period(hostel, night_after(first_day, yesterday)))
+  }
+}
+
 // ## Rest days
 
 pub spec fn is_day_or_rest(trip: Trip, from: Hostel, to: Hostel) -> Bool {

@@ -47,6 +47,7 @@ pub data Detail {
   today: time.Date,
   days: List<Day>,
   past_nights: List<PastStay>,
+  last_night_warning: Text?,
   stops_ahead: List<Hostel?>,
   kept: Plan?,
   advice: Advice?,
@@ -67,6 +68,8 @@ spec fn is_summary_of(walk: Walk, today: time.Date, route: [Hostel], summary: Su
 
 spec fn is_detail_of(walk: Walk, today: time.Date, route: [Hostel], shown: Detail) -> Bool {
   is_summary_of(walk, today, route, shown.summary)
+    and (shown.last_night_warning is not none)
+      == walk_rules.sets_out_from_a_closed_door(walk, today, route)
     and are_as_listed(route, walk.night_ids[nights_behind(walk, today)..], shown.stops_ahead)
     and (if shown.advice is some(fresh) {
       standing.is_rest_of(walk, today, route, fresh.trip)
@@ -140,6 +143,7 @@ export query detail(user: User, db: State, now: Now, id: Text) -> Detail {
     today,
     days: List.filled_by(walk.night_ids.size, i => rest_days.day_of(walk, i + 1)),
     past_nights: past_stays(db, user, walk, current.nights_behind),
+    last_night_warning: standing.last_night_warning(walk, route, today),
     stops_ahead: look_up(route, walk.night_ids[current.nights_behind..]),
     kept: current.kept,
     has_better_plan: current.kept is some(kept) and fresh is some(given) and beats(given, kept),

@@ -525,6 +525,31 @@ test "a period that began after last night isn't mentioned, but a mark is"
   })
 }
 
+test "last night's warning leaves the other warnings and offers as they are"
+    with scenarios, test_tabs {
+  play(() => {
+    (route, ann) = (small_route(), joined("ann"))
+    tab = ann.open_tab("/walks/{save_walk(ann, route, first_day: date("2027-02-28"))}")
+    add_period(route.admin, route.id("Barn"), once("2027-02-28", "2027-02-28"))
+    route.mark_closed("Barn", "Flood")
+    warning = "Barn in Barnton was closed on the night of 28 February 2027: Repairs; Flood"
+    rate_again(route.rita, route.id("Cave"), 5)
+    wait(5s)
+    expect tab.is_visible(warning) and stops_shown(tab) == ["Dome", "End"]
+    expect tab.is_visible("Its worst night is 5.0, and it takes 2 days.")
+
+    route.suffer("Dome", :loses_its_rating)
+    wait(5s)
+    expect tab.is_visible(warning) and tab.is_visible("Use the new plan")
+    expect tab.texts(css(".problems li")) == ["Dome in Dometon no longer has a rating."]
+
+    route.suffer("End", :is_removed)
+    wait(5s)
+    expect tab.is_visible(warning)
+    expect tab.texts(css(".problems li")) == ["The destination is no longer on the list."]
+  })
+}
+
 // Today is 1 March, so last night was 28 February.
 table Closing      | takes_in_last_night: Bool {
   marked           | true

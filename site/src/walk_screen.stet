@@ -43,6 +43,7 @@ view WalkScreen(id: Text) at "/walks/{id}" in Layout {
       <button class="ghost" on.click={delete()}>"Delete walk"</button>
     </div>
   </header>
+  <LastNightWarning walk={@detail}/>
   if not @walk.problems.is_empty() { <Problems walk={@detail}/> }
   if @detail.advice is some(advice) {
     if @walk.nights_behind > 0 { <h2>"Still to walk"</h2> }
@@ -66,6 +67,22 @@ view WalkScreen(id: Text) at "/walks/{id}" in Layout {
       <PastNights walk={@detail} calendar={@calendar}/>
     </div>
   }
+}
+
+view LastNightWarning(walk: Detail) {
+  warning = walk.last_night_warning else return
+  arrival = walk.days.last() else return
+
+  <div class="card stack obstacle last-night" role="status">
+    <h2>"Where did you sleep last night?"</h2>
+    <p>{warning}</p>
+    <p>"Today's distance is measured from there, so it may be wrong if you slept somewhere else."</p>
+    <div class="row">
+      <a class="button" href={plan_address("", arrival.hostel_id, walk.summary.limit, none)}>
+        "Plan from where you slept"
+      </a>
+    </div>
+  </div>
 }
 
 view Problems(walk: Detail) {
@@ -119,6 +136,7 @@ view Improvement(walk: Detail, advice: Advice, calendar: Calendar) {
   live trip = advice.trip
 
   if not walk.has_better_plan {
+    if walk.last_night_warning is not none { return }
     <p class="alert success">
       <Icon name={icons.circle_check}/><span>"These stops are still the best there are."</span>
     </p>
