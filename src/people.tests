@@ -1,5 +1,6 @@
+import tasks
 import test_tabs { css, open_tab }
-import server/scenarios { TestClient, anonymous, checkpoint, wait }
+import server/scenarios { TestClient, anonymous, checkpoint, kill, start, wait }
 import ./account { mailed_code, signed_in }
 import ./main { play }
 import ./people
@@ -138,5 +139,117 @@ test "raising a volunteer to an admin leaves their invitations alone" with scena
     code = send_invitation(bo, "cy", :walker)
     admin.send(Server.people.set_role(bo_id, :admin))
     expect is_accepted(code)
+  })
+}
+
+test "an invitation that's sent or accepted just as its sender is removed is never left standing"
+    with scenarios {
+  removal = each(Removal.all)
+  play(() => {
+    (admin, (bo, bo_id)) = (signed_in("admin"), invited("bo", :admin))
+    dis_code = send_invitation(bo, "di", :walker)
+    simulate(only: [], () => {
+      got_in = tasks.map_index(3, i => {
+        match i {
+          0 => {
+            _ = bo.post_call(Server.people.invite("cy", "cy@example.com", :admin))
+          }
+          1 => set_removed(admin, bo_id, removal, true)
+          else => return is_accepted(dis_code)
+        }
+
+        false
+      })
+
+      expect names_listed(admin).join(" ") == if got_in[2] { "Admin bo di" } else { "Admin bo" }
+    })
+  })
+}
+
+// ## Against a plain list of links
+
+type Sender = al | bo
+type Guest = cy | di | ed
+
+type Step =
+  | invite(Sender, Guest, Role)
+  | accept(Guest)
+  | delete(Guest)
+  | disable_guest(Guest)
+  | give_role(Sender, Role)
+  | disable(Sender, Bool)
+  | restart
+
+data Link { guest: Guest, sender: Sender, code: Text }
+
+// The newest link of each guest who may still come in, and the codes that may never work again.
+type Links { standing: List<Link> = [], void_codes: List<Text> = [] }
+
+fn Links.void(edit self, is_void: fn(Link) -> Bool) {
+  @void_codes.append(@standing.filter(link => is_void(link)).map(link => link.code))
+  @standing.retain(link => not is_void(link))
+}
+
+test "whatever staff do, a link works just until its sender is disabled or demoted" (
+  drawn: [Step; 10],
+) with scenarios {
+  set_time_limit(2m)
+  play(() => {
+    admin = signed_in("admin")
+    ids = Sender.all.map(sender => invited(sender.name, :admin).1)
+    var roles_now = [Role.admin, :admin], are_disabled = [false, false], links = Links {}
+    var members_in = Set<Text>(), shut_out = Set<Guest>()
+    for step in [Step.invite(:al, :cy, :admin), :invite(:bo, :di, :walker)] + drawn[..] {
+      match step {
+        :invite(sender, guest, role) => {
+          if are_disabled[Int(sender)] { continue }
+          code = send_invitation(signed_in(sender.name), guest.name, role) catch _ { continue }
+          links.void(link => link.guest == guest)
+          links.standing.push(Link { guest, sender, code })
+          _ = shut_out.swap_remove(guest)
+        }
+        :accept(guest) => {
+          link = copy links.standing.first_where(it => it.guest == guest) else continue
+          expect is_accepted(link.code) == not shut_out.has(guest)
+          if shut_out.has(guest) { continue }
+          links.void(it => it.guest == guest)
+          members_in.add(guest.name)
+        }
+        :delete(guest) => if links.standing.any(it => it.guest == guest) {
+          admin.send(Server.people.withdraw(id_of(admin, guest.name)))
+          links.void(link => link.guest == guest)
+        }
+        :disable_guest(guest) => if links.standing.any(it => it.guest == guest) {
+          admin.send(Server.people.set_disabled(id_of(admin, guest.name), true))
+          shut_out.add(guest)
+        }
+        :give_role(sender, role) => {
+          admin.send(Server.people.set_role(ids[Int(sender)], role))
+          if Int(role) < Int(roles_now[Int(sender)]) { links.void(link => link.sender == sender) }
+          roles_now[Int(sender)] = role
+        }
+        :disable(sender, is_disabled) => {
+          admin.send(Server.people.set_disabled(ids[Int(sender)], is_disabled))
+          if is_disabled { links.void(link => link.sender == sender) }
+          are_disabled[Int(sender)] = is_disabled
+        }
+        :restart => {
+          wait(1m)  // so that no mail is sent again
+          kill()
+          start([])
+        }
+      }
+
+      guests = Guest.all.filter(guest => {
+        members_in.has(guest.name) or links.standing.any(link => link.guest == guest)
+      })
+
+      expect names_listed(admin) == ["Admin", "al", "bo"] + guests.map(guest => Text(guest.name))
+    }
+
+    for code in links.void_codes { expect not is_accepted(code) }
+    for link in links.standing {
+      expect is_accepted(link.code) == not shut_out.has(link.guest)
+    }
   })
 }
