@@ -186,7 +186,8 @@ fn why_closed(stop: Hostel, night: Night) -> Text {
   "{place} is closed on the night of {date}: {period_reasons(stop, night).join("; ")}"
 }
 
-// The rest of a walk is measured from last night's stop, though the walker may not have slept there.
+// The rest of a walk is measured from last night's stop, though the walker may not have slept
+// there.
 pub fn last_night_warning(walk: Walk, route: [Hostel], today: time.Date) -> Text? {
   claim if has_distinct_ids(route) {
     (result is not none) == walk_rules.sets_out_from_a_closed_door(walk, today, route)
@@ -211,4 +212,6 @@ fn period_reasons(stop: Hostel, night: Night) -> List<Text> {
   stop.periods.filter(period => period.closes(night)).map(period => period.reason)
 }
 
-fn date_text(night: Night) -> Text { "{night.day} {time.month_names[night.month - 1]} {night.year}" }
+fn date_text(night: Night) -> Text {
+  "{night.day} {time.month_names[night.month - 1]} {night.year}"
+}

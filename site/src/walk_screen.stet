@@ -76,7 +76,9 @@ view LastNightWarning(walk: Detail) {
   <div class="card stack obstacle last-night" role="status">
     <h2>"Where did you sleep last night?"</h2>
     <p>{warning}</p>
-    <p>"Today's distance is measured from there, so it may be wrong if you slept somewhere else."</p>
+    <p>
+      "Today's distance is measured from there, so it may be wrong if you slept somewhere else."
+    </p>
     <div class="row">
       <a class="button" href={plan_address("", arrival.hostel_id, walk.summary.limit, none)}>
         "Plan from where you slept"
