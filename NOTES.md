@@ -41,9 +41,13 @@ Hostels and walks:
 15. Adding or removing a rest day never changes a walk's stops, or the date of a night that's behind the walker.
 16. A walk with no rest days is checked and offered plans just as it was before there were any.
 
+Accounts:
+
+17. Nobody gets in by an invitation whose sender has since been disabled or demoted, unless it's from a release that didn't record senders.
+
 Saved data:
 
-17. Everything that an earlier release saved still opens.
+18. Everything that an earlier release saved still opens.
 
 ## Other rules
 - A walk can go either way along the route, and every day moves toward the destination. A start and a destination at the same kilometre are refused.
@@ -65,6 +69,7 @@ Saved data:
 - A period that comes every year closes each night whose day and month fall in it, and may run over New Year. Either end may be 29 February, so in other years it then begins on 1 March or ends on 28 February.
 - The list of hostels says "Closed" of one that's marked so, and "Closed tonight" of one that a period closes, by the date in Spain. The chart and the pickers have no one night to go by, so they only show the mark.
 - Anyone may join, under any name, and review any hostel. They may move their review to another night as often as they like.
+- Disabling someone, or lowering their role by any step, withdraws every unaccepted invitation that they were the last to send, even one that their new role could send. Those people leave the list, and can be invited again. Undoing it brings none back. Accepted invitations stay, and raising a role withdraws none.
 - A rating is the average of the five latest reviews, or of as many as there are. Older reviews take the places of hidden ones.
 - "Latest" goes by the night. Of two reviews of one night, the one written later is the later, and correcting its stars or words doesn't move it up. The form warns that a night can therefore be worked out.
 - A night or a first day before 1 January 2000 is refused where it's entered or changed, with "Check the year." beside the field, or for a plan, in its warning. One that's already saved stays until it's corrected or deleted, and that review's stars and words can still be changed.

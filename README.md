@@ -13,7 +13,7 @@ It's written in Stet, and needs Node 22.15 or later for its tests and for `--wat
 
     ADMIN_EMAIL=you@example.com ADMIN_PASSWORD=a-long-password stet run --watch
 
-Open http://127.0.0.1:8081, sign in, and add hostels on the Hostels screen. The app comes with none. Plans appear once the hostels have reviews. Anyone can join, with a code that's mailed to them, which `stet run` prints. An admin makes volunteers on the People screen, in the account menu, and any admin can demote or disable the others.
+Open http://127.0.0.1:8081, sign in, and add hostels on the Hostels screen. The app comes with none. Plans appear once the hostels have reviews. Anyone can join, with a code that's mailed to them, which `stet run` prints. An admin makes volunteers on the People screen, in the account menu, and any admin can demote or disable the others. That withdraws the invitations that they sent, unless those have been accepted.
 
     stet prove             # proves the claims
     stet test --scripts    # runs the tests, and tries the built server
@@ -68,6 +68,7 @@ The files named `*_rules.stet` in src/ say what these words mean, apart from the
 - Only a volunteer hides or restores a review, and nobody changes or clears the hiding of their own. Nor do they remove a hostel where one stands.
 - Only volunteers change the hostels or their periods, and one that has reviews isn't removed. No hostel is given a name or a town with nothing visible in it. Which characters are invisible is only tested.
 - Only its owner saves, changes or deletes a walk.
+- An invitation's sender is only ever recorded as the volunteer or admin who is making that change.
 
 **Particular changes**
 - A walker's first review of a listed hostel, for a night from 2000 to today, is saved as they wrote it. Correcting its stars or words doesn't make it later. Writing, changing or deleting one review leaves all the others alone.
@@ -85,6 +86,7 @@ The files named `*_rules.stet` in src/ say what these words mean, apart from the
 - That 300 hostels with up to 20 periods each are planned within a second. test/long_route.py does that, on the built server.
 - That a saved walk with a problem is offered a new plan, and how its past stays are listed and rated.
 - That every review that doesn't count is on one of its hostel's pages, and that the closed and unrated hostels inside a stretch are listed.
+- That disabling or demoting someone withdraws just the unaccepted invitations that they were the last to send, even in a race. The compiler checks that no other code invites, disables or demotes.
 - Reading a pasted list, which spellings count as one name, and that an edit saves what was typed.
 - The number of reviews that a volunteer is told "Hide all by this walker" will hide, or has hidden.
 - That a store from the first release opens, and that its repeated hostels and its dates in the year 27 can be mended. test/old_data is one. test/undated_walk is from the last release without periods, and test/walk_before_rests from the last without rest days.
@@ -122,5 +124,7 @@ For a hosting service, run `stet release --verify --target x86_64-linux-gnu` and
 - DATA is the folder that it saves in, which has to be on a disk that lasts. After the first start, set DATA_THERE=1, so that it won't start empty if that disk is missing. Back it up with `out/backup --from FOLDER --to NEW_FOLDER`, and never with cp.
 - ADMIN_EMAIL and ADMIN_PASSWORD add an admin. Use an address that's yours, since its mail can reset the password. If no admin can sign in, a new address adds another.
 - SMTP is the mail relay's HOST:PORT, and SMTP_LOGIN is user:password@HOST if it needs a login. MAIL_FROM is the sender's address, and SITE_URL is where a mail's links lead.
+
+**Invitations that were sent before the app recorded their senders aren't withdrawn** when the sender is disabled or demoted. Each works until its week is up. So after upgrading, look through those who are "Invited" on the People screen, and delete them or invite them again. A release from before then won't open a store in which a sender has been recorded.
 
 A release from before closed periods won't open a store that has any, so back it up before you upgrade. One from before rest days opens a store that has them, but warns that each is a stop out of order.

@@ -10,6 +10,8 @@ import server/compression
 import server/config
 import server/earlier_pages
 import server/http
+import server/members
+import server/password_reset
 import server/private_rows
 import server/saved_state
 import ./access
@@ -34,6 +36,12 @@ claim never uses state.State.all_reviews except [
   ratings.counted_reviews,
   ratings.of_hostel,
 ]
+
+// These record who sent each invitation, and withdraw those of anyone who's disabled or demoted.
+// Any other way to invite, disable or demote has to do the same.
+claim never uses password_reset.invite except [people.Invitation.save]
+claim never uses members.disable except [people.set_disabled]
+claim never uses members.set_role except [people.set_role, people.Invitation.save]
 
 fn main() {
   system.private_file_modes()  // so that this machine's other users can't read what it saves

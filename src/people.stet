@@ -12,7 +12,7 @@ import ./account { UserName }
 import ./account_mail
 import ./roles
 import ./roles { Role }
-import ./state { database, State }
+import ./state { database, SentInvitation, State }
 
 // If the role went to whoever joined first, a stranger could take over a new server. If no admin
 // can sign in, a new ADMIN_EMAIL adds another, who can then disable the old ones.
@@ -65,30 +65,46 @@ Invitation is backend.Change {
     member = password_reset.invite(edit tx, @email, members.as_staff(staff), database)
     members.set_role(edit tx, member.id, @role.rank(), members.as_staff(staff), database)
     db.names.put(member.id, @name)
+    db.invitations.put(member.id, SentInvitation { sender_id: tx.user_id })
   }
 }
 
 // Removes someone who hasn't accepted, which ends their link and frees their address.
 export mutation withdraw(staff: Staff, edit db: State, edit tx: Tx, id: Text) {
-  members.withdraw_invitation(edit tx, id, members.as_staff(staff), database)
-  db.names.remove(id)
+  remove_invitee(staff, edit db, edit tx, id)
 }
 
-export mutation set_role(staff: Staff, edit _db: State, edit tx: Tx, id: Text, role: Role) {
+fn remove_invitee(staff: Staff, edit db: State, edit tx: Tx, id: Str) {
+  members.withdraw_invitation(edit tx, id, members.as_staff(staff), database)
+  db.names.remove(id)
+  db.invitations.remove(id)
+}
+
+// Otherwise someone who's removed could come back, by a link to another address of theirs.
+fn withdraw_all_from(staff: Staff, edit db: State, edit tx: Tx, sender_id: Str) {
+  for id in db.invitations.all_with_key(it => it.sender, sender_id).keys() {
+    if tx.members.get(id)?.invited == true { remove_invitee(staff, edit db, edit tx, id) }
+  }
+}
+
+export mutation set_role(staff: Staff, edit db: State, edit tx: Tx, id: Text, role: Role) {
   roles.check_at_least(staff.role, :admin)
+  is_demotion = tx.members.get(id) is some(member) and role.rank() < member.role
   members.set_role(edit tx, id, role.rank(), members.as_staff(staff), database)
+  if is_demotion { withdraw_all_from(staff, edit db, edit tx, id) }
 }
 
 // For someone who has left. They're signed out and can't sign in, and their rows stay.
 export mutation set_disabled(
   staff: Staff,
-  edit _db: State,
+  edit db: State,
   edit tx: Tx,
   id: Text,
   is_disabled: Bool,
 ) {
   if is_disabled {
     members.disable(edit tx, id, members.as_staff(staff), database)
+    withdraw_all_from(staff, edit db, edit tx, id)
   } else {
     members.enable(edit tx, id, members.as_staff(staff), database)
   }

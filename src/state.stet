@@ -18,6 +18,15 @@ import ./walk_rules { first_day_of }
 pub type UserName = Text
   where not it.is_blank() and it.char_count() <= 100, "Enter a name of up to 100 characters."
 
+// Who last invited someone. It may have been accepted since.
+pub data SentInvitation { sender_id: Text }
+
+pub data InvitationIndexes { sender: store.Index<Text> }
+
+pub InvitationIndexes is store.Indexes<Text, SentInvitation> {
+  fn add_keys(edit self, _id: Text, sent: SentInvitation) { @sender.add(sent.sender_id) }
+}
+
 // A hostel as the volunteers have listed it. `closure` says why it's marked as closed, if it is.
 pub data Listing { details: Details, closure: Reason? = none, periods: Periods = [] }
 
@@ -84,6 +93,10 @@ pub type State {
 
   // By owner and id. These say where someone is going to sleep, so they'd hurt most to leak.
   pub walks: store.Table<(Text, Text), Private<Walk>> = store.Table(),
+
+  // By the id of whoever was invited. Earlier releases didn't record theirs.
+  pub invitations: store.Table<Text, SentInvitation, store.InMemory, InvitationIndexes> =
+    store.Table(),
 }
 
 pub State is store.Tables
@@ -131,7 +144,7 @@ pub State is saved_state.Stored {
   // nothing is saved. state.tests breaks each of them on purpose.
   fn rules(before: State, after: State, edit tx: saved_state.Tx) {
     // A new table won't compile until it's listed here. Give it a rule, or write `name: _`.
-    State { names, hostels, reviews, hidings, walks } = after
+    State { names, hostels, reviews, hidings, walks, invitations } = after
 
     only_own_name = names.all_changes(before.names, (member_id, _, _) => member_id == tx.user_id)
     tx.guard_rule(
@@ -140,6 +153,16 @@ pub State is saved_state.Stored {
     )
 
     is_volunteer = tx.role >= Role.volunteer.rank()
+    only_own_invitations = invitations.all_changes(before.invitations, (_, _, sent) => {
+      is_volunteer and (sent is none or sent?.sender_id == tx.user_id)
+    })
+
+    kept_senders = tx.keeps_rule(
+      "only volunteers change invitations, and each is recorded as its sender's",
+      only_own_invitations,
+    )
+    proved require kept_senders
+
     only_volunteers_list = hostels.all_changes(before.hostels, (_, _, _) => is_volunteer)
     kept_list = tx.keeps_rule("only volunteers change the list of hostels", only_volunteers_list)
     proved require kept_list

@@ -35,6 +35,7 @@ fn sample_state() -> State {
   sample.hostels.insert("cave", a_listing("Cave"))
   sample.hidings.insert(("cave", "ann"), a_hiding("Rude"))
   sample.walks.insert(("ann", "1"), a_walk_of("ann"))
+  sample.invitations.insert("ann", SentInvitation { sender_id: "vera" })
   sample
 }
 
@@ -52,6 +53,14 @@ test "only volunteers can set someone else's name" {
   expect is_allowed("ann", :walker, db => db.names.put("ann", "Ann"))
   expect not is_allowed("bo", :walker, db => db.names.put("ann", "Ann"))
   expect is_allowed("vera", :volunteer, db => db.names.put("ann", "Ann"))
+}
+
+test "only volunteers change invitations, and each is recorded as its sender's" {
+  (user_id, role) = (each("vera", "bo"), each(Role.all))
+  sent = SentInvitation { sender_id: "vera" }
+  expect is_allowed(user_id, role, db => db.invitations.put("cy", sent))
+    == (user_id == "vera" and role is not :walker)
+  expect is_allowed(user_id, role, db => db.invitations.remove("ann")) == (role is not :walker)
 }
 
 test "only volunteers change the list of hostels" {
