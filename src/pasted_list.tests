@@ -38,6 +38,13 @@ test "half of a decimal isn't taken for a town" {
   expect summary("Mill Zubiri, 45,6").starts_with("Nothing was added, because of line 1.")
 }
 
+test "a town has to have a letter in it, of any alphabet" {
+  bad = each("Mill\t45.65\t24", "Inn, 1.200,5", "Barn\t31630\t45", "Cave\t”\t46")
+  expect summary(bad) == "Nothing was added, because of line 1. Its town has no letter in it."
+  town = each("31630 Zubiri", "Ñ", "Σαντιάγο", "Сантьяго", "산티아고", "圣地亚哥")
+  expect summary("Barn\t{town}\t45") == "Barn/{town}/45.0"
+}
+
 test "a name can have quotation marks in it" {
   expect summary("Albergue \"El Palo\"\tZubiri\t45,6") == "Albergue \"El Palo\"/Zubiri/45.6"
 }
