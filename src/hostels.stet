@@ -64,6 +64,13 @@ export mutation add(_: Staff, edit db: State, edit tx: Tx, details: Details) -> 
 
 // Adds every line or none of them, and returns how many there were.
 export mutation add_pasted(_: Staff, edit db: State, edit tx: Tx, lines: Text) -> Int {
+  // Each hostel is one that was already listed, or has a letter in its town.
+  claim every id: Text {
+    if db.hostels.row(id) is some(listing) {
+      old db.hostels.row(id) == listing or spelling.has_letter(listing.details.town)
+    }
+  }
+
   pasted = pasted_list.read(lines)
   if pasted.is_empty() {
     fail calls.invalid("Paste at least one hostel.", field: "lines")

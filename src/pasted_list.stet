@@ -4,11 +4,16 @@ import csv
 import unicode
 import ../share/listing { Details, Name }
 import ../share/route { Km, Marker }
+import ./spelling
 
 pub data Line { number: Int, details: Details }
 
 // Each line has a name, a town and a kilometre. Tabs, semicolons or commas separate them.
 pub fn read(text: Str) -> List<Line> {
+  claim if succeeds {
+    every line in result { spelling.has_letter(line.details.town) }
+  }
+
   separator = separator_of(text)
 
   // A name may have quotation marks of its own, as in Casa "El Palo".

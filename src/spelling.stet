@@ -19,6 +19,14 @@ pub fn key(name: Str) -> Text {
 
 pub fn is_visible(name: Str) -> Bool { not key(name).is_empty() }
 
+pub fn has_letter(name: Str) -> Bool {
+  for c in name.chars {
+    if unicode.is_letter(c) { return true }
+  }
+
+  false
+}
+
 // It's drawn as a space, though Unicode doesn't count it as one.
 const braille_blank: Char = '\u{2800}'
 
