@@ -62,7 +62,7 @@ Saved data:
 - If only periods prevent a plan, the walker is shown the farthest town short of the destination's kilometre where they could sleep, or else the start. Every hostel that's up to a day further on is listed, with all its closures. They're offered the earliest later first day that gives a plan, up to 365 days later, or told that there's none.
 - A hostel can't be added, pasted or renamed so that it has another's name and town. They're compared without capitals, accents (ñ is n) or invisible characters, with any run of spaces as one, and are shown as typed. A name or a town with nothing visible in it is refused.
 - Hostels that were listed before that rule all stay. An edit is only held to it if it changes the name or the town, so one of two namesakes can be given another name, but not another spelling of the same one.
-- A pasted list of hostels is added whole or not at all, and a refusal names the line. A line is refused if its town is a number, or if its quotation marks don't pair up, as with a ditto mark.
+- A pasted list of hostels is added whole or not at all, and a refusal names the line. A line is refused unless its town has a letter in it, of any alphabet, or if its quotation marks don't pair up, as with a ditto mark. The letter is only asked of a pasted line, and not of a hostel that's already listed or is entered singly.
 - A closed hostel stays listed, with the reason, and can still be reviewed. "Mark as closed" closes every night until it's reopened.
 - A hostel has up to 20 closed periods, which may overlap. Each has a first night, a last night and a reason, and both nights are closed. One that's over stays, and counts toward the 20, until it's deleted.
 - A period that happens once has full dates, from 2000 on, and can't end before it begins.

@@ -74,6 +74,7 @@ The files named `*_rules.stet` in src/ say what these words mean, apart from the
 - A walker's first review of a listed hostel, for a night from 2000 to today, is saved as they wrote it. Correcting its stars or words doesn't make it later. Writing, changing or deleting one review leaves all the others alone.
 - "Hide all by this walker" is accepted just from a volunteer who isn't that walker. It hides each unhidden review that the account has, with the reason given, and leaves every other hiding as it was. It changes no review.
 - Hiding or restoring a review affects just that one. Marking a hostel as closed, or reopening it, is saved as asked, and editing a closed one leaves it closed. Editing, closing, reopening or removing one leaves the other hostels alone.
+- Pasting a list never lists a hostel whose town has no letter in it. Which characters are letters is only tested.
 - Closing, reopening or editing a hostel leaves its periods alone. A volunteer's new period is accepted just if the hostel is listed and has fewer than 20. Adding, changing or deleting a period affects just that one, and nothing else about any hostel.
 
 **Where the proofs stop.** They trust Stet's store, its indexes and its sign-in. They're about calls that return, and end at the server's reply, before the page draws it. They take today's date in Spain from src/spain.stet, and each night's date from `night_after` in share/period.stet, which are only tested. The rules about changes are also checked as each is saved, apart from the one on a walk's first day. Two more are only checked then: that nobody but a volunteer sets another person's name, and that no hostel is given another's name and town.

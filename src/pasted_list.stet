@@ -48,15 +48,20 @@ fn separator_of(text: Str) -> csv.Separator {
 
 fn details_in(cells: [Text], line: Int) -> Details {
   [name, town, km] = cells else fail refusal(line, "It needs just a name, a town and a distance.")
-
-  // Otherwise "Mill, 45,6" would be at km 6.
-  if marker_in(town) is not none { fail refusal(line, "It has a number in place of its town.") }
   Details {
     name: Name.of(name) else fail refusal(line, "It needs a name of up to 80 characters."),
-    town: Name.of(town) else fail refusal(line, "It needs a town of up to 80 characters."),
+    town: town_in(town, line),
     km: marker_in(km)
       else fail refusal(line, "Its distance has to be from 0 to 2000, with at most one decimal."),
   }
+}
+
+// Without a letter it may be a distance, as in "Mill, 45,6", or a postcode or a ditto mark.
+fn town_in(cell: Str, line: Int) -> Name {
+  town = Name.of(cell) else fail refusal(line, "It needs a town of up to 80 characters.")
+  if not spelling.is_visible(town) { fail refusal(line, "The town has nothing visible in it.") }
+  if not spelling.has_letter(town) { fail refusal(line, "Its town has no letter in it.") }
+  town
 }
 
 fn marker_in(cell: Str) -> Marker? {
