@@ -45,6 +45,15 @@ test "a town has to have a letter in it, of any alphabet" {
   expect summary("Barn\t{town}\t45") == "Barn/{town}/45.0"
 }
 
+test "a semicolon or a tab on a later line doesn't change how the first is read" {
+  (first_two, read_as) =
+    ("Mill, Zubiri, 45.6\nInn, Larrasoaña, 51\n", "Mill/Zubiri/45.6 Inn/Larrasoaña/51.0")
+  expect summary("{first_two}Casa; Pamplona, 66")
+    == "Nothing was added, because of line 3. It needs just a name, a town and a distance."
+  expect summary("{first_two}Casa, Pamplona, 66\t") == "{read_as} Casa/Pamplona/66.0"
+  expect summary("{first_two}\"Casa; Bar\", Pamplona, 66") == "{read_as} Casa; Bar/Pamplona/66.0"
+}
+
 test "a name can have quotation marks in it" {
   expect summary("Albergue \"El Palo\"\tZubiri\t45,6") == "Albergue \"El Palo\"/Zubiri/45.6"
 }
