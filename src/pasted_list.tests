@@ -66,6 +66,8 @@ table Spelling | typed: Str            | meant: Str {
   spaced       | " León "              | "León"
   quoted       | `"Inn, Old"`          | "Inn, Old"
   quoted_apart | ` "Inn, Old" `        | "Inn, Old"
+  semicolon    | `"Casa; Bar"`         | "Casa; Bar"
+  tab          | "\"Casa\tBar\""       | "Casa\tBar"
   escaped      | `"The ""Old"" Inn"`   | `The "Old" Inn`
   ends_quoted  | `Casa "El Palo"`      | `Casa "El Palo"`
   opens_quoted | `"El Palo" de Zubiri` | `"El Palo" de Zubiri`
@@ -74,26 +76,54 @@ table Spelling | typed: Str            | meant: Str {
   ditto        | `"`                   | ""
 }
 
-// A line may lack its town, and then has a decimal comma to make up the count.
-data TypedLine { name: Spelling, town: Spelling?, km: u8 }
+// A line may lack its town, and then has a decimal comma to make up the count. Or the wrong
+// separator may follow its name.
+type Slip = no_town | wrong_separator
+type FewLines = Int where 0 <= it <= 3
+type Blank = empty | spaces | tabs | no_break_space | empty_quotes
+
+data TypedLine {
+  blank_before: Blank?,
+  name: Spelling,
+  town: Spelling,
+  km: u8,
+  slip: Slip?,
+  has_padding: Bool,
+}
+
+table blank_line(blank: Blank) -> Str {
+  :empty          => "\n"
+  :spaces         => "  \r\n"
+  :tabs           => "\t\t\n"
+  :no_break_space => "\u{a0}\n"
+  :empty_quotes   => "\"\"\n"
+}
+
+fn as_typed(line: TypedLine, separator: Str) -> Text {
+  (name, town, km) = (line.name.typed, line.town.typed, line.km)
+  padding = if not line.has_padding { "" } else if separator == "\t" { " " } else { "\t" }
+  wrong = if separator == ";" { "\t" } else { ";" }
+  match line.slip {
+    none => "{name}{separator}{town}{separator}{km}.5{padding}\n"
+    some(:no_town) => "{name}{separator}{km},5\n"
+    some(:wrong_separator) => "{name}{wrong}{town}{separator}{km}.5\n"
+  }
+}
 
 test "each line is read as it was meant, or the first that can't be is named" (
   lines: [TypedLine; 3],
+  sound_lines: FewLines,
 ) {
   separator = each("\t", ";", ",")
   var text = "", meant = List<Text>(), first_bad: Int? = none
-  for TypedLine { name, town, km } in lines {
-    town_meant = town?.meant else ""
-    if first_bad is none and (name.meant.is_empty() or town_meant.is_empty()) {
-      first_bad = text.lines().size + 1
-    }
-
-    text.add(match town {
-      some(given) => "{name.typed}{separator}{given.typed}{separator}{km}.5\n"
-      none => "{name.typed}{separator}{km},5\n"
-    })
-
-    meant.push("{name.meant}/{town_meant}/{km}.5")
+  for i, drawn in lines {
+    // Otherwise few lists would get as far as their last line.
+    line = TypedLine { ..drawn, slip: if i < sound_lines { none } else { drawn.slip } }
+    if line.blank_before is some(blank) { text.add(blank_line(blank)) }
+    is_bad = line.slip is not none or line.name.meant.is_empty() or line.town.meant.is_empty()
+    if first_bad is none and is_bad { first_bad = text.lines().size + 1 }
+    text.add(as_typed(line, separator))
+    meant.push("{line.name.meant}/{line.town.meant}/{line.km}.5")
   }
 
   match first_bad {
