@@ -1,7 +1,7 @@
 # Notes
 
 ## Open questions
-None.
+- Should a later line of a comma list be refused if it has a semicolon or a tab outside quotation marks? For now those are ordinary text, since the first line settles the separator. So `Inn, Larrasoaña; 51,2` is listed in the town "Larrasoaña; 51" at km 2, much as `Inn, Larrasoaña 51,2` always has been.
 
 ## Rules that must always hold
 Who may do what:
@@ -63,6 +63,7 @@ Saved data:
 - A hostel can't be added, pasted or renamed so that it has another's name and town. They're compared without capitals, accents (ñ is n) or invisible characters, with any run of spaces as one, and are shown as typed. A name or a town with nothing visible in it is refused.
 - Hostels that were listed before that rule all stay. An edit is only held to it if it changes the name or the town, so one of two namesakes can be given another name, but not another spelling of the same one.
 - A pasted list of hostels is added whole or not at all, and a refusal names the line. A line is refused unless its town has a letter in it, of any alphabet, or if its quotation marks don't pair up, as with a ditto mark. The letter is only asked of a pasted line, and not of a hostel that's already listed or is entered singly.
+- A pasted list's first line that isn't blank settles its separator: a tab if it has one, or else a semicolon, or else a comma. One that's between quotation marks doesn't count, and nor does a tab at either end of the line. On later lines, the other two are ordinary text.
 - A closed hostel stays listed, with the reason, and can still be reviewed. "Mark as closed" closes every night until it's reopened.
 - A hostel has up to 20 closed periods, which may overlap. Each has a first night, a last night and a reason, and both nights are closed. One that's over stays, and counts toward the 20, until it's deleted.
 - A period that happens once has full dates, from 2000 on, and can't end before it begins.

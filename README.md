@@ -88,7 +88,8 @@ The files named `*_rules.stet` in src/ say what these words mean, apart from the
 - That a saved walk with a problem is offered a new plan, and how its past stays are listed and rated.
 - That every review that doesn't count is on one of its hostel's pages, and that the closed and unrated hostels inside a stretch are listed.
 - That disabling or demoting someone withdraws just the unaccepted invitations that they were the last to send, even in a race. The compiler checks that no other code invites, disables or demotes.
-- Reading a pasted list, which spellings count as one name, and that an edit saves what was typed.
+- The rest of reading a pasted list, and that one which an earlier release accepted is read the same if every town has a letter.
+- Which spellings count as one name, and that an edit saves what was typed.
 - The number of reviews that a volunteer is told "Hide all by this walker" will hide, or has hidden.
 - That a store from the first release opens, and that its repeated hostels and its dates in the year 27 can be mended. test/old_data is one. test/undated_walk is from the last release without periods, and test/walk_before_rests from the last without rest days.
 - That a review written later is stamped as later, which settles a tie between two of one night.

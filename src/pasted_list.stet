@@ -14,8 +14,10 @@ pub fn read(text: Str) -> List<Line> {
     every line in result { spelling.has_letter(line.details.town) }
   }
 
-  separator = separator_of(text)
+  read_with(text, separator_of(text))
+}
 
+fn read_with(text: Str, separator: csv.Separator) -> List<Line> {
   // A name may have quotation marks of its own, as in Casa "El Palo".
   strict =
     csv.repair(text, separator, csv.Leniency { quotes: :allow_stray, trim_around_quotes: true })
@@ -43,7 +45,24 @@ fn has_stray_quote(cell: Str, separator: csv.Separator) -> Bool {
 
 // A comma is the last resort, since in Spain it's also the decimal mark.
 fn separator_of(text: Str) -> csv.Separator {
-  if text.has('\t') { '\t' } else if text.has(';') { ';' } else { ',' }
+  line = first_line(text)
+  if line.has('\t') { '\t' } else if line.has(';') { ';' } else { ',' }
+}
+
+// Returns the first line that isn't blank, trimmed. What's between quotation marks is replaced by a
+// letter, since a separator or a line break there is part of a name.
+fn first_line(text: Str) -> Text {
+  var masked = ""
+  for i, piece in text.split('"').list() {
+    if i % 2 == 0 {
+      masked.add(piece)
+    } else if not unicode.trim(piece).is_empty() {
+      masked.add("x")
+    }
+  }
+
+  (line, _) = unicode.split_prefix_where(unicode.trim(masked), c => c != '\n' and c != '\r')
+  unicode.trim(line)
 }
 
 fn details_in(cells: [Text], line: Int) -> Details {

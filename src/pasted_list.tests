@@ -131,3 +131,46 @@ test "each line is read as it was meant, or the first that can't be is named" (
     none => expect summary(text) == meant.join(" ")
   }
 }
+
+// ## Against earlier releases, which looked for the separator in the whole list
+
+// These make blank rows, and names that run over lines or hold a separator.
+table Cell | typed: Str {
+  empty    | ""
+  space    | " "
+  mark     | "\u{feff}"
+  quoted   | `" "`
+  broken   | "\"\n\""
+  word     | "León"
+  comma    | "Inn, Old"
+  clause   | "Casa; Bar"
+  over_two | "\"Casa\nNieves\""
+  stray    | `Casa "El; Palo"`
+  doubled  | `""""""`
+}
+
+data Row { name: Cell, town: Cell, blank_before: [Cell; 2]? }
+
+test "a list that an earlier release accepted is still read the same" (rows: [Row; 2]) {
+  (separator, ending) = (each("\t", ";", ","), each("\n", "\r\n", "\r"))
+  var text = ""
+  for Row { name, town, blank_before } in rows {
+    if blank_before is some(cells) {
+      blanks = cells.filter(cell => cell is :empty | :space | :mark | :quoted | :broken)
+      text.add("{blanks.map(cell => cell.typed).join(separator)}{ending}")
+    }
+
+    text.add("{name.typed}{separator}{town.typed}{separator}45{ending}")
+  }
+
+  old_separator: csv.Separator = if text.has('\t') {
+    '\t'
+  } else if text.has(';') {
+    ';'
+  } else {
+    ','
+  }
+
+  accepted = read_with(text, old_separator) catch _ { return }
+  expect read(text) == accepted
+}
