@@ -48,6 +48,7 @@ Accounts:
 Saved data:
 
 18. Everything that an earlier release saved still opens.
+19. A pasted list that an earlier release accepted, with a letter in every town, is still read the same.
 
 ## Other rules
 - A walk can go either way along the route, and every day moves toward the destination. A start and a destination at the same kilometre are refused.

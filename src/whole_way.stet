@@ -39,9 +39,9 @@ export query destination(
   best_end(trip, in_last_town(start, last, route), route)
 }
 
-// If there's a plan to any of the `choices`, the trip has one that none of those beats.
+// The trip ends at one of the `choices`. If any of those has a plan, it has one that none beats.
 spec fn is_best_end(trip: Trip, choices: [Hostel], route: [Hostel]) -> Bool {
-  any best: Plan? {
+  choices.has(trip.destination) and any best: Plan? {
     (if best is some(plan) { is_sound(trip, route, plan) }) and every other in choices {
       is_unbeaten(Trip { ..trip, destination: other }, route, best)
     }
@@ -67,6 +67,7 @@ fn best_end(trip: Trip, choices: [Hostel], route: [Hostel]) -> Hostel {
   // A plan by way of a hostel that's below the best worst night so far can't win.
   var chosen = choices[0], best: Plan? = none, good_enough: List<Hostel> = route
   for done, end in choices {
+    invariant choices.has(chosen)
     invariant if best is some(plan) { is_sound(Trip { ..trip, destination: chosen }, route, plan) }
     invariant every hostel in good_enough { route.has(hostel) }
     invariant every hostel in route {

@@ -1,5 +1,5 @@
 import test_tabs { BrowserTab, css, open_tab }
-import server/scenarios
+import server/scenarios { wait }
 import ../share/listing { Details }
 import ../share/review { Stars }
 import ../share/route { Hostel, Km, Marker, Rating }
@@ -68,6 +68,19 @@ test "the link's destination goes by its first day and its limit" with scenarios
 
     tab = follow_link("/?limit=10")
     expect plan_shown(tab) == "no plan" and tab.address() == route.address("Gate", "Abbey", "10.0")
+  })
+}
+
+test "a link that's on the screen follows a closure" with scenarios, test_tabs {
+  play(() => {
+    var route = route_from_sarria()
+    route.list("Abbey", "Santiago", 45, 5)
+    route.list("Shed", "Santiago", 45, 1)
+    tab = open_tab("/")
+    close_hostel(route.admin, route.id("Abbey"))
+    wait(5s)
+    tab.click("Plan Sarria to Santiago")
+    expect plan_shown(tab) == "Cave Shed, 1.0 ★"
   })
 }
 
