@@ -1,8 +1,5 @@
 # Notes
 
-## Open questions
-- Should a later line of a comma list be refused if it has a semicolon or a tab outside quotation marks? For now those are ordinary text, since the first line settles the separator. So `Inn, Larrasoaña; 51,2` is listed in the town "Larrasoaña; 51" at km 2, much as `Inn, Larrasoaña 51,2` always has been.
-
 ## Rules that must always hold
 Who may do what:
 
@@ -39,16 +36,14 @@ Hostels and walks:
 13. A hostel that has reviews is never removed.
 14. Nobody but its owner can see, change or delete a saved walk.
 15. Adding or removing a rest day never changes a walk's stops, or the date of a night that's behind the walker.
-16. A walk with no rest days is checked and offered plans just as it was before there were any.
 
 Accounts:
 
-17. Nobody gets in by an invitation whose sender has since been disabled or demoted, unless it's from a release that didn't record senders.
+16. Nobody gets in by an invitation whose sender has since been disabled or demoted, unless it's from a release that didn't record senders.
 
 Saved data:
 
-18. Everything that an earlier release saved still opens.
-19. A pasted list that an earlier release accepted, with a letter in every town, is still read the same.
+17. Everything that an earlier release saved still opens.
 
 ## Other rules
 - A walk can go either way along the route, and every day moves toward the destination. A start and a destination at the same kilometre are refused.

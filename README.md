@@ -55,7 +55,7 @@ The files named `*_rules.stet` in src/ say what these words mean, apart from the
 - A new plan drops only rest days that the page named in its request. That the walker was shown them is only tested.
 - A walk that has none is checked by just the rules of a plan.
 
-**From a page that's out of date,** a rest day is refused if the walk no longer has that day, at that hostel, as the page showed it. A new plan is refused unless each stop gets the day number that it was shown with. Neither compares dates. So if the first day has since been changed in another tab, or midnight has passed on a walk that has none, they may be saved for other dates than were shown.
+**From a page that's out of date,** a rest day is refused if the walk no longer has that day, at that hostel, as the page showed it. A new plan is refused unless each stop gets the day number that it was shown with.
 
 **Who can read what**
 - Every reply gets its reviews through the nine functions listed in src/main.stet, even a reply that's added later. They give a review's night only to its author, and the month to others. They give a hidden review only to its author and to volunteers, and leave it out of ratings.
@@ -97,22 +97,23 @@ The files named `*_rules.stet` in src/ say what these words mean, apart from the
 - That nothing leaks indirectly, as by a count or a refusal. Small scenes are played twice with a different secret, and outsiders then try every query and mutation. The secrets are an email address, what a hidden review says, a review's night within the limit below, and whether there's a saved walk, where it goes and when. How long a reply takes isn't compared.
 - All that the page shows, reading the question from its address, and what happens with stale screens, races, lost replies and crashes.
 
-## How private a review's night is
-Others are shown only the month. But the night decides which five reviews count, and anyone can see the rating and those five. So **someone who's determined can work out the night:**
-- A walker can move the date of their own review until it pushes another out of the five. That tells them the night of the fifth latest review.
-- With up to five accounts, they can do that to any review that counts. A volunteer can do it to any other review too, by hiding the later ones, and restoring it if it's hidden.
+## Limits
+**Reviews**
+- One person with five addresses can set a rating.
+- Others see only the month of a review, but someone who's determined can work out the night, since it decides which five count. They can move a review of their own past it, and a volunteer can hide the later ones. A review also appears at once, which can show where its author is, and one whose night is corrected moves to the top of its month.
+- A hiding belongs to one account and one listing. It doesn't cover a second account, or a hostel that a volunteer renames and lists again.
 
-That can't be prevented while ratings go by the latest nights. Also, a review appears as soon as it's posted, so one that's written on the spot shows where its author is. And one whose night is corrected moves to the top of its month, which shows that the night changed, but not what it is.
+**Plans and lists**
+- A plan may take many short days to reach a hostel after it opens. A first day in a past year gets no warning.
+- "End here" and a stretch don't show closed periods.
+- After a pasted list's first line, other separators are ordinary text, so a slip can misplace a hostel. In a list with commas, `Inn, Larrasoaña; 51,2` is put at km 2.
+- A web address in a closing reason can overflow a phone's screen.
 
-## How far a hiding reaches
-A hiding belongs to one account and one listing. So it doesn't cover a review from a second account, or of a second listing. A volunteer could make one by renaming the hostel and listing it again, though the renamed one would stay in view, with the hiding.
-
-## What a saved walk can't know
-The app doesn't know where a walker really slept. It takes them to have spent each past night at its saved stop, **even one that was closed.** So if they haven't taken a new plan by midnight on the day of a closed stop, the rest of the walk is measured and planned from there. The next day its page says so, and links to the planner, where they can choose their real start.
-
-**That warning only looks at last night.** It goes at the next midnight, or when the walk's last night is past, even if the walker is still behind. It isn't in the list of walks, and it isn't given if they stayed elsewhere for any other reason. It also goes by what's listed now. "Mark as closed" has no date, so a hostel that was marked after they left gets the warning, and one that has since been reopened or removed doesn't.
-
-A rest day has to be added by the midnight that ends it, since they're then taken to have moved on.
+**Saved walks**
+- The app takes a walker to have slept at each past stop, even one that was closed, and a rest day has to be added by the midnight that ends it.
+- The warning about a closed stop that's behind them covers only last night, and goes by what's listed now. "Mark as closed" has no date, so a hostel that was marked after they left gets the warning, and one that has been reopened or removed doesn't.
+- An "out of order" warning may name a hostel that didn't move. Removing a walk's starting hostel leaves it with no plan. Tonight's rest can make worse stops count as a better plan.
+- A page that's out of date is checked by its stops and day numbers, and not by its dates. So a rest day or a new plan may be saved for other dates than were shown, if the first day was changed in another tab, or midnight has passed on a walk that has none.
 
 ## The page's parts
 It uses Stet's look, data table, pagination, combobox, dialogs, menus, tabs, toasts and tooltips. A plan's days and a walk's saved stops are lists and not data tables, since they only make sense in one order, and so are reviews and a hostel's few closed periods, which are prose. The chart is drawn by hand, since Stet has no part for one. It isn't in extra/zoomable, since it's redrawn for whichever stretch is being planned.
