@@ -1,34 +1,11 @@
 import test_tabs { css, open_tab }
 import server/scenarios { TestClient, anonymous, kill, start, wait }
-import ../share/route { Marker }
-import ./account { join_by_form, joined, signed_in }
+import ./helpers/accounts { invited, join_by_form, joined, signed_in }
+import ./helpers/listings { add_hostel, close_hostel, edit_hostel, move_hostel, seen_entry }
 import ./main { play }
-import ./people { invited }
-
-// Lists a hostel in a town that's named after it, and returns its id.
-pub fn add_hostel(volunteer: TestClient, name: Str, km: Marker) -> Text {
-  volunteer.send(Server.hostels.add(Details { name, town: "{name}ton", km }))
-}
 
 fn add_named(volunteer: TestClient, name: Str, town: Str) -> Text {
   volunteer.send(Server.hostels.add(Details { name, town, km: 1 }))
-}
-
-pub fn seen_entry(id: Str) -> Seen<Entry> { Seen.of(anonymous().send(Server.hostels.entry(id))) }
-
-pub fn close_hostel(volunteer: TestClient, id: Str) {
-  volunteer.send(Server.hostels.close(seen_entry(id), "Closed for the winter"))
-}
-
-pub fn edit_hostel(volunteer: TestClient, id: Str, make_edit: fn(edit Details)) {
-  was = seen_entry(id).value.details
-  var details = copy was
-  make_edit(edit details)
-  _ = volunteer.send(Server.hostels.update(id, Edit.of(was, details)))
-}
-
-pub fn move_hostel(volunteer: TestClient, id: Str, km: Marker) {
-  edit_hostel(volunteer, id, (edit it) => { it.km = km })
 }
 
 test "a hostel is added once, even if it's sent again after the server is killed" with scenarios {

@@ -1,5 +1,4 @@
-import ./my_reviews { date }
-import ./periods { once }
+import ./helpers/dates { date, once }
 import ./planner { can_walk, dated_route, DatedSketch, hostel, Reach, whole_trip }
 
 test "the later first day is the first on which any choice of stops is a plan" (

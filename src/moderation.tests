@@ -3,20 +3,15 @@ import tasks
 import test_tabs { css, open_tab }
 import server/scenarios { TestClient, anonymous, checkpoint, wait }
 import ../share/review { Verdict }
-import ./account { joined, mailed_code, signed_in }
-import ./hostels { add_hostel, seen_entry }
+import ./helpers/accounts { id_of, invited, joined, mailed_code, signed_in }
+import ./helpers/listings { add_hostel, seen_entry }
+import ./helpers/reviewing {
+  delete_review, hide_newest, newest_review, own_verdict, rate, rate_again, rating_of,
+}
 import ./main { play }
-import ./my_reviews { delete_review, own_verdict, rate, rate_again, rating_of }
-import ./people { id_of, invited }
 import ./reset
-
-pub fn newest_review(volunteer: TestClient) -> Seen<PublicReview> {
-  Seen.of(volunteer.send(Server.moderation.queue(:newest, 1)).reviews[0].review)
-}
-
-pub fn hide_newest(volunteer: TestClient) {
-  volunteer.send(Server.moderation.hide(newest_review(volunteer), "It names a guest"))
-}
+import ./my_reviews
+import ./people
 
 test "an older review takes a hidden one's place among the five" with scenarios {
   play(() => {

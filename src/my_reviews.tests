@@ -1,48 +1,10 @@
 import tasks
-import server/scenarios { TestClient, anonymous, wait }
-import ../share/review { Stars }
-import ../share/route { Rating }
-import ./account { joined, signed_in }
-import ./hostels { add_hostel, seen_entry }
+import server/scenarios { anonymous, wait }
+import ./helpers/accounts { joined, signed_in }
+import ./helpers/dates { date }
+import ./helpers/listings { add_hostel, seen_entry }
+import ./helpers/reviewing { delete_review, own_verdict, rate, rate_again, rating_of }
 import ./main { play }
-
-pub fn date(text: Str) -> time.Date { time.Date.parse(text) else panic("that isn't a date") }
-
-// Scenes start on 2027-03-01.
-pub fn rate(
-  walker: TestClient,
-  hostel_id: Str,
-  stars: Stars,
-  night: Str = "2027-02-20",
-  comment: Str = "",
-) {
-  walker.send(Server.my_reviews.add(hostel_id, Verdict { stars, night: date(night), comment }))
-}
-
-pub fn own_verdict(walker: TestClient, hostel_id: Str) -> Verdict {
-  walker.send(Server.my_reviews.of_hostel(hostel_id)) else panic("they haven't reviewed it")
-}
-
-pub fn rate_again(
-  walker: TestClient,
-  hostel_id: Str,
-  stars: Stars,
-  night: Str = "2027-02-20",
-  comment: Str = "",
-) {
-  verdict = Verdict { stars, night: date(night), comment }
-  _ = walker.send(
-    Server.my_reviews.update(hostel_id, Edit.of(own_verdict(walker, hostel_id), verdict))
-  )
-}
-
-pub fn delete_review(walker: TestClient, hostel_id: Str) {
-  walker.send(Server.my_reviews.delete(hostel_id, Seen.of(own_verdict(walker, hostel_id))))
-}
-
-pub fn rating_of(hostel_id: Str) -> Rating? {
-  anonymous().send(Server.hostels.list()).first_where(hostel => hostel.id == hostel_id)?.rating
-}
 
 test "a rating is the average of the five latest nights, whenever they were written"
     with scenarios {

@@ -10,13 +10,14 @@
 // the admin's walk by the Mill and the Tower to the Abbey, with no first day.
 import test_tabs { css }
 import server/scenarios { anonymous, checkpoint, wait }
-import ./account { mailed_code, signed_in }
-import ./hostels { close_hostel, edit_hostel, seen_entry }
+import ./helpers/accounts { mailed_code, signed_in }
+import ./helpers/dates { date, every_year }
+import ./helpers/listings { add_period, close_hostel, edit_hostel, seen_entry }
+import ./helpers/reviewing { delete_review, own_verdict, rate }
 import ./main { play_on }
-import ./my_reviews { date, delete_review, own_verdict, rate }
-import ./periods { add_period, every_year }
 import ./reset
 import ./rest_days { days_shown }
+import ./hostels
 
 const head: [u8] = embed "../test/old_data/state.0"
 const journal: [u8] = embed "../test/old_data/state.1"

@@ -2,36 +2,13 @@ import tasks
 import test_tabs { BrowserTab, css, open_tab }
 import time
 import server/scenarios { TestClient, anonymous, kill, start, wait }
-import ../share/period { Dates, DayOfYear, Night, night_after, Season }
-import ./account { joined, signed_in }
-import ./hostels { add_hostel, close_hostel, edit_hostel, seen_entry }
+import ../share/period { Night, night_after }
+import ./helpers/accounts { invited, joined, signed_in }
+import ./helpers/dates { date, every_year, once }
+import ./helpers/listings {
+  add_hostel, add_period, change_period, close_hostel, edit_hostel, seen_entry,
+}
 import ./main { play }
-import ./my_reviews { date }
-import ./people { invited }
-
-pub fn once(first: Str, last: Str, reason: Str = "Repairs") -> Period {
-  Period { nights: :once(Dates { first: date(first), last: date(last) }), reason }
-}
-
-// Each end is a month and a day, as in "11-01".
-pub fn every_year(first: Str, last: Str, reason: Str = "Winter") -> Period {
-  Period { nights: :every_year(Season { first: in_year(first), last: in_year(last) }), reason }
-}
-
-fn in_year(text: Str) -> DayOfYear {
-  leap_date = date("2028-{text}")
-  DayOfYear { day: leap_date.day, month: leap_date.month }
-}
-
-pub fn add_period(volunteer: TestClient, hostel_id: Str, period: Period) {
-  _ = volunteer.send(Server.periods.add(hostel_id, period))
-}
-
-// Changes the hostel's first period.
-pub fn change_period(volunteer: TestClient, hostel_id: Str, period: Period) {
-  was = seen_entry(hostel_id).value.periods[0]
-  _ = volunteer.send(Server.periods.update(hostel_id, was.id, Edit.of(was.period, period)))
-}
 
 fn delete_period(volunteer: TestClient, hostel_id: Str) {
   volunteer.send(Server.periods.delete(hostel_id, Seen.of(seen_entry(hostel_id).value.periods[0])))

@@ -1,7 +1,6 @@
 import time
 import ../share/route { DailyLimit, Km, Marker }
-import ./my_reviews { date }
-import ./periods { every_year, once }
+import ./helpers/dates { date, every_year, once }
 
 pub fn hostel(name: Str, km: Marker, rating: Rating?, is_closed: Bool = false) -> Hostel {
   Hostel {

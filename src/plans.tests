@@ -2,12 +2,11 @@ import test_tabs { BrowserTab, css, open_tab, role }
 import server/scenarios { TestClient, wait }
 import ../share/review { Stars }
 import ../share/route { Km, Marker }
-import ./account { joined, signed_in }
-import ./hostels { add_hostel, close_hostel, seen_entry }
+import ./helpers/accounts { joined, signed_in }
+import ./helpers/dates { every_year, once }
+import ./helpers/listings { add_hostel, add_period, change_period, close_hostel, seen_entry }
+import ./helpers/reviewing { hide_newest, rate, rate_again }
 import ./main { play }
-import ./moderation { hide_newest }
-import ./my_reviews { rate, rate_again }
-import ./periods { add_period, change_period, every_year, once }
 
 // Each hostel has one review, by Rita. The quickest walk at 20 km a day stops at the Cave, and the
 // best one takes a day more, by the Barn and the Dome.

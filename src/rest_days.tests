@@ -4,11 +4,11 @@ import time
 import server/scenarios { TestClient, kill, start, wait }
 import ../share/review { Stars }
 import ../share/route { Marker }
-import ./account { joined, signed_in }
-import ./hostels { add_hostel, close_hostel, move_hostel }
+import ./helpers/accounts { joined, signed_in }
+import ./helpers/dates { date, once, wait_until_march }
+import ./helpers/listings { add_hostel, add_period, close_hostel, move_hostel }
+import ./helpers/reviewing { delete_review, rate, rate_again }
 import ./main { play }
-import ./my_reviews { date, delete_review, rate, rate_again }
-import ./periods { add_period, once }
 import ./plans { Route }
 import ./walks { Detail }
 
@@ -32,8 +32,6 @@ fn march_walk() -> Scene {
   )
   Scene { route, ann, id }
 }
-
-pub fn wait_until_march(day: Int) { wait((day - spain.today(Clock.now()).day) * 24h) }
 
 fn Scene.rest_after(self, number: Int, name: Str, is_rest: Bool = false) {
   @ann.send(Server.rest_days.add(@id, Seen.of(Day { number, hostel_id: @route.id(name), is_rest })))

@@ -1,11 +1,12 @@
 import test_tabs { css, open_tab, role }
 import server/scenarios { TestClient, anonymous, wait }
 import ../share/review { Verdict }
-import ./account { joined, sign_in_by_form, signed_in }
-import ./hostels { add_hostel }
+import ./helpers/accounts { joined, sign_in_by_form, signed_in }
+import ./helpers/dates { date }
+import ./helpers/listings { add_hostel }
+import ./helpers/reviewing { hide_newest, own_verdict, rate, rate_again, rating_of }
 import ./main { play }
-import ./moderation { hide_newest }
-import ./my_reviews { date, own_verdict, rate, rate_again, rating_of }
+import ./my_reviews
 
 test "a walker rates a night, changes their mind, and deletes the review"
     with scenarios, test_tabs {

@@ -1,12 +1,12 @@
 import test_tabs { BrowserTab, css, in_row, open_tab, role }
 import server/scenarios { TestClient, anonymous, kill, start, wait }
-import ./account { joined, sign_in_by_form, signed_in }
-import ./hostels { close_hostel, move_hostel, seen_entry }
+import ./helpers/accounts { joined, sign_in_by_form, signed_in }
+import ./helpers/dates { date, every_year, once, wait_until_march }
+import ./helpers/listings { add_period, change_period, close_hostel, move_hostel, seen_entry }
+import ./helpers/reviewing { delete_review, rate, rate_again }
 import ./main { play }
-import ./my_reviews { date, delete_review, rate, rate_again }
-import ./periods { add_period, change_period, every_year, once }
 import ./plans { Route, small_route, stops_shown, winter_route }
-import ./rest_days { Day, days_shown, still_best, wait_until_march }
+import ./rest_days { Day, days_shown, still_best }
 
 fn Route.seen(self, names: [Str]) -> Seen<List<Text>> { Seen.of(names.map(name => @id(name))) }
 

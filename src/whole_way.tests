@@ -3,12 +3,12 @@ import server/scenarios { wait }
 import ../share/listing { Details }
 import ../share/review { Stars }
 import ../share/route { Hostel, Km, Marker, Rating }
-import ./account { joined, signed_in }
+import ./helpers/accounts { joined, signed_in }
+import ./helpers/dates { once }
+import ./helpers/listings { add_period, close_hostel }
+import ./helpers/reviewing { rate }
 import ./main { play }
-import ./my_reviews { rate }
-import ./periods { add_period, once }
 import ./plans { Route, stops_shown }
-import ./hostels { close_hostel }
 
 fn Route.list(edit self, name: Str, town: Str, km: Marker, stars: Stars?) {
   id = @admin.send(Server.hostels.add(Details { name, town, km }))

@@ -1,0 +1,40 @@
+// What a volunteer does to a hostel and its closed periods.
+import calls { Edit, Seen }
+import server/scenarios { TestClient, anonymous }
+import /share/listing { Details }
+import /share/period { Period }
+import /share/route { Marker }
+import /src/hostels { Entry }
+import /src/periods
+
+// Lists a hostel in a town that's named after it, and returns its id.
+pub fn add_hostel(volunteer: TestClient, name: Str, km: Marker) -> Text {
+  volunteer.send(Server.hostels.add(Details { name, town: "{name}ton", km }))
+}
+
+pub fn seen_entry(id: Str) -> Seen<Entry> { Seen.of(anonymous().send(Server.hostels.entry(id))) }
+
+pub fn close_hostel(volunteer: TestClient, id: Str) {
+  volunteer.send(Server.hostels.close(seen_entry(id), "Closed for the winter"))
+}
+
+pub fn edit_hostel(volunteer: TestClient, id: Str, make_edit: fn(edit Details)) {
+  was = seen_entry(id).value.details
+  var details = copy was
+  make_edit(edit details)
+  _ = volunteer.send(Server.hostels.update(id, Edit.of(was, details)))
+}
+
+pub fn move_hostel(volunteer: TestClient, id: Str, km: Marker) {
+  edit_hostel(volunteer, id, (edit it) => { it.km = km })
+}
+
+pub fn add_period(volunteer: TestClient, hostel_id: Str, period: Period) {
+  _ = volunteer.send(Server.periods.add(hostel_id, period))
+}
+
+// Changes the hostel's first period.
+pub fn change_period(volunteer: TestClient, hostel_id: Str, period: Period) {
+  was = seen_entry(hostel_id).value.periods[0]
+  _ = volunteer.send(Server.periods.update(hostel_id, was.id, Edit.of(was.period, period)))
+}
