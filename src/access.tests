@@ -9,15 +9,15 @@ import ./helpers/accounts { id_of, invited, joined, signed_in }
 import ./helpers/dates { date, every_year, once }
 import ./helpers/listings { add_hostel, add_period, change_period, seen_entry }
 import ./helpers/reviewing { hide_newest, own_verdict, rate, rate_again }
+import ./hostels
 import ./main { play }
+import ./my_reviews
+import ./people
+import ./periods
 import ./plans
 import ./rest_days { Day }
 import ./state { Schedule }
 import ./walks
-import ./hostels
-import ./people
-import ./periods
-import ./my_reviews
 
 // This fails if a user can see or change what's another's, or use what's only for staff. It finds
 // each export by itself, so keep it when you replace the example. If the app is meant to share

@@ -4,10 +4,6 @@ import ./helpers/accounts { invited, join_by_form, joined, signed_in }
 import ./helpers/listings { add_hostel, close_hostel, edit_hostel, move_hostel, seen_entry }
 import ./main { play }
 
-fn add_named(volunteer: TestClient, name: Str, town: Str) -> Text {
-  volunteer.send(Server.hostels.add(Details { name, town, km: 1 }))
-}
-
 test "a hostel is added once, even if it's sent again after the server is killed" with scenarios {
   play(() => {
     same_call = signed_in("admin").with_header("idempotency-key", "k1")
@@ -32,19 +28,20 @@ test "a town can't have two hostels of one name, but two towns can" with scenari
 test "accents, spaces and invisible characters don't make another hostel" with scenarios {
   play(() => {
     admin = signed_in("admin")
-    _ = add_named(admin, "Santa María", "León")
+    _ = add_hostel(admin, "Santa María", 1, town: "León")
     for (name, town) in [
       ("Santa Maria", "Leon"),
       ("Santa  María", "León"),
       ("Santa\u{a0}María", "León"),
       ("Santa María\u{200b}", "León"),
     ] {
-      expect add_named(admin, name, town) fails e and e.message.contains("is already listed in")
+      expect add_hostel(admin, name, 1, town: town) fails e
+        and e.message.contains("is already listed in")
     }
 
-    _ = add_named(admin, "Santa Marta", "León")
-    _ = add_named(admin, "Santa María", "Carrión")
-    expect add_named(admin, "\u{200b}", "León") fails e and e.field == "name"
+    _ = add_hostel(admin, "Santa Marta", 1, town: "León")
+    _ = add_hostel(admin, "Santa María", 1, town: "Carrión")
+    expect add_hostel(admin, "\u{200b}", 1, town: "León") fails e and e.field == "name"
   })
 }
 
@@ -150,7 +147,7 @@ fn enter(volunteer: TestClient, way: Way, name: Str, town: Str) -> Text {
   spare = add_hostel(volunteer, "Spare", 1)
   refusal: Text? = {
     match way {
-      :adding => { _ = add_named(volunteer, name, town) }
+      :adding => { _ = add_hostel(volunteer, name, 1, town: town) }
       :editing => edit_hostel(volunteer, spare, (edit it) => { (it.name, it.town) = (name, town) })
       :pasting => {
         _ = volunteer.send(Server.hostels.add_pasted("{name};{town};1"))

@@ -14,10 +14,10 @@ import ./helpers/accounts { mailed_code, signed_in }
 import ./helpers/dates { date, every_year }
 import ./helpers/listings { add_period, close_hostel, edit_hostel, seen_entry }
 import ./helpers/reviewing { delete_review, own_verdict, rate }
+import ./helpers/screens { days_shown }
+import ./hostels
 import ./main { play_on }
 import ./reset
-import ./rest_days { days_shown }
-import ./hostels
 
 const head: [u8] = embed "../test/old_data/state.0"
 const journal: [u8] = embed "../test/old_data/state.1"

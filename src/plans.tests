@@ -1,38 +1,13 @@
 import test_tabs { BrowserTab, css, open_tab, role }
-import server/scenarios { TestClient, wait }
-import ../share/review { Stars }
-import ../share/route { Km, Marker }
-import ./helpers/accounts { joined, signed_in }
+import server/scenarios { wait }
+import ../share/route { Km }
+import ./helpers/accounts { signed_in }
 import ./helpers/dates { every_year, once }
-import ./helpers/listings { add_hostel, add_period, change_period, close_hostel, seen_entry }
-import ./helpers/reviewing { hide_newest, rate, rate_again }
+import ./helpers/listings { add_period, change_period, close_hostel, seen_entry }
+import ./helpers/reviewing { hide_newest, rate_again }
+import ./helpers/routes { small_route, winter_route }
+import ./helpers/screens { plan_at, stops_shown }
 import ./main { play }
-
-// Each hostel has one review, by Rita. The quickest walk at 20 km a day stops at the Cave, and the
-// best one takes a day more, by the Barn and the Dome.
-pub data Route { admin: TestClient, rita: TestClient, ids: Map<Text, Text> }
-
-pub fn small_route() -> Route {
-  var route = Route { admin: signed_in("admin"), rita: joined("rita"), ids: Map() }
-  hostels: List<(Text, Marker, Stars)> = [
-    ("Abbey", 10, 1), ("Barn", 22.5, 4), ("Cave", 30, 2), ("Dome", 38, 3), ("End", 50, 5),
-  ]
-  for (name, km, stars) in hostels {
-    id = add_hostel(route.admin, name, km)
-    rate(route.rita, id, stars)
-    route.ids[name] = id
-  }
-
-  route
-}
-
-pub fn Route.id(self, name: Str) -> Text { @ids.get(name) else panic("it isn't on the route") }
-
-pub fn Route.address(self, from: Str, to: Str, limit: Str) -> Text {
-  "/?from={@id(from)}&to={@id(to)}&limit={limit}"
-}
-
-pub fn stops_shown(tab: BrowserTab) -> List<Text> { tab.texts(css(".itinerary li .place a")) }
 
 fn choose(tab: BrowserTab, label: Str, typed: Str) {
   tab.type(label, typed)
@@ -228,39 +203,6 @@ fn places(tab: BrowserTab, selector: Str, count: Size) -> List<Text> {
 }
 
 // ## Dated plans
-
-// The Gate is unrated, and the Bridge is closed every winter.
-pub fn winter_route() -> Route {
-  var route = Route { admin: signed_in("admin"), rita: joined("rita"), ids: Map() }
-  hostels: List<(Text, Marker, Stars?)> = [
-    ("Gate", 0, none), ("Mill", 10, 4), ("Bridge", 20, 5), ("Tower", 25, 3), ("Abbey", 40, 5),
-  ]
-  for (name, km, rating) in hostels {
-    id = add_hostel(route.admin, name, km)
-    if rating is some(stars) { rate(route.rita, id, stars) }
-    route.ids[name] = id
-  }
-
-  add_period(route.admin, route.id("Bridge"), every_year("11-01", "03-31", "Winter"))
-  route
-}
-
-pub fn Route.dated(
-  self,
-  first_day: Str,
-  from: Str = "Gate",
-  to: Str = "Abbey",
-  limit: Str = "20",
-) -> Text {
-  "{@address(from, to, limit)}&first_day={first_day}"
-}
-
-// Returns the stops and the worst night of the plan at that address.
-fn plan_at(tab: BrowserTab, address: Str) -> Text {
-  tab.visit(address)
-  worst = tab.texts(css(".stats .toned")).first() else return "no plan"
-  "{stops_shown(tab).join(" ")}, {worst}"
-}
 
 test "a plan only stops at a hostel in its season, and an offer keeps the first day"
     with scenarios, test_tabs {

@@ -2,30 +2,20 @@ import tasks
 import test_tabs { BrowserTab, css }
 import time
 import server/scenarios { TestClient, kill, start, wait }
-import ../share/review { Stars }
-import ../share/route { Marker }
 import ./helpers/accounts { joined, signed_in }
 import ./helpers/dates { date, once, wait_until_march }
-import ./helpers/listings { add_hostel, add_period, close_hostel, move_hostel }
+import ./helpers/listings { add_period, close_hostel, move_hostel }
 import ./helpers/reviewing { delete_review, rate, rate_again }
+import ./helpers/routes { gate_route, Route }
+import ./helpers/screens { days_shown, still_best }
 import ./main { play }
-import ./plans { Route }
 import ./walks { Detail }
 
 // Ann's walk is from the Gate by the Mill and the Tower to the Abbey, and begins on 10 March.
 data Scene { route: Route, ann: TestClient, id: Text }
 
 fn march_walk() -> Scene {
-  var route = Route { admin: signed_in("admin"), rita: joined("rita"), ids: Map() }
-  hostels: List<(Text, Marker, Stars?)> = [
-    ("Gate", 0, none), ("Mill", 10, 4), ("Bridge", 20, 5), ("Tower", 25, 3), ("Abbey", 40, 5),
-  ]
-  for (name, km, rating) in hostels {
-    id = add_hostel(route.admin, name, km)
-    if rating is some(stars) { rate(route.rita, id, stars) }
-    route.ids[name] = id
-  }
-
+  route = gate_route()
   (ann, stops) = (joined("ann"), Seen.of(["Mill", "Tower", "Abbey"].map(name => route.id(name))))
   id = ann.send(
     Server.walks.save(route.id("Gate"), route.id("Abbey"), 15, stops, date("2027-03-10"))
@@ -173,11 +163,6 @@ test "of two presses at once, one gets the third rest day, and one removes it" w
 // ## Through the page
 
 fn Scene.open(self) -> BrowserTab { @ann.open_tab("/walks/{@id}") }
-
-pub fn days_shown(tab: BrowserTab) -> List<Text> {
-  parts = tab.texts(css(".itinerary li .day, .itinerary li .place a, .itinerary li .length"))
-  List.filled_by(parts.size / 3, i => parts[3 * i..3 * i + 3].join(": "))
-}
 
 test "a rest day is a day of its own, and removing it leaves the walk as it was"
     with scenarios, test_tabs {
@@ -339,20 +324,11 @@ test "a page that's been open since yesterday can't add a rest day too late"
 
 // ## New plans
 
-pub const still_best = "These stops are still the best there are."
-
-// Lists a hostel with one review.
-fn Scene.list(self, name: Str, km: Marker, stars: Stars) -> Text {
-  id = add_hostel(signed_in("admin"), name, km)
-  rate(@route.rita, id, stars)
-  id
-}
-
 test "a plan that ties is offered only if it has fewer walking days" with scenarios, test_tabs {
   play(() => {
-    walk = march_walk()
+    var walk = march_walk()
     for _ in 0..2 { walk.rest_after(1, "Mill") }
-    _ = walk.list("Inn", 12, 5)
+    walk.route.list("Inn", 12, 5)
     expect walk.detail().advice?.plan?.stops[0].name == "Inn"
     expect walk.open().is_visible(still_best)
 
@@ -364,11 +340,11 @@ test "a plan that ties is offered only if it has fewer walking days" with scenar
 
 test "stops that only a rest day makes possible are still the best" with scenarios, test_tabs {
   play(() => {
-    walk = march_walk()
+    var walk = march_walk()
     add_period(walk.route.admin, walk.route.id("Tower"), once("2027-03-01", "2027-03-13"))
     for _ in 0..3 { walk.rest_after(1, "Mill") }
     expect walk.detail().advice?.plan is none and walk.open().is_visible(still_best)
-    _ = walk.list("Shed", 25, 1)
+    walk.route.list("Shed", 25, 1)
     expect walk.detail().advice?.plan?.worst == 1 and walk.open().is_visible(still_best)
   })
 }
@@ -376,14 +352,14 @@ test "stops that only a rest day makes possible are still the best" with scenari
 test "tonight's rest can be the worst night, but the same stops aren't offered without it"
     with scenarios, test_tabs {
   play(() => {
-    walk = march_walk()
+    var walk = march_walk()
     walk.rest_after(1, "Mill")
     rate_again(walk.route.rita, walk.route.id("Mill"), 2)
     wait_until_march(11)
     tab = walk.open()
     expect tab.texts(css(".stats dd")) == ["2.0 ★", "3", "30.0 km", "15.0 km"]
     expect tab.is_visible(still_best)
-    _ = walk.list("Farm", 25, 4)
+    walk.route.list("Farm", 25, 4)
     expect walk.open().is_visible("Its worst night is 4.0, and it takes 2 days.")
   })
 }
@@ -391,11 +367,11 @@ test "tonight's rest can be the worst night, but the same stops aren't offered w
 test "switching keeps the rest days behind the walker, and drops the others"
     with scenarios, test_tabs {
   play(() => {
-    walk = march_walk()
+    var walk = march_walk()
     walk.rest_after(1, "Mill")
     walk.rest_after(3, "Tower")
     wait_until_march(12)
-    _ = walk.list("Farm", 25, 5)
+    walk.route.list("Farm", 25, 5)
     tab = walk.open()
     expect tab.is_visible("Its worst night is 5.0, and it takes 2 days.")
     expect tab.is_visible("Switching to the new plan drops your rest day at Tower.")
@@ -427,8 +403,8 @@ test "a plan in place of stops that no longer work drops today's rest too"
 test "a switch is refused if it would drop a rest day that the walker wasn't told of"
     with scenarios, test_tabs {
   play(() => {
-    walk = march_walk()
-    _ = walk.list("Farm", 25, 5)
+    var walk = march_walk()
+    walk.route.list("Farm", 25, 5)
     tab = walk.open()
     expect tab.count(css(".dropped-rests")) == 0
     tab.set_network(:late_request(2s))

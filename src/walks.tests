@@ -4,9 +4,10 @@ import ./helpers/accounts { joined, sign_in_by_form, signed_in }
 import ./helpers/dates { date, every_year, once, wait_until_march }
 import ./helpers/listings { add_period, change_period, close_hostel, move_hostel, seen_entry }
 import ./helpers/reviewing { delete_review, rate, rate_again }
+import ./helpers/routes { Route, small_route, winter_route }
+import ./helpers/screens { days_shown, still_best, stops_shown }
 import ./main { play }
-import ./plans { Route, small_route, stops_shown, winter_route }
-import ./rest_days { Day, days_shown, still_best }
+import ./rest_days { Day }
 
 fn Route.seen(self, names: [Str]) -> Seen<List<Text>> { Seen.of(names.map(name => @id(name))) }
 
@@ -476,10 +477,6 @@ fn save_march_walk(route: Route) -> Text {
   joined("ann").send(Server.walks.save(from, to, 15, stops, date("2027-03-10")))
 }
 
-fn Route.mark_closed(self, name: Str, reason: Str) {
-  signed_in("admin").send(Server.hostels.close(seen_entry(@id(name)), reason))
-}
-
 test "a walker whose stop was closed last night is told so, and can plan from where they are"
     with scenarios, test_tabs {
   play(() => {
@@ -517,7 +514,7 @@ test "a period that began after last night isn't mentioned, but a mark is"
     tab = signed_in("ann").open_tab("/walks/{id}")
     expect tab.is_visible(still_best) and not tab.has_text(css("main"), "Roof repairs")
 
-    route.mark_closed("Tower", "Flood")
+    close_hostel(route.admin, route.id("Tower"), reason: "Flood")
     wait(5s)
     expect not tab.is_visible(still_best)
     expect tab.texts(css(".last-night > p"))[0]
@@ -531,7 +528,7 @@ test "last night's warning leaves the other warnings and offers as they are"
     (route, ann) = (small_route(), joined("ann"))
     tab = ann.open_tab("/walks/{save_walk(ann, route, first_day: date("2027-02-28"))}")
     add_period(route.admin, route.id("Barn"), once("2027-02-28", "2027-02-28"))
-    route.mark_closed("Barn", "Flood")
+    close_hostel(route.admin, route.id("Barn"), reason: "Flood")
     warning = "Barn in Barnton was closed on the night of 28 February 2027: Repairs; Flood"
     rate_again(route.rita, route.id("Cave"), 5)
     wait(5s)
@@ -561,7 +558,7 @@ table Closing      | takes_in_last_night: Bool {
 
 fn Route.close(self, name: Str, closing: Closing) {
   add_period(@admin, @id(name), match closing {
-    :marked => return @mark_closed(name, "Flood")
+    :marked => return close_hostel(@admin, @id(name), reason: "Flood")
     :just_last_night => once("2027-02-28", "2027-02-28", "Flood")
     :every_winter => every_year("12-01", "02-29", "Flood")
     :until_day_before => once("2027-02-01", "2027-02-27", "Flood")

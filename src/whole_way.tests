@@ -1,34 +1,19 @@
-import test_tabs { BrowserTab, css, open_tab }
+import test_tabs { BrowserTab, open_tab }
 import server/scenarios { wait }
-import ../share/listing { Details }
 import ../share/review { Stars }
 import ../share/route { Hostel, Km, Marker, Rating }
-import ./helpers/accounts { joined, signed_in }
 import ./helpers/dates { once }
 import ./helpers/listings { add_period, close_hostel }
-import ./helpers/reviewing { rate }
+import ./helpers/routes { Route, route_of }
+import ./helpers/screens { plan_shown }
 import ./main { play }
-import ./plans { Route, stops_shown }
-
-fn Route.list(edit self, name: Str, town: Str, km: Marker, stars: Stars?) {
-  id = @admin.send(Server.hostels.add(Details { name, town, km }))
-  if stars is some(given) { rate(@rita, id, given) }
-  @ids[name] = id
-}
+import ./plans
 
 // It has no hostel in Santiago yet.
 fn route_from_sarria() -> Route {
-  var route = Route { admin: signed_in("admin"), rita: joined("rita"), ids: Map() }
-  route.list("Gate", "Sarria", 0, none)
-  route.list("Mill", "Millton", 14, 5)
-  route.list("Cave", "Caveton", 22, 1)
-  route.list("Bridge", "Bridgeton", 30, 5)
+  var route = route_of([("Mill", 14, 5), ("Cave", 22, 1), ("Bridge", 30, 5)])
+  route.list("Gate", 0, none, town: "Sarria")
   route
-}
-
-fn plan_shown(tab: BrowserTab) -> Text {
-  worst = tab.texts(css(".stats .toned")).first() else return "no plan"
-  "{stops_shown(tab).join(" ")}, {worst}"
 }
 
 fn follow_link(address: Str) -> BrowserTab {
@@ -43,7 +28,7 @@ test "the link ends at the better hostel, whichever was listed first, and a walk
   play(() => {
     var route = route_from_sarria()
     for name in names {
-      route.list(name, "Santiago", 45, if name == "Abbey" { 5 } else { 1 })
+      route.list(name, 45, if name == "Abbey" { 5 } else { 1 }, town: "Santiago")
     }
 
     tab = follow_link("/")
@@ -59,9 +44,9 @@ test "the link ends at the better hostel, whichever was listed first, and a walk
 test "the link's destination goes by its first day and its limit" with scenarios, test_tabs {
   play(() => {
     var route = route_from_sarria()
-    route.list("Abbey", "Santiago", 45, 5)
-    route.list("Shed", "Santiago", 45, 1)
-    route.list("Inn", "Santiago", 44, 3)
+    route.list("Abbey", 45, 5, town: "Santiago")
+    route.list("Shed", 45, 1, town: "Santiago")
+    route.list("Inn", 44, 3, town: "Santiago")
     add_period(route.admin, route.id("Abbey"), once("2027-03-01", "2027-03-31"))
     expect plan_shown(follow_link("/")) == "Mill Bridge Inn, 3.0 ★"
     expect plan_shown(follow_link("/?first_day=2027-04-01")) == "Mill Bridge Abbey, 5.0 ★"
@@ -74,8 +59,8 @@ test "the link's destination goes by its first day and its limit" with scenarios
 test "a link that's on the screen follows a closure" with scenarios, test_tabs {
   play(() => {
     var route = route_from_sarria()
-    route.list("Abbey", "Santiago", 45, 5)
-    route.list("Shed", "Santiago", 45, 1)
+    route.list("Abbey", 45, 5, town: "Santiago")
+    route.list("Shed", 45, 1, town: "Santiago")
     tab = open_tab("/")
     close_hostel(route.admin, route.id("Abbey"))
     wait(5s)
@@ -138,9 +123,9 @@ test "no hostel near the end of the last town would be a better destination than
   set_time_limit(2m)
   play(() => {
     var route = route_from_sarria()
-    route.list("Shed", "Santiago", 45, 2)
+    route.list("Shed", 45, 2, town: "Santiago")
     for i, sketch in sketches {
-      route.list("{i}", "Santiago", Km(sketch.km), sketch.stars)
+      route.list("{i}", Km(sketch.km), sketch.stars, town: "Santiago")
       match sketch.closure {
         :never_closed => {}
         :marked => close_hostel(route.admin, route.id("{i}"))

@@ -7,15 +7,15 @@ import /share/route { Marker }
 import /src/hostels { Entry }
 import /src/periods
 
-// Lists a hostel in a town that's named after it, and returns its id.
-pub fn add_hostel(volunteer: TestClient, name: Str, km: Marker) -> Text {
-  volunteer.send(Server.hostels.add(Details { name, town: "{name}ton", km }))
+// Returns the new hostel's id. With no `town`, it's in one that's named after it.
+pub fn add_hostel(volunteer: TestClient, name: Str, km: Marker, town: Text? = none) -> Text {
+  volunteer.send(Server.hostels.add(Details { name, town: town else "{name}ton", km }))
 }
 
 pub fn seen_entry(id: Str) -> Seen<Entry> { Seen.of(anonymous().send(Server.hostels.entry(id))) }
 
-pub fn close_hostel(volunteer: TestClient, id: Str) {
-  volunteer.send(Server.hostels.close(seen_entry(id), "Closed for the winter"))
+pub fn close_hostel(volunteer: TestClient, id: Str, reason: Str = "Closed for the winter") {
+  volunteer.send(Server.hostels.close(seen_entry(id), reason))
 }
 
 pub fn edit_hostel(volunteer: TestClient, id: Str, make_edit: fn(edit Details)) {
