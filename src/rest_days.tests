@@ -1,47 +1,19 @@
 import tasks
 import test_tabs { BrowserTab, css }
 import time
-import server/scenarios { TestClient, kill, start, wait }
-import ./helpers/accounts { joined, signed_in }
-import ./helpers/dates { date, once, wait_until_march }
+import server/scenarios { kill, start, wait }
+import ./helpers/accounts { signed_in }
+import ./helpers/dates { once, wait_until_march }
 import ./helpers/listings { add_period, close_hostel, move_hostel }
 import ./helpers/reviewing { delete_review, rate, rate_again }
-import ./helpers/routes { gate_route, Route }
+import ./helpers/routes { gate_route }
+import ./helpers/saved_walks { march_walk }
 import ./helpers/screens { days_shown, still_best }
 import ./main { play }
-import ./walks { Detail }
-
-// Ann's walk is from the Gate by the Mill and the Tower to the Abbey, and begins on 10 March.
-data Scene { route: Route, ann: TestClient, id: Text }
-
-fn march_walk() -> Scene {
-  route = gate_route()
-  (ann, stops) = (joined("ann"), Seen.of(["Mill", "Tower", "Abbey"].map(name => route.id(name))))
-  id = ann.send(
-    Server.walks.save(route.id("Gate"), route.id("Abbey"), 15, stops, date("2027-03-10"))
-  )
-  Scene { route, ann, id }
-}
-
-fn Scene.rest_after(self, number: Int, name: Str, is_rest: Bool = false) {
-  @ann.send(Server.rest_days.add(@id, Seen.of(Day { number, hostel_id: @route.id(name), is_rest })))
-}
-
-fn Scene.remove_rest(self, number: Int, name: Str, is_rest: Bool = true) {
-  day = Day { number, hostel_id: @route.id(name), is_rest }
-  @ann.send(Server.rest_days.remove(@id, Seen.of(day)))
-}
-
-fn Scene.detail(self) -> Detail { @ann.send(Server.walks.detail(@id)) }
-
-fn Scene.nights_left(self) -> Text {
-  kept = @detail().kept else return "none"
-  kept.stops.map(stop => stop.name).join(" ")
-}
 
 test "a stop can have three rest days, and the start and the destination none" with scenarios {
   play(() => {
-    walk = march_walk()
+    walk = march_walk(gate_route())
     for _ in 0..3 { walk.rest_after(1, "Mill") }
     walk.rest_after(5, "Tower")
     for day in 1..=4 {
@@ -54,7 +26,7 @@ test "a stop can have three rest days, and the start and the destination none" w
       and e.message.contains("can't rest at the destination")
     kill()
     start([])
-    expect walk.nights_left() == "Mill Mill Mill Mill Tower Tower Abbey"
+    expect walk.kept_stops() == "Mill Mill Mill Mill Tower Tower Abbey"
 
     wait_until_march(14)
     expect walk.rest_after(1, "Mill") fails e and e.message.contains("already has 3 rest days")
@@ -63,7 +35,7 @@ test "a stop can have three rest days, and the start and the destination none" w
 
 test "a day that the walk doesn't have is refused, and a walking day isn't removed" with scenarios {
   play(() => {
-    walk = march_walk()
+    walk = march_walk(gate_route())
     for (day, name) in [(2, "Bridge"), (2, "Mill"), (4, "Abbey"), (-1, "Gate")] {
       expect walk.rest_after(day, name) fails e and e.message == walk_changed
       expect walk.remove_rest(day, name) fails e and e.message == walk_changed
@@ -72,25 +44,25 @@ test "a day that the walk doesn't have is refused, and a walking day isn't remov
     expect walk.remove_rest(2, "Tower") fails e and e.message == walk_changed
     expect walk.remove_rest(2, "Tower", is_rest: false) fails e
       and e.message == "That isn't a rest day."
-    expect walk.nights_left() == "Mill Tower Abbey"
+    expect walk.kept_stops() == "Mill Tower Abbey"
   })
 }
 
 test "a walker can rest where they slept last night, and can't change what's behind them"
     with scenarios {
   play(() => {
-    walk = march_walk()
+    walk = march_walk(gate_route())
     wait_until_march(11)
     walk.rest_after(1, "Mill")
-    expect walk.nights_left() == "Mill Tower Abbey"
+    expect walk.kept_stops() == "Mill Tower Abbey"
     walk.remove_rest(2, "Mill")
-    expect walk.nights_left() == "Tower Abbey"
+    expect walk.kept_stops() == "Tower Abbey"
     walk.rest_after(1, "Mill")
 
     wait_until_march(12)
     expect walk.remove_rest(2, "Mill") fails e and e.message.contains("is behind you")
     walk.rest_after(1, "Mill")
-    expect walk.nights_left() == "Mill Tower Abbey" and walk.detail().summary.nights_behind == 2
+    expect walk.kept_stops() == "Mill Tower Abbey" and walk.detail().summary.nights_behind == 2
 
     wait_until_march(14)
     expect walk.rest_after(1, "Mill") fails e and e.message.contains("too late to rest there")
@@ -101,14 +73,14 @@ test "a walker can rest where they slept last night, and can't change what's beh
 
 test "a rest day's night is checked, and so are the nights that it moves" with scenarios {
   play(() => {
-    walk = march_walk()
+    walk = march_walk(gate_route())
     add_period(walk.route.admin, walk.route.id("Mill"), once("2027-03-11", "2027-03-11"))
     add_period(walk.route.admin, walk.route.id("Abbey"), once("2027-03-13", "2027-03-13"))
     expect walk.detail().summary.problems.is_empty()
     walk.rest_after(1, "Mill")
     for today in [1, 11] {
       wait_until_march(today)
-      expect walk.nights_left() == "none"
+      expect walk.kept_stops() == "none"
         and walk.detail().summary.problems == [
           "Mill in Millton is closed on the night of 11 March 2027: Repairs",
           "Abbey in Abbeyton is closed on the night of 13 March 2027: Repairs",
@@ -117,14 +89,14 @@ test "a rest day's night is checked, and so are the nights that it moves" with s
 
     wait_until_march(12)
     walk.rest_after(3, "Tower")
-    expect walk.nights_left() == "Tower Tower Abbey"
+    expect walk.kept_stops() == "Tower Tower Abbey"
   })
 }
 
 test "a walker is told once that a stay is unrated, and of each night that's closed"
     with scenarios {
   play(() => {
-    walk = march_walk()
+    walk = march_walk(gate_route())
     for _ in 0..2 { walk.rest_after(1, "Mill") }
     delete_review(walk.route.rita, walk.route.id("Mill"))
     for today in [1, 11] {
@@ -143,7 +115,7 @@ test "a walker is told once that a stay is unrated, and of each night that's clo
 
 test "of two presses at once, one gets the third rest day, and one removes it" with scenarios {
   play(() => {
-    walk = march_walk()
+    walk = march_walk(gate_route())
     for _ in 0..2 { walk.rest_after(1, "Mill") }
     arrival = Day { number: 1, hostel_id: walk.route.id("Mill") }
     third = Seen.of(Day { ..arrival, number: 4, is_rest: true })
@@ -152,22 +124,20 @@ test "of two presses at once, one gets the third rest day, and one removes it" w
       added =
         tasks.map_index(2, i => tabs[i].post_call(Server.rest_days.add(walk.id, Seen.of(arrival))))
       expect added.count(reply => reply.status() == 200) == 1
-      expect walk.nights_left() == "Mill Mill Mill Mill Tower Abbey"
+      expect walk.kept_stops() == "Mill Mill Mill Mill Tower Abbey"
       removed = tasks.map_index(2, i => tabs[i].post_call(Server.rest_days.remove(walk.id, third)))
       expect removed.count(reply => reply.status() == 200) == 1
-      expect walk.nights_left() == "Mill Mill Mill Tower Abbey"
+      expect walk.kept_stops() == "Mill Mill Mill Tower Abbey"
     })
   })
 }
 
 // ## Through the page
 
-fn Scene.open(self) -> BrowserTab { @ann.open_tab("/walks/{@id}") }
-
 test "a rest day is a day of its own, and removing it leaves the walk as it was"
     with scenarios, test_tabs {
   play(() => {
-    walk = march_walk()
+    walk = march_walk(gate_route())
     (tab, before) = (walk.open(), walk.detail())
     expect tab.texts(css(".rest-button")) == ["Rest a day here", "Rest a day here"]
     tab.set_network(:lost_reply(1))
@@ -184,7 +154,7 @@ test "a rest day is a day of its own, and removing it leaves the walk as it was"
     expect tab.texts(css(".stats dd")) == ["3.0 ★", "4", "40.0 km", "15.0 km"]
     expect tab.texts(css(".stop-number")) == ["1", "3", "4"]
     expect tab.is_visible(still_best)
-    tab.visit(walk.route.address("Gate", "Abbey", "15") + "&first_day=2027-03-10")
+    tab.visit(walk.route.dated("2027-03-10", limit: "15"))
     expect tab.texts(css(".stats dd"))[1] == "3" and tab.count(css(".rest-button")) == 0
     tab.click("My walks")
     expect tab.is_visible("4 days of up to 15.0 km, from Mar 10, 2027")
@@ -198,7 +168,7 @@ test "a rest day is a day of its own, and removing it leaves the walk as it was"
 test "a fourth rest day is refused, and a new first day keeps the others"
     with scenarios, test_tabs {
   play(() => {
-    tab = march_walk().open()
+    tab = march_walk(gate_route()).open()
     for day in [1, 1, 1, 5, 1] { tab.click("Rest a day here, after day {day}") }
     expect tab.has_text(css("body"), "That stop already has 3 rest days, which is the most.")
     expect days_shown(tab)[3..] == [
@@ -219,7 +189,7 @@ test "a fourth rest day is refused, and a new first day keeps the others"
 test "rest days can be added and removed among stops that no longer work"
     with scenarios, test_tabs {
   play(() => {
-    walk = march_walk()
+    walk = march_walk(gate_route())
     add_period(walk.route.admin, walk.route.id("Tower"), once("2027-03-12", "2027-03-12"))
     tab = walk.open()
     tab.click("Rest a day here, after day 1")
@@ -234,13 +204,13 @@ test "rest days can be added and removed among stops that no longer work"
     tab.click("Rest a day here, after day 1")
     expect tab.count(css(".problems")) == 0
     for _ in 0..2 { tab.click("Remove rest day, day 2") }
-    expect walk.nights_left() == "Mill Tower Abbey"
+    expect walk.kept_stops() == "Mill Tower Abbey"
   })
 }
 
 test "a walker stays on where they slept last night, and then once more" with scenarios, test_tabs {
   play(() => {
-    walk = march_walk()
+    walk = march_walk(gate_route())
     wait_until_march(11)
     tab = walk.open()
     tab.click("Rest a day here, after day 1")
@@ -273,7 +243,7 @@ fn night_to_rate(tab: BrowserTab, name: Str) -> Text {
 
 test "a stay is listed once, and is rated for its latest night" with scenarios, test_tabs {
   play(() => {
-    walk = march_walk()
+    walk = march_walk(gate_route())
     walk.rest_after(1, "Mill")
     wait_until_march(13)
     tab = walk.open()
@@ -294,10 +264,10 @@ test "a stay is rated just if the walker's review is of one of its nights"
     (11, "11", "Rated"),
   )
   play(() => {
-    walk = march_walk()
+    walk = march_walk(gate_route())
     walk.rest_after(1, "Mill")
     wait_until_march(today)
-    rate(walk.ann, walk.route.id("Mill"), 4, night: "2027-03-{reviewed}")
+    rate(walk.walker, walk.route.id("Mill"), 4, night: "2027-03-{reviewed}")
     expect walk.open().texts(css(".past-nights .status")).join(", ") == status
   })
 }
@@ -305,7 +275,7 @@ test "a stay is rated just if the walker's review is of one of its nights"
 test "a page that's been open since yesterday can't add a rest day too late"
     with scenarios, test_tabs {
   play(() => {
-    walk = march_walk()
+    walk = march_walk(gate_route())
     walk.rest_after(1, "Mill")
     wait((time.parse("2027-03-12T22:59:50Z") else never) - Clock.now())
     tab = walk.open()
@@ -326,7 +296,7 @@ test "a page that's been open since yesterday can't add a rest day too late"
 
 test "a plan that ties is offered only if it has fewer walking days" with scenarios, test_tabs {
   play(() => {
-    var walk = march_walk()
+    var walk = march_walk(gate_route())
     for _ in 0..2 { walk.rest_after(1, "Mill") }
     walk.route.list("Inn", 12, 5)
     expect walk.detail().advice?.plan?.stops[0].name == "Inn"
@@ -340,7 +310,7 @@ test "a plan that ties is offered only if it has fewer walking days" with scenar
 
 test "stops that only a rest day makes possible are still the best" with scenarios, test_tabs {
   play(() => {
-    var walk = march_walk()
+    var walk = march_walk(gate_route())
     add_period(walk.route.admin, walk.route.id("Tower"), once("2027-03-01", "2027-03-13"))
     for _ in 0..3 { walk.rest_after(1, "Mill") }
     expect walk.detail().advice?.plan is none and walk.open().is_visible(still_best)
@@ -352,7 +322,7 @@ test "stops that only a rest day makes possible are still the best" with scenari
 test "tonight's rest can be the worst night, but the same stops aren't offered without it"
     with scenarios, test_tabs {
   play(() => {
-    var walk = march_walk()
+    var walk = march_walk(gate_route())
     walk.rest_after(1, "Mill")
     rate_again(walk.route.rita, walk.route.id("Mill"), 2)
     wait_until_march(11)
@@ -367,7 +337,7 @@ test "tonight's rest can be the worst night, but the same stops aren't offered w
 test "switching keeps the rest days behind the walker, and drops the others"
     with scenarios, test_tabs {
   play(() => {
-    var walk = march_walk()
+    var walk = march_walk(gate_route())
     walk.rest_after(1, "Mill")
     walk.rest_after(3, "Tower")
     wait_until_march(12)
@@ -387,7 +357,7 @@ test "switching keeps the rest days behind the walker, and drops the others"
 test "a plan in place of stops that no longer work drops today's rest too"
     with scenarios, test_tabs {
   play(() => {
-    walk = march_walk()
+    walk = march_walk(gate_route())
     walk.rest_after(2, "Tower")
     for _ in 0..3 { walk.rest_after(1, "Mill") }
     close_hostel(walk.route.admin, walk.route.id("Mill"))
@@ -403,7 +373,7 @@ test "a plan in place of stops that no longer work drops today's rest too"
 test "a switch is refused if it would drop a rest day that the walker wasn't told of"
     with scenarios, test_tabs {
   play(() => {
-    var walk = march_walk()
+    var walk = march_walk(gate_route())
     walk.route.list("Farm", 25, 5)
     tab = walk.open()
     expect tab.count(css(".dropped-rests")) == 0
@@ -411,10 +381,10 @@ test "a switch is refused if it would drop a rest day that the walker wasn't tol
     tab.click("Switch to it")
     walk.rest_after(1, "Mill")
     wait(10s)
-    expect tab.has_text(css("body"), walk_changed) and walk.nights_left() == "Mill Mill Tower Abbey"
+    expect tab.has_text(css("body"), walk_changed) and walk.kept_stops() == "Mill Mill Tower Abbey"
 
     tab.set_network(:ok)
     tab.click("Switch to it")
-    expect walk.nights_left() == "Mill Farm Abbey"
+    expect walk.kept_stops() == "Mill Farm Abbey"
   })
 }

@@ -5,22 +5,10 @@ import ./helpers/dates { date, every_year, once, wait_until_march }
 import ./helpers/listings { add_period, change_period, close_hostel, move_hostel, seen_entry }
 import ./helpers/reviewing { delete_review, rate, rate_again }
 import ./helpers/routes { Route, small_route, winter_route }
+import ./helpers/saved_walks { march_walk, save_walk, small_walk }
 import ./helpers/screens { days_shown, still_best, stops_shown }
 import ./main { play }
 import ./rest_days { Day }
-
-fn Route.seen(self, names: [Str]) -> Seen<List<Text>> { Seen.of(names.map(name => @id(name))) }
-
-// Saves the best walk from the Abbey to the End at 20 km a day, and returns its id.
-pub fn save_walk(walker: TestClient, route: Route, first_day: time.Date? = none) -> Text {
-  stops = route.seen(["Barn", "Dome", "End"])
-  walker.send(Server.walks.save(route.id("Abbey"), route.id("End"), 20, stops, first_day))
-}
-
-fn kept_stops(walker: TestClient, id: Str) -> Text {
-  kept = walker.send(Server.walks.detail(id)).kept else return "none"
-  kept.stops.map(stop => stop.name).join(" ")
-}
 
 fn problems(walker: TestClient) -> List<Text> { walker.send(Server.walks.list())[0].problems }
 
@@ -28,13 +16,13 @@ test "a saved walk outlasts a restart, and keeps its stops until the walker take
     with scenarios {
   play(() => {
     (route, ann) = (small_route(), joined("ann"))
-    id = save_walk(ann, route)
+    walk = small_walk(ann, route)
     kill()
     start([])
     rate_again(route.rita, route.id("Cave"), 5)
-    expect kept_stops(ann, id) == "Barn Dome End" and problems(ann).is_empty()
-    ann.send(Server.walks.replan(id, 1, route.seen(["Cave", "End"])))
-    expect kept_stops(ann, id) == "Cave End"
+    expect walk.kept_stops() == "Barn Dome End" and problems(ann).is_empty()
+    ann.send(Server.walks.replan(walk.id, 1, route.seen(["Cave", "End"])))
+    expect walk.kept_stops() == "Cave End"
   })
 }
 
@@ -42,14 +30,14 @@ test "stops that no longer keep the rules aren't given as a plan, and the walker
     with scenarios {
   play(() => {
     (route, ann) = (small_route(), joined("ann"))
-    (id, dome) = (save_walk(ann, route), route.id("Dome"))
+    (walk, dome) = (small_walk(ann, route), route.id("Dome"))
     move_hostel(route.admin, dome, 42.6)
     expect problems(ann) == ["The day to Dome in Dometon is now 20.1 km."]
-      and kept_stops(ann, id) == "none"
+      and walk.kept_stops() == "none"
     move_hostel(route.admin, dome, 22.5)
     expect problems(ann)[0] == "Dome in Dometon is now listed at km 22.5, which is out of order."
     move_hostel(route.admin, dome, 42.5)
-    expect kept_stops(ann, id) == "Barn Dome End"
+    expect walk.kept_stops() == "Barn Dome End"
 
     delete_review(route.rita, dome)
     expect problems(ann) == ["Dome in Dometon no longer has a rating."]
@@ -63,27 +51,27 @@ test "stops that no longer keep the rules aren't given as a plan, and the walker
     delete_review(route.rita, route.id("End"))
     route.admin.send(Server.hostels.remove(seen_entry(route.id("End"))))
     expect problems(ann) == ["The destination is no longer on the list."]
-    expect ann.send(Server.walks.replan(id, 1, route.seen([]))) fails e and e.kind is :invalid
+    expect ann.send(Server.walks.replan(walk.id, 1, route.seen([]))) fails e and e.kind is :invalid
   })
 }
 
 test "a night that's behind the walker is neither checked nor planned again" with scenarios {
   play(() => {
     (route, ann) = (small_route(), joined("ann"))
-    id = save_walk(ann, route, first_day: date("2027-03-01"))
+    walk = small_walk(ann, route, first_day: date("2027-03-01"))
     close_hostel(route.admin, route.id("Barn"))
     expect problems(ann) == [
       "Barn in Barnton has closed. That includes the night of 1 March 2027: Closed for the winter",
     ]
     wait(15h)
-    expect kept_stops(ann, id) == "Dome End"
+    expect walk.kept_stops() == "Dome End"
 
     close_hostel(route.admin, route.id("Dome"))
-    ann.send(Server.walks.replan(id, 2, route.seen(["Cave", "End"])))
-    detail = ann.send(Server.walks.detail(id))
+    ann.send(Server.walks.replan(walk.id, 2, route.seen(["Cave", "End"])))
+    detail = walk.detail()
     expect detail.past_nights.map(night => night.hostel.name) == ["Barn"]
       and detail.summary.days == 3
-    expect kept_stops(ann, id) == "Cave End"
+    expect walk.kept_stops() == "Cave End"
   })
 }
 
@@ -93,7 +81,7 @@ test "a walk may be dated long ago or far ahead" with scenarios {
     for (first_day, behind) in [
       ("2000-01-01", 3), ("2027-02-26", 3), ("2027-02-27", 2), ("9999-12-31", 0),
     ] {
-      detail = ann.send(Server.walks.detail(save_walk(ann, route, first_day: date(first_day))))
+      detail = small_walk(ann, route, first_day: date(first_day)).detail()
       expect detail.summary.nights_behind == behind and (detail.kept is none) == (behind == 3)
     }
   })
@@ -102,11 +90,11 @@ test "a walk may be dated long ago or far ahead" with scenarios {
 test "only the plan that's best now can be saved" with scenarios {
   play(() => {
     (route, ann) = (small_route(), joined("ann"))
-    made_up = Server.walks.save(route.id("Abbey"), route.id("End"), 20, route.seen(["End"]), none)
-    expect ann.send(made_up) fails e and e.message.contains("The plan has changed")
+    expect save_walk(ann, route, ["Abbey", "End"], 20, none) fails e
+      and e.message.contains("The plan has changed")
     for name in ["Dome", "Cave"] {
       close_hostel(route.admin, route.id(name))
-      expect save_walk(ann, route) fails e and e.message.contains("The plan has changed")
+      expect small_walk(ann, route) fails e and e.message.contains("The plan has changed")
     }
   })
 }
@@ -114,14 +102,15 @@ test "only the plan that's best now can be saved" with scenarios {
 test "not even an admin can see, change or delete someone else's walk" with scenarios {
   play(() => {
     (route, ann) = (small_route(), joined("ann"))
-    id = save_walk(ann, route)
-    expect save_walk(anonymous(), route) fails e and e.kind is :signed_out
+    walk = small_walk(ann, route)
+    expect small_walk(anonymous(), route) fails e and e.kind is :signed_out
     for other in [route.admin, route.rita] {
       expect other.send(Server.walks.list()).is_empty()
-      expect other.send(Server.walks.detail(id)) fails e and e.kind is :not_found
-      expect other.send(Server.walks.delete(id)) fails e and e.kind is :not_found
-      expect other.send(Server.walks.replan(id, 1, route.seen([]))) fails e and e.kind is :not_found
-      expect other.send(Server.walks.reschedule(id, Edit.of(Schedule {}, Schedule {}))) fails e
+      expect other.send(Server.walks.detail(walk.id)) fails e and e.kind is :not_found
+      expect other.send(Server.walks.delete(walk.id)) fails e and e.kind is :not_found
+      expect other.send(Server.walks.replan(walk.id, 1, route.seen([]))) fails e
+        and e.kind is :not_found
+      expect other.send(Server.walks.reschedule(walk.id, Edit.of(Schedule {}, Schedule {}))) fails e
         and e.kind is :not_found
     }
   })
@@ -130,10 +119,10 @@ test "not even an admin can see, change or delete someone else's walk" with scen
 test "a walker who has fifty walks is asked to delete one" with scenarios {
   play(() => {
     (route, ann) = (small_route(), joined("ann"))
-    ids = List.filled_by(50, _ => save_walk(ann, route))
-    expect save_walk(ann, route) fails e and e.message.contains("Delete one")
-    ann.send(Server.walks.delete(ids[0]))
-    _ = save_walk(ann, route)
+    saved = List.filled_by(50, _ => small_walk(ann, route))
+    expect small_walk(ann, route) fails e and e.message.contains("Delete one")
+    ann.send(Server.walks.delete(saved[0].id))
+    _ = small_walk(ann, route)
   })
 }
 
@@ -183,7 +172,7 @@ test "a first day before 2000 is refused, in a new walk or a moved one" with sce
     (tab, beside_field) =
       (ann.open_tab(route.address("Abbey", "End", "20")), css("label + .field-error"))
     for first_day in ["0027-05-01", "1999-12-31"] {
-      expect save_walk(ann, route, date(first_day)) fails e
+      expect small_walk(ann, route, date(first_day)) fails e
         and (e.field, e.message) == ("first_day", "Check the year.")
     }
 
@@ -207,7 +196,7 @@ test "a walker whose stop closes takes a new plan, and later a better one"
     with scenarios, test_tabs {
   play(() => {
     (route, ann) = (small_route(), joined("ann"))
-    _ = save_walk(ann, route)
+    _ = small_walk(ann, route)
     close_hostel(route.admin, route.id("Dome"))
     tab = ann.open_tab("/walks")
     expect tab.texts(css(".status")) == ["Needs new stops"]
@@ -254,20 +243,20 @@ test "a save that a closure overtakes is refused, and a lost reply saves it once
 test "a new plan that midnight overtakes isn't saved a day late" with scenarios, test_tabs {
   play(() => {
     (route, ann) = (small_route(), joined("ann"))
-    id = save_walk(ann, route, first_day: date("2027-03-01"))
+    walk = small_walk(ann, route, first_day: date("2027-03-01"))
     close_hostel(route.admin, route.id("Dome"))
     wait((time.parse("2027-03-01T22:59:57Z") else never) - Clock.now())
-    tab = ann.open_tab("/walks/{id}")
+    tab = walk.open()
     expect stops_shown(tab) == ["Cave", "End"]
     tab.set_network(:offline)
     tab.click("Use the new plan")
     wait(5s)
     tab.set_network(:ok)
     wait(20s)
-    expect kept_stops(ann, id) == "none" and tab.has_text(css("body"), "The plan has changed")
+    expect walk.kept_stops() == "none" and tab.has_text(css("body"), "The plan has changed")
 
     tab.click("Use the new plan")
-    expect kept_stops(ann, id) == "Cave End"
+    expect walk.kept_stops() == "Cave End"
   })
 }
 
@@ -275,7 +264,7 @@ test "the list says how each walk stands, with the newest first" with scenarios,
   play(() => {
     (route, ann) = (small_route(), joined("ann"))
     for first_day in ["2027-02-26", "2027-02-27", "2027-03-01"] {
-      _ = save_walk(ann, route, first_day: date(first_day))
+      _ = small_walk(ann, route, first_day: date(first_day))
     }
 
     tab = ann.open_tab("/walks")
@@ -290,7 +279,7 @@ test "a review from an earlier pilgrimage doesn't make last night rated" with sc
   play(() => {
     (route, ann) = (small_route(), joined("ann"))
     rate(ann, route.id("Barn"), 4, night: "2021-06-01")
-    tab = ann.open_tab("/walks/{save_walk(ann, route, first_day: date("2027-02-28"))}")
+    tab = small_walk(ann, route, first_day: date("2027-02-28")).open()
     expect tab.texts(css(".past-nights .status")) == ["Rated for Jun 1, 2021"]
   })
 }
@@ -304,7 +293,7 @@ test "a night is shown as rated just if the walker's own review is of that night
       rate(ann, route.id(name), 5, night: "2027-02-{reviewed_day}")
     }
 
-    tab = ann.open_tab("/walks/{save_walk(ann, route, first_day: date("2027-02-25"))}")
+    tab = small_walk(ann, route, first_day: date("2027-02-25")).open()
     rated = [25, 27].map(day => {
       if day == reviewed_day { Text("Rated") } else { "Rated for Feb {reviewed_day}, 2027" }
     })
@@ -316,9 +305,9 @@ test "a night is shown as rated just if the walker's own review is of that night
 test "a plan that sleeps as well in fewer days is offered too" with scenarios, test_tabs {
   play(() => {
     (route, ann) = (small_route(), joined("ann"))
-    id = save_walk(ann, route)
+    walk = small_walk(ann, route)
     rate_again(route.rita, route.id("Cave"), 3)
-    expect ann.open_tab("/walks/{id}").is_visible("Its worst night is 3.0, and it takes 2 days.")
+    expect walk.open().is_visible("Its worst night is 3.0, and it takes 2 days.")
   })
 }
 
@@ -326,9 +315,9 @@ test "a walker whose destination closes can still see where they've booked"
     with scenarios, test_tabs {
   play(() => {
     (route, ann) = (small_route(), joined("ann"))
-    id = save_walk(ann, route, first_day: date("2027-03-05"))
+    walk = small_walk(ann, route, first_day: date("2027-03-05"))
     close_hostel(route.admin, route.id("End"))
-    expect ann.open_tab("/walks/{id}").texts(css(".saved-stops li")) == [
+    expect walk.open().texts(css(".saved-stops li")) == [
       "Day 1 Fri, Mar 5 Barn Barnton · km 22.5 Rest a day here 4.0 ★",
       "Day 2 Sat, Mar 6 Dome Dometon · km 38.0 Rest a day here 3.0 ★",
       "Day 3 Sun, Mar 7 End Endton · km 50.0 closed",
@@ -357,11 +346,11 @@ test "whatever happens to a hostel, a walk's page shows every saved stop that's 
   (name, mishap) = (each("Abbey", "Barn", "Dome", "End"), each(Mishap.all))
   play(() => {
     (route, ann) = (small_route(), joined("ann"))
-    ids = ["2027-03-05", "2027-02-28", "2027-02-27"].map(day => save_walk(ann, route, date(day)))
+    saved = ["2027-03-05", "2027-02-28", "2027-02-27"].map(day => small_walk(ann, route, date(day)))
     route.suffer(name, mishap)
     still_listed = ["Barn", "Dome", "End"].filter(stop => stop != name or mishap is not :is_removed)
-    for id in ids {
-      tab = ann.open_tab("/walks/{id}")
+    for walk in saved {
+      tab = walk.open()
       is_sound = tab.count(css(".problems")) == 0
       ahead = if is_sound { stops_shown(tab) } else { tab.texts(css(".saved-stops .place a")) }
       expect (tab.texts(css(".past-nights .place a")) + ahead).join(" ") == still_listed.join(" ")
@@ -403,10 +392,9 @@ test "a walk keeps its stops when it's moved, and they're checked on the new dat
 test "a walker whose stop is closed on its own night takes a new plan for the remaining dates"
     with scenarios, test_tabs {
   play(() => {
-    (route, _) = (winter_route(), joined("ann"))
-    (stops, abbey) = (route.seen(["Bridge", "Abbey"]), route.id("Abbey"))
-    id = signed_in("ann")
-      .send(Server.walks.save(route.id("Gate"), abbey, 20, stops, date("2027-04-01")))
+    route = winter_route()
+    walk = save_walk(joined("ann"), route, ["Gate", "Bridge", "Abbey"], 20, date("2027-04-01"))
+    abbey = route.id("Abbey")
     add_period(route.admin, abbey, once("2027-04-03", "2027-04-05"))
     expect problems(signed_in("ann")).is_empty()
 
@@ -414,7 +402,7 @@ test "a walker whose stop is closed on its own night takes a new plan for the re
     change_period(signed_in("admin"), abbey, once("2027-04-02", "2027-04-02"))
     tab = signed_in("ann").open_tab("/walks")
     expect tab.texts(css(".status")) == ["Needs new stops"]
-    tab.visit("/walks/{id}")
+    tab.visit("/walks/{walk.id}")
     expect tab.texts(css(".problems li"))
       == ["Abbey in Abbeyton is closed on the night of 2 April 2027: Repairs"]
     expect stops_shown(tab) == ["Tower", "Abbey"]
@@ -429,18 +417,18 @@ test "a walk that the dates prevent is shown why, and is offered limits but no l
     with scenarios, test_tabs {
   play(() => {
     (route, ann) = (small_route(), joined("ann"))
-    id = save_walk(ann, route, first_day: date("2027-02-28"))
+    walk = small_walk(ann, route, first_day: date("2027-02-28"))
     for name in ["Cave", "Dome"] {
       add_period(route.admin, route.id(name), every_year("03-01", "03-09"))
     }
 
     add_period(route.admin, route.id("Dome"), once("2027-02-01", "2027-03-01"))
-    tab = ann.open_tab("/walks/{id}")
+    tab = walk.open()
     expect tab.texts(css(".problems li"))
       == ["Dome in Dometon is closed on the night of 1 March 2027: Winter; Repairs"]
     expect tab.is_visible("You can't get beyond your start, in Barnton")
     expect tab.texts(css(".offer")) == ["Up to 27.5 km a day Worst night 5.0, in 1 day"]
-    expect ann.send(Server.walks.detail(id)).advice?.later_start is none
+    expect walk.detail().advice?.later_start is none
     tab.click(css(".offer"))
     expect tab.address() == route.dated("2027-03-01", from: "Barn", to: "End", limit: "27.5")
   })
@@ -450,7 +438,7 @@ test "a closed night is told even if the walk has also lost a hostel" with scena
   lost = each("Abbey", "Barn", "End")
   play(() => {
     (route, ann) = (small_route(), joined("ann"))
-    _ = save_walk(ann, route, first_day: date("2027-05-01"))
+    _ = small_walk(ann, route, first_day: date("2027-05-01"))
     route.suffer(lost, :is_removed)
     add_period(route.admin, route.id("Dome"), once("2027-05-02", "2027-05-02"))
     expect problems(ann)[1..] == ["Dome in Dometon is closed on the night of 2 May 2027: Repairs"]
@@ -460,31 +448,23 @@ test "a closed night is told even if the walk has also lost a hostel" with scena
 test "stops can't be saved for dates that they weren't planned for" with scenarios {
   play(() => {
     (route, ann) = (winter_route(), joined("ann"))
-    stops = route.seen(["Bridge", "Abbey"])
     for first_day in [some(date("2027-03-31")), none] {
-      expect ann.send(
-        Server.walks.save(route.id("Gate"), route.id("Abbey"), 20, stops, first_day)
-      ) fails e and e.message.contains("The plan has changed")
+      expect save_walk(ann, route, ["Gate", "Bridge", "Abbey"], 20, first_day) fails e
+        and e.message.contains("The plan has changed")
     }
   })
 }
 
 // ## When last night's stop was closed
 
-// Ann's walk is by the Mill on 10 March and the Tower on 11 March to the Abbey. Returns its id.
-fn save_march_walk(route: Route) -> Text {
-  (from, to, stops) = (route.id("Gate"), route.id("Abbey"), route.seen(["Mill", "Tower", "Abbey"]))
-  joined("ann").send(Server.walks.save(from, to, 15, stops, date("2027-03-10")))
-}
-
 test "a walker whose stop was closed last night is told so, and can plan from where they are"
     with scenarios, test_tabs {
   play(() => {
     route = winter_route()
-    id = save_march_walk(route)
+    walk = march_walk(route)
     add_period(route.admin, route.id("Tower"), once("2027-03-11", "2027-03-20", "Roof repairs"))
     wait_until_march(12)
-    tab = signed_in("ann").open_tab("/walks/{id}")
+    tab = walk.open()
     expect not tab.is_visible(still_best)
     expect tab.texts(css(".last-night > p")) == [
       "Tower in Towerton was closed on the night of 11 March 2027: Roof repairs",
@@ -498,7 +478,7 @@ test "a walker whose stop was closed last night is told so, and can plan from wh
     tab.close()
 
     wait_until_march(13)
-    finished = signed_in("ann").open_tab("/walks/{id}")
+    finished = walk.open()
     expect finished.texts(css(".past-nights .place a")) == ["Mill", "Tower", "Abbey"]
     expect not finished.has_text(css("main"), "closed")
   })
@@ -508,10 +488,10 @@ test "a period that began after last night isn't mentioned, but a mark is"
     with scenarios, test_tabs {
   play(() => {
     route = winter_route()
-    id = save_march_walk(route)
+    walk = march_walk(route)
     add_period(route.admin, route.id("Tower"), once("2027-03-12", "2027-03-20", "Roof repairs"))
     wait_until_march(12)
-    tab = signed_in("ann").open_tab("/walks/{id}")
+    tab = walk.open()
     expect tab.is_visible(still_best) and not tab.has_text(css("main"), "Roof repairs")
 
     close_hostel(route.admin, route.id("Tower"), reason: "Flood")
@@ -526,7 +506,7 @@ test "last night's warning leaves the other warnings and offers as they are"
     with scenarios, test_tabs {
   play(() => {
     (route, ann) = (small_route(), joined("ann"))
-    tab = ann.open_tab("/walks/{save_walk(ann, route, first_day: date("2027-02-28"))}")
+    tab = small_walk(ann, route, first_day: date("2027-02-28")).open()
     add_period(route.admin, route.id("Barn"), once("2027-02-28", "2027-02-28"))
     close_hostel(route.admin, route.id("Barn"), reason: "Flood")
     warning = "Barn in Barnton was closed on the night of 28 February 2027: Repairs; Flood"
@@ -572,10 +552,10 @@ test "on any day of a walk, its page warns just if today sets out from a stop th
   (name, closing) = (each("Abbey", "Barn", "Dome", "End"), each(Closing.all))
   play(() => {
     (route, ann) = (small_route(), joined("ann"))
-    id = save_walk(ann, route)
-    ann.send(Server.rest_days.add(id, Seen.of(Day { number: 1, hostel_id: route.id("Barn") })))
+    walk = small_walk(ann, route)
+    walk.rest_after(1, "Barn")
     route.close(name, closing)
-    tab = ann.open_tab("/walks/{id}")
+    tab = walk.open()
     expect tab.count(css(".last-night")) == 0
     for (first_day, last_stop) in [
       ("03-01", ""), ("02-28", "Barn"), ("02-27", "Barn"), ("02-26", "Dome"), ("02-25", ""),

@@ -1,5 +1,6 @@
 // The routes that scenes are played on. The admin lists each hostel, and Rita gives it its one
 // review.
+import calls { Seen }
 import server/scenarios { TestClient }
 import /share/review { Stars }
 import /share/route { Marker }
@@ -58,3 +59,6 @@ pub fn Route.dated(
 ) -> Text {
   "{@address(from, to, limit)}&first_day={first_day}"
 }
+
+// These stops, as a page that showed them would send them back.
+pub fn Route.seen(self, names: [Str]) -> Seen<List<Text>> { Seen.of(names.map(name => @id(name))) }
