@@ -1,4 +1,6 @@
-import ./planner { dated_route, DatedSketch, drawn_route, hostel, may_day, Reach, Sketch, whole_trip }
+import ./helpers/drawn_routes {
+  dated_route, DatedSketch, drawn_route, hostel, may_day, Reach, Sketch, whole_trip,
+}
 
 fn advice_for(hostels: [Hostel], limit: DailyLimit) -> Advice {
   for_trip(whole_trip(hostels, limit), hostels)

@@ -1,5 +1,6 @@
 import ./helpers/dates { date, once }
-import ./planner { can_walk, dated_route, DatedSketch, hostel, Reach, whole_trip }
+import ./helpers/drawn_routes { dated_route, DatedSketch, hostel, Reach, whole_trip }
+import ./helpers/every_choice { can_walk }
 
 test "the later first day is the first on which any choice of stops is a plan" (
   sketches: [DatedSketch; 8],

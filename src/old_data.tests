@@ -1,13 +1,4 @@
-// test/old_data is a store that the first release wrote, with rows that can no longer be entered.
-// It has "Santa María" in "León", "Santa Maria" in "Leon", and a hostel whose name and town are
-// each a zero-width space. The admin has a review of the second for the night of 0027-01-05, and a
-// walk to it whose first day is 0027-05-01.
-//
-// test/undated_walk is from the last release without closed periods. It has the hostels of
-// `winter_route`, and the admin's walk by the Bridge to the Abbey, with no first day.
-//
-// test/walk_before_rests is from the last release without rest days. It has the same hostels, and
-// the admin's walk by the Mill and the Tower to the Abbey, with no first day.
+// Opens stores that earlier releases wrote.
 import test_tabs { css }
 import server/scenarios { anonymous, checkpoint, wait }
 import ./helpers/accounts { mailed_code, signed_in }
@@ -19,24 +10,38 @@ import ./hostels
 import ./main { play_on }
 import ./reset
 
-const head: [u8] = embed "../test/old_data/state.0"
-const journal: [u8] = embed "../test/old_data/state.1"
-const journal_end: [u8] = embed "../test/old_data/state.end"
+// From the first release, with rows that can no longer be entered. It has "Santa María" in "León",
+// "Santa Maria" in "Leon", and a hostel whose name and town are each a zero-width space. The admin
+// has a review of the second for the night of 0027-01-05, and a walk to it from 0027-05-01.
+const first_release_head: [u8] = embed "../test/old_data/state.0"
+const first_release_journal: [u8] = embed "../test/old_data/state.1"
+const first_release_end: [u8] = embed "../test/old_data/state.end"
 
-const later_head: [u8] = embed "../test/undated_walk/state.0"
-const later_journal: [u8] = embed "../test/undated_walk/state.1"
-const later_journal_end: [u8] = embed "../test/undated_walk/state.end"
+// From the last release without closed periods. It has the hostels of `gate_route`, and the admin's
+// walk by the Bridge to the Abbey, with no first day.
+const before_periods_head: [u8] = embed "../test/undated_walk/state.0"
+const before_periods_journal: [u8] = embed "../test/undated_walk/state.1"
+const before_periods_end: [u8] = embed "../test/undated_walk/state.end"
 
-const third_head: [u8] = embed "../test/walk_before_rests/state.0"
-const third_journal: [u8] = embed "../test/walk_before_rests/state.1"
-const third_journal_end: [u8] = embed "../test/walk_before_rests/state.end"
+// From the last release without rest days. It has the same hostels, and the admin's walk by the
+// Mill and the Tower to the Abbey, with no first day.
+const before_rest_days_head: [u8] = embed "../test/walk_before_rests/state.0"
+const before_rest_days_journal: [u8] = embed "../test/walk_before_rests/state.1"
+const before_rest_days_end: [u8] = embed "../test/walk_before_rests/state.end"
 
-fn play_on_old_data(scene: fn()) { play_on_store(head, journal, journal_end, scene) }
+type OldStore = first_release | before_periods | before_rest_days
 
-fn play_on_store(first: [u8], second: [u8], end: [u8], scene: fn()) {
+table parts_of(store: OldStore) -> ([u8], [u8], [u8]) {
+  :first_release    => (first_release_head, first_release_journal, first_release_end)
+  :before_periods   => (before_periods_head, before_periods_journal, before_periods_end)
+  :before_rest_days => (before_rest_days_head, before_rest_days_journal, before_rest_days_end)
+}
+
+fn play_on_store(store: OldStore, scene: fn()) {
+  (head, journal, end) = parts_of(store)
   files: [(Str, [u8])] = [
-    ("data/state.0", first),
-    ("data/state.1", second),
+    ("data/state.0", head),
+    ("data/state.1", journal),
     ("data/state.end", end),
   ]
   play_on(files, () => {
@@ -54,7 +59,7 @@ fn hostel_at(km: Int) -> Text {
 }
 
 test "every old hostel stays, and can be reviewed, edited, closed and renamed" with scenarios {
-  play_on_old_data(() => {
+  play_on_store(:first_release, () => {
     admin = signed_in("admin")
     listed = admin.send(Server.hostels.list())
     expect listed.map(it => "{it.name}/{it.town}")
@@ -75,7 +80,7 @@ test "every old hostel stays, and can be reviewed, edited, closed and renamed" w
 }
 
 test "an old hostel can't be given a new name that's taken or invisible" with scenarios {
-  play_on_old_data(() => {
+  play_on_store(:first_release, () => {
     admin = signed_in("admin")
     expect edit_hostel(admin, hostel_at(20), (edit it) => {
       (it.name, it.town) = ("Santa María", "León")
@@ -87,7 +92,7 @@ test "an old hostel can't be given a new name that's taken or invisible" with sc
 }
 
 test "a review of the year 27 opens, and can be corrected" with scenarios, test_tabs {
-  play_on_old_data(() => {
+  play_on_store(:first_release, () => {
     admin = signed_in("admin")
     tab = admin.open_tab("/hostels/{hostel_at(20)}")
     tab.click("Change review")
@@ -105,7 +110,7 @@ test "a review of the year 27 opens, and can be corrected" with scenarios, test_
 
 test "a walk of the year 27 opens, and can be corrected or deleted" with scenarios, test_tabs {
   is_corrected = each(true, false)
-  play_on_old_data(() => {
+  play_on_store(:first_release, () => {
     tab = signed_in("admin").open_tab("/walks")
     expect tab.texts(css(".status")) == ["Finished"]
     tab.click("León to Leon")
@@ -124,7 +129,7 @@ test "a walk of the year 27 opens, and can be corrected or deleted" with scenari
 }
 
 test "an old walk with no first day is checked as if it set out today" with scenarios, test_tabs {
-  play_on_store(later_head, later_journal, later_journal_end, () => {
+  play_on_store(:before_periods, () => {
     add_period(signed_in("admin"), hostel_at(20), every_year("11-01", "03-31"))
     tab = signed_in("admin").open_tab("/walks")
     tab.click("Gateton to Abbeyton")
@@ -146,7 +151,7 @@ test "an old walk with no first day is checked as if it set out today" with scen
 }
 
 test "an old walk with no first day can have a rest day" with scenarios, test_tabs {
-  play_on_store(third_head, third_journal, third_journal_end, () => {
+  play_on_store(:before_rest_days, () => {
     tab = signed_in("admin").open_tab("/walks")
     tab.click("Gateton to Abbeyton")
     expect tab.has_text(css("main hgroup"), "3 days of up to 15.0 km")

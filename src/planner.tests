@@ -1,24 +1,9 @@
-import time
-import ../share/route { DailyLimit, Km, Marker }
+import ../share/route { DailyLimit, Km }
 import ./helpers/dates { date, every_year, once }
-
-pub fn hostel(name: Str, km: Marker, rating: Rating?, is_closed: Bool = false) -> Hostel {
-  Hostel {
-    id: name,
-    name,
-    town: "Town",
-    km,
-    closure: if is_closed { "Flooded" } else { none },
-    rating,
-  }
+import ./helpers/drawn_routes {
+  dated_route, DatedSketch, drawn_route, hostel, may_day, Reach, Sketch, whole_trip,
 }
-
-pub fn may_day() -> time.Date { date("2027-05-01") }
-
-// The trip from the first of these hostels to the last, setting out on 1 May.
-pub fn whole_trip(hostels: [Hostel], limit: DailyLimit) -> Trip {
-  Trip { start: hostels[0], destination: hostels[hostels.size - 1], limit, first_day: may_day() }
-}
+import ./helpers/every_choice { best_rank, rank }
 
 fn stops_for(hostels: [Hostel], limit: DailyLimit) -> Text {
   plan = best_plan(whole_trip(hostels, limit), hostels) else return "no plan"
@@ -102,83 +87,6 @@ test "a night after the year 9999 is still closed by a yearly period" {
 }
 
 // ## Against trying every choice of stops
-
-// Few places and few ratings make for many ties, and for towns with several hostels.
-type Place = Int where 0 <= it <= 12
-type Grade = Int where 0 <= it <= 5
-pub type Reach = Int where 1 <= it <= 7
-
-// A grade of 0 is unrated, and 1 is closed.
-pub data Sketch { place: Place, grade: Grade }
-
-pub fn drawn_route(sketches: [Sketch]) -> List<Hostel> {
-  List.filled_by(sketches.size, i => {
-    Sketch { place, grade } = sketches[i]
-    rating: Rating? = if grade == 0 { none } else if grade == 1 { 5 } else { Rating(grade) }
-    hostel("{i}", Km(place), rating, is_closed: grade == 1)
-  })
-}
-
-// A rated hostel, which is closed from `from` May for `nights`, once or every year.
-type DayInMay = Int where 1 <= it <= 4
-type FewNights = Int where 0 <= it <= 3
-type GoodGrade = Int where 3 <= it <= 5
-
-pub data DatedSketch {
-  place: Place,
-  grade: GoodGrade,
-  from: DayInMay,
-  nights: FewNights,
-  is_yearly: Bool,
-}
-
-pub fn dated_route(sketches: [DatedSketch]) -> List<Hostel> {
-  List.filled_by(sketches.size, i => {
-    DatedSketch { place, grade, from, nights, is_yearly } = sketches[i]
-    open = hostel("{i}", Km(place), Rating(grade))
-    if nights == 0 { return open }
-    (first, last) = (Text("05-0{from}"), Text("05-0{from + nights - 1}"))
-    period = if is_yearly { every_year(first, last) } else { once("2027-{first}", "2027-{last}") }
-    Hostel { ..open, periods: Frozen.of([period]) }
-  })
-}
-
-// This is only right for a drawn route, in May 2027.
-fn is_shut(stop: Hostel, day_in_may: Int) -> Bool {
-  stop.is_closed() or stop.periods.any(period => match period.nights {
-    :once(dates) => dates.first.day <= day_in_may <= dates.last.day
-    :every_year(season) => season.first.day <= day_in_may <= season.last.day
-  })
-}
-
-// Plans compare by this, and the least is best. It's none if the stops aren't a plan.
-fn rank(trip: Trip, stops: [Hostel]) -> (Int, Int, Int, Int)? {
-  direction = if trip.destination.km > trip.start.km { 1 } else { -1 }
-  var at = trip.start.km.units, worst = 500, total = 0, strain = 0
-  for day, stop in stops {
-    length = (stop.km.units - at) * direction
-    if length <= 0 or length > trip.limit.units or is_shut(stop, trip.first_day.day + day) {
-      return none
-    }
-
-    rating = (try stop.rating).units
-    (at, worst, total, strain) =
-      (stop.km.units, min(worst, rating), total + rating, strain + length * length)
-  }
-
-  if stops.last() != trip.destination { return none }
-  (-worst, stops.size, -total, strain)
-}
-
-fn best_rank(trip: Trip, hostels: [Hostel]) -> (Int, Int, Int, Int)? {
-  in_order = hostels.sorted_by(it => (it.km - trip.start.km).abs())
-  var choices: List<List<Hostel>> = [[]]
-  for next in in_order { choices.append(choices.map(stops => stops + [next])) }
-  choices.filter_map(stops => rank(trip, stops)).min()
-}
-
-// Whether any choice of stops is a plan.
-pub fn can_walk(trip: Trip, hostels: [Hostel]) -> Bool { best_rank(trip, hostels) is not none }
 
 test "no choice of stops beats the planner's" (sketches: [Sketch; 8], reach: Reach) {
   check_against_every_choice(drawn_route(sketches), reach)

@@ -1,4 +1,5 @@
-import ./planner { can_walk, dated_route, DatedSketch, Reach, whole_trip }
+import ./helpers/drawn_routes { dated_route, DatedSketch, Reach, whole_trip }
+import ./helpers/every_choice { can_walk }
 
 test "the farthest bed is the farthest that would have a plan of its own" (
   sketches: [DatedSketch; 8],

@@ -3,6 +3,7 @@ import server/scenarios { wait }
 import ../share/review { Stars }
 import ../share/route { Hostel, Km, Marker, Rating }
 import ./helpers/dates { once }
+import ./helpers/drawn_routes { hostel }
 import ./helpers/listings { add_period, close_hostel }
 import ./helpers/routes { Route, route_of }
 import ./helpers/screens { plan_shown }
@@ -72,7 +73,7 @@ test "a link that's on the screen follows a closure" with scenarios, test_tabs {
 // ## Which hostels it chooses from
 
 fn in_town(town: Str, name: Str, km: Marker, rating: Rating?) -> Hostel {
-  Hostel { ..planner.hostel(name, km, rating), town }
+  Hostel { ..hostel(name, km, rating), town }
 }
 
 fn choices_on(route: [Hostel]) -> Text {
@@ -108,10 +109,10 @@ type Reach = Int where 14 <= it <= 32
 data Sketch { km: Place, stars: Stars?, closure: Closure }
 
 // The least is best. It's the same for every hostel that's marked as closed.
-fn rank(route: Route, hostel: Hostel, limit: Reach) -> (Int, Int, Int) {
-  question = Server.plans.answer(route.id("Gate"), hostel.id, Km(limit), none)
+fn rank(route: Route, end: Hostel, limit: Reach) -> (Int, Int, Int) {
+  question = Server.plans.answer(route.id("Gate"), end.id, Km(limit), none)
   :advised(advice) = route.rita.send(question) else panic("it makes sense")
-  rating = if hostel.is_closed() { 0 } else { hostel.rating?.units else 0 }
+  rating = if end.is_closed() { 0 } else { end.rating?.units else 0 }
   plan = advice.plan else return (0, 0, -rating)
   (-plan.worst.units, plan.stops.size, -rating)
 }
