@@ -5,7 +5,9 @@ import server/scenarios { TestClient, anonymous, checkpoint, wait }
 import ../share/review { Verdict }
 import ./helpers/accounts { id_of, invited, joined, mailed_code, signed_in }
 import ./helpers/listings { add_hostel, seen_entry }
-import ./helpers/reviewing { delete_review, hide_newest, newest_review, own_verdict, rate, rate_again, rating_of }
+import ./helpers/reviewing {
+  delete_review, hide_newest, newest_review, own_verdict, rate, rate_again, rating_of,
+}
 import ./main { play }
 import ./my_reviews
 import ./people

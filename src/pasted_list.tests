@@ -54,6 +54,14 @@ test "a semicolon or a tab on a later line doesn't change how the first is read"
   expect summary("{first_two}\"Casa; Bar\", Pamplona, 66") == "{read_as} Casa; Bar/Pamplona/66.0"
 }
 
+// README.md gives the second as a limit.
+test "another separator on a later line is ordinary text, even if that misplaces a hostel" {
+  expect summary("Mill; Zubiri; 45,6\nInn, Larrasoaña, 51")
+    .starts_with("Nothing was added, because of line 2.")
+  expect summary("Mill, Zubiri, 45.6\nInn, Larrasoaña; 51,2")
+    == "Mill/Zubiri/45.6 Inn/Larrasoaña; 51/2.0"
+}
+
 test "a name can have quotation marks in it" {
   expect summary("Albergue \"El Palo\"\tZubiri\t45,6") == "Albergue \"El Palo\"/Zubiri/45.6"
 }

@@ -1,7 +1,7 @@
 import tasks
 import test_tabs { css, open_tab }
 import server/scenarios { TestClient, anonymous, checkpoint, kill, start, wait }
-import ./helpers/accounts { id_of, invited, mailed_code, send_invitation, signed_in }
+import ./helpers/accounts { id_of, invited, joined, mailed_code, send_invitation, signed_in }
 import ./main { play }
 import ./people
 import ./reset
@@ -96,6 +96,18 @@ test "removing an admin withdraws their unaccepted invitations, for good" with s
     set_removed(admin, bo_id, removal, false)
     expect names_listed(admin) == ["Admin", "bo", "di", "ed"] and not is_accepted(cys_code)
     expect is_accepted(send_invitation(admin, "cy", :admin))
+  })
+}
+
+test "someone whose invitation was withdrawn can join as anyone can, and is a walker"
+    with scenarios {
+  play(() => {
+    (admin, (bo, bo_id)) = (signed_in("admin"), invited("bo", :admin))
+    _ = send_invitation(bo, "cy", :admin)
+    set_removed(admin, bo_id, :disabling, true)
+    _ = joined("cy")
+    expect admin.send(Server.people.list()).filter(it => it.name == "cy").map(it => it.role)
+      == [Role.walker]
   })
 }
 

@@ -5,7 +5,9 @@ import server/scenarios { TestClient, anonymous, kill, start, wait }
 import ../share/period { Night, night_after }
 import ./helpers/accounts { invited, joined, signed_in }
 import ./helpers/dates { date, every_year, once }
-import ./helpers/listings { add_hostel, add_period, change_period, close_hostel, edit_hostel, seen_entry }
+import ./helpers/listings {
+  add_hostel, add_period, change_period, close_hostel, edit_hostel, seen_entry,
+}
 import ./main { play }
 
 fn delete_period(volunteer: TestClient, hostel_id: Str) {

@@ -1,12 +1,12 @@
 import test_tabs { BrowserTab, css, open_tab, role }
 import server/scenarios { wait }
 import ../share/route { Km }
-import ./helpers/accounts { signed_in }
+import ./helpers/accounts { joined, signed_in }
 import ./helpers/dates { every_year, once }
 import ./helpers/listings { add_period, change_period, close_hostel, seen_entry }
-import ./helpers/reviewing { hide_newest, rate_again }
-import ./helpers/routes { small_route, winter_route }
-import ./helpers/screens { plan_at, stops_shown }
+import ./helpers/reviewing { hide_newest, rate, rate_again, rating_of }
+import ./helpers/routes { gate_route, small_route, winter_route }
+import ./helpers/screens { plan_at, plan_shown, stops_shown }
 import ./main { play }
 
 fn choose(tab: BrowserTab, label: Str, typed: Str) {
@@ -265,6 +265,20 @@ test "a hostel that's marked as closed is closed in its season too" with scenari
     expect plan_at(tab, route.dated("2027-06-01")) == "Mill Tower Abbey, 3.0 ★"
     route.admin.send(Server.hostels.reopen(seen_entry(route.id("Bridge"))))
     expect plan_at(tab, route.dated("2027-06-02")) == "Bridge Abbey, 5.0 ★"
+  })
+}
+
+test "a review of a hostel that's marked as closed counts once it's reopened"
+    with scenarios, test_tabs {
+  play(() => {
+    (route, tab) = (gate_route(), open_tab("/"))
+    (bridge, address) = (route.id("Bridge"), route.address("Gate", "Abbey", "20"))
+    close_hostel(route.admin, bridge)
+    rate(joined("ann"), bridge, 4)
+    expect rating_of(bridge) == 4.5 and plan_at(tab, address) == "Mill Tower Abbey, 3.0 ★"
+    route.admin.send(Server.hostels.reopen(seen_entry(bridge)))
+    wait(5s)
+    expect plan_shown(tab) == "Bridge Abbey, 4.5 ★"
   })
 }
 

@@ -2,13 +2,13 @@ import tasks
 import test_tabs { BrowserTab, css }
 import time
 import server/scenarios { kill, start, wait }
-import ./helpers/accounts { signed_in }
-import ./helpers/dates { once, wait_until_march }
+import ./helpers/accounts { joined, signed_in }
+import ./helpers/dates { date, every_year, once, wait_until_march }
 import ./helpers/listings { add_period, close_hostel, move_hostel }
 import ./helpers/reviewing { delete_review, rate, rate_again }
 import ./helpers/routes { gate_route }
-import ./helpers/saved_walks { march_walk }
-import ./helpers/screens { days_shown, still_best }
+import ./helpers/saved_walks { march_walk, save_walk }
+import ./helpers/screens { days_shown, still_best, stops_shown }
 import ./main { play }
 
 test "a stop can have three rest days, and the start and the destination none" with scenarios {
@@ -292,6 +292,37 @@ test "a page that's been open since yesterday can't add a rest day too late"
   })
 }
 
+test "a walk back along the route can have a rest day, and is checked with it"
+    with scenarios, test_tabs {
+  play(() => {
+    route = gate_route()
+    walk = save_walk(joined("ann"), route, ["Abbey", "Tower", "Mill"], 15, date("2027-03-10"))
+    walk.rest_after(1, "Tower")
+    tab = walk.open()
+    expect stops_shown(tab) == ["Tower", "Tower", "Mill"] and tab.count(css(".problems")) == 0
+
+    add_period(route.admin, route.id("Mill"), once("2027-03-12", "2027-03-12", "Fiesta"))
+    wait(5s)
+    expect tab.texts(css(".problems li"))
+      == ["Mill in Millton is closed on the night of 12 March 2027: Fiesta"]
+    expect stops_shown(tab) == ["Tower", "Mill"]
+  })
+}
+
+test "a rest day can move a night into the next year's closed period" with scenarios, test_tabs {
+  play(() => {
+    route = gate_route()
+    add_period(route.admin, route.id("Tower"), every_year("01-01", "01-06"))
+    walk =
+      save_walk(joined("ann"), route, ["Gate", "Mill", "Tower", "Abbey"], 15, date("2027-12-30"))
+    tab = walk.open()
+    expect tab.count(css(".problems")) == 0
+    tab.click("Rest a day here, after day 1")
+    expect tab.texts(css(".problems li"))
+      == ["Tower in Towerton is closed on the night of 1 January 2028: Winter"]
+  })
+}
+
 // ## New plans
 
 test "a plan that ties is offered only if it has fewer walking days" with scenarios, test_tabs {
@@ -386,5 +417,27 @@ test "a switch is refused if it would drop a rest day that the walker wasn't tol
     tab.set_network(:ok)
     tab.click("Switch to it")
     expect walk.kept_stops() == "Mill Farm Abbey"
+  })
+}
+
+test "a stay at a hostel that's been removed is still listed, and so is the rest day it would drop"
+    with scenarios, test_tabs {
+  play(() => {
+    var walk = march_walk(gate_route())
+    walk.rest_after(2, "Tower")
+    walk.route.list("Farm", 25, 2)
+    walk.route.remove("Tower")
+    tab = walk.open()
+    expect tab.texts(css(".saved-stops li")) == [
+      "Day 1 Wed, Mar 10 Mill Millton · km 10.0 Rest a day here 4.0 ★",
+      "Day 2 Thu, Mar 11 A hostel that's no longer on the list Rest a day here",
+      "Day 3 Fri, Mar 12 A hostel that's no longer on the list Rest day Remove rest day",
+      "Day 4 Sat, Mar 13 Abbey Abbeyton · km 40.0 5.0 ★",
+    ]
+
+    expect stops_shown(tab) == ["Mill", "Farm", "Abbey"]
+    expect tab.is_visible(
+      "Switching to the new plan drops your rest day at a hostel that's no longer listed."
+    )
   })
 }

@@ -4,11 +4,10 @@ import ./helpers/accounts { joined, sign_in_by_form, signed_in }
 import ./helpers/dates { date, every_year, once, wait_until_march }
 import ./helpers/listings { add_period, change_period, close_hostel, move_hostel, seen_entry }
 import ./helpers/reviewing { delete_review, rate, rate_again }
-import ./helpers/routes { Route, small_route, winter_route }
+import ./helpers/routes { gate_route, Route, small_route, winter_route }
 import ./helpers/saved_walks { march_walk, save_walk, small_walk }
 import ./helpers/screens { days_shown, still_best, stops_shown }
 import ./main { play }
-import ./rest_days { Day }
 
 fn problems(walker: TestClient) -> List<Text> { walker.send(Server.walks.list())[0].problems }
 
@@ -333,10 +332,7 @@ fn Route.suffer(self, name: Str, mishap: Mishap) {
     :closes => close_hostel(@admin, id)
     :loses_its_rating => delete_review(@rita, id)
     :moves_to_the_end => move_hostel(@admin, id, 50)
-    :is_removed => {
-      delete_review(@rita, id)
-      @admin.send(Server.hostels.remove(seen_entry(id)))
-    }
+    :is_removed => @remove(name)
   }
 }
 
@@ -499,6 +495,23 @@ test "a period that began after last night isn't mentioned, but a mark is"
     expect not tab.is_visible(still_best)
     expect tab.texts(css(".last-night > p"))[0]
       == "Tower in Towerton is marked as closed, so we assume it was closed on the night of 11 March 2027: Flood"
+  })
+}
+
+test "last night's warning isn't in the list of walks, and goes when the hostel is reopened"
+    with scenarios, test_tabs {
+  play(() => {
+    walk = march_walk(gate_route())
+    (admin, tower) = (walk.route.admin, walk.route.id("Tower"))
+    wait_until_march(12)
+    close_hostel(admin, tower)
+    tab = walk.open()
+    expect tab.is_visible("Where did you sleep last night?")
+    expect walk.walker.open_tab("/walks").texts(css(".status")) == ["On day 3"]
+
+    admin.send(Server.hostels.reopen(seen_entry(tower)))
+    wait(5s)
+    expect not tab.is_visible("Where did you sleep last night?") and tab.is_visible(still_best)
   })
 }
 

@@ -1,10 +1,11 @@
-import test_tabs { BrowserTab, open_tab }
+import test_tabs { BrowserTab, css, open_tab }
 import server/scenarios { wait }
 import ../share/review { Stars }
 import ../share/route { Hostel, Km, Marker, Rating }
 import ./helpers/dates { once }
 import ./helpers/drawn_routes { hostel }
 import ./helpers/listings { add_period, close_hostel }
+import ./helpers/reviewing { rate }
 import ./helpers/routes { Route, route_of }
 import ./helpers/screens { plan_shown }
 import ./main { play }
@@ -67,6 +68,22 @@ test "a link that's on the screen follows a closure" with scenarios, test_tabs {
     wait(5s)
     tab.click("Plan Sarria to Santiago")
     expect plan_shown(tab) == "Cave Shed, 1.0 ★"
+  })
+}
+
+test "there's no link until a hostel is rated, and it then goes that far"
+    with scenarios, test_tabs {
+  play(() => {
+    route = route_of([
+      ("Gate", 0, none), ("Mill", 10, none), ("Bridge", 20, none), ("Tower", 25, none),
+      ("Abbey", 40, none),
+    ])
+    tab = open_tab("/")
+    expect tab.is_visible("Plan my walk") and not tab.has_text(css("main"), "Going all the way?")
+    rate(route.rita, route.id("Mill"), 4)
+    wait(5s)
+    tab.click("Plan Gateton to Millton")
+    expect tab.address() == route.address("Gate", "Mill", "25.0")
   })
 }
 

@@ -4,10 +4,11 @@ import calls { Seen }
 import server/scenarios { TestClient }
 import /share/review { Stars }
 import /share/route { Marker }
+import /src/hostels
 import ./accounts { joined, signed_in }
 import ./dates { every_year }
-import ./listings { add_hostel, add_period }
-import ./reviewing { rate }
+import ./listings { add_hostel, add_period, seen_entry }
+import ./reviewing { delete_review, rate }
 
 pub data Route { admin: TestClient, rita: TestClient, ids: Map<Text, Text> = Map() }
 
@@ -22,6 +23,12 @@ pub fn Route.list(edit self, name: Str, km: Marker, stars: Stars?, town: Text? =
   id = add_hostel(@admin, name, km, town: town)
   if stars is some(given) { rate(@rita, id, given) }
   @ids[name] = id
+}
+
+// Its review has to go first.
+pub fn Route.remove(self, name: Str) {
+  delete_review(@rita, @id(name))
+  @admin.send(Server.hostels.remove(seen_entry(@id(name))))
 }
 
 // The quickest walk at 20 km a day stops at the Cave, and the best one takes a day more, by the
