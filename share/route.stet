@@ -35,6 +35,10 @@ pub fn Hostel.takes_walkers_on(self, night: Night) -> Bool {
   @rating is not none and @is_open_on(night)
 }
 
+pub fn hostel_with_id(route: [Hostel], id: Str) -> read Hostel? {
+  route.first_where(hostel => hostel.id == id)
+}
+
 pub fn distance(from: Hostel, to: Hostel) -> Km { max(from.km, to.km) - min(from.km, to.km) }
 
 // Returns the route's first hostel and the last that takes walkers, if there's a walk between them.

@@ -2,7 +2,7 @@
 import calls
 import time
 import server/backend { Now }
-import ../share/route { DailyLimit, Hostel, Trip }
+import ../share/route { DailyLimit, Hostel, hostel_with_id, Trip }
 import ./advice
 import ./advice { Advice }
 import ./hostels
@@ -82,9 +82,9 @@ pub fn trip_between(
       and result.start.km != result.destination.km
   }
 
-  start = route.first_where(hostel => hostel.id == from)
+  start = hostel_with_id(route, from)
     else fail calls.invalid("The starting hostel is no longer on the list.")
-  destination = route.first_where(hostel => hostel.id == to)
+  destination = hostel_with_id(route, to)
     else fail calls.invalid("The destination is no longer on the list.")
   if start.km == destination.km {
     fail calls.invalid(

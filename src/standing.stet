@@ -1,17 +1,16 @@
 // How a saved walk stands today. Hostels close, move and lose their reviews after a walk is saved,
-// so the nights that are still to come are checked again whenever it's read.
+// so the nights that are still to come are checked again whenever it's read. warnings.stet has the
+// words for what's found.
 import time
 import ../share/period { Night, night_after }
-import ../share/route { distance, Hostel, Trip }
+import ../share/route { distance, Hostel, hostel_with_id, Km, Trip }
 import ./plan_rules { avoids_periods, has_worst_night }
 import ./planner
 import ./planner { Plan }
 import ./plans
-import ./route_rules { has_distinct_ids, is_asked_trip }
+import ./route_rules { has_distinct_ids }
 import ./state { Walk }
-import ./walk_rules {
-  destination_of, have_ids, is_day_or_rest, is_plan_with_rests, place_after, woke_at,
-}
+import ./walk_rules { have_ids, is_day_or_rest, is_remaining_trip, still_hold, woke_at }
 
 // `trip` is what's left to walk, if there's any and both its ends are still listed. `kept` has the
 // saved stops for that, unless there are `problems` with them.
@@ -19,40 +18,24 @@ pub data Standing {
   nights_behind: Size,
   trip: Trip? = none,
   kept: Plan? = none,
-  problems: List<Text> = [],
+  problems: List<Problem> = [],
 }
 
-// This is the trip from where the walker is today to the walk's destination, with its limit.
-pub spec fn is_rest_of(walk: Walk, today: time.Date, route: [Hostel], trip: Trip) -> Bool {
-  behind = walk_rules.nights_behind(walk, today)
-  behind < walk.night_ids.size
-    and is_asked_trip(
-      trip,
-      route,
-      place_after(walk, behind),
-      destination_of(walk),
-      walk.limit,
-      walk_rules.next_day(walk, today),
-    )
-}
+pub type Problem =
+  | no_trip(Text)  // why the planner refuses what's left of the walk
+  | stop_not_listed
+  | closed(ClosedNight)
+  | unrated(Hostel)
+  | out_of_order(Hostel)
+  | too_far(Hostel, Km)
 
-// These are the saved stops for the nights still to come, and they still keep the rules of a plan.
-pub spec fn still_hold(
-  walk: Walk,
-  today: time.Date,
-  route: [Hostel],
-  trip: Trip,
-  stops: [Hostel],
-) -> Bool {
-  is_rest_of(walk, today, route, trip)
-    and have_ids(stops, walk.night_ids[walk_rules.nights_behind(walk, today)..])
-    and is_plan_with_rests(trip, route, stops)
-}
+// If no period closes the stop that night, it's marked as closed.
+pub data ClosedNight { stop: Hostel, night: Night, period_reasons: List<Text> }
 
 pub fn of(walk: Walk, route: [Hostel], today: time.Date) -> Standing {
   claim result.nights_behind == walk_rules.nights_behind(walk, today)
   claim if result.trip is some(trip) {
-    is_rest_of(walk, today, route, trip) and trip.start.km != trip.destination.km
+    is_remaining_trip(walk, today, route, trip) and trip.start.km != trip.destination.km
   }
 
   claim if result.kept is some(plan) {
@@ -85,7 +68,7 @@ pub fn of(walk: Walk, route: [Hostel], today: time.Date) -> Standing {
   trip = plans.trip_between(route, start_id, destination_id, walk.limit, next_day) catch refusal {
     return Standing {
       nights_behind,
-      problems: [refusal.message] + closures(ahead, route, next_day),
+      problems: [Problem.no_trip(refusal.message)] + closures(ahead, route, next_day),
     }
   }
 
@@ -94,7 +77,7 @@ pub fn of(walk: Walk, route: [Hostel], today: time.Date) -> Standing {
     return Standing {
       nights_behind,
       trip,
-      problems: ["One of your stops is no longer on the list."] + closures(ahead, route, next_day),
+      problems: [Problem.stop_not_listed] + closures(ahead, route, next_day),
     }
   }
 
@@ -123,7 +106,7 @@ fn still_listed(ids: [Text], route: [Hostel]) -> List<Hostel> {
     }
   }
 
-  ids.filter_map(id => route.first_where(hostel => hostel.id == id))
+  ids.filter_map(id => hostel_with_id(route, id))
 }
 
 // Tonight's stop is still ahead.
@@ -132,86 +115,59 @@ pub fn count_nights_behind(walk: Walk, today: time.Date) -> Size {
   time.days_between(first_day, today).clamp(0, walk.night_ids.size)
 }
 
-fn problems_with(trip: Trip, stops: [Hostel]) -> List<Text> {
+fn problems_with(trip: Trip, stops: [Hostel]) -> List<Problem> {
   claim result.is_empty()
     == (avoids_periods(trip, stops) and every day in 0..stops.size {
       is_day_or_rest(trip, woke_at(trip, stops, day), stops[day])
     })
 
-  var problems = List<Text>()
+  var problems = List<Problem>()
   for day, stop in stops {
     invariant problems.is_empty()
       == (avoids_periods(trip, stops[..day])
         and every i in 0..day { is_day_or_rest(trip, woke_at(trip, stops, i), stops[i]) })
 
     from = stops.get(day - 1) else trip.start
-    if problem_with_day(trip, from, stop, trip.night(day)) is some(problem) {
-      if problems.last() != problem { problems.push(problem) }  // A rest day can repeat one.
-    }
+    if problem_with_day(trip, from, stop, trip.night(day)) is some(problem) { problems.push(problem) }
   }
 
   problems
 }
 
-fn problem_with_day(trip: Trip, from: Hostel, to: Hostel, night: Night) -> Text? {
-  place: Text = "{to.name} in {to.town}"
-  if not to.is_open_on(night) { return why_closed(to, night) }
-  if to.rating is none { return "{place} no longer has a rating." }
-  if to != from and not trip.leads(from, to) {
-    return "{place} is now listed at km {to.km}, which is out of order."
-  }
-
-  if distance(from, to) > trip.limit { return "The day to {place} is now {distance(from, to)} km." }
+fn problem_with_day(trip: Trip, from: Hostel, to: Hostel, night: Night) -> Problem? {
+  if closed_night(to, night) is some(closed) { return :closed(closed) }
+  if to.rating is none { return :unrated(to) }
+  if to != from and not trip.leads(from, to) { return :out_of_order(to) }
+  if distance(from, to) > trip.limit { return :too_far(to, distance(from, to)) }
   none
 }
 
 // A walk that has lost a hostel isn't checked day by day, but the walker is still told of these.
-fn closures(night_ids: [Text], route: [Hostel], first_day: time.Date) -> List<Text> {
-  var found = List<Text>()
-  for day, id in night_ids {
-    night = night_after(first_day, day)
-    stop = route.first_where(hostel => hostel.id == id) else continue
-    if not stop.is_open_on(night) { found.push(why_closed(stop, night)) }
+fn closures(night_ids: [Text], route: [Hostel], first_day: time.Date) -> List<Problem> {
+  var found = List<Problem>()
+  for i, id in night_ids {
+    stop = hostel_with_id(route, id) else continue
+    if closed_night(stop, night_after(first_day, i)) is some(closed) { found.push(:closed(closed)) }
   }
 
   found
 }
 
-fn why_closed(stop: Hostel, night: Night) -> Text {
-  (place, date) = (Text("{stop.name} in {stop.town}"), date_text(night))
-  if stop.closure is some(reason) {
-    return "{place} has closed. That includes the night of {date}: {reason}"
-  }
-
-  "{place} is closed on the night of {date}: {period_reasons(stop, night).join("; ")}"
-}
-
-// The rest of a walk is measured from last night's stop, though the walker may not have slept
-// there.
-pub fn last_night_warning(walk: Walk, route: [Hostel], today: time.Date) -> Text? {
+// What's left of a walk is measured from last night's stop, though if that was closed the walker
+// may not have slept there.
+pub fn closed_last_night(walk: Walk, route: [Hostel], today: time.Date) -> ClosedNight? {
   claim if has_distinct_ids(route) {
     (result is not none) == walk_rules.sets_out_from_a_closed_door(walk, today, route)
   }
 
   (first_day, behind) = (try walk.schedule.first_day, count_nights_behind(walk, today))
   if behind == 0 or behind == walk.night_ids.size { return none }
-  stop = try route.first_where(hostel => hostel.id == walk.night_ids[behind - 1])
-  night = night_after(first_day, behind - 1)
-  if stop.is_open_on(night) { none } else { why_it_was_closed(stop, night) }
+  stop = try hostel_with_id(route, walk.night_ids[behind - 1])
+  closed_night(stop, night_after(first_day, behind - 1))
 }
 
-// A mark has no date, so it may have been made after the walker left.
-fn why_it_was_closed(stop: Hostel, night: Night) -> Text {
-  var reasons = period_reasons(stop, night)
-  doubt = if reasons.is_empty() { "is marked as closed, so we assume it " } else { "" }
-  if stop.closure is some(reason) { reasons.push(reason) }
-  "{stop.name} in {stop.town} {doubt}was closed on the night of {date_text(night)}: {reasons.join("; ")}"
-}
-
-fn period_reasons(stop: Hostel, night: Night) -> List<Text> {
-  stop.periods.filter(period => period.closes(night)).map(period => period.reason)
-}
-
-fn date_text(night: Night) -> Text {
-  "{night.day} {time.month_names[night.month - 1]} {night.year}"
+fn closed_night(stop: Hostel, night: Night) -> ClosedNight? {
+  if stop.is_open_on(night) { return none }
+  period_reasons = stop.periods.filter(period => period.closes(night)).map(period => period.reason)
+  ClosedNight { stop, night, period_reasons }
 }

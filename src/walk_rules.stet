@@ -70,6 +70,33 @@ pub spec fn place_after(walk: Walk, nights: Int) -> Text {
 
 pub spec fn destination_of(walk: Walk) -> Text { place_after(walk, walk.night_ids.size) }
 
+// This is the trip from where the walker is today to the walk's destination, with its limit.
+pub spec fn is_remaining_trip(walk: Walk, today: time.Date, route: [Hostel], trip: Trip) -> Bool {
+  behind = nights_behind(walk, today)
+  behind < walk.night_ids.size
+    and is_asked_trip(
+      trip,
+      route,
+      place_after(walk, behind),
+      destination_of(walk),
+      walk.limit,
+      next_day(walk, today),
+    )
+}
+
+// These are the saved stops for the nights still to come, and they still keep the rules of a plan.
+pub spec fn still_hold(
+  walk: Walk,
+  today: time.Date,
+  route: [Hostel],
+  trip: Trip,
+  stops: [Hostel],
+) -> Bool {
+  is_remaining_trip(walk, today, route, trip)
+    and have_ids(stops, walk.night_ids[nights_behind(walk, today)..])
+    and is_plan_with_rests(trip, route, stops)
+}
+
 // The walker would come to one of their stops and find it shut. This counts from the walk's own
 // first day, and doesn't go by what's left to plan.
 pub spec fn meets_a_closed_door(walk: Walk, today: time.Date, route: [Hostel]) -> Bool {

@@ -3,7 +3,7 @@ import calls { Edit, Seen }
 import time
 import server/backend { Now, Tx, User }
 import server/private_rows { Private }
-import ../share/route { DailyLimit, Hostel, Trip }
+import ../share/route { DailyLimit, Hostel, hostel_with_id, Trip }
 import ./access
 import ./advice
 import ./advice { Advice }
@@ -20,9 +20,10 @@ import ./standing
 import ./standing { Standing }
 import ./state { Schedule, State, Walk }
 import ./walk_rules {
-  are_as_listed, are_best_stops, destination_of, have_ids, nights_behind, place_after, saved_walk,
-  stops_among,
+  are_as_listed, are_best_stops, destination_of, have_ids, is_remaining_trip, nights_behind,
+  place_after, saved_walk, still_hold, stops_among,
 }
+import ./warnings
 import ./years
 
 pub data Summary {
@@ -57,7 +58,7 @@ pub data Detail {
 // A walk with nights to come has no problems just if its stops still hold.
 spec fn is_summary_of(walk: Walk, today: time.Date, route: [Hostel], summary: Summary) -> Bool {
   holds = any trip: Trip {
-    any stops: List<Hostel> { standing.still_hold(walk, today, route, trip, stops) }
+    any stops: List<Hostel> { still_hold(walk, today, route, trip, stops) }
   }
 
   summary.nights_behind == nights_behind(walk, today)
@@ -72,7 +73,7 @@ spec fn is_detail_of(walk: Walk, today: time.Date, route: [Hostel], shown: Detai
       == walk_rules.sets_out_from_a_closed_door(walk, today, route)
     and are_as_listed(route, walk.night_ids[nights_behind(walk, today)..], shown.stops_ahead)
     and (if shown.advice is some(fresh) {
-      standing.is_rest_of(walk, today, route, fresh.trip)
+      is_remaining_trip(walk, today, route, fresh.trip)
         and advice.is_right(fresh, route)
         and fresh.later_start is none
     })
@@ -84,7 +85,7 @@ spec fn is_detail_of(walk: Walk, today: time.Date, route: [Hostel], shown: Detai
       none =>
         shown.summary.nights_behind == shown.summary.days or not shown.summary.problems.is_empty()
       some(plan) => shown.advice is some(fresh)
-        and standing.still_hold(walk, today, route, fresh.trip, plan.stops)
+        and still_hold(walk, today, route, fresh.trip, plan.stops)
         and has_worst_night(plan.stops, plan.worst)
     }
 }
@@ -143,7 +144,8 @@ export query detail(user: User, db: State, now: Now, id: Text) -> Detail {
     today,
     days: List.filled_by(walk.night_ids.size, i => rest_days.day_of(walk, i + 1)),
     past_nights: past_stays(db, user, walk, current.nights_behind),
-    last_night_warning: standing.last_night_warning(walk, route, today),
+    last_night_warning: standing.closed_last_night(walk, route, today)
+      .map(closed => warnings.about_closed_night(closed, :past)),
     stops_ahead: look_up(route, walk.night_ids[current.nights_behind..]),
     kept: current.kept,
     has_better_plan: current.kept is some(kept) and fresh is some(given) and beats(given, kept),
@@ -171,7 +173,7 @@ fn beats(fresh: Advice, kept: Plan) -> Bool {
 fn look_up(route: [Hostel], ids: [Text]) -> List<Hostel?> {
   claim are_as_listed(route, ids, result)
 
-  ids.map(id => route.first_where(hostel => hostel.id == id))
+  ids.map(id => hostel_with_id(route, id))
 }
 
 fn summarize(id: Str, walk: Walk, current: Standing) -> Summary {
@@ -182,7 +184,7 @@ fn summarize(id: Str, walk: Walk, current: Standing) -> Summary {
     schedule: walk.schedule,
     days: walk.night_ids.size,
     nights_behind: current.nights_behind,
-    problems: current.problems,
+    problems: warnings.about_problems(current.problems),
   }
 }
 
