@@ -55,11 +55,6 @@ pub data Trip { start: Hostel, destination: Hostel, limit: DailyLimit, first_day
 // The first night is on the first day, and `day` counts from 0.
 pub fn Trip.night(self, day: Size) -> Night { night_after(@first_day, day) }
 
-// `stops` has the hostel for each night. A rest day ends where it began.
-pub fn Trip.rests_on(self, stops: [Hostel], day: Size) -> Bool {
-  stops[day].id == (stops.get(day - 1) else @start).id
-}
-
 // Whether `to` is further on than `from`, without being past the destination.
 pub fn Trip.leads(self, from: Hostel, to: Hostel) -> Bool {
   from.km < to.km <= @destination.km or @destination.km <= to.km < from.km

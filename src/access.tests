@@ -3,6 +3,7 @@ import json
 import server/access_test { Customer }
 import server/scenarios { Reply, TestClient, anonymous }
 import server/two_worlds
+import ../share/days { Day }
 import ../share/review { Verdict }
 import ../share/route { Km }
 import ./helpers/accounts { id_of, invited, joined, signed_in }
@@ -15,7 +16,7 @@ import ./my_reviews
 import ./people
 import ./periods
 import ./plans
-import ./rest_days { Day }
+import ./rest_days
 import ./state { Schedule }
 import ./walks
 

@@ -84,8 +84,8 @@ pub fn trip_between(
 
   start = hostel_with_id(route, from)
     else fail calls.invalid("The starting hostel is no longer on the list.")
-  destination = hostel_with_id(route, to)
-    else fail calls.invalid("The destination is no longer on the list.")
+  destination =
+    hostel_with_id(route, to) else fail calls.invalid("The destination is no longer on the list.")
   if start.km == destination.km {
     fail calls.invalid(
       "The start and the destination are in the same place, so there's nothing to walk."

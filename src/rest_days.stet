@@ -5,49 +5,17 @@ import calls { Seen }
 import time
 import server/backend { Tx, User }
 import server/private_rows { Private }
+import ../share/days { Day }
 import ./access
 import ./spain
-import ./standing { count_nights_behind }
 import ./state { State, Walk }
+import ./walk_days { count_nights_behind, day_of, days_ahead, stay_on }
 import ./walk_rules {
-  has_arrived, has_moved_on, has_rested_enough, has_same_stops_and_past, is_rest_day, place_after,
+  has_arrived, has_moved_on, has_rested_enough, has_same_stops_and_past, is_day_of, is_rest_day,
   repeats_night, saved_walk, stops_among,
 }
 
 const max_rest_days = 3
-
-// A day of a walk, and the hostel where it ends. They count from 1, and day 0 is the start.
-pub data Day { key number: Int, hostel_id: Text, is_rest: Bool = false }
-
-pub spec fn is_day_of(walk: Walk, day: Day) -> Bool {
-  0 <= day.number <= walk.night_ids.size
-    and day.hostel_id == place_after(walk, day.number)
-    and day.is_rest == is_rest_day(walk, day.number)
-}
-
-pub fn day_of(walk: Walk, number: Int) -> Day {
-  claim result.number == number and is_day_of(walk, result)
-
-  if number == 0 { return Day { number, hostel_id: walk.start_id } }
-  hostel_id = walk.night_ids[number - 1]
-  Day { number, hostel_id, is_rest: walk.night_ids.get(number - 2) == hostel_id }
-}
-
-// The numbers of the day when the walker comes to a stop, and of the last that ends there.
-pub data Stay { first: Int, last: Int }
-
-pub fn stay_on(walk: Walk, day: Int) -> Stay {
-  require 1 <= day <= walk.night_ids.size
-  claim 1 <= result.first <= day <= result.last <= walk.night_ids.size
-  claim every i in result.first - 1..result.last { walk.night_ids[i] == walk.night_ids[day - 1] }
-  claim not is_rest_day(walk, result.first) and not is_rest_day(walk, result.last + 1)
-
-  ids = walk.night_ids
-  var first = day, last = day
-  while first > 1 and ids[first - 2] == ids[day - 1] { first -= 1 }
-  while last < ids.size and ids[last] == ids[day - 1] { last += 1 }
-  Stay { first, last }
-}
 
 const walk_changed = "This walk has changed since you saw it. Have another look."
 
@@ -146,7 +114,6 @@ pub spec fn has_each_rest_after(walk: Walk, nights: Int, days: [Day]) -> Bool {
 pub fn check_told_of(walk: Walk, nights_behind: Size, dropped: [Day]) {
   claim if succeeds { has_each_rest_after(walk, nights_behind, dropped) }
 
-  ahead =
-    List.filled_by(walk.night_ids.size - nights_behind, i => day_of(walk, nights_behind + i + 1))
-  if ahead.filter(day => day.is_rest) != dropped { fail calls.invalid(walk_changed) }
+  rests = days_ahead(walk, nights_behind).filter(day => day.is_rest)
+  if rests != dropped { fail calls.invalid(walk_changed) }
 }

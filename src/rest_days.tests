@@ -10,6 +10,7 @@ import ./helpers/routes { gate_route }
 import ./helpers/saved_walks { march_walk, save_walk }
 import ./helpers/screens { days_shown, still_best, stops_shown }
 import ./main { play }
+import ./walk_days { Stay }
 
 test "a stop can have three rest days, and the start and the destination none" with scenarios {
   play(() => {

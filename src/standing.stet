@@ -2,6 +2,7 @@
 // so the nights that are still to come are checked again whenever it's read. warnings.stet has the
 // words for what's found.
 import time
+import ../share/days { Day }
 import ../share/period { Night, night_after }
 import ../share/route { distance, Hostel, hostel_with_id, Km, Trip }
 import ./plan_rules { avoids_periods, has_worst_night }
@@ -10,6 +11,7 @@ import ./planner { Plan }
 import ./plans
 import ./route_rules { has_distinct_ids }
 import ./state { Walk }
+import ./walk_days { count_nights_behind, days_ahead, yesterday }
 import ./walk_rules { have_ids, is_day_or_rest, is_remaining_trip, still_hold, woke_at }
 
 // `trip` is what's left to walk, if there's any and both its ends are still listed. `kept` has the
@@ -64,11 +66,13 @@ pub fn of(walk: Walk, route: [Hostel], today: time.Date) -> Standing {
   ahead = walk.night_ids[nights_behind..]
   destination_id = ahead.last() else return Standing { nights_behind }
   start_id = walk.night_ids.get(nights_behind - 1) else walk.start_id
-  next_day = if nights_behind > 0 { today } else { walk.schedule.first_day else today }
+  first_day = walk.schedule.first_day else today
+  next_day = if nights_behind > 0 { today } else { first_day }
   trip = plans.trip_between(route, start_id, destination_id, walk.limit, next_day) catch refusal {
     return Standing {
       nights_behind,
-      problems: [Problem.no_trip(refusal.message)] + closures(ahead, route, next_day),
+      problems: [Problem.no_trip(refusal.message)]
+        + closures(walk, nights_behind, route, first_day),
     }
   }
 
@@ -77,12 +81,11 @@ pub fn of(walk: Walk, route: [Hostel], today: time.Date) -> Standing {
     return Standing {
       nights_behind,
       trip,
-      problems: [Problem.stop_not_listed] + closures(ahead, route, next_day),
+      problems: [Problem.stop_not_listed] + closures(walk, nights_behind, route, first_day),
     }
   }
 
   // Each night is the same whether it's counted from the walk's first day or from the next.
-  spec first_day = walk.schedule.first_day else today
   prove every day in nights_behind..walk.night_ids.size {
     night_after(first_day, day) == night_after(trip.first_day, day - nights_behind)
       and stops[day - nights_behind].id == walk.night_ids[day]
@@ -109,12 +112,6 @@ fn still_listed(ids: [Text], route: [Hostel]) -> List<Hostel> {
   ids.filter_map(id => hostel_with_id(route, id))
 }
 
-// Tonight's stop is still ahead.
-pub fn count_nights_behind(walk: Walk, today: time.Date) -> Size {
-  first_day = walk.schedule.first_day else return 0
-  time.days_between(first_day, today).clamp(0, walk.night_ids.size)
-}
-
 fn problems_with(trip: Trip, stops: [Hostel]) -> List<Problem> {
   claim result.is_empty()
     == (avoids_periods(trip, stops) and every day in 0..stops.size {
@@ -128,7 +125,9 @@ fn problems_with(trip: Trip, stops: [Hostel]) -> List<Problem> {
         and every i in 0..day { is_day_or_rest(trip, woke_at(trip, stops, i), stops[i]) })
 
     from = stops.get(day - 1) else trip.start
-    if problem_with_day(trip, from, stop, trip.night(day)) is some(problem) { problems.push(problem) }
+    if problem_with_day(trip, from, stop, trip.night(day)) is some(problem) {
+      problems.push(problem)
+    }
   }
 
   problems
@@ -143,14 +142,14 @@ fn problem_with_day(trip: Trip, from: Hostel, to: Hostel, night: Night) -> Probl
 }
 
 // A walk that has lost a hostel isn't checked day by day, but the walker is still told of these.
-fn closures(night_ids: [Text], route: [Hostel], first_day: time.Date) -> List<Problem> {
-  var found = List<Problem>()
-  for i, id in night_ids {
-    stop = hostel_with_id(route, id) else continue
-    if closed_night(stop, night_after(first_day, i)) is some(closed) { found.push(:closed(closed)) }
-  }
-
-  found
+fn closures(
+  walk: Walk,
+  nights_behind: Size,
+  route: [Hostel],
+  first_day: time.Date,
+) -> List<Problem> {
+  days_ahead(walk, nights_behind)
+    .filter_map(day => Problem.closed(try closed_stop(day, route, first_day)))
 }
 
 // What's left of a walk is measured from last night's stop, though if that was closed the walker
@@ -160,10 +159,12 @@ pub fn closed_last_night(walk: Walk, route: [Hostel], today: time.Date) -> Close
     (result is not none) == walk_rules.sets_out_from_a_closed_door(walk, today, route)
   }
 
-  (first_day, behind) = (try walk.schedule.first_day, count_nights_behind(walk, today))
-  if behind == 0 or behind == walk.night_ids.size { return none }
-  stop = try hostel_with_id(route, walk.night_ids[behind - 1])
-  closed_night(stop, night_after(first_day, behind - 1))
+  day = try yesterday(walk, count_nights_behind(walk, today))
+  closed_stop(day, route, try walk.schedule.first_day)
+}
+
+fn closed_stop(day: Day, route: [Hostel], first_day: time.Date) -> ClosedNight? {
+  closed_night(try hostel_with_id(route, day.hostel_id), day.night(first_day))
 }
 
 fn closed_night(stop: Hostel, night: Night) -> ClosedNight? {

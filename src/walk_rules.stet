@@ -2,6 +2,7 @@
 // runs.
 import time
 import server/private_rows
+import ../share/days { Day }
 import ../share/period { night_after }
 import ../share/route { DailyLimit, Hostel, Trip }
 import ./plan_rules { avoids_periods, is_ahead, is_day, is_in_a_period, is_plan }
@@ -22,13 +23,11 @@ pub spec fn have_ids(stops: [Hostel], ids: [Text]) -> Bool {
   stops.size == ids.size and every day in 0..ids.size { stops[day].id == ids[day] }
 }
 
-// Each id has its hostel, whatever is wrong with that, unless it's no longer on the route.
-pub spec fn are_as_listed(route: [Hostel], ids: [Text], stops: [Hostel?]) -> Bool {
-  stops.size == ids.size and every day in 0..ids.size {
-    match stops[day] {
-      some(stop) => route.has(stop) and stop.id == ids[day]
-      none => every hostel in route { hostel.id != ids[day] }
-    }
+// It's the hostel with that id, whatever is wrong with it, unless that's no longer on the route.
+pub spec fn is_as_listed(route: [Hostel], id: Str, found: Hostel?) -> Bool {
+  match found {
+    some(stop) => route.has(stop) and stop.id == id
+    none => every hostel in route { hostel.id != id }
   }
 }
 
@@ -171,6 +170,12 @@ pub spec fn stops_among(start_id: Text, night_ids: [Text]) -> [Text] {
 // From here on, days count from 1.
 pub spec fn is_rest_day(walk: Walk, day: Int) -> Bool {
   2 <= day <= walk.night_ids.size and place_after(walk, day) == place_after(walk, day - 1)
+}
+
+pub spec fn is_day_of(walk: Walk, day: Day) -> Bool {
+  0 <= day.number <= walk.night_ids.size
+    and day.hostel_id == place_after(walk, day.number)
+    and day.is_rest == is_rest_day(walk, day.number)
 }
 
 // That day is part of a stay with three rest days.

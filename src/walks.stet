@@ -3,6 +3,7 @@ import calls { Edit, Seen }
 import time
 import server/backend { Now, Tx, User }
 import server/private_rows { Private }
+import ../share/days { Day, stages_of }
 import ../share/route { DailyLimit, Hostel, hostel_with_id, Trip }
 import ./access
 import ./advice
@@ -13,15 +14,16 @@ import ./planner
 import ./planner { Plan }
 import ./plans
 import ./rest_days
-import ./rest_days { Day, Stay }
 import ./route_rules { has_distinct_ids, is_stored_route }
 import ./spain
 import ./standing
 import ./standing { Standing }
 import ./state { Schedule, State, Walk }
+import ./walk_days
+import ./walk_days { Stay }
 import ./walk_rules {
-  are_as_listed, are_best_stops, destination_of, have_ids, is_remaining_trip, nights_behind,
-  place_after, saved_walk, still_hold, stops_among,
+  are_best_stops, destination_of, have_ids, is_as_listed, is_day_of, is_remaining_trip,
+  nights_behind, place_after, saved_walk, still_hold, stops_among,
 }
 import ./warnings
 import ./years
@@ -40,16 +42,19 @@ pub data Summary {
 // hostel, which may be of another stay.
 pub data PastStay { days: Stay, hostel: Hostel, reviewed_night: time.Date? }
 
-// The last four are for the days that are left. `stops_ahead` has each saved stop, or none for one
-// that's no longer listed, and `kept` has them as a plan if they still are one. `advice` is what
-// planning those days afresh gives.
+// `hostel` is none if the stop is no longer listed.
+pub data DayAhead { day: Day, hostel: Hostel? }
+
+// `yesterday` is only given while the walk is under way. The last four are for the days that are
+// left. `kept` has their stops as a plan if they still are one, and `advice` is what planning those
+// days afresh gives.
 pub data Detail {
   summary: Summary,
   today: time.Date,
-  days: List<Day>,
   past_nights: List<PastStay>,
+  yesterday: Day?,
   last_night_warning: Text?,
-  stops_ahead: List<Hostel?>,
+  days_ahead: List<DayAhead>,
   kept: Plan?,
   advice: Advice?,
   has_better_plan: Bool,
@@ -71,14 +76,12 @@ spec fn is_detail_of(walk: Walk, today: time.Date, route: [Hostel], shown: Detai
   is_summary_of(walk, today, route, shown.summary)
     and (shown.last_night_warning is not none)
       == walk_rules.sets_out_from_a_closed_door(walk, today, route)
-    and are_as_listed(route, walk.night_ids[nights_behind(walk, today)..], shown.stops_ahead)
+    and has_days_of(walk, nights_behind(walk, today), route, shown)
     and (if shown.advice is some(fresh) {
       is_remaining_trip(walk, today, route, fresh.trip)
         and advice.is_right(fresh, route)
         and fresh.later_start is none
     })
-    and shown.days.size == walk.night_ids.size
-    and (every i, day in shown.days { day.number == i + 1 and rest_days.is_day_of(walk, day) })
     and shown.has_better_plan
       == (shown.kept is some(kept) and shown.advice is some(fresh) and is_better(fresh, kept))
     and match shown.kept {
@@ -87,6 +90,18 @@ spec fn is_detail_of(walk: Walk, today: time.Date, route: [Hostel], shown: Detai
       some(plan) => shown.advice is some(fresh)
         and still_hold(walk, today, route, fresh.trip, plan.stops)
         and has_worst_night(plan.stops, plan.worst)
+    }
+}
+
+// It has yesterday and each later day, as they're saved, and each stop ahead as it's listed.
+spec fn has_days_of(walk: Walk, behind: Int, route: [Hostel], shown: Detail) -> Bool {
+  (shown.yesterday is not none) == (0 < behind < walk.night_ids.size)
+    and (if shown.yesterday is some(day) { day.number == behind and is_day_of(walk, day) })
+    and shown.days_ahead.size == walk.night_ids.size - behind
+    and every i, ahead in shown.days_ahead {
+      ahead.day.number == behind + i + 1
+        and is_day_of(walk, ahead.day)
+        and is_as_listed(route, ahead.day.hostel_id, ahead.hostel)
     }
 }
 
@@ -142,27 +157,29 @@ export query detail(user: User, db: State, now: Now, id: Text) -> Detail {
   Detail {
     summary: summarize(id, walk, current),
     today,
-    days: List.filled_by(walk.night_ids.size, i => rest_days.day_of(walk, i + 1)),
     past_nights: past_stays(db, user, walk, current.nights_behind),
+    yesterday: walk_days.yesterday(walk, current.nights_behind),
     last_night_warning: standing.closed_last_night(walk, route, today)
       .map(closed => warnings.about_closed_night(closed, :past)),
-    stops_ahead: look_up(route, walk.night_ids[current.nights_behind..]),
+    days_ahead: look_up(route, walk_days.days_ahead(walk, current.nights_behind)),
     kept: current.kept,
-    has_better_plan: current.kept is some(kept) and fresh is some(given) and beats(given, kept),
+    has_better_plan: current.kept is some(kept)
+      and fresh is some(given)
+      and beats(given, kept, current.nights_behind),
     advice: fresh,
   }
 }
 
 // A rest day can wait for a hostel to open, so the saved stops may be better than any plan.
-fn beats(fresh: Advice, kept: Plan) -> Bool {
+fn beats(fresh: Advice, kept: Plan, nights_behind: Size) -> Bool {
   claim result == is_better(fresh, kept)
 
   best = fresh.plan else return false
   var walked_to = List<Text>()
-  for day, stop in kept.stops {
-    invariant walked_to == stops_among(fresh.trip.start.id, kept.stops.map(it => it.id)[..day])
+  for done, stage in stages_of(fresh.trip, kept.stops, nights_behind) {
+    invariant walked_to == stops_among(fresh.trip.start.id, kept.stops.map(it => it.id)[..done])
 
-    if not fresh.trip.rests_on(kept.stops, day) { walked_to.push(stop.id) }
+    if not stage.day.is_rest { walked_to.push(stage.stop.id) }
   }
 
   // Leaving out tonight's rest doesn't make another plan of the same stops.
@@ -170,10 +187,12 @@ fn beats(fresh: Advice, kept: Plan) -> Bool {
   best.worst > kept.worst or (best.worst == kept.worst and best.stops.size < walked_to.size)
 }
 
-fn look_up(route: [Hostel], ids: [Text]) -> List<Hostel?> {
-  claim are_as_listed(route, ids, result)
+fn look_up(route: [Hostel], days: [Day]) -> List<DayAhead> {
+  claim result.size == days.size and every i, ahead in result {
+    ahead.day == days[i] and is_as_listed(route, ahead.day.hostel_id, ahead.hostel)
+  }
 
-  ids.map(id => hostel_with_id(route, id))
+  days.map(day => DayAhead { day, hostel: hostel_with_id(route, day.hostel_id) })
 }
 
 fn summarize(id: Str, walk: Walk, current: Standing) -> Summary {
@@ -190,13 +209,14 @@ fn summarize(id: Str, walk: Walk, current: Standing) -> Summary {
 
 fn past_stays(db: State, user: User, walk: Walk, nights_behind: Size) -> List<PastStay> {
   var stays = List<PastStay>()
-  for i, id in walk.night_ids[..nights_behind] {
-    if rest_days.day_of(walk, i + 1).is_rest { continue }
-    hostel = hostels.find(db, id) else continue
+  for number in 1..=nights_behind {
+    day = walk_days.day_of(walk, number)
+    if day.is_rest { continue }
+    hostel = hostels.find(db, day.hostel_id) else continue
     stays.push(PastStay {
-      days: rest_days.stay_on(walk, i + 1),
+      days: walk_days.stay_on(walk, number),
       hostel,
-      reviewed_night: access.own_review(db, user, id)?.verdict.night,
+      reviewed_night: access.own_review(db, user, day.hostel_id)?.verdict.night,
     })
   }
 

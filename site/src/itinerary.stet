@@ -1,9 +1,8 @@
 // A plan's figures, and its days one by one.
 import locale
 import time
-import ../../share/route { distance, Hostel, Km, Trip }
-import ../../src/planner { Plan }
-import ../../src/walks { Detail }
+import ../../share/days { Stage }
+import ../../share/route { distance, Hostel, Rating, Trip }
 import ./rating_parts { rating_text, rating_tone, RatingBadge }
 import ./rest_buttons { RestButton }
 
@@ -11,7 +10,6 @@ import ./rest_buttons { RestButton }
 // it `is_for_today`.
 pub data Calendar { first_day: time.Date, is_for_today: Bool, nights_behind: Int = 0 }
 
-// Days count from 1, at the start of the whole walk.
 pub fn Calendar.date_of(self, day: Int) -> time.Date? { @first_day.plus_days(day - 1) }
 
 // The first day to give another plan for the same nights.
@@ -19,31 +17,24 @@ pub fn Calendar.day_to_keep(self) -> time.Date? {
   if @is_for_today { none } else { @date_of(@nights_behind + 1) }
 }
 
-fn day_lengths(trip: Trip, plan: Plan) -> List<Km> {
-  List.filled_by(
-    plan.stops.size,
-    i => distance(plan.stops.get(i - 1) else trip.start, plan.stops[i]),
-  )
-}
+pub data StagedPlan { stages: List<Stage>, worst: Rating }
 
-pub view PlanFigures(trip: Trip, plan: Plan) {
+pub view PlanFigures(trip: Trip, plan: StagedPlan) {
   <dl class="stats">
     <div>
       <dt>"Worst night"</dt>
       <dd class="toned {rating_tone(plan.worst)}">"{rating_text(plan.worst)} ★"</dd>
     </div>
-    <div><dt>"Days"</dt><dd>"{plan.stops.size}"</dd></div>
+    <div><dt>"Days"</dt><dd>"{plan.stages.size}"</dd></div>
     <div><dt>"Distance"</dt><dd>"{distance(trip.start, trip.destination)} km"</dd></div>
-    <div><dt>"Longest day"</dt><dd>"{day_lengths(trip, plan).max() else 0} km"</dd></div>
+    <div><dt>"Longest day"</dt><dd>"{plan.stages.map(it => it.length).max() else 0} km"</dd></div>
   </dl>
 }
 
-// `saved` is the walk that has these stops, if one does.
-pub view Itinerary(trip: Trip, plan: Plan, calendar: Calendar, saved: Detail?) {
-  live lengths = day_lengths(trip, plan)
-
+// `walk_id` is the saved walk that has these stops, if one does.
+pub view Itinerary(trip: Trip, plan: StagedPlan, calendar: Calendar, walk_id: Text?) {
   // If every night is rated the same, none of them is the worst.
-  live has_better_nights = plan.stops.any(stop => stop.rating != plan.worst)
+  live has_better_nights = plan.stages.any(stage => stage.stop.rating != plan.worst)
 
   <div class="card itinerary">
     <p class="set-out">
@@ -51,13 +42,13 @@ pub view Itinerary(trip: Trip, plan: Plan, calendar: Calendar, saved: Detail?) {
       <Place hostel={trip.start}/>
     </p>
     <ol>
-      for i, stop in plan.stops key i {
-        (day, is_rest) = (calendar.nights_behind + i + 1, trip.rests_on(plan.stops, i))
-        <li class.rest={is_rest}>
-          <DayLabel day={day} calendar={calendar}/>
+      for i, stage in plan.stages key i {
+        Stage { day, stop, length } = stage
+        <li class.rest={day.is_rest}>
+          <DayLabel day={day.number} calendar={calendar}/>
           <Place hostel={stop}/>
           <span class="length number">
-            if is_rest { "Rest day" } else { "{@lengths[i]} km" }
+            if day.is_rest { "Rest day" } else { "{length} km" }
           </span>
           <span class="night">
             <RatingBadge rating={stop.rating}/>
@@ -65,8 +56,8 @@ pub view Itinerary(trip: Trip, plan: Plan, calendar: Calendar, saved: Detail?) {
               <small class="muted">"Worst night"</small>
             }
           </span>
-          if saved is some(walk) {
-            <RestButton walk_id={walk.summary.id} days={walk.days} number={day}/>
+          if walk_id is some(id) {
+            <RestButton walk_id={id} day={day} is_last={i == plan.stages.size - 1}/>
           }
         </li>
       }

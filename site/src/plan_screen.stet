@@ -107,7 +107,7 @@ view AdviceView(advice: Advice, first_day: time.Date?, is_signed_in: Bool) {
       }
     }
   </header>
-  <PlanView advice={advice} plan={advice.plan} calendar={@calendar}>
+  <PlanView advice={advice} calendar={@calendar}>
     <LaterStartOffer advice={advice}/>
     <Offers advice={advice} first_day={first_day}/>
   </PlanView>

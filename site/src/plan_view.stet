@@ -1,24 +1,24 @@
 // A plan, or what prevents one, as both the planner and a saved walk show it.
 import icons { Icon }
+import ../../share/days { stages_of }
 import ../../src/advice { Advice }
 import ../../src/planner { Plan }
-import ../../src/walks { Detail }
-import ./itinerary { Calendar, Itinerary, PlanFigures }
+import ./itinerary { Calendar, Itinerary, PlanFigures, StagedPlan }
 import ./obstacles { Obstacles }
 import ./route_chart { RouteChart }
 
-// `plan` is the advice's own, or the stops that the `saved` walk has kept. The children go beside
-// it.
-pub view PlanView(
-  advice: Advice,
-  plan: Plan?,
-  calendar: Calendar,
-  saved: Detail? = none,
-  children: view(),
-) {
-  live trip = advice.trip
+// A saved walk's stops, while they still hold.
+pub data KeptStops { walk_id: Text, plan: Plan }
 
-  if plan is some(found) {
+// Shows the `kept` stops, or else the advice's own plan. The children go beside it.
+pub view PlanView(advice: Advice, calendar: Calendar, kept: KeptStops? = none, children: view()) {
+  live trip = advice.trip
+  live plan = (kept?.plan else advice.plan).map(shown => StagedPlan {
+    stages: stages_of(advice.trip, shown.stops, calendar.nights_behind),
+    worst: shown.worst,
+  })
+
+  if @plan is some(found) {
     <PlanFigures trip={@trip} plan={found}/>
   } else {
     <NoPlanAlert advice={advice}/>
@@ -27,13 +27,12 @@ pub view PlanView(
     start={@trip.start}
     end={@trip.destination}
     hostels={advice.passes}
-    plan={plan}
+    plan={@plan}
     gaps={advice.gaps}
-    nights_behind={calendar.nights_behind}
   />
   <div class="with-aside">
-    if plan is some(found) {
-      <Itinerary trip={@trip} plan={found} calendar={calendar} saved={saved}/>
+    if @plan is some(found) {
+      <Itinerary trip={@trip} plan={found} calendar={calendar} walk_id={kept?.walk_id}/>
     } else {
       <Obstacles advice={advice} first_day={calendar.day_to_keep()}/>
     }

@@ -1,8 +1,9 @@
 // The route as a picture, with each hostel placed by its distance and its rating. Across is in
 // percent and down is in pixels, so it fits any width without shrinking its words.
+import ../../share/days { Stage }
 import ../../share/route { distance, Hostel, Km, Rating }
 import ../../src/gaps { Gap }
-import ../../src/planner { Plan }
+import ./itinerary { StagedPlan }
 import ./rating_parts { rating_tone, standing_text }
 
 const top = 16.0
@@ -38,9 +39,8 @@ pub view RouteChart(
   start: Hostel,
   end: Hostel,
   hostels: List<Hostel>,
-  plan: Plan? = none,
+  plan: StagedPlan? = none,
   gaps: List<Gap> = [],
-  nights_behind: Int = 0,
 ) {
   live span = Span { start, end }
   live description = "The hostels from {start.town} to {end.town}, by distance and rating"
@@ -51,7 +51,7 @@ pub view RouteChart(
       for gap in gaps key gap.from.id { <GapBand span={@span} gap={gap}/> }
       for hostel in hostels { <Dot span={@span} hostel={hostel}/> }
       if plan is some(chosen) {
-        <PlanLine span={@span} plan={chosen} nights_behind={nights_behind}/>
+        <PlanLine span={@span} plan={chosen}/>
       }
     </svg>
     <figcaption>
@@ -114,28 +114,28 @@ view Dot(span: Span, hostel: Hostel) {
   />
 }
 
-view PlanLine(span: Span, plan: Plan, nights_behind: Int) {
+view PlanLine(span: Span, plan: StagedPlan) {
   <g>
     <line class="floor" x1="0" x2="100%" y1={down(plan.worst)} y2={down(plan.worst)}/>
-    for i, to in plan.stops key i {
-      from = plan.stops.get(i - 1) else continue
+    for i, stage in plan.stages key i {
+      from = plan.stages.get(i - 1)?.stop else continue
       <line
         class="leg"
         x1={span.across(from.km)}
         y1={row_of(from)}
-        x2={span.across(to.km)}
-        y2={row_of(to)}
+        x2={span.across(stage.stop.km)}
+        y2={row_of(stage.stop)}
       />
     }
-    for i, stop in plan.stops key i {
-      if plan.stops.get(i - 1)?.id == stop.id { continue }  // A stay has one dot.
-      day = nights_behind + i + 1
+    for i, stage in plan.stages key i {
+      Stage { day, stop, .. } = stage
+      if day.is_rest and i > 0 { continue }  // A stay has one dot, for its first day that's left.
       <circle
         class="stop"
         cx={span.across(stop.km)}
         cy={row_of(stop)}
         r="9"
-        data-tip="Day {day}: {caption(stop)}"
+        data-tip="Day {day.number}: {caption(stop)}"
       />
       <text
         class="stop-number"
@@ -143,7 +143,7 @@ view PlanLine(span: Span, plan: Plan, nights_behind: Int) {
         y={row_of(stop) + 3.5}
         text-anchor="middle"
       >
-        "{day}"
+        "{day.number}"
       </text>
     }
   </g>

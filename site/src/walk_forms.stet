@@ -7,8 +7,7 @@ import router
 import time
 import ../../share/route { Trip }
 import ../../src/planner { Plan }
-import ../../src/rest_days { Day }
-import ../../src/walks { Detail, Summary }
+import ../../src/walks { DayAhead, Detail, Summary }
 import ./form_parts { DateField, FormButtons, FormDialog }
 
 pub view SaveWalkButton(trip: Trip, plan: Plan, first_day: time.Date?) {
@@ -44,15 +43,12 @@ pub view SaveWalkButton(trip: Trip, plan: Plan, first_day: time.Date?) {
   }
 }
 
-fn rests_ahead(walk: Detail) -> List<Day> {
-  walk.days[walk.summary.nights_behind..].filter(day => day.is_rest)
-}
+fn rests_ahead(walk: Detail) -> List<DayAhead> { walk.days_ahead.filter(it => it.day.is_rest) }
 
-fn resting_places(walk: Detail) -> Text {
+fn resting_places(rests: [DayAhead]) -> Text {
   var names = Map<Text, Text>()  // by id, since hostels in different towns often share a name
-  for day in rests_ahead(walk) {
-    stop = walk.stops_ahead[day.number - walk.summary.nights_behind - 1]
-    names[day.hostel_id] = stop?.name else "a hostel that's no longer listed"
+  for DayAhead { day, hostel } in rests {
+    names[day.hostel_id] = hostel?.name else "a hostel that's no longer listed"
   }
 
   locale.list(names.values())
@@ -68,7 +64,7 @@ pub view DroppedRests(walk: Detail) {
 
   <p class="alert warning dropped-rests">
     <Icon name={icons.triangle_alert}/>
-    <span>"Switching to the new plan drops your {days} at {resting_places(walk)}."</span>
+    <span>"Switching to the new plan drops your {days} at {resting_places(@rests)}."</span>
   </p>
 }
 
@@ -82,7 +78,7 @@ pub view ReplanButton(walk: Detail, plan: Plan, label: Str) {
         walk.summary.id,
         walk.summary.nights_behind + 1,
         @decision.seen,
-        rests_ahead(walk),
+        rests_ahead(walk).map(it => it.day),
       )
     }
   >

@@ -4,13 +4,13 @@ import locale
 import router
 import time
 import widgets/dialog
-import ../../share/period { night_after }
-import ../../src/advice { Advice }
-import ../../src/walks { Detail }
+import ../../share/route { Trip }
+import ../../src/planner { Plan }
+import ../../src/walks { DayAhead, Detail }
 import ./itinerary { Calendar, DayLabel, Place }
 import ./layout { Layout }
 import ./obstacles { Offers }
-import ./plan_view { PlanView }
+import ./plan_view { KeptStops, PlanView }
 import ./rating_parts { rating_text, standing_text }
 import ./rest_buttons { AddRestButton, RestButton }
 import ./trip_form { plan_address }
@@ -25,6 +25,8 @@ view WalkScreen(id: Text) at "/walks/{id}" in Layout {
     is_for_today: @walk.schedule.first_day is none,
     nights_behind: @walk.nights_behind,
   }
+
+  live kept = @detail.kept.map(plan => KeptStops { walk_id: @walk.id, plan })
 
   action delete() {
     skip if running
@@ -47,17 +49,14 @@ view WalkScreen(id: Text) at "/walks/{id}" in Layout {
   if not @walk.problems.is_empty() { <Problems walk={@detail}/> }
   if @detail.advice is some(advice) {
     if @walk.nights_behind > 0 { <h2>"Still to walk"</h2> }
-    <PlanView
-      advice={advice}
-      plan={if @detail.kept is none { advice.plan } else { @detail.kept }}
-      calendar={@calendar}
-      saved={if @detail.kept is not none { some(@detail) } else { none }}
-    >
-      if @detail.kept is not none {
-        <Improvement walk={@detail} advice={advice} calendar={@calendar}/>
-      } else {
+    <PlanView advice={advice} calendar={@calendar} kept={@kept}>
+      if @kept is none {
         <Offers advice={advice} first_day={@calendar.day_to_keep()}/>
         <SavedStops walk={@detail} calendar={@calendar}/>
+      } else if @detail.has_better_plan and advice.plan is some(best) {
+        <BetterPlan walk={@detail} trip={advice.trip} best={best} calendar={@calendar}/>
+      } else if @detail.last_night_warning is none {
+        <StillBest/>
       }
       <PastNights walk={@detail} calendar={@calendar}/>
     </PlanView>
@@ -71,7 +70,7 @@ view WalkScreen(id: Text) at "/walks/{id}" in Layout {
 
 view LastNightWarning(walk: Detail) {
   warning = walk.last_night_warning else return
-  arrival = walk.days.last() else return
+  arrival = walk.days_ahead.last()?.day else return
 
   <div class="card stack obstacle last-night" role="status">
     <h2>"Where did you sleep last night?"</h2>
@@ -105,25 +104,29 @@ view Problems(walk: Detail) {
 
 // They aren't a plan any more, but the walker may have beds at them to keep or to cancel.
 view SavedStops(walk: Detail, calendar: Calendar) {
-  if walk.stops_ahead.is_empty() { return }
+  if walk.days_ahead.is_empty() { return }
   <div class="card stack saved-stops">
     <h3>"The stops that you saved"</h3>
     <ul class="list">
-      for i, stop in walk.stops_ahead key i {
-        day = calendar.nights_behind + i + 1
+      for i, ahead in walk.days_ahead key i {
+        DayAhead { day, hostel: stop } = ahead
         <li>
-          <DayLabel day={day} calendar={calendar}/>
+          <DayLabel day={day.number} calendar={calendar}/>
           <div>
             if stop is some(hostel) {
               <Place hostel={hostel}/>
             } else {
               <p class="muted">"A hostel that's no longer on the list"</p>
             }
-            if walk.days.get(day - 1)?.is_rest == true { <p>"Rest day"</p> }
-            <RestButton walk_id={walk.summary.id} days={walk.days} number={day}/>
+            if day.is_rest { <p>"Rest day"</p> }
+            <RestButton
+              walk_id={walk.summary.id}
+              day={day}
+              is_last={day.number == walk.summary.days}
+            />
           </div>
           if stop is some(hostel) {
-            night = night_after(calendar.first_day, calendar.nights_behind + i)
+            night = day.night(calendar.first_day)
             <span class="badge" class.danger={not hostel.takes_walkers_on(night)}>
               if hostel.is_open_on(night) { {standing_text(hostel)} } else { "closed" }
             </span>
@@ -134,19 +137,14 @@ view SavedStops(walk: Detail, calendar: Calendar) {
   </div>
 }
 
-view Improvement(walk: Detail, advice: Advice, calendar: Calendar) {
-  live trip = advice.trip
+// This isn't said beside last night's warning, since the walker may not be where the stops begin.
+view StillBest() {
+  <p class="alert success">
+    <Icon name={icons.circle_check}/><span>"These stops are still the best there are."</span>
+  </p>
+}
 
-  if not walk.has_better_plan {
-    if walk.last_night_warning is not none { return }
-    <p class="alert success">
-      <Icon name={icons.circle_check}/><span>"These stops are still the best there are."</span>
-    </p>
-    return
-  }
-
-  best = advice.plan else return
-
+view BetterPlan(walk: Detail, trip: Trip, best: Plan, calendar: Calendar) {
   <div class="card stack improvement">
     <h3>"There's now a better plan"</h3>
     <p>
@@ -156,12 +154,7 @@ view Improvement(walk: Detail, advice: Advice, calendar: Calendar) {
     <div class="row">
       <ReplanButton walk={walk} plan={best} label="Switch to it"/>
       <a
-        href={plan_address(
-          @trip.start.id,
-          @trip.destination.id,
-          @trip.limit,
-          calendar.day_to_keep(),
-        )}
+        href={plan_address(trip.start.id, trip.destination.id, trip.limit, calendar.day_to_keep())}
       >
         "See it first"
       </a>
@@ -179,8 +172,8 @@ view PastNights(walk: Detail, calendar: Calendar) {
         <li>
           <div>
             <Place hostel={stay.hostel}/>
-            if latest == calendar.nights_behind and latest < walk.days.size {
-              <AddRestButton walk_id={walk.summary.id} after={walk.days[latest - 1]}/>
+            if walk.yesterday is some(day) and day.number == latest {
+              <AddRestButton walk_id={walk.summary.id} after={day}/>
             }
           </div>
           if stay.reviewed_night is some(reviewed) {

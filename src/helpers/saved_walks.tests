@@ -3,8 +3,9 @@ import calls { Seen }
 import test_tabs { BrowserTab }
 import time
 import server/scenarios { TestClient }
+import /share/days { Day }
 import /share/route { DailyLimit }
-import /src/rest_days { Day }
+import /src/rest_days
 import /src/walks { Detail }
 import ./accounts { joined }
 import ./dates { date }
