@@ -52,8 +52,8 @@ pub type DailyLimit = Km where 1 <= it <= 100, "Enter a distance from 1 to 100 k
 // What a walker asks for. They may walk the route in either direction.
 pub data Trip { start: Hostel, destination: Hostel, limit: DailyLimit, first_day: time.Date }
 
-// The first night is on the first day, and `day` counts from 0.
-pub fn Trip.night(self, day: Size) -> Night { night_after(@first_day, day) }
+// An offset counts the days since the first, so the first night is at offset 0.
+pub fn Trip.night(self, offset: Size) -> Night { night_after(@first_day, offset) }
 
 // Whether `to` is further on than `from`, without being past the destination.
 pub fn Trip.leads(self, from: Hostel, to: Hostel) -> Bool {

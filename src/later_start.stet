@@ -53,27 +53,27 @@ fn least_delay(trip: Trip, line: [Hostel]) -> Int? {
   var beds = List.filled(line.size, false), least: Int? = none
 
   // No walk has more nights than there are hostels on the way.
-  for day in reverse 1..max_delay + line.size {
-    invariant has_every_bed(trip, line, day, beds) and is_least_from(trip, line, day, least)
+  for offset in reverse 1..max_delay + line.size {
+    invariant has_every_bed(trip, line, offset, beds) and is_least_from(trip, line, offset, least)
 
-    beds = night_before(trip, line, beds, day)
-    if day <= max_delay
+    beds = night_before(trip, line, beds, offset)
+    if offset <= max_delay
         and beds.find(true) is some(at)
         and distance(trip.start, line[at]) <= trip.limit {
-      least = day
+      least = offset
     }
   }
 
   least
 }
 
-// Says of each hostel in the line whether the walker can sleep there on that day's night, and
-// finish the walk. `next_beds` says that for the night after.
-fn night_before(trip: Trip, line: [Hostel], next_beds: [Bool], day: Size) -> List<Bool> {
-  proved require is_in_order(trip, line) and has_every_bed(trip, line, day + 1, next_beds)
-  claim has_every_bed(trip, line, day, result)
+// Says of each hostel in the line whether the walker can sleep there on the night at `offset`,
+// and finish the walk. `next_beds` says that for the night after.
+fn night_before(trip: Trip, line: [Hostel], next_beds: [Bool], offset: Size) -> List<Bool> {
+  proved require is_in_order(trip, line) and has_every_bed(trip, line, offset + 1, next_beds)
+  claim has_every_bed(trip, line, offset, result)
 
-  night = trip.night(day)
+  night = trip.night(offset)
   var beds = List.filled(line.size, false)
 
   // How far from the start the nearest of the next beds is, and the nearest in another town.
@@ -81,7 +81,7 @@ fn night_before(trip: Trip, line: [Hostel], next_beds: [Bool], day: Size) -> Lis
   for at in reverse 0..line.size {
     invariant beds.size == line.size
     invariant every done in at..line.size {
-      if can_finish(trip, line, day, line[done]) { beds[done] }
+      if can_finish(trip, line, offset, line[done]) { beds[done] }
     }
 
     invariant are_nearest(trip, line, next_beds, at, nearest, onward)

@@ -25,14 +25,14 @@ pub fn find(trip: Trip, hostels: [Hostel]) -> List<Hostel>? {
   // It's enough to find the first night on which the walker can sleep at the destination.
   prove every other: List<Hostel> {
     if is_plan(trip, hostels, other) {
-      every day in 0..other.size {
-        line.has(other[day]) and can_sleep(trip, line, day, other[day])
+      every offset in 0..other.size {
+        line.has(other[offset]) and can_sleep(trip, line, offset, other[offset])
       }
     }
   } by {
     prove is_walk(trip, line, other)
-    prove every day in 0..other.size { can_sleep(trip, line, day, other[day]) } by {
-      sleeps_at_each_stop(trip, line, other, day)
+    prove every offset in 0..other.size { can_sleep(trip, line, offset, other[offset]) } by {
+      sleeps_at_each_stop(trip, line, other, offset)
     }
   }
 
@@ -43,18 +43,20 @@ pub fn find(trip: Trip, hostels: [Hostel]) -> List<Hostel>? {
       if is_plan(trip, hostels, other) { other.size > nights.size }
     }
 
-    day = nights.size
+    offset = nights.size
     nights.push(next_night(trip, line, nights))
-    if nights[day][last] is not none { return stops_to(trip, line, nights, day, last) }
+    if nights[offset][last] is not none { return stops_to(trip, line, nights, offset, last) }
 
     // A plan that's any longer has to stop somewhere tonight.
     prove every other: List<Hostel> {
       if is_plan(trip, hostels, other) {
-        other.size > day + 1 and line.find(other[day]) is some(at) and nights[day][at] is not none
+        other.size > offset + 1
+          and line.find(other[offset]) is some(at)
+          and nights[offset][at] is not none
       }
     }
 
-    if nights[day].all(way => way is none) { return none }
+    if nights[offset].all(way => way is none) { return none }
   }
 }
 
@@ -90,16 +92,22 @@ fn best_way_to(trip: Trip, line: [Hostel], nights: [List<Way?>], at: Size, night
   fewest_days.best_way_from(trip, line, last_night[..at])
 }
 
-fn stops_to(trip: Trip, line: [Hostel], nights: [List<Way?>], day: Size, at: Size) -> List<Hostel> {
+fn stops_to(
+  trip: Trip,
+  line: [Hostel],
+  nights: [List<Way?>],
+  offset: Size,
+  at: Size,
+) -> List<Hostel> {
   proved require is_in_order(trip, line) and are_nights(trip, line, nights)
-  proved require day < nights.size and at < line.size
+  proved require offset < nights.size and at < line.size
   claim is_walk(trip, line, result) and avoids_periods(trip, result)
-  claim result.size == day + 1 and result[day] == line[at]
+  claim result.size == offset + 1 and result[offset] == line[at]
 
-  way = nights[day][at] else panic("a way only goes through hostels that can be reached")
+  way = nights[offset][at] else panic("a way only goes through hostels that can be reached")
   var stops: List<Hostel> = if way.previous is some(previous) {
     // allow(may-not-terminate): each call goes back a day, and a route has 20,000 tenths of a km.
-    stops_to(trip, line, nights, day - 1, previous)
+    stops_to(trip, line, nights, offset - 1, previous)
   } else {
     []
   }

@@ -22,7 +22,7 @@ pub spec fn is_day(trip: Trip, from: Hostel, to: Hostel) -> Bool {
 pub spec fn is_walk(trip: Trip, hostels: [Hostel], stops: [Hostel]) -> Bool {
   stops.size > 0
     and is_day(trip, trip.start, stops[0])
-    and (every day in 1..stops.size { is_day(trip, stops[day - 1], stops[day]) })
+    and (every offset in 1..stops.size { is_day(trip, stops[offset - 1], stops[offset]) })
     and (every stop in stops { hostels.has(stop) and is_ahead(trip, trip.start, stop) })
 }
 
@@ -41,8 +41,8 @@ pub spec fn is_dated_walk(trip: Trip, hostels: [Hostel], stops: [Hostel]) -> Boo
 
 // The first night is on the first day, and only a stop's own night matters.
 pub spec fn avoids_periods(trip: Trip, stops: [Hostel]) -> Bool {
-  every day in 0..stops.size {
-    not is_in_a_period(stops[day], night_after(trip.first_day, day))
+  every offset in 0..stops.size {
+    not is_in_a_period(stops[offset], night_after(trip.first_day, offset))
   }
 }
 

@@ -86,8 +86,8 @@ fn quickest(trip: Trip, hostels: [Hostel]) -> Plan? {
 fn is_open_each_night(trip: Trip, stops: [Hostel]) -> Bool {
   claim if every stop in stops { stop.closure is none } { result == avoids_periods(trip, stops) }
 
-  for day, stop in stops {
-    if not stop.is_open_on(trip.night(day)) { return false }
+  for offset, stop in stops {
+    if not stop.is_open_on(trip.night(offset)) { return false }
   }
 
   true

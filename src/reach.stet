@@ -30,15 +30,15 @@ pub fn farthest(trip: Trip, hostels: [Hostel]) -> Hostel {
   claim result == trip.destination or is_dead_end(trip, hostels, result)
 
   line = trip.passes(hostels)
-  var best = trip.start, places: List<Km> = [0], day: Size = 0
+  var best = trip.start, places: List<Km> = [0], offset: Size = 0
   while not places.is_empty() {
-    invariant are_places(trip, line, day, places)
-    invariant is_farthest_so_far(trip, line, day, best)
+    invariant are_places(trip, line, offset, places)
+    invariant is_farthest_so_far(trip, line, offset, best)
 
-    beds = beds_after(trip, line, places, day)
+    beds = beds_after(trip, line, places, offset)
     for at in beds {
       if line[at] == trip.destination {
-        proof has_a_walk(trip, line, day, line[at])
+        proof has_a_walk(trip, line, offset, line[at])
         return trip.destination
       }
     }
@@ -49,23 +49,23 @@ pub fn farthest(trip: Trip, hostels: [Hostel]) -> Hostel {
     }
 
     places = beds.map(at => distance(trip.start, line[at]))
-    day += 1
+    offset += 1
   }
 
-  proof is_the_end(trip, hostels, line, day, best)
+  proof is_the_end(trip, hostels, line, offset, best)
   best
 }
 
-// Returns the positions in the line where the walker can sleep after that day's walk. `places` has
-// how far from the start they may be that morning, in order.
-fn beds_after(trip: Trip, line: [Hostel], places: [Km], day: Size) -> List<Size> {
-  proved require is_in_order(trip, line) and are_places(trip, line, day, places)
-  claim are_beds(trip, line, day, line.size, result)
+// Returns the positions in the line where the walker can sleep on the night at `offset`.
+// `places` has how far from the start they may be that morning, in order.
+fn beds_after(trip: Trip, line: [Hostel], places: [Km], offset: Size) -> List<Size> {
+  proved require is_in_order(trip, line) and are_places(trip, line, offset, places)
+  claim are_beds(trip, line, offset, line.size, result)
 
-  night = trip.night(day)
+  night = trip.night(offset)
   var beds = List<Size>(), behind = 0
   for at, hostel in line {
-    invariant are_beds(trip, line, day, at, beds)
+    invariant are_beds(trip, line, offset, at, beds)
     invariant 0 <= behind <= places.size
     invariant behind == 0 or (at > 0 and places[behind - 1].units < from_start(trip, line[at - 1]))
 
@@ -76,7 +76,7 @@ fn beds_after(trip: Trip, line: [Hostel], places: [Km], day: Size) -> List<Size>
       behind += 1
     }
 
-    proof nearest_place_decides(trip, line, day, places, behind, hostel)
+    proof nearest_place_decides(trip, line, offset, places, behind, hostel)
     if behind > 0 and here - places[behind - 1] <= trip.limit and hostel.takes_walkers_on(night) {
       beds.push(at)
     }

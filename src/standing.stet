@@ -86,9 +86,9 @@ pub fn of(walk: Walk, route: [Hostel], today: time.Date) -> Standing {
   }
 
   // Each night is the same whether it's counted from the walk's first day or from the next.
-  prove every day in nights_behind..walk.night_ids.size {
-    night_after(first_day, day) == night_after(trip.first_day, day - nights_behind)
-      and stops[day - nights_behind].id == walk.night_ids[day]
+  prove every offset in nights_behind..walk.night_ids.size {
+    night_after(first_day, offset) == night_after(trip.first_day, offset - nights_behind)
+      and stops[offset - nights_behind].id == walk.night_ids[offset]
   }
 
   problems = problems_with(trip, stops)
@@ -114,18 +114,18 @@ fn still_listed(ids: [Text], route: [Hostel]) -> List<Hostel> {
 
 fn problems_with(trip: Trip, stops: [Hostel]) -> List<Problem> {
   claim result.is_empty()
-    == (avoids_periods(trip, stops) and every day in 0..stops.size {
-      is_day_or_rest(trip, woke_at(trip, stops, day), stops[day])
+    == (avoids_periods(trip, stops) and every offset in 0..stops.size {
+      is_day_or_rest(trip, woke_at(trip, stops, offset), stops[offset])
     })
 
   var problems = List<Problem>()
-  for day, stop in stops {
+  for offset, stop in stops {
     invariant problems.is_empty()
-      == (avoids_periods(trip, stops[..day])
-        and every i in 0..day { is_day_or_rest(trip, woke_at(trip, stops, i), stops[i]) })
+      == (avoids_periods(trip, stops[..offset])
+        and every i in 0..offset { is_day_or_rest(trip, woke_at(trip, stops, i), stops[i]) })
 
-    from = stops.get(day - 1) else trip.start
-    if problem_with_day(trip, from, stop, trip.night(day)) is some(problem) {
+    from = stops.get(offset - 1) else trip.start
+    if problem_with_day(trip, from, stop, trip.night(offset)) is some(problem) {
       problems.push(problem)
     }
   }

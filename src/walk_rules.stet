@@ -1,5 +1,5 @@
 // What it means for a saved walk to have the right stops, in terms of the stored rows. None of this
-// runs.
+// runs. Days count from 1, and offsets from 0.
 import time
 import server/private_rows
 import ../share/days { Day }
@@ -20,7 +20,7 @@ pub spec fn first_day_of(db: State, key: (Text, Text)) -> time.Date? {
 }
 
 pub spec fn have_ids(stops: [Hostel], ids: [Text]) -> Bool {
-  stops.size == ids.size and every day in 0..ids.size { stops[day].id == ids[day] }
+  stops.size == ids.size and every i in 0..ids.size { stops[i].id == ids[i] }
 }
 
 // It's the hostel with that id, whatever is wrong with it, unless that's no longer on the route.
@@ -57,7 +57,7 @@ pub spec fn nights_behind(walk: Walk, today: time.Date) -> Int {
   }
 }
 
-// The day on which the rest of the walk begins. A walk with no first day sets out today.
+// The date on which what's left of the walk begins. A walk with no first day sets out today.
 pub spec fn next_day(walk: Walk, today: time.Date) -> time.Date {
   if walk.schedule.first_day is some(day) and nights_behind(walk, today) == 0 { day } else { today }
 }
@@ -100,21 +100,23 @@ pub spec fn still_hold(
 // first day, and doesn't go by what's left to plan.
 pub spec fn meets_a_closed_door(walk: Walk, today: time.Date, route: [Hostel]) -> Bool {
   first_day = walk.schedule.first_day else today
-  any day in 0..walk.night_ids.size {
-    day >= time.days_between(first_day, today) and any hostel in route {
-      hostel.id == walk.night_ids[day]
-        and (hostel.closure is not none or is_in_a_period(hostel, night_after(first_day, day)))
-    }
+  any day in 1..=walk.night_ids.size {
+    day > time.days_between(first_day, today) and is_shut_on(walk, first_day, route, day)
   }
 }
 
 // The walk has a night to come, and the walker may have found last night's stop shut.
 pub spec fn sets_out_from_a_closed_door(walk: Walk, today: time.Date, route: [Hostel]) -> Bool {
   first_day = walk.schedule.first_day else return false
-  yesterday = time.days_between(first_day, today) - 1
-  0 <= yesterday < walk.night_ids.size - 1 and any hostel in route {
-    hostel.id == walk.night_ids[yesterday]
-      and (hostel.closure is not none or is_in_a_period(hostel, night_after(first_day, yesterday)))
+  yesterday = time.days_between(first_day, today)
+  1 <= yesterday < walk.night_ids.size and is_shut_on(walk, first_day, route, yesterday)
+}
+
+// That day ends at a hostel that's marked as closed, or that a period closes on its night.
+spec fn is_shut_on(walk: Walk, first_day: time.Date, route: [Hostel], day: Int) -> Bool {
+  any hostel in route {
+    hostel.id == place_after(walk, day)
+      and (hostel.closure is not none or is_in_a_period(hostel, night_after(first_day, day - 1)))
   }
 }
 
@@ -124,8 +126,8 @@ pub spec fn is_day_or_rest(trip: Trip, from: Hostel, to: Hostel) -> Bool {
   is_day(trip, from, to) or (to == from and to.closure is none and to.rating is not none)
 }
 
-pub spec fn woke_at(trip: Trip, nights: [Hostel], day: Int) -> Hostel {
-  if 0 < day <= nights.size { nights[day - 1] } else { trip.start }
+pub spec fn woke_at(trip: Trip, nights: [Hostel], offset: Int) -> Hostel {
+  if 0 < offset <= nights.size { nights[offset - 1] } else { trip.start }
 }
 
 // It keeps the rules of a plan, except that a day may be spent where the last one ended.
@@ -133,30 +135,30 @@ pub spec fn is_plan_with_rests(trip: Trip, route: [Hostel], nights: [Hostel]) ->
   trip.start.km != trip.destination.km
     and nights.last() == trip.destination
     and (every stop in nights { route.has(stop) })
-    and (every day in 0..nights.size {
-      is_day_or_rest(trip, woke_at(trip, nights, day), nights[day])
+    and (every offset in 0..nights.size {
+      is_day_or_rest(trip, woke_at(trip, nights, offset), nights[offset])
     })
     and avoids_periods(trip, nights)
 }
 
 // A walk with no rest days is held to just the planner's rules.
 pub proof fn is_plan_without_rests(trip: Trip, route: [Hostel], nights: [Hostel]) {
-  require every day in 0..nights.size { nights[day] != woke_at(trip, nights, day) }
+  require every offset in 0..nights.size { nights[offset] != woke_at(trip, nights, offset) }
   claim is_plan_with_rests(trip, route, nights) == is_plan(trip, route, nights)
 
   if is_plan_with_rests(trip, route, nights) {
-    prove every day in 0..nights.size { is_ahead(trip, trip.start, nights[day]) } by {
-      leaves_the_start(trip, nights, day)
+    prove every offset in 0..nights.size { is_ahead(trip, trip.start, nights[offset]) } by {
+      leaves_the_start(trip, nights, offset)
     }
   }
 }
 
-proof fn leaves_the_start(trip: Trip, nights: [Hostel], day: Int) {
-  require 0 <= day < nights.size
+proof fn leaves_the_start(trip: Trip, nights: [Hostel], offset: Int) {
+  require 0 <= offset < nights.size
   require every i in 0..nights.size { is_day(trip, woke_at(trip, nights, i), nights[i]) }
-  claim is_ahead(trip, trip.start, nights[day])
+  claim is_ahead(trip, trip.start, nights[offset])
 
-  if day > 0 { leaves_the_start(trip, nights, day - 1) }
+  if offset > 0 { leaves_the_start(trip, nights, offset - 1) }
 }
 
 // The hostels that the walker walks to, which leaves out each further night at one.
@@ -167,7 +169,6 @@ pub spec fn stops_among(start_id: Text, night_ids: [Text]) -> [Text] {
   if last == (earlier.last() else start_id) { stops } else { stops + [last] }
 }
 
-// From here on, days count from 1.
 pub spec fn is_rest_day(walk: Walk, day: Int) -> Bool {
   2 <= day <= walk.night_ids.size and place_after(walk, day) == place_after(walk, day - 1)
 }

@@ -300,7 +300,8 @@ export mutation replan(
       and rest_days.has_each_rest_after(was, nights_behind(was, spain.today(old tx.now)), dropped)
   }
 
-  // The nights that are behind the walker stay, and the rest are the best from where they are now.
+  // The nights that are behind the walker stay, and the others are the best from where they are
+  // now.
   claim if succeeds {
     saved_walk(old db, user.id, id) is some(was)
       and saved_walk(db, user.id, id) is some(walk)

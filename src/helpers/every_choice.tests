@@ -14,9 +14,9 @@ fn is_shut(stop: Hostel, day_in_may: Int) -> Bool {
 pub fn rank(trip: Trip, stops: [Hostel]) -> (Int, Int, Int, Int)? {
   direction = if trip.destination.km > trip.start.km { 1 } else { -1 }
   var at = trip.start.km.units, worst = 500, total = 0, strain = 0
-  for day, stop in stops {
+  for offset, stop in stops {
     length = (stop.km.units - at) * direction
-    if length <= 0 or length > trip.limit.units or is_shut(stop, trip.first_day.day + day) {
+    if length <= 0 or length > trip.limit.units or is_shut(stop, trip.first_day.day + offset) {
       return none
     }
 

@@ -39,14 +39,14 @@ spec fn are_best(trip: Trip, line: [Hostel], ways: [Way?]) -> Bool {
 }
 
 // The way to each of a walk's stops is as quick as that walk, by induction on its days.
-proof fn keeps_up(trip: Trip, line: [Hostel], ways: [Way?], walk: [Hostel], day: Int, at: Int) {
+proof fn keeps_up(trip: Trip, line: [Hostel], ways: [Way?], walk: [Hostel], offset: Int, at: Int) {
   require is_in_order(trip, line) and are_best(trip, line, ways) and ways.size == line.size
   require is_walk(trip, line, walk)
-  require 0 <= day < walk.size and 0 <= at < line.size and line[at] == walk[day]
-  claim ways[at] is some(way) and way.days <= day + 1
+  require 0 <= offset < walk.size and 0 <= at < line.size and line[at] == walk[offset]
+  claim ways[at] is some(way) and way.days <= offset + 1
 
-  if day > 0 and line.find(walk[day - 1]) is some(from) {
-    keeps_up(trip, line, ways, walk, day - 1, from)
+  if offset > 0 and line.find(walk[offset - 1]) is some(from) {
+    keeps_up(trip, line, ways, walk, offset - 1, from)
 
     // The day before ended earlier in the line, so the search tried going on from there.
     prove from < at

@@ -19,9 +19,9 @@ spec fn reaches(trip: Trip, hostels: [Hostel], walk: [Hostel], to: Hostel) -> Bo
 }
 
 // No day of a walk ends beyond the near end of a gap, by induction on its days.
-proof fn stays_behind(trip: Trip, hostels: [Hostel], gap: Gap, walk: [Hostel], day: Int) {
-  require is_gap(trip, hostels, gap) and is_walk(trip, hostels, walk) and 0 <= day < walk.size
-  claim not is_ahead(trip, gap.from, walk[day])
+proof fn stays_behind(trip: Trip, hostels: [Hostel], gap: Gap, walk: [Hostel], offset: Int) {
+  require is_gap(trip, hostels, gap) and is_walk(trip, hostels, walk) and 0 <= offset < walk.size
+  claim not is_ahead(trip, gap.from, walk[offset])
 
-  if day > 0 { stays_behind(trip, hostels, gap, walk, day - 1) }
+  if offset > 0 { stays_behind(trip, hostels, gap, walk, offset - 1) }
 }

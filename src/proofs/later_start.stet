@@ -1,19 +1,19 @@
 // Why the search in later_start.stet misses no first day that has a plan.
 part of later_start
 
-// The walker can sleep at this hostel on that day's night, and finish within the nights searched.
-spec fn can_finish(trip: Trip, line: [Hostel], day: Int, hostel: Hostel) -> Bool {
-  if not (0 <= day < max_delay + line.size) { return false }
+// The walker can sleep at this hostel at that offset, and finish within the nights searched.
+spec fn can_finish(trip: Trip, line: [Hostel], offset: Int, hostel: Hostel) -> Bool {
+  if not (0 <= offset < max_delay + line.size) { return false }
   hostel.takes_walkers()
-    and not is_in_a_period(hostel, night_after(trip.first_day, day))
+    and not is_in_a_period(hostel, night_after(trip.first_day, offset))
     and (hostel == trip.destination or any next in line {
-      is_day(trip, hostel, next) and can_finish(trip, line, day + 1, next)
+      is_day(trip, hostel, next) and can_finish(trip, line, offset + 1, next)
     })
 }
 
-spec fn has_every_bed(trip: Trip, line: [Hostel], day: Int, beds: [Bool]) -> Bool {
+spec fn has_every_bed(trip: Trip, line: [Hostel], offset: Int, beds: [Bool]) -> Bool {
   beds.size == line.size and every at in 0..line.size {
-    if can_finish(trip, line, day, line[at]) { beds[at] }
+    if can_finish(trip, line, offset, line[at]) { beds[at] }
   }
 }
 
@@ -43,21 +43,21 @@ spec fn are_nearest(
 }
 
 spec fn is_least_from(trip: Trip, line: [Hostel], first: Int, least: Int?) -> Bool {
-  (if least is some(delay) { first <= delay <= max_delay }) and every day in first..=max_delay {
+  (if least is some(delay) { first <= delay <= max_delay }) and every offset in first..=max_delay {
     every hostel in line {
-      if is_day(trip, trip.start, hostel) and can_finish(trip, line, day, hostel) {
-        least is some(delay) and delay <= day
+      if is_day(trip, trip.start, hostel) and can_finish(trip, line, offset, hostel) {
+        least is some(delay) and delay <= offset
       }
     }
   }
 }
 
 // Each stop is later in the line than the one before.
-proof fn fits_in_line(trip: Trip, line: [Hostel], stops: [Hostel], day: Size) {
-  require is_in_order(trip, line) and plan_rules.is_walk(trip, line, stops) and day < stops.size
-  claim line.find(stops[day]) is some(at) and day <= at
+proof fn fits_in_line(trip: Trip, line: [Hostel], stops: [Hostel], offset: Size) {
+  require is_in_order(trip, line) and plan_rules.is_walk(trip, line, stops) and offset < stops.size
+  claim line.find(stops[offset]) is some(at) and offset <= at
 
-  if day > 0 { fits_in_line(trip, line, stops, day - 1) }
+  if offset > 0 { fits_in_line(trip, line, stops, offset - 1) }
 }
 
 // By induction, back from the plan's last night.
@@ -67,17 +67,17 @@ proof fn finishes(
   first_day: time.Date,
   stops: [Hostel],
   delay: Size,
-  day: Size,
+  offset: Size,
 ) {
   require delay == time.days_between(trip.first_day, first_day) and delay <= max_delay
-  require is_plan(Trip { ..trip, first_day }, line, stops) and day < stops.size <= line.size
-  claim can_finish(trip, line, delay + day, stops[day])
+  require is_plan(Trip { ..trip, first_day }, line, stops) and offset < stops.size <= line.size
+  claim can_finish(trip, line, delay + offset, stops[offset])
 
-  prove night_after(trip.first_day, delay + day) == night_after(first_day, day)
+  prove night_after(trip.first_day, delay + offset) == night_after(first_day, offset)
 
-  if day + 1 < stops.size {
-    finishes(trip, line, first_day, stops, delay, day + 1)
-    prove line.has(stops[day + 1]) and is_day(trip, stops[day], stops[day + 1])
+  if offset + 1 < stops.size {
+    finishes(trip, line, first_day, stops, delay, offset + 1)
+    prove line.has(stops[offset + 1]) and is_day(trip, stops[offset], stops[offset + 1])
   }
 }
 

@@ -14,44 +14,51 @@ pub spec fn from_start(trip: Trip, hostel: Hostel) -> Int {
   (hostel.km.units - trip.start.km.units).abs()
 }
 
-// The walker can be at this hostel after that day's walk, and sleep there. Days count from 0.
-pub spec fn can_sleep(trip: Trip, line: [Hostel], day: Size, hostel: Hostel) -> Bool {
+// The walker can be at this hostel on the night at that offset, and sleep there.
+pub spec fn can_sleep(trip: Trip, line: [Hostel], offset: Size, hostel: Hostel) -> Bool {
   claim if result {
-    is_ahead(trip, trip.start, hostel) and day < from_start(trip, hostel)
+    is_ahead(trip, trip.start, hostel) and offset < from_start(trip, hostel)
   }
 
-  if is_in_a_period(hostel, night_after(trip.first_day, day)) { return false }
-  if day == 0 { return is_day(trip, trip.start, hostel) }
+  if is_in_a_period(hostel, night_after(trip.first_day, offset)) { return false }
+  if offset == 0 { return is_day(trip, trip.start, hostel) }
   any from in line {
-    can_sleep(trip, line, day - 1, from) and is_day(trip, from, hostel)
+    can_sleep(trip, line, offset - 1, from) and is_day(trip, from, hostel)
   }
 }
 
 // By induction on the walk's days.
-pub proof fn sleeps_at_each_stop(trip: Trip, line: [Hostel], walk: [Hostel], day: Size) {
-  require is_dated_walk(trip, line, walk) and day < walk.size
-  claim can_sleep(trip, line, day, walk[day])
+pub proof fn sleeps_at_each_stop(trip: Trip, line: [Hostel], walk: [Hostel], offset: Size) {
+  require is_dated_walk(trip, line, walk) and offset < walk.size
+  claim can_sleep(trip, line, offset, walk[offset])
 
-  if day > 0 { sleeps_at_each_stop(trip, line, walk, day - 1) }
+  if offset > 0 { sleeps_at_each_stop(trip, line, walk, offset - 1) }
 }
 
-pub proof fn has_a_walk(trip: Trip, line: [Hostel], day: Size, hostel: Hostel) {
-  require is_in_order(trip, line) and line.has(hostel) and can_sleep(trip, line, day, hostel)
-  claim any walk: List<Hostel> { ends_at(trip, line, walk, day, hostel) }
+pub proof fn has_a_walk(trip: Trip, line: [Hostel], offset: Size, hostel: Hostel) {
+  require is_in_order(trip, line) and line.has(hostel) and can_sleep(trip, line, offset, hostel)
+  claim any walk: List<Hostel> { ends_at(trip, line, walk, offset, hostel) }
 
-  if day == 0 {
-    prove ends_at(trip, line, [hostel], day, hostel)
-  } else if line.first_where(it => can_sleep(trip, line, day - 1, it) and is_day(trip, it, hostel))
-      is some(from) {
-    has_a_walk(trip, line, day - 1, from)
+  if offset == 0 {
+    prove ends_at(trip, line, [hostel], offset, hostel)
+  } else if line.first_where(
+    it => can_sleep(trip, line, offset - 1, it) and is_day(trip, it, hostel)
+  ) is some(from) {
+    has_a_walk(trip, line, offset - 1, from)
     prove every walk: List<Hostel> {
-      if ends_at(trip, line, walk, day - 1, from) {
-        ends_at(trip, line, walk + [hostel], day, hostel)
+      if ends_at(trip, line, walk, offset - 1, from) {
+        ends_at(trip, line, walk + [hostel], offset, hostel)
       }
     }
   }
 }
 
-pub spec fn ends_at(trip: Trip, line: [Hostel], walk: [Hostel], day: Size, hostel: Hostel) -> Bool {
-  is_dated_walk(trip, line, walk) and walk.size == day + 1 and walk[day] == hostel
+pub spec fn ends_at(
+  trip: Trip,
+  line: [Hostel],
+  walk: [Hostel],
+  offset: Size,
+  hostel: Hostel,
+) -> Bool {
+  is_dated_walk(trip, line, walk) and walk.size == offset + 1 and walk[offset] == hostel
 }
