@@ -3,6 +3,7 @@
 import ../share/route { DailyLimit, distance, Hostel, Km, Rating, Trip }
 import ./gaps
 import ./gaps { Gap }
+import ./later_start
 import ./later_start { LaterStart }
 import ./plan_rules { is_undated_plan }
 import ./planner
@@ -23,8 +24,12 @@ pub data Advice {
   dead_end: Hostel?,
   offers: List<Offer>,
   other_destinations: List<Hostel>,
-  later_start: LaterStart? = none,  // A saved walk is never given one.
+  later_start: LaterStart?,
 }
+
+// At a dead end, a walker whose first day is `movable` is offered a later one. A saved walk's is
+// `fixed`.
+pub type FirstDay = fixed | movable
 
 const max_suggestions = 3
 const max_limit: DailyLimit = 100
@@ -47,10 +52,15 @@ pub spec fn is_right(advice: Advice, hostels: [Hostel]) -> Bool {
     }
 }
 
-pub fn for_trip(trip: Trip, hostels: [Hostel]) -> Advice {
+pub fn for_trip(trip: Trip, hostels: [Hostel], first_day: FirstDay) -> Advice {
   require trip.start.km != trip.destination.km and hostels.has(trip.destination)
   claim result.plan == planner.best_plan(trip, hostels)
-  claim result.trip == trip and is_right(result, hostels) and result.later_start is none
+  claim result.trip == trip and is_right(result, hostels)
+  claim if result.dead_end is not none and first_day is :movable {
+    later_start.is_earliest(trip, hostels, result.later_start)
+  } else {
+    result.later_start is none
+  }
 
   plan = planner.best_plan(trip, hostels)
   stretches = gaps.find(trip, hostels)
@@ -63,6 +73,7 @@ pub fn for_trip(trip: Trip, hostels: [Hostel]) -> Advice {
   }
 
   is_only_periods = plan is none and stretches.is_empty() and trip.destination.takes_walkers()
+  offers_later_start = is_only_periods and first_day is :movable
   Advice {
     trip,
     passes: trip.passes(hostels),
@@ -70,6 +81,7 @@ pub fn for_trip(trip: Trip, hostels: [Hostel]) -> Advice {
     dead_end: if is_only_periods { reach.farthest(trip, hostels) } else { none },
     offers: offers(trip, hostels, plan),
     other_destinations: other_destinations(trip, hostels),
+    later_start: if offers_later_start { later_start.find(trip, hostels) } else { none },
     plan,
   }
 }

@@ -3,7 +3,7 @@ import ./helpers/drawn_routes {
 }
 
 fn advice_for(hostels: [Hostel], limit: DailyLimit) -> Advice {
-  for_trip(whole_trip(hostels, limit), hostels)
+  for_trip(whole_trip(hostels, limit), hostels, :fixed)
 }
 
 fn gap_names(advice: Advice) -> List<Text> {
@@ -38,6 +38,7 @@ test "a closed destination gets the nearest open ones on that side of the start"
   advice = for_trip(
     Trip { start: hostels[1], destination: hostels[2], limit: 20, first_day: may_day() },
     hostels,
+    :fixed,
   )
   expect advice.plan is none and advice.gaps.is_empty() and advice.offers.is_empty()
   expect advice.other_destinations.map(it => it.name) == ["b", "c"]
@@ -55,7 +56,7 @@ test "an offer is what its limit gives, and a tenth less gives nothing better" (
   hostels = drawn_route(sketches)
   trip = whole_trip(hostels, Km(reach))
   if trip.start.km == trip.destination.km { return }
-  advice = for_trip(trip, hostels)
+  advice = for_trip(trip, hostels, :fixed)
   expect (advice.plan is none)
     == (not advice.gaps.is_empty() or not trip.destination.takes_walkers())
 
@@ -88,5 +89,5 @@ test "the offers are the limits at which the dates first allow a better night" (
     worst = plan.worst
   }
 
-  expect for_trip(trip, hostels).offers == expected
+  expect for_trip(trip, hostels, :fixed).offers == expected
 }

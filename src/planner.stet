@@ -8,6 +8,17 @@ import ./plan_rules { avoids_periods, has_no_night_below, has_worst_night, is_pl
 // have one twice running, for a rest day.
 pub data Plan { stops: List<Hostel>, worst: Rating }
 
+// What plans are compared by.
+pub data Score { worst: Rating, walking_days: Int }
+
+// A better worst night wins, and then fewer days.
+pub fn Score.is_better_than(self, other: Score) -> Bool {
+  @worst > other.worst or (@worst == other.worst and @walking_days < other.walking_days)
+}
+
+// For a plan of the planner's own, which has no rest days.
+pub fn score_of(plan: Plan) -> Score { Score { worst: plan.worst, walking_days: plan.stops.size } }
+
 pub spec fn is_best_plan(trip: Trip, hostels: [Hostel], found: Plan?) -> Bool {
   (if found is some(plan) { is_sound(trip, hostels, plan) }) and is_unbeaten(trip, hostels, found)
 }

@@ -57,9 +57,7 @@ export query answer(
     return :unclear(problem.message)
   }
 
-  var given = advice.for_trip(trip, route)
-  if given.dead_end is not none { given.later_start = later_start.find(trip, route) }
-  :advised(given)
+  :advised(advice.for_trip(trip, route, :movable))
 }
 
 pub fn trip_between(

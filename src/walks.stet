@@ -11,7 +11,7 @@ import ./advice { Advice }
 import ./hostels
 import ./plan_rules { has_worst_night }
 import ./planner
-import ./planner { Plan }
+import ./planner { Plan, Score, score_of }
 import ./plans
 import ./rest_days
 import ./route_rules { has_distinct_ids, is_stored_route }
@@ -153,7 +153,7 @@ export query detail(user: User, db: State, now: Now, id: Text) -> Detail {
   (walk, route) = (access.own_walk(db, user, id), hostels.along_route(db))
   today = spain.today(now)
   current = standing.of(walk, route, today)
-  fresh = current.trip.map(trip => advice.for_trip(trip, route))
+  fresh = current.trip.map(trip => advice.for_trip(trip, route, :fixed))
   Detail {
     summary: summarize(id, walk, current),
     today,
@@ -165,13 +165,13 @@ export query detail(user: User, db: State, now: Now, id: Text) -> Detail {
     kept: current.kept,
     has_better_plan: current.kept is some(kept)
       and fresh is some(given)
-      and beats(given, kept, current.nights_behind),
+      and is_worth_switching(given, kept, current.nights_behind),
     advice: fresh,
   }
 }
 
 // A rest day can wait for a hostel to open, so the saved stops may be better than any plan.
-fn beats(fresh: Advice, kept: Plan, nights_behind: Size) -> Bool {
+fn is_worth_switching(fresh: Advice, kept: Plan, nights_behind: Size) -> Bool {
   claim result == is_better(fresh, kept)
 
   best = fresh.plan else return false
@@ -184,7 +184,7 @@ fn beats(fresh: Advice, kept: Plan, nights_behind: Size) -> Bool {
 
   // Leaving out tonight's rest doesn't make another plan of the same stops.
   if best.stops.map(stop => stop.id) == walked_to { return false }
-  best.worst > kept.worst or (best.worst == kept.worst and best.stops.size < walked_to.size)
+  score_of(best).is_better_than(Score { worst: kept.worst, walking_days: walked_to.size })
 }
 
 fn look_up(route: [Hostel], days: [Day]) -> List<DayAhead> {

@@ -5,14 +5,18 @@ import ../share/route { DailyLimit, ends_of, Hostel, Km, Trip }
 import ./hostels
 import ./plan_rules { has_no_night_below }
 import ./planner
-import ./planner { is_sound, is_unbeaten, Plan }
+import ./planner { is_sound, is_unbeaten, Plan, score_of }
 import ./route_rules { is_stored_route }
 import ./spain
 import ./spelling
 import ./state { State }
 
-// Two places on the route can have one name.
+// Two places on the route can have one name. A hostel that's any farther than this from the last
+// that takes walkers is taken to be in the other.
 const max_town_length: Km = 10
+
+// A walk that ends any more than this short of the town's farthest hostel hasn't gone all the way.
+const max_shortfall: Km = 10
 
 // With no `first_day`, it's for setting out today.
 export query destination(
@@ -53,9 +57,11 @@ fn in_last_town(start: Hostel, last: Hostel, route: [Hostel]) -> List<Hostel> {
   town = spelling.key(last.town)
   in_town =
     route.filter(it => (it.km - last.km).abs() <= max_town_length and spelling.key(it.town) == town)
+
+  // This may be beyond `last`, since a closed or unrated hostel still shows where the town ends.
   farthest = in_town.map(it => it.km).max() else panic("the last hostel is in its own town")
   in_town
-    .filter(it => it.takes_walkers() and it.km > start.km and farthest - it.km <= max_town_length)
+    .filter(it => it.takes_walkers() and it.km > start.km and farthest - it.km <= max_shortfall)
     .sorted_by(it => (it.rating?.units else 0, it.km))
     .reversed()
 }
@@ -80,14 +86,10 @@ fn best_end(trip: Trip, choices: [Hostel], route: [Hostel]) -> Hostel {
     }
 
     plan = planner.best_plan(Trip { ..trip, destination: end }, good_enough) else continue
-    if best is some(rival) and not beats(plan, rival) { continue }
+    if best is some(rival) and not score_of(plan).is_better_than(score_of(rival)) { continue }
     good_enough = route.filter(it => it.rating is some(rating) and rating >= plan.worst)
     (chosen, best) = (end, plan)
   }
 
   chosen
-}
-
-fn beats(plan: Plan, rival: Plan) -> Bool {
-  plan.worst > rival.worst or (plan.worst == rival.worst and plan.stops.size < rival.stops.size)
 }
