@@ -1,11 +1,11 @@
 // The nights when a hostel is closed. A form shows the message that follows each `where`.
 import time
 import ./listing { Reason }
+import ./years { earliest_year }
 
 pub const max_periods = 20
 
-// This catches a mistyped year, as when "27" is read as the year 27.
-pub type FullDate = time.Date where it.year >= 2000, "Check the year."
+pub type FullDate = time.Date where it.year >= earliest_year, "Check the year."
 
 pub data Dates { first: FullDate, last: FullDate }
   where first <= last, "The last night can't be before the first."

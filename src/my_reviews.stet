@@ -4,11 +4,11 @@ import time
 import server/backend { Now, Tx, User }
 import ../share/review { Verdict }
 import ../share/route { Hostel }
+import ../share/years
 import ./access
 import ./hostels
 import ./spain
 import ./state { Review, State }
-import ./years
 
 pub data RatedNight { hostel: Hostel, verdict: Verdict, hidden_because: Text? }
 

@@ -3,6 +3,7 @@ import calls
 import time
 import server/backend { Now }
 import ../share/route { DailyLimit, Hostel, hostel_with_id, Trip }
+import ../share/years
 import ./advice
 import ./advice { Advice }
 import ./hostels
@@ -10,7 +11,6 @@ import ./later_start
 import ./route_rules { are_listed_apart, has_distinct_ids, is_asked_trip, is_stored_route }
 import ./spain
 import ./state { State }
-import ./years
 
 // A plan's address can be bookmarked or mistyped. So a question that makes no sense gets an answer
 // to show under the form, and not a refusal, which would take the form's place.
@@ -47,8 +47,8 @@ export query answer(
     }
   }
 
-  years.check(first_day, "first_day") catch _ {
-    return :unclear("Check the year. The first day can't be before 2000.")
+  if first_day is some(day) and years.is_too_early(day) {
+    return :unclear("Check the year. The first day can't be before {years.earliest_year}.")
   }
 
   if from.is_empty() or to.is_empty() { return :not_asked }

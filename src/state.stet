@@ -9,6 +9,7 @@ import ../share/listing { Details, Reason }
 import ../share/period { Periods }
 import ../share/review { Verdict }
 import ../share/route { DailyLimit }
+import ../share/years
 import ./roles { Role }
 import ./spain
 import ./spelling
@@ -202,9 +203,10 @@ pub State is saved_state.Stored {
     no_ancient_nights = reviews.all_new_values(
       before.reviews,
       review => review.verdict.night,
-      night => night.year >= 2000,
+      night => not years.is_too_early(night),
     )
-    kept_years = tx.keeps_rule("no review is given a night before 2000", no_ancient_nights)
+    kept_years =
+      tx.keeps_rule("no review is given a night before the earliest year", no_ancient_nights)
     proved require kept_years
 
     only_others_hide =
@@ -234,7 +236,7 @@ pub State is saved_state.Stored {
     if not tx.skips_proof {
       proved require every key: (Text, Text) {
         if first_day_of(after, key) is some(day) {
-          day.year >= 2000 or day == first_day_of(before, key)
+          not years.is_too_early(day) or day == first_day_of(before, key)
         }
       }
     }

@@ -5,6 +5,7 @@ import server/backend { Now, Tx, User }
 import server/private_rows { Private }
 import ../share/days { Day, stages_of }
 import ../share/route { DailyLimit, Hostel, hostel_with_id, Trip }
+import ../share/years
 import ./access
 import ./advice
 import ./advice { Advice }
@@ -26,7 +27,6 @@ import ./walk_rules {
   nights_behind, place_after, saved_walk, still_hold, stops_among,
 }
 import ./warnings
-import ./years
 
 pub data Summary {
   key id: Text,
