@@ -131,7 +131,7 @@ pub const store_options: saved_state.Options = saved_state.Options {
     token_transport: :cookie,
     names: :confirmed_emails,
     // So that an admin who leaves can be removed by another. Any admin can then demote or disable
-    // the rest, so say that in your README.
+    // the rest.
     top_role: Role.admin.rank(),
   },
 }
@@ -144,101 +144,20 @@ pub State is saved_state.Stored {
   // This runs after every change, whichever mutation, job or sign-up made it. If a rule is broken,
   // nothing is saved. state.tests breaks each of them on purpose.
   fn rules(before: State, after: State, edit tx: saved_state.Tx) {
-    // A new table won't compile until it's listed here. Give it a rule, or write `name: _`.
-    State { names, hostels, reviews, hidings, walks, invitations } = after
+    // A new table won't compile until it's listed here. Give it a function below.
+    State { names: _, invitations: _, hostels: _, reviews: _, hidings: _, walks: _ } = after
 
-    only_own_name = names.all_changes(before.names, (member_id, _, _) => member_id == tx.user_id)
-    tx.guard_rule(
-      "only volunteers can set someone else's name",
-      only_own_name or tx.role >= Role.volunteer.rank(),
-    )
+    check_names(before, after, edit tx)
+    check_invitations(before, after, edit tx)
+    check_hostels(before, after, edit tx)
+    check_reviews(before, after, edit tx)
+    check_hidings(before, after, edit tx)
+    check_walks(before, after, edit tx)
 
-    is_volunteer = tx.role >= Role.volunteer.rank()
-    only_own_invitations = invitations.all_changes(before.invitations, (_, _, sent) => {
-      is_volunteer and (sent is none or sent?.sender_id == tx.user_id)
-    })
-
-    kept_senders = tx.keeps_rule(
-      "only volunteers change invitations, and each is recorded as its sender's",
-      only_own_invitations,
-    )
-    proved require kept_senders
-
-    only_volunteers_list = hostels.all_changes(before.hostels, (_, _, _) => is_volunteer)
-    kept_list = tx.keeps_rule("only volunteers change the list of hostels", only_volunteers_list)
-    proved require kept_list
-
-    no_new_namesakes = hostels.all_changes(before.hostels, (_, was, listing) => {
-      details = listing?.details else return true
-      (details.name == was?.details.name and details.town == was?.details.town)
-        or hostels.count_by(it => it.name, name_in_town(details)) <= 1
-    })
-
-    tx.guard_rule("no hostel is given the name and town of another", no_new_namesakes)
-
-    visible_names =
-      hostels.all_new_values(before.hostels, it => it.details.name, spelling.is_visible)
-    visible_towns =
-      hostels.all_new_values(before.hostels, it => it.details.town, spelling.is_visible)
-    kept_visible = tx.keeps_rule(
-      "a new name or town has something visible in it",
-      visible_names and visible_towns,
-    )
-    proved require kept_visible
-
-    only_own_reviews = reviews.all_changes(before.reviews, (key, _, _) => key.1 == tx.user_id)
-    kept_authors =
-      tx.keeps_rule("only its author writes, changes or deletes a review", only_own_reviews)
-    proved require kept_authors
-
-    no_future_nights = reviews.all_new_values(
-      before.reviews,
-      review => review.verdict.night,
-      night => night <= spain.today(tx.now),
-    )
-    kept_nights = tx.keeps_rule("nobody reviews a night that hasn't come", no_future_nights)
-    proved require kept_nights
-
-    // This isn't among the invariants, since older reviews and walks may have any year.
-    no_ancient_nights = reviews.all_new_values(
-      before.reviews,
-      review => review.verdict.night,
-      night => not years.is_too_early(night),
-    )
-    kept_years =
-      tx.keeps_rule("no review is given a night before the earliest year", no_ancient_nights)
-    proved require kept_years
-
-    only_others_hide =
-      hidings.all_changes(before.hidings, (key, _, _) => { is_volunteer and key.1 != tx.user_id })
-
-    kept_hidings =
-      tx.keeps_rule("only another volunteer hides or restores a review", only_others_hide)
-    proved require kept_hidings
-
-    // It could be listed again under a new id, which the hiding wouldn't follow.
-    only_others_remove = hostels.all_changes(before.hostels, (id, _, listing) => {
-      listing is not none or not before.hidings.has((id, tx.user_id))
-    })
-
-    kept_hidden =
-      tx.keeps_rule("nobody removes a hostel where their review is hidden", only_others_remove)
-    proved require kept_hidden
-
-    only_own_walks = walks.all_changes(before.walks, (key, _, walk) => {
-      key.0 == tx.user_id and (walk is none or walk?.owner == tx.user_id)
-    })
-
-    kept_walks = tx.keeps_rule("only its owner saves, changes or deletes a walk", only_own_walks)
-    proved require kept_walks
-
-    // This is only proved, since a guard would have to look inside the walks.
+    // This is only proved, since a guard would have to look inside the walks. Keep it here: Stet
+    // only passes the functions' `proved require` lines on to each change if `rules` has one too.
     if not tx.skips_proof {
-      proved require every key: (Text, Text) {
-        if first_day_of(after, key) is some(day) {
-          not years.is_too_early(day) or day == first_day_of(before, key)
-        }
-      }
+      proved require has_no_new_ancient_walk(before, after)
     }
   }
 
@@ -259,5 +178,118 @@ pub State is saved_state.Stored {
 
     kept_reviews = checks.keeps_rule("a hostel that has reviews isn't removed", no_reviews_lost)
     proved require kept_reviews
+  }
+}
+
+// ## The rules for each table
+// `keeps_rule` checks a rule as each change is saved, and the line after it has the rule proved for
+// every change that the code can make.
+
+fn is_by_volunteer(tx: saved_state.Tx) -> Bool { tx.role >= Role.volunteer.rank() }
+
+fn check_names(before: State, after: State, edit tx: saved_state.Tx) {
+  only_own_name =
+    after.names.all_changes(before.names, (member_id, _, _) => member_id == tx.user_id)
+  kept_names = tx.keeps_rule(
+    "only volunteers can set someone else's name",
+    only_own_name or is_by_volunteer(tx),
+  )
+  proved require kept_names
+}
+
+fn check_invitations(before: State, after: State, edit tx: saved_state.Tx) {
+  only_own_invitations = after.invitations.all_changes(before.invitations, (_, _, sent) => {
+    is_by_volunteer(tx) and (sent is none or sent?.sender_id == tx.user_id)
+  })
+
+  kept_senders = tx.keeps_rule(
+    "only volunteers change invitations, and each is recorded as its sender's",
+    only_own_invitations,
+  )
+  proved require kept_senders
+}
+
+fn check_hostels(before: State, after: State, edit tx: saved_state.Tx) {
+  hostels = after.hostels
+  only_volunteers_list = hostels.all_changes(before.hostels, (_, _, _) => is_by_volunteer(tx))
+  kept_list = tx.keeps_rule("only volunteers change the list of hostels", only_volunteers_list)
+  proved require kept_list
+
+  no_new_namesakes = hostels.all_changes(before.hostels, (_, was, listing) => {
+    details = listing?.details else return true
+    (details.name == was?.details.name and details.town == was?.details.town)
+      or hostels.count_by(it => it.name, name_in_town(details)) <= 1
+  })
+
+  // This one is only checked, since the prover can't follow the index's counts through the loop
+  // that adds a pasted list.
+  tx.guard_rule("no hostel is given the name and town of another", no_new_namesakes)
+
+  visible_names = hostels.all_new_values(before.hostels, it => it.details.name, spelling.is_visible)
+  visible_towns = hostels.all_new_values(before.hostels, it => it.details.town, spelling.is_visible)
+  kept_visible =
+    tx.keeps_rule("a new name or town has something visible in it", visible_names and visible_towns)
+  proved require kept_visible
+
+  // It could be listed again under a new id, which the hiding wouldn't follow.
+  only_others_remove = hostels.all_changes(before.hostels, (id, _, listing) => {
+    listing is not none or not before.hidings.has((id, tx.user_id))
+  })
+
+  kept_hidden =
+    tx.keeps_rule("nobody removes a hostel where their review is hidden", only_others_remove)
+  proved require kept_hidden
+}
+
+fn check_reviews(before: State, after: State, edit tx: saved_state.Tx) {
+  reviews = after.reviews
+  only_own_reviews = reviews.all_changes(before.reviews, (key, _, _) => key.1 == tx.user_id)
+  kept_authors =
+    tx.keeps_rule("only its author writes, changes or deletes a review", only_own_reviews)
+  proved require kept_authors
+
+  no_future_nights = reviews.all_new_values(
+    before.reviews,
+    review => review.verdict.night,
+    night => night <= spain.today(tx.now),
+  )
+  kept_nights = tx.keeps_rule("nobody reviews a night that hasn't come", no_future_nights)
+  proved require kept_nights
+
+  // This isn't among the invariants, since older reviews and walks may have any year.
+  no_ancient_nights = reviews.all_new_values(
+    before.reviews,
+    review => review.verdict.night,
+    night => not years.is_too_early(night),
+  )
+  kept_years =
+    tx.keeps_rule("no review is given a night before the earliest year", no_ancient_nights)
+  proved require kept_years
+}
+
+fn check_hidings(before: State, after: State, edit tx: saved_state.Tx) {
+  only_others_hide = after.hidings.all_changes(before.hidings, (key, _, _) => {
+    is_by_volunteer(tx) and key.1 != tx.user_id
+  })
+
+  kept_hidings =
+    tx.keeps_rule("only another volunteer hides or restores a review", only_others_hide)
+  proved require kept_hidings
+}
+
+fn check_walks(before: State, after: State, edit tx: saved_state.Tx) {
+  only_own_walks = after.walks.all_changes(before.walks, (key, _, walk) => {
+    key.0 == tx.user_id and (walk is none or walk?.owner == tx.user_id)
+  })
+
+  kept_walks = tx.keeps_rule("only its owner saves, changes or deletes a walk", only_own_walks)
+  proved require kept_walks
+}
+
+spec fn has_no_new_ancient_walk(before: State, after: State) -> Bool {
+  every key: (Text, Text) {
+    if first_day_of(after, key) is some(day) {
+      not years.is_too_early(day) or day == first_day_of(before, key)
+    }
   }
 }
