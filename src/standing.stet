@@ -86,9 +86,10 @@ pub fn of(walk: Walk, route: [Hostel], today: time.Date) -> Standing {
   }
 
   // Each night is the same whether it's counted from the walk's first day or from the next.
-  prove every offset in nights_behind..walk.night_ids.size {
-    night_after(first_day, offset) == night_after(trip.first_day, offset - nights_behind)
-      and stops[offset - nights_behind].id == walk.night_ids[offset]
+  prove every day in nights_behind + 1..=walk.night_ids.size {
+    offset = day - 1 - nights_behind
+    night_after(first_day, day - 1) == night_after(trip.first_day, offset)
+      and stops[offset].id == walk_rules.place_after(walk, day)
   }
 
   problems = problems_with(trip, stops)

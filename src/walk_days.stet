@@ -21,6 +21,9 @@ pub fn day_of(walk: Walk, number: Int) -> Day {
 }
 
 pub fn days_ahead(walk: Walk, nights_behind: Size) -> List<Day> {
+  claim result.size == walk.night_ids.size - nights_behind
+    and every i, day in result { day.number == nights_behind + i + 1 and is_day_of(walk, day) }
+
   List.filled_by(walk.night_ids.size - nights_behind, i => day_of(walk, nights_behind + i + 1))
 }
 
