@@ -23,12 +23,13 @@ pub data Hostel {
   periods: Frozen<List<Period>> = Frozen.of([]),  // shared, since the planner copies hostels
 }
 
-// These two leave its periods out of account.
-pub fn Hostel.is_closed(self) -> Bool { @closure is not none }
-pub fn Hostel.takes_walkers(self) -> Bool { not @is_closed() and @rating is not none }
+pub fn Hostel.is_marked_closed(self) -> Bool { @closure is not none }
+
+// This leaves its periods out of account.
+pub fn Hostel.takes_walkers(self) -> Bool { not @is_marked_closed() and @rating is not none }
 
 pub fn Hostel.is_open_on(self, night: Night) -> Bool {
-  not @is_closed() and not @periods.any(it => it.closes(night))
+  not @is_marked_closed() and not @periods.any(it => it.closes(night))
 }
 
 pub fn Hostel.takes_walkers_on(self, night: Night) -> Bool {

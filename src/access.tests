@@ -21,8 +21,7 @@ import ./state { Schedule }
 import ./walks
 
 // This fails if a user can see or change what's another's, or use what's only for staff. It finds
-// each export by itself, so keep it when you replace the example. If the app is meant to share
-// something, list that here.
+// each export by itself, so what's meant to be shared has to be listed here.
 test "each route keeps users apart" with scenarios {
   set_time_limit(5m)
   access_test.run(play, set_up_users, [
@@ -56,9 +55,8 @@ fn call_the_rest(outsiders: [TestClient], from: Str, to: Str) {
   _ = invited("guest")  // A visitor then sets a password by a mailed link.
 }
 
-// The test above lets a `:shared` route send anything. This one plays a scene twice, changing only
-// a secret, and fails if any route then sends an outsider something different. Copy it for each
-// thing that your app hides, such as a private title or a bid.
+// The first test lets a `:shared` route send anything. Each of the others plays a scene twice,
+// changing only a secret, and fails if any route then sends an outsider something different.
 test "only staff can tell what a member's email address is" with scenarios {
   set_time_limit(5m)
   two_worlds.run(play, worlds => {
@@ -126,7 +124,7 @@ test "only its author and volunteers can tell what a hidden review says" with sc
   })
 }
 
-// Ann's walk is between the Mill and the Barn, and nobody else may learn anything about scene.
+// Ann's walk is between the Mill and the Barn, and nobody else may learn anything about it.
 data Setting { ann: TestClient, outsiders: List<TestClient>, mill: Text, cave: Text, barn: Text }
 
 fn walk_setting() -> Setting {

@@ -15,7 +15,7 @@ test "every stretch that prevents a plan is named, with the limit that would cro
     hostel("a", 0, 4),
     hostel("b", 21, 4),
     hostel("c", 30, 3),
-    hostel("shut", 40, 5, is_closed: true),
+    hostel("shut", 40, 5, is_marked_closed: true),
     hostel("new", 50, none),
     hostel("d", 65.5, 4),
   ]
@@ -32,8 +32,12 @@ test "no limit is offered that's more than anyone may ask for" {
 
 test "a closed destination gets the nearest open ones on that side of the start" {
   hostels = [
-    hostel("behind", 9, 5), hostel("a", 10, 4), hostel("shut", 12, 5, is_closed: true),
-    hostel("new", 13, none), hostel("b", 16, 2), hostel("c", 17, 4),
+    hostel("behind", 9, 5),
+    hostel("a", 10, 4),
+    hostel("shut", 12, 5, is_marked_closed: true),
+    hostel("new", 13, none),
+    hostel("b", 16, 2),
+    hostel("c", 17, 4),
   ]
   advice = for_trip(
     Trip { start: hostels[1], destination: hostels[2], limit: 20, first_day: may_day() },

@@ -170,6 +170,6 @@ fn check_name_and_town(db: State, details: Details, was: Details? = none) {
 
 fn check_is_visible(typed: Str, field: Str) {
   if not spelling.is_visible(typed) {
-    fail calls.invalid("The {field} has nothing visible in it.", field: field)
+    fail calls.invalid(spelling.nothing_visible_in(field), field: field)
   }
 }

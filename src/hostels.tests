@@ -89,7 +89,8 @@ test "editing a closed hostel doesn't reopen it" with scenarios {
     mill = add_hostel(admin, "Mill", 1)
     close_hostel(admin, mill)
     move_hostel(admin, mill, 2)
-    expect admin.send(Server.hostels.list()).map(it => (it.km, it.is_closed())) == [(2, true)]
+    expect admin.send(Server.hostels.list()).map(it => (it.km, it.is_marked_closed()))
+      == [(2, true)]
   })
 }
 

@@ -75,10 +75,14 @@ fn details_in(cells: [Text], line: Int) -> Details {
   }
 }
 
-// Without a letter it may be a distance, as in "Mill, 45,6", or a postcode or a ditto mark.
 fn town_in(cell: Str, line: Int) -> Name {
   town = Name.of(cell) else fail refusal(line, "It needs a town of up to 80 characters.")
-  if not spelling.is_visible(town) { fail refusal(line, "The town has nothing visible in it.") }
+
+  // hostels.stet checks this too, but only once the whole list is read. By then the next check
+  // would have refused most invisible towns, with a less helpful reason.
+  if not spelling.is_visible(town) { fail refusal(line, spelling.nothing_visible_in("town")) }
+
+  // Without a letter it may be a distance, as in "Mill, 45,6", or a postcode or a ditto mark.
   if not spelling.has_letter(town) { fail refusal(line, "Its town has no letter in it.") }
   town
 }

@@ -42,7 +42,7 @@ test "a day may be exactly the limit, and not a tenth more" {
 }
 
 test "the start may be closed or unrated, but no night may, even the last" {
-  unusable = each(hostel("x", 10, 5, is_closed: true), hostel("x", 10, none))
+  unusable = each(hostel("x", 10, 5, is_marked_closed: true), hostel("x", 10, none))
   expect stops_for([unusable, hostel("b", 20, 3)], 10) == "b"
   expect stops_for([hostel("a", 0, 5), unusable, hostel("b", 20, 3)], 10) == "no plan"
   expect stops_for([hostel("a", 0, 5), unusable], 10) == "no plan"

@@ -19,6 +19,8 @@ pub fn key(name: Str) -> Text {
 
 pub fn is_visible(name: Str) -> Bool { not key(name).is_empty() }
 
+pub fn nothing_visible_in(field: Str) -> Text { "The {field} has nothing visible in it." }
+
 pub fn has_letter(name: Str) -> Bool {
   for c in name.chars {
     if unicode.is_letter(c) { return true }

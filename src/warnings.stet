@@ -38,7 +38,7 @@ pub fn about_closed_night(closed: ClosedNight, tense: Tense) -> Text {
     (:past, some(mark)) => period_reasons + [mark]
   }
 
-  words = closed_words(tense, stop.is_closed(), not period_reasons.is_empty())
+  words = closed_words(tense, stop.is_marked_closed(), not period_reasons.is_empty())
   "{place(stop)} {words} the night of {date_text(night)}: {reasons.join("; ")}"
 }
 

@@ -129,7 +129,7 @@ data Sketch { km: Place, stars: Stars?, closure: Closure }
 fn rank(route: Route, end: Hostel, limit: Reach) -> (Int, Int, Int) {
   question = Server.plans.answer(route.id("Gate"), end.id, Km(limit), none)
   :advised(advice) = route.rita.send(question) else panic("it makes sense")
-  rating = if end.is_closed() { 0 } else { end.rating?.units else 0 }
+  rating = if end.is_marked_closed() { 0 } else { end.rating?.units else 0 }
   plan = advice.plan else return (0, 0, -rating)
   (-plan.worst.units, plan.stops.size, -rating)
 }

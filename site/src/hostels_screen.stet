@@ -19,7 +19,7 @@ fn row_for(hostel: Hostel, tonight: Night) -> Row {
 }
 
 fn status_of(hostel: Hostel, tonight: Night) -> Text {
-  if hostel.is_closed() { return "Closed" }
+  if hostel.is_marked_closed() { return "Closed" }
   if hostel.is_open_on(tonight) { "Open" } else { "Closed tonight" }
 }
 

@@ -69,7 +69,9 @@ view GapCard(advice: Advice, gap: Gap) {
         for hostel in @inside {
           <li>
             <div><Place hostel={hostel}/></div>
-            <span class="badge" class.danger={hostel.is_closed()}>{standing_text(hostel)}</span>
+            <span class="badge" class.danger={hostel.is_marked_closed()}>
+              {standing_text(hostel)}
+            </span>
           </li>
         }
       </ul>

@@ -10,7 +10,7 @@ pub fn rating_text(rating: Rating) -> Text {
 
 // A hostel's rating, or else why no plan can stop there.
 pub fn standing_text(hostel: Hostel) -> Text {
-  if hostel.is_closed() { return "closed" }
+  if hostel.is_marked_closed() { return "closed" }
   rating = hostel.rating else return "unrated"
   "{rating_text(rating)} ★"
 }

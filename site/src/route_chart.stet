@@ -9,13 +9,17 @@ import ./rating_parts { rating_tone, standing_text }
 const top = 16.0
 const pixels_per_star = 34.0
 
-// Closed and unrated hostels have a row of their own, under the one-star line.
+// Hostels that are unrated or marked as closed have a row of their own, under the one-star line.
 const unusable_row = 180.0
 
 fn down(rating: Rating) -> F64 { top + (5.0 - F64(rating)) * pixels_per_star }
 
 fn row_of(hostel: Hostel) -> F64 {
-  if hostel.rating is some(rating) and not hostel.is_closed() { down(rating) } else { unusable_row }
+  if hostel.rating is some(rating) and not hostel.is_marked_closed() {
+    down(rating)
+  } else {
+    unusable_row
+  }
 }
 
 // The two ends of the picture, which are never at the same kilometre.
@@ -99,7 +103,7 @@ view GapBand(span: Span, gap: Gap) {
 }
 
 view Dot(span: Span, hostel: Hostel) {
-  live tone: Literal = if hostel.rating is some(rating) and not hostel.is_closed() {
+  live tone: Literal = if hostel.rating is some(rating) and not hostel.is_marked_closed() {
     rating_tone(rating)
   } else {
     "unusable"

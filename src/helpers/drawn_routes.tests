@@ -3,13 +3,13 @@ import time
 import /share/route { DailyLimit, Hostel, Km, Marker, Rating, Trip }
 import ./dates { date, every_year, once }
 
-pub fn hostel(name: Str, km: Marker, rating: Rating?, is_closed: Bool = false) -> Hostel {
+pub fn hostel(name: Str, km: Marker, rating: Rating?, is_marked_closed: Bool = false) -> Hostel {
   Hostel {
     id: name,
     name,
     town: "Town",
     km,
-    closure: if is_closed { "Flooded" } else { none },
+    closure: if is_marked_closed { "Flooded" } else { none },
     rating,
   }
 }
@@ -33,7 +33,7 @@ pub fn drawn_route(sketches: [Sketch]) -> List<Hostel> {
   List.filled_by(sketches.size, i => {
     Sketch { place, grade } = sketches[i]
     rating: Rating? = if grade == 0 { none } else if grade == 1 { 5 } else { Rating(grade) }
-    hostel("{i}", Km(place), rating, is_closed: grade == 1)
+    hostel("{i}", Km(place), rating, is_marked_closed: grade == 1)
   })
 }
 

@@ -4,7 +4,7 @@ import /share/route { Hostel, Trip }
 
 // This is only right for a drawn route, in May 2027.
 fn is_shut(stop: Hostel, day_in_may: Int) -> Bool {
-  stop.is_closed() or stop.periods.any(period => match period.nights {
+  stop.is_marked_closed() or stop.periods.any(period => match period.nights {
     :once(dates) => dates.first.day <= day_in_may <= dates.last.day
     :every_year(season) => season.first.day <= day_in_may <= season.last.day
   })
