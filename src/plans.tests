@@ -1,7 +1,7 @@
 import test_tabs { BrowserTab, css, open_tab, role }
 import server/scenarios { wait }
 import ../share/route { Km }
-import ./helpers/accounts { joined, signed_in }
+import ./helpers/accounts { joined, sign_in_by_form, signed_in }
 import ./helpers/dates { every_year, once }
 import ./helpers/listings { add_period, change_period, close_hostel, seen_entry }
 import ./helpers/reviewing { hide_newest, rate, rate_again, rating_of }
@@ -37,6 +37,44 @@ test "a visitor plans a walk, and reads each day of it" with scenarios, test_tab
     tab.back()
     expect tab.value("Most km in a day") == "20.0"
       and tab.value("Walk to") == "Endton, End (km 50.0, 5.0 ★)"
+  })
+}
+
+test "README.md's example goes from an empty app to its plan" with scenarios, test_tabs {
+  play(() => {
+    tab = open_tab("/")
+    tab.click("Sign in or join")
+    sign_in_by_form(tab, "admin", "a-password")
+    tab.click("Hostels")
+    tab.click("Paste a list")
+    tab.type(
+      "Name, town, km from the start",
+      """
+        Gate, Sarria, 0
+        Mill, Ferreiros, 14
+        Cave, Portomarín, 22
+        Bridge, Gonzar, 30
+        Abbey, Palas de Rei, 45
+        """,
+    )
+    tab.click("Add them all")
+    for (name, stars) in [
+      ("Mill", "4 stars"), ("Cave", "1 star"), ("Bridge", "5 stars"), ("Abbey", "5 stars"),
+    ] {
+      tab.click(name)
+      tab.click(role(:radio, stars))
+      tab.click("Post review")
+      tab.click("Hostels")
+    }
+
+    tab.click("Plan")
+    choose(tab, "Start from", "Gate")
+    choose(tab, "Walk to", "Abbey")
+    expect tab.value("Most km in a day") == "25.0"
+    tab.click("Plan my walk")
+    expect plan_shown(tab) == "Mill Bridge Abbey, 4.0 ★"
+    expect tab.texts(css(".itinerary .length")) == ["14.0 km", "16.0 km", "15.0 km"]
+    expect tab.texts(css(".itinerary .rating")) == ["4.0", "5.0", "5.0"]
   })
 }
 
